@@ -1,0 +1,50 @@
+fn shape_of(template: Str) -> Shape { parse("name {template}")[0] }
+
+fn problem_with(template: Str) -> Problem? {
+  _ = parse("name {template}") catch e { return e.problem }
+  none
+}
+
+test "comments and blank lines are skipped" {
+  expect parse("# kinds\n\nup  UP\r\ndown DOWN\n").map(shape => copy shape.name) == ["up", "down"]
+}
+
+test "a header ends at the first field without a width" {
+  expect shape_of(`PAY {digits} ok`).header_size == 4
+  expect shape_of(`{digits:2}:{digits:2} gw{writer}`).header_size == 8
+  expect shape_of("PING").header_size == 4
+}
+
+test "parts are fields, spaces, the text between them and the newline" {
+  starts =
+    shape_of(`ab cd={hex:2}{text}`).steps.map(step => if step.starts_part { "^" } else { "." })
+  expect starts.join("") == "^.^^..^.^^"
+}
+
+test "doubled braces are literal" {
+  classes = shape_of(`{{{digits}}}`).steps.map(step => step.class)
+  expect classes == [:exactly('{'), :digit, :exactly('}'), :exactly('\n')]
+}
+
+test "a length counts the body if there is one, and otherwise the line" {
+  expect shape_of(`A {text}`).measures == :nothing
+  expect shape_of(`A {length} {text}`).measures == :line
+  expect shape_of(`A {length} {body}`).measures == :body
+}
+
+test "each mistake is refused" {
+  expect problem_with("") == :no_template
+  expect problem_with(`A {digits`) == :unclosed_brace
+  expect problem_with(`A digits}`) == :unclosed_brace
+  expect problem_with(`A {number}`) == :unknown_field
+  expect problem_with(`A {hex:0}`) == :bad_width
+  expect problem_with(`A {hex:65536}`) == :bad_width
+  expect problem_with(`A {word}{hex:2}`) == :no_separator
+  expect problem_with(`{hex:2}{word} A`) == :no_header
+  expect problem_with(`A {body} {length}`) == :bad_body
+  expect problem_with(`A {length} {body} {body}`) == :bad_body
+  expect parse("a A\n\na B") fails BadShapes { line_number: 3, problem: :repeated_name }
+  expect parse("# nothing") fails BadShapes { problem: :no_shapes, .. }
+}
+
+test "no text makes the parser panic" (template: Text) { _ = problem_with(template) }
