@@ -1,0 +1,124 @@
+// Matches bytes against shapes one at a time, so that a match can be put down and taken up again.
+import ./shapes { Shape, Step }
+
+// One way in which the bytes so far are the start of a shape.
+data Cursor {
+  shape: Size,
+  entered: Size = 0,  // how many of the shape's steps have been reached
+  counted: Size = 0,  // how many bytes count toward the declared length
+  value: u64 = 0,     // the field that's being read: a number, or a hash of a writer's name
+  length: u64? = none,
+  sender: Sender = Sender {},
+}
+
+// What a message has said so far about where it came from. The writer is a hash of its name.
+pub data Sender { writer: u64? = none, seq: u64? = none }
+
+// A whole message's shape, by its position in the list, and its sender.
+pub data Match { shape: Size, sender: Sender }
+
+// Every way in which the bytes so far are the start of a shape. There can be several, since shapes
+// may begin alike, and free text may contain what comes after it.
+pub type Progress { cursors: List<Cursor> }
+
+pub fn Progress.new(shapes: [Shape]) -> Progress {
+  Progress { cursors: List.filled_by(shapes.size, shape => Cursor { shape }) }
+}
+
+pub fn Progress.is_possible(self) -> Bool { not @cursors.is_empty() }
+
+// Takes more bytes, and returns whether some shape still fits.
+pub fn Progress.extend(edit self, shapes: [Shape], bytes: [u8]) -> Bool {
+  for byte in bytes {
+    if not @push(shapes, byte) { return false }
+  }
+
+  @is_possible()
+}
+
+// Takes one more byte, and returns whether some shape still fits.
+pub fn Progress.push(edit self, shapes: [Shape], byte: u8) -> Bool {
+  count = @cursors.size
+  for index in 0..count {
+    cursor = @cursors[index]
+    cursor.each_successor(shapes[cursor.shape], byte, next => {
+      if not @cursors[count..].has(next) { @cursors.push(next) }
+    })
+  }
+
+  @cursors.remove_range(0, count)
+  @is_possible()
+}
+
+// Returns the first shape that's complete. Every shape ends with its only newline.
+pub fn Progress.finished(self, shapes: [Shape]) -> Match? {
+  cursor = try @cursors.first_where(each => each.entered == shapes[each.shape].steps.size)
+  Match { shape: cursor.shape, sender: cursor.sender }
+}
+
+// Returns the first shape that these bytes are a whole message of.
+pub fn whole_match(shapes: [Shape], bytes: [u8]) -> Match? {
+  var progress = Progress.new(shapes)
+  if not progress.extend(shapes, bytes) { return none }
+  progress.finished(shapes)
+}
+
+inline fn Cursor.each_successor(self, shape: Shape, byte: u8, found: fn(Cursor)) {
+  if @entered > 0 and shape.steps[@entered - 1].repeats {
+    if @taking(shape, @entered - 1, byte) is some(next) { found(next) }
+  }
+
+  if @entered == shape.steps.size { return }
+  if @taking(shape, @entered, byte) is some(next) { found(next) }
+  if shape.steps[@entered].may_be_empty() and @taking(shape, @entered + 1, byte) is some(next) {
+    found(next)
+  }
+}
+
+// Returns where this cursor would be if the step at `index` took the byte.
+inline fn Cursor.taking(self, shape: Shape, index: Size, byte: u8) -> Cursor? {
+  step = shape.steps[index]
+  if not step.class.has(byte) { return none }
+
+  var next = self
+  if index >= @entered and step.starts_part and @entered > 0 {
+    next = try @after_field(shape.steps[@entered - 1])
+  }
+
+  next.entered = index + 1
+  next.value = try value_with(step, next.value, byte)
+  is_counted = match shape.measures {
+    :nothing => false
+    :line => byte != '\n'
+    :body => step.role is :body
+  }
+
+  if is_counted { next.counted += 1 }
+  if next.length is some(length) {
+    if next.counted > length or (byte == '\n' and next.counted < length) { return none }
+  }
+
+  next
+}
+
+// Records the field that has just ended. One that comes twice has to say the same both times.
+fn Cursor.after_field(self, last_step: Step) -> Cursor? {
+  var next = Cursor { ..self, value: 0 }
+  earlier = match last_step.role {
+    :writer => replace(edit next.sender.writer, @value)
+    :seq => replace(edit next.sender.seq, @value)
+    :length => replace(edit next.length, @value)
+    :plain | :body => none
+  }
+
+  if earlier is some(value) and value != @value { none } else { next }
+}
+
+// Returns none for a number that doesn't fit in 64 bits.
+inline fn value_with(step: Step, value: u64, byte: u8) -> u64? {
+  match step.role {
+    :seq | :length => (try value.checked_mul(10)).checked_add(byte - '0')
+    :writer => (value ^ u64(byte)) *% 0x100_0000_01b3
+    :plain | :body => value
+  }
+}

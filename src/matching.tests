@@ -1,0 +1,52 @@
+fn fits(template: Str, line: Str) -> Bool {
+  whole_match(shapes.parse("name {template}"), "{line}\n") is not none
+}
+
+test "fields come in order, and hold only their own kind of byte" {
+  template = `PAY {digits} {hex} {word}`
+  expect fits(template, "PAY 12 aF0 gw-1.a_b")
+  for line in ["PAY 1a a w", "PAY 1 g w", "PAY 1 a w!", "PAY  a w", "PAY 1 a", "PAY 1 a w "] {
+    expect not fits(template, line)
+  }
+}
+
+test "a width is exact" {
+  expect ["T 1", "T 12", "T 123"].map(line => fits(`T {digits:2}`, line)) == [false, true, false]
+}
+
+test "free text may be empty, or contain what comes after it" {
+  for memo in ["", "a end", "a end=1", "é"] {
+    expect fits(`M {text} end={digits}`, "M {memo} end=2")
+  }
+
+  expect fits(`M {text}`, "M ")
+  expect not fits(`M {text}`, "M a\nb")
+}
+
+test "a length counts the line without its newline" {
+  lines = ["M 6 a", "M 6 ab", "M 6 abc"]
+  expect lines.map(line => fits(`M {length} {text}`, line)) == [false, true, false]
+  expect fits(`M {word} {length}`, "M ab 6") and not fits(`M {word} {length}`, "M ab 5")
+}
+
+test "a length counts the body, if there is one" {
+  template = `M {length} {body};`
+  expect ["M 2 a;", "M 2 a;;", "M 2 abc;"].map(line => fits(template, line)) == [false, true, false]
+  expect fits(template, "M 0 ;")
+}
+
+test "a field that comes twice has to agree with itself" {
+  template = `M {writer}#{seq} {text} /{writer}#{seq}`
+  expect fits(template, "M a#7 hi /a#7")
+  expect not fits(template, "M a#7 hi /a#8") and not fits(template, "M a#7 hi /b#7")
+}
+
+test "a number that's too large doesn't fit" {
+  expect fits(`M {seq}`, "M 18446744073709551615")
+  expect not fits(`M {seq}`, "M 18446744073709551616")
+}
+
+test "the first shape that fits is the one" {
+  kinds = shapes.parse("number M \{digits}\nother M \{word}")
+  expect whole_match(kinds, "M 1\n")?.shape == 0 and whole_match(kinds, "M 1a\n")?.shape == 1
+}
