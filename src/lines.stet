@@ -1,0 +1,74 @@
+// Turns reads into lines. Everything else sees only these lines, which is why nothing depends on
+// how the reads were split.
+
+// A line is cut at `limit` bytes, so that a log with no newlines can't fill the memory.
+pub type LineCutter { pub readonly limit: Size, pub readonly partial: List<u8> }
+
+pub fn LineCutter.new(limit: Size) -> LineCutter { LineCutter { limit, partial: [] } }
+
+// Returns the lines that this read completes, with their newlines.
+pub fn LineCutter.feed(edit self, chunk: [u8]) -> List<List<u8>> {
+  spec expected = cut(old @limit, old @partial, chunk)
+  claim result == expected.lines and @partial == expected.partial and @limit == old @limit
+
+  var lines = List<List<u8>>()
+  for at, byte in chunk {
+    spec so_far = cut(@limit, old @partial, chunk[..at])
+
+    invariant lines == so_far.lines and @partial == so_far.partial
+
+    @partial.push(byte)
+    if byte == '\n' or @partial.size >= @limit { lines.push(replace(edit @partial, [])) }
+  }
+
+  lines
+}
+
+// Returns what has come since the last line.
+pub fn LineCutter.take_partial(edit self) -> List<u8> {
+  claim result == old @partial and @partial.is_empty()
+
+  replace(edit @partial, [])
+}
+
+pub spec data Cut { lines: List<List<u8>>, partial: List<u8> }
+
+pub spec fn cut(limit: Int, partial: [u8], bytes: [u8]) -> Cut {
+  last = bytes.last() else return Cut { lines: [], partial }
+  before = cut(limit, partial, bytes[..bytes.size - 1])
+  line = before.partial + [last]
+  if last == '\n' or line.size >= limit {
+    Cut { lines: before.lines + [line], partial: [] }
+  } else {
+    Cut { lines: before.lines, partial: line }
+  }
+}
+
+// Two reads give the same lines, and leave the same remainder, as one read of both.
+pub proof fn splitting_changes_nothing(limit: Int, partial: [u8], first: [u8], second: [u8]) {
+  spec early = cut(limit, partial, first)
+  spec late = cut(limit, early.partial, second)
+  spec whole = cut(limit, partial, first + second)
+  claim whole.lines == early.lines + late.lines and whole.partial == late.partial
+
+  if second.size > 0 {
+    splitting_changes_nothing(limit, partial, first, second[..second.size - 1])
+  }
+}
+
+// The lines and the remainder are the bytes that were read, in order.
+pub proof fn cutting_loses_nothing(limit: Int, partial: [u8], bytes: [u8]) {
+  spec after = cut(limit, partial, bytes)
+  claim after.lines.flat_map(line => line) + after.partial == partial + bytes
+
+  if bytes.size > 0 {
+    cutting_loses_nothing(limit, partial, bytes[..bytes.size - 1])
+  }
+}
+
+test "a line waits for its newline, or for the limit" {
+  var cutter = LineCutter(4)
+  expect cutter.feed("a\nb") == ["a\n".bytes]
+  expect cutter.feed("c\n\ndefgh") == ["bc\n".bytes, "\n".bytes, "defg".bytes]
+  expect cutter.take_partial() == "h"
+}
