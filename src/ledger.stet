@@ -1,0 +1,80 @@
+// Holds each byte of the log from when it's read until it's handed out. Messages and scraps are
+// made only of what it hands out, so a mistake in matching can't lose, repeat or alter a byte.
+
+// Offsets count from the start of the first log file, and go on across rotations.
+pub data Span { start: Size, end: Size }
+
+pub data Fragment { start: Size, bytes: List<u8> }
+
+// The fragments are in order of their offsets.
+pub type Ledger { pub readonly held: List<Fragment> = [], pub readonly end: Size = 0 }
+
+// Says whether these bytes, which begin at offset `start`, have `byte` at `offset`.
+pub spec fn has_byte(start: Int, bytes: [u8], offset: Int, byte: u8) -> Bool {
+  start <= offset < start + bytes.size and bytes[offset - start] == byte
+}
+
+// How many of the fragments have `byte` at `offset`.
+pub spec fn copies(fragments: [Fragment], offset: Int, byte: u8) -> Int {
+  fragments.count(fragment => has_byte(fragment.start, fragment.bytes, offset, byte))
+}
+
+pub fn Ledger.new() -> Ledger { Ledger {} }
+
+// Adds the next bytes of the log.
+pub fn Ledger.add(edit self, bytes: [u8]) {
+  claim @end == old @end + bytes.size
+  claim every offset: Size, byte: u8 {
+    copies(@held, offset, byte)
+      == copies(old @held, offset, byte) + Int(has_byte(old @end, bytes, offset, byte))
+  }
+
+  @held.push(Fragment { start: @end, bytes })
+  @end += bytes.size
+}
+
+// Hands out a span, which has to lie inside one held fragment.
+pub fn Ledger.release(edit self, span: Span) -> Fragment {
+  claim result.start == span.start and result.bytes.size == span.end - span.start
+  claim @end == old @end
+  claim every offset: Size, byte: u8 {
+    copies(@held, offset, byte) + Int(has_byte(result.start, result.bytes, offset, byte))
+      == copies(old @held, offset, byte)
+  }
+
+  index = @held.find_last_where(fragment => fragment.start <= span.start)
+    else panic("a span was released twice")
+  whole = @held.remove(index)
+  (from, to) = (span.start - whole.start, span.end - whole.start)
+  if to < from or to > whole.bytes.size { panic("a span was released twice") }
+
+  if to < whole.bytes.size {
+    @held.insert(index, Fragment { start: span.end, bytes: whole.bytes[to..] })
+  }
+
+  if from > 0 {
+    @held.insert(index, Fragment { start: whole.start, bytes: whole.bytes[..from] })
+  }
+
+  Fragment { start: span.start, bytes: whole.bytes[from..to] }
+}
+
+// Hands out the fragments that end by `offset`.
+pub fn Ledger.release_before(edit self, offset: Int) -> List<Fragment> {
+  claim result + @held == old @held and @end == old @end
+
+  count =
+    @held.find_where(fragment => fragment.start + fragment.bytes.size > offset) else @held.size
+  if count == 0 { return [] }
+  rest = @held.split_off(count)
+  replace(edit @held, rest)
+}
+
+test "what's around a released span stays held" {
+  var ledger = Ledger()
+  ledger.add("ab")
+  ledger.add("cdef")
+  expect ledger.release(Span { start: 3, end: 5 }) == Fragment { start: 3, bytes: "de".bytes }
+  expect ledger.release_before(5).map(fragment => fragment.bytes.utf8_lossy()) == ["ab", "c"]
+  expect ledger.held == [Fragment { start: 5, bytes: "f".bytes }]
+}
