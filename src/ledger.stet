@@ -59,6 +59,25 @@ pub fn Ledger.release(edit self, span: Span) -> Fragment {
   Fragment { start: span.start, bytes: whole.bytes[from..to] }
 }
 
+pub fn Ledger.release_all(edit self, spans: [Span]) -> List<Fragment> {
+  claim @end == old @end
+  claim every offset: Size, byte: u8 {
+    copies(@held, offset, byte) + copies(result, offset, byte) == copies(old @held, offset, byte)
+  }
+
+  var fragments = List<Fragment>()
+  for span in spans {
+    invariant every offset: Size, byte: u8 {
+      copies(@held, offset, byte) + copies(fragments, offset, byte)
+        == copies(old @held, offset, byte)
+    }
+
+    fragments.push(@release(span))
+  }
+
+  fragments
+}
+
 // Hands out the fragments that end by `offset`.
 pub fn Ledger.release_before(edit self, offset: Int) -> List<Fragment> {
   claim result + @held == old @held and @end == old @end

@@ -1,0 +1,12 @@
+// What can be concluded about some of the log's bytes.
+import ./ledger { Span }
+
+// Why some bytes are a scrap.
+pub type Reason =
+  | stray      // they fit no shape and no open message
+  | ambiguous  // they could be read in more than one way
+
+// A message's shape is given by its position in the list.
+pub type Verdict = message(shape: Size) | scrap(Reason)
+
+pub data Finding { verdict: Verdict, spans: List<Span> }

@@ -1,0 +1,49 @@
+// Splits a line where a header shows that another writer broke in.
+import ./shapes { Shape }
+
+// The bytes between two seams that can be seen: the end of a line, or the start of a header.
+pub data Piece {
+  start: Size,  // its offset in the log
+  bytes: [u8],
+  header_size: Size,  // 0 if it doesn't begin with a header
+}
+
+// Returns the size of the line's first piece.
+pub fn first_size(shapes: [Shape], line: [u8]) -> Size {
+  require line.size > 0
+  claim 0 < result <= line.size
+
+  // One header may contain another, as REPAY does PAY, so the search begins after it.
+  for at in max(header_size(shapes, line), 1)..line.size {
+    if header_size(shapes, line[at..]) > 0 { return at }
+  }
+
+  line.size
+}
+
+// Returns the size of the longest header that the bytes begin with, or 0.
+pub fn header_size(shapes: [Shape], bytes: [u8]) -> Size {
+  var longest: Size = 0
+  for shape in shapes {
+    if begins_with_header(shape, bytes) { longest = max(longest, shape.header_size) }
+  }
+
+  longest
+}
+
+fn begins_with_header(shape: Shape, bytes: [u8]) -> Bool {
+  if bytes.size < shape.header_size { return false }
+  for at in 0..shape.header_size {
+    if not shape.steps[at].class.has(bytes[at]) { return false }
+  }
+
+  true
+}
+
+test "a piece ends at the next whole header" {
+  kinds = shapes.parse("a PAY \{text}\nb REPAY \{text}\nc \{digits:2}:\{digits:2} \{text}")
+  expect first_size(kinds, "PAY 1PAY 2\n") == 5
+  expect first_size(kinds, "xREPAY 2\n") == 1
+  expect first_size(kinds, "REPAY 2 PAY\n") == 12
+  expect first_size(kinds, "PAY 12312:30 x\n") == 7
+}

@@ -1,0 +1,102 @@
+// Turns the bytes of a log into messages and scraps. It uses no ports, and has no clock.
+import ./findings { Finding, Verdict }
+import ./ledger { Fragment, Ledger, copies, has_byte }
+import ./lines { LineCutter }
+import ./pieces { Piece }
+import ./shapes { Shape }
+import ./tangle { Tangle }
+
+// A message or a scrap.
+pub data Record { verdict: Verdict, fragments: List<Fragment> }
+
+pub fn Record.bytes(self) -> List<u8> {
+  var bytes = List<u8>()
+  for fragment in @fragments { bytes.extend(fragment.bytes) }
+  bytes
+}
+
+pub type Untangler {
+  pub readonly shapes: List<Shape>,
+  cutter: LineCutter,
+  ledger: Ledger = Ledger(),
+  tangle: Tangle = Tangle(),
+}
+
+pub fn Untangler.new(take shapes: List<Shape>, window: Size) -> Untangler {
+  Untangler { shapes, cutter: LineCutter(window) }
+}
+
+// Takes the next read, and adds to `out` what has become certain.
+pub fn Untangler.feed(edit self, chunk: [u8], edit out: List<Record>) {
+  for line in @cutter.feed(chunk) { @add_line(line, edit out) }
+}
+
+// Adds to `out` all that's left, for when nothing that's open can be continued.
+pub fn Untangler.finish(edit self, edit out: List<Record>) {
+  @add_line(@cutter.take_partial(), edit out)
+}
+
+// How many times the records have `byte` at `offset`.
+pub spec fn emitted(records: [Record], offset: Int, byte: u8) -> Int {
+  records.sum(record => copies(record.fragments, offset, byte))
+}
+
+// How many times `byte` at `offset` has either come out or is waiting to.
+spec fn accounted(ledger: Ledger, records: [Record], offset: Int, byte: u8) -> Int {
+  copies(ledger.held, offset, byte) + emitted(records, offset, byte)
+}
+
+fn Untangler.add_line(edit self, line: [u8], edit out: List<Record>) {
+  // Each byte of the line is accounted for once, at its own offset, and nothing else changes.
+  claim @ledger.end == old @ledger.end + line.size
+  claim every offset: Size, byte: u8 {
+    accounted(@ledger, out, offset, byte)
+      == accounted(old @ledger, old out, offset, byte)
+        + Int(has_byte(old @ledger.end, line, offset, byte))
+  }
+
+  var at = 0
+  while at < line.size {
+    invariant 0 <= at <= line.size and @ledger.end == old @ledger.end + at
+    invariant every offset: Size, byte: u8 {
+      accounted(@ledger, out, offset, byte)
+        == accounted(old @ledger, old out, offset, byte)
+          + Int(has_byte(old @ledger.end, line[..at], offset, byte))
+    }
+
+    bytes = line[at..at + pieces.first_size(@shapes, line[at..])]
+    piece = Piece { start: @ledger.end, bytes, header_size: pieces.header_size(@shapes, bytes) }
+    @ledger.add(bytes)
+    found = @tangle.add(@shapes, piece)
+    release(edit @ledger, found, @tangle.horizon(), edit out)
+    at += bytes.size
+  }
+}
+
+// Hands out the bytes of each finding. What's left before the horizon is part of no finding, and
+// never will be, so it's a scrap.
+fn release(edit ledger: Ledger, found: [Finding], horizon: Size, edit out: List<Record>) {
+  claim ledger.end == old ledger.end
+  claim every offset: Size, byte: u8 {
+    accounted(ledger, out, offset, byte) == accounted(old ledger, old out, offset, byte)
+  }
+
+  for finding in found {
+    invariant every offset: Size, byte: u8 {
+      accounted(ledger, out, offset, byte) == accounted(old ledger, old out, offset, byte)
+    }
+
+    out.push(Record { verdict: finding.verdict, fragments: ledger.release_all(finding.spans) })
+  }
+
+  spec earlier = out
+  leftovers = ledger.release_before(horizon)
+  for index, fragment in leftovers {
+    invariant every offset: Size, byte: u8 {
+      emitted(out, offset, byte)
+        == emitted(earlier, offset, byte) + copies(leftovers[..index], offset, byte)
+    }
+
+    out.push(Record { verdict: :scrap(:ambiguous), fragments: [fragment] })
+  }
+}
