@@ -3,10 +3,14 @@ import ./ledger { Span }
 
 // Why some bytes are a scrap.
 pub type Reason =
-  | stray      // they fit no shape and no open message
-  | ambiguous  // they could be read in more than one way
+  | stray       // they fit no shape and no open message
+  | unfinished  // they begin a message whose end never came
+  | ambiguous   // they could be read in more than one way
 
 // A message's shape is given by its position in the list.
 pub type Verdict = message(shape: Size) | scrap(Reason)
 
 pub data Finding { verdict: Verdict, spans: List<Span> }
+
+pub fn Finding.start(self) -> Size { @spans[0].start }
+pub fn Finding.end(self) -> Size { @spans[@spans.size - 1].end }

@@ -1,23 +1,103 @@
-// Decides what each piece of the log is.
+// Keeps the readings of the log that are still in the running, and lets out what they agree on.
 import ./findings { Finding }
-import ./ledger { Span }
-import ./matching
 import ./pieces { Piece }
+import ./reading { Cost, Outlook, Reading }
+import ./search
 import ./shapes { Shape }
 
-pub type Tangle { end: Size = 0 }
+// A reading that costs this much more than the best is kept, since later pieces may prove it right.
+const slack = 1
 
-pub fn Tangle.new() -> Tangle { Tangle {} }
+pub type Tangle {
+  window: Size,  // how many bytes of log may pass before something has to be decided
+  readings: List<Reading> = [Reading {}],  // never empty
+  end: Size = 0,
+}
+
+pub fn Tangle.new(window: Size) -> Tangle { Tangle { window } }
 
 // Returns what has become certain.
 pub fn Tangle.add(edit self, shapes: [Shape], piece: Piece) -> List<Finding> {
   @end = piece.start + piece.bytes.size
-  spans: List<Span> = [Span { start: piece.start, end: @end }]
-  found = matching.whole_match(shapes, piece.bytes)
-    else return [Finding { verdict: :scrap(:stray), spans }]
+  @decide_overdue(@end - @window)
+  candidates = search.successors(replace(edit @readings, []), shapes, piece)
+  @readings = merged(contenders(candidates))
+  take_agreed(edit @readings)
+}
 
-  [Finding { verdict: :message(found.shape), spans }]
+// Decides everything, for when nothing that's open can be continued.
+pub fn Tangle.finish(edit self) -> List<Finding> {
+  @collapse(@end)
+  take_agreed(edit @readings)
 }
 
 // No later finding will have a byte from before this offset.
-pub fn Tangle.horizon(self) -> Size { @end }
+pub fn Tangle.horizon(self) -> Size {
+  var oldest = @end
+  for each in @readings { oldest = each.oldest(oldest) }
+  oldest
+}
+
+fn Tangle.decide_overdue(edit self, cutoff: Int) {
+  if @horizon() >= cutoff { return }
+
+  // A reading that's behind has had its chance, and mustn't force a decision on the others.
+  least = least_cost(@readings)
+  @readings.retain(each => each.cost == least or each.oldest(@end) >= cutoff)
+  if @horizon() < cutoff { @collapse(cutoff) }
+}
+
+// Gives up on what began before `cutoff`, and leaves one reading that stands for all the best.
+fn Tangle.collapse(edit self, cutoff: Int) {
+  for edit each in @readings { each.expire(cutoff) }
+  least = least_cost(@readings)
+  @readings.retain(each => each.cost == least)
+
+  simplest = @readings.find_min_by(each => each.drafts.size) else panic("there's always a reading")
+  var survivor = @readings.remove(simplest)
+  for rival in @readings { survivor.absorb(rival) }
+  @readings = [survivor]
+}
+
+fn least_cost(readings: [Reading]) -> Cost {
+  var least = readings[0].cost
+  for each in readings { least = min(least, each.cost) }
+  least
+}
+
+// Drops the readings that are too far behind. Once a best one has nothing open, nothing is waited
+// for, and that's all the others.
+fn contenders(take readings: List<Reading>) -> List<Reading> {
+  least = least_cost(readings)
+  is_calm = readings.any(each => each.cost == least and each.drafts.is_empty())
+  readings.retain(each => each.cost <= least + if is_calm { 0 } else { slack })
+  readings
+}
+
+// Leaves one reading for each outlook, since nothing that comes later could choose among them.
+fn merged(take readings: List<Reading>) -> List<Reading> {
+  if readings.size == 1 { return readings }
+
+  var kept = List<Reading>(), positions = Map<Outlook, Size>()
+  for each in take readings {
+    at = positions.get_or_insert(each.outlook(), kept.size)
+    if at == kept.size { kept.push(each) } else { merge(edit kept[at], each) }
+  }
+
+  kept
+}
+
+fn merge(edit kept: Reading, take rival: Reading) {
+  if rival.cost < kept.cost { kept = rival } else if rival.cost == kept.cost { kept.absorb(rival) }
+}
+
+// Removes and returns the findings that every reading has.
+fn take_agreed(edit readings: List<Reading>) -> List<Finding> {
+  shortest = readings.min_by(each => each.found.size) else panic("there's always a reading")
+  agreed = shortest.found.filter(finding => readings.all(each => each.has_found(finding)))
+  if agreed.is_empty() { return [] }
+
+  ends = Set.of(agreed.map(finding => finding.end()))
+  for edit each in readings { each.found.retain(finding => not ends.has(finding.end())) }
+  agreed.map(finding => Finding { verdict: finding.verdict, spans: finding.spans })
+}

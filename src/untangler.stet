@@ -19,11 +19,11 @@ pub type Untangler {
   pub readonly shapes: List<Shape>,
   cutter: LineCutter,
   ledger: Ledger = Ledger(),
-  tangle: Tangle = Tangle(),
+  tangle: Tangle,
 }
 
 pub fn Untangler.new(take shapes: List<Shape>, window: Size) -> Untangler {
-  Untangler { shapes, cutter: LineCutter(window) }
+  Untangler { shapes, cutter: LineCutter(window), tangle: Tangle(window) }
 }
 
 // Takes the next read, and adds to `out` what has become certain.
@@ -34,6 +34,7 @@ pub fn Untangler.feed(edit self, chunk: [u8], edit out: List<Record>) {
 // Adds to `out` all that's left, for when nothing that's open can be continued.
 pub fn Untangler.finish(edit self, edit out: List<Record>) {
   @add_line(@cutter.take_partial(), edit out)
+  release(edit @ledger, @tangle.finish(), @ledger.end, edit out)
 }
 
 // How many times the records have `byte` at `offset`.

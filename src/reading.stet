@@ -1,0 +1,80 @@
+// A reading is one way of sharing out the log's recent bytes among messages.
+import ./findings { Finding, Verdict }
+import ./ledger { Span }
+import ./matching { Progress }
+
+// A message that has begun and not ended.
+pub data Draft {
+  state: DraftState,
+  spans: List<Span> = [],
+  // Equally good readings gave it different bytes. It's still followed, so that its later
+  // fragments aren't taken for another message's, but it will never come out.
+  is_disputed: Bool = false,
+}
+
+// All about a draft that decides what can follow.
+pub data DraftState { start: Size, progress: Progress }
+
+// How much a reading has to suppose that the log doesn't show.
+pub type Cost = Int
+
+pub const stray_cost: Cost = 3
+
+pub data Reading {
+  drafts: List<Draft> = [],  // oldest first
+  // What it has concluded that hasn't come out yet, in order of where each finding ends.
+  found: List<Frozen<Finding>> = [],
+  cost: Cost = 0,
+}
+
+// Two readings with the same outlook can go on in just the same ways.
+pub data Outlook { drafts: List<DraftState> }
+
+pub fn Reading.outlook(self) -> Outlook {
+  Outlook { drafts: @drafts.map(draft => copy draft.state) }
+}
+
+pub fn Reading.has_found(self, finding: Frozen<Finding>) -> Bool {
+  claim if result { @found.has(finding) }
+
+  at = @found.partition_point(each => each.end() < finding.end())
+  at < @found.size and @found[at] == finding
+}
+
+pub fn Reading.conclude(edit self, verdict: Verdict, take spans: List<Span>) {
+  finding = Frozen.of(Finding { verdict, spans })
+  @found.insert(@found.partition_point(each => each.end() < finding.end()), finding)
+}
+
+pub fn Reading.close_draft(edit self, index: Size, verdict: Verdict) {
+  draft = @drafts.remove(index)
+  if not draft.is_disputed { @conclude(verdict, take draft.spans) }
+}
+
+// Gives up on the drafts that began before `cutoff`.
+pub fn Reading.expire(edit self, cutoff: Int) {
+  while @drafts.find_where(draft => draft.state.start < cutoff) is some(index) {
+    @close_draft(index, :scrap(:unfinished))
+  }
+}
+
+// The offset of the oldest byte that this reading still has a use for.
+pub fn Reading.oldest(self, end: Size) -> Size {
+  var oldest = end
+  for draft in @drafts { oldest = min(oldest, draft.state.start) }
+  for finding in @found { oldest = min(oldest, finding.start()) }
+  oldest
+}
+
+// Makes this reading stand for an equally good one too, by withdrawing all that they differ on.
+pub fn Reading.absorb(edit self, rival: Reading) {
+  claim every finding in @found { (old @found).has(finding) and rival.found.has(finding) }
+  claim every draft in @drafts { draft.is_disputed or rival.drafts.has(draft) }
+
+  @found.retain(finding => rival.has_found(finding))
+  for edit draft in @drafts {
+    if not rival.drafts.has(draft) { draft.is_disputed = true }
+  }
+
+  @cost = min(@cost, rival.cost)
+}
