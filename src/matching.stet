@@ -50,6 +50,34 @@ pub fn Progress.push(edit self, shapes: [Shape], byte: u8) -> Bool {
   @is_possible()
 }
 
+// Where a message that was interrupted goes on. A space counts as a field here, and so does the
+// fixed text around it.
+pub type Resumption = between_fields | inside_field
+
+// Returns the progress after one more byte, if that can be taken in this way.
+pub fn Progress.resumed(self, shapes: [Shape], byte: u8, how: Resumption) -> Progress? {
+  var cursors = List<Cursor>()
+  for cursor in @cursors {
+    shape = shapes[cursor.shape]
+    cursor.each_successor(shape, byte, next => {
+      is_between = next.entered > cursor.entered and cursor.is_between_fields(shape)
+      if is_between == (how is :between_fields) { cursors.push_unique(next) }
+    })
+  }
+
+  if cursors.is_empty() { none } else { Progress { cursors } }
+}
+
+pub fn Progress.is_between_fields(self, shapes: [Shape]) -> Bool {
+  @cursors.any(cursor => cursor.is_between_fields(shapes[cursor.shape]))
+}
+
+// The end of a header doesn't count. Headers are often all alike, so if it did, one header that
+// stood alone would put every whole line after it in doubt.
+fn Cursor.is_between_fields(self, shape: Shape) -> Bool {
+  shape.header_size < @entered < shape.steps.size and shape.steps[@entered].starts_part
+}
+
 // Returns the first shape that's complete. Every shape ends with its only newline.
 pub fn Progress.finished(self, shapes: [Shape]) -> Match? {
   cursor = try @cursors.first_where(each => each.entered == shapes[each.shape].steps.size)

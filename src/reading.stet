@@ -1,7 +1,8 @@
 // A reading is one way of sharing out the log's recent bytes among messages.
+import ./cost { Cost }
 import ./findings { Finding, Verdict }
 import ./ledger { Span }
-import ./matching { Progress }
+import ./matching { Progress, Resumption }
 
 // A message that has begun and not ended.
 pub data Draft {
@@ -13,18 +14,19 @@ pub data Draft {
 }
 
 // All about a draft that decides what can follow.
-pub data DraftState { start: Size, progress: Progress }
-
-// How much a reading has to suppose that the log doesn't show.
-pub type Cost = Int
-
-pub const stray_cost: Cost = 3
+pub data DraftState {
+  start: Size,
+  waiting_since: Size,  // its start, or earlier if it was cut from a line that looked whole
+  progress: Progress,
+  // It stopped at a hidden seam, which is only between fields if that's how it goes on.
+  has_untested_seam: Bool = false,
+}
 
 pub data Reading {
   drafts: List<Draft> = [],  // oldest first
   // What it has concluded that hasn't come out yet, in order of where each finding ends.
   found: List<Frozen<Finding>> = [],
-  cost: Cost = 0,
+  cost: Cost = Cost {},
 }
 
 // Two readings with the same outlook can go on in just the same ways.
@@ -51,9 +53,16 @@ pub fn Reading.close_draft(edit self, index: Size, verdict: Verdict) {
   if not draft.is_disputed { @conclude(verdict, take draft.spans) }
 }
 
-// Gives up on the drafts that began before `cutoff`.
+pub fn Reading.resume(edit self, index: Size, how: Resumption) {
+  was_untested = replace(edit @drafts[index].state.has_untested_seam, false)
+  if was_untested and how is :inside_field { @cost.rough_seams += 1 }
+}
+
+// Gives up on the drafts that have waited since before `cutoff`.
 pub fn Reading.expire(edit self, cutoff: Int) {
-  while @drafts.find_where(draft => draft.state.start < cutoff) is some(index) {
+  while @drafts.find_where(draft => draft.state.waiting_since < cutoff) is some(index) {
+    state = @drafts[index].state
+    if state.waiting_since < state.start { @cost.charge(:needless_cut) }
     @close_draft(index, :scrap(:unfinished))
   }
 }
@@ -61,7 +70,7 @@ pub fn Reading.expire(edit self, cutoff: Int) {
 // The offset of the oldest byte that this reading still has a use for.
 pub fn Reading.oldest(self, end: Size) -> Size {
   var oldest = end
-  for draft in @drafts { oldest = min(oldest, draft.state.start) }
+  for draft in @drafts { oldest = min(oldest, draft.state.waiting_since) }
   for finding in @found { oldest = min(oldest, finding.start()) }
   oldest
 }
@@ -76,5 +85,5 @@ pub fn Reading.absorb(edit self, rival: Reading) {
     if not rival.drafts.has(draft) { draft.is_disputed = true }
   }
 
-  @cost = min(@cost, rival.cost)
+  @cost = @cost.least(rival.cost)
 }

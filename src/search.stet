@@ -1,15 +1,28 @@
 // Finds every way in which a reading can go on with the next piece.
+//
+// A piece may hold fragments of several messages. It can have any number of hidden seams after
+// which a message goes on between two fields, and then one after which it goes on inside a field.
 import ./ledger { Span }
-import ./matching { Progress }
+import ./matching { Progress, Resumption }
 import ./pieces { Piece }
-import ./reading { Draft, DraftState, Reading, stray_cost }
+import ./reading { Draft, DraftState, Reading }
 import ./shapes { Shape }
 
-type Search { shapes: [Shape], piece: Piece, results: List<Reading> = [] }
+type Search {
+  shapes: [Shape],
+  piece: Piece,
+  looks_whole: Bool,  // the piece has a shape all by itself
+  results: List<Reading> = [],
+}
+
+// A draft's turn at the piece. It has taken the bytes in `from..to`, which brought it to
+// `progress`.
+data Turn { draft: Size, from: Size, to: Size, progress: Progress }
 
 // Returns what the readings can become. One that has no place for the piece calls it a stray.
 pub fn successors(take readings: List<Reading>, shapes: [Shape], piece: Piece) -> List<Reading> {
-  var search = Search { shapes, piece }
+  looks_whole = matching.whole_match(shapes, piece.bytes) is not none
+  var search = Search { shapes, piece, looks_whole }
   for before in take readings {
     count = search.results.size
     search.explain(before)
@@ -20,32 +33,104 @@ pub fn successors(take readings: List<Reading>, shapes: [Shape], piece: Piece) -
 }
 
 fn Search.explain(edit self, before: Reading) {
-  if @piece.header_size > 0 {
-    var after = copy before
-    state = DraftState { start: @piece.start, progress: Progress(@shapes) }
-    after.drafts.push(Draft { state })
-    return @follow(after, before.drafts.size)
+  if @piece.header_size > 0 { return @begin(before, @piece.header_size) }
+
+  for index in 0..before.drafts.size {
+    for how in Resumption.all {
+      turn = @first_byte(before, index, 0, how) else continue
+      var after = copy before
+      after.resume(index, how)
+      @follow(after, turn)
+    }
   }
 
-  for index in 0..before.drafts.size { @follow(before, index) }
+  @begin(before, 1)  // The piece may begin a message that was cut off inside its header.
 }
 
-// Gives the piece to the draft at `index`, if it fits.
-fn Search.follow(edit self, before: Reading, index: Size) {
-  var progress = copy before.drafts[index].state.progress
-  if not progress.extend(@shapes, @piece.bytes) { return }
+// Starts a new draft with the piece's first `size` bytes.
+fn Search.begin(edit self, before: Reading, size: Size) {
+  var progress = Progress(@shapes)
+  if not progress.extend(@shapes, @piece.bytes[..size]) { return }
 
   var after = copy before
-  finished = progress.finished(@shapes)
-  after.drafts[index].state.progress = progress
-  after.drafts[index].spans.push(@span(0, @piece.bytes.size))
-  if finished is some(message) { after.close_draft(index, :message(message.shape)) }
+  if @piece.header_size == 0 { after.cost.charge(:torn_header) }
+  state = DraftState { start: @piece.start, waiting_since: @piece.start, progress }
+  after.drafts.push(Draft { state })
+  @follow(after, Turn { draft: before.drafts.size, from: 0, to: size, progress })
+}
+
+// Returns the start of a turn, if the draft at `index` can go on in this way with the byte at `at`.
+fn Search.first_byte(self, before: Reading, index: Size, at: Size, how: Resumption) -> Turn? {
+  progress = try before.drafts[index].state.progress.resumed(@shapes, @piece.bytes[at], how)
+  Turn { draft: index, from: at, to: at + 1, progress }
+}
+
+// Takes a turn as far as it goes, and at each byte also tries handing over to another draft.
+fn Search.follow(edit self, take before: Reading, take turn: Turn) {
+  while turn.to < @piece.bytes.size {
+    for index in 0..before.drafts.size {
+      if index != turn.draft { @hand_over(before, turn, index) }
+    }
+
+    if not turn.progress.push(@shapes, @piece.bytes[turn.to]) { return }
+    turn.to += 1
+  }
+
+  @end_piece(before, turn)
+}
+
+fn Search.hand_over(edit self, before: Reading, turn: Turn, index: Size) {
+  if @first_byte(before, index, turn.to, :between_fields) is some(next) {
+    @follow(@with_seam(before, turn, index, :between_fields), next)
+  }
+
+  var last = @first_byte(before, index, turn.to, :inside_field) else return
+  if not last.progress.extend(@shapes, @piece.bytes[last.to..]) { return }
+  last.to = @piece.bytes.size
+  @end_piece(@with_seam(before, turn, index, :inside_field), last)
+}
+
+// Returns the reading in which `turn` ends at a hidden seam, and the draft at `index` goes on.
+fn Search.with_seam(self, before: Reading, turn: Turn, index: Size, how: Resumption) -> Reading {
+  var after = copy before
+  @record(edit after, turn)
+  after.resume(index, how)
+  after.cost.seams += 1
+  if how is :between_fields and turn.progress.is_between_fields(@shapes) {
+    after.drafts[turn.draft].state.has_untested_seam = true
+  } else {
+    after.cost.rough_seams += 1
+  }
+
+  // Cutting a whole line opens one draft in place of another, and the next line could do the same.
+  // Without the older one's deadline, a writer that died would leave every later line in doubt.
+  if @looks_whole {
+    deadline = before.drafts[index].state.waiting_since
+    edit newest = after.drafts[before.drafts.size - 1].state
+    newest.waiting_since = min(newest.waiting_since, deadline)
+  }
+
+  after
+}
+
+fn Search.end_piece(edit self, take after: Reading, turn: Turn) {
+  @record(edit after, turn)
+  if turn.progress.finished(@shapes) is some(message) {
+    after.close_draft(turn.draft, :message(message.shape))
+  }
+
   @results.push(after)
+}
+
+fn Search.record(self, edit after: Reading, turn: Turn) {
+  edit draft = after.drafts[turn.draft]
+  draft.state.progress = turn.progress
+  draft.spans.push(@span(turn.from, turn.to))
 }
 
 fn Search.add_stray(edit self, take after: Reading) {
   after.conclude(:scrap(:stray), [@span(0, @piece.bytes.size)])
-  after.cost += stray_cost
+  after.cost.charge(:stray)
   @results.push(after)
 }
 

@@ -1,7 +1,8 @@
 // Keeps the readings of the log that are still in the running, and lets out what they agree on.
+import ./cost { Cost }
 import ./findings { Finding }
 import ./pieces { Piece }
-import ./reading { Cost, Outlook, Reading }
+import ./reading { Outlook, Reading }
 import ./search
 import ./shapes { Shape }
 
@@ -43,7 +44,7 @@ fn Tangle.decide_overdue(edit self, cutoff: Int) {
 
   // A reading that's behind has had its chance, and mustn't force a decision on the others.
   least = least_cost(@readings)
-  @readings.retain(each => each.cost == least or each.oldest(@end) >= cutoff)
+  @readings.retain(each => each.cost.is_within(0, least) or each.oldest(@end) >= cutoff)
   if @horizon() < cutoff { @collapse(cutoff) }
 }
 
@@ -51,7 +52,7 @@ fn Tangle.decide_overdue(edit self, cutoff: Int) {
 fn Tangle.collapse(edit self, cutoff: Int) {
   for edit each in @readings { each.expire(cutoff) }
   least = least_cost(@readings)
-  @readings.retain(each => each.cost == least)
+  @readings.retain(each => each.cost.is_within(0, least))
 
   simplest = @readings.find_min_by(each => each.drafts.size) else panic("there's always a reading")
   var survivor = @readings.remove(simplest)
@@ -61,7 +62,7 @@ fn Tangle.collapse(edit self, cutoff: Int) {
 
 fn least_cost(readings: [Reading]) -> Cost {
   var least = readings[0].cost
-  for each in readings { least = min(least, each.cost) }
+  for each in readings { least = least.least(each.cost) }
   least
 }
 
@@ -69,8 +70,8 @@ fn least_cost(readings: [Reading]) -> Cost {
 // for, and that's all the others.
 fn contenders(take readings: List<Reading>) -> List<Reading> {
   least = least_cost(readings)
-  is_calm = readings.any(each => each.cost == least and each.drafts.is_empty())
-  readings.retain(each => each.cost <= least + if is_calm { 0 } else { slack })
+  is_calm = readings.any(each => each.cost.is_within(0, least) and each.drafts.is_empty())
+  readings.retain(each => each.cost.is_within(if is_calm { 0 } else { slack }, least))
   readings
 }
 
@@ -88,7 +89,11 @@ fn merged(take readings: List<Reading>) -> List<Reading> {
 }
 
 fn merge(edit kept: Reading, take rival: Reading) {
-  if rival.cost < kept.cost { kept = rival } else if rival.cost == kept.cost { kept.absorb(rival) }
+  if not kept.cost.is_within(0, rival.cost) {
+    kept = rival
+  } else if rival.cost.is_within(0, kept.cost) {
+    kept.absorb(rival)
+  }
 }
 
 // Removes and returns the findings that every reading has.

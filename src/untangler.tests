@@ -73,12 +73,12 @@ test "a fragment that fits two open messages goes into neither" {
 }
 
 test "a later fragment can settle an earlier doubt" {
-  // The "1" fits both. Only the last piece shows whether the first message needed it.
+  // The "x" fits both. Only the lengths of the last two pieces show which one took it.
   between = "PAY c #1 cents=1 end=1\n"
-  writes: [Str] = ["BARE a n=", "BARE b", between, "1", between, " n=2\n", "3\n"]
-  expect untangle(writes).count(record => record.starts_with("bare")) == 0
-  expect untangle(["BARE a n=", "BARE b", between, "1", between, " n=2\n", "\n"])[2..]
-    == ["bare BARE b| n=2", "bare BARE a n=|1|"]
+  start = "NOTE a len=3 aNOTE b len=4 b{between}x{between}"
+  expect untangle([start, "y\n", "zzz\n"])[2..]
+    == ["note NOTE a len=3 a|x|y", "note NOTE b len=4 b|zzz"]
+  expect untangle([start, "yy\n", "zz\n"])[2..].all(record => record.starts_with("(ambiguous)"))
 }
 
 test "a beginning is given up when the window has passed" {
@@ -90,4 +90,44 @@ test "a beginning is given up when the window has passed" {
 
 test "a last line without its newline is unfinished" {
   expect untangle(["BARE a n=1"]) == ["(unfinished) BARE a n=1"]
+}
+
+test "a seam that nothing marks is found by field order or by length" {
+  expect untangle(["PAY a #1 ce", "BARE b ", "nts=5 end=1\n", "n=2\n"])
+    == ["pay PAY a #1 ce|nts=5 end=1", "bare BARE b |n=2"]
+  expect untangle(["NOTE a len=9 pay", "NOTE b len=6 ref", "ments!\n", "und\n"])
+    == ["note NOTE a len=9 pay|ments!", "note NOTE b len=6 ref|und"]
+}
+
+test "a header that was cut in two is put together" {
+  expect untangle(["PA", "BARE b n=1\n", "Y a #1 cents=5 end=1\n"])
+    == ["bare BARE b n=1", "pay PA|Y a #1 cents=5 end=1"]
+}
+
+test "a line that looks whole is doubted if its last fields could be another message's" {
+  expect untangle(["BARE a ", "BARE b ", "n=1\n", "n=2\n"])
+    == ["(ambiguous) BARE a ", "(ambiguous) BARE b n=1", "(ambiguous) n=2"]
+}
+
+test "a line that looks whole is believed if it would have to be cut inside a field" {
+  expect untangle(["BARE a n=12", "BARE b n=7\n", "34\n"]).sorted()
+    == ["bare BARE a n=12|34", "bare BARE b n=7"]
+}
+
+test "amounts aren't guessed when two writers take turns, field by field" {
+  writes: [Str] = ["PAY a #1 ", "PAY b #7 ", "cents=5 ", "cents=6 ", "end=1\n", "end=7\n"]
+  expect untangle(writes).all(record => record.starts_with("(ambiguous)"))
+}
+
+test "digits aren't guessed when they fit on either side of a seam" {
+  writes: [Str] = ["PAY a #1 cents=12", "PAY b #7 cents=7", "34 end=1\n", " end=7\n"]
+  expect untangle(writes).all(record => record.starts_with("(ambiguous)"))
+}
+
+test "a writer that dies costs only its own message" {
+  window = each(100, 10_000)
+  lines = List.filled_by(40, index => "BARE b{index} n={index}\n")
+  records = untangle(["BARE a ", lines.join("")], window)
+  expect records.count(record => record.starts_with("bare")) == 40
+  expect records.has("(unfinished) BARE a ") and records.size == 41
 }

@@ -1,0 +1,32 @@
+// How much a reading has to suppose that the log doesn't show.
+//
+// A seam is hidden if one writer's bytes follow another's with no header or newline to mark the
+// place. Some writers make a write for each field, so that hidden seams between fields are
+// everywhere. Others are cut off at any byte, but seldom. The log doesn't say which kind it has, so
+// there's a measure for each, and a reading is among the best if it's best by either.
+pub data Cost {
+  seams: Int = 0,        // all hidden seams
+  rough_seams: Int = 0,  // only those that aren't between fields, in both messages
+}
+
+// What else a reading may have to suppose, and how many seams that's worth by both measures.
+pub table Oddity | weight: Int {
+  needless_cut   | 1  // a line that looked whole was cut, and its beginning was never continued
+  torn_header    | 2
+  stray          | 3
+}
+
+pub fn Cost.charge(edit self, oddity: Oddity) {
+  @seams += oddity.weight
+  @rough_seams += oddity.weight
+}
+
+// The lower of the two by each measure.
+pub fn Cost.least(self, other: Cost) -> Cost {
+  Cost { seams: min(@seams, other.seams), rough_seams: min(@rough_seams, other.rough_seams) }
+}
+
+// With no slack, this says that `other` isn't better by both measures.
+pub fn Cost.is_within(self, slack: Int, other: Cost) -> Bool {
+  @seams <= other.seams + slack or @rough_seams <= other.rough_seams + slack
+}
