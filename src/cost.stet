@@ -12,6 +12,8 @@ pub data Cost {
 // What else a reading may have to suppose, and how many seams that's worth by both measures.
 pub table Oddity | weight: Int {
   needless_cut   | 1  // a line that looked whole was cut, and its beginning was never continued
+  sequence_gap   | 1  // a writer's sequence number didn't go up by one
+  out_of_turn    | 2  // a writer began a message before it had finished the last
   torn_header    | 2
   stray          | 3
 }

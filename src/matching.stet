@@ -84,6 +84,12 @@ pub fn Progress.finished(self, shapes: [Shape]) -> Match? {
   Match { shape: cursor.shape, sender: cursor.sender }
 }
 
+// Returns what the bytes so far say about their sender, if they say the same however they're read.
+pub fn Progress.sender(self) -> Sender? {
+  sender = (try @cursors.first()).sender
+  if @cursors.all(cursor => cursor.sender == sender) { sender } else { none }
+}
+
 // Returns the first shape that these bytes are a whole message of.
 pub fn whole_match(shapes: [Shape], bytes: [u8]) -> Match? {
   var progress = Progress.new(shapes)

@@ -2,7 +2,8 @@
 import ./cost { Cost }
 import ./findings { Finding, Verdict }
 import ./ledger { Span }
-import ./matching { Progress, Resumption }
+import ./matching { Match, Progress, Resumption }
+import ./sequences { Latest, Sequences }
 
 // A message that has begun and not ended.
 pub data Draft {
@@ -26,14 +27,15 @@ pub data Reading {
   drafts: List<Draft> = [],  // oldest first
   // What it has concluded that hasn't come out yet, in order of where each finding ends.
   found: List<Frozen<Finding>> = [],
+  recent: List<Latest> = [],  // the sequence numbers that it doesn't yet share with the others
   cost: Cost = Cost {},
 }
 
 // Two readings with the same outlook can go on in just the same ways.
-pub data Outlook { drafts: List<DraftState> }
+pub data Outlook { drafts: List<DraftState>, recent: List<Latest> }
 
 pub fn Reading.outlook(self) -> Outlook {
-  Outlook { drafts: @drafts.map(draft => copy draft.state) }
+  Outlook { drafts: @drafts.map(draft => copy draft.state), recent: @recent }
 }
 
 pub fn Reading.has_found(self, finding: Frozen<Finding>) -> Bool {
@@ -48,9 +50,41 @@ pub fn Reading.conclude(edit self, verdict: Verdict, take spans: List<Span>) {
   @found.insert(@found.partition_point(each => each.end() < finding.end()), finding)
 }
 
-pub fn Reading.close_draft(edit self, index: Size, verdict: Verdict) {
+fn Reading.close_draft(edit self, index: Size, verdict: Verdict) {
   draft = @drafts.remove(index)
   if not draft.is_disputed { @conclude(verdict, take draft.spans) }
+}
+
+// Closes a draft that has become a whole message, and weighs it against its writer's others.
+pub fn Reading.complete(edit self, index: Size, message: Match, agreed: Sequences) {
+  start = @drafts[index].state.start
+  @close_draft(index, :message(message.shape))
+
+  writer = message.sender.writer else return
+  previous = agreed.get(@recent, writer)
+  if message.sender.seq is some(seq) {
+    if previous is some(last) and not sequences.is_next(last, seq) { @cost.charge(:sequence_gap) }
+    sequences.note(edit @recent, Latest { writer, seq })
+  }
+
+  // A writer writes one message at a time, so one that it began earlier will never be finished.
+  for at in reverse 0..@drafts.size {
+    other = @drafts[at].state.progress.sender() else continue
+    if other.writer != writer { continue }
+
+    has_restarted = message.sender.seq is some(seq)
+      and (other.seq else previous) is some(reached)
+      and seq <= reached
+    is_older = @drafts[at].state.start < start
+    if not (is_older and has_restarted) { @cost.charge(:out_of_turn) }
+    if is_older { @abandon(at) }
+  }
+}
+
+fn Reading.abandon(edit self, index: Size) {
+  state = @drafts[index].state
+  if state.waiting_since < state.start { @cost.charge(:needless_cut) }
+  @close_draft(index, :scrap(:unfinished))
 }
 
 pub fn Reading.resume(edit self, index: Size, how: Resumption) {
@@ -61,9 +95,7 @@ pub fn Reading.resume(edit self, index: Size, how: Resumption) {
 // Gives up on the drafts that have waited since before `cutoff`.
 pub fn Reading.expire(edit self, cutoff: Int) {
   while @drafts.find_where(draft => draft.state.waiting_since < cutoff) is some(index) {
-    state = @drafts[index].state
-    if state.waiting_since < state.start { @cost.charge(:needless_cut) }
-    @close_draft(index, :scrap(:unfinished))
+    @abandon(index)
   }
 }
 

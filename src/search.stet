@@ -6,10 +6,12 @@ import ./ledger { Span }
 import ./matching { Progress, Resumption }
 import ./pieces { Piece }
 import ./reading { Draft, DraftState, Reading }
+import ./sequences { Sequences }
 import ./shapes { Shape }
 
 type Search {
   shapes: [Shape],
+  sequences: read Sequences,
   piece: Piece,
   looks_whole: Bool,  // the piece has a shape all by itself
   results: List<Reading> = [],
@@ -20,9 +22,14 @@ type Search {
 data Turn { draft: Size, from: Size, to: Size, progress: Progress }
 
 // Returns what the readings can become. One that has no place for the piece calls it a stray.
-pub fn successors(take readings: List<Reading>, shapes: [Shape], piece: Piece) -> List<Reading> {
+pub fn successors(
+  take readings: List<Reading>,
+  shapes: [Shape],
+  sequences: Sequences,
+  piece: Piece,
+) -> List<Reading> {
   looks_whole = matching.whole_match(shapes, piece.bytes) is not none
-  var search = Search { shapes, piece, looks_whole }
+  var search = Search { shapes, sequences, piece, looks_whole }
   for before in take readings {
     count = search.results.size
     search.explain(before)
@@ -116,7 +123,7 @@ fn Search.with_seam(self, before: Reading, turn: Turn, index: Size, how: Resumpt
 fn Search.end_piece(edit self, take after: Reading, turn: Turn) {
   @record(edit after, turn)
   if turn.progress.finished(@shapes) is some(message) {
-    after.close_draft(turn.draft, :message(message.shape))
+    after.complete(turn.draft, message, @sequences)
   }
 
   @results.push(after)

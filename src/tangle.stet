@@ -4,6 +4,7 @@ import ./findings { Finding }
 import ./pieces { Piece }
 import ./reading { Outlook, Reading }
 import ./search
+import ./sequences { Sequences }
 import ./shapes { Shape }
 
 // A reading that costs this much more than the best is kept, since later pieces may prove it right.
@@ -12,6 +13,7 @@ const slack = 1
 pub type Tangle {
   window: Size,  // how many bytes of log may pass before something has to be decided
   readings: List<Reading> = [Reading {}],  // never empty
+  sequences: Sequences = Sequences(),
   end: Size = 0,
 }
 
@@ -21,8 +23,9 @@ pub fn Tangle.new(window: Size) -> Tangle { Tangle { window } }
 pub fn Tangle.add(edit self, shapes: [Shape], piece: Piece) -> List<Finding> {
   @end = piece.start + piece.bytes.size
   @decide_overdue(@end - @window)
-  candidates = search.successors(replace(edit @readings, []), shapes, piece)
+  candidates = search.successors(replace(edit @readings, []), shapes, @sequences, piece)
   @readings = merged(contenders(candidates))
+  @share_sequences()
   take_agreed(edit @readings)
 }
 
@@ -58,6 +61,12 @@ fn Tangle.collapse(edit self, cutoff: Int) {
   var survivor = @readings.remove(simplest)
   for rival in @readings { survivor.absorb(rival) }
   @readings = [survivor]
+}
+
+fn Tangle.share_sequences(edit self) {
+  agreed = @readings[0].recent.filter(latest => @readings.all(each => each.recent.has(latest)))
+  for latest in agreed { @sequences.put(latest) }
+  for edit each in @readings { each.recent.retain(latest => not agreed.has(latest)) }
 }
 
 fn least_cost(readings: [Reading]) -> Cost {

@@ -2,6 +2,7 @@ const kinds = """
   pay   PAY \{writer} #\{seq} cents=\{digits} end=\{seq}
   note  NOTE \{writer} len=\{length} \{body}
   bare  BARE \{word} n=\{digits}
+  tick  TICK \{writer} #\{seq} n=\{digits}
   """
 
 // Describes a record with a bar between its fragments, as in "pay PAY a #1 |cents=5 end=1".
@@ -130,4 +131,29 @@ test "a writer that dies costs only its own message" {
   records = untangle(["BARE a ", lines.join("")], window)
   expect records.count(record => record.starts_with("bare")) == 40
   expect records.has("(unfinished) BARE a ") and records.size == 41
+}
+
+test "a fragment goes to the writer whose next sequence number it has" {
+  earlier = "TICK a #40 n=1\nTICK b #76 n=2\n"
+  expect untangle([earlier, "TICK a #", "TICK b #", "41 n=3\n", "77 n=4\n"])[2..].sorted()
+    == ["tick TICK a #|41 n=3", "tick TICK b #|77 n=4"]
+  expect untangle([earlier, "TICK a #", "TICK b #", "50 n=3\n", "80 n=4\n"])[2..]
+    .all(record => record.starts_with("(ambiguous)"))
+}
+
+test "a writer's next message shows that its last one had ended" {
+  // The first line looks like a whole message of b's, until a goes on before the leftover comes.
+  writes: [Str] = ["NOTE a len=4 ab", "NOTE b len=4 cd", "ef\n", "NOTE a len=1 !\n", "gh\n"]
+  expect untangle(writes)
+    == ["note NOTE a len=4 ab|ef", "note NOTE a len=1 !", "note NOTE b len=4 cd|gh"]
+}
+
+test "a writer that restarts has abandoned its open message" {
+  expect untangle(["TICK a #9 ", "TICK b #1 n=1\n", "TICK a #1 n=2\n", "TICK b #2 n=3\n"]).sorted()
+    == ["(unfinished) TICK a #9 ", "tick TICK a #1 n=2", "tick TICK b #1 n=1", "tick TICK b #2 n=3"]
+}
+
+test "a gap in the sequence numbers loses nothing" {
+  expect untangle(["TICK a #1 n=1\n", "TICK a #5 n", "BARE b n=1\n", "=2\n"]).last()
+    == "tick TICK a #5 n|=2"
 }
