@@ -3,9 +3,10 @@ import ./ledger { Span }
 
 // Why some bytes are a scrap.
 pub type Reason =
-  | stray       // they fit no shape and no open message
-  | unfinished  // they begin a message whose end never came
-  | ambiguous   // they could be read in more than one way
+  | stray        // they fit no shape and no open message
+  | unfinished   // they begin a message whose end never came
+  | ambiguous    // they could be read in more than one way
+  | too_tangled  // they came while there were too many readings to follow
 
 // A message's shape is given by its position in the list.
 pub type Verdict = message(shape: Size) | scrap(Reason)

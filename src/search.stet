@@ -9,11 +9,22 @@ import ./reading { Draft, DraftState, Reading }
 import ./sequences { Sequences }
 import ./shapes { Shape }
 
+// The search can take exponential time, so it's stopped after about this many bytes' worth of
+// matching. It's counted and not timed, so that every run stops at the same place.
+const base_effort = 4_000_000
+const effort_per_byte = 1000
+const effort_per_seam = 100
+const max_seams = 200  // in one piece, which bounds the recursion
+
+pub data TooTangled {}
+
 type Search {
   shapes: [Shape],
   sequences: read Sequences,
   piece: Piece,
   looks_whole: Bool,  // the piece has a shape all by itself
+  effort_left: Int,
+  depth: Int = 0,
   results: List<Reading> = [],
 }
 
@@ -29,7 +40,8 @@ pub fn successors(
   piece: Piece,
 ) -> List<Reading> {
   looks_whole = matching.whole_match(shapes, piece.bytes) is not none
-  var search = Search { shapes, sequences, piece, looks_whole }
+  effort_left = base_effort + effort_per_byte * piece.bytes.size
+  var search = Search { shapes, sequences, piece, looks_whole, effort_left }
   for before in take readings {
     count = search.results.size
     search.explain(before)
@@ -75,6 +87,7 @@ fn Search.first_byte(self, before: Reading, index: Size, at: Size, how: Resumpti
 // Takes a turn as far as it goes, and at each byte also tries handing over to another draft.
 fn Search.follow(edit self, take before: Reading, take turn: Turn) {
   while turn.to < @piece.bytes.size {
+    @spend(before.drafts.size)
     for index in 0..before.drafts.size {
       if index != turn.draft { @hand_over(before, turn, index) }
     }
@@ -88,12 +101,20 @@ fn Search.follow(edit self, take before: Reading, take turn: Turn) {
 
 fn Search.hand_over(edit self, before: Reading, turn: Turn, index: Size) {
   if @first_byte(before, index, turn.to, :between_fields) is some(next) {
+    @spend(effort_per_seam)
+    @depth += 1
     @follow(@with_seam(before, turn, index, :between_fields), next)
+    @depth -= 1
   }
 
   var last = @first_byte(before, index, turn.to, :inside_field) else return
-  if not last.progress.extend(@shapes, @piece.bytes[last.to..]) { return }
-  last.to = @piece.bytes.size
+  while last.to < @piece.bytes.size {
+    @spend(1)
+    if not last.progress.push(@shapes, @piece.bytes[last.to]) { return }
+    last.to += 1
+  }
+
+  @spend(effort_per_seam)
   @end_piece(@with_seam(before, turn, index, :inside_field), last)
 }
 
@@ -139,6 +160,11 @@ fn Search.add_stray(edit self, take after: Reading) {
   after.conclude(:scrap(:stray), [@span(0, @piece.bytes.size)])
   after.cost.charge(:stray)
   @results.push(after)
+}
+
+fn Search.spend(edit self, effort: Size) {
+  @effort_left -= effort
+  if @effort_left < 0 or @depth > max_seams { fail TooTangled {} }
 }
 
 fn Search.span(self, from: Size, to: Size) -> Span {

@@ -1,19 +1,32 @@
 // Keeps the readings of the log that are still in the running, and lets out what they agree on.
 import ./cost { Cost }
 import ./findings { Finding }
+import ./ledger { Span }
+import ./matching
 import ./pieces { Piece }
 import ./reading { Outlook, Reading }
-import ./search
+import ./search { TooTangled }
 import ./sequences { Sequences }
 import ./shapes { Shape }
 
 // A reading that costs this much more than the best is kept, since later pieces may prove it right.
 const slack = 1
 
+const max_readings = 512
+const max_drafts = 128
+
+// After it has lost track, this many whole lines in a row show that the log is calm again.
+const calm_lines = 32
+
+// Fragments of the messages that were open when it lost track are still to come, and could be taken
+// for parts of new ones. So until each header has had its newline, it only counts those.
+data LostTrack { open_count: Int, whole_lines: Size = 0 }
+
 pub type Tangle {
   window: Size,  // how many bytes of log may pass before something has to be decided
   readings: List<Reading> = [Reading {}],  // never empty
   sequences: Sequences = Sequences(),
+  lost_track: LostTrack? = none,
   end: Size = 0,
 }
 
@@ -22,16 +35,24 @@ pub fn Tangle.new(window: Size) -> Tangle { Tangle { window } }
 // Returns what has become certain.
 pub fn Tangle.add(edit self, shapes: [Shape], piece: Piece) -> List<Finding> {
   @end = piece.start + piece.bytes.size
-  @decide_overdue(@end - @window)
-  candidates = search.successors(replace(edit @readings, []), shapes, @sequences, piece)
-  @readings = merged(contenders(candidates))
-  @share_sequences()
-  take_agreed(edit @readings)
+  if @lost_track is none {
+    @decide_overdue(@end - @window)
+    open_count = @readings.map(each => each.drafts.size).max() else 0
+    @advance(shapes, piece) catch TooTangled {} {
+      self = Tangle { window: @window, lost_track: LostTrack { open_count }, end: @end }
+    }
+  }
+
+  if @lost_track is none { return take_agreed(edit @readings) }
+
+  @wait_for_calm(shapes, piece)
+  [Finding { verdict: :scrap(:too_tangled), spans: [Span { start: piece.start, end: @end }] }]
 }
 
 // Decides everything, for when nothing that's open can be continued.
 pub fn Tangle.finish(edit self) -> List<Finding> {
   @collapse(@end)
+  @lost_track = none
   take_agreed(edit @readings)
 }
 
@@ -40,6 +61,26 @@ pub fn Tangle.horizon(self) -> Size {
   var oldest = @end
   for each in @readings { oldest = each.oldest(oldest) }
   oldest
+}
+
+fn Tangle.advance(edit self, shapes: [Shape], piece: Piece) {
+  candidates = search.successors(replace(edit @readings, []), shapes, @sequences, piece)
+  @readings = merged(contenders(candidates))
+  if @readings.size > max_readings { keep_best(edit @readings) }
+  if @readings.size > max_readings or @readings.any(each => each.drafts.size > max_drafts) {
+    fail TooTangled {}
+  }
+
+  @share_sequences()
+}
+
+fn Tangle.wait_for_calm(edit self, shapes: [Shape], piece: Piece) {
+  edit lost = @lost_track else return
+  if piece.header_size > 0 { lost.open_count += 1 }
+  if piece.bytes.ends_with("\n") { lost.open_count -= 1 }
+  looks_whole = matching.whole_match(shapes, piece.bytes) is not none
+  lost.whole_lines = if looks_whole { lost.whole_lines + 1 } else { 0 }
+  if lost.open_count <= 0 or lost.whole_lines == calm_lines { @lost_track = none }
 }
 
 fn Tangle.decide_overdue(edit self, cutoff: Int) {
@@ -54,8 +95,7 @@ fn Tangle.decide_overdue(edit self, cutoff: Int) {
 // Gives up on what began before `cutoff`, and leaves one reading that stands for all the best.
 fn Tangle.collapse(edit self, cutoff: Int) {
   for edit each in @readings { each.expire(cutoff) }
-  least = least_cost(@readings)
-  @readings.retain(each => each.cost.is_within(0, least))
+  keep_best(edit @readings)
 
   simplest = @readings.find_min_by(each => each.drafts.size) else panic("there's always a reading")
   var survivor = @readings.remove(simplest)
@@ -73,6 +113,11 @@ fn least_cost(readings: [Reading]) -> Cost {
   var least = readings[0].cost
   for each in readings { least = least.least(each.cost) }
   least
+}
+
+fn keep_best(edit readings: List<Reading>) {
+  least = least_cost(readings)
+  readings.retain(each => each.cost.is_within(0, least))
 }
 
 // Drops the readings that are too far behind. Once a best one has nothing open, nothing is waited

@@ -157,3 +157,19 @@ test "a gap in the sequence numbers loses nothing" {
   expect untangle(["TICK a #1 n=1\n", "TICK a #5 n", "BARE b n=1\n", "=2\n"]).last()
     == "tick TICK a #5 n|=2"
 }
+
+test "with too many readings it gives up, until every open message has ended" {
+  beginnings = List.filled_by(12, index => "BARE w{index} ").join("")
+  ends = List.filled_by(11, index => "n={index}\n").join("")
+
+  // The last end lands in a new line, which then looks whole.
+  records = untangle([beginnings, ends, "BARE x ", "n=11\n", "n=12\n", "BARE y n=13\n"])
+  expect records.filter(record => not record.starts_with("(")) == ["bare BARE y n=13"]
+  expect records.has("(too_tangled) BARE x n=11")
+}
+
+test "after giving up, it trusts whole lines again even if some messages never end" {
+  lines = List.filled_by(40, index => "PAY a #{index} cents=1 end={index}\n").join("")
+  records = untangle(["BARE w ".repeat(200), "\n", lines], window: 10_000)
+  expect records.count(record => record.starts_with("pay")) == 8
+}
