@@ -13,10 +13,12 @@ pub data Cost {
 pub table Oddity | weight: Int {
   needless_cut   | 1  // a line that looked whole was cut, and its beginning was never continued
   sequence_gap   | 1  // a writer's sequence number didn't go up by one
-  out_of_turn    | 2  // a writer began a message before it had finished the last
-  torn_header    | 2
+  out_of_turn    | 1  // a writer began a message before it had finished the last
   stray          | 3
 }
+
+// A reading that's this many seams behind is kept, since later pieces may prove it right.
+pub const slack = 1
 
 pub fn Cost.charge(edit self, oddity: Oddity) {
   @seams += oddity.weight
@@ -28,7 +30,8 @@ pub fn Cost.least(self, other: Cost) -> Cost {
   Cost { seams: min(@seams, other.seams), rough_seams: min(@rough_seams, other.rough_seams) }
 }
 
-// With no slack, this says that `other` isn't better by both measures.
-pub fn Cost.is_within(self, slack: Int, other: Cost) -> Bool {
-  @seams <= other.seams + slack or @rough_seams <= other.rough_seams + slack
+// Only the first measure gets the margin. With none, this says that `other` isn't better by both
+// measures.
+pub fn Cost.is_within(self, margin: Int, other: Cost) -> Bool {
+  @seams <= other.seams + margin or @rough_seams <= other.rough_seams
 }

@@ -75,7 +75,9 @@ pub fn Progress.is_between_fields(self, shapes: [Shape]) -> Bool {
 // The end of a header doesn't count. Headers are often all alike, so if it did, one header that
 // stood alone would put every whole line after it in doubt.
 fn Cursor.is_between_fields(self, shape: Shape) -> Bool {
-  shape.header_size < @entered < shape.steps.size and shape.steps[@entered].starts_part
+  shape.header_size < @entered < shape.steps.size
+    and shape.steps[@entered].starts_part
+    and @after_field(shape.steps[@entered - 1]) is not none
 }
 
 // Returns the first shape that's complete. Every shape ends with its only newline.
@@ -135,14 +137,16 @@ inline fn Cursor.taking(self, shape: Shape, index: Size, byte: u8) -> Cursor? {
   next
 }
 
-// Records the field that has just ended. One that comes twice has to say the same both times.
+// Records the field that has just ended. One that comes twice has to say the same both times, and
+// a body has to have its declared length.
 fn Cursor.after_field(self, last_step: Step) -> Cursor? {
   var next = Cursor { ..self, value: 0 }
   earlier = match last_step.role {
     :writer => replace(edit next.sender.writer, @value)
     :seq => replace(edit next.sender.seq, @value)
     :length => replace(edit next.length, @value)
-    :plain | :body => none
+    :body => return if @length == u64(@counted) { next } else { none }
+    :plain => none
   }
 
   if earlier is some(value) and value != @value { none } else { next }

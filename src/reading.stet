@@ -19,9 +19,15 @@ pub data DraftState {
   start: Size,
   waiting_since: Size,  // its start, or earlier if it was cut from a line that looked whole
   progress: Progress,
-  // It stopped at a hidden seam, which is only between fields if that's how it goes on.
-  has_untested_seam: Bool = false,
+  tears: Tears = :smooth,
+  may_be_lost: Bool = false,  // a stray has come since it began, and may have held the rest of it
 }
+
+// Where a draft has been torn so far.
+pub type Tears =
+  | smooth    // only between fields
+  | untested  // last at a hidden seam, which only counts as smooth if it goes on between fields
+  | rough     // inside a field
 
 pub data Reading {
   drafts: List<Draft> = [],  // oldest first
@@ -76,7 +82,8 @@ pub fn Reading.complete(edit self, index: Size, message: Match, agreed: Sequence
       and (other.seq else previous) is some(reached)
       and seq <= reached
     is_older = @drafts[at].state.start < start
-    if not (is_older and has_restarted) { @cost.charge(:out_of_turn) }
+    is_explained = is_older and (has_restarted or @drafts[at].state.may_be_lost)
+    if not is_explained { @cost.charge(:out_of_turn) }
     if is_older { @abandon(at) }
   }
 }
@@ -88,8 +95,22 @@ fn Reading.abandon(edit self, index: Size) {
 }
 
 pub fn Reading.resume(edit self, index: Size, how: Resumption) {
-  was_untested = replace(edit @drafts[index].state.has_untested_seam, false)
-  if was_untested and how is :inside_field { @cost.rough_seams += 1 }
+  edit tears = @drafts[index].state.tears
+  if tears is :untested and how is :inside_field { @cost.rough_seams += 1 }
+  tears = if tears is :rough or how is :inside_field { :rough } else { :smooth }
+}
+
+// Notes that the newest draft, whose line looks whole, is being cut so that another can have part.
+pub fn Reading.doubt_newest(edit self, in_favor_of: Size) {
+  // That's enough to doubt the line, but never to make other messages of it.
+  newest = @drafts.size - 1
+  @drafts[newest].is_disputed = true
+  @drafts[in_favor_of].is_disputed = true
+
+  // This opens one draft in place of another, and the next line could do the same. Without the
+  // older one's deadline, a writer that died would leave every later line in doubt.
+  deadline = @drafts[in_favor_of].state.waiting_since
+  @drafts[newest].state.waiting_since = min(@drafts[newest].state.waiting_since, deadline)
 }
 
 // Gives up on the drafts that have waited since before `cutoff`.

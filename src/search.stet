@@ -1,7 +1,8 @@
 // Finds every way in which a reading can go on with the next piece.
 //
-// A piece may hold fragments of several messages. It can have any number of hidden seams after
-// which a message goes on between two fields, and then one after which it goes on inside a field.
+// A piece may hold fragments of several messages. It can have any number of smooth seams, or one
+// rough one. A seam is smooth if no open message has been torn inside a field.
+import ./cost { Cost, slack }
 import ./ledger { Span }
 import ./matching { Progress, Resumption }
 import ./pieces { Piece }
@@ -24,7 +25,9 @@ type Search {
   piece: Piece,
   looks_whole: Bool,  // the piece has a shape all by itself
   effort_left: Int,
-  depth: Int = 0,
+  allows_seams: Bool = false,
+  least: Cost? = none,    // the least cost of any result so far
+  smooth_seams: Int = 0,  // in this piece, on the way to the current turn
   results: List<Reading> = [],
 }
 
@@ -42,6 +45,12 @@ pub fn successors(
   looks_whole = matching.whole_match(shapes, piece.bytes) is not none
   effort_left = base_effort + effort_per_byte * piece.bytes.size
   var search = Search { shapes, sequences, piece, looks_whole, effort_left }
+
+  // The ways with no hidden seam are quick to find, and their cost rules out most of the others.
+  for before in readings { search.explain(before) }
+  search.results.clear()
+  search.allows_seams = true
+
   for before in take readings {
     count = search.results.size
     search.explain(before)
@@ -72,7 +81,6 @@ fn Search.begin(edit self, before: Reading, size: Size) {
   if not progress.extend(@shapes, @piece.bytes[..size]) { return }
 
   var after = copy before
-  if @piece.header_size == 0 { after.cost.charge(:torn_header) }
   state = DraftState { start: @piece.start, waiting_since: @piece.start, progress }
   after.drafts.push(Draft { state })
   @follow(after, Turn { draft: before.drafts.size, from: 0, to: size, progress })
@@ -88,8 +96,10 @@ fn Search.first_byte(self, before: Reading, index: Size, at: Size, how: Resumpti
 fn Search.follow(edit self, take before: Reading, take turn: Turn) {
   while turn.to < @piece.bytes.size {
     @spend(before.drafts.size)
-    for index in 0..before.drafts.size {
-      if index != turn.draft { @hand_over(before, turn, index) }
+    if @can_afford_seam(before.cost, is_smooth: true) {
+      for index in 0..before.drafts.size {
+        if index != turn.draft { @hand_over(before, turn, index) }
+      }
     }
 
     if not turn.progress.push(@shapes, @piece.bytes[turn.to]) { return }
@@ -100,44 +110,75 @@ fn Search.follow(edit self, take before: Reading, take turn: Turn) {
 }
 
 fn Search.hand_over(edit self, before: Reading, turn: Turn, index: Size) {
-  if @first_byte(before, index, turn.to, :between_fields) is some(next) {
-    @spend(effort_per_seam)
-    @depth += 1
-    @follow(@with_seam(before, turn, index, :between_fields), next)
-    @depth -= 1
+  for how in Resumption.all {
+    var next = @first_byte(before, index, turn.to, how) else continue
+    is_smooth = how is :between_fields and @is_all_smooth(before, turn)
+    if is_smooth {
+      @spend(effort_per_seam)
+      @smooth_seams += 1
+      @follow(@with_seam(before, turn, index, how, is_smooth), next)
+      @smooth_seams -= 1
+    } else if @allows_rough_seam(before, turn) and @take_rest(edit next) {
+      @spend(effort_per_seam)
+      @end_piece(@with_seam(before, turn, index, how, is_smooth), next)
+    }
+  }
+}
+
+fn Search.can_afford_seam(self, cost: Cost, is_smooth: Bool) -> Bool {
+  if not @allows_seams { return false }
+  least = @least else return true
+  after = Cost { seams: cost.seams + 1, rough_seams: cost.rough_seams + Int(not is_smooth) }
+  after.is_within(slack, least)
+}
+
+fn Search.is_all_smooth(self, before: Reading, turn: Turn) -> Bool {
+  for index, draft in before.drafts {
+    progress = if index == turn.draft { turn.progress } else { draft.state.progress }
+    if draft.state.tears is :rough or not progress.is_between_fields(@shapes) { return false }
   }
 
-  var last = @first_byte(before, index, turn.to, :inside_field) else return
-  while last.to < @piece.bytes.size {
+  true
+}
+
+// Only its writer's next message could show that a line that looks whole has a rough seam in it.
+fn Search.allows_rough_seam(self, before: Reading, turn: Turn) -> Bool {
+  @smooth_seams == 0
+    and @can_afford_seam(before.cost, is_smooth: false)
+    and (not @looks_whole or turn.progress.sender()?.writer is not none)
+}
+
+// Extends a turn to the end of the piece, and returns whether that fits.
+fn Search.take_rest(edit self, edit turn: Turn) -> Bool {
+  while turn.to < @piece.bytes.size {
     @spend(1)
-    if not last.progress.push(@shapes, @piece.bytes[last.to]) { return }
-    last.to += 1
+    if not turn.progress.push(@shapes, @piece.bytes[turn.to]) { return false }
+    turn.to += 1
   }
 
-  @spend(effort_per_seam)
-  @end_piece(@with_seam(before, turn, index, :inside_field), last)
+  true
 }
 
 // Returns the reading in which `turn` ends at a hidden seam, and the draft at `index` goes on.
-fn Search.with_seam(self, before: Reading, turn: Turn, index: Size, how: Resumption) -> Reading {
+fn Search.with_seam(
+  self,
+  before: Reading,
+  turn: Turn,
+  index: Size,
+  how: Resumption,
+  is_smooth: Bool,
+) -> Reading {
   var after = copy before
   @record(edit after, turn)
   after.resume(index, how)
   after.cost.seams += 1
-  if how is :between_fields and turn.progress.is_between_fields(@shapes) {
-    after.drafts[turn.draft].state.has_untested_seam = true
+  if is_smooth {
+    after.drafts[turn.draft].state.tears = :untested
   } else {
     after.cost.rough_seams += 1
   }
 
-  // Cutting a whole line opens one draft in place of another, and the next line could do the same.
-  // Without the older one's deadline, a writer that died would leave every later line in doubt.
-  if @looks_whole {
-    deadline = before.drafts[index].state.waiting_since
-    edit newest = after.drafts[before.drafts.size - 1].state
-    newest.waiting_since = min(newest.waiting_since, deadline)
-  }
-
+  if @looks_whole { after.doubt_newest(in_favor_of: index) }
   after
 }
 
@@ -147,6 +188,7 @@ fn Search.end_piece(edit self, take after: Reading, turn: Turn) {
     after.complete(turn.draft, message, @sequences)
   }
 
+  @least = if @least is some(least) { least.least(after.cost) } else { after.cost }
   @results.push(after)
 }
 
@@ -159,12 +201,13 @@ fn Search.record(self, edit after: Reading, turn: Turn) {
 fn Search.add_stray(edit self, take after: Reading) {
   after.conclude(:scrap(:stray), [@span(0, @piece.bytes.size)])
   after.cost.charge(:stray)
+  for edit draft in after.drafts { draft.state.may_be_lost = true }
   @results.push(after)
 }
 
 fn Search.spend(edit self, effort: Size) {
   @effort_left -= effort
-  if @effort_left < 0 or @depth > max_seams { fail TooTangled {} }
+  if @effort_left < 0 or @smooth_seams > max_seams { fail TooTangled {} }
 }
 
 fn Search.span(self, from: Size, to: Size) -> Span {

@@ -1,5 +1,5 @@
 // Keeps the readings of the log that are still in the running, and lets out what they agree on.
-import ./cost { Cost }
+import ./cost { Cost, slack }
 import ./findings { Finding }
 import ./ledger { Span }
 import ./matching
@@ -8,9 +8,6 @@ import ./reading { Outlook, Reading }
 import ./search { TooTangled }
 import ./sequences { Sequences }
 import ./shapes { Shape }
-
-// A reading that costs this much more than the best is kept, since later pieces may prove it right.
-const slack = 1
 
 const max_readings = 512
 const max_drafts = 128
