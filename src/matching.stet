@@ -86,10 +86,31 @@ pub fn Progress.finished(self, shapes: [Shape]) -> Match? {
   Match { shape: cursor.shape, sender: cursor.sender }
 }
 
-// Returns what the bytes so far say about their sender, if they say the same however they're read.
-pub fn Progress.sender(self) -> Sender? {
-  sender = (try @cursors.first()).sender
-  if @cursors.all(cursor => cursor.sender == sender) { sender } else { none }
+// Returns what the bytes so far say about their sender, however they're read.
+pub fn Progress.sender(self) -> Sender {
+  var sender = @cursors.first()?.sender else Sender {}
+  for cursor in @cursors {
+    if cursor.sender.writer != sender.writer { sender.writer = none }
+    if cursor.sender.seq != sender.seq { sender.seq = none }
+  }
+
+  sender
+}
+
+// Returns the progress of a message that stopped at an unknown place in these bytes, but after its
+// writer's name. Returns none if there's no such place, or more than `max_places`.
+pub fn Progress.of_any_prefix(shapes: [Shape], bytes: [u8], max_places: Size) -> Progress? {
+  var prefix = Progress.new(shapes), cursors = List<Cursor>()
+  for byte in bytes {
+    if not prefix.push(shapes, byte) { break }
+    for cursor in prefix.cursors {
+      if cursor.sender.writer is not none { cursors.push_unique(cursor) }
+    }
+
+    if cursors.size > max_places { return none }
+  }
+
+  if cursors.is_empty() { none } else { Progress { cursors } }
 }
 
 // Returns the first shape that these bytes are a whole message of.

@@ -20,8 +20,12 @@ pub data DraftState {
   waiting_since: Size,  // its start, or earlier if it was cut from a line that looked whole
   progress: Progress,
   tears: Tears = :smooth,
+  is_salvaged: Bool = false,  // see `Reading.salvage`
   may_be_lost: Bool = false,  // a stray has come since it began, and may have held the rest of it
 }
+
+// Salvaged drafts are only a help, so the oldest makes way for a new one.
+const max_salvaged = 16
 
 // Where a draft has been torn so far.
 pub type Tears =
@@ -75,7 +79,7 @@ pub fn Reading.complete(edit self, index: Size, message: Match, agreed: Sequence
 
   // A writer writes one message at a time, so one that it began earlier will never be finished.
   for at in reverse 0..@drafts.size {
-    other = @drafts[at].state.progress.sender() else continue
+    other = @drafts[at].state.progress.sender()
     if other.writer != writer { continue }
 
     has_restarted = message.sender.seq is some(seq)
@@ -95,9 +99,31 @@ fn Reading.abandon(edit self, index: Size) {
 }
 
 pub fn Reading.resume(edit self, index: Size, how: Resumption) {
+  if @drafts[index].state.is_salvaged { @note_stray() }
   edit tears = @drafts[index].state.tears
   if tears is :untested and how is :inside_field { @cost.rough_seams += 1 }
   tears = if tears is :rough or how is :inside_field { :rough } else { :smooth }
+}
+
+pub fn Reading.note_stray(edit self) {
+  for edit draft in @drafts { draft.state.may_be_lost = true }
+}
+
+// Opens a draft for a message that began in a stray, and will never come out. Otherwise its end
+// would turn the line that it lands in into another stray, and so on for good: writers that buffer
+// their output are always in midline, so there's never a fresh start.
+pub fn Reading.salvage(edit self, start: Size, take progress: Progress) {
+  writer = progress.sender().writer
+  @drafts.retain(
+    draft => not (draft.state.is_salvaged and draft.state.progress.sender().writer == writer)
+  )
+  if @drafts.count(draft => draft.state.is_salvaged) == max_salvaged
+      and @drafts.find_where(draft => draft.state.is_salvaged) is some(oldest) {
+    _ = @drafts.remove(oldest)
+  }
+
+  state = DraftState { start, waiting_since: start, progress, is_salvaged: true, may_be_lost: true }
+  @drafts.push(Draft { state, is_disputed: true })
 }
 
 // Notes that the newest draft, whose line looks whole, is being cut so that another can have part.

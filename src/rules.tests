@@ -143,3 +143,15 @@ test "most torn messages are repaired, if their shape has a length and a sequenc
   expect count_torn(written.messages) >= 20
   expect count_torn(found) * 100 >= count_torn(written.messages) * least_percent
 }
+
+test "a log of buffered writers can be picked up in the middle" {
+  set_time_limit(120s)
+  load = Load { dialect: :sealed, tearing: :in_blocks, messages: 700 }
+  written = writers.write_log(load, 1)
+  skipped = 8 * 1024
+  found = messages_in(written.bytes[skipped..], load.dialect.template)
+    .map(message => message.map(at => at + skipped))
+  expect found.all(message => written.messages.has(message))
+  expect count_torn(found) * 100
+    >= count_torn(written.messages.filter(each => each[0] >= skipped)) * 70
+}

@@ -17,6 +17,8 @@ const effort_per_byte = 1000
 const effort_per_seam = 100
 const max_seams = 200  // in one piece, which bounds the recursion
 
+const max_places = 256  // at which a salvaged message may have stopped
+
 pub data TooTangled {}
 
 type Search {
@@ -112,7 +114,9 @@ fn Search.follow(edit self, take before: Reading, take turn: Turn) {
 fn Search.hand_over(edit self, before: Reading, turn: Turn, index: Size) {
   for how in Resumption.all {
     var next = @first_byte(before, index, turn.to, how) else continue
-    is_smooth = how is :between_fields and @is_all_smooth(before, turn)
+    is_smooth = how is :between_fields
+      and not before.drafts[index].state.is_salvaged
+      and @is_all_smooth(before, turn)
     if is_smooth {
       @spend(effort_per_seam)
       @smooth_seams += 1
@@ -134,6 +138,7 @@ fn Search.can_afford_seam(self, cost: Cost, is_smooth: Bool) -> Bool {
 
 fn Search.is_all_smooth(self, before: Reading, turn: Turn) -> Bool {
   for index, draft in before.drafts {
+    if draft.state.is_salvaged { continue }
     progress = if index == turn.draft { turn.progress } else { draft.state.progress }
     if draft.state.tears is :rough or not progress.is_between_fields(@shapes) { return false }
   }
@@ -145,7 +150,7 @@ fn Search.is_all_smooth(self, before: Reading, turn: Turn) -> Bool {
 fn Search.allows_rough_seam(self, before: Reading, turn: Turn) -> Bool {
   @smooth_seams == 0
     and @can_afford_seam(before.cost, is_smooth: false)
-    and (not @looks_whole or turn.progress.sender()?.writer is not none)
+    and (not @looks_whole or turn.progress.sender().writer is not none)
 }
 
 // Extends a turn to the end of the piece, and returns whether that fits.
@@ -201,7 +206,11 @@ fn Search.record(self, edit after: Reading, turn: Turn) {
 fn Search.add_stray(edit self, take after: Reading) {
   after.conclude(:scrap(:stray), [@span(0, @piece.bytes.size)])
   after.cost.charge(:stray)
-  for edit draft in after.drafts { draft.state.may_be_lost = true }
+  after.note_stray()
+  if Progress.of_any_prefix(@shapes, @piece.bytes, max_places) is some(progress) {
+    after.salvage(@piece.start, progress)
+  }
+
   @results.push(after)
 }
 

@@ -180,3 +180,10 @@ test "a message that was lost in a stray doesn't put later lines in doubt" {
   records = untangle(["TICK a #1 ", "BARE c n=1\n", "oops n=1\n", lines.join("")])
   expect records.count(record => record.starts_with("tick")) == 20
 }
+
+test "lines with a header but no shape are strays, and do the others no harm" {
+  lines = List.filled_by(200, index => "TICK w{index} #1 unknown\nTICK a #{index} n=1\n")
+  records = untangle([lines.join("")], window: 100_000)
+  expect records.count(record => record.starts_with("tick TICK a")) == 200
+  expect records.count(record => record.starts_with("(stray) TICK w")) == 200
+}
