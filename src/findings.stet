@@ -8,8 +8,7 @@ pub type Reason =
   | ambiguous    // they could be read in more than one way
   | too_tangled  // they came while there were too many readings to follow
 
-// A message's shape is given by its position in the list.
-pub type Verdict = message(shape: Size) | scrap(Reason)
+pub type Verdict = message(shape: Text) | scrap(Reason)
 
 pub data Finding { verdict: Verdict, spans: List<Span> }
 

@@ -1,5 +1,6 @@
 // Holds each byte of the log from when it's read until it's handed out. Messages and scraps are
 // made only of what it hands out, so a mistake in matching can't lose, repeat or alter a byte.
+import bytes { Bytes }
 
 // Offsets count from the start of the first log file, and go on across rotations.
 pub data Span { start: Size, end: Size }
@@ -8,6 +9,8 @@ pub data Fragment { start: Size, bytes: List<u8> }
 
 // The fragments are in order of their offsets.
 pub type Ledger { pub readonly held: List<Fragment> = [], pub readonly end: Size = 0 }
+
+pub Ledger is Bytes
 
 // Says whether these bytes, which begin at offset `start`, have `byte` at `offset`.
 pub spec fn has_byte(start: Int, bytes: [u8], offset: Int, byte: u8) -> Bool {

@@ -1,8 +1,11 @@
 // Turns reads into lines. Everything else sees only these lines, which is why nothing depends on
 // how the reads were split.
+import bytes { Bytes }
 
 // A line is cut at `limit` bytes, so that a log with no newlines can't fill the memory.
 pub type LineCutter { pub readonly limit: Size, pub readonly partial: List<u8> }
+
+pub LineCutter is Bytes
 
 pub fn LineCutter.new(limit: Size) -> LineCutter { LineCutter { limit, partial: [] } }
 

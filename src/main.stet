@@ -3,15 +3,18 @@
 // Rebuilds the messages in LOG, and writes them and the doubtful scraps to files in FOLDER.
 import cli
 import io
-import ./output { Batch }
+import ./follower { Follower, State }
+import ./journal { Journal }
+import ./marks { Mark }
 import ./shapes { Shape }
-import ./untangler { Record, Untangler }
+import ./untangler { Untangler }
 
 // Rebuilds messages from a log in which several writers break into one another's lines.
 data Options {
   shapes: cli.File,          // the shapes that messages may take, one on each line
   out: cli.File,             // the folder for messages.jsonl and scraps.jsonl
   window: Window = 1 << 20,  // how many bytes of log a message may be spread over
+  finish: Bool,              // the log is complete, so give up on what's still open at its end
   log: cli.File,
 }
 
@@ -24,15 +27,19 @@ Options is cli.Cli {
 
 type Window = Size where it > 0, "has to be at least 1"
 
-fn run(options: Options, take kinds: List<Shape>) {
-  var untangler = Untangler(kinds, options.window), records = List<Record>(), batch = Batch {}
-  io.open(options.log.path()).read_with(chunk => untangler.feed(chunk, edit records))
-  untangler.finish(edit records)
-  for record in records { batch.add_record(record, untangler.shapes, [0]) }
-
-  folder = io.Folder.open_or_create(options.out.path())
-  folder.save("messages.jsonl", batch.messages)
-  folder.save("scraps.jsonl", batch.scraps)
+fn run(options: Options, kinds: [Shape]) {
+  var journal = Journal.open(options.out.path())
+  state = journal.recover()
+    else State { untangler: Untangler(kinds, options.window), current: Mark { inode: 0 } }
+  var follower = Follower(state, options.log.path())
+  follower.reconfigure(kinds, options.window)
+  loop {
+    is_at_end = follower.read_round()
+    if is_at_end and options.finish { follower.finish() }
+    batch = follower.take_batch()
+    journal.commit(follower.state, batch)
+    if is_at_end { return }
+  }
 }
 
 fn main() -> u8 {

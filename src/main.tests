@@ -1,11 +1,31 @@
 // These tests run the real main on a simulated machine.
-import server/scenarios { CommandResult, read_file, run_command, write_file }
+import json
+import server/scenarios {
+  CommandResult, power_loss, read_file, remove_file, run_command, write_file,
+}
 
 const command = "--shapes shapes --out out logs/log"
 
 fn with_log(contents: [u8], scene: fn()) {
   files: [(Str, [u8])] = [("shapes", `pay PAY {writer} n={digits}`.bytes), ("logs/log", contents)]
   scenarios.run(main, autostart: false, files: files, scene)
+}
+
+fn append(path: Str, text: Str) { write_file(path, ((read_file(path) else "").bytes) + text) }
+
+// Returns a line for each record in an output file, as in "1:0+4 1:14+6 PAY a n=1".
+fn records_in(name: Str) -> List<Text> {
+  (read_file("out/{name}.jsonl") else "").lines().map(line => {
+    record = json.parse(line)
+    var places = ""
+    for source in record.at("sources").items() {
+      places.add(
+        "{source.at("file").int()}:{source.at("offset").int()}+{source.at("length").int()} "
+      )
+    }
+
+    places + record.at("text").text().trim_suffix("\n")
+  })
 }
 
 test "messages and scraps go to their own files, with their offsets" with scenarios {
@@ -29,5 +49,62 @@ test "bad shapes and bad options exit with 2" with scenarios {
     write_file("shapes", "# kinds\npay")
     message = "untangle: shapes: line 2: expected a name, a space and a template\n"
     expect run_command(command) == CommandResult { exit_code: 2, stderr: message }
+  })
+}
+
+test "the next run goes on with the messages and the line that were open" with scenarios {
+  with_log("PAY a nPAY b n=2\n=", () => {
+    expect run_command(command) == CommandResult {}
+    append("logs/log", "1\nPAY c")
+    expect run_command(command) == CommandResult {}
+    expect records_in("messages").sorted() == ["1:0+7 1:17+3 PAY a n=1", "1:7+10 PAY b n=2"]
+    expect records_in("scraps").is_empty()
+
+    for _ in 0..2 {
+      expect run_command("--finish {command}") == CommandResult {}
+      expect records_in("messages").size == 2 and records_in("scraps") == ["1:20+5 PAY c"]
+    }
+  })
+}
+
+test "new shapes apply from where the last run stopped" with scenarios {
+  with_log("PAY a PAY b n=x\nPI", () => {
+    expect run_command(command) == CommandResult {}
+    write_file("shapes", "ping PING")
+    append("logs/log", "NG\n")
+    expect run_command(command) == CommandResult {}
+    expect records_in("messages") == ["1:16+5 PING"]
+    expect records_in("scraps").sorted() == ["1:0+6 PAY a ", "1:6+10 PAY b n=x"]
+  })
+}
+
+test "output that something else has changed is left alone" with scenarios {
+  with_log("PAY a n=1\n", () => {
+    expect run_command(command) == CommandResult {}
+    problem = each("changed", "no checkpoint", "damaged")
+    match problem {
+      "changed" => append("out/messages.jsonl", "mine\n")
+      "no checkpoint" => remove_file("out/checkpoint")
+      else => write_file("out/checkpoint", "x")
+    }
+
+    before = read_file("out/messages.jsonl")
+    outcome = run_command(command)
+    expect outcome.exit_code == 1 and outcome.stderr.contains(problem)
+    expect read_file("out/messages.jsonl") == before
+  })
+}
+
+test "whatever fails, the next run leaves each record there once" with scenarios {
+  with_log("PAY a n=1\noops\nPAY a nPAY b n=2\n", () => {
+    if each(false, true) { expect run_command(command) == CommandResult {} }
+    append("logs/log", "=3\nagain\n")
+    _ = simulate(() => run_command(command))
+
+    expect run_command(command) == CommandResult {}
+    power_loss()
+    expect records_in("messages").sorted()
+      == ["1:0+10 PAY a n=1", "1:15+7 1:32+3 PAY a n=3", "1:22+10 PAY b n=2"]
+    expect records_in("scraps") == ["1:10+5 oops", "1:35+6 again"]
   })
 }

@@ -1,4 +1,5 @@
 // Matches bytes against shapes one at a time, so that a match can be put down and taken up again.
+import bytes { Bytes }
 import ./shapes { Shape, Step }
 
 // One way in which the bytes so far are the start of a shape.
@@ -14,12 +15,14 @@ data Cursor {
 // What a message has said so far about where it came from. The writer is a hash of its name.
 pub data Sender { writer: u64? = none, seq: u64? = none }
 
-// A whole message's shape, by its position in the list, and its sender.
-pub data Match { shape: Size, sender: Sender }
+// The name of a whole message's shape, and its sender.
+pub data Match { shape: Text, sender: Sender }
 
 // Every way in which the bytes so far are the start of a shape. There can be several, since shapes
 // may begin alike, and free text may contain what comes after it.
 pub type Progress { cursors: List<Cursor> }
+
+pub Progress is Bytes
 
 pub fn Progress.new(shapes: [Shape]) -> Progress {
   Progress { cursors: List.filled_by(shapes.size, shape => Cursor { shape }) }
@@ -83,7 +86,7 @@ fn Cursor.is_between_fields(self, shape: Shape) -> Bool {
 // Returns the first shape that's complete. Every shape ends with its only newline.
 pub fn Progress.finished(self, shapes: [Shape]) -> Match? {
   cursor = try @cursors.first_where(each => each.entered == shapes[each.shape].steps.size)
-  Match { shape: cursor.shape, sender: cursor.sender }
+  Match { shape: shapes[cursor.shape].name, sender: cursor.sender }
 }
 
 // Returns what the bytes so far say about their sender, however they're read.

@@ -48,5 +48,6 @@ test "a number that's too large doesn't fit" {
 
 test "the first shape that fits is the one" {
   kinds = shapes.parse("number M \{digits}\nother M \{word}")
-  expect whole_match(kinds, "M 1\n")?.shape == 0 and whole_match(kinds, "M 1a\n")?.shape == 1
+  expect whole_match(kinds, "M 1\n")?.shape == "number"
+    and whole_match(kinds, "M 1a\n")?.shape == "other"
 }

@@ -2,17 +2,21 @@
 import codec
 import json
 import ./ledger { Span }
-import ./shapes { Shape }
 import ./untangler { Record }
 
 // Lines that are ready to be added to the output files.
 pub data Batch { messages: Text = "", scraps: Text = "" }
 
+// Returns each output file's name, and the lines for it.
+pub fn Batch.by_file(self) -> List<(Str, Str)> {
+  [("messages.jsonl", @messages), ("scraps.jsonl", @scraps)]
+}
+
 // Some bytes of one log file. Files are numbered from 1, in the order that they were read.
 pub data Source { file: Size, offset: Size, length: Size }
 
 // `file_starts` has the offset at which each log file begins.
-pub fn Batch.add_record(edit self, record: Record, shapes: [Shape], file_starts: [Size]) {
+pub fn Batch.add_record(edit self, record: Record, file_starts: [Size]) {
   var sources = List<Source>()
   for fragment in record.fragments {
     span = Span { start: fragment.start, end: fragment.start + fragment.bytes.size }
@@ -20,8 +24,7 @@ pub fn Batch.add_record(edit self, record: Record, shapes: [Shape], file_starts:
   }
 
   match record.verdict {
-    :message(shape) =>
-      add_line(edit @messages, "shape", shapes[shape].name, record.bytes(), sources)
+    :message(shape) => add_line(edit @messages, "shape", shape, record.bytes(), sources)
     :scrap(reason) => add_line(edit @scraps, "reason", reason.name, record.bytes(), sources)
   }
 }

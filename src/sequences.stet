@@ -1,4 +1,5 @@
 // The sequence number of each writer's latest message.
+import bytes { Bytes }
 
 // Writers come and go, so old ones are forgotten. That only loses one hint about a writer's next
 // message.
@@ -8,6 +9,8 @@ pub data Latest { writer: u64, seq: u64 }
 
 // What all readings agree on. A reading lists only what it has seen since.
 pub type Sequences { by_writer: Map<u64, u64> = Map() }
+
+pub Sequences is Bytes
 
 pub fn Sequences.new() -> Sequences { Sequences {} }
 

@@ -1,4 +1,5 @@
 // Keeps the readings of the log that are still in the running, and lets out what they agree on.
+import bytes { Bytes }
 import ./cost { Cost, slack }
 import ./findings { Finding }
 import ./ledger { Span }
@@ -26,6 +27,8 @@ pub type Tangle {
   lost_track: LostTrack? = none,
   end: Size = 0,
 }
+
+pub Tangle is Bytes
 
 pub fn Tangle.new(window: Size) -> Tangle { Tangle { window } }
 

@@ -1,4 +1,5 @@
 // Turns the bytes of a log into messages and scraps. It uses no ports, and has no clock.
+import bytes { Bytes }
 import ./findings { Finding, Verdict }
 import ./ledger { Fragment, Ledger, copies, has_byte }
 import ./lines { LineCutter }
@@ -16,11 +17,13 @@ pub fn Record.bytes(self) -> List<u8> {
 }
 
 pub type Untangler {
-  pub readonly shapes: List<Shape>,
+  shapes: List<Shape>,
   cutter: LineCutter,
   ledger: Ledger = Ledger(),
   tangle: Tangle,
 }
+
+pub Untangler is Bytes
 
 pub fn Untangler.new(take shapes: List<Shape>, window: Size) -> Untangler {
   Untangler { shapes, cutter: LineCutter(window), tangle: Tangle(window) }
@@ -29,6 +32,16 @@ pub fn Untangler.new(take shapes: List<Shape>, window: Size) -> Untangler {
 // Takes the next read, and adds to `out` what has become certain.
 pub fn Untangler.feed(edit self, chunk: [u8], edit out: List<Record>) {
   for line in @cutter.feed(chunk) { @add_line(line, edit out) }
+}
+
+// Changes the settings. What's open was matched under the old ones, so it's decided first.
+pub fn Untangler.reconfigure(edit self, shapes: [Shape], window: Size, edit out: List<Record>) {
+  if shapes == @shapes and window == @cutter.limit { return }
+
+  partial = @cutter.take_partial()
+  @finish(edit out)
+  self = Untangler { ..Untangler(shapes, window), ledger: @ledger }
+  @feed(partial, edit out)
 }
 
 // Adds to `out` all that's left, for when nothing that's open can be continued.

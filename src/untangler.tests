@@ -6,9 +6,9 @@ const kinds = """
   """
 
 // Describes a record with a bar between its fragments, as in "pay PAY a #1 |cents=5 end=1".
-fn describe(untangler: Untangler, record: Record) -> Text {
+fn describe(record: Record) -> Text {
   label = match record.verdict {
-    :message(shape) => copy untangler.shapes[shape].name
+    :message(shape) => copy shape
     :scrap(reason) => "({reason.name})"
   }
 
@@ -21,7 +21,7 @@ fn untangle(writes: [Str], window: Size = 1000) -> List<Text> {
   var untangler = Untangler(shapes.parse(kinds), window), out = List<Record>()
   for write in writes { untangler.feed(write, edit out) }
   untangler.finish(edit out)
-  out.map(record => describe(untangler, record))
+  out.map(describe)
 }
 
 test "whole lines are messages, and other lines are scraps" {

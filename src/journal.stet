@@ -1,0 +1,106 @@
+// Keeps the output files and the follower's state in step, whatever stops the program.
+//
+// A checkpoint has the state and the lines that are about to be added. It's saved before they are,
+// so the next run can finish adding them, and a line that a reader has seen never changes.
+import bytes { Bytes }
+import error
+import io
+import ./follower { State }
+import ./output { Batch }
+
+const checkpoint_name = "checkpoint"
+
+// Says which additions have been synced. It only saves the next run from writing them again, so it
+// needn't survive a power cut.
+const receipt_name = "checkpoint.done"
+
+// Text that belongs at a known place in an output file.
+data Addition { name: Text, at: Size, text: Text }
+
+data Checkpoint { state: State, additions: List<Addition> }
+
+Checkpoint is Bytes { is_saved = true }
+
+pub type Journal { folder: io.Folder, _lock: io.Lock, sizes: Map<Text, Size> = Map() }
+
+// Takes over a folder. The system releases its lock however this process ends.
+pub fn Journal.open(path: Path) -> Journal {
+  folder = io.Folder.open_or_create(path)
+  lock = folder.lock(wait: 0s) catch io.Error { reason: :busy, .. } {
+    fail error.other("another follower is writing to {folder.name}")
+  }
+
+  Journal { folder, _lock: lock }
+}
+
+// Finishes what the last run was writing, and returns its state.
+pub fn Journal.recover(edit self) -> State? {
+  saved = @folder.read(checkpoint_name) catch io.Error { reason: :missing, .. } {
+    @check_unused()
+    return none
+  }
+
+  checkpoint = bytes.try_decode<Checkpoint>(saved)
+    else fail error.other("{@folder.name_of(checkpoint_name)} is damaged")
+
+  // The last run may have been killed before the checkpoint's name was on the disk.
+  @folder.sync()
+  receipt = @folder.read(receipt_name) catch io.Error { reason: :missing, .. } { [] }
+  if receipt == receipt_for(checkpoint.additions) {
+    for addition in checkpoint.additions {
+      @apply(Addition { name: addition.name, at: addition.end(), text: "" })
+    }
+  } else {
+    @apply_all(checkpoint.additions)
+  }
+
+  take checkpoint.state
+}
+
+pub fn Journal.commit(edit self, state: State, batch: Batch) {
+  // No line is added until the checkpoint that has it is safe.
+  claim before Journal.apply_all(_, _) { io.Folder.save returned _ }
+
+  additions =
+    batch.by_file().map(((name, text)) => { Addition { name, at: @sizes.get(name) else 0, text } })
+
+  checkpoint = Checkpoint { state, additions }
+  @folder.save(checkpoint_name, bytes.encode(checkpoint))
+  @apply_all(checkpoint.additions)
+}
+
+// Without a checkpoint the log is read from its start, which would repeat what's already there.
+fn Journal.check_unused(self) {
+  for (name, _) in Batch {}.by_file() {
+    if @folder.stat(name) is some(stat) and stat.size > 0 {
+      fail error.other("{@folder.name_of(name)} has lines in it, but there's no checkpoint")
+    }
+  }
+}
+
+fn Journal.apply_all(edit self, additions: [Addition]) {
+  for addition in additions { @apply(addition) }
+  @folder.save(receipt_name, receipt_for(additions), durable: false)
+}
+
+// Whatever an earlier run wrote of this addition is written again, even if it looks right: after a
+// failed sync, bytes read back that aren't on the disk.
+fn Journal.apply(edit self, addition: Addition) {
+  if addition.text.is_empty() and @sizes.has(addition.name) { return }
+
+  var file = @folder.open_appender(addition.name)
+  if not (addition.at <= file.size <= addition.end()) {
+    fail error.other("something else has changed {file.file.name}")
+  }
+
+  file.cut_to(addition.at)
+  file.add(addition.text)
+  file.sync()
+  @sizes[addition.name] = addition.end()
+}
+
+fn Addition.end(self) -> Size { @at + @text.size }
+
+fn receipt_for(additions: [Addition]) -> List<u8> {
+  concat(["{additions.map(addition => addition.end())}\n"])
+}
