@@ -7,6 +7,7 @@ pub type Reason =
   | unfinished   // they begin a message whose end never came
   | ambiguous    // they could be read in more than one way
   | too_tangled  // they came while there were too many readings to follow
+  | late         // they were added to a rotated file after the next one had been started on
 
 pub type Verdict = message(shape: Text) | scrap(Reason)
 

@@ -1,7 +1,10 @@
-// Reads the log from where it last left off, and turns what's new into lines of output.
+// Reads a log's files as one stream, from where it last left off, and turns what's new into lines
+// of output.
 import io
-import ./marks { Mark }
-import ./output { Batch }
+import ./lines { LineCutter }
+import ./log_files { LogFile, LogFolder, Moving }
+import ./marks { Mark, Rewritten }
+import ./output { Batch, Source }
 import ./shapes { Shape }
 import ./untangler { Record, Untangler }
 
@@ -9,45 +12,210 @@ import ./untangler { Record, Untangler }
 const round_size = 4 << 20
 
 // All that has to outlast a restart.
-pub data State { untangler: Untangler, current: Mark }
+pub data State {
+  untangler: Untangler,
+  file_starts: List<Size> = [],  // each file's offset in the stream
+  current: Mark? = none,
+  retired: List<Retired> = [],
+}
 
-pub type Follower { pub readonly state: State, file: io.File, batch: Batch = Batch {} }
+// A file that the stream has moved on from. Whatever is added to it now has no place in the stream.
+pub data Retired { mark: Mark, late: LineCutter }
 
-pub fn Follower.new(take state: State, log: Path) -> Follower {
-  Follower { state, file: io.open(log) }
+pub type Outcome =
+  | more      // there may be more to read at once
+  | rotating  // there will be, when a rotation has settled
+  | caught_up
+
+pub type Follower {
+  pub readonly state: State,
+  log: LogFolder,
+  grace: Duration,
+  // The current file is kept open, so that it can be read to its end even if it's removed.
+  file: io.File? = none,
+  // Since when the current file has stood still, while the live one had something in it.
+  quiet_since: MonotonicTime? = none,
+  batch: Batch = Batch {},
+  has_news: Bool = true,
+}
+
+pub fn Follower.new(take state: State, take log: LogFolder, grace: Duration) -> Follower {
+  Follower { state, log, grace }
 }
 
 pub fn Follower.reconfigure(edit self, shapes: [Shape], window: Size) {
-  var records = List<Record>()
-  @state.untangler.reconfigure(shapes, window, edit records)
-  @add_records(records)
+  @untangle((edit untangler, edit out) => untangler.reconfigure(shapes, window, edit out))
 }
 
-// Reads some more, and returns whether it has reached the end.
-pub fn Follower.read_round(edit self) -> Bool {
-  var size = 0
-  while size < round_size {
-    chunk = @state.current.read_on(@file) catch marks.Rewritten {} { fail @file.error(:changed) }
-    if chunk.is_empty() { return true }
-
-    var records = List<Record>()
-    @state.untangler.feed(chunk, edit records)
-    @add_records(records)
-    size += chunk.size
+pub fn Follower.read_round(edit self) -> Outcome {
+  @try_round() catch e {
+    match e {
+      Moving(_) => :rotating
+      Rewritten(_) => {
+        @file = none
+        :more
+      }
+      io.Error(failure) => fail failure
+    }
   }
-
-  false
 }
 
 // Gives up on all that's open.
 pub fn Follower.finish(edit self) {
-  var records = List<Record>()
-  @state.untangler.finish(edit records)
-  @add_records(records)
+  @untangle((edit untangler, edit out) => untangler.finish(edit out))
+  for edit each in @state.retired { each.flush(edit @batch) }
 }
 
-pub fn Follower.take_batch(edit self) -> Batch { replace(edit @batch, Batch {}) }
+// Returns the new lines, or none if the state hasn't changed since the last call.
+pub fn Follower.take_news(edit self) -> Batch? {
+  if replace(edit @has_news, false) { replace(edit @batch, Batch {}) } else { none }
+}
 
-fn Follower.add_records(edit self, records: [Record]) {
-  for record in records { @batch.add_record(record, [0]) }
+fn Follower.try_round(edit self) -> Outcome {
+  var inodes = @state.retired.map(each => each.mark.inode)
+  if @state.current is some(mark) { inodes.push(mark.inode) }
+
+  // Each file is taken off this list when it's recognized.
+  var unread = @log.files(inodes)
+  has_late_bytes = @check_retired(edit unread)
+  is_live = @find_current(edit unread)
+  if @read_current() or has_late_bytes { return :more }
+  if is_live { return :caught_up }
+
+  next =
+    unread.first_where(file => file.kind is not :renamed and file.size > 0) else return :caught_up
+  if next.kind is :live and @file is not none and not @has_waited() { return :rotating }
+
+  @switch_to(next)
+  :more
+}
+
+// Reads what has been added to the retired files, and forgets those that are gone. Returns whether
+// there was anything to read.
+fn Follower.check_retired(edit self, edit unread: List<LogFile>) -> Bool {
+  var has_late_bytes = false
+  for index in reverse 0..@state.retired.size {
+    edit retired = @state.retired[index]
+    at = @log.find_same(unread, retired.mark)
+      else if @file is none {
+        @log.find_copy(unread, retired.mark, is_current: false)
+      } else {
+        none
+      }
+
+    if at is some(found) {
+      file = @log.open(unread.remove(found))
+      retired.mark.move_to(file)
+      if retired.read_late(file, edit @batch) { (has_late_bytes, @has_news) = (true, true) }
+    } else {
+      retired.flush(edit @batch)
+      _ = @state.retired.remove(index)
+      @has_news = true
+    }
+  }
+
+  has_late_bytes
+}
+
+// Opens the current file if it isn't open, wherever it has got to. Returns whether it's the live
+// one.
+fn Follower.find_current(edit self, edit unread: List<LogFile>) -> Bool {
+  edit mark = @state.current else return false
+  if @file is not none {
+    at = unread.find_where(file => file.inode == mark.inode) else return false
+    return unread.remove(at).kind is :live
+  }
+
+  at = @log.find_same(unread, mark) else @log.find_copy(unread, mark, is_current: true) else {
+    @note_gap(mark.number, mark.size)
+    return false
+  }
+
+  listed = unread.remove(at)
+  file = @log.open(listed)
+  mark.move_to(file)
+  @file = file
+  @has_news = true
+  listed.kind is :live
+}
+
+// Bytes may be missing here, so nothing is joined across this place.
+fn Follower.note_gap(edit self, number: Size, size: Size) {
+  Log.line("untangle: file {number} is gone, so anything after its first {size} bytes is lost")
+  @untangle((edit untangler, edit out) => untangler.finish(edit out))
+  @batch.add_gap(number, size)
+  @state.current = none
+}
+
+// Returns whether it stopped before the file's end.
+fn Follower.read_current(edit self) -> Bool {
+  var size = 0
+  while size < round_size {
+    edit mark = @state.current else return false
+    chunk = mark.read_on(@file else panic("the current file is open"))
+    if chunk.is_empty() { return false }
+
+    @feed(chunk)
+    size += chunk.size
+  }
+
+  true
+}
+
+// Writers go on with the old file until they reopen the log, so it gets some time to fall quiet.
+fn Follower.has_waited(edit self) -> Bool {
+  now = Clock.monotonic()
+  since = @quiet_since else now
+  @quiet_since = since
+  now - since >= @grace
+}
+
+fn Follower.switch_to(edit self, next: LogFile) {
+  file = @log.open(next)
+  var mark = Mark { number: @state.file_starts.size + 1, inode: next.inode }
+  chunk = mark.read_on(file)
+  if chunk.is_empty() { fail Moving {} }  // With no bytes, the mark would fit any file.
+
+  @batch.add_file(mark.number, next.name, next.inode)
+  if replace(edit @state.current, mark) is some(previous) {
+    @state.retired.push(Retired { mark: previous, late: LineCutter(round_size) })
+  }
+
+  @file = file
+  @state.file_starts.push(@state.untangler.bytes_read())
+  @feed(chunk)
+}
+
+fn Follower.feed(edit self, chunk: [u8]) {
+  @quiet_since = none
+  @untangle((edit untangler, edit out) => untangler.feed(chunk, edit out))
+}
+
+fn Follower.untangle(edit self, work: fn(edit Untangler, edit List<Record>)) {
+  var records = List<Record>()
+  work(edit @state.untangler, edit records)
+  for record in records { @batch.add_record(record, @state.file_starts) }
+  @has_news = true
+}
+
+// Returns whether there was anything to read.
+fn Retired.read_late(edit self, file: io.File, edit batch: Batch) -> Bool {
+  var offset = @mark.size - @late.partial.size
+  chunk = @mark.read_on(file)
+  for line in @late.feed(chunk) {
+    batch.add_late(line, Source { file: @mark.number, offset, length: line.size })
+    offset += line.size
+  }
+
+  not chunk.is_empty()
+}
+
+fn Retired.flush(edit self, edit batch: Batch) {
+  rest = @late.take_partial()
+  if rest.is_empty() { return }
+  batch.add_late(rest, Source {
+    file: @mark.number,
+    offset: @mark.size - rest.size,
+    length: rest.size,
+  })
 }

@@ -1,11 +1,14 @@
-// untangle --shapes FILE --out FOLDER LOG
+// untangle --shapes FILE --out FOLDER LOG_FOLDER LOG_NAME
 //
-// Rebuilds the messages in LOG, and writes them and the doubtful scraps to files in FOLDER.
+// Rebuilds the messages in a log, and writes them and the doubtful scraps to files in FOLDER.
 import cli
+import error
 import io
+import tasks
+import ./output { Batch }
 import ./follower { Follower, State }
 import ./journal { Journal }
-import ./marks { Mark }
+import ./log_files { LogFolder }
 import ./shapes { Shape }
 import ./untangler { Untangler }
 
@@ -14,31 +17,47 @@ data Options {
   shapes: cli.File,          // the shapes that messages may take, one on each line
   out: cli.File,             // the folder for messages.jsonl and scraps.jsonl
   window: Window = 1 << 20,  // how many bytes of log a message may be spread over
+  grace: Duration = 2s,      // how long a rotated file has to be quiet before the live one is read
   finish: Bool,              // the log is complete, so give up on what's still open at its end
-  log: cli.File,
+  folder: cli.File,          // the folder that has the log and its rotated files
+  name: FileName,            // the log's name in that folder
 }
 
 Options is cli.Cli {
   shapes as "--shapes FILE"
   out as "--out FOLDER"
   window as "--window BYTES"
-  log as "LOG"
+  grace as "--grace DURATION"
+  folder as "LOG_FOLDER"
+  name as "LOG_NAME"
 }
 
+type FileName = Text where it is not "" | "." | ".." and not it.has('/'), "has to be a file's name"
 type Window = Size where it > 0, "has to be at least 1"
 
+// How soon to look again while a rotation is settling.
+const retry_interval = 100ms
+
 fn run(options: Options, kinds: [Shape]) {
+  log = LogFolder { folder: options.folder.path(), name: options.name }
   var journal = Journal.open(options.out.path())
-  state = journal.recover()
-    else State { untangler: Untangler(kinds, options.window), current: Mark { inode: 0 } }
-  var follower = Follower(state, options.log.path())
+  if Batch {}.by_file().any(((name, _)) => name == log.name)
+      and io.is_same_file(log.folder, options.out.path()) {
+    fail error.other("the log can't be one of the output files")
+  }
+
+  state = journal.recover() else State { untangler: Untangler(kinds, options.window) }
+  var follower = Follower(state, log, if options.finish { 0s } else { options.grace })
   follower.reconfigure(kinds, options.window)
   loop {
-    is_at_end = follower.read_round()
-    if is_at_end and options.finish { follower.finish() }
-    batch = follower.take_batch()
-    journal.commit(follower.state, batch)
-    if is_at_end { return }
+    outcome = follower.read_round()
+    if outcome is :caught_up and options.finish { follower.finish() }
+    if follower.take_news() is some(batch) { journal.commit(follower.state, batch) }
+    match outcome {
+      :more => {}
+      :rotating => _ = tasks.sleep(retry_interval)
+      :caught_up => return
+    }
   }
 }
 

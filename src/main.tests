@@ -1,10 +1,11 @@
 // These tests run the real main on a simulated machine.
+import io
 import json
 import server/scenarios {
-  CommandResult, power_loss, read_file, remove_file, run_command, write_file,
+  CommandResult, main_host, power_loss, read_file, remove_file, run_command, write_file,
 }
 
-const command = "--shapes shapes --out out logs/log"
+const command = "--shapes shapes --out out logs log"
 
 fn with_log(contents: [u8], scene: fn()) {
   files: [(Str, [u8])] = [("shapes", `pay PAY {writer} n={digits}`.bytes), ("logs/log", contents)]
@@ -12,6 +13,23 @@ fn with_log(contents: [u8], scene: fn()) {
 }
 
 fn append(path: Str, text: Str) { write_file(path, ((read_file(path) else "").bytes) + text) }
+
+fn rename(from: Path, to: Path) {
+  main_host().run_function(() => io.rename(from, to) catch e { panic("{e}") })
+}
+
+// Empties a file and writes to it, without giving it a new inode.
+fn overwrite(path: Path, text: Str) {
+  main_host().run_function(() => {
+    {
+      file = io.open_to_write(path)
+      file.resize(0)
+      file.write_at(0, text)
+    } catch e {
+      panic("{e}")
+    }
+  })
+}
 
 // Returns a line for each record in an output file, as in "1:0+4 1:14+6 PAY a n=1".
 fn records_in(name: Str) -> List<Text> {
@@ -45,7 +63,7 @@ test "messages and scraps go to their own files, with their offsets" with scenar
 test "bad shapes and bad options exit with 2" with scenarios {
   with_log("", () => {
     expect run_command("--window 0 {command}").exit_code == 2
-    expect run_command("--shapes none --out out logs/log").exit_code == 2
+    expect run_command("--shapes none --out out logs log").exit_code == 2
     write_file("shapes", "# kinds\npay")
     message = "untangle: shapes: line 2: expected a name, a space and a template\n"
     expect run_command(command) == CommandResult { exit_code: 2, stderr: message }
@@ -106,5 +124,102 @@ test "whatever fails, the next run leaves each record there once" with scenarios
     expect records_in("messages").sorted()
       == ["1:0+10 PAY a n=1", "1:15+7 1:32+3 PAY a n=3", "1:22+10 PAY b n=2"]
     expect records_in("scraps") == ["1:10+5 oops", "1:35+6 again"]
+  })
+}
+
+test "a message is joined across rotations that happened while the follower was down"
+    with scenarios {
+  with_log("PAY a nPAY b n=2\n", () => {
+    if each(false, true) { expect run_command(command) == CommandResult {} }
+    append("logs/log", "=")
+    rename("logs/log", "logs/log.2")
+    write_file("logs/log.1", "1")
+    write_file("logs/log.3.gz", "not a log")
+    write_file("logs/log", "7\n")
+
+    for _ in 0..2 { expect run_command(command) == CommandResult {} }
+    expect records_in("messages").sorted()
+      == ["1:0+7 1:17+1 2:0+1 3:0+2 PAY a n=17", "1:7+10 PAY b n=2"]
+    expect records_in("scraps").is_empty()
+    expect read_file("out/files.jsonl")?.lines().size == 3
+  })
+}
+
+test "a log that's copied and emptied is followed through the copy" with scenarios {
+  with_log("PAY a n=1\nPAY a", () => {
+    expect run_command(command) == CommandResult {}
+
+    // The copy is left alone until the log has been emptied.
+    append("logs/log", " n=")
+    write_file("logs/log.1", "PAY a n=1\nPAY a n=")
+    if each(false, true) { expect run_command(command) == CommandResult {} }
+    overwrite("logs/log", "2\nPAY a n=3333333333333333\n")
+
+    for _ in 0..2 { expect run_command(command) == CommandResult {} }
+    expect records_in("messages")
+      == ["1:0+10 PAY a n=1", "1:10+8 2:0+2 PAY a n=2", "2:2+25 PAY a n=3333333333333333"]
+  })
+}
+
+test "a copy that's shorter than what was read isn't read again" with scenarios {
+  with_log("PAY a n=1\nPAY a n=2\n", () => {
+    expect run_command(command) == CommandResult {}
+    write_file("logs/log.1", "PAY a n=1\n")
+    overwrite("logs/log", "PAY a n=3\n")
+    for _ in 0..2 { expect run_command(command) == CommandResult {} }
+    expect records_in("messages") == ["1:0+10 PAY a n=1", "1:10+10 PAY a n=2", "2:0+10 PAY a n=3"]
+  })
+}
+
+test "nothing is joined across a file that's gone" with scenarios {
+  with_log("PAY a n=1", () => {
+    expect run_command(command) == CommandResult {}
+    if each(false, true) { remove_file("logs/log") }
+    overwrite("logs/log", "5\n")
+    outcome = run_command(command)
+    expect outcome.exit_code == 0 and outcome.stderr.contains("file 1 is gone")
+    expect records_in("messages").is_empty()
+    expect records_in("scraps") == ["1:0+9 PAY a n=1", "2:0+2 5"]
+    expect read_file("out/files.jsonl")?.lines().get(1) == `{"file":1,"gone_after":9}`
+  })
+}
+
+test "what's added to a file after it has been left behind is a scrap" with scenarios {
+  with_log("PAY a n=1\n", () => {
+    expect run_command(command) == CommandResult {}
+    rename("logs/log", "logs/old")
+    write_file("logs/log", "PAY a n=1\n")
+    expect run_command(command) == CommandResult {}
+    for text in ["PAY b", " n=9\nPA"] {
+      append("logs/old", text)
+      expect run_command(command) == CommandResult {}
+    }
+
+    remove_file("logs/old")
+    expect run_command(command) == CommandResult {}
+    expect records_in("messages") == ["1:0+10 PAY a n=1", "2:0+10 PAY a n=1"]
+    expect records_in("scraps") == ["1:10+10 PAY b n=9", "1:20+2 PA"]
+  })
+}
+
+test "files that were restored from a backup aren't read again" with scenarios {
+  with_log("PAY a n=2\n", () => {
+    write_file("logs/log.1", "PAY a n=1\n")
+    expect run_command(command) == CommandResult {}
+    for name in ["log", "log.1"] {
+      write_file("logs/restored", (read_file("logs/{name}") else "").bytes)
+      rename("logs/restored", "logs/{name}")
+    }
+
+    append("logs/log", "PAY a n=3\n")
+    expect run_command(command) == CommandResult {}
+    expect records_in("messages") == ["1:0+10 PAY a n=1", "2:0+10 PAY a n=2", "2:10+10 PAY a n=3"]
+  })
+}
+
+test "the log can't be the follower's own output" with scenarios {
+  with_log("", () => {
+    outcome = run_command("--shapes shapes --out out out scraps.jsonl")
+    expect outcome.exit_code == 1 and outcome.stderr.contains("one of the output files")
   })
 }

@@ -1,13 +1,16 @@
-// How far a log file has been read, with enough of its contents to know it again.
+// How far a log file has been read, with enough of its contents to know it again. Its inode isn't
+// enough, since those are reused, and a file can be copied and emptied in place of being renamed.
 import io
 
 const sample_size = 1024
 const chunk_size = 1 << 18
 
 pub data Mark {
+  number: Size,  // as the output gives it
   inode: Int,
   size: Size = 0,
-  tail: List<u8> = [],  // the last bytes that were read
+  head: List<u8> = [],  // the first bytes that were read
+  tail: List<u8> = [],  // and the last
 }
 
 // The file no longer has the bytes that were read from it.
@@ -24,6 +27,31 @@ pub fn Mark.read_on(edit self, file: io.File) -> List<u8> {
 
   fresh = copy buffer[@tail.size..]
   @size += fresh.size
+  @head.extend(fresh.first_items(sample_size - @head.size))
   @tail = copy buffer.last_items(sample_size)
   fresh
+}
+
+// Says whether the file has all that has been read.
+pub fn Mark.fits(self, file: io.File) -> Bool {
+  file.read_exact(0, @head.size) == @head
+    and file.read_exact(@size - @tail.size, @tail.size) == @tail
+}
+
+// Says whether the file is a copy that was made before the last of those bytes were written.
+pub fn Mark.extends(self, file: io.File) -> Bool {
+  size = file.size()
+  common = @head.first_items(size)
+  0 < size < @size and file.read_exact(0, common.size) is some(bytes) and bytes == common
+}
+
+// Makes this the mark of a file that it fits or extends.
+pub fn Mark.move_to(edit self, file: io.File) {
+  stat = file.stat()
+  @inode = stat.inode
+  if stat.size < @size {
+    @size = stat.size
+    @head.truncate(stat.size)
+    @tail.clear()
+  }
 }

@@ -1,15 +1,16 @@
 // Writes records as JSON lines, with their offsets turned into places in the log's files.
 import codec
 import json
+import ./findings { Reason }
 import ./ledger { Span }
 import ./untangler { Record }
 
 // Lines that are ready to be added to the output files.
-pub data Batch { messages: Text = "", scraps: Text = "" }
+pub data Batch { messages: Text = "", scraps: Text = "", files: Text = "" }
 
 // Returns each output file's name, and the lines for it.
 pub fn Batch.by_file(self) -> List<(Str, Str)> {
-  [("messages.jsonl", @messages), ("scraps.jsonl", @scraps)]
+  [("messages.jsonl", @messages), ("scraps.jsonl", @scraps), ("files.jsonl", @files)]
 }
 
 // Some bytes of one log file. Files are numbered from 1, in the order that they were read.
@@ -27,6 +28,20 @@ pub fn Batch.add_record(edit self, record: Record, file_starts: [Size]) {
     :message(shape) => add_line(edit @messages, "shape", shape, record.bytes(), sources)
     :scrap(reason) => add_line(edit @scraps, "reason", reason.name, record.bytes(), sources)
   }
+}
+
+pub fn Batch.add_late(edit self, bytes: [u8], source: Source) {
+  add_line(edit @scraps, "reason", Reason.late.name, bytes, [source])
+}
+
+// Says what a file's number stands for. The name is the one that it had when it was first read.
+pub fn Batch.add_file(edit self, number: Size, name: Str, inode: Int) {
+  @files.add("\{\"file\":{number},\"name\":{json.quote(name)},\"inode\":{inode}}\n")
+}
+
+// Says that a file went away before it was known to have ended.
+pub fn Batch.add_gap(edit self, number: Size, size: Size) {
+  @files.add("\{\"file\":{number},\"gone_after\":{size}}\n")
 }
 
 // A span has a source in each file that it reaches into.

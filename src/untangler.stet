@@ -29,6 +29,8 @@ pub fn Untangler.new(take shapes: List<Shape>, window: Size) -> Untangler {
   Untangler { shapes, cutter: LineCutter(window), tangle: Tangle(window) }
 }
 
+pub fn Untangler.bytes_read(self) -> Size { @ledger.end + @cutter.partial.size }
+
 // Takes the next read, and adds to `out` what has become certain.
 pub fn Untangler.feed(edit self, chunk: [u8], edit out: List<Record>) {
   for line in @cutter.feed(chunk) { @add_line(line, edit out) }

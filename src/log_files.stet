@@ -1,0 +1,111 @@
+// Finds a log's files: the live one, and those that rotation has made of it.
+import io
+import ./marks { Mark }
+
+pub data LogFolder { folder: Path, name: Text }
+
+// A file that's `renamed` was once the log, but its name no longer says so.
+pub type Kind = renamed | rotated | live
+
+pub data LogFile { name: Text, kind: Kind, inode: Int, size: Int }
+
+// A rotation is going on, so what was seen of the folder can't be relied on.
+pub data Moving {}
+
+// Lists the log's files, oldest first, along with any others that have one of `known_inodes`.
+pub fn LogFolder.files(self, known_inodes: [Int]) -> List<LogFile> {
+  // A listing isn't atomic, and can miss a file that's being renamed.
+  first = @list(known_inodes)
+  second = @list(known_inodes)
+  if first.map(file => LogFile { ..file, size: 0 })
+      != second.map(file => LogFile { ..file, size: 0 }) {
+    fail Moving {}
+  }
+
+  second
+}
+
+pub fn LogFolder.open(self, listed: LogFile) -> io.File {
+  file = io.open(@path_of(listed.name)) catch io.Error { reason: :missing, .. } { fail Moving {} }
+  if file.stat().inode != listed.inode { fail Moving {} }
+  file
+}
+
+// Returns the position of the file that the mark was made in, if it still has those bytes.
+pub fn LogFolder.find_same(self, files: [LogFile], mark: Mark) -> Size? {
+  files.find_where(
+    file => file.inode == mark.inode and file.size >= mark.size and @fits(file, mark)
+  )
+}
+
+// Returns the position of a copy of that file, as after a restore from a backup, or a rotation that
+// copies the log and empties it.
+pub fn LogFolder.find_copy(self, files: [LogFile], mark: Mark, is_current: Bool) -> Size? {
+  was_emptied = is_current and files.any(file => file.kind is :live and file.inode == mark.inode)
+  files.find_where(listed => {
+    match listed.kind {
+      _ if listed.size == 0 => false
+      :renamed => false
+      :rotated => @fits(listed, mark) or (was_emptied and mark.extends(@open(listed)))
+      :live => is_current and @fits(listed, mark)
+    }
+  })
+}
+
+fn LogFolder.fits(self, listed: LogFile, mark: Mark) -> Bool {
+  // A removed file's inode may have gone to another program's private file.
+  file = @open(listed) catch io.Error(e) {
+    if e.reason is :denied and listed.kind is :renamed { return false }
+    fail e
+  }
+
+  mark.fits(file)
+}
+
+pub fn LogFolder.path_of(self, name: Str) -> Path { "{@folder}/{name}" }
+
+fn LogFolder.list(self, known_inodes: [Int]) -> List<LogFile> {
+  var files = List<LogFile>()
+  for entry in io.list(@folder) {
+    if entry.name == @name or entry.stat.kind is not :file { continue }
+    kind: Kind = if age_key(@name, entry.name) is none { :renamed } else { :rotated }
+    if kind is :rotated or known_inodes.has(entry.stat.inode) {
+      files.push(LogFile { name: entry.name, kind, inode: entry.stat.inode, size: entry.stat.size })
+    }
+  }
+
+  files.sort_by(file => age_key(@name, file.name) else (Int.min_value(), ""))
+  if io.stat(@path_of(@name)) is some(stat) {
+    if stat.kind is not :file { fail io.error(@path_of(@name), :not_file) }
+    files.push(LogFile { name: @name, kind: :live, inode: stat.inode, size: stat.size })
+  }
+
+  // A file that has several names counts once, under its newest.
+  var distinct = List<LogFile>()
+  for index, file in files {
+    if not files[index + 1..].any(later => later.inode == file.inode) { distinct.push(file) }
+  }
+
+  distinct
+}
+
+// For a name such as LOG.2 or LOG-20270108, returns a key that sorts older files first.
+fn age_key(log_name: Str, name: Str) -> (Int, Text)? {
+  suffix = try name.strip_prefix(log_name)
+  if not (suffix.starts_with(".") or suffix.starts_with("-")) { return none }
+  if not suffix.bytes.all(byte => byte.is_digit() or byte is '.' | '-' | '_') { return none }
+
+  is_date = suffix.bytes.count(byte => byte.is_digit()) >= 8
+  if is_date { return (1, suffix) }
+  number = try (try suffix.strip_prefix(".")).parse_digits(10)
+  (-number, "")
+}
+
+test "rotated files are known by their names, and ordered by them" {
+  names: [Str] = ["a.10", "a.9", "a.0", "a-2027-01-08", "a-2027-01-09"]
+  expect names.filter_map(name => age_key("a", name)).size == 5
+  expect names.filter_map(name => age_key("a", name)).is_sorted()
+  for name in ["a", "a.", "a1", "a-2", "a.1.gz", "a.old", "b.1"] {
+    expect age_key("a", name) is none
+  }
+}
