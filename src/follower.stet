@@ -176,6 +176,7 @@ fn Follower.switch_to(edit self, next: LogFile) {
   chunk = mark.read_on(file)
   if chunk.is_empty() { fail Moving {} }  // With no bytes, the mark would fit any file.
 
+  marks.make_durable(io.open(@log.folder))  // So that a power cut doesn't undo the rotation.
   @batch.add_file(mark.number, next.name, next.inode)
   if replace(edit @state.current, mark) is some(previous) {
     @state.retired.push(Retired { mark: previous, late: LineCutter(round_size) })

@@ -25,6 +25,8 @@ pub fn LogFolder.files(self, known_inodes: [Int]) -> List<LogFile> {
   second
 }
 
+pub fn LogFolder.exists(self) -> Bool { not @list([]).is_empty() }
+
 pub fn LogFolder.open(self, listed: LogFile) -> io.File {
   file = io.open(@path_of(listed.name)) catch io.Error { reason: :missing, .. } { fail Moving {} }
   if file.stat().inode != listed.inode { fail Moving {} }

@@ -1,16 +1,18 @@
 // untangle --shapes FILE --out FOLDER LOG_FOLDER LOG_NAME
 //
-// Rebuilds the messages in a log, and writes them and the doubtful scraps to files in FOLDER.
+// Follows a log, rebuilds its messages, and writes them and the doubtful scraps to files in FOLDER.
 import cli
 import error
 import io
-import tasks
-import ./output { Batch }
+import sockets { SignalQueue }
+import unix { SignalKind }
 import ./follower { Follower, State }
 import ./journal { Journal }
 import ./log_files { LogFolder }
+import ./output { Batch }
 import ./shapes { Shape }
 import ./untangler { Untangler }
+import ./waiting { Waiter }
 
 // Rebuilds messages from a log in which several writers break into one another's lines.
 data Options {
@@ -18,7 +20,8 @@ data Options {
   out: cli.File,             // the folder for messages.jsonl and scraps.jsonl
   window: Window = 1 << 20,  // how many bytes of log a message may be spread over
   grace: Duration = 2s,      // how long a rotated file has to be quiet before the live one is read
-  finish: Bool,              // the log is complete, so give up on what's still open at its end
+  once: Bool,                // stop at the end of the log, and keep what's open for the next run
+  finish: Bool,              // stop at the end of the log, and give up on what's open
   folder: cli.File,          // the folder that has the log and its rotated files
   name: FileName,            // the log's name in that folder
 }
@@ -35,10 +38,8 @@ Options is cli.Cli {
 type FileName = Text where it is not "" | "." | ".." and not it.has('/'), "has to be a file's name"
 type Window = Size where it > 0, "has to be at least 1"
 
-// How soon to look again while a rotation is settling.
-const retry_interval = 100ms
-
-fn run(options: Options, kinds: [Shape]) {
+// Returns the signal that stopped it, if one did. All that it has read is saved by then.
+fn run(options: Options, kinds: [Shape], signals: SignalQueue) -> SignalKind? {
   log = LogFolder { folder: options.folder.path(), name: options.name }
   var journal = Journal.open(options.out.path())
   if Batch {}.by_file().any(((name, _)) => name == log.name)
@@ -47,17 +48,27 @@ fn run(options: Options, kinds: [Shape]) {
   }
 
   state = journal.recover() else State { untangler: Untangler(kinds, options.window) }
+  stops_at_end = options.once or options.finish
+  if state.file_starts.is_empty() and not log.exists() {
+    if stops_at_end { fail io.error(log.path_of(log.name), :missing) }
+    Log.line("untangle: waiting for {log.name} to be created")
+  }
+
+  waiter: Waiter? = if stops_at_end { none } else { Waiter(log) }
   var follower = Follower(state, log, if options.finish { 0s } else { options.grace })
   follower.reconfigure(kinds, options.window)
   loop {
     outcome = follower.read_round()
     if outcome is :caught_up and options.finish { follower.finish() }
     if follower.take_news() is some(batch) { journal.commit(follower.state, batch) }
-    match outcome {
-      :more => {}
-      :rotating => _ = tasks.sleep(retry_interval)
-      :caught_up => return
+
+    signal = match outcome {
+      :more => signals.next(wait: 0s)
+      :rotating => waiting.for_pause(signals)
+      :caught_up => (waiter else return none).for_change(signals)
     }
+
+    if signal is not none { return signal }
   }
 }
 
@@ -65,6 +76,13 @@ fn main() -> u8 {
   options = cli.read<Options>("untangle") catch e { return cli.report(e) }
   source = io.read_text(options.shapes.path()) catch e { return io.report(2, "untangle: {e}") }
   kinds = shapes.parse(source) catch e { return io.report(2, "untangle: {options.shapes}: {e}") }
-  run(options, kinds) catch e { return io.report(1, "untangle: {e}") }
+  received = sockets.receive_signals(
+    [:int, :term, :hup],
+    signals => run(options, kinds, signals),
+  ) catch e {
+    return io.report(1, "untangle: {e}")
+  }
+
+  if received is some(signal) { Signals.exit_with_signal(signal) }
   0
 }

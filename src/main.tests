@@ -1,18 +1,24 @@
 // These tests run the real main on a simulated machine.
+import file_details
 import io
 import json
+import sim
 import server/scenarios {
-  CommandResult, main_host, power_loss, read_file, remove_file, run_command, write_file,
+  CommandResult, becomes_true, main_host, start_command, wait, power_loss, read_file, remove_file,
+  run_command, write_file,
 }
 
-const command = "--shapes shapes --out out logs log"
+const follow = "--shapes shapes --out out logs log"
+const command = "--once {follow}"
 
 fn with_log(contents: [u8], scene: fn()) {
   files: [(Str, [u8])] = [("shapes", `pay PAY {writer} n={digits}`.bytes), ("logs/log", contents)]
   scenarios.run(main, autostart: false, files: files, scene)
 }
 
-fn append(path: Str, text: Str) { write_file(path, ((read_file(path) else "").bytes) + text) }
+fn append(path: Path, text: Str) {
+  main_host().run_function(() => file_details.append(path, text, 0o644) catch e { panic("{e}") })
+}
 
 fn rename(from: Path, to: Path) {
   main_host().run_function(() => io.rename(from, to) catch e { panic("{e}") })
@@ -117,6 +123,7 @@ test "whatever fails, the next run leaves each record there once" with scenarios
   with_log("PAY a n=1\noops\nPAY a nPAY b n=2\n", () => {
     if each(false, true) { expect run_command(command) == CommandResult {} }
     append("logs/log", "=3\nagain\n")
+    main_host().run_function(() => io.sync("logs/log") catch e { panic("{e}") })
     _ = simulate(() => run_command(command))
 
     expect run_command(command) == CommandResult {}
@@ -221,5 +228,109 @@ test "the log can't be the follower's own output" with scenarios {
   with_log("", () => {
     outcome = run_command("--shapes shapes --out out out scraps.jsonl")
     expect outcome.exit_code == 1 and outcome.stderr.contains("one of the output files")
+  })
+}
+
+test "a missing log is an error, unless it's being followed" with scenarios {
+  with_log("", () => {
+    remove_file("logs/log")
+    outcome = run_command(command)
+    expect outcome.exit_code == 1 and outcome.stderr.contains("no such file")
+
+    process = start_command(follow)
+    wait(5s)
+    write_file("logs/log", "PAY a n=1\n")
+    wait(2s)
+    expect records_in("messages") == ["1:0+10 PAY a n=1"] and process.stderr().contains("waiting")
+  })
+}
+
+test "however long the pauses, the results are those of one read" with scenarios {
+  log = "PAY a nPAY b n=2\noops\n=1\nPAY c PAY d n=4\nn=3\n"
+  with_log(log, () => {
+    expect run_command("--once --shapes shapes --out whole logs log") == CommandResult {}
+    write_file("logs/slow", "")
+    process = start_command("--shapes shapes --out out logs slow")
+    for at in 0..log.size {
+      append("logs/slow", log[at..at + 1])
+      wait(if at % 10 == 0 { 2m } else { 1500ms })
+    }
+
+    process.signal(:term)
+    expect process.wait_for_exit(1s) == 143
+    expect records_in("messages").size == 2 and records_in("scraps").size == 4
+    for name in ["messages", "scraps"] {
+      expect read_file("out/{name}.jsonl") == read_file("whole/{name}.jsonl")
+    }
+  })
+}
+
+test "a rotated file is read until it falls quiet, even if it's removed" with scenarios {
+  with_log("PAY a", () => {
+    _ = start_command("--grace 10s {follow}")
+    wait(2s)
+    rename("logs/log", "logs/log.1")
+    write_file("logs/log", "3\n")
+    for text in [" n=", "1", "2"] {
+      wait(8s)
+      append("logs/log.1", text)
+    }
+
+    main_host().run_function(() => io.remove("logs/log.1") catch e { panic("{e}") })
+    expect becomes_true(15s, () => records_in("messages") == ["1:0+10 2:0+2 PAY a n=123"])
+  })
+}
+
+test "a log that's copied and emptied under a running follower loses nothing" with scenarios {
+  with_log("PAY a n=1\n", () => {
+    _ = start_command("--grace 0s {follow}")
+    wait(2s)
+    write_file("logs/log.1", "PAY a n=1\nPAY a n=2\n")
+    overwrite("logs/log", "PAY a n=33333333333333\n")
+    wait(5s)
+    expect records_in("messages")
+      == ["1:0+10 PAY a n=1", "1:10+10 PAY a n=2", "2:0+23 PAY a n=33333333333333"]
+  })
+}
+
+test "a rotation in the middle of any step loses and repeats nothing" with scenarios {
+  with_log("PAY a n=2\n", () => {
+    write_file("logs/log.1", "PAY a n=1\n")
+    operation = each(1..=400)
+    (outcome, rotated) = sim.pause_at_file_operation(
+      operation,
+      1m,
+      () => run_command(command),
+      _ => {
+        rename("logs/log.1", "logs/log.2")
+        rename("logs/log", "logs/log.1")
+        write_file("logs/log", "PAY a n=3\n")
+      },
+    )
+
+    if operation == 400 { expect rotated is none }  // So no operation was left out.
+    if rotated is none { return }
+    expect outcome == CommandResult {} and run_command(command) == CommandResult {}
+    expect records_in("messages") == ["1:0+10 PAY a n=1", "2:0+10 PAY a n=2", "3:0+10 PAY a n=3"]
+  })
+}
+
+test "a second follower refuses to share the output" with scenarios {
+  with_log("PAY a n=1\n", () => {
+    _ = start_command(follow)
+    wait(1s)
+    outcome = run_command(command)
+    expect outcome.exit_code == 1 and outcome.stderr.contains("another follower")
+    expect records_in("messages").size == 1
+  })
+}
+
+test "a power cut doesn't take back bytes that have been read" with scenarios {
+  with_log("PAY a n=1\n", () => {
+    append("logs/log", "PAY a n=2\n")
+    expect run_command(command) == CommandResult {}
+    power_loss()
+    expect run_command(command) == CommandResult {}
+    expect records_in("messages") == ["1:0+10 PAY a n=1", "1:10+10 PAY a n=2"]
   })
 }

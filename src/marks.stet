@@ -3,7 +3,7 @@
 import io
 
 const sample_size = 1024
-const chunk_size = 1 << 18
+const chunk_size = 1 << 20
 
 pub data Mark {
   number: Size,  // as the output gives it
@@ -26,10 +26,17 @@ pub fn Mark.read_on(edit self, file: io.File) -> List<u8> {
   if not buffer.starts_with(@tail) { fail Rewritten {} }
 
   fresh = copy buffer[@tail.size..]
+  if not fresh.is_empty() { make_durable(file) }
   @size += fresh.size
   @head.extend(fresh.first_items(sample_size - @head.size))
   @tail = copy buffer.last_items(sample_size)
   fresh
+}
+
+// Writers seldom sync. If a power cut took back bytes that are in the output, its offsets would be
+// wrong, and the file would be taken for a new one and read again.
+pub fn make_durable(file: io.File) {
+  file.sync() catch io.Error { reason: :read_only | :unsupported | :invalid, .. } {}
 }
 
 // Says whether the file has all that has been read.
