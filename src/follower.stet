@@ -9,7 +9,7 @@ import ./shapes { Shape }
 import ./untangler { Record, Untangler }
 
 // This bounds the memory that a round takes, and the time until a signal is noticed.
-const round_size = 4 << 20
+const round_size = 2 << 20
 
 // All that has to outlast a restart.
 pub data State {

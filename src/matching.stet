@@ -53,6 +53,20 @@ pub fn Progress.push(edit self, shapes: [Shape], byte: u8) -> Bool {
   @is_possible()
 }
 
+// If it's in a body, takes as many of the next `size` bytes as belong there without looking at
+// them, and returns how many. None of them may be a newline.
+pub fn Progress.skip_body(edit self, shapes: [Shape], size: Int) -> Int {
+  if @cursors.size != 1 or size <= 0 { return 0 }
+  edit cursor = @cursors[0]
+  step = shapes[cursor.shape].steps.get(cursor.entered - 1) else return 0
+  if not (step.role is :body and step.repeats) { return 0 }
+
+  length = cursor.length else panic("a body comes after its length")
+  count = Int(min(length - u64(cursor.counted), u64(size)))
+  cursor.counted += count
+  count
+}
+
 // Where a message that was interrupted goes on. A space counts as a field here, and so does the
 // fixed text around it.
 pub type Resumption = between_fields | inside_field

@@ -4,6 +4,7 @@ import ./findings { Finding, Verdict }
 import ./ledger { Span }
 import ./matching { Match, Progress, Resumption }
 import ./sequences { Latest, Sequences }
+import ./shapes { Shape }
 
 // A message that has begun and not ended.
 pub data Draft {
@@ -65,11 +66,15 @@ fn Reading.close_draft(edit self, index: Size, verdict: Verdict) {
   if not draft.is_disputed { @conclude(verdict, take draft.spans) }
 }
 
-// Closes a draft that has become a whole message, and weighs it against its writer's others.
+// Closes a draft that has become a whole message.
 pub fn Reading.complete(edit self, index: Size, message: Match, agreed: Sequences) {
   start = @drafts[index].state.start
   @close_draft(index, :message(message.shape))
+  @weigh(message, start, agreed)
+}
 
+// Weighs a message that began at `start`, and has just ended, against its writer's others.
+pub fn Reading.weigh(edit self, message: Match, start: Size, agreed: Sequences) {
   writer = message.sender.writer else return
   previous = agreed.get(@recent, writer)
   if message.sender.seq is some(seq) {
@@ -103,6 +108,23 @@ pub fn Reading.resume(edit self, index: Size, how: Resumption) {
   edit tears = @drafts[index].state.tears
   if tears is :untested and how is :inside_field { @cost.rough_seams += 1 }
   tears = if tears is :rough or how is :inside_field { :rough } else { :smooth }
+}
+
+// Says whether the draft has been torn inside a field, given how far it has got.
+pub fn Draft.is_rough(self, shapes: [Shape], progress: Progress) -> Bool {
+  not @state.is_salvaged and (@state.tears is :rough or not progress.is_between_fields(shapes))
+}
+
+pub fn Reading.has_rough_tear(self, shapes: [Shape]) -> Bool {
+  @drafts.any(draft => draft.is_rough(shapes, draft.state.progress))
+}
+
+// Counts every seam so far as a rough one.
+pub fn Reading.forget_smoothness(edit self) {
+  @cost.rough_seams = @cost.seams
+  for edit draft in @drafts {
+    if draft.state.tears is :untested { draft.state.tears = :smooth }
+  }
 }
 
 pub fn Reading.note_stray(edit self) {

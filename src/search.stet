@@ -4,7 +4,7 @@
 // rough one. A seam is smooth if no open message has been torn inside a field.
 import ./cost { Cost, slack }
 import ./ledger { Span }
-import ./matching { Progress, Resumption }
+import ./matching { Match, Progress, Resumption }
 import ./pieces { Piece }
 import ./reading { Draft, DraftState, Reading }
 import ./sequences { Sequences }
@@ -12,8 +12,8 @@ import ./shapes { Shape }
 
 // The search can take exponential time, so it's stopped after about this many bytes' worth of
 // matching. It's counted and not timed, so that every run stops at the same place.
-const base_effort = 4_000_000
-const effort_per_byte = 1000
+const base_effort = 1_000_000
+const effort_per_byte = 100
 const effort_per_seam = 100
 const max_seams = 200  // in one piece, which bounds the recursion
 
@@ -25,7 +25,8 @@ type Search {
   shapes: [Shape],
   sequences: read Sequences,
   piece: Piece,
-  looks_whole: Bool,  // the piece has a shape all by itself
+  whole: Match?,  // if the piece has a shape all by itself
+  allows_smooth_seams: Bool,
   effort_left: Int,
   allows_seams: Bool = false,
   least: Cost? = none,    // the least cost of any result so far
@@ -43,13 +44,17 @@ pub fn successors(
   shapes: [Shape],
   sequences: Sequences,
   piece: Piece,
+  allows_smooth_seams: Bool,
 ) -> List<Reading> {
-  looks_whole = matching.whole_match(shapes, piece.bytes) is not none
+  whole = matching.whole_match(shapes, piece.bytes)
   effort_left = base_effort + effort_per_byte * piece.bytes.size
-  var search = Search { shapes, sequences, piece, looks_whole, effort_left }
+  var search = Search { shapes, sequences, piece, whole, allows_smooth_seams, effort_left }
 
   // The ways with no hidden seam are quick to find, and their cost rules out most of the others.
-  for before in readings { search.explain(before) }
+  if readings.size > 1 {
+    for before in readings { search.explain(before) }
+  }
+
   search.results.clear()
   search.allows_seams = true
 
@@ -63,6 +68,11 @@ pub fn successors(
 }
 
 fn Search.explain(edit self, before: Reading) {
+  if @whole is some(message)
+      and (before.drafts.is_empty() or not @can_afford_seam(before.cost, @allows_smooth_seams)) {
+    return @add_whole(before, message)
+  }
+
   if @piece.header_size > 0 { return @begin(before, @piece.header_size) }
 
   for index in 0..before.drafts.size {
@@ -75,6 +85,12 @@ fn Search.explain(edit self, before: Reading) {
   }
 
   @begin(before, 1)  // The piece may begin a message that was cut off inside its header.
+}
+
+fn Search.add_whole(edit self, take after: Reading, message: Match) {
+  after.conclude(:message(message.shape), [@span(0, @piece.bytes.size)])
+  after.weigh(message, @piece.start, @sequences)
+  @add_result(after)
 }
 
 // Starts a new draft with the piece's first `size` bytes.
@@ -98,7 +114,7 @@ fn Search.first_byte(self, before: Reading, index: Size, at: Size, how: Resumpti
 fn Search.follow(edit self, take before: Reading, take turn: Turn) {
   while turn.to < @piece.bytes.size {
     @spend(before.drafts.size)
-    if @can_afford_seam(before.cost, is_smooth: true) {
+    if @can_afford_seam(before.cost, @allows_smooth_seams) {
       for index in 0..before.drafts.size {
         if index != turn.draft { @hand_over(before, turn, index) }
       }
@@ -112,9 +128,12 @@ fn Search.follow(edit self, take before: Reading, take turn: Turn) {
 }
 
 fn Search.hand_over(edit self, before: Reading, turn: Turn, index: Size) {
+  if @whole is not none and before.drafts[index].state.is_salvaged { return }
+
   for how in Resumption.all {
     var next = @first_byte(before, index, turn.to, how) else continue
-    is_smooth = how is :between_fields
+    is_smooth = @allows_smooth_seams
+      and how is :between_fields
       and not before.drafts[index].state.is_salvaged
       and @is_all_smooth(before, turn)
     if is_smooth {
@@ -138,9 +157,8 @@ fn Search.can_afford_seam(self, cost: Cost, is_smooth: Bool) -> Bool {
 
 fn Search.is_all_smooth(self, before: Reading, turn: Turn) -> Bool {
   for index, draft in before.drafts {
-    if draft.state.is_salvaged { continue }
     progress = if index == turn.draft { turn.progress } else { draft.state.progress }
-    if draft.state.tears is :rough or not progress.is_between_fields(@shapes) { return false }
+    if draft.is_rough(@shapes, progress) { return false }
   }
 
   true
@@ -150,13 +168,14 @@ fn Search.is_all_smooth(self, before: Reading, turn: Turn) -> Bool {
 fn Search.allows_rough_seam(self, before: Reading, turn: Turn) -> Bool {
   @smooth_seams == 0
     and @can_afford_seam(before.cost, is_smooth: false)
-    and (not @looks_whole or turn.progress.sender().writer is not none)
+    and (@whole is none or turn.progress.sender().writer is not none)
 }
 
 // Extends a turn to the end of the piece, and returns whether that fits.
 fn Search.take_rest(edit self, edit turn: Turn) -> Bool {
   while turn.to < @piece.bytes.size {
     @spend(1)
+    turn.to += turn.progress.skip_body(@shapes, @piece.bytes.size - 1 - turn.to)
     if not turn.progress.push(@shapes, @piece.bytes[turn.to]) { return false }
     turn.to += 1
   }
@@ -183,7 +202,7 @@ fn Search.with_seam(
     after.cost.rough_seams += 1
   }
 
-  if @looks_whole { after.doubt_newest(in_favor_of: index) }
+  if @whole is not none { after.doubt_newest(in_favor_of: index) }
   after
 }
 
@@ -193,6 +212,10 @@ fn Search.end_piece(edit self, take after: Reading, turn: Turn) {
     after.complete(turn.draft, message, @sequences)
   }
 
+  @add_result(after)
+}
+
+fn Search.add_result(edit self, take after: Reading) {
   @least = if @least is some(least) { least.least(after.cost) } else { after.cost }
   @results.push(after)
 }

@@ -10,6 +10,7 @@ import ./search { TooTangled }
 import ./sequences { Sequences }
 import ./shapes { Shape }
 
+const many_readings = 16
 const max_readings = 512
 const max_drafts = 128
 
@@ -25,6 +26,8 @@ pub type Tangle {
   readings: List<Reading> = [Reading {}],  // never empty
   sequences: Sequences = Sequences(),
   lost_track: LostTrack? = none,
+  last_rough_tear: Size? = none,  // where every reading last had one
+  ignores_smooth_seams: Bool = false,
   end: Size = 0,
 }
 
@@ -64,14 +67,35 @@ pub fn Tangle.horizon(self) -> Size {
 }
 
 fn Tangle.advance(edit self, shapes: [Shape], piece: Piece) {
-  candidates = search.successors(replace(edit @readings, []), shapes, @sequences, piece)
+  candidates = search.successors(
+    replace(edit @readings, []),
+    shapes,
+    @sequences,
+    piece,
+    not @ignores_smooth_seams,
+  )
   @readings = merged(contenders(candidates))
+  @learn_tearing(shapes)
   if @readings.size > max_readings { keep_best(edit @readings) }
   if @readings.size > max_readings or @readings.any(each => each.drafts.size > max_drafts) {
     fail TooTangled {}
   }
 
   @share_sequences()
+}
+
+// A log with rough tears doesn't come from writers that only stop between fields. If the readings
+// that suppose so become a burden, they're dropped, for as long as such tears keep coming.
+fn Tangle.learn_tearing(edit self, shapes: [Shape]) {
+  if @readings.all(each => each.has_rough_tear(shapes)) { @last_rough_tear = @end }
+  is_rough = @last_rough_tear is some(at) and @end - at <= @window
+  if not is_rough {
+    @ignores_smooth_seams = false
+  } else if @readings.size > many_readings and not @ignores_smooth_seams {
+    @ignores_smooth_seams = true
+    for edit each in @readings { each.forget_smoothness() }
+    @readings = merged(contenders(replace(edit @readings, [])))
+  }
 }
 
 fn Tangle.wait_for_calm(edit self, shapes: [Shape], piece: Piece) {
