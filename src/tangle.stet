@@ -19,7 +19,12 @@ const calm_lines = 32
 
 // Fragments of the messages that were open when it lost track are still to come, and could be taken
 // for parts of new ones. So until each header has had its newline, it only counts those.
-data LostTrack { open_count: Int, whole_lines: Size = 0 }
+data LostTrack {
+  open_count: Int,
+  fewest_open: Int,  // since `counted_from`
+  counted_from: Size,
+  whole_lines: Size = 0,
+}
 
 pub type Tangle {
   window: Size,  // how many bytes of log may pass before something has to be decided
@@ -40,9 +45,10 @@ pub fn Tangle.add(edit self, shapes: [Shape], piece: Piece) -> List<Finding> {
   @end = piece.start + piece.bytes.size
   if @lost_track is none {
     @decide_overdue(@end - @window)
-    open_count = @readings.map(each => each.drafts.size).max() else 0
+    open_count = @open_count()
     @advance(shapes, piece) catch TooTangled {} {
-      self = Tangle { window: @window, lost_track: LostTrack { open_count }, end: @end }
+      lost_track = LostTrack { open_count, fewest_open: open_count, counted_from: @end }
+      self = Tangle { window: @window, lost_track, end: @end }
     }
   }
 
@@ -64,6 +70,17 @@ pub fn Tangle.horizon(self) -> Size {
   var oldest = @end
   for each in @readings { oldest = each.oldest(oldest) }
   oldest
+}
+
+// The most messages that a best reading has open.
+fn Tangle.open_count(self) -> Size {
+  least = least_cost(@readings)
+  var most: Size = 0
+  for each in @readings {
+    if each.cost.is_within(0, least) { most = max(most, each.drafts.size) }
+  }
+
+  most
 }
 
 fn Tangle.advance(edit self, shapes: [Shape], piece: Piece) {
@@ -102,6 +119,14 @@ fn Tangle.wait_for_calm(edit self, shapes: [Shape], piece: Piece) {
   edit lost = @lost_track else return
   if piece.header_size > 0 { lost.open_count += 1 }
   if piece.bytes.ends_with("\n") { lost.open_count -= 1 }
+
+  // Messages that have stayed open for a whole window will never end.
+  lost.fewest_open = min(lost.fewest_open, lost.open_count)
+  if @end - lost.counted_from > @window {
+    lost.open_count -= lost.fewest_open
+    (lost.fewest_open, lost.counted_from) = (lost.open_count, @end)
+  }
+
   looks_whole = matching.whole_match(shapes, piece.bytes) is not none
   lost.whole_lines = if looks_whole { lost.whole_lines + 1 } else { 0 }
   if lost.open_count <= 0 or lost.whole_lines == calm_lines { @lost_track = none }

@@ -187,3 +187,10 @@ test "lines with a header but no shape are strays, and do the others no harm" {
   expect records.count(record => record.starts_with("tick TICK a")) == 200
   expect records.count(record => record.starts_with("(stray) TICK w")) == 200
 }
+
+test "after giving up, it recovers within a window even if the log never calms down" {
+  torn = List.filled_by(100, index => "PAY a #{index} ceBARE b n=1\nnts=5 end={index}\n").join("")
+  records = untangle(["BARE w ".repeat(200), "\n", torn], window: 1500)
+  expect records.count(record => record.starts_with("pay")) >= 10
+  expect records.last() == "pay PAY a #99 ce|nts=5 end=99"
+}
