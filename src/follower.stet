@@ -8,8 +8,9 @@ import ./output { Batch, Source }
 import ./shapes { Shape }
 import ./untangler { Record, Untangler }
 
-// This bounds the memory that a round takes, and the time until a signal is noticed.
-const round_size = 2 << 20
+// A round's input and output together. This bounds its memory, and the time until a signal is
+// noticed.
+const round_size = 4 << 20
 
 // All that has to outlast a restart.
 pub data State {
@@ -150,7 +151,7 @@ fn Follower.note_gap(edit self, number: Size, size: Size) {
 // Returns whether it stopped before the file's end.
 fn Follower.read_current(edit self) -> Bool {
   var size = 0
-  while size < round_size {
+  while size + @batch.messages.size + @batch.scraps.size < round_size {
     edit mark = @state.current else return false
     chunk = mark.read_on(@file else panic("the current file is open"))
     if chunk.is_empty() { return false }

@@ -3,7 +3,7 @@
 import io
 
 const sample_size = 1024
-const chunk_size = 1 << 20
+const chunk_size = 1 << 18
 
 pub data Mark {
   number: Size,  // as the output gives it

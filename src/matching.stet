@@ -42,6 +42,13 @@ pub fn Progress.extend(edit self, shapes: [Shape], bytes: [u8]) -> Bool {
 // Takes one more byte, and returns whether some shape still fits.
 pub fn Progress.push(edit self, shapes: [Shape], byte: u8) -> Bool {
   count = @cursors.size
+  if count == 1 {  // This is by far the commonest case, and has no duplicates to look for.
+    cursor = @cursors[0]
+    @cursors.clear()
+    cursor.each_successor(shapes[cursor.shape], byte, next => @cursors.push(next))
+    return @is_possible()
+  }
+
   for index in 0..count {
     cursor = @cursors[index]
     cursor.each_successor(shapes[cursor.shape], byte, next => {
