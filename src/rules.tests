@@ -155,3 +155,18 @@ test "a log of buffered writers can be picked up in the middle" {
   expect count_torn(found) * 100
     >= count_torn(written.messages.filter(each => each[0] >= skipped)) * 70
 }
+
+test "under heavy load, giving up on one stretch doesn't lose the rest" {
+  set_time_limit(120s)
+  load = Load {
+    dialect: :sealed,
+    tearing: :between_fields,
+    writers: 4,
+    messages: 200,
+    percent_torn: 60,
+  }
+
+  written = writers.write_log(load, each(1..=4))
+  found = messages_in(written.bytes, load.dialect.template)
+  expect found.size >= 40 and found.all(message => written.messages.has(message))
+}

@@ -72,12 +72,13 @@ pub fn Tangle.horizon(self) -> Size {
   oldest
 }
 
-// The most messages that a best reading has open.
+// How many messages are open. By the other measure, a best reading may have called a piece with
+// many seams a stray, and so have missed a message's end.
 fn Tangle.open_count(self) -> Size {
   least = least_cost(@readings)
   var most: Size = 0
   for each in @readings {
-    if each.cost.is_within(0, least) { most = max(most, each.drafts.size) }
+    if each.cost.rough_seams == least.rough_seams { most = max(most, each.drafts.size) }
   }
 
   most
