@@ -115,8 +115,8 @@ pub fn Draft.is_rough(self, shapes: [Shape], progress: Progress) -> Bool {
   not @state.is_salvaged and (@state.tears is :rough or not progress.is_between_fields(shapes))
 }
 
-pub fn Reading.has_rough_tear(self, shapes: [Shape]) -> Bool {
-  @drafts.any(draft => draft.is_rough(shapes, draft.state.progress))
+pub fn Reading.is_newest_rough(self, shapes: [Shape]) -> Bool {
+  @drafts.last() is some(draft) and draft.is_rough(shapes, draft.state.progress)
 }
 
 // Counts every seam so far as a rough one.

@@ -11,11 +11,14 @@ import ./sequences { Sequences }
 import ./shapes { Shape }
 
 const many_readings = 16
+const enough_rough_tears = 3
 const max_readings = 512
 const max_drafts = 128
 
-// After it has lost track, this many whole lines in a row show that the log is calm again.
-const calm_lines = 32
+// After it has lost track, this many whole lines in a row show that the log is calm again. Writers
+// that are cut off inside fields may never all be between lines, so they aren't waited for as long.
+const calm_lines = 256
+const calm_lines_if_rough = 8
 
 // Fragments of the messages that were open when it lost track are still to come, and could be taken
 // for parts of new ones. So until each header has had its newline, it only counts those.
@@ -31,7 +34,7 @@ pub type Tangle {
   readings: List<Reading> = [Reading {}],  // never empty
   sequences: Sequences = Sequences(),
   lost_track: LostTrack? = none,
-  last_rough_tear: Size? = none,  // where every reading last had one
+  recent_tears: u16 = 0,  // a bit for each of the last torn beginnings, set if it was plainly rough
   ignores_smooth_seams: Bool = false,
   end: Size = 0,
 }
@@ -46,10 +49,7 @@ pub fn Tangle.add(edit self, shapes: [Shape], piece: Piece) -> List<Finding> {
   if @lost_track is none {
     @decide_overdue(@end - @window)
     open_count = @open_count()
-    @advance(shapes, piece) catch TooTangled {} {
-      lost_track = LostTrack { open_count, fewest_open: open_count, counted_from: @end }
-      self = Tangle { window: @window, lost_track, end: @end }
-    }
+    @advance(shapes, piece) catch TooTangled {} { @lose_track(open_count) }
   }
 
   if @lost_track is none { return take_agreed(edit @readings) }
@@ -93,7 +93,7 @@ fn Tangle.advance(edit self, shapes: [Shape], piece: Piece) {
     not @ignores_smooth_seams,
   )
   @readings = merged(contenders(candidates))
-  @learn_tearing(shapes)
+  @learn_tearing(shapes, piece)
   if @readings.size > max_readings { keep_best(edit @readings) }
   if @readings.size > max_readings or @readings.any(each => each.drafts.size > max_drafts) {
     fail TooTangled {}
@@ -104,10 +104,15 @@ fn Tangle.advance(edit self, shapes: [Shape], piece: Piece) {
 
 // A log with rough tears doesn't come from writers that only stop between fields. If the readings
 // that suppose so become a burden, they're dropped, for as long as such tears keep coming.
-fn Tangle.learn_tearing(edit self, shapes: [Shape]) {
-  if @readings.all(each => each.has_rough_tear(shapes)) { @last_rough_tear = @end }
-  is_rough = @last_rough_tear is some(at) and @end - at <= @window
-  if not is_rough {
+fn Tangle.learn_tearing(edit self, shapes: [Shape], piece: Piece) {
+  least = least_cost(@readings)
+  if @readings.all(each => each.drafts.last()?.state.start == piece.start) {
+    is_rough =
+      @readings.all(each => each.is_newest_rough(shapes) or not each.cost.is_within(0, least))
+    @recent_tears = (@recent_tears <<% 1) | u16(Int(is_rough))
+  }
+
+  if not @is_rough_log() {
     @ignores_smooth_seams = false
   } else if @readings.size > many_readings and not @ignores_smooth_seams {
     @ignores_smooth_seams = true
@@ -116,7 +121,18 @@ fn Tangle.learn_tearing(edit self, shapes: [Shape]) {
   }
 }
 
+fn Tangle.is_rough_log(self) -> Bool { @recent_tears.count_ones() >= enough_rough_tears }
+
+// Forgets every reading, so that all that's undecided becomes scraps.
+fn Tangle.lose_track(edit self, open_count: Size) {
+  @readings = [Reading {}]
+  @sequences = Sequences()
+  @ignores_smooth_seams = @is_rough_log()
+  @lost_track = LostTrack { open_count, fewest_open: open_count, counted_from: @end }
+}
+
 fn Tangle.wait_for_calm(edit self, shapes: [Shape], piece: Piece) {
+  needed = if @is_rough_log() { calm_lines_if_rough } else { calm_lines }
   edit lost = @lost_track else return
   if piece.header_size > 0 { lost.open_count += 1 }
   if piece.bytes.ends_with("\n") { lost.open_count -= 1 }
@@ -130,7 +146,7 @@ fn Tangle.wait_for_calm(edit self, shapes: [Shape], piece: Piece) {
 
   looks_whole = matching.whole_match(shapes, piece.bytes) is not none
   lost.whole_lines = if looks_whole { lost.whole_lines + 1 } else { 0 }
-  if lost.open_count <= 0 or lost.whole_lines == calm_lines { @lost_track = none }
+  if lost.open_count <= 0 or lost.whole_lines == needed { @lost_track = none }
 }
 
 fn Tangle.decide_overdue(edit self, cutoff: Int) {

@@ -167,8 +167,8 @@ test "with too many readings it gives up, until every open message has ended" {
 }
 
 test "after giving up, it trusts whole lines again even if some messages never end" {
-  lines = List.filled_by(40, index => "PAY a #{index} cents=1 end={index}\n").join("")
-  records = untangle(["BARE w ".repeat(200), "\n", lines], window: 10_000)
+  lines = List.filled_by(264, index => "PAY a #{index} cents=1 end={index}\n").join("")
+  records = untangle(["BARE w ".repeat(200), "\n", lines], window: 20_000)
   expect records.count(record => record.starts_with("pay")) == 8
 }
 

@@ -68,9 +68,9 @@ def follow_while_writing():
             writer.join()
 
         with open("logs/log", "a") as log:
-            log.write("".join("".join(fields(9, seq)) for seq in range(40)))
+            log.write("".join("".join(fields(9, seq)) for seq in range(300)))
         wait_until(lambda: os.path.exists("live/messages.jsonl")
-                   and "end=gw9#39" in read("live/messages.jsonl"))
+                   and "end=gw9#299" in read("live/messages.jsonl"))
         follower.terminate()
         assert follower.wait(60) == -signal.SIGTERM
     finally:
