@@ -9,6 +9,7 @@ pub data Fragment { start: Size, bytes: List<u8> }
 
 // The fragments are in order of their offsets.
 pub type Ledger { pub readonly held: List<Fragment> = [], pub readonly end: Size = 0 }
+  claim every fragment in @held { fragment.bytes.size <= @end - fragment.start }
 
 pub Ledger is Bytes
 
@@ -84,6 +85,7 @@ pub fn Ledger.release_all(edit self, spans: [Span]) -> List<Fragment> {
 // Hands out the fragments that end by `offset`.
 pub fn Ledger.release_before(edit self, offset: Int) -> List<Fragment> {
   claim result + @held == old @held and @end == old @end
+  claim if offset >= @end { @held.is_empty() }
 
   count =
     @held.find_where(fragment => fragment.start + fragment.bytes.size > offset) else @held.size

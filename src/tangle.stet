@@ -44,7 +44,7 @@ pub Tangle is Bytes
 pub fn Tangle.new(window: Size) -> Tangle { Tangle { window } }
 
 // Returns what has become certain.
-pub fn Tangle.add(edit self, shapes: [Shape], piece: Piece) -> List<Finding> {
+pub fn Tangle.add(edit self, shapes: [Shape], piece: Piece) -> List<Frozen<Finding>> {
   @end = piece.start + piece.bytes.size
   if @lost_track is none {
     @decide_overdue(@end - @window)
@@ -55,11 +55,12 @@ pub fn Tangle.add(edit self, shapes: [Shape], piece: Piece) -> List<Finding> {
   if @lost_track is none { return take_agreed(edit @readings) }
 
   @wait_for_calm(shapes, piece)
-  [Finding { verdict: :scrap(:too_tangled), spans: [Span { start: piece.start, end: @end }] }]
+  spans: List<Span> = [Span { start: piece.start, end: @end }]
+  [Frozen.of(Finding { verdict: :scrap(:too_tangled), spans })]
 }
 
 // Decides everything, for when nothing that's open can be continued.
-pub fn Tangle.finish(edit self) -> List<Finding> {
+pub fn Tangle.finish(edit self) -> List<Frozen<Finding>> {
   @collapse(@end)
   @lost_track = none
   take_agreed(edit @readings)
@@ -175,13 +176,29 @@ fn Tangle.share_sequences(edit self) {
   for edit each in @readings { each.recent.retain(latest => not agreed.has(latest)) }
 }
 
+spec fn is_worse(one: Reading, other: Reading) -> Bool {
+  one.cost.seams > other.cost.seams and one.cost.rough_seams > other.cost.rough_seams
+}
+
+spec fn is_best(one: Reading, readings: [Reading]) -> Bool {
+  (every other in readings { one.cost.seams <= other.cost.seams })
+    or (every other in readings { one.cost.rough_seams <= other.cost.rough_seams })
+}
+
 fn least_cost(readings: [Reading]) -> Cost {
+  claim any each in readings { each.cost.seams == result.seams }
+  claim any each in readings { each.cost.rough_seams == result.rough_seams }
+
   var least = readings[0].cost
   for each in readings { least = least.least(each.cost) }
   least
 }
 
 fn keep_best(edit readings: List<Reading>) {
+  claim every each in old readings {
+    if is_best(each, old readings) { readings.has(each) }
+  }
+
   least = least_cost(readings)
   readings.retain(each => each.cost.is_within(0, least))
 }
@@ -189,6 +206,10 @@ fn keep_best(edit readings: List<Reading>) {
 // Drops the readings that are too far behind. Once a best one has nothing open, nothing is waited
 // for, and that's all the others.
 fn contenders(take readings: List<Reading>) -> List<Reading> {
+  claim every each in old readings {
+    if is_best(each, old readings) { result.has(each) }
+  }
+
   least = least_cost(readings)
   is_calm = readings.any(each => each.cost.is_within(0, least) and each.drafts.is_empty())
   readings.retain(each => each.cost.is_within(if is_calm { 0 } else { slack }, least))
@@ -209,6 +230,12 @@ fn merged(take readings: List<Reading>) -> List<Reading> {
 }
 
 fn merge(edit kept: Reading, take rival: Reading) {
+  // A finding survives only if each reading that isn't worse by both measures has it.
+  claim every finding in kept.found {
+    ((old kept).found.has(finding) or is_worse(old kept, old rival))
+      and ((old rival).found.has(finding) or is_worse(old rival, old kept))
+  }
+
   if not kept.cost.is_within(0, rival.cost) {
     kept = rival
   } else if rival.cost.is_within(0, kept.cost) {
@@ -217,12 +244,16 @@ fn merge(edit kept: Reading, take rival: Reading) {
 }
 
 // Removes and returns the findings that every reading has.
-fn take_agreed(edit readings: List<Reading>) -> List<Finding> {
+fn take_agreed(edit readings: List<Reading>) -> List<Frozen<Finding>> {
+  claim every finding in result {
+    every each in old readings { each.found.has(finding) }
+  }
+
   shortest = readings.min_by(each => each.found.size) else panic("there's always a reading")
   agreed = shortest.found.filter(finding => readings.all(each => each.has_found(finding)))
   if agreed.is_empty() { return [] }
 
   ends = Set.of(agreed.map(finding => finding.end()))
   for edit each in readings { each.found.retain(finding => not ends.has(finding.end())) }
-  agreed.map(finding => Finding { verdict: finding.verdict, spans: finding.spans })
+  agreed
 }

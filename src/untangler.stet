@@ -33,7 +33,32 @@ pub fn Untangler.bytes_read(self) -> Size { @ledger.end + @cutter.partial.size }
 
 // Takes the next read, and adds to `out` what has become certain.
 pub fn Untangler.feed(edit self, chunk: [u8], edit out: List<Record>) {
-  for line in @cutter.feed(chunk) { @add_line(line, edit out) }
+  // Each byte is accounted for once, at its own offset, unless it's still in the unfinished line.
+  spec input = old @cutter.partial + chunk
+  claim every offset: Size, byte: u8 {
+    accounted(@ledger, out, offset, byte)
+        + Int(has_byte(@ledger.end, @cutter.partial, offset, byte))
+      == accounted(old @ledger, old out, offset, byte)
+        + Int(has_byte(old @ledger.end, input, offset, byte))
+  }
+
+  claim @ledger.end + @cutter.partial.size == old @ledger.end + input.size
+
+  proof lines.cutting_loses_nothing(@cutter.limit, @cutter.partial, chunk)
+  complete = @cutter.feed(chunk)
+  spec rest = @cutter.partial
+  for index, line in complete {
+    spec done = complete[..index].flat_map(each => each)
+
+    invariant @ledger.end == old @ledger.end + done.size and @cutter.partial == rest
+    invariant every offset: Size, byte: u8 {
+      accounted(@ledger, out, offset, byte)
+        == accounted(old @ledger, old out, offset, byte)
+          + Int(has_byte(old @ledger.end, done, offset, byte))
+    }
+
+    @add_line(line, edit out)
+  }
 }
 
 // Changes the settings. What's open was matched under the old ones, so it's decided first.
@@ -48,6 +73,14 @@ pub fn Untangler.reconfigure(edit self, shapes: [Shape], window: Size, edit out:
 
 // Adds to `out` all that's left, for when nothing that's open can be continued.
 pub fn Untangler.finish(edit self, edit out: List<Record>) {
+  // Each byte that was held, or in the unfinished line, has come out once.
+  claim @ledger.held.is_empty() and @cutter.partial.is_empty()
+  claim every offset: Size, byte: u8 {
+    emitted(out, offset, byte)
+      == accounted(old @ledger, old out, offset, byte)
+        + Int(has_byte(old @ledger.end, old @cutter.partial, offset, byte))
+  }
+
   @add_line(@cutter.take_partial(), edit out)
   release(edit @ledger, @tangle.finish(), @ledger.end, edit out)
 }
@@ -64,7 +97,7 @@ spec fn accounted(ledger: Ledger, records: [Record], offset: Int, byte: u8) -> I
 
 fn Untangler.add_line(edit self, line: [u8], edit out: List<Record>) {
   // Each byte of the line is accounted for once, at its own offset, and nothing else changes.
-  claim @ledger.end == old @ledger.end + line.size
+  claim @ledger.end == old @ledger.end + line.size and @cutter == old @cutter
   claim every offset: Size, byte: u8 {
     accounted(@ledger, out, offset, byte)
       == accounted(old @ledger, old out, offset, byte)
@@ -91,8 +124,9 @@ fn Untangler.add_line(edit self, line: [u8], edit out: List<Record>) {
 
 // Hands out the bytes of each finding. What's left before the horizon is part of no finding, and
 // never will be, so it's a scrap.
-fn release(edit ledger: Ledger, found: [Finding], horizon: Size, edit out: List<Record>) {
+fn release(edit ledger: Ledger, found: [Frozen<Finding>], horizon: Size, edit out: List<Record>) {
   claim ledger.end == old ledger.end
+  claim if horizon >= ledger.end { ledger.held.is_empty() }
   claim every offset: Size, byte: u8 {
     accounted(ledger, out, offset, byte) == accounted(old ledger, old out, offset, byte)
   }
