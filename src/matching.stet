@@ -16,7 +16,7 @@ data Cursor {
 pub data Sender { writer: u64? = none, seq: u64? = none }
 
 // The name of a whole message's shape, and its sender.
-pub data Match { shape: Text, sender: Sender }
+pub data Match { shape: Text, sender: Sender, has_length: Bool }
 
 // Every way in which the bytes so far are the start of a shape. There can be several, since shapes
 // may begin alike, and free text may contain what comes after it.
@@ -32,8 +32,11 @@ pub fn Progress.is_possible(self) -> Bool { not @cursors.is_empty() }
 
 // Takes more bytes, and returns whether some shape still fits.
 pub fn Progress.extend(edit self, shapes: [Shape], bytes: [u8]) -> Bool {
-  for byte in bytes {
-    if not @push(shapes, byte) { return false }
+  line_size = bytes.find_or_end('\n')
+  var at = 0
+  while at < bytes.size {
+    if not @push(shapes, bytes[at]) { return false }
+    at += 1 + @skip_body(shapes, line_size - at - 1)
   }
 
   @is_possible()
@@ -107,7 +110,11 @@ fn Cursor.is_between_fields(self, shape: Shape) -> Bool {
 // Returns the first shape that's complete. Every shape ends with its only newline.
 pub fn Progress.finished(self, shapes: [Shape]) -> Match? {
   cursor = try @cursors.first_where(each => each.entered == shapes[each.shape].steps.size)
-  Match { shape: shapes[cursor.shape].name, sender: cursor.sender }
+  Match {
+    shape: shapes[cursor.shape].name,
+    sender: cursor.sender,
+    has_length: cursor.length is not none,
+  }
 }
 
 // Returns what the bytes so far say about their sender, however they're read.

@@ -1,4 +1,5 @@
 // Splits a line where a header shows that another writer broke in.
+import ./matching
 import ./shapes { Shape }
 
 // The bytes between two seams that can be seen: the end of a line, or the start of a header.
@@ -13,12 +14,33 @@ pub fn first_size(shapes: [Shape], line: [u8]) -> Size {
   require line.size > 0
   claim 0 < result <= line.size
 
+  at = next_header(shapes, line) else return line.size
+  if only_quotes_headers(shapes, line) { line.size } else { at }
+}
+
+fn next_header(shapes: [Shape], line: [u8]) -> Size? {
+  claim if result is some(at) { 0 < at < line.size }
+
   // One header may contain another, as REPAY does PAY, so the search begins after it.
   for at in max(header_size(shapes, line), 1)..line.size {
     if header_size(shapes, line[at..]) > 0 { return at }
   }
 
-  line.size
+  none
+}
+
+// A memo may say "PAY the rent". That's no interruption if the line has the length that it
+// declares, and no whole message begins inside it.
+fn only_quotes_headers(shapes: [Shape], line: [u8]) -> Bool {
+  if matching.whole_match(shapes, line)?.has_length != true { return false }
+
+  var rest = line
+  while next_header(shapes, rest) is some(at) {
+    rest = rest[at..]
+    if matching.whole_match(shapes, rest) is not none { return false }
+  }
+
+  true
 }
 
 // Returns the size of the longest header that the bytes begin with, or 0.

@@ -194,3 +194,9 @@ test "after giving up, it recovers within a window even if the log never calms d
   expect records.count(record => record.starts_with("pay")) >= 10
   expect records.last() == "pay PAY a #99 ce|nts=5 end=99"
 }
+
+test "a declared length shows that a header is only being quoted" {
+  expect untangle(["NOTE a len=12 PAY the rent\n"]) == ["note NOTE a len=12 PAY the rent"]
+  expect untangle(["NOTE a len=10 ", "BARE b n=1\n", "0123456789\n"]).sorted()
+    == ["bare BARE b n=1", "note NOTE a len=10 |0123456789"]
+}
