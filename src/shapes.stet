@@ -32,6 +32,7 @@ pub table Problem | message: Str {
   no_separator    | "a field without a width needs some text between it and the next field"
   no_header       | "a template needs some text before its first field without a width"
   bad_body        | "a template can have one body, and needs a length before it"
+  holds_header    | "its fixed text contains a header, which would be taken for another message"
   no_shapes       | "there are no shapes"
 }
 
@@ -72,7 +73,7 @@ pub fn Step.may_be_empty(self) -> Bool { @repeats and @class is :any_byte }
 
 // Reads a shapes file: a name and a template on each line, apart from blank lines and comments.
 pub fn parse(source: Str) -> List<Shape> {
-  var shapes = List<Shape>()
+  var shapes = List<Shape>(), line_numbers = List<Int>()
   for index, line in source.lines() {
     if line.is_blank() or line.starts_with("#") { continue }
     shape = parse_shape(line, shapes) catch problem {
@@ -80,10 +81,32 @@ pub fn parse(source: Str) -> List<Shape> {
     }
 
     shapes.push(shape)
+    line_numbers.push(index + 1)
   }
 
   if shapes.is_empty() { fail BadShapes { line_number: none, problem: :no_shapes } }
+  if shapes.find_where(shape => shapes.any(other => holds_header(shape, other))) is some(at) {
+    fail BadShapes { line_number: line_numbers[at], problem: :holds_header }
+  }
+
   shapes
+}
+
+// Says whether every message of this shape has the other's header somewhere after its own.
+fn holds_header(shape: Shape, other: Shape) -> Bool {
+  header = other.steps[..other.header_size]
+  for start in shape.header_size..shape.steps.size - header.size {
+    var size = 0
+    while size < header.size
+        and shape.steps[start + size].class is :exactly(byte)
+        and header[size].class.has(byte) {
+      size += 1
+    }
+
+    if size == header.size { return true }
+  }
+
+  false
 }
 
 fn parse_shape(line: Str, earlier: [Shape]) -> Shape {

@@ -43,6 +43,12 @@ test "each mistake is refused" {
   expect problem_with(`{hex:2}{word} A`) == :no_header
   expect problem_with(`A {body} {length}`) == :bad_body
   expect problem_with(`A {length} {body} {body}`) == :bad_body
+  expect problem_with(`@{word} @{seq}`) == :holds_header
+  expect parse("a A \{word} of PAY\nb PAY") fails BadShapes {
+    line_number: 1,
+    problem: :holds_header,
+  }
+
   expect parse("a A\n\na B") fails BadShapes { line_number: 3, problem: :repeated_name }
   expect parse("# nothing") fails BadShapes { problem: :no_shapes, .. }
 }
