@@ -25,7 +25,9 @@ pub type Journal { folder: io.Folder, _lock: io.Lock, sizes: Map<Text, Size> = M
 
 // Takes over a folder. The system releases its lock however this process ends.
 pub fn Journal.open(path: Path) -> Journal {
-  folder = io.Folder.open_or_create(path)
+  // It will have a copy of the log, which may not be for everyone.
+  if not io.exists(path) { io.make_private_folders(path) }
+  folder = io.Folder.open_to_edit(path)
   lock = folder.lock(wait: 0s) catch io.Error { reason: :busy, .. } {
     fail error.other("another follower is writing to {folder.name}")
   }

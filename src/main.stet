@@ -36,7 +36,7 @@ Options is cli.Cli {
 }
 
 type FileName = Text where it is not "" | "." | ".." and not it.has('/'), "has to be a file's name"
-type Window = Size where it > 0, "has to be at least 1"
+type Window = Int where 1 <= it <= 1 << 56
 
 // Returns the signal that stopped it, if one did. All that it has read is saved by then.
 fn run(options: Options, kinds: [Shape], signals: SignalQueue) -> SignalKind? {

@@ -2,8 +2,30 @@
 # Runs the built program, $PROGRAM, in an empty folder.
 set -e
 
-echo 'pay PAY {writer} n={digits}' > shapes
-printf 'PAY a n=1\noops\n' > log
-"$PROGRAM" --shapes shapes --out out --finish . log
-grep -qF '"text":"PAY a n=1\n"' out/messages.jsonl
-grep -qF '"text":"oops\n"' out/scraps.jsonl
+example=$(dirname "$0")/../example
+
+# The example in README.md.
+"$PROGRAM" --shapes "$example/shapes" --out untangled --finish "$example" gateway.log
+cat > expected <<'END'
+{"shape":"refund","text":"REFUND gw2 #7 order=00c0ffee cents=300\n","sources":[{"file":1,"offset":38,"length":39}]}
+{"shape":"pay","text":"PAY gw1 #41 len=8 cents=1250 memo=two teas end=gw1#41\n","sources":[{"file":1,"offset":0,"length":38},{"file":2,"offset":0,"length":16}]}
+END
+diff expected untangled/messages.jsonl
+[ "$(grep -c '"reason":"ambiguous"' untangled/scraps.jsonl)" = 3 ]
+[ "$(stat -c %a untangled)" = 700 ]
+
+# 200,000 messages, of which a tenth are torn, and then 20 MB with no newline.
+mkdir logs
+awk 'BEGIN {
+  for (n = 0; n < 100000; n++) {
+    torn = n % 5 == 0
+    printf "PAY a #%d len=4 cents=%d memo=re", n, n * 7
+    if (!torn) printf "nt end=a#%d\n", n
+    printf "REFUND b #%d order=%08x cents=1\n", n, n
+    if (torn) printf "nt end=a#%d\n", n
+  }
+}' > logs/log
+head -c 20000000 /dev/zero | tr '\0' x >> logs/log
+"$PROGRAM" --shapes "$example/shapes" --out large --finish logs log
+[ "$(wc -l < large/messages.jsonl)" = 200000 ]
+[ "$(wc -l < large/scraps.jsonl)" = 20 ]
