@@ -16,7 +16,7 @@ data Cursor {
 pub data Sender { writer: u64? = none, seq: u64? = none }
 
 // The name of a whole message's shape, and its sender.
-pub data Match { shape: Text, sender: Sender, has_length: Bool }
+pub data Match { shape: Text, sender: Sender, is_sealed: Bool }
 
 // Every way in which the bytes so far are the start of a shape. There can be several, since shapes
 // may begin alike, and free text may contain what comes after it.
@@ -110,11 +110,8 @@ fn Cursor.is_between_fields(self, shape: Shape) -> Bool {
 // Returns the first shape that's complete. Every shape ends with its only newline.
 pub fn Progress.finished(self, shapes: [Shape]) -> Match? {
   cursor = try @cursors.first_where(each => each.entered == shapes[each.shape].steps.size)
-  Match {
-    shape: shapes[cursor.shape].name,
-    sender: cursor.sender,
-    has_length: cursor.length is not none,
-  }
+  shape = shapes[cursor.shape]
+  Match { shape: shape.name, sender: cursor.sender, is_sealed: shape.is_sealed }
 }
 
 // Returns what the bytes so far say about their sender, however they're read.

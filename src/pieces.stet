@@ -29,10 +29,10 @@ fn next_header(shapes: [Shape], line: [u8]) -> Size? {
   none
 }
 
-// A memo may say "PAY the rent". That's no interruption if the line has the length that it
-// declares, and no whole message begins inside it.
+// A memo may say "PAY the rent". That's no interruption if the line is sealed, so that it has room
+// for nobody else's bytes, and no whole message begins inside it.
 fn only_quotes_headers(shapes: [Shape], line: [u8]) -> Bool {
-  if matching.whole_match(shapes, line)?.has_length != true { return false }
+  if matching.whole_match(shapes, line)?.is_sealed != true { return false }
 
   var rest = line
   while next_header(shapes, rest) is some(at) {

@@ -18,7 +18,13 @@ pub data Step {
 
 // A shape's header is its first `header_size` steps: all that comes before a field of varying
 // width.
-pub data Shape { name: Text, steps: List<Step>, header_size: Size, measures: Measured }
+pub data Shape {
+  name: Text,
+  steps: List<Step>,
+  header_size: Size,
+  measures: Measured,
+  is_sealed: Bool,  // it declares its length, and its last field repeats its writer or its number
+}
 
 // What a shape's {length} counts.
 pub type Measured = nothing | line | body
@@ -120,7 +126,12 @@ fn parse_shape(line: Str, earlier: [Shape]) -> Shape {
 
   steps.push(Step { class: :exactly('\n') })
   measures = what_is_measured(steps)
-  Shape { name, steps, header_size, measures }
+  fields = steps.filter(step => step.starts_part and not step.is_literal()).map(step => step.role)
+  is_sealed = measures is not :nothing
+    and fields.last() is some(last)
+    and last is :writer | :seq
+    and fields.count(role => role == last) > 1
+  Shape { name, steps, header_size, measures, is_sealed }
 }
 
 fn parse_template(template: [u8]) -> List<Step> {

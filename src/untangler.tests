@@ -2,6 +2,7 @@ const kinds = """
   pay   PAY \{writer} #\{seq} cents=\{digits} end=\{seq}
   note  NOTE \{writer} len=\{length} \{body}
   bare  BARE \{word} n=\{digits}
+  memo  MEMO #\{seq} len=\{length} \{body} end=\{seq}
   tick  TICK \{writer} #\{seq} n=\{digits}
   """
 
@@ -195,8 +196,13 @@ test "after giving up, it recovers within a window even if the log never calms d
   expect records.last() == "pay PAY a #99 ce|nts=5 end=99"
 }
 
-test "a declared length shows that a header is only being quoted" {
-  expect untangle(["NOTE a len=12 PAY the rent\n"]) == ["note NOTE a len=12 PAY the rent"]
+test "a length and a repeated number show that a header is only being quoted" {
+  expect untangle(["MEMO #1 len=12 PAY the rent end=1\n"])
+    == ["memo MEMO #1 len=12 PAY the rent end=1"]
+
+  // A length alone can fit by chance.
+  writes: [Str] = ["NOTE c len=4 ", "NOTE a len=10 ", "PAY b ", "rent\n"]
+  expect not untangle(writes).any(record => record.contains("note NOTE a"))
   expect untangle(["NOTE a len=10 ", "BARE b n=1\n", "0123456789\n"]).sorted()
     == ["bare BARE b n=1", "note NOTE a len=10 |0123456789"]
 }
