@@ -27,7 +27,9 @@ pub type Journal { folder: io.Folder, _lock: io.Lock, sizes: Map<Text, Size> = M
 pub fn Journal.open(path: Path) -> Journal {
   // It will have a copy of the log, which may not be for everyone.
   if not io.exists(path) { io.make_private_folders(path) }
-  folder = io.Folder.open_to_edit(path)
+
+  // This also syncs the folder's name, which the run that made it may have failed to do.
+  folder = io.Folder.open_or_create(path)
   lock = folder.lock(wait: 0s) catch io.Error { reason: :busy, .. } {
     fail error.other("another follower is writing to {folder.name}")
   }
