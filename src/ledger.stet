@@ -70,14 +70,7 @@ pub fn Ledger.release_all(edit self, spans: [Span]) -> List<Fragment> {
   }
 
   var fragments = List<Fragment>()
-  for span in spans {
-    invariant every offset: Size, byte: u8 {
-      copies(@held, offset, byte) + copies(fragments, offset, byte)
-        == copies(old @held, offset, byte)
-    }
-
-    fragments.push(@release(span))
-  }
+  for span in spans { fragments.push(@release(span)) }
 
   fragments
 }

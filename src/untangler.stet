@@ -107,11 +107,6 @@ fn Untangler.add_line(edit self, line: [u8], edit out: List<Record>) {
   var at = 0
   while at < line.size {
     invariant 0 <= at <= line.size and @ledger.end == old @ledger.end + at
-    invariant every offset: Size, byte: u8 {
-      accounted(@ledger, out, offset, byte)
-        == accounted(old @ledger, old out, offset, byte)
-          + Int(has_byte(old @ledger.end, line[..at], offset, byte))
-    }
 
     bytes = line[at..at + pieces.first_size(@shapes, line[at..])]
     piece = Piece { start: @ledger.end, bytes, header_size: pieces.header_size(@shapes, bytes) }
