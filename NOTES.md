@@ -4,10 +4,16 @@
 SPEC.md is a brief, so these are my decisions. The owner may want others.
 
 1. **What does "equally well" mean?** With enough unseen interruptions, any byte could belong to any
-   open message. I compare whole readings of the log, keep those that need the fewest, and emit a
-   message only if they all have it, at the same offsets.
-2. **What does a shape look like?** One template for each kind of message, in a file. A message is
-   one line, and begins with a header of fixed width.
+   open message, and nothing could be repaired. I compare whole readings of the log, by all their
+   unmarked seams and by only those inside fields. A reading that's best by either can cast doubt.
+   So a true reading that needs more seams inside fields can lose, and README.md says how often.
+2. **Is a line that looks whole believed?** It's doubted if it could trade its last fields with an
+   open message, and a leftover fragment or that message's writer shows that it may have. If the
+   open message is never continued, the line is believed. Otherwise one crash would spoil every
+   line after it. A line that looks whole is never cut up to make other messages.
+3. **What does a shape look like?** One template for each kind of message, in a file. A message is
+   one line, and begins with a header of fixed width. Each writer has its own sequence numbers.
+4. **May the output be rotated?** Not today. It's refused if its size isn't what the checkpoint says.
 
 ## Rules that must always hold
 1. Every byte of the log comes out exactly once, in a message or in a scrap.
@@ -16,4 +22,31 @@ SPEC.md is a brief, so these are my decisions. The owner may want others.
 4. Every message that comes out has one of the given shapes.
 5. The results don't depend on how the reads were split, or on when the follower was restarted.
 6. A rotation, a kill or a power cut loses nothing and repeats nothing.
-7. The log is only ever read.
+7. The log is never changed.
+
+## Other rules
+- Records come out when they become certain, which isn't always in the log's order. A whole line
+  waits while an open message could have a claim on it. In a quiet log that lasts until more is
+  written, or until a run with `--finish`.
+- A header in midline is always an interruption, unless it's inside a whole, sealed line and doesn't
+  begin a whole message itself. So text that quotes a header usually makes scraps.
+- A line that fits several shapes has the first. A length or a number has to fit in 64 bits.
+- Junk that happens to fit the only open message is taken as part of it.
+- A gap in a writer's numbers, or a restart of them, loses no message by itself.
+- After it gives up, all is `too_tangled` until every header has had its newline, or 256 lines in a
+  row are whole. That's 8 lines if the writers are being cut off inside fields.
+- While a busy log keeps being torn inside fields, a seam between fields counts like any other.
+- A line that's longer than the window is cut into scraps of that size.
+- A run with other shapes or another window first gives up on the messages that were open.
+- A rotated file is named LOG.1, LOG.2 and so on, or has a date, as in LOG-20270108. One that has
+  been read from is also found under any other name in the folder. Compressed files aren't read.
+- A log may also be rotated by copying and emptying it. Writes between the two are lost unnoticed,
+  unless the follower had read them.
+- If a file goes away before it's known to have ended, nothing is joined across the gap. That's
+  reported on standard error, and in files.jsonl as `gone_after`.
+- A rotated file is left behind after the grace period, or at once if it isn't the newest or the run
+  has `--finish`. Whether later writes to it are `late` is the one thing that depends on timing.
+- The log is synced as it's read, so that a power cut can't take back bytes that are in the output.
+- After a stop in the middle of a write, the last batch of output is cut off and written again, the
+  same as before.
+- Only one follower can use an output folder. If it makes the folder, only its user can read it.
