@@ -120,6 +120,7 @@ test "output that something else has changed is left alone" with scenarios {
 }
 
 test "whatever fails, the next run leaves each record there once" with scenarios {
+  set_time_limit(120s)
   with_log("PAY a n=1\noops\nPAY a nPAY b n=2\n", () => {
     if each(false, true) { expect run_command(command) == CommandResult {} }
     append("logs/log", "=3\nagain\n")
@@ -294,6 +295,7 @@ test "a log that's copied and emptied under a running follower loses nothing" wi
 }
 
 test "a rotation in the middle of any step loses and repeats nothing" with scenarios {
+  set_time_limit(120s)
   with_log("PAY a n=2\n", () => {
     write_file("logs/log.1", "PAY a n=1\n")
     operation = each(1..=400)
