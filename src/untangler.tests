@@ -134,6 +134,16 @@ test "a writer that dies costs only its own message" {
   expect records.has("(unfinished) BARE a ") and records.size == 41
 }
 
+test "a writer that dies just before a number isn't given the digits of whole lines" {
+  expect untangle(["BARE a n=", "BARE b n=12\n"]) == ["(unfinished) BARE a n=", "bare BARE b n=12"]
+}
+
+test "a writer that dies costs only its own message, however many lines follow" {
+  lines = List.filled_by(600, index => "BARE b n={index}\n")
+  records = untangle(["BARE a ", lines.join("")], window: 100_000)
+  expect records.count(record => record.starts_with("bare")) == 600
+}
+
 test "a fragment goes to the writer whose next sequence number it has" {
   start = "TICK a #40 n=1\nTICK b #76 n=2\nTICK a #TICK b #NOTE c len=0 \n"
   expect untangle([start, "41 n=3\n", "77 n=4\n"]).sorted().filter(record => record.has('|'))
