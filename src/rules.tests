@@ -89,6 +89,18 @@ test "writers that tear between fields never get a message that none of them wro
   expect messages_in(written.bytes, dialect.template).all(found => written.messages.has(found))
 }
 
+test "wherever a writer dies, the whole lines after it are all believed" {
+  set_time_limit(120s)
+  dialect = each(Dialect.all)
+  load = Load { dialect, tearing: :between_fields, messages: each(3, 80), percent_torn: 0 }
+  written = writers.write_log(load, 1)
+  last_words = writers.write_log(Load { ..load, messages: 1 }, 2).bytes.replace("gw", "ex")
+  for size in 1..last_words.size {
+    found = messages_in(last_words[..size] + written.bytes, dialect.template)
+    expect found.sorted() == written.messages.map(message => message.map(at => at + size)).sorted()
+  }
+}
+
 // Calls `check` with each way of interleaving the messages, which are given as their writes.
 fn each_interleaving(messages: [List<Text>], check: fn(writers.Written)) {
   var orders: List<List<Size>> = [[]]
