@@ -11,7 +11,7 @@ pub data Cost {
 
 // What else a reading may have to suppose, and how many seams that's worth by both measures.
 pub table Oddity | weight: Int {
-  needless_cut   | 1  // a line that looked whole was cut, and its beginning was never continued
+  needless_cut   | 1  // a line that looked whole was cut, for a message that never ended
   sequence_gap   | 1  // a writer's sequence number didn't go up by one
   out_of_turn    | 1  // a writer began a message before it had finished the last
   stray          | 3

@@ -23,6 +23,7 @@ pub data DraftState {
   tears: Tears = :smooth,
   is_salvaged: Bool = false,  // see `Reading.salvage`
   may_be_lost: Bool = false,  // a stray has come since it began, and may have held the rest of it
+  is_suspect: Bool = false,   // it supposes a cut that was needless, unless it comes to an end
 }
 
 // Salvaged drafts are only a help, so the oldest makes way for a new one.
@@ -99,7 +100,9 @@ pub fn Reading.weigh(edit self, message: Match, start: Size, agreed: Sequences) 
 
 fn Reading.abandon(edit self, index: Size) {
   state = @drafts[index].state
-  if state.waiting_since < state.start { @cost.charge(:needless_cut) }
+
+  // In a checkpoint from before `is_suspect`, only the earlier deadline shows that a line was cut.
+  if state.is_suspect or state.waiting_since < state.start { @cost.charge(:needless_cut) }
   @close_draft(index, :scrap(:unfinished))
 }
 
@@ -152,8 +155,10 @@ pub fn Reading.salvage(edit self, start: Size, take progress: Progress) {
 pub fn Reading.doubt_newest(edit self, in_favor_of: Size) {
   // That's enough to doubt the line, but never to make other messages of it.
   newest = @drafts.size - 1
-  @drafts[newest].is_disputed = true
-  @drafts[in_favor_of].is_disputed = true
+  for index in [newest, in_favor_of] {
+    @drafts[index].is_disputed = true
+    @drafts[index].state.is_suspect = true
+  }
 
   // This opens one draft in place of another, and the next line could do the same. Without the
   // older one's deadline, a writer that died would leave every later line in doubt.
