@@ -10,6 +10,7 @@ data Cursor {
   value: u64 = 0,     // the field that's being read: a number, or a hash of a writer's name
   length: u64? = none,
   sender: Sender = Sender {},
+  is_blurred: Bool = false,  // it neither records nor checks names, numbers and lengths
 }
 
 // What a message has said so far about where it came from. The writer is a hash of its name.
@@ -69,7 +70,7 @@ pub fn Progress.skip_body(edit self, shapes: [Shape], size: Int) -> Int {
   if @cursors.size != 1 or size <= 0 { return 0 }
   edit cursor = @cursors[0]
   step = shapes[cursor.shape].steps.get(cursor.entered - 1) else return 0
-  if not (step.role is :body and step.repeats) { return 0 }
+  if not (step.role is :body and step.repeats) or cursor.is_blurred { return 0 }
 
   length = cursor.length else panic("a body comes after its length")
   count = Int(min(length - u64(cursor.counted), u64(size)))
@@ -125,6 +126,14 @@ pub fn Progress.sender(self) -> Sender {
   sender
 }
 
+// Forgets all but how far it has got. Whatever could have followed still can.
+pub fn Progress.blur(edit self) {
+  for old_cursor in replace(edit @cursors, []) {
+    Cursor { shape, entered, .. } = old_cursor
+    @cursors.push_unique(Cursor { shape, entered, is_blurred: true })
+  }
+}
+
 // Returns the progress of a message that stopped at an unknown place in these bytes, but after its
 // writer's name. Returns none if there's no such place, or more than `max_places`.
 pub fn Progress.of_any_prefix(shapes: [Shape], bytes: [u8], max_places: Size) -> Progress? {
@@ -164,6 +173,7 @@ inline fn Cursor.each_successor(self, shape: Shape, byte: u8, found: fn(Cursor))
 inline fn Cursor.taking(self, shape: Shape, index: Size, byte: u8) -> Cursor? {
   step = shape.steps[index]
   if not step.class.has(byte) { return none }
+  if @is_blurred { return Cursor { ..self, entered: index + 1 } }
 
   var next = self
   if index >= @entered and step.starts_part and @entered > 0 {
@@ -189,6 +199,8 @@ inline fn Cursor.taking(self, shape: Shape, index: Size, byte: u8) -> Cursor? {
 // Records the field that has just ended. One that comes twice has to say the same both times, and
 // a body has to have its declared length.
 fn Cursor.after_field(self, last_step: Step) -> Cursor? {
+  if @is_blurred { return self }
+
   var next = Cursor { ..self, value: 0 }
   earlier = match last_step.role {
     :writer => replace(edit next.sender.writer, @value)

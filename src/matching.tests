@@ -46,6 +46,16 @@ test "a number that's too large doesn't fit" {
   expect not fits(`M {seq}`, "M 18446744073709551616")
 }
 
+test "a blurred match goes on in every way that it could have" {
+  kinds = shapes.parse(`m M {writer}#{seq} {length} {body} /{writer}#{seq}`)
+  line = "M ab#12 3 xyz /ab#12\n"
+  at = each(0..line.size)
+  var progress = Progress(kinds)
+  expect progress.extend(kinds, line[..at])
+  progress.blur()
+  expect progress.extend(kinds, line[at..]) and progress.finished(kinds)?.sender == Sender {}
+}
+
 test "the first shape that fits is the one" {
   kinds = shapes.parse("number M \{digits}\nother M \{word}")
   expect whole_match(kinds, "M 1\n")?.shape == "number"

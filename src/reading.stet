@@ -166,6 +166,20 @@ pub fn Reading.doubt_newest(edit self, in_favor_of: Size) {
   @drafts[newest].state.waiting_since = min(@drafts[newest].state.waiting_since, deadline)
 }
 
+// Forgets which whole lines were cut and what they said, so that readings that differ only in that
+// have the same outlook. The drafts that were left open by it would never have come out anyway.
+pub fn Reading.blur_doubts(edit self) {
+  @recent.clear()
+  for edit draft in @drafts {
+    if draft.state.is_suspect and draft.is_disputed {
+      draft.state.progress.blur()
+      draft.state.start = draft.state.waiting_since
+    }
+  }
+
+  @drafts.sort_by(draft => draft.state.start)
+}
+
 // Gives up on the drafts that have waited since before `cutoff`.
 pub fn Reading.expire(edit self, cutoff: Int) {
   while @drafts.find_where(draft => draft.state.waiting_since < cutoff) is some(index) {

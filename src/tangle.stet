@@ -12,6 +12,7 @@ import ./shapes { Shape }
 
 const many_readings = 16
 const enough_rough_tears = 3
+const many_doubts = 64
 const max_readings = 512
 const max_drafts = 128
 
@@ -95,6 +96,10 @@ fn Tangle.advance(edit self, shapes: [Shape], piece: Piece) {
   )
   @readings = merged(contenders(candidates))
   @learn_tearing(shapes, piece)
+  if @readings.size > many_doubts and matching.whole_match(shapes, piece.bytes) is not none {
+    @blur_doubts()
+  }
+
   if @readings.size > max_readings { keep_best(edit @readings) }
   if @readings.size > max_readings or @readings.any(each => each.drafts.size > max_drafts) {
     fail TooTangled {}
@@ -123,6 +128,14 @@ fn Tangle.learn_tearing(edit self, shapes: [Shape], piece: Piece) {
 }
 
 fn Tangle.is_rough_log(self) -> Bool { @recent_tears.count_ones() >= enough_rough_tears }
+
+// While a message stays open, each whole line adds readings in which it's cut. This merges them.
+fn Tangle.blur_doubts(edit self) {
+  // A blurred message's number goes unnoticed, which mustn't be held against its writer's next one.
+  @sequences = Sequences()
+  for edit each in @readings { each.blur_doubts() }
+  @readings = merged(replace(edit @readings, []))
+}
 
 // Forgets every reading, so that all that's undecided becomes scraps.
 fn Tangle.lose_track(edit self, open_count: Size) {

@@ -144,6 +144,12 @@ test "a writer that dies costs only its own message, however many lines follow" 
   expect records.count(record => record.starts_with("bare")) == 600
 }
 
+test "however long a writer pauses, no line that it could have traded ends with is believed" {
+  lines = List.filled_by(600, index => "BARE b n={index}\n")
+  records = untangle(["BARE a ", lines.join(""), "n=7\n", "BARE b n=8\n"], window: 100_000)
+  expect records.filter(record => not record.starts_with("(ambiguous)")) == ["bare BARE b n=8"]
+}
+
 test "a fragment goes to the writer whose next sequence number it has" {
   start = "TICK a #40 n=1\nTICK b #76 n=2\nTICK a #TICK b #NOTE c len=0 \n"
   expect untangle([start, "41 n=3\n", "77 n=4\n"]).sorted().filter(record => record.has('|'))
