@@ -33,6 +33,7 @@ SPEC.md is a brief, so these are my decisions. The owner may want others.
 - A line that fits several shapes has the first. A length or a number has to fit in 64 bits.
 - Junk that happens to fit the only open message is taken as part of it.
 - A gap in a writer's numbers, or a restart of them, loses no message by itself.
+- While dozens of whole lines are in doubt at once, sequence numbers don't help to choose.
 - After it gives up, all is `too_tangled` until every header has had its newline, or 256 lines in a
   row are whole. That's 8 lines if the writers are being cut off inside fields.
 - While a busy log keeps being torn inside fields, a seam between fields counts like any other.

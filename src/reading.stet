@@ -58,7 +58,10 @@ pub fn Reading.has_found(self, finding: Frozen<Finding>) -> Bool {
 }
 
 pub fn Reading.conclude(edit self, verdict: Verdict, take spans: List<Span>) {
-  finding = Frozen.of(Finding { verdict, spans })
+  @add_finding(findings.single(verdict, spans))
+}
+
+pub fn Reading.add_finding(edit self, finding: Frozen<Finding>) {
   @found.insert(@found.partition_point(each => each.end() < finding.end()), finding)
 }
 

@@ -13,6 +13,7 @@ import ./shapes { Shape }
 const many_readings = 16
 const enough_rough_tears = 3
 const many_doubts = 64
+const many_findings = 32
 const max_readings = 512
 const max_drafts = 128
 
@@ -53,18 +54,18 @@ pub fn Tangle.add(edit self, shapes: [Shape], piece: Piece) -> List<Frozen<Findi
     @advance(shapes, piece) catch TooTangled {} { @lose_track(open_count) }
   }
 
-  if @lost_track is none { return take_agreed(edit @readings) }
+  if @lost_track is none { return findings.unbundled(take_agreed(edit @readings)) }
 
   @wait_for_calm(shapes, piece)
   spans: List<Span> = [Span { start: piece.start, end: @end }]
-  [Frozen.of(Finding { verdict: :scrap(:too_tangled), spans })]
+  [findings.single(:scrap(:too_tangled), spans)]
 }
 
 // Decides everything, for when nothing that's open can be continued.
 pub fn Tangle.finish(edit self) -> List<Frozen<Finding>> {
   @collapse(@end)
   @lost_track = none
-  take_agreed(edit @readings)
+  findings.unbundled(take_agreed(edit @readings))
 }
 
 // No later finding will have a byte from before this offset.
@@ -96,10 +97,12 @@ fn Tangle.advance(edit self, shapes: [Shape], piece: Piece) {
   )
   @readings = merged(contenders(candidates))
   @learn_tearing(shapes, piece)
-  if @readings.size > many_doubts and matching.whole_match(shapes, piece.bytes) is not none {
+  if (@readings.size > many_doubts or @is_long_wait())
+      and matching.whole_match(shapes, piece.bytes) is not none {
     @blur_doubts()
   }
 
+  if @readings.any(each => each.found.size > many_findings) { bundle_findings(edit @readings) }
   if @readings.size > max_readings { keep_best(edit @readings) }
   if @readings.size > max_readings or @readings.any(each => each.drafts.size > max_drafts) {
     fail TooTangled {}
@@ -128,6 +131,12 @@ fn Tangle.learn_tearing(edit self, shapes: [Shape], piece: Piece) {
 }
 
 fn Tangle.is_rough_log(self) -> Bool { @recent_tears.count_ones() >= enough_rough_tears }
+
+fn Tangle.is_long_wait(self) -> Bool {
+  @readings.any(
+    each => each.found.size > many_findings or each.found.any(finding => finding.is_bundle())
+  )
+}
 
 // While a message stays open, each whole line adds readings in which it's cut. This merges them.
 fn Tangle.blur_doubts(edit self) {
@@ -253,6 +262,24 @@ fn merge(edit kept: Reading, take rival: Reading) {
     kept = rival
   } else if rival.cost.is_within(0, kept.cost) {
     kept.absorb(rival)
+  }
+}
+
+// A reading is copied for each way of going on, so it can't keep a whole window's findings apart.
+// Those that the same readings have will all come out, or none will, so they can travel as one.
+fn bundle_findings(edit readings: List<Reading>) {
+  longest = readings.max_by(each => each.found.size) else panic("there's always a reading")
+  groups = longest.found.group_by(finding => readings.map(each => each.has_found(finding)))
+  for is_holder, group in groups {
+    if group.size == 1 { continue }
+
+    bundle = findings.bundle(group)
+    ends = Set.of(group.map(finding => finding.end()))
+    for at, edit each in readings {
+      if not is_holder[at] { continue }
+      each.found.retain(finding => not ends.has(finding.end()))
+      each.add_finding(bundle)
+    }
   }
 }
 

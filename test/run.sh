@@ -29,3 +29,12 @@ head -c 20000000 /dev/zero | tr '\0' x >> logs/log
 "$PROGRAM" --shapes "$example/shapes" --out large --finish logs log
 [ "$(wc -l < large/messages.jsonl)" = 200000 ]
 [ "$(wc -l < large/scraps.jsonl)" = 20 ]
+
+# A writer dies where any later line could have given it digits, and more than a window follows.
+awk 'BEGIN {
+  printf "REFUND a #1 order=00000000 cents="
+  for (n = 0; n < 30000; n++) printf "REFUND b #%d order=%08x cents=%d\n", n, n, n * 7
+}' > logs/dead
+"$PROGRAM" --shapes "$example/shapes" --out dead --finish logs dead
+[ "$(wc -l < dead/messages.jsonl)" = 30000 ]
+[ "$(wc -l < dead/scraps.jsonl)" = 1 ]
