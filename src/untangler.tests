@@ -6,6 +6,8 @@ const kinds = """
   tick  TICK \{writer} #\{seq} n=\{digits}
   """
 
+const json_refund = `refund {{"gw":"{writer}","seq":{seq},"order":"{hex:8}","cents":{digits}}}`
+
 // Describes a record with a bar between its fragments, as in "pay PAY a #1 |cents=5 end=1".
 fn describe(record: Record) -> Text {
   label = match record.verdict {
@@ -18,11 +20,16 @@ fn describe(record: Record) -> Text {
 }
 
 // Returns the records of a log that's made of these writes.
-fn untangle(writes: [Str], window: Size = 1000) -> List<Text> {
-  var untangler = Untangler(shapes.parse(kinds), window), out = List<Record>()
+fn untangle(writes: [Str], window: Size = 1000, templates: Str = kinds) -> List<Text> {
+  var untangler = Untangler(shapes.parse(templates), window), out = List<Record>()
   for write in writes { untangler.feed(write, edit out) }
   untangler.finish(edit out)
   out.map(describe)
+}
+
+fn is_all_ambiguous(writes: [Str], templates: Str) -> Bool {
+  records = untangle(writes, templates: templates)
+  not records.is_empty() and records.all(record => record.starts_with("(ambiguous)"))
 }
 
 test "whole lines are messages, and other lines are scraps" {
@@ -221,4 +228,58 @@ test "a length and a repeated number show that a header is only being quoted" {
   expect not untangle(writes).any(record => record.contains("note NOTE a"))
   expect untangle(["NOTE a len=10 ", "BARE b n=1\n", "0123456789\n"]).sorted()
     == ["bare BARE b n=1", "note NOTE a len=10 |0123456789"]
+}
+
+test "amounts aren't guessed when two writers stop after a comma" {
+  gw1 = `{"gw":"gw1","seq":42,"order":"0000cafe",`
+  gw2 = `{"gw":"gw2","seq":8,"order":"0000beef",`
+  expect is_all_ambiguous([gw1, gw2, `"cents":99}`, "\n", `"cents":5000}`, "\n"], json_refund)
+}
+
+test "amounts aren't guessed when two writers stop before a comma" {
+  gw1 = `{"gw":"gw1","seq":42,"order":"0000cafe"`
+  gw2 = `{"gw":"gw2","seq":8,"order":"0000beef"`
+  expect is_all_ambiguous([gw1, gw2, `,"cents":99}`, "\n", `,"cents":5000}`, "\n"], json_refund)
+}
+
+test "amounts aren't guessed when two writers stop after a bar" {
+  expect is_all_ambiguous(
+    [
+      "REFUND|gw1|#42|order=0000cafe|", "REFUND|gw2|#8|order=0000beef|", "cents=99\n",
+      "cents=5000\n",
+    ],
+    `refund REFUND|{writer}|#{seq}|order={hex:8}|cents={digits}`,
+  )
+}
+
+test "field order chooses between two writers that stop at commas" {
+  writes: [Str] = [
+    `{"gw":"gw1","seq":42,"order":"0000cafe",`,
+    `{"gw":"gw2","seq":8,`,
+    `"cents":99}`,
+    "\n",
+    `"order":"0000beef","cents":5000}`,
+    "\n",
+  ]
+
+  expect untangle(writes, templates: json_refund) == [
+    `refund {"gw":"gw1","seq":42,"order":"0000cafe",|"cents":99}`,
+    `refund {"gw":"gw2","seq":8,|"order":"0000beef","cents":5000}`,
+  ]
+}
+
+test "a seal chooses between two writers that stop at commas" {
+  sealed = `pay PAY,{writer},#{seq},len={length},cents={digits},memo={body},end={writer}#{seq}`
+  gw1 = "PAY,gw1,#1,len=4,cents=5,memo=rent,"
+  gw2 = "PAY,gw2,#7,len=4,cents=6,memo=taxi,"
+  expect untangle([gw1, gw2, "end=gw2#7\n", "end=gw1#1\n"], templates: sealed)
+    == ["pay {gw2}end=gw2#7", "pay {gw1}|end=gw1#1"]
+}
+
+test "whole lines are believed if a writer stops at a comma and never goes on" {
+  gw1 = `{"gw":"gw1","seq":42,"order":"0000cafe",`
+  first = `{"gw":"gw2","seq":8,"order":"0000beef","cents":99}`
+  second = `{"gw":"gw2","seq":9,"order":"0000f00d","cents":300}`
+  expect untangle([gw1, first, "\n", second, "\n"], templates: json_refund).sorted()
+    == ["(unfinished) {gw1}", "refund {first}", "refund {second}"]
 }
