@@ -1,0 +1,139 @@
+// Writers that stop wherever README.md calls "between fields", whatever separates those. The places
+// are worked out here from its words, and not by the code that's being tested.
+import random
+import ./shapes
+import ./untangler { Record, Untangler }
+
+const separators = " \t!\"#$%&'()*+,-./:;<=>?@[\\]^_`\{|}~"
+
+// A field is in angle brackets, and ~ stands for any separator. Writers don't stop before they've
+// written `first_stop` bytes.
+table Layout | pattern: Str                              | first_stop: Size {
+  labeled    | `REFUND~<writer>~#<seq>~order=<hex:8>~cents=<digits>` | 8
+  nameless   | `REFUND~<word>~order~<hex:8>~memo~<text>` | 8
+  json       | `{"gw":"<writer>","seq":<seq>,"order":"<hex:8>","cents":<digits>}` | 8
+}
+
+type Part = fixed(Text) | field(Text)
+
+data Format { parts: List<Part>, first_stop: Size }
+
+// `stops` has the sizes of the beginnings that end between fields.
+data Message { text: Text, stops: List<Size> }
+
+type WriterCount = Size where 1 <= it <= 4
+
+fn Format.new(layout: Layout, separator_at: Size) -> Format {
+  var parts = List<Part>(), rest = layout.pattern
+  while not rest.is_empty() {
+    if rest.starts_with("<") and rest[1..].cut('>') is (name, some(after)) {
+      parts.push(:field(name))
+      rest = after
+    } else {
+      separator = separators[separator_at..separator_at + 1]
+      parts.push(:fixed(if rest.starts_with("~") { separator } else { rest[..1] }))
+      rest = rest[1..]
+    }
+  }
+
+  Format { parts: parts + [:fixed("\n")], first_stop: layout.first_stop }
+}
+
+fn Format.template(self) -> Text {
+  var template = "kind "
+  for part in @parts {
+    template.add(match part {
+      :fixed(text) => text.repeat(if text is "\{" | "}" { 2 } else { 1 })
+      :field(name) => "\{{name}}"
+    })
+  }
+
+  template
+}
+
+fn Part.is_letter_or_digit(self) -> Bool {
+  self is :fixed(text) and (text[0].is_letter() or text[0].is_digit())
+}
+
+fn Format.compose(self, writer: Size, seq: Size, edit rng: random.Rng) -> Message {
+  var text = "", stops = List<Size>()
+  for at, part in @parts {
+    if text.size >= @first_stop
+        and not (@parts[at - 1].is_letter_or_digit() and part.is_letter_or_digit()) {
+      stops.push_unique(text.size)
+    }
+
+    text.add(match part {
+      :fixed(fixed) => copy fixed
+      :field("writer" | "word") => "gw{writer}"
+      :field("seq") => "{seq}"
+      :field("hex:8") => rng.below(1 << 32).hex(8)
+      :field("text") => copy ["rent", "two teas", ""][rng.below(3)]
+      :field(_) => "{rng.below(100_000)}"
+    })
+  }
+
+  Message { text, stops }
+}
+
+// Returns the messages that come out of a log.
+fn Format.messages_in(self, log: Str) -> List<Text> {
+  var subject = Untangler(shapes.parse(@template()), 1 << 20), out = List<Record>()
+  subject.feed(log, edit out)
+  subject.finish(edit out)
+  out.filter(record => record.verdict is :message(_)).map(record => record.bytes().utf8_lossy())
+}
+
+test "two writers that stop at the same place are never given each other's endings" {
+  set_time_limit(120s)
+  layout = each(Layout.all)
+  for separator_at in 0..if layout.pattern.has('~') { separators.size } else { 1 } {
+    format = Format(layout, separator_at)
+    var rng = random.new(1)
+    (one, other) = (format.compose(1, 42, edit rng), format.compose(2, 8, edit rng))
+    for index in 0..min(one.stops.size, other.stops.size) {
+      (a, b) = (one.stops[index], other.stops[index])
+      log = "{one.text[..a]}{other.text[..b]}{one.text[a..]}{other.text[b..]}"
+      expect format.messages_in(log).all(found => found == one.text or found == other.text)
+    }
+  }
+}
+
+test "writers that stop between fields never get a message that none of them wrote" (
+  layout: Layout,
+  count: WriterCount,
+  seed: u32,
+) {
+  set_time_limit(120s)
+  var rng = random.new(seed)
+  format = Format(layout, rng.below(separators.size))
+  var written = List<Text>(), queues = List.filled_by(count, _ => Deque<Text>())
+  var seqs = List.filled_by(count, _ => rng.below(200))
+  for _ in 0..10 {
+    writer = rng.below(count)
+    seqs[writer] += 1
+    message = format.compose(writer, seqs[writer], edit rng)
+    var from = 0
+    for stop in message.stops {
+      if rng.below(message.stops.size) == 0 {
+        queues[writer].push_back(message.text[from..stop])
+        from = stop
+      }
+    }
+
+    queues[writer].push_back(message.text[from..])
+    written.push(message.text)
+  }
+
+  var log = ""
+  while not queues.is_empty() {
+    writer = rng.below(queues.size)
+    if queues[writer].pop_front() is some(write) {
+      log.add(write)
+    } else {
+      _ = queues.remove(writer)
+    }
+  }
+
+  expect format.messages_in(log).all(found => written.has(found))
+}
