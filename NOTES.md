@@ -18,7 +18,8 @@ SPEC.md is a brief, so these are my decisions. The owner may want others.
 ## Rules that must always hold
 1. Every byte of the log comes out exactly once, in a message or in a scrap.
 2. The offsets beside a message or a scrap lead to exactly its bytes in the log.
-3. A fragment that fits two open messages equally well is never guessed into either.
+3. Where writers are cut off between fields, a fragment that fits two open messages equally well is
+   never guessed into either, whatever separates the fields.
 4. Every message that comes out has one of the given shapes.
 5. The results don't depend on how the reads were split, or on when the follower was restarted.
 6. A rotation, a kill or a power cut loses nothing and repeats nothing.

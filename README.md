@@ -79,6 +79,10 @@ It keeps several *readings* of the log, which are ways of sharing out the bytes 
 best ones suppose the fewest seams that no header or newline marks. A message comes out only if the
 best readings all have it, at the same offsets. No clock is involved.
 
+A cut is *between fields* if it's at either end of a field, just before the newline, or on either
+side of a space, a tab or an ASCII punctuation mark in the template's fixed text. Any other cut is
+*inside a field*, as in a field's value or between two letters or digits of fixed text.
+
 How much can be repaired depends on the shapes. It helps most to *seal* a message, as the example's
 `pay` does: declare its length, and end it with its writer and number again. These are single runs
 of 20,000 sealed messages from three simulated writers, with 6 to 8% of them torn:

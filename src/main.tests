@@ -77,16 +77,16 @@ test "bad shapes and bad options exit with 2" with scenarios {
 }
 
 test "the next run goes on with the messages and the line that were open" with scenarios {
-  with_log("PAY a nPAY b n=2\n=", () => {
+  with_log("PAY a n=1PAY b n=2\n0", () => {
     expect run_command(command) == CommandResult {}
-    append("logs/log", "1\nPAY c")
+    append("logs/log", "5\nPAY c")
     expect run_command(command) == CommandResult {}
-    expect records_in("messages").sorted() == ["1:0+7 1:17+3 PAY a n=1", "1:7+10 PAY b n=2"]
+    expect records_in("messages").sorted() == ["1:0+9 1:19+3 PAY a n=105", "1:9+10 PAY b n=2"]
     expect records_in("scraps").is_empty()
 
     for _ in 0..2 {
       expect run_command("--finish {command}") == CommandResult {}
-      expect records_in("messages").size == 2 and records_in("scraps") == ["1:20+5 PAY c"]
+      expect records_in("messages").size == 2 and records_in("scraps") == ["1:22+5 PAY c"]
     }
   })
 }
@@ -121,25 +121,25 @@ test "output that something else has changed is left alone" with scenarios {
 
 test "whatever fails, the next run leaves each record there once" with scenarios {
   set_time_limit(120s)
-  with_log("PAY a n=1\noops\nPAY a nPAY b n=2\n", () => {
+  with_log("PAY a n=1\noops\nPAY a n=3PAY b n=2\n", () => {
     if each(false, true) { expect run_command(command) == CommandResult {} }
-    append("logs/log", "=3\nagain\n")
+    append("logs/log", "05\nagain\n")
     main_host().run_function(() => io.sync("logs/log") catch e { panic("{e}") })
     _ = simulate(() => run_command(command))
 
     expect run_command(command) == CommandResult {}
     power_loss()
     expect records_in("messages").sorted()
-      == ["1:0+10 PAY a n=1", "1:15+7 1:32+3 PAY a n=3", "1:22+10 PAY b n=2"]
-    expect records_in("scraps") == ["1:10+5 oops", "1:35+6 again"]
+      == ["1:0+10 PAY a n=1", "1:15+9 1:34+3 PAY a n=305", "1:24+10 PAY b n=2"]
+    expect records_in("scraps") == ["1:10+5 oops", "1:37+6 again"]
   })
 }
 
 test "a message is joined across rotations that happened while the follower was down"
     with scenarios {
-  with_log("PAY a nPAY b n=2\n", () => {
+  with_log("PAY a n=3PAY b n=2\n", () => {
     if each(false, true) { expect run_command(command) == CommandResult {} }
-    append("logs/log", "=")
+    append("logs/log", "0")
     rename("logs/log", "logs/log.2")
     write_file("logs/log.1", "1")
     write_file("logs/log.3.gz", "not a log")
@@ -147,7 +147,7 @@ test "a message is joined across rotations that happened while the follower was 
 
     for _ in 0..2 { expect run_command(command) == CommandResult {} }
     expect records_in("messages").sorted()
-      == ["1:0+7 1:17+1 2:0+1 3:0+2 PAY a n=17", "1:7+10 PAY b n=2"]
+      == ["1:0+9 1:19+1 2:0+1 3:0+2 PAY a n=3017", "1:9+10 PAY b n=2"]
     expect records_in("scraps").is_empty()
     expect read_file("out/files.jsonl")?.lines().size == 3
   })
@@ -247,7 +247,7 @@ test "a missing log is an error, unless it's being followed" with scenarios {
 }
 
 test "however long the pauses, the results are those of one read" with scenarios {
-  log = "PAY a nPAY b n=2\noops\n=1\nPAY c PAY d n=4\nn=3\n"
+  log = "PAY a n=1PAY b n=2\noops\n05\nPAY c PAY d n=4\nn=3\n"
   with_log(log, () => {
     expect run_command("--once --shapes shapes --out whole logs log") == CommandResult {}
     write_file("logs/slow", "")

@@ -78,8 +78,7 @@ pub fn Progress.skip_body(edit self, shapes: [Shape], size: Int) -> Int {
   count
 }
 
-// Where a message that was interrupted goes on. A space counts as a field here, and so does the
-// fixed text around it.
+// Where a message that was interrupted goes on. See `Shape.is_between_fields`.
 pub type Resumption = between_fields | inside_field
 
 // Returns the progress after one more byte, if that can be taken in this way.
@@ -100,12 +99,8 @@ pub fn Progress.is_between_fields(self, shapes: [Shape]) -> Bool {
   @cursors.any(cursor => cursor.is_between_fields(shapes[cursor.shape]))
 }
 
-// The end of a header doesn't count. Headers are often all alike, so if it did, one header that
-// stood alone would put every whole line after it in doubt.
 fn Cursor.is_between_fields(self, shape: Shape) -> Bool {
-  shape.header_size < @entered < shape.steps.size
-    and shape.steps[@entered].starts_part
-    and @after_field(shape.steps[@entered - 1]) is not none
+  shape.is_between_fields(@entered) and @after_field(shape.steps[@entered - 1]) is not none
 }
 
 // Returns the first shape that's complete. Every shape ends with its only newline.

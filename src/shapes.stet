@@ -74,6 +74,19 @@ pub fn ByteClass.has(self, byte: u8) -> Bool {
 
 pub fn Step.is_literal(self) -> Bool { @class is :exactly(_) }
 
+// A space, a tab or an ASCII punctuation mark in a template's fixed text.
+fn Step.is_separator(self) -> Bool {
+  @class is :exactly('\t' | ' '..='/' | ':'..='@' | '['..='`' | '{'..='~')
+}
+
+// Says whether a message that's cut just before the step at `at` is cut between fields. The end of
+// a header doesn't count. Headers are often all alike, so if it did, one header that stood alone
+// would put every whole line after it in doubt.
+pub fn Shape.is_between_fields(self, at: Size) -> Bool {
+  @header_size < at < @steps.size
+    and (@steps[at].starts_part or @steps[at].is_separator() or @steps[at - 1].is_separator())
+}
+
 // Only free text can be empty.
 pub fn Step.may_be_empty(self) -> Bool { @repeats and @class is :any_byte }
 

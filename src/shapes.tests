@@ -21,6 +21,23 @@ test "parts are fields, spaces, the text between them and the newline" {
   expect starts.join("") == "^.^^..^.^^"
 }
 
+// Returns a message of this shape, with a ^ wherever a cut is between fields. A field's bytes
+// are 0.
+fn cuts_in(template: Str) -> Text {
+  shape = shape_of(template)
+  var text = ""
+  for at, step in shape.steps {
+    if shape.is_between_fields(at) { text.add("^") }
+    text.push_char(if step.class is :exactly(byte) { Char(byte) } else { '0' })
+  }
+
+  text.trim_suffix("\n")
+}
+
+test "a cut is between fields beside a field, a space, a tab or a punctuation mark" {
+  expect cuts_in("A\{word},ab_c1\tde f\{hex:2}\{hex:2}gh") == "A0^,^ab^_^c1^\t^de^ ^f^00^00^gh^"
+}
+
 test "doubled braces are literal" {
   classes = shape_of(`{{{digits}}}`).steps.map(step => step.class)
   expect classes == [:exactly('{'), :digit, :exactly('}'), :exactly('\n')]
