@@ -7,6 +7,7 @@ const kinds = """
   """
 
 const json_refund = `refund {{"gw":"{writer}","seq":{seq},"order":"{hex:8}","cents":{digits}}}`
+const timed = `t {digits:2}:{digits:2}:{digits:2} [{writer}] #{seq} cents={digits}`
 
 // Describes a record with a bar between its fragments, as in "pay PAY a #1 |cents=5 end=1".
 fn describe(record: Record) -> Text {
@@ -282,4 +283,25 @@ test "whole lines are believed if a writer stops at a comma and never goes on" {
   second = `{"gw":"gw2","seq":9,"order":"0000f00d","cents":300}`
   expect untangle([gw1, first, "\n", second, "\n"], templates: json_refund).sorted()
     == ["(unfinished) {gw1}", "refund {first}", "refund {second}"]
+}
+
+test "times aren't guessed when two writers stop after them" {
+  writes: [Str] = ["23:59:59 ", "00:00:00 ", "[gw1] #42 cents=99\n", "[gw2] #8 cents=5000\n"]
+  expect is_all_ambiguous(writes, timed)
+}
+
+test "times aren't guessed when the writers' names come straight after them" {
+  writes: [Str] = ["23:59:59 ", "00:00:00 ", "gw1 #42 cents=99\n", "gw2 #8 cents=5000\n"]
+  expect is_all_ambiguous(writes, timed.replace("[", "").replace("]", ""))
+}
+
+test "it makes no difference who gets which of two times that are the same" {
+  writes: [Str] = ["12:00:00 ", "12:00:00 ", "[gw1] #42 cents=99\n", "[gw2] #8 cents=5000\n"]
+  expect untangle(writes, templates: timed)
+    == ["t 12:00:00 [gw1] #42 cents=99", "t 12:00:00 |[gw2] #8 cents=5000"]
+}
+
+test "it makes no difference who gets which of two headers that have no fields" {
+  expect untangle(["BARE ", "BARE ", "a n=1\n", "b n=2\n"])
+    == ["bare BARE a n=1", "bare BARE |b n=2"]
 }
