@@ -7,11 +7,14 @@ import ./untangler { Record, Untangler }
 const separators = " \t!\"#$%&'()*+,-./:;<=>?@[\\]^_`\{|}~"
 
 // A field is in angle brackets, and ~ stands for any separator. Writers don't stop before they've
-// written `first_stop` bytes.
-table Layout | pattern: Str                              | first_stop: Size {
-  labeled    | `REFUND~<writer>~#<seq>~order=<hex:8>~cents=<digits>` | 8
-  nameless   | `REFUND~<word>~order~<hex:8>~memo~<text>` | 8
-  json       | `{"gw":"<writer>","seq":<seq>,"order":"<hex:8>","cents":<digits>}` | 8
+// written `first_stop` bytes. That's the end of the header's last field, or all of a header whose
+// start could pass for part of a name or a memo.
+table Layout | pattern: Str                                        | first_stop: Size {
+  labeled    | `REFUND~<writer>~#<seq>~order=<hex:8>~cents=<digits>` | 7
+  nameless   | `REFUND~<word>~order~<hex:8>~memo~<text>`           | 7
+  json       | `{"gw":"<writer>","seq":<seq>,"order":"<hex:8>","cents":<digits>}` | 1
+  timed      | `23:59:<digits:2> <writer>~#<seq>~cents=<digits>`   | 8
+  bracketed  | `23:59:<digits:2> [<writer>]~#<seq>~cents=<digits>` | 8
 }
 
 type Part = fixed(Text) | field(Text)
@@ -67,6 +70,7 @@ fn Format.compose(self, writer: Size, seq: Size, edit rng: random.Rng) -> Messag
       :fixed(fixed) => copy fixed
       :field("writer" | "word") => "gw{writer}"
       :field("seq") => "{seq}"
+      :field("digits:2") => rng.below(3).zero_pad(2)  // so that times are often the same
       :field("hex:8") => rng.below(1 << 32).hex(8)
       :field("text") => copy ["rent", "two teas", ""][rng.below(3)]
       :field(_) => "{rng.below(100_000)}"
@@ -136,4 +140,19 @@ test "writers that stop between fields never get a message that none of them wro
   }
 
   expect format.messages_in(log).all(found => written.has(found))
+}
+
+test "wherever a writer dies between fields, the whole lines after it are all believed" {
+  set_time_limit(120s)
+  (format, count) = (Format(each(Layout.all), 0), each(3, 80))
+  var rng = random.new(1)
+  last_words = format.compose(9, 42, edit rng)
+  var lines = List<Text>()
+  for index in 0..count {
+    lines.push(format.compose(index % 2, index / 2, edit rng).text)
+  }
+
+  for stop in last_words.stops {
+    expect format.messages_in(last_words.text[..stop] + lines.join("")).sorted() == lines.sorted()
+  }
 }
