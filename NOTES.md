@@ -31,6 +31,8 @@ SPEC.md is a brief, so these are my decisions. The owner may want others.
   written, or until a run with `--finish`.
 - A header in midline is always an interruption, unless it's inside a whole, sealed line and doesn't
   begin a whole message itself. So text that quotes a header usually makes scraps.
+- If open beginnings have no more than a header, and are the same bytes, the newest goes on first.
+  So a message may be given the offsets of another writer's copy of its header.
 - A line that fits several shapes has the first. A length or a number has to fit in 64 bits.
 - Junk that happens to fit the only open message is taken as part of it.
 - A gap in a writer's numbers, or a restart of them, loses no message by itself.

@@ -81,7 +81,8 @@ best readings all have it, at the same offsets. No clock is involved.
 
 A cut is *between fields* if it's at either end of a field, just before the newline, or on either
 side of a space, a tab or an ASCII punctuation mark in the template's fixed text. Any other cut is
-*inside a field*, as in a field's value or between two letters or digits of fixed text.
+*inside a field*, as in a field's value or between two letters or digits of fixed text. If a header
+has fields, such as a time, so is every cut before the end of its last one.
 
 How much can be repaired depends on the shapes. It helps most to *seal* a message, as the example's
 `pay` does: declare its length, and end it with its writer and number again. These are single runs

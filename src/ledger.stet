@@ -37,6 +37,14 @@ pub fn Ledger.add(edit self, bytes: [u8]) {
   @end += bytes.size
 }
 
+// Returns a copy of the bytes in these spans, each of which has to lie inside one held fragment.
+pub fn Ledger.peek(self, spans: [Span]) -> List<u8> {
+  spans.flat_map(span => {
+    whole = @held[@held.partition_point(fragment => fragment.start <= span.start) - 1]
+    copy whole.bytes[span.start - whole.start..span.end - whole.start]
+  })
+}
+
 // Hands out a span, which has to lie inside one held fragment.
 pub fn Ledger.release(edit self, span: Span) -> Fragment {
   claim result.start == span.start and result.bytes.size == span.end - span.start

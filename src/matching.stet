@@ -103,6 +103,10 @@ fn Cursor.is_between_fields(self, shape: Shape) -> Bool {
   shape.is_between_fields(@entered) and @after_field(shape.steps[@entered - 1]) is not none
 }
 
+pub fn Progress.is_in_header(self, shapes: [Shape]) -> Bool {
+  @cursors.any(cursor => cursor.entered <= shapes[cursor.shape].header_size)
+}
+
 // Returns the first shape that's complete. Every shape ends with its only newline.
 pub fn Progress.finished(self, shapes: [Shape]) -> Match? {
   cursor = try @cursors.first_where(each => each.entered == shapes[each.shape].steps.size)

@@ -121,6 +121,11 @@ pub fn Draft.is_rough(self, shapes: [Shape], progress: Progress) -> Bool {
   not @state.is_salvaged and (@state.tears is :rough or not progress.is_between_fields(shapes))
 }
 
+// Says whether the draft has no more than a header, and it's certain which bytes those are.
+pub fn Draft.is_bare(self, shapes: [Shape]) -> Bool {
+  not @is_disputed and @state.progress.is_in_header(shapes)
+}
+
 pub fn Reading.is_newest_rough(self, shapes: [Shape]) -> Bool {
   @drafts.last() is some(draft) and draft.is_rough(shapes, draft.state.progress)
 }

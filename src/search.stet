@@ -3,7 +3,7 @@
 // A piece may hold fragments of several messages. It can have any number of smooth seams, or one
 // rough one. A seam is smooth if no open message has been torn inside a field.
 import ./cost { Cost, slack }
-import ./ledger { Span }
+import ./ledger { Ledger, Span }
 import ./matching { Match, Progress, Resumption }
 import ./pieces { Piece }
 import ./reading { Draft, DraftState, Reading }
@@ -24,6 +24,7 @@ pub data TooTangled {}
 type Search {
   shapes: [Shape],
   sequences: read Sequences,
+  ledger: read Ledger,
   piece: Piece,
   whole: Match?,  // if the piece has a shape all by itself
   allows_smooth_seams: Bool,
@@ -43,12 +44,13 @@ pub fn successors(
   take readings: List<Reading>,
   shapes: [Shape],
   sequences: Sequences,
+  ledger: Ledger,
   piece: Piece,
   allows_smooth_seams: Bool,
 ) -> List<Reading> {
   whole = matching.whole_match(shapes, piece.bytes)
   effort_left = base_effort + effort_per_byte * piece.bytes.size
-  var search = Search { shapes, sequences, piece, whole, allows_smooth_seams, effort_left }
+  var search = Search { shapes, sequences, ledger, piece, whole, allows_smooth_seams, effort_left }
 
   // The ways with no hidden seam are quick to find, and their cost rules out most of the others.
   if readings.size > 1 {
@@ -73,9 +75,10 @@ fn Search.explain(edit self, before: Reading) {
     return @add_whole(before, message)
   }
 
-  if @piece.header_size > 0 { return @begin(before, @piece.header_size) }
+  if @piece.header_size > 0 { return @begin(before) }
 
   for index in 0..before.drafts.size {
+    if @yields_to_twin(before, index, none) { continue }
     for how in Resumption.all {
       turn = @first_byte(before, index, 0, how) else continue
       var after = copy before
@@ -84,7 +87,7 @@ fn Search.explain(edit self, before: Reading) {
     }
   }
 
-  @begin(before, 1)  // The piece may begin a message that was cut off inside its header.
+  @begin(before)  // The piece may begin a message that was cut off inside its header.
 }
 
 fn Search.add_whole(edit self, take after: Reading, message: Match) {
@@ -93,15 +96,15 @@ fn Search.add_whole(edit self, take after: Reading, message: Match) {
   @add_result(after)
 }
 
-// Starts a new draft with the piece's first `size` bytes.
-fn Search.begin(edit self, before: Reading, size: Size) {
+// Starts a new draft with the piece's first byte.
+fn Search.begin(edit self, before: Reading) {
   var progress = Progress(@shapes)
-  if not progress.extend(@shapes, @piece.bytes[..size]) { return }
+  if not progress.push(@shapes, @piece.bytes[0]) { return }
 
   var after = copy before
   state = DraftState { start: @piece.start, waiting_since: @piece.start, progress }
   after.drafts.push(Draft { state })
-  @follow(after, Turn { draft: before.drafts.size, from: 0, to: size, progress })
+  @follow(after, Turn { draft: before.drafts.size, from: 0, to: 1, progress })
 }
 
 // Returns the start of a turn, if the draft at `index` can go on in this way with the byte at `at`.
@@ -132,6 +135,8 @@ fn Search.hand_over(edit self, before: Reading, turn: Turn, index: Size) {
 
   for how in Resumption.all {
     var next = @first_byte(before, index, turn.to, how) else continue
+    if @yields_to_twin(before, index, turn) { return }
+
     is_smooth = @allows_smooth_seams
       and how is :between_fields
       and not before.drafts[index].state.is_salvaged
@@ -146,6 +151,26 @@ fn Search.hand_over(edit self, before: Reading, turn: Turn, index: Size) {
       @end_piece(@with_seam(before, turn, index, how, is_smooth), next)
     }
   }
+}
+
+// Twins are drafts that have no more than a header, and the same bytes. It makes no difference
+// which of them goes on, so only one may: the one whose turn it is, or else the newest.
+fn Search.yields_to_twin(self, before: Reading, index: Size, turn: Turn?) -> Bool {
+  draft = before.drafts[index]
+  if not draft.is_bare(@shapes) { return false }
+
+  var now = copy before
+  if turn is some(current) { @record(edit now, current) }
+  for at, other in now.drafts {
+    if (at > index or at == turn?.draft)
+        and other.is_bare(@shapes)
+        and other.state.progress == draft.state.progress
+        and @ledger.peek(other.spans) == @ledger.peek(draft.spans) {
+      return true
+    }
+  }
+
+  false
 }
 
 fn Search.can_afford_seam(self, cost: Cost, is_smooth: Bool) -> Bool {
@@ -165,8 +190,10 @@ fn Search.is_all_smooth(self, before: Reading, turn: Turn) -> Bool {
 }
 
 // Only its writer's next message could show that a line that looks whole has a rough seam in it.
+// None is supposed in a header.
 fn Search.allows_rough_seam(self, before: Reading, turn: Turn) -> Bool {
   @smooth_seams == 0
+    and turn.to >= @piece.header_size
     and @can_afford_seam(before.cost, is_smooth: false)
     and (@whole is none or turn.progress.sender().writer is not none)
 }

@@ -79,12 +79,12 @@ fn Step.is_separator(self) -> Bool {
   @class is :exactly('\t' | ' '..='/' | ':'..='@' | '['..='`' | '{'..='~')
 }
 
-// Says whether a message that's cut just before the step at `at` is cut between fields. The end of
-// a header doesn't count. Headers are often all alike, so if it did, one header that stood alone
-// would put every whole line after it in doubt.
+// Says whether a message that's cut just before the step at `at` is cut between fields. If the
+// header has fields, that's never so before the end of the last one.
 pub fn Shape.is_between_fields(self, at: Size) -> Bool {
-  @header_size < at < @steps.size
+  0 < at < @steps.size
     and (@steps[at].starts_part or @steps[at].is_separator() or @steps[at - 1].is_separator())
+    and (at >= @header_size or @steps[at..@header_size].all(step => step.is_literal()))
 }
 
 // Only free text can be empty.

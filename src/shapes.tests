@@ -35,7 +35,12 @@ fn cuts_in(template: Str) -> Text {
 }
 
 test "a cut is between fields beside a field, a space, a tab or a punctuation mark" {
-  expect cuts_in("A\{word},ab_c1\tde f\{hex:2}\{hex:2}gh") == "A0^,^ab^_^c1^\t^de^ ^f^00^00^gh^"
+  expect cuts_in("A\{word},ab_c1\tde f\{hex:2}\{hex:2}gh") == "A^0^,^ab^_^c1^\t^de^ ^f^00^00^gh^"
+}
+
+test "in a header, a cut is only between fields from the end of its last field" {
+  expect cuts_in(`<{digits:2}:{digits:2} [gw{writer}]`) == "<00:00^ ^[^gw^0^]^"
+  expect cuts_in(`PAY: {word}`) == "PAY^:^ ^0^"
 }
 
 test "doubled braces are literal" {

@@ -2,7 +2,7 @@
 import bytes { Bytes }
 import ./cost { Cost, slack }
 import ./findings { Finding }
-import ./ledger { Span }
+import ./ledger { Ledger, Span }
 import ./matching
 import ./pieces { Piece }
 import ./reading { Outlook, Reading }
@@ -46,12 +46,17 @@ pub Tangle is Bytes
 pub fn Tangle.new(window: Size) -> Tangle { Tangle { window } }
 
 // Returns what has become certain.
-pub fn Tangle.add(edit self, shapes: [Shape], piece: Piece) -> List<Frozen<Finding>> {
+pub fn Tangle.add(
+  edit self,
+  shapes: [Shape],
+  ledger: Ledger,
+  piece: Piece,
+) -> List<Frozen<Finding>> {
   @end = piece.start + piece.bytes.size
   if @lost_track is none {
     @decide_overdue(@end - @window)
     open_count = @open_count()
-    @advance(shapes, piece) catch TooTangled {} { @lose_track(open_count) }
+    @advance(shapes, ledger, piece) catch TooTangled {} { @lose_track(open_count) }
   }
 
   if @lost_track is none { return findings.unbundled(take_agreed(edit @readings)) }
@@ -87,11 +92,12 @@ fn Tangle.open_count(self) -> Size {
   most
 }
 
-fn Tangle.advance(edit self, shapes: [Shape], piece: Piece) {
+fn Tangle.advance(edit self, shapes: [Shape], ledger: Ledger, piece: Piece) {
   candidates = search.successors(
     replace(edit @readings, []),
     shapes,
     @sequences,
+    ledger,
     piece,
     not @ignores_smooth_seams,
   )

@@ -111,7 +111,7 @@ fn Untangler.add_line(edit self, line: [u8], edit out: List<Record>) {
     bytes = line[at..at + pieces.first_size(@shapes, line[at..])]
     piece = Piece { start: @ledger.end, bytes, header_size: pieces.header_size(@shapes, bytes) }
     @ledger.add(bytes)
-    found = @tangle.add(@shapes, piece)
+    found = @tangle.add(@shapes, @ledger, piece)
     release(edit @ledger, found, @tangle.horizon(), edit out)
     at += bytes.size
   }

@@ -305,3 +305,23 @@ test "it makes no difference who gets which of two headers that have no fields" 
   expect untangle(["BARE ", "BARE ", "a n=1\n", "b n=2\n"])
     == ["bare BARE a n=1", "bare BARE |b n=2"]
 }
+
+test "beginnings that are the same bytes are all repaired, wherever they wait" {
+  other = "PAY c #1 cents=1 end=1\n"
+  expect untangle(["BARE ", "BARE ", other, "a n=1\n", "b n=2\n"])[1..]
+    == ["bare BARE |a n=1", "bare BARE |b n=2"]
+}
+
+test "a message's kind isn't guessed when two writers stop after different headers" {
+  templates = "pay PAY \{writer} n=\{digits}\nrefund REFUND \{writer} n=\{digits}"
+  expect is_all_ambiguous(["PAY ", "REFUND ", "a n=1\n", "b n=2\n"], templates)
+}
+
+test "a line with another time is doubted, and an earlier one with the same time isn't" {
+  same = "12:00:00 [gw2] #1 cents=1\n"
+  records = untangle(
+    ["12:00:00 ", same, "12:00:01 [gw2] #2 cents=2\n", "[gw1] #7 cents=3\n"],
+    templates: timed,
+  )
+  expect records.filter(record => not record.starts_with("(ambiguous)")) == ["t {same.trim()}"]
+}
