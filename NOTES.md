@@ -34,7 +34,8 @@ SPEC.md is a brief, so these are my decisions. The owner may want others.
 - If open beginnings have no more than a header, and are the same bytes, the newest goes on first.
   So a message may be given the offsets of another writer's copy of its header.
 - A line that fits several shapes has the first. A length or a number has to fit in 64 bits.
-- Junk that happens to fit the only open message is taken as part of it.
+- Junk that happens to fit the only open message is taken as part of it. So is the start of a
+  header, if it fits the field that it lands in. Otherwise it begins a message.
 - A gap in a writer's numbers, or a restart of them, loses no message by itself.
 - While dozens of whole lines are in doubt at once, sequence numbers don't help to choose.
 - After it gives up, all is `too_tangled` until every header has had its newline, or 256 lines in a

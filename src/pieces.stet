@@ -62,6 +62,29 @@ fn begins_with_header(shape: Shape, bytes: [u8]) -> Bool {
   true
 }
 
+// Says whether the bytes begin with enough of a header that a writer could have stopped between
+// fields, as one does after the time in `12:00:00 [`.
+pub fn may_begin_message(shapes: [Shape], bytes: [u8]) -> Bool {
+  shapes.any(shape => {
+    for at, byte in bytes.first_items(shape.header_size) {
+      if not shape.steps[at].class.has(byte) { return false }
+      if shape.is_between_fields(at + 1) { return true }
+    }
+
+    false
+  })
+}
+
+// Counts the places where a message may begin without a whole header to mark it.
+pub fn Piece.count_unmarked(self, shapes: [Shape]) -> Size {
+  var count: Size = 0
+  for at in @header_size..@bytes.size {
+    if may_begin_message(shapes, @bytes[at..]) { count += 1 }
+  }
+
+  count
+}
+
 test "a piece ends at the next whole header" {
   kinds = shapes.parse("a PAY \{text}\nb REPAY \{text}\nc \{digits:2}:\{digits:2} \{text}")
   expect first_size(kinds, "PAY 1PAY 2\n") == 5

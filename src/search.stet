@@ -30,6 +30,7 @@ type Search {
   allows_smooth_seams: Bool,
   effort_left: Int,
   allows_seams: Bool = false,
+  allows_unmarked_beginnings: Bool = false,
   least: Cost? = none,    // the least cost of any result so far
   smooth_seams: Int = 0,  // in this piece, on the way to the current turn
   results: List<Reading> = [],
@@ -60,9 +61,18 @@ pub fn successors(
   search.results.clear()
   search.allows_seams = true
 
+  may_hide_beginning = whole is none and allows_smooth_seams and piece.count_unmarked(shapes) > 0
   for before in take readings {
     count = search.results.size
     search.explain(before)
+
+    // This is a last resort, or a memo that ends in a time would open a message that never ends.
+    if search.results.size == count and may_hide_beginning {
+      search.allows_unmarked_beginnings = true
+      search.explain(before)
+      search.allows_unmarked_beginnings = false
+    }
+
     if search.results.size == count { search.add_stray(before) }
   }
 
@@ -75,7 +85,7 @@ fn Search.explain(edit self, before: Reading) {
     return @add_whole(before, message)
   }
 
-  if @piece.header_size > 0 { return @begin(before) }
+  if @piece.header_size > 0 { return @begin(before, 0) }
 
   for index in 0..before.drafts.size {
     if @yields_to_twin(before, index, none) { continue }
@@ -87,7 +97,7 @@ fn Search.explain(edit self, before: Reading) {
     }
   }
 
-  @begin(before)  // The piece may begin a message that was cut off inside its header.
+  @begin(before, 0)  // The piece may begin a message that was cut off inside its header.
 }
 
 fn Search.add_whole(edit self, take after: Reading, message: Match) {
@@ -96,15 +106,16 @@ fn Search.add_whole(edit self, take after: Reading, message: Match) {
   @add_result(after)
 }
 
-// Starts a new draft with the piece's first byte.
-fn Search.begin(edit self, before: Reading) {
+// Starts a new draft with the byte at `at`.
+fn Search.begin(edit self, before: Reading, at: Size) {
   var progress = Progress(@shapes)
-  if not progress.push(@shapes, @piece.bytes[0]) { return }
+  if not progress.push(@shapes, @piece.bytes[at]) { return }
 
   var after = copy before
-  state = DraftState { start: @piece.start, waiting_since: @piece.start, progress }
+  start = @piece.start + at
+  state = DraftState { start, waiting_since: start, progress }
   after.drafts.push(Draft { state })
-  @follow(after, Turn { draft: before.drafts.size, from: 0, to: 1, progress })
+  @follow(after, Turn { draft: before.drafts.size, from: at, to: at + 1, progress })
 }
 
 // Returns the start of a turn, if the draft at `index` can go on in this way with the byte at `at`.
@@ -121,6 +132,8 @@ fn Search.follow(edit self, take before: Reading, take turn: Turn) {
       for index in 0..before.drafts.size {
         if index != turn.draft { @hand_over(before, turn, index) }
       }
+
+      if @allows_unmarked_beginnings { @hand_over_to_new(before, turn) }
     }
 
     if not turn.progress.push(@shapes, @piece.bytes[turn.to]) { return }
@@ -151,6 +164,22 @@ fn Search.hand_over(edit self, before: Reading, turn: Turn, index: Size) {
       @end_piece(@with_seam(before, turn, index, how, is_smooth), next)
     }
   }
+}
+
+// Supposes a smooth seam, and then a writer that stopped before the end of its header.
+fn Search.hand_over_to_new(edit self, before: Reading, turn: Turn) {
+  if not pieces.may_begin_message(@shapes, @piece.bytes[turn.to..]) { return }
+  if not @is_all_smooth(before, turn) { return }
+
+  var after = copy before
+  @record(edit after, turn)
+  after.cost.seams += 1
+  after.drafts[turn.draft].state.tears = :untested
+
+  @spend(effort_per_seam)
+  @smooth_seams += 1
+  @begin(after, turn.to)
+  @smooth_seams -= 1
 }
 
 // Twins are drafts that have no more than a header, and the same bytes. It makes no difference

@@ -325,3 +325,23 @@ test "a line with another time is doubted, and an earlier one with the same time
   )
   expect records.filter(record => not record.starts_with("(ambiguous)")) == ["t {same.trim()}"]
 }
+
+test "times aren't guessed when three writers stop after them" {
+  times = "23:59:58 23:59:59 00:00:00 "
+  expect is_all_ambiguous(
+    [times, "[a] #1 cents=1\n", "[b] #1 cents=2\n", "[c] #1 cents=3\n"],
+    timed,
+  )
+}
+
+test "a time that lands inside another message begins one of its own" {
+  writes: [Str] = ["23:59:59 [a] #1 ", "00:00:00 ", "cents=1\n", "[b] #1 cents=2\n"]
+  expect untangle(writes, templates: timed)
+    == ["t 23:59:59 [a] #1 |cents=1", "t 00:00:00 |[b] #1 cents=2"]
+}
+
+test "a time at the end of a torn memo is part of the memo" {
+  writes: [Str] = ["23:59:59 [a] #1 ce", "00:00:00 [b] #1 cents=2 tip\n", "nts=1 due 12:00:00\n"]
+  expect untangle(writes, templates: timed + ` {text}`).last()
+    == "t 23:59:59 [a] #1 ce|nts=1 due 12:00:00"
+}
