@@ -39,7 +39,8 @@ SPEC.md is a brief, so these are my decisions. The owner may want others.
 - A gap in a writer's numbers, or a restart of them, loses no message by itself.
 - While dozens of whole lines are in doubt at once, sequence numbers don't help to choose.
 - After it gives up, all is `too_tangled` until every header has had its newline, or 256 lines in a
-  row are whole. That's 8 lines if the writers are being cut off inside fields.
+  row are whole. That's 8 lines if the writers are being cut off inside fields, and 32 if all that
+  may still be open stopped short of a header's end.
 - While a busy log keeps being torn inside fields, a seam between fields counts like any other.
 - A line that's longer than the window is cut into scraps of that size.
 - A run with other shapes or another window first gives up on the messages that were open.

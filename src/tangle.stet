@@ -22,6 +22,9 @@ const max_drafts = 128
 const calm_lines = 256
 const calm_lines_if_rough = 8
 
+// What looks like the start of a header may be none, so it isn't waited for as long either.
+const calm_lines_if_unmarked = 32
+
 // Fragments of the messages that were open when it lost track are still to come, and could be taken
 // for parts of new ones. So until each header has had its newline, it only counts those.
 data LostTrack {
@@ -29,6 +32,7 @@ data LostTrack {
   fewest_open: Int,  // since `counted_from`
   counted_from: Size,
   whole_lines: Size = 0,
+  unmarked_count: Int = 0,  // more that may have begun since then, without a whole header
 }
 
 pub type Tangle {
@@ -161,8 +165,10 @@ fn Tangle.lose_track(edit self, open_count: Size) {
 }
 
 fn Tangle.wait_for_calm(edit self, shapes: [Shape], piece: Piece) {
-  needed = if @is_rough_log() { calm_lines_if_rough } else { calm_lines }
+  is_rough_log = @is_rough_log()
   edit lost = @lost_track else return
+  looks_whole = matching.whole_match(shapes, piece.bytes) is not none
+  if not (looks_whole or is_rough_log) { lost.unmarked_count += piece.count_unmarked(shapes) }
   if piece.header_size > 0 { lost.open_count += 1 }
   if piece.bytes.ends_with("\n") { lost.open_count -= 1 }
 
@@ -170,12 +176,19 @@ fn Tangle.wait_for_calm(edit self, shapes: [Shape], piece: Piece) {
   lost.fewest_open = min(lost.fewest_open, lost.open_count)
   if @end - lost.counted_from > @window {
     lost.open_count -= lost.fewest_open
-    (lost.fewest_open, lost.counted_from) = (lost.open_count, @end)
+    (lost.fewest_open, lost.unmarked_count, lost.counted_from) = (lost.open_count, 0, @end)
   }
 
-  looks_whole = matching.whole_match(shapes, piece.bytes) is not none
+  needed = if is_rough_log {
+    calm_lines_if_rough
+  } else if lost.open_count <= 0 {
+    calm_lines_if_unmarked
+  } else {
+    calm_lines
+  }
+
   lost.whole_lines = if looks_whole { lost.whole_lines + 1 } else { 0 }
-  if lost.open_count <= 0 or lost.whole_lines == needed { @lost_track = none }
+  if lost.open_count + lost.unmarked_count <= 0 or lost.whole_lines >= needed { @lost_track = none }
 }
 
 fn Tangle.decide_overdue(edit self, cutoff: Int) {

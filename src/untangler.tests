@@ -345,3 +345,21 @@ test "a time at the end of a torn memo is part of the memo" {
   expect untangle(writes, templates: timed + ` {text}`).last()
     == "t 23:59:59 [a] #1 ce|nts=1 due 12:00:00"
 }
+
+test "after giving up, it also waits for a writer that stopped after its time" {
+  beginnings = List.filled_by(12, index => "23:59:58 [w{index}] #1 ").join("")
+  ends = List.filled_by(12, index => "cents={index}\n")
+  tangle = "00:00:00 [a] #1 cents=1\n[b] #1 cents=2\n"
+  calm = "00:00:01 [a] #2 cents=3\n"
+  records = untangle(
+    [beginnings, ends[..11].join(""), "23:59:59 ", ends[11], tangle, calm],
+    templates: timed,
+  )
+  expect records.filter(record => not record.starts_with("(")) == ["t {calm.trim()}"]
+}
+
+test "after giving up, it doesn't wait long for what only looked like a beginning" {
+  lines = List.filled_by(40, index => "BARE b n={index}\n").join("")
+  records = untangle(["BARE w ".repeat(200), "BARE\n", "n=1\n".repeat(199), lines], window: 20_000)
+  expect records.count(record => record.starts_with("bare")) == 8
+}
