@@ -41,7 +41,8 @@ SPEC.md is a brief, so these are my decisions. The owner may want others.
 - After it gives up, all is `too_tangled` until every header has had its newline, or 256 lines in a
   row are whole. That's 8 lines if the writers are being cut off inside fields, and 32 if all that
   may still be open stopped short of a header's end.
-- While a busy log keeps being torn inside fields, a seam between fields counts like any other.
+- While a busy log keeps being torn inside fields, a seam between fields counts like any other. That
+  lasts until such tears have stopped, and no message is open.
 - A line that's longer than the window is cut into scraps of that size.
 - A run with other shapes or another window first gives up on the messages that were open.
 - A rotated file is named LOG.1, LOG.2 and so on, or has a date, as in LOG-20270108. One that has

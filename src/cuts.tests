@@ -156,3 +156,26 @@ test "wherever a writer dies between fields, the whole lines after it are all be
     expect format.messages_in(last_words.text[..stop] + lines.join("")).sorted() == lines.sorted()
   }
 }
+
+// About half of the cuts in JSON are between fields by chance, which mustn't hide how it's torn.
+test "nearly all of the JSON from writers that buffer their output is repaired" {
+  set_time_limit(120s)
+  var rng = random.new(each(0..8))
+  format = Format(:json, 0)
+  var buffers: List<Text> = ["", "", ""]
+  var log = "", written = Set<Text>()
+  var seqs = List.filled(3, 0)
+  for _ in 0..3000 {
+    writer = rng.below(buffers.size)
+    seqs[writer] += 1
+    text = format.compose(writer, seqs[writer], edit rng).text
+    buffers[writer].add(text)
+    written.add(text)
+    if buffers[writer].size >= 1024 {
+      log.add(buffers[writer][..1024])
+      buffers[writer] = copy buffers[writer][1024..]
+    }
+  }
+
+  expect format.messages_in(log + buffers.join("")).count(found => written.has(found)) >= 2850
+}

@@ -122,7 +122,9 @@ fn Tangle.advance(edit self, shapes: [Shape], ledger: Ledger, piece: Piece) {
 }
 
 // A log with rough tears doesn't come from writers that only stop between fields. If the readings
-// that suppose so become a burden, they're dropped, for as long as such tears keep coming.
+// that suppose so become a burden, they're dropped, until such tears have stopped and nothing is
+// open. Writers that buffer their output are never all done, though many of their tears look
+// smooth.
 fn Tangle.learn_tearing(edit self, shapes: [Shape], piece: Piece) {
   least = least_cost(@readings)
   if @readings.all(each => each.drafts.last()?.state.start == piece.start) {
@@ -131,8 +133,8 @@ fn Tangle.learn_tearing(edit self, shapes: [Shape], piece: Piece) {
     @recent_tears = (@recent_tears <<% 1) | u16(Int(is_rough))
   }
 
-  if not @is_rough_log() {
-    @ignores_smooth_seams = false
+  if @recent_tears.count_ones() < enough_rough_tears {
+    if @readings.any(each => each.drafts.is_empty()) { @ignores_smooth_seams = false }
   } else if @readings.size > many_readings and not @ignores_smooth_seams {
     @ignores_smooth_seams = true
     for edit each in @readings { each.forget_smoothness() }
@@ -140,7 +142,9 @@ fn Tangle.learn_tearing(edit self, shapes: [Shape], piece: Piece) {
   }
 }
 
-fn Tangle.is_rough_log(self) -> Bool { @recent_tears.count_ones() >= enough_rough_tears }
+fn Tangle.is_rough_log(self) -> Bool {
+  @ignores_smooth_seams or @recent_tears.count_ones() >= enough_rough_tears
+}
 
 fn Tangle.is_long_wait(self) -> Bool {
   @readings.any(
