@@ -162,9 +162,9 @@ test "nearly all of the JSON from writers that buffer their output is repaired" 
   set_time_limit(120s)
   var rng = random.new(each(0..8))
   format = Format(:json, 0)
-  var buffers: List<Text> = ["", "", ""]
+  var buffers = List.filled_by(each(3, 6), _ => Text())
   var log = "", written = Set<Text>()
-  var seqs = List.filled(3, 0)
+  var seqs = List.filled(buffers.size, 0)
   for _ in 0..3000 {
     writer = rng.below(buffers.size)
     seqs[writer] += 1

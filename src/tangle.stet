@@ -107,7 +107,10 @@ fn Tangle.advance(edit self, shapes: [Shape], ledger: Ledger, piece: Piece) {
   )
   @readings = merged(contenders(candidates))
   @learn_tearing(shapes, piece)
+
+  // In a rough log, the readings that cut whole lines are behind, and can simply be dropped.
   if (@readings.size > many_doubts or @is_long_wait())
+      and not @ignores_smooth_seams
       and matching.whole_match(shapes, piece.bytes) is not none {
     @blur_doubts()
   }
@@ -135,7 +138,7 @@ fn Tangle.learn_tearing(edit self, shapes: [Shape], piece: Piece) {
 
   if @recent_tears.count_ones() < enough_rough_tears {
     if @readings.any(each => each.drafts.is_empty()) { @ignores_smooth_seams = false }
-  } else if @readings.size > many_readings and not @ignores_smooth_seams {
+  } else if (@readings.size > many_readings or @is_long_wait()) and not @ignores_smooth_seams {
     @ignores_smooth_seams = true
     for edit each in @readings { each.forget_smoothness() }
     @readings = merged(contenders(replace(edit @readings, [])))
