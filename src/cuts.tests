@@ -157,6 +157,22 @@ test "wherever a writer dies between fields, the whole lines after it are all be
   }
 }
 
+test "endings aren't guessed when one of them only comes after many whole lines" {
+  set_time_limit(120s)
+  format = Format(each(Layout.all), 0)
+  var rng = random.new(1), lines = List<Text>()
+  (one, other) = (format.compose(1, 42, edit rng), format.compose(2, 8, edit rng))
+  for seq in 0..80 { lines.push(format.compose(3, seq, edit rng).text) }
+  (before, after) = (format.compose(2, 7, edit rng).text, format.compose(2, 9, edit rng).text)
+  written = lines + [one.text, other.text, before, after]
+  for index in 0..min(one.stops.size, other.stops.size) {
+    (a, b) = (one.stops[index], other.stops[index])
+    tangle = "{one.text[..a]}{other.text[..b]}{one.text[a..]}"
+    found = format.messages_in("{before}{tangle}{lines.join("")}{other.text[b..]}{after}")
+    expect found.has(after) and found.all(message => written.has(message))
+  }
+}
+
 // About half of the cuts in JSON are between fields by chance, which mustn't hide how it's torn.
 test "nearly all of the JSON from writers that buffer their output is repaired" {
   set_time_limit(120s)
