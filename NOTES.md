@@ -11,9 +11,16 @@ SPEC.md is a brief, so these are my decisions. The owner may want others.
    open message, and a leftover fragment or that message's writer shows that it may have. If the
    open message is never continued, the line is believed. Otherwise one crash would spoil every
    line after it. A line that looks whole is never cut up to make other messages.
-3. **What does a shape look like?** One template for each kind of message, in a file. A message is
+3. **Is a cut in a header that has no fields between fields?** I apply the same rule there, so two
+   different headers put each other's endings in doubt, and one that stands alone makes later lines
+   wait. Two that are the same both come out, unless the rest could be shared out in another way
+   too, as with `LOG {writer} {text}`. Rule 3 wins there.
+4. **Should a field be doubted if it holds the start of a header?** Today it isn't, or a writer
+   named PAY1 or a memo that ends in a time would spoil a clean log. So a writer that stops short of
+   its header's end can get those bytes into another's name or memo, and README.md says how often.
+5. **What does a shape look like?** One template for each kind of message, in a file. A message is
    one line, and begins with a header of fixed width. Each writer has its own sequence numbers.
-4. **May the output be rotated?** Not today. It's refused if its size isn't what the checkpoint says.
+6. **May the output be rotated?** Not today. It's refused if its size isn't what the checkpoint says.
 
 ## Rules that must always hold
 1. Every byte of the log comes out exactly once, in a message or in a scrap.
@@ -29,6 +36,8 @@ SPEC.md is a brief, so these are my decisions. The owner may want others.
 - Records come out when they become certain, which isn't always in the log's order. A whole line
   waits while an open message could have a claim on it. In a quiet log that lasts until more is
   written, or until a run with `--finish`.
+- A writer that dies before it has written its name can hold up a whole window of lines. They become
+  ambiguous if another's ending could be its own. Long free text can also make them `too_tangled`.
 - A header in midline is always an interruption, unless it's inside a whole, sealed line and doesn't
   begin a whole message itself. So text that quotes a header usually makes scraps.
 - If open beginnings have no more than a header, and are the same bytes, the newest goes on first.

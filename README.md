@@ -79,29 +79,60 @@ It keeps several *readings* of the log, which are ways of sharing out the bytes 
 best ones suppose the fewest seams that no header or newline marks. A message comes out only if the
 best readings all have it, at the same offsets. No clock is involved.
 
-A cut is *between fields* if it's at either end of a field, just before the newline, or on either
-side of a space, a tab or an ASCII punctuation mark in the template's fixed text. Any other cut is
-*inside a field*, as in a field's value or between two letters or digits of fixed text. If a header
-has fields, such as a time, so is every cut before the end of its last one.
+### Between fields
 
-How much can be repaired depends on the shapes. It helps most to *seal* a message, as the example's
-`pay` does: declare its length, and end it with its writer and number again. These are single runs
-of 20,000 sealed messages from three simulated writers, with 6 to 8% of them torn:
+The log can't show where its writers stop, so one rule says where they're expected to. A cut is
+*between fields* if it's at either end of a field, just before the newline, or on either side of a
+space, a tab or an ASCII punctuation mark in the template's fixed text. If the header has fields,
+such as a time, that applies from the end of the last one. Any other cut is *inside a field*: in a
+field's value, between two letters or digits of fixed text, or earlier in such a header.
 
-| The writers are cut off | Torn ones repaired | Whole ones kept |
-|-|-:|-:|
-| between fields | 58% | 97% |
-| at any byte | 90% | over 99% |
-| when a buffer fills | 96% | over 99% |
+Where writers are cut off between fields, a fragment that fits two open messages equally well goes
+into neither. If two beginnings have no more than a header and are the same bytes, it makes no
+difference who gets which, and both messages come out. Whole lines wait while an open beginning
+could have traded ends with them, and are believed if it's never continued.
 
-**Where writers are cut off inside fields, the simplest reading isn't always the true one.** In those
-trials, and the same with eight writers, 2 of 80,000 sealed messages came out with the wrong text,
-and 20 with the right text from the wrong offsets. With no length and no ending, up to 6 in 1,000
-were wrong, and with no writer or number either, 2 in 100. It's worse under very heavy load: with
-40% of the lines torn, 31 of 20,000 sealed messages were wrong, and 40% became scraps.
+**Other cuts can still give a wrong message,** since the simplest reading isn't then always the true
+one. So can the start of a header that happens to fit the field that it lands in, as `REFUND`
+without its space does in a writer's name, or a time in a `{text}`. If there are cuts of both kinds,
+those between fields aren't safe either while one inside a field is open, or while many are coming.
 
-It reads about 10 MB/s of whole lines, and 1 to 5 MB/s if a few are torn. Where many are, or a shape
-gives little to go on, that can fall to 25 KB/s.
+### How much is repaired
+
+That depends on the shapes. It helps most to *seal* a message, as the example's `pay` does: declare
+its length, and end it with its writer and number again. The other two shapes here are
+
+    json   {{"gw":"{writer}","seq":{seq},"order":"{hex:8}","cents":{digits}}}
+    timed  {digits:2}:{digits:2}:{digits:2} [{writer}] #{seq} cents={digits}
+
+Each row is a single run of 20,000 messages from three simulated writers, with 8% of them torn, or
+2 to 4% by buffers.
+
+| Shape | The writers are cut off | Torn ones repaired | Whole ones kept | Wrong texts |
+|-|-|-:|-:|-:|
+| sealed | between fields | 85% | 99% | 0 |
+| | at any byte | 92% | over 99% | 0 |
+| | when a buffer fills | 96% | over 99% | 0 |
+| json | between fields | 31% | 90% | 0 |
+| | at any byte | 85% | 99% | 3 |
+| | when a buffer fills | 87% | 98% | 14 |
+| timed | between fields | 29% | 88% | 0 |
+| | at any byte | 80% | 98% | 54 |
+| | when a buffer fills | 71% | 98% | 35 |
+
+- Of 100,000 messages from four writers, with 5% of them cut once between fields, none came out
+  wrong as json or timed. With the example's `refund`, 3 did, and none if no header was cut short.
+- With eight writers, one sealed message was wrong, and the other shapes were much as above. But
+  about half of the json and timed ones became scraps if they were cut between fields, and 43% of
+  the buffered json.
+- With cuts inside fields, and free text that has no length or ending, up to 4 in 1,000 were wrong,
+  and with no writer or number either, 7 in 1,000.
+- With 43% of the sealed messages torn at any byte, 19 were wrong, and 25% became scraps. Between
+  fields, none were wrong, and 86% became scraps.
+
+It reads over 10 MB/s of whole lines, and about 1 MB/s if some are torn between fields. While lines
+wait for a writer that died, that can fall to 100 KB/s, and with cuts inside fields or very many
+tears, to 30 KB/s.
 
 ## What's proved, and what's tested
 
@@ -117,7 +148,10 @@ Proved, for the calls that return:
 Only tested:
 - That nothing is guessed from start to finish, since that also depends on which readings the search
   finds. Writers that are only cut off between fields never got a wrong message, in generated trials
-  and in every interleaving of three messages.
+  with every separator, JSON and times, and in every interleaving of three messages. Those trials
+  leave out the starts of headers that could pass for part of a field.
+- That whole lines are believed after a writer dies, and that the lines which wait for one message
+  are bundled and let out together correctly.
 - That messages have their shapes, and that the same lines give the same records.
 - Turning records into JSON and offsets into places in files, late bytes, and a change of shapes.
 - Rotation, restarts, kills, power cuts and failing disks, on a simulated machine. test/live.py
