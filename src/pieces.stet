@@ -1,5 +1,5 @@
 // Splits a line where a header shows that another writer broke in.
-import ./matching
+import ./matching { Match }
 import ./shapes { Shape }
 
 // The bytes between two seams that can be seen: the end of a line, or the start of a header.
@@ -7,6 +7,12 @@ pub data Piece {
   start: Size,  // its offset in the log
   bytes: [u8],
   header_size: Size,  // 0 if it doesn't begin with a header
+  whole: Match?,      // if it has a shape all by itself
+}
+
+pub fn Piece.new(shapes: [Shape], start: Size, bytes: [u8]) -> Piece {
+  whole = matching.whole_match(shapes, bytes)
+  Piece { start, bytes, header_size: header_size(shapes, bytes), whole }
 }
 
 // Returns the size of the line's first piece.

@@ -25,8 +25,7 @@ type Search {
   shapes: [Shape],
   sequences: read Sequences,
   ledger: read Ledger,
-  piece: Piece,
-  whole: Match?,  // if the piece has a shape all by itself
+  piece: read Piece,
   allows_smooth_seams: Bool,
   effort_left: Int,
   allows_seams: Bool = false,
@@ -49,9 +48,8 @@ pub fn successors(
   piece: Piece,
   allows_smooth_seams: Bool,
 ) -> List<Reading> {
-  whole = matching.whole_match(shapes, piece.bytes)
   effort_left = base_effort + effort_per_byte * piece.bytes.size
-  var search = Search { shapes, sequences, ledger, piece, whole, allows_smooth_seams, effort_left }
+  var search = Search { shapes, sequences, ledger, piece, allows_smooth_seams, effort_left }
 
   // The ways with no hidden seam are quick to find, and their cost rules out most of the others.
   if readings.size > 1 {
@@ -61,7 +59,8 @@ pub fn successors(
   search.results.clear()
   search.allows_seams = true
 
-  may_hide_beginning = whole is none and allows_smooth_seams and piece.count_unmarked(shapes) > 0
+  may_hide_beginning =
+    piece.whole is none and allows_smooth_seams and piece.count_unmarked(shapes) > 0
   for before in take readings {
     count = search.results.size
     search.explain(before)
@@ -80,7 +79,7 @@ pub fn successors(
 }
 
 fn Search.explain(edit self, before: Reading) {
-  if @whole is some(message)
+  if @piece.whole is some(message)
       and (before.drafts.is_empty() or not @can_afford_seam(before.cost, @allows_smooth_seams)) {
     return @add_whole(before, message)
   }
@@ -144,7 +143,7 @@ fn Search.follow(edit self, take before: Reading, take turn: Turn) {
 }
 
 fn Search.hand_over(edit self, before: Reading, turn: Turn, index: Size) {
-  if @whole is not none and before.drafts[index].state.is_salvaged { return }
+  if @piece.whole is not none and before.drafts[index].state.is_salvaged { return }
 
   for how in Resumption.all {
     var next = @first_byte(before, index, turn.to, how) else continue
@@ -224,7 +223,7 @@ fn Search.allows_rough_seam(self, before: Reading, turn: Turn) -> Bool {
   @smooth_seams == 0
     and turn.to >= @piece.header_size
     and @can_afford_seam(before.cost, is_smooth: false)
-    and (@whole is none or turn.progress.sender().writer is not none)
+    and (@piece.whole is none or turn.progress.sender().writer is not none)
 }
 
 // Extends a turn to the end of the piece, and returns whether that fits.
@@ -258,7 +257,7 @@ fn Search.with_seam(
     after.cost.rough_seams += 1
   }
 
-  if @whole is not none { after.doubt_newest(in_favor_of: index) }
+  if @piece.whole is not none { after.doubt_newest(in_favor_of: index) }
   after
 }
 

@@ -3,7 +3,6 @@ import bytes { Bytes }
 import ./cost { Cost, slack }
 import ./findings { Finding }
 import ./ledger { Ledger, Span }
-import ./matching
 import ./pieces { Piece }
 import ./reading { Outlook, Reading }
 import ./search { TooTangled }
@@ -111,7 +110,7 @@ fn Tangle.advance(edit self, shapes: [Shape], ledger: Ledger, piece: Piece) {
   // In a rough log, the readings that cut whole lines are behind, and can simply be dropped.
   if (@readings.size > many_doubts or @is_long_wait())
       and not @ignores_smooth_seams
-      and matching.whole_match(shapes, piece.bytes) is not none {
+      and piece.whole is not none {
     @blur_doubts()
   }
 
@@ -174,7 +173,7 @@ fn Tangle.lose_track(edit self, open_count: Size) {
 fn Tangle.wait_for_calm(edit self, shapes: [Shape], piece: Piece) {
   is_rough_log = @is_rough_log()
   edit lost = @lost_track else return
-  looks_whole = matching.whole_match(shapes, piece.bytes) is not none
+  looks_whole = piece.whole is not none
   if not (looks_whole or is_rough_log) { lost.unmarked_count += piece.count_unmarked(shapes) }
   if piece.header_size > 0 { lost.open_count += 1 }
   if piece.bytes.ends_with("\n") { lost.open_count -= 1 }

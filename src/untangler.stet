@@ -109,7 +109,7 @@ fn Untangler.add_line(edit self, line: [u8], edit out: List<Record>) {
     invariant 0 <= at <= line.size and @ledger.end == old @ledger.end + at
 
     bytes = line[at..at + pieces.first_size(@shapes, line[at..])]
-    piece = Piece { start: @ledger.end, bytes, header_size: pieces.header_size(@shapes, bytes) }
+    piece = Piece(@shapes, @ledger.end, bytes)
     @ledger.add(bytes)
     found = @tangle.add(@shapes, @ledger, piece)
     release(edit @ledger, found, @tangle.horizon(), edit out)
