@@ -7,6 +7,7 @@ const kinds = """
   """
 
 const json_refund = `refund {{"gw":"{writer}","seq":{seq},"order":"{hex:8}","cents":{digits}}}`
+const json_memo = `j {{"gw":"{writer}","seq":{seq},"cents":{digits},"memo":"{text}"}}`
 const timed = `t {digits:2}:{digits:2}:{digits:2} [{writer}] #{seq} cents={digits}`
 
 // Describes a record with a bar between its fragments, as in "pay PAY a #1 |cents=5 end=1".
@@ -362,4 +363,46 @@ test "after giving up, it doesn't wait long for what only looked like a beginnin
   lines = List.filled_by(40, index => "BARE b n={index}\n").join("")
   records = untangle(["BARE w ".repeat(200), "BARE\n", "n=1\n".repeat(199), lines], window: 20_000)
   expect records.count(record => record.starts_with("bare")) == 8
+}
+
+fn messages(records: [Text]) -> List<Text> { records.filter(record => not record.starts_with("(")) }
+
+fn order_of(number: Int) -> Text { (number * 0x9e37_79b1 % (1 << 32)).hex(8) }
+
+fn json_line(writer: Int, seq: Int, number: Int) -> Text {
+  fields = "\"seq\":{seq},\"order\":\"{order_of(number)}\",\"cents\":{100 + number}"
+  "\{\"gw\":\"gw{writer}\",{fields}}\n"
+}
+
+fn memo_line(writer: Int, seq: Int, number: Int) -> Text {
+  memo = ["two teas", "rent", "invoice 4411", "card 4242", "taxi"][number % 5]
+  fields = "\"seq\":{seq},\"cents\":{100 + (number + seq * 36) % 9000},\"memo\":\"{memo}\""
+  "\{\"gw\":\"gw{writer}\",{fields}}\n"
+}
+
+// Writers that have 500 messages each, and take turns at 4,096 bytes a time.
+fn buffered_log(writers: Size, line: fn(Int, Int, Int) -> Text) -> Text {
+  outputs = List.filled_by(
+    writers,
+    at => List.filled_by(500, index => line(at + 1, index + 1, at * 500 + index + 1)).join(""),
+  )
+
+  var log = ""
+  for from in 0..outputs.sum(output => output.size) by 4096 {
+    for output in outputs {
+      if from < output.size { log.add(output[from..].first_bytes(4096)) }
+    }
+  }
+
+  log
+}
+
+test "four writers that buffer JSON with memos keep their whole lines" {
+  set_time_limit(120s)
+  expect messages(untangle([buffered_log(4, memo_line)], 1 << 20, json_memo)).size >= 1700
+}
+
+test "eight writers that buffer JSON refunds keep their whole lines" {
+  set_time_limit(120s)
+  expect messages(untangle([buffered_log(8, json_line)], 1 << 20, json_refund)).size >= 3600
 }
