@@ -13,6 +13,7 @@ table Layout | pattern: Str                                        | first_stop:
   labeled    | `REFUND~<writer>~#<seq>~order=<hex:8>~cents=<digits>` | 7
   nameless   | `REFUND~<word>~order~<hex:8>~memo~<text>`           | 7
   json       | `{"gw":"<writer>","seq":<seq>,"order":"<hex:8>","cents":<digits>}` | 1
+  memo       | `{"gw":"<writer>","seq":<seq>,"cents":<digits>,"memo":"<text>"}` | 7
   timed      | `23:59:<digits:2> <writer>~#<seq>~cents=<digits>`   | 8
   bracketed  | `23:59:<digits:2> [<writer>]~#<seq>~cents=<digits>` | 8
 }
@@ -194,4 +195,73 @@ test "nearly all of the JSON from writers that buffer their output is repaired" 
   }
 
   expect format.messages_in(log + buffers.join("")).count(found => written.has(found)) >= 2850
+}
+
+// Returns whole lines from writers 0 and 1.
+fn Format.lines(self, count: Size, edit rng: random.Rng) -> List<Text> {
+  var lines = List<Text>()
+  for index in 0..count { lines.push(@compose(index % 2, index / 2, edit rng).text) }
+  lines
+}
+
+// Returns twelve messages that all stop at one place, which is enough to make it give up.
+fn Format.knot(self, edit rng: random.Rng) -> (Text, Text) {
+  var beginnings = "", endings = ""
+  for writer in 20..32 {
+    message = @compose(writer, 1, edit rng)
+    stop = message.stops[message.stops.size - 3]
+    beginnings.add(message.text[..stop])
+    endings.add(message.text[stop..])
+  }
+
+  (beginnings, endings)
+}
+
+fn Message.inside_cents(self) -> Size { (@text.find_bytes("cents") else panic("no cents")) + 2 }
+
+test "after a cut inside a field, whole lines are believed until no message is open" {
+  set_time_limit(120s)
+  (format, gives_up) = (Format(each(Layout.json, :memo), 0), each(false, true))
+  var rng = random.new(1)
+  (rough, paused) = (format.compose(8, 1, edit rng), format.compose(9, 1, edit rng))
+  (one, other) = (format.compose(6, 1, edit rng), format.compose(7, 1, edit rng))
+  (before, after) = if gives_up { format.knot(edit rng) } else { ("", "") }
+  (lines, cut) = (format.lines(12, edit rng), rough.inside_cents())
+  for at, stop in paused.stops {
+    if not paused.text[..stop].ends_with(",") { continue }
+
+    // The message that's cut inside a field has ended by the time the lines come.
+    opening = "{before}{rough.text[..cut]}{paused.text[..stop]}{lines[0]}{rough.text[cut..]}"
+    log = "{opening}{lines[1..].join("")}{paused.text[stop..]}{after}"
+    (a, b) = (one.stops[at], other.stops[at])
+    found =
+      format.messages_in("{log}{one.text[..a]}{other.text[..b]}{one.text[a..]}{other.text[b..]}")
+    expect lines[if gives_up { 9 } else { 0 }..].all(line => found.has(line))
+    expect not found.has(other.text[..b] + one.text[a..])
+  }
+}
+
+test "writers that buffer their output keep their whole lines, once one has shown a rough cut" {
+  set_time_limit(120s)
+  format = Format(each(Layout.json, :memo, :bracketed), 0)
+  (count, block_size) = each((3, 4096), (4, 2048), (8, 1024))
+  var rng = random.new(count), outputs = List<Text>(), written = Set<Text>()
+  for writer in 0..count {
+    messages = List.filled_by(1000 / count, seq => format.compose(writer, seq, edit rng).text)
+    written.extend(messages)
+    outputs.push(messages.join(""))
+  }
+
+  rough = format.compose(9, 1, edit rng)
+  var log = copy rough.text[..rough.inside_cents()]
+  for round in 0..10 {
+    for at, output in outputs {
+      log.add(output[min(round * block_size, output.size)..].first_bytes(block_size))
+      if (round, at) == (0, 0) { log.add(rough.text[rough.inside_cents()..]) }
+    }
+  }
+
+  found = Set.of(format.messages_in(log))
+  whole = log.lines().map(line => "{line}\n").filter(line => written.has(line))
+  expect whole.count(line => not found.has(line)) * 100 <= whole.size * 3
 }
