@@ -103,6 +103,10 @@ fn Cursor.is_between_fields(self, shape: Shape) -> Bool {
   shape.is_between_fields(@entered) and @after_field(shape.steps[@entered - 1]) is not none
 }
 
+pub fn Progress.is_between_parts(self, shapes: [Shape]) -> Bool {
+  @cursors.any(cursor => shapes[cursor.shape].is_between_parts(cursor.entered))
+}
+
 pub fn Progress.is_in_header(self, shapes: [Shape]) -> Bool {
   @cursors.any(cursor => cursor.entered <= shapes[cursor.shape].header_size)
 }

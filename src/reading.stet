@@ -41,6 +41,7 @@ pub data Reading {
   found: List<Frozen<Finding>> = [],
   recent: List<Latest> = [],  // the sequence numbers that it doesn't yet share with the others
   cost: Cost = Cost {},
+  has_rough_cut: Bool = false,  // there has been a cut inside a field since no message was open
 }
 
 // Two readings with the same outlook can go on in just the same ways.
@@ -110,7 +111,12 @@ fn Reading.abandon(edit self, index: Size) {
 }
 
 pub fn Reading.resume(edit self, index: Size, how: Resumption) {
-  if @drafts[index].state.is_salvaged { @note_stray() }
+  if @drafts[index].state.is_salvaged {
+    @note_stray()
+  } else if how is :inside_field {
+    @has_rough_cut = true
+  }
+
   edit tears = @drafts[index].state.tears
   if tears is :untested and how is :inside_field { @cost.rough_seams += 1 }
   tears = if tears is :rough or how is :inside_field { :rough } else { :smooth }
@@ -214,4 +220,5 @@ pub fn Reading.absorb(edit self, rival: Reading) {
   }
 
   @cost = @cost.least(rival.cost)
+  @has_rough_cut = @has_rough_cut and rival.has_rough_cut
 }

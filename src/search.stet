@@ -1,7 +1,8 @@
 // Finds every way in which a reading can go on with the next piece.
 //
 // A piece may hold fragments of several messages. It can have any number of smooth seams, or one
-// rough one. A seam is smooth if no open message has been torn inside a field.
+// rough one. A seam is smooth if no open message has been torn inside a field. Once one has, a
+// cut beside punctuation is likelier to be chance, and only those between parts still count.
 import ./cost { Cost, slack }
 import ./ledger { Ledger, Span }
 import ./matching { Match, Progress, Resumption }
@@ -212,6 +213,10 @@ fn Search.is_all_smooth(self, before: Reading, turn: Turn) -> Bool {
   for index, draft in before.drafts {
     progress = if index == turn.draft { turn.progress } else { draft.state.progress }
     if draft.is_rough(@shapes, progress) { return false }
+    if before.has_rough_cut
+        and not (draft.state.is_salvaged or progress.is_between_parts(@shapes)) {
+      return false
+    }
   }
 
   true
@@ -265,6 +270,10 @@ fn Search.end_piece(edit self, take after: Reading, turn: Turn) {
   @record(edit after, turn)
   if turn.progress.finished(@shapes) is some(message) {
     after.complete(turn.draft, message, @sequences)
+  }
+
+  if after.drafts.any(draft => draft.is_rough(@shapes, draft.state.progress)) {
+    after.has_rough_cut = true
   }
 
   @add_result(after)

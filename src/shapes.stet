@@ -87,6 +87,11 @@ pub fn Shape.is_between_fields(self, at: Size) -> Bool {
     and (at >= @header_size or @steps[at..@header_size].all(step => step.is_literal()))
 }
 
+// A narrower rule, which leaves out the header and the cuts beside punctuation inside a part.
+pub fn Shape.is_between_parts(self, at: Size) -> Bool {
+  @header_size < at < @steps.size and @steps[at].starts_part
+}
+
 // Only free text can be empty.
 pub fn Step.may_be_empty(self) -> Bool { @repeats and @class is :any_byte }
 

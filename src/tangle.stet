@@ -56,6 +56,7 @@ pub fn Tangle.add(
   piece: Piece,
 ) -> List<Frozen<Finding>> {
   @end = piece.start + piece.bytes.size
+  @watch_for_rough_cuts()
   if @lost_track is none {
     @decide_overdue(@end - @window)
     open_count = @open_count()
@@ -121,6 +122,13 @@ fn Tangle.advance(edit self, shapes: [Shape], ledger: Ledger, piece: Piece) {
   }
 
   @share_sequences()
+}
+
+// A rough cut counts until no message is open.
+fn Tangle.watch_for_rough_cuts(edit self) {
+  for edit each in @readings {
+    if each.drafts.is_empty() { each.has_rough_cut = false }
+  }
 }
 
 // A log with rough tears doesn't come from writers that only stop between fields. If the readings
