@@ -29,6 +29,26 @@ pub fn Progress.new(shapes: [Shape]) -> Progress {
   Progress { cursors: List.filled_by(shapes.size, shape => Cursor { shape }) }
 }
 
+pub fn Progress.impossible() -> Progress { Progress { cursors: [] } }
+
+// Returns the progress of an unknown message, which stopped just before one of the chosen steps.
+pub fn Progress.at_each(shapes: [Shape], is_chosen: fn(Shape, Size) -> Bool) -> Progress {
+  var cursors = List<Cursor>()
+  for index, shape in shapes {
+    for entered in 1..shape.steps.size {
+      if is_chosen(shape, entered) {
+        cursors.push(Cursor { shape: index, entered, is_blurred: true })
+      }
+    }
+  }
+
+  Progress { cursors }
+}
+
+pub fn Progress.include(edit self, other: Progress) {
+  for cursor in other.cursors { @cursors.push_unique(cursor) }
+}
+
 pub fn Progress.is_possible(self) -> Bool { not @cursors.is_empty() }
 
 // Takes more bytes, and returns whether some shape still fits.
@@ -105,6 +125,19 @@ fn Cursor.is_between_fields(self, shape: Shape) -> Bool {
 
 pub fn Progress.is_between_parts(self, shapes: [Shape]) -> Bool {
   @cursors.any(cursor => shapes[cursor.shape].is_between_parts(cursor.entered))
+}
+
+// Says whether it's partway through a word of fixed text, or a field that has a width and isn't
+// free text, however it's read.
+pub fn Progress.is_in_fixed_part(self, shapes: [Shape]) -> Bool {
+  @cursors.all(cursor => {
+    shape = shapes[cursor.shape]
+    not (shape.is_between_fields(cursor.entered) or shape.steps[cursor.entered - 1].is_free_text())
+  })
+}
+
+pub fn Progress.awaits_word(self, shapes: [Shape]) -> Bool {
+  @cursors.any(cursor => shapes[cursor.shape].steps[cursor.entered].class is :word)
 }
 
 pub fn Progress.is_in_header(self, shapes: [Shape]) -> Bool {

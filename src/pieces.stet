@@ -15,6 +15,8 @@ pub fn Piece.new(shapes: [Shape], start: Size, bytes: [u8]) -> Piece {
   Piece { start, bytes, header_size: header_size(shapes, bytes), whole }
 }
 
+pub fn Piece.end(self) -> Size { @start + @bytes.size }
+
 // Returns the size of the line's first piece.
 pub fn first_size(shapes: [Shape], line: [u8]) -> Size {
   require line.size > 0
@@ -83,6 +85,8 @@ pub fn may_begin_message(shapes: [Shape], bytes: [u8]) -> Bool {
 
 // Counts the places where a message may begin without a whole header to mark it.
 pub fn Piece.count_unmarked(self, shapes: [Shape]) -> Size {
+  if @whole is not none { return 0 }
+
   var count: Size = 0
   for at in @header_size..@bytes.size {
     if may_begin_message(shapes, @bytes[at..]) { count += 1 }

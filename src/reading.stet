@@ -136,6 +136,11 @@ pub fn Reading.is_newest_rough(self, shapes: [Shape]) -> Bool {
   @drafts.last() is some(draft) and draft.is_rough(shapes, draft.state.progress)
 }
 
+// Says whether a message is open that could go on with a name or another word.
+pub fn Reading.awaits_word(self, shapes: [Shape]) -> Bool {
+  @drafts.any(draft => not draft.state.is_suspect and draft.state.progress.awaits_word(shapes))
+}
+
 // Counts every seam so far as a rough one.
 pub fn Reading.forget_smoothness(edit self) {
   @cost.rough_seams = @cost.seams

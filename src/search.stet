@@ -60,8 +60,7 @@ pub fn successors(
   search.results.clear()
   search.allows_seams = true
 
-  may_hide_beginning =
-    piece.whole is none and allows_smooth_seams and piece.count_unmarked(shapes) > 0
+  may_hide_beginning = allows_smooth_seams and piece.count_unmarked(shapes) > 0
   for before in take readings {
     count = search.results.size
     search.explain(before)

@@ -74,6 +74,10 @@ pub fn ByteClass.has(self, byte: u8) -> Bool {
 
 pub fn Step.is_literal(self) -> Bool { @class is :exactly(_) }
 
+pub fn Step.is_letter(self) -> Bool { @class is :exactly(byte) and byte.is_letter() }
+
+pub fn Step.is_free_text(self) -> Bool { @class is :any_byte }
+
 // A space, a tab or an ASCII punctuation mark in a template's fixed text.
 fn Step.is_separator(self) -> Bool {
   @class is :exactly('\t' | ' '..='/' | ':'..='@' | '['..='`' | '{'..='~')

@@ -8,6 +8,7 @@ import ./reading { Outlook, Reading }
 import ./search { TooTangled }
 import ./sequences { Sequences }
 import ./shapes { Shape }
+import ./signs
 
 const many_readings = 16
 const enough_rough_tears = 3
@@ -34,11 +35,28 @@ data LostTrack {
   unmarked_count: Int = 0,  // more that may have begun since then, without a whole header
 }
 
+fn LostTrack.count(edit self, piece: Piece, unmarked_count: Size, window: Size) {
+  @unmarked_count += unmarked_count
+  @whole_lines = if piece.whole is none { 0 } else { @whole_lines + 1 }
+  if piece.header_size > 0 { @open_count += 1 }
+  if piece.bytes.ends_with("\n") { @open_count -= 1 }
+
+  // Messages that have stayed open for a whole window will never end.
+  @fewest_open = min(@fewest_open, @open_count)
+  if piece.end() - @counted_from > window {
+    @open_count -= @fewest_open
+    (@fewest_open, @unmarked_count, @counted_from) = (@open_count, 0, piece.end())
+  }
+}
+
+fn LostTrack.have_all_ended(self) -> Bool { @open_count + @unmarked_count <= 0 }
+
 pub type Tangle {
   window: Size,  // how many bytes of log may pass before something has to be decided
   readings: List<Reading> = [Reading {}],  // never empty
   sequences: Sequences = Sequences(),
   lost_track: LostTrack? = none,
+  forgotten: LostTrack? = none,  // what's still open, if it started again because of a rough cut
   recent_tears: u16 = 0,  // a bit for each of the last torn beginnings, set if it was plainly rough
   ignores_smooth_seams: Bool = false,
   end: Size = 0,
@@ -55,12 +73,12 @@ pub fn Tangle.add(
   ledger: Ledger,
   piece: Piece,
 ) -> List<Frozen<Finding>> {
-  @end = piece.start + piece.bytes.size
-  @watch_for_rough_cuts()
+  @end = piece.end()
+  @watch_for_rough_cuts(shapes, piece)
   if @lost_track is none {
     @decide_overdue(@end - @window)
-    open_count = @open_count()
-    @advance(shapes, ledger, piece) catch TooTangled {} { @lose_track(open_count) }
+    (open_count, has_rough_cut) = (@open_count(), @has_rough_cut())
+    @advance(shapes, ledger, piece) catch TooTangled {} { @lose_track(open_count, has_rough_cut) }
   }
 
   if @lost_track is none { return findings.unbundled(take_agreed(edit @readings)) }
@@ -74,6 +92,7 @@ pub fn Tangle.add(
 pub fn Tangle.finish(edit self) -> List<Frozen<Finding>> {
   @collapse(@end)
   @lost_track = none
+  @forgotten = none
   findings.unbundled(take_agreed(edit @readings))
 }
 
@@ -125,10 +144,24 @@ fn Tangle.advance(edit self, shapes: [Shape], ledger: Ledger, piece: Piece) {
 }
 
 // A rough cut counts until no message is open.
-fn Tangle.watch_for_rough_cuts(edit self) {
+fn Tangle.watch_for_rough_cuts(edit self, shapes: [Shape], piece: Piece) {
+  is_shown = signs.shows_rough_cut(shapes, piece)
+  knows_all_open = @lost_track is none and @forgotten is none
   for edit each in @readings {
-    if each.drafts.is_empty() { each.has_rough_cut = false }
+    if knows_all_open and each.drafts.is_empty() { each.has_rough_cut = false }
+
+    // What looks like half a word could be all of another writer's name.
+    if is_shown and not each.awaits_word(shapes) { each.has_rough_cut = true }
   }
+
+  edit forgotten = @forgotten else return
+  forgotten.count(piece, piece.count_unmarked(shapes), @window)
+  if forgotten.have_all_ended() { @forgotten = none }
+}
+
+fn Tangle.has_rough_cut(self) -> Bool {
+  least = least_cost(@readings)
+  @readings.all(each => each.has_rough_cut or not each.cost.is_within(0, least))
 }
 
 // A log with rough tears doesn't come from writers that only stop between fields. If the readings
@@ -171,29 +204,19 @@ fn Tangle.blur_doubts(edit self) {
 }
 
 // Forgets every reading, so that all that's undecided becomes scraps.
-fn Tangle.lose_track(edit self, open_count: Size) {
-  @readings = [Reading {}]
+fn Tangle.lose_track(edit self, open_count: Size, has_rough_cut: Bool) {
+  @readings = [Reading { has_rough_cut }]
   @sequences = Sequences()
   @ignores_smooth_seams = @is_rough_log()
   @lost_track = LostTrack { open_count, fewest_open: open_count, counted_from: @end }
 }
 
 fn Tangle.wait_for_calm(edit self, shapes: [Shape], piece: Piece) {
-  is_rough_log = @is_rough_log()
+  (is_rough_log, has_rough_cut) = (@is_rough_log(), @has_rough_cut())
   edit lost = @lost_track else return
-  looks_whole = piece.whole is not none
-  if not (looks_whole or is_rough_log) { lost.unmarked_count += piece.count_unmarked(shapes) }
-  if piece.header_size > 0 { lost.open_count += 1 }
-  if piece.bytes.ends_with("\n") { lost.open_count -= 1 }
+  lost.count(piece, if is_rough_log { 0 } else { piece.count_unmarked(shapes) }, @window)
 
-  // Messages that have stayed open for a whole window will never end.
-  lost.fewest_open = min(lost.fewest_open, lost.open_count)
-  if @end - lost.counted_from > @window {
-    lost.open_count -= lost.fewest_open
-    (lost.fewest_open, lost.unmarked_count, lost.counted_from) = (lost.open_count, 0, @end)
-  }
-
-  needed = if is_rough_log {
+  needed = if is_rough_log or has_rough_cut {
     calm_lines_if_rough
   } else if lost.open_count <= 0 {
     calm_lines_if_unmarked
@@ -201,8 +224,12 @@ fn Tangle.wait_for_calm(edit self, shapes: [Shape], piece: Piece) {
     calm_lines
   }
 
-  lost.whole_lines = if looks_whole { lost.whole_lines + 1 } else { 0 }
-  if lost.open_count + lost.unmarked_count <= 0 or lost.whole_lines >= needed { @lost_track = none }
+  if lost.have_all_ended() {
+    @lost_track = none
+  } else if lost.whole_lines >= needed {
+    if has_rough_cut and @forgotten is none { @forgotten = lost }
+    @lost_track = none
+  }
 }
 
 fn Tangle.decide_overdue(edit self, cutoff: Int) {
