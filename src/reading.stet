@@ -41,7 +41,7 @@ pub data Reading {
   found: List<Frozen<Finding>> = [],
   recent: List<Latest> = [],  // the sequence numbers that it doesn't yet share with the others
   cost: Cost = Cost {},
-  has_rough_cut: Bool = false,  // there has been a cut inside a field since no message was open
+  has_rough_cut: Bool = false,  // it needs a cut inside a field for the latest piece
 }
 
 // Two readings with the same outlook can go on in just the same ways.

@@ -1,8 +1,7 @@
 // Finds every way in which a reading can go on with the next piece.
 //
 // A piece may hold fragments of several messages. It can have any number of smooth seams, or one
-// rough one. A seam is smooth if no open message has been torn inside a field. Once one has, a
-// cut beside punctuation is likelier to be chance, and only those between parts still count.
+// rough one. A seam is smooth if no open message has been torn inside a field.
 import ./cost { Cost, slack }
 import ./ledger { Ledger, Span }
 import ./matching { Match, Progress, Resumption }
@@ -22,12 +21,15 @@ const max_places = 256  // at which a salvaged message may have stopped
 
 pub data TooTangled {}
 
+// Where a cut counts as smooth. The rougher a log is, the likelier it is to fall there by chance.
+pub type SmoothPlaces = between_fields | between_parts | nowhere
+
 type Search {
   shapes: [Shape],
   sequences: read Sequences,
   ledger: read Ledger,
   piece: read Piece,
-  allows_smooth_seams: Bool,
+  smooth_places: SmoothPlaces,
   effort_left: Int,
   allows_seams: Bool = false,
   allows_unmarked_beginnings: Bool = false,
@@ -47,10 +49,10 @@ pub fn successors(
   sequences: Sequences,
   ledger: Ledger,
   piece: Piece,
-  allows_smooth_seams: Bool,
+  smooth_places: SmoothPlaces,
 ) -> List<Reading> {
   effort_left = base_effort + effort_per_byte * piece.bytes.size
-  var search = Search { shapes, sequences, ledger, piece, allows_smooth_seams, effort_left }
+  var search = Search { shapes, sequences, ledger, piece, smooth_places, effort_left }
 
   // The ways with no hidden seam are quick to find, and their cost rules out most of the others.
   if readings.size > 1 {
@@ -60,7 +62,7 @@ pub fn successors(
   search.results.clear()
   search.allows_seams = true
 
-  may_hide_beginning = allows_smooth_seams and piece.count_unmarked(shapes) > 0
+  may_hide_beginning = search.allows_smooth_seams() and piece.count_unmarked(shapes) > 0
   for before in take readings {
     count = search.results.size
     search.explain(before)
@@ -80,7 +82,7 @@ pub fn successors(
 
 fn Search.explain(edit self, before: Reading) {
   if @piece.whole is some(message)
-      and (before.drafts.is_empty() or not @can_afford_seam(before.cost, @allows_smooth_seams)) {
+      and (before.drafts.is_empty() or not @can_afford_seam(before.cost, @allows_smooth_seams())) {
     return @add_whole(before, message)
   }
 
@@ -127,7 +129,7 @@ fn Search.first_byte(self, before: Reading, index: Size, at: Size, how: Resumpti
 fn Search.follow(edit self, take before: Reading, take turn: Turn) {
   while turn.to < @piece.bytes.size {
     @spend(before.drafts.size)
-    if @can_afford_seam(before.cost, @allows_smooth_seams) {
+    if @can_afford_seam(before.cost, @allows_smooth_seams()) {
       for index in 0..before.drafts.size {
         if index != turn.draft { @hand_over(before, turn, index) }
       }
@@ -149,7 +151,7 @@ fn Search.hand_over(edit self, before: Reading, turn: Turn, index: Size) {
     var next = @first_byte(before, index, turn.to, how) else continue
     if @yields_to_twin(before, index, turn) { return }
 
-    is_smooth = @allows_smooth_seams
+    is_smooth = @allows_smooth_seams()
       and how is :between_fields
       and not before.drafts[index].state.is_salvaged
       and @is_all_smooth(before, turn)
@@ -201,6 +203,8 @@ fn Search.yields_to_twin(self, before: Reading, index: Size, turn: Turn?) -> Boo
   false
 }
 
+fn Search.allows_smooth_seams(self) -> Bool { @smooth_places is not :nowhere }
+
 fn Search.can_afford_seam(self, cost: Cost, is_smooth: Bool) -> Bool {
   if not @allows_seams { return false }
   least = @least else return true
@@ -212,7 +216,7 @@ fn Search.is_all_smooth(self, before: Reading, turn: Turn) -> Bool {
   for index, draft in before.drafts {
     progress = if index == turn.draft { turn.progress } else { draft.state.progress }
     if draft.is_rough(@shapes, progress) { return false }
-    if before.has_rough_cut
+    if @smooth_places is :between_parts
         and not (draft.state.is_salvaged or progress.is_between_parts(@shapes)) {
       return false
     }
@@ -271,10 +275,6 @@ fn Search.end_piece(edit self, take after: Reading, turn: Turn) {
     after.complete(turn.draft, message, @sequences)
   }
 
-  if after.drafts.any(draft => draft.is_rough(@shapes, draft.state.progress)) {
-    after.has_rough_cut = true
-  }
-
   @add_result(after)
 }
 
@@ -284,6 +284,10 @@ fn Search.add_result(edit self, take after: Reading) {
 }
 
 fn Search.record(self, edit after: Reading, turn: Turn) {
+  if not turn.progress.is_between_fields(@shapes) and @piece.bytes[turn.to - 1] != '\n' {
+    after.has_rough_cut = true
+  }
+
   edit draft = after.drafts[turn.draft]
   draft.state.progress = turn.progress
   draft.spans.push(@span(turn.from, turn.to))

@@ -18,7 +18,7 @@ pub fn shows_rough_cut(shapes: [Shape], piece: Piece) -> Bool {
     if not beginning.is_possible() { continue }
 
     for how in Resumption.all {
-      is_rough = has_broken_word or how is :inside_field
+      is_rough = has_broken_word or (how is :inside_field and byte.is_letter())
       edit ending = if is_rough { rough_ending } else { smooth_ending }
       if anywhere.resumed(shapes, byte, how) is some(start) { ending.include(start) }
     }

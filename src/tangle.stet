@@ -5,13 +5,15 @@ import ./findings { Finding }
 import ./ledger { Ledger, Span }
 import ./pieces { Piece }
 import ./reading { Outlook, Reading }
-import ./search { TooTangled }
+import ./search { SmoothPlaces, TooTangled }
 import ./sequences { Sequences }
 import ./shapes { Shape }
 import ./signs
 
 const many_readings = 16
 const enough_rough_tears = 3
+const few_tears = 8
+const many_open = 3
 const many_doubts = 64
 const many_findings = 32
 const max_readings = 512
@@ -57,6 +59,8 @@ pub type Tangle {
   sequences: Sequences = Sequences(),
   lost_track: LostTrack? = none,
   forgotten: LostTrack? = none,  // what's still open, if it started again because of a rough cut
+  tears_since_sign: Size? = none,  // if a piece has shown a rough cut since no message was open
+  unsure_until: Int = 0,  // fragments of messages that it gave up on may come until this offset
   recent_tears: u16 = 0,  // a bit for each of the last torn beginnings, set if it was plainly rough
   ignores_smooth_seams: Bool = false,
   end: Size = 0,
@@ -77,13 +81,14 @@ pub fn Tangle.add(
   @watch_for_rough_cuts(shapes, piece)
   if @lost_track is none {
     @decide_overdue(@end - @window)
-    (open_count, has_rough_cut) = (@open_count(), @has_rough_cut())
-    @advance(shapes, ledger, piece) catch TooTangled {} { @lose_track(open_count, has_rough_cut) }
+    open_count = @open_count()
+    @advance(shapes, ledger, piece) catch TooTangled {} { @lose_track(open_count) }
   }
 
   if @lost_track is none { return findings.unbundled(take_agreed(edit @readings)) }
 
   @wait_for_calm(shapes, piece)
+  @unsure_until = @end + @window
   spans: List<Span> = [Span { start: piece.start, end: @end }]
   [findings.single(:scrap(:too_tangled), spans)]
 }
@@ -122,9 +127,10 @@ fn Tangle.advance(edit self, shapes: [Shape], ledger: Ledger, piece: Piece) {
     @sequences,
     ledger,
     piece,
-    not @ignores_smooth_seams,
+    @smooth_places(),
   )
   @readings = merged(contenders(candidates))
+  @notice_rough_cut()
   @learn_tearing(shapes, piece)
 
   // In a rough log, the readings that cut whole lines are behind, and can simply be dropped.
@@ -143,15 +149,17 @@ fn Tangle.advance(edit self, shapes: [Shape], ledger: Ledger, piece: Piece) {
   @share_sequences()
 }
 
-// A rough cut counts until no message is open.
+// A sign of a rough cut counts until no message is open.
 fn Tangle.watch_for_rough_cuts(edit self, shapes: [Shape], piece: Piece) {
-  is_shown = signs.shows_rough_cut(shapes, piece)
-  knows_all_open = @lost_track is none and @forgotten is none
-  for edit each in @readings {
-    if knows_all_open and each.drafts.is_empty() { each.has_rough_cut = false }
+  if @lost_track is none and @forgotten is none and @open_count() == 0 { @tears_since_sign = none }
 
-    // What looks like half a word could be all of another writer's name.
-    if is_shown and not each.awaits_word(shapes) { each.has_rough_cut = true }
+  // What looks like half a word could be all of another writer's name.
+  if signs.shows_rough_cut(shapes, piece) and not @readings.any(each => each.awaits_word(shapes)) {
+    @tears_since_sign = 0
+  } else if piece.whole is none
+      and piece.header_size > 0
+      and edit @tears_since_sign is some(tears) {
+    tears += 1
   }
 
   edit forgotten = @forgotten else return
@@ -159,15 +167,25 @@ fn Tangle.watch_for_rough_cuts(edit self, shapes: [Shape], piece: Piece) {
   if forgotten.have_all_ended() { @forgotten = none }
 }
 
-fn Tangle.has_rough_cut(self) -> Bool {
+// It's a sign too if all the best readings needed a rough cut for this piece, unless that could be
+// due to a message that they no longer know of.
+fn Tangle.notice_rough_cut(edit self) {
   least = least_cost(@readings)
-  @readings.all(each => each.has_rough_cut or not each.cost.is_within(0, least))
+  if @end > @unsure_until
+      and @readings.all(each => each.has_rough_cut or not each.cost.is_within(0, least)) {
+    @tears_since_sign = 0
+  }
+
+  for edit each in @readings { each.has_rough_cut = false }
+}
+
+fn Tangle.smooth_places(self) -> SmoothPlaces {
+  if @ignores_smooth_seams { return :nowhere }
+  if @tears_since_sign is none { :between_fields } else { :between_parts }
 }
 
 // A log with rough tears doesn't come from writers that only stop between fields. If the readings
-// that suppose so become a burden, they're dropped, until such tears have stopped and nothing is
-// open. Writers that buffer their output are never all done, though many of their tears look
-// smooth.
+// that suppose so become a burden, they're dropped, for as long as such tears keep coming.
 fn Tangle.learn_tearing(edit self, shapes: [Shape], piece: Piece) {
   least = least_cost(@readings)
   if @readings.all(each => each.drafts.last()?.state.start == piece.start) {
@@ -176,13 +194,20 @@ fn Tangle.learn_tearing(edit self, shapes: [Shape], piece: Piece) {
     @recent_tears = (@recent_tears <<% 1) | u16(Int(is_rough))
   }
 
-  if @recent_tears.count_ones() < enough_rough_tears {
-    if @readings.any(each => each.drafts.is_empty()) { @ignores_smooth_seams = false }
+  if @recent_tears.count_ones() < enough_rough_tears and not @looks_buffered() {
+    @ignores_smooth_seams = false
   } else if (@readings.size > many_readings or @is_long_wait()) and not @ignores_smooth_seams {
     @ignores_smooth_seams = true
     for edit each in @readings { each.forget_smoothness() }
     @readings = merged(contenders(replace(edit @readings, [])))
   }
+}
+
+// Writers that buffer their output are all in midline at once, and most of their tears may look
+// smooth. One rough cut isn't enough by itself, since a dead writer can make it count for a window.
+fn Tangle.looks_buffered(self) -> Bool {
+  @tears_since_sign is some(tears)
+    and (tears < few_tears or @open_count() >= many_open or @forgotten is not none)
 }
 
 fn Tangle.is_rough_log(self) -> Bool {
@@ -204,19 +229,19 @@ fn Tangle.blur_doubts(edit self) {
 }
 
 // Forgets every reading, so that all that's undecided becomes scraps.
-fn Tangle.lose_track(edit self, open_count: Size, has_rough_cut: Bool) {
-  @readings = [Reading { has_rough_cut }]
+fn Tangle.lose_track(edit self, open_count: Size) {
+  @readings = [Reading {}]
   @sequences = Sequences()
   @ignores_smooth_seams = @is_rough_log()
   @lost_track = LostTrack { open_count, fewest_open: open_count, counted_from: @end }
 }
 
 fn Tangle.wait_for_calm(edit self, shapes: [Shape], piece: Piece) {
-  (is_rough_log, has_rough_cut) = (@is_rough_log(), @has_rough_cut())
+  (is_rough_log, has_sign) = (@is_rough_log(), @tears_since_sign is not none)
   edit lost = @lost_track else return
   lost.count(piece, if is_rough_log { 0 } else { piece.count_unmarked(shapes) }, @window)
 
-  needed = if is_rough_log or has_rough_cut {
+  needed = if is_rough_log or has_sign {
     calm_lines_if_rough
   } else if lost.open_count <= 0 {
     calm_lines_if_unmarked
@@ -227,7 +252,7 @@ fn Tangle.wait_for_calm(edit self, shapes: [Shape], piece: Piece) {
   if lost.have_all_ended() {
     @lost_track = none
   } else if lost.whole_lines >= needed {
-    if has_rough_cut and @forgotten is none { @forgotten = lost }
+    if has_sign and @forgotten is none { @forgotten = lost }
     @lost_track = none
   }
 }
@@ -238,7 +263,10 @@ fn Tangle.decide_overdue(edit self, cutoff: Int) {
   // A reading that's behind has had its chance, and mustn't force a decision on the others.
   least = least_cost(@readings)
   @readings.retain(each => each.cost.is_within(0, least) or each.oldest(@end) >= cutoff)
-  if @horizon() < cutoff { @collapse(cutoff) }
+  if @horizon() < cutoff {
+    @collapse(cutoff)
+    @unsure_until = @end + @window
+  }
 }
 
 // Gives up on what began before `cutoff`, and leaves one reading that stands for all the best.

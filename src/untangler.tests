@@ -406,3 +406,28 @@ test "eight writers that buffer JSON refunds keep their whole lines" {
   set_time_limit(120s)
   expect messages(untangle([buffered_log(8, json_line)], 1 << 20, json_refund)).size >= 3600
 }
+
+test "an ending that begins with a number doesn't pass for a time that was cut" {
+  beginnings = List.filled_by(12, index => "23:59:58 [w{index}] #").join("")
+  ends = List.filled_by(11, index => "{5060 + index} cents=1\n").join("")
+  lines = List.filled_by(20, index => "00:00:01 [a] #{index} cents=3\n").join("")
+  writes: [Str] = ["00:00:00", beginnings, ends, "5065", " [b] #7 cents=2\n", lines, " cents=4\n"]
+  expect messages(untangle(writes, 10_000, timed)).is_empty()
+}
+
+test "a name that's written by itself doesn't pass for half a word" {
+  writes: [Str] = [
+    `{"gw":"`,
+    `{"gw":"b","seq":1,"order":"`,
+    "a",
+    `","seq":7,"order":"0000cafe",`,
+    `0000beef",`,
+    `"cents":1}`,
+    "\n",
+    `"cents":2}`,
+    "\n",
+  ]
+  line = json_line(3, 1, 1)
+  log = writes[..3].join("") + line + writes[3..].join("")
+  expect not messages(untangle([log], templates: json_refund)).any(record => record.has('|'))
+}
