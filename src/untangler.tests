@@ -6,6 +6,11 @@ const kinds = """
   tick  TICK \{writer} #\{seq} n=\{digits}
   """
 
+const refund = `refund REFUND {writer} #{seq} order={hex:8} cents={digits}`
+
+const sealed_pay =
+  `pay PAY {writer} #{seq} len={length} cents={digits} memo={body} end={writer}#{seq}`
+
 const json_refund = `refund {{"gw":"{writer}","seq":{seq},"order":"{hex:8}","cents":{digits}}}`
 const json_memo = `j {{"gw":"{writer}","seq":{seq},"cents":{digits},"memo":"{text}"}}`
 const timed = `t {digits:2}:{digits:2}:{digits:2} [{writer}] #{seq} cents={digits}`
@@ -430,4 +435,62 @@ test "a name that's written by itself doesn't pass for half a word" {
   line = json_line(3, 1, 1)
   log = writes[..3].join("") + line + writes[3..].join("")
   expect not messages(untangle([log], templates: json_refund)).any(record => record.has('|'))
+}
+
+fn refund_line(writer: Int, seq: Int, number: Int) -> Text {
+  "REFUND gw{writer} #{seq} order={order_of(number)} cents={100 + number}\n"
+}
+
+// Three writers take turns. Every so often one stops before the next of `stops`, and lets a whole
+// line in. Returns the log, and the records of the lines that have no part in a tear.
+fn torn_log(
+  count: Size,
+  period: Size,
+  stops: [Str],
+  line: fn(Int, Int, Int) -> Text,
+) -> (Text, List<Text>) {
+  var log = "", ending = "", untouched = List<Text>()
+  for number in 1..=count {
+    text = line(2 + number % 3, (number + 2) / 3, number)
+    if number % period == 0 {
+      stop = text.find_bytes(stops[(number / period - 1) % stops.size]) else panic("no such stop")
+      log.add(text[..stop])
+      ending = copy text[stop..]
+    } else {
+      if ending.is_empty() { untouched.push("refund {text.trim()}") }
+      log.add(text + replace(edit ending, ""))
+    }
+  }
+
+  (log, untouched)
+}
+
+const last_words = "REFUND gw1 #1 order=00000000 "
+
+test "a writer that dies costs no whole line, however many tears follow" {
+  set_time_limit(120s)
+  (count, period) = each((7, 4), (2001, 100))
+  (log, untouched) = torn_log(count, period, ["cents"], refund_line)
+  expect messages(untangle([last_words, log], 1 << 20, refund)).sorted() == untouched.sorted()
+}
+
+test "a writer of JSON that dies after its name costs no whole line" {
+  set_time_limit(120s)
+  (log, untouched) = torn_log(2001, 20, [`"seq`, `"order`, `"cents`], json_line)
+  records = untangle([`{"gw":"gw1",`, log], 1 << 20, json_refund)
+  expect untouched.size == 1801 and messages(records).sorted() == untouched.sorted()
+}
+
+test "an ending that fits a dead writer and a live one goes into neither" {
+  whole = "REFUND gw3 #1 order=00000001 cents=101"
+  pay = "PAY gw3 #2 len=4 cents=7 memo=rent end=gw3#2"
+  log = "{last_words}{whole}\nREFUND gw2 #1 order=00000002 {pay}\ncents=102\n"
+  expect messages(untangle([log], templates: "{sealed_pay}\n{refund}"))
+    == ["refund {whole}", "pay {pay}"]
+}
+
+test "a writer that pauses puts the lines in doubt, however many tears come before it finishes" {
+  (log, _) = torn_log(each(51, 501), 20, ["cents"], refund_line)
+  records = untangle([last_words, log, "cents=100\n"], 1 << 20, refund)
+  expect records.all(record => record.starts_with("(ambiguous)"))
 }
