@@ -82,8 +82,8 @@ fn Format.compose(self, writer: Size, seq: Size, edit rng: random.Rng) -> Messag
 }
 
 // Returns the messages that come out of a log.
-fn Format.messages_in(self, log: Str) -> List<Text> {
-  var subject = Untangler(shapes.parse(@template()), 1 << 20), out = List<Record>()
+fn Format.messages_in(self, log: Str, window: Size = 1 << 20) -> List<Text> {
+  var subject = Untangler(shapes.parse(@template()), window), out = List<Record>()
   subject.feed(log, edit out)
   subject.finish(edit out)
   out.filter(record => record.verdict is :message(_)).map(record => record.bytes().utf8_lossy())
@@ -264,4 +264,74 @@ test "writers that buffer their output keep their whole lines, once one has show
   found = Set.of(format.messages_in(log))
   whole = log.lines().map(line => "{line}\n").filter(line => written.has(line))
   expect whole.count(line => not found.has(line)) * 100 <= whole.size * 3
+}
+
+// What becomes of a dead writer's name.
+type Afterlife = gone | restarts | goes_on
+
+// `clear` has the lines that were written whole while no live writer was in midline.
+data History { log: Text = "", written: Set<Text> = Set(), clear: List<Text> = [] }
+
+// Four writers are cut now and then, and some of the cut messages are never finished.
+fn Format.history(self, deaths: Size, afterlife: Afterlife, edit rng: random.Rng) -> History {
+  var history = History {}, endings = List.filled_by(4, _ => Text())
+  var names = List.filled_by(4, at => at), seqs = List.filled_by(4, _ => rng.below(200))
+  var died = 0
+  for turn in 0..300 {
+    writer = rng.below(4)
+    if not endings[writer].is_empty() {
+      history.log.add(replace(edit endings[writer], ""))
+      continue
+    }
+
+    seqs[writer] += 1
+    message = @compose(names[writer], seqs[writer], edit rng)
+    stop = message.stops[rng.below(message.stops.size)]
+    if died < deaths and turn > died * 20 {
+      // A line follows at once, since another's ending could make a whole line of the last words.
+      died += 1
+      line = @compose(9, died, edit rng).text
+      history.log.add(message.text[..stop] + line)
+      history.written.add(line)
+      if afterlife is :gone { names[writer] = 10 + died }
+      if afterlife is not :goes_on { seqs[writer] = 0 }
+      continue
+    }
+
+    history.written.add(message.text)
+    if rng.below(100) < 8 {
+      history.log.add(message.text[..stop])
+      endings[writer] = copy message.text[stop..]
+    } else {
+      history.log.add(message.text)
+      if endings.all(ending => ending.is_empty()) { history.clear.push(message.text) }
+    }
+  }
+
+  history.log.add(endings.join(""))
+  history
+}
+
+test "however many writers die, the lines that no live one could have a part in are believed" {
+  set_time_limit(120s)
+  (layout, afterlife) = (each(Layout.all), each(Afterlife.all))
+  (deaths, window) = each((1, 1 << 20), (3, 5000), (8, 1 << 20))
+  var rng = random.new(Int(layout) * 100 + Int(afterlife) * 10 + deaths)
+  format = Format(layout, rng.below(separators.size))
+  history = format.history(deaths, afterlife, edit rng)
+  found = Set.of(format.messages_in(history.log, window))
+  expect history.clear.count(line => not found.has(line)) == 0
+  expect history.written.has_all(found)
+}
+
+test "if it gives up and one of the writers is dead, it starts again once the others have ended" {
+  set_time_limit(120s)
+  (format, window) = (Format(each(Layout.all), 0), each(5000, 1 << 20))
+  var rng = random.new(1)
+  (beginnings, endings) = format.knot(edit rng)
+  all_but_one = endings[endings.find_or_end('\n') + 1..]
+  history = format.history(0, :gone, edit rng)
+  found = Set.of(format.messages_in("{beginnings}{all_but_one}{history.log}", window))
+  expect history.clear.count(line => not found.has(line)) == 0
+  expect history.written.has_all(found)
 }
