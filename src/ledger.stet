@@ -23,7 +23,7 @@ pub spec fn copies(fragments: [Fragment], offset: Int, byte: u8) -> Int {
   fragments.count(fragment => has_byte(fragment.start, fragment.bytes, offset, byte))
 }
 
-pub fn Ledger.new() -> Ledger { Ledger {} }
+pub fn Ledger.new(start: Size = 0) -> Ledger { Ledger { end: start } }
 
 // Adds the next bytes of the log.
 pub fn Ledger.add(edit self, bytes: [u8]) {
@@ -37,12 +37,15 @@ pub fn Ledger.add(edit self, bytes: [u8]) {
   @end += bytes.size
 }
 
-// Returns a copy of the bytes in these spans, each of which has to lie inside one held fragment.
-pub fn Ledger.peek(self, spans: [Span]) -> List<u8> {
-  spans.flat_map(span => {
-    whole = @held[@held.partition_point(fragment => fragment.start <= span.start) - 1]
-    copy whole.bytes[span.start - whole.start..span.end - whole.start]
-  })
+// Returns a copy of each span's bytes, or none unless each lies inside one held fragment.
+pub fn Ledger.peek(self, spans: [Span]) -> List<List<u8>>? {
+  var copied = List<List<u8>>()
+  for span in spans {
+    whole = try @held.get(@held.partition_point(fragment => fragment.start <= span.start) - 1)
+    copied.push(try whole.bytes.slice(span.start - whole.start, span.end - whole.start))
+  }
+
+  copied
 }
 
 // Hands out a span, which has to lie inside one held fragment.

@@ -1,5 +1,6 @@
 // Matches bytes against shapes one at a time, so that a match can be put down and taken up again.
 import bytes { Bytes }
+import ./sequences { Latest }
 import ./shapes { Shape, Step }
 
 // One way in which the bytes so far are the start of a shape.
@@ -15,6 +16,8 @@ data Cursor {
 
 // What a message has said so far about where it came from. The writer is a hash of its name.
 pub data Sender { writer: u64? = none, seq: u64? = none }
+
+pub fn Sender.latest(self) -> Latest? { Latest { writer: try @writer, seq: try @seq } }
 
 // The name of a whole message's shape, and its sender.
 pub data Match { shape: Text, sender: Sender, is_sealed: Bool }
@@ -32,11 +35,13 @@ pub fn Progress.new(shapes: [Shape]) -> Progress {
 pub fn Progress.impossible() -> Progress { Progress { cursors: [] } }
 
 // Returns the progress of an unknown message, which stopped just before one of the chosen steps.
+// Those inside a field with a width are left out, since there may be thousands.
 pub fn Progress.at_each(shapes: [Shape], is_chosen: fn(Shape, Size) -> Bool) -> Progress {
   var cursors = List<Cursor>()
   for index, shape in shapes {
     for entered in 1..shape.steps.size {
-      if is_chosen(shape, entered) {
+      step = shape.steps[entered]
+      if (step.is_literal() or step.starts_part) and is_chosen(shape, entered) {
         cursors.push(Cursor { shape: index, entered, is_blurred: true })
       }
     }
@@ -61,6 +66,11 @@ pub fn Progress.extend(edit self, shapes: [Shape], bytes: [u8]) -> Bool {
   }
 
   @is_possible()
+}
+
+pub fn Progress.could_take(self, shapes: [Shape], bytes: [u8]) -> Bool {
+  var after = copy self
+  after.extend(shapes, bytes)
 }
 
 // Takes one more byte, and returns whether some shape still fits.
@@ -170,6 +180,26 @@ pub fn Progress.blur(edit self) {
   }
 }
 
+// Returns where a message could be left open, if this one's ending made its line look whole. A
+// field without a width can swallow the start of that ending, and free text can swallow more.
+pub fn Progress.loosened(self, shapes: [Shape]) -> Progress {
+  var cursors = copy @cursors
+  for cursor in @cursors {
+    shape = shapes[cursor.shape]
+    for at in max(cursor.entered - 1, 0)..shape.steps.size {
+      step = shape.steps[at]
+      if shape.is_sealed or not step.repeats { continue }
+      if at > cursor.entered and not step.is_free_text() { continue }
+
+      for entered in at..if step.is_free_text() { shape.steps.size } else { at + 2 } {
+        cursors.push_unique(Cursor { shape: cursor.shape, entered, is_blurred: true })
+      }
+    }
+  }
+
+  Progress { cursors }
+}
+
 // Returns the progress of a message that stopped at an unknown place in these bytes, but after its
 // writer's name. Returns none if there's no such place, or more than `max_places`.
 pub fn Progress.of_any_prefix(shapes: [Shape], bytes: [u8], max_places: Size) -> Progress? {
@@ -184,6 +214,17 @@ pub fn Progress.of_any_prefix(shapes: [Shape], bytes: [u8], max_places: Size) ->
   }
 
   if cursors.is_empty() { none } else { Progress { cursors } }
+}
+
+pub fn Progress.of_longest_prefix(shapes: [Shape], bytes: [u8]) -> Progress {
+  var longest = Progress.new(shapes)
+  for byte in bytes {
+    var next = copy longest
+    if not next.push(shapes, byte) or byte == '\n' { break }
+    longest = next
+  }
+
+  longest
 }
 
 // Returns the first shape that these bytes are a whole message of.

@@ -195,7 +195,8 @@ fn Search.yields_to_twin(self, before: Reading, index: Size, turn: Turn?) -> Boo
     if (at > index or at == turn?.draft)
         and other.is_bare(@shapes)
         and other.state.progress == draft.state.progress
-        and @ledger.peek(other.spans) == @ledger.peek(draft.spans) {
+        and @ledger.peek(other.spans) is some(bytes)
+        and @ledger.peek(draft.spans) == bytes {
       return true
     }
   }

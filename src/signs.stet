@@ -34,8 +34,7 @@ pub fn shows_rough_cut(shapes: [Shape], piece: Piece) -> Bool {
 // Says whether an ending that starts with this step can be recognized. Anything would pass for one
 // that runs into free text before it has had a letter of fixed text.
 fn is_telling_start(shape: Shape, at: Size) -> Bool {
-  (shape.steps[at].is_literal() or shape.steps[at].starts_part)
-    and not shape.steps[at - 1].is_free_text()
+  not shape.steps[at - 1].is_free_text()
     and shape.steps[at..]
         .first_where(step => step.is_letter() or step.is_free_text())
         ?.is_free_text()

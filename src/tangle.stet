@@ -54,7 +54,7 @@ fn LostTrack.count(edit self, piece: Piece, unmarked_count: Size, window: Size) 
 fn LostTrack.have_all_ended(self) -> Bool { @open_count + @unmarked_count <= 0 }
 
 pub type Tangle {
-  window: Size,  // how many bytes of log may pass before something has to be decided
+  pub readonly window: Size,  // how many bytes of log may pass before something has to be decided
   readings: List<Reading> = [Reading {}],  // never empty
   sequences: Sequences = Sequences(),
   lost_track: LostTrack? = none,
@@ -99,6 +99,22 @@ pub fn Tangle.finish(edit self) -> List<Frozen<Finding>> {
   @lost_track = none
   @forgotten = none
   findings.unbundled(take_agreed(edit @readings))
+}
+
+// Returns a tangle that knows as much about the writers, and goes on from here.
+pub fn Tangle.with_nothing_open(self) -> Tangle {
+  Tangle { ..self, readings: [Reading {}], lost_track: none, forgotten: none }
+}
+
+pub fn Tangle.is_calm(self) -> Bool {
+  @lost_track is none and @forgotten is none and @readings.all(each => each.drafts.is_empty())
+}
+
+pub fn Tangle.is_rough(self) -> Bool { @is_rough_log() or @tears_since_sign is not none }
+
+// Stops following the message that began at `start`.
+pub fn Tangle.forget(edit self, start: Size) {
+  for edit each in @readings { each.drafts.retain(draft => draft.state.start != start) }
 }
 
 // No later finding will have a byte from before this offset.

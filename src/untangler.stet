@@ -1,6 +1,7 @@
 // Turns the bytes of a log into messages and scraps. It uses no ports, and has no clock.
 import bytes { Bytes }
 import ./findings { Finding, Verdict }
+import ./hindsight { Hindsight }
 import ./ledger { Fragment, Ledger, copies, has_byte }
 import ./lines { LineCutter }
 import ./pieces { Piece }
@@ -21,6 +22,7 @@ pub type Untangler {
   cutter: LineCutter,
   ledger: Ledger = Ledger(),
   tangle: Tangle,
+  hindsight: Hindsight = Hindsight(),
 }
 
 pub Untangler is Bytes
@@ -82,7 +84,9 @@ pub fn Untangler.finish(edit self, edit out: List<Record>) {
   }
 
   @add_line(@cutter.take_partial(), edit out)
-  release(edit @ledger, @tangle.finish(), @ledger.end, edit out)
+  @hindsight.give_up_before(@ledger.end)
+  @let_out(@tangle.finish(), edit out)
+  release_scraps(edit @ledger, @hindsight, @ledger.end, edit out)
 }
 
 // How many times the records have `byte` at `offset`.
@@ -111,17 +115,29 @@ fn Untangler.add_line(edit self, line: [u8], edit out: List<Record>) {
     bytes = line[at..at + pieces.first_size(@shapes, line[at..])]
     piece = Piece(@shapes, @ledger.end, bytes)
     @ledger.add(bytes)
-    found = @tangle.add(@shapes, @ledger, piece)
-    release(edit @ledger, found, @tangle.horizon(), edit out)
+    @hindsight.add(@shapes, @tangle, piece)
+    @let_out(@tangle.add(@shapes, @ledger, piece), edit out)
     at += bytes.size
   }
 }
 
-// Hands out the bytes of each finding. What's left before the horizon is part of no finding, and
-// never will be, so it's a scrap.
-fn release(edit ledger: Ledger, found: [Frozen<Finding>], horizon: Size, edit out: List<Record>) {
+// Hands out what the tangle has found, what hindsight adds, and what neither has a use for.
+fn Untangler.let_out(edit self, take found: List<Frozen<Finding>>, edit out: List<Record>) {
+  claim @ledger.end == old @ledger.end and @cutter == old @cutter
+  claim every offset: Size, byte: u8 {
+    accounted(@ledger, out, offset, byte) == accounted(old @ledger, old out, offset, byte)
+  }
+
+  screened = @hindsight.screen(@shapes, @ledger, @tangle, found)
+  release(edit @ledger, screened, edit out)
+  added = @hindsight.catch_up(@shapes, @ledger, edit @tangle)
+  release(edit @ledger, added, edit out)
+  release_scraps(edit @ledger, @hindsight, @hindsight.horizon(@tangle), edit out)
+}
+
+// Hands out the bytes of each finding.
+fn release(edit ledger: Ledger, found: [Frozen<Finding>], edit out: List<Record>) {
   claim ledger.end == old ledger.end
-  claim if horizon >= ledger.end { ledger.held.is_empty() }
   claim every offset: Size, byte: u8 {
     accounted(ledger, out, offset, byte) == accounted(old ledger, old out, offset, byte)
   }
@@ -133,6 +149,20 @@ fn release(edit ledger: Ledger, found: [Frozen<Finding>], horizon: Size, edit ou
 
     out.push(Record { verdict: finding.verdict, fragments: ledger.release_all(finding.spans) })
   }
+}
+
+// What's left before the horizon is part of no finding, and never will be, so it's a scrap.
+fn release_scraps(
+  edit ledger: Ledger,
+  hindsight: Hindsight,
+  horizon: Size,
+  edit out: List<Record>,
+) {
+  claim ledger.end == old ledger.end
+  claim if horizon >= ledger.end { ledger.held.is_empty() }
+  claim every offset: Size, byte: u8 {
+    accounted(ledger, out, offset, byte) == accounted(old ledger, old out, offset, byte)
+  }
 
   spec earlier = out
   leftovers = ledger.release_before(horizon)
@@ -142,6 +172,6 @@ fn release(edit ledger: Ledger, found: [Frozen<Finding>], horizon: Size, edit ou
         == emitted(earlier, offset, byte) + copies(leftovers[..index], offset, byte)
     }
 
-    out.push(Record { verdict: :scrap(:ambiguous), fragments: [fragment] })
+    out.push(Record { verdict: :scrap(hindsight.reason_at(fragment.start)), fragments: [fragment] })
   }
 }

@@ -34,6 +34,13 @@ fn untangle(writes: [Str], window: Size = 1000, templates: Str = kinds) -> List<
   out.map(describe)
 }
 
+// Returns the records that have come out while the log may still grow.
+fn untangle_so_far(writes: [Str], window: Size, templates: Str = kinds) -> List<Text> {
+  var untangler = Untangler(shapes.parse(templates), window), out = List<Record>()
+  for write in writes { untangler.feed(write, edit out) }
+  out.map(describe)
+}
+
 fn is_all_ambiguous(writes: [Str], templates: Str) -> Bool {
   records = untangle(writes, templates: templates)
   not records.is_empty() and records.all(record => record.starts_with("(ambiguous)"))
@@ -199,7 +206,7 @@ test "with too many readings it gives up, until every open message has ended" {
 
 test "after giving up, it trusts whole lines again even if some messages never end" {
   lines = List.filled_by(264, index => "PAY a #{index} cents=1 end={index}\n").join("")
-  records = untangle(["BARE w ".repeat(200), "\n", lines], window: 20_000)
+  records = untangle_so_far(["BARE w ".repeat(200), "\n", lines], window: 20_000)
   expect records.count(record => record.starts_with("pay")) == 8
 }
 
@@ -366,7 +373,8 @@ test "after giving up, it also waits for a writer that stopped after its time" {
 
 test "after giving up, it doesn't wait long for what only looked like a beginning" {
   lines = List.filled_by(40, index => "BARE b n={index}\n").join("")
-  records = untangle(["BARE w ".repeat(200), "BARE\n", "n=1\n".repeat(199), lines], window: 20_000)
+  records =
+    untangle_so_far(["BARE w ".repeat(200), "BARE\n", "n=1\n".repeat(199), lines], window: 20_000)
   expect records.count(record => record.starts_with("bare")) == 8
 }
 
