@@ -21,6 +21,11 @@ SPEC.md is a brief, so these are my decisions. The owner may want others.
 5. **What does a shape look like?** One template for each kind of message, in a file. A message is
    one line, and begins with a header of fixed width. Each writer has its own sequence numbers.
 6. **May the output be rotated?** Not today. It's refused if its size isn't what the checkpoint says.
+7. **How soon should it start again if it gave up and a writer is dead?** A dead writer can't be told
+   from a paused one until the window has passed, and starting sooner would break rule 3. So it
+   starts again in hindsight, from where the live writers had finished. Those lines come out late.
+8. **Is a dead writer's message open?** Yes, for a window. So one cut inside a field in that time
+   makes cuts beside punctuation unsafe for the rest of it.
 
 ## Rules that must always hold
 1. Every byte of the log comes out exactly once, in a message or in a scrap.
@@ -31,13 +36,17 @@ SPEC.md is a brief, so these are my decisions. The owner may want others.
 5. The results don't depend on how the reads were split, or on when the follower was restarted.
 6. A rotation, a kill or a power cut loses nothing and repeats nothing.
 7. The log is never changed.
+8. A beginning that's never continued costs its own message and the torn ones that could be mistaken
+   for it, and not the whole lines after it. README.md says when a death can go unnoticed.
 
 ## Other rules
 - Records come out when they become certain, which isn't always in the log's order. A whole line
   waits while an open message could have a claim on it. In a quiet log that lasts until more is
   written, or until a run with `--finish`.
-- A writer that dies before it has written its name can hold up a whole window of lines. They become
-  ambiguous if another's ending could be its own. Long free text can also make them `too_tangled`.
+- A dead writer's own bytes are `unfinished`, or `ambiguous` or `too_tangled` if tears followed.
+- If a writer restarts its numbers, its open message is taken for dead before an older one is.
+- After it has given up and started again, a fragment that fits a beginning from before goes into no
+  message, unless the log is being cut inside fields.
 - A header in midline is always an interruption, unless it's inside a whole, sealed line and doesn't
   begin a whole message itself. So text that quotes a header usually makes scraps.
 - If open beginnings have no more than a header, and are the same bytes, the newest goes on first.
@@ -51,7 +60,7 @@ SPEC.md is a brief, so these are my decisions. The owner may want others.
   row are whole. That's 8 lines if the writers are being cut off inside fields, and 32 if all that
   may still be open stopped short of a header's end.
 - While a busy log keeps being torn inside fields, a seam between fields counts like any other. That
-  lasts until such tears have stopped, and no message is open.
+  lasts until such tears have stopped.
 - A line that's longer than the window is cut into scraps of that size.
 - A run with other shapes or another window first gives up on the messages that were open.
 - A rotated file is named LOG.1, LOG.2 and so on, or has a date, as in LOG-20270108. One that has

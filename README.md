@@ -95,7 +95,58 @@ could have traded ends with them, and are believed if it's never continued.
 **Other cuts can still give a wrong message,** since the simplest reading isn't then always the true
 one. So can the start of a header that happens to fit the field that it lands in, as `REFUND`
 without its space does in a writer's name, or a time in a `{text}`. If there are cuts of both kinds,
-those between fields aren't safe either while one inside a field is open, or while many are coming.
+those between fields aren't safe either from a cut inside a field until no message is open, or while
+many such cuts are coming.
+
+### When a writer dies
+
+If there are more torn beginnings than endings by the end of the window or of a `--finish` run, and
+it isn't clear which was never continued, it's taken to be the oldest as far as whole lines go. The
+log is then read again without it, even where the follower had given up. That holds for several
+deaths, and whether or not the name comes back. An ending that fits both the dead beginning and a
+live one goes into neither, and a writer that pauses and then finishes still puts lines in doubt.
+
+- The lines in doubt, and the `ambiguous` and `too_tangled` scraps, wait for up to a window.
+- If another writer's ending lands straight after the dead one's last bytes and makes a whole line
+  of them, that wrong line is believed. A wrong line can also be believed if the oldest beginning
+  wasn't the dead one, or if a writer pauses for longer than the window.
+- A death goes unnoticed if something else passes for its ending, and the lines up to there can
+  still be lost. Junk can do that, and so can a header that's swallowed by free text, or a fragment
+  of a message with free text that was cut several times.
+
+Each row is one run of 50,000 messages from four simulated writers, with 5% cut between fields.
+`json` is given below, and `memo` has a `{text}` in place of its order, and no header cut short.
+
+| Shape | Each is cut | Deaths | Torn ones repaired | Whole ones kept | Wrong texts |
+|-|-|-:|-:|-:|-:|
+| json | once | 0 | 39% | 94.1% | 0 |
+| json | once | 5 | 36% | 94.3% | 0 |
+| json | once | 100 | 19% | 94.0% | 0 |
+| json | up to 3 times | 5 | 19% | 88.0% | 0 |
+| memo | once | 0 | 28% | 91.9% | 0 |
+| memo | once | 5 | 15% | 92.2% | 0 |
+| memo | up to 3 times | 0 | 15% | 85.6% | 0 |
+| memo | up to 3 times | 5 | 12% | 84.9% | 0 |
+
+### When writers buffer
+
+Once the log has shown a cut inside a field, whole lines are believed more readily, until no message
+is open. A cut in a header, or beside punctuation in fixed text, then casts no doubt unless it's also
+at a field's edge or a space after the header. If doubts pile up all the same, soon after such a cut
+or with three messages open, they're all dropped. If the follower has given up, it starts again
+after 8 whole lines.
+
+- While it has given up, and for a window after that, a cut only shows if it breaks a word of fixed
+  text, or a field with a width after a letter. Digits could be another writer's number.
+- A name or a memo that's written by itself can pass for such a broken word, if it happens to fit.
+- What was lost before the first sign stays lost, and cuts inside fields can give wrong messages.
+
+Each row is one run of 30,000 messages, written 4,096 bytes at a time.
+
+| Shape | Writers | Torn ones repaired | Whole ones kept | Wrong texts |
+|-|-:|-:|-:|-:|
+| json | 8 | 97% | 100.0% | 2 |
+| memo | 4 | 44% | 99.9% | 29 |
 
 ### How much is repaired
 
@@ -106,7 +157,8 @@ its length, and end it with its writer and number again. The other two shapes he
     timed  {digits:2}:{digits:2}:{digits:2} [{writer}] #{seq} cents={digits}
 
 Each row is a single run of 20,000 messages from three simulated writers, with 8% of them torn, or
-2 to 4% by buffers.
+2 to 4% by buffers. The figures in this section for cuts inside fields were measured without the
+rule for buffered writers, which keeps more, and can give more wrong texts.
 
 | Shape | The writers are cut off | Torn ones repaired | Whole ones kept | Wrong texts |
 |-|-|-:|-:|-:|
@@ -123,8 +175,7 @@ Each row is a single run of 20,000 messages from three simulated writers, with 8
 - Of 100,000 messages from four writers, with 5% of them cut once between fields, none came out
   wrong as json or timed. With the example's `refund`, 3 did, and none if no header was cut short.
 - With eight writers, one sealed message was wrong, and the other shapes were much as above. But
-  about half of the json and timed ones became scraps if they were cut between fields, and 43% of
-  the buffered json.
+  about half of the json and timed ones became scraps if they were cut between fields.
 - With cuts inside fields, and free text that has no length or ending, up to 4 in 1,000 were wrong,
   and with no writer or number either, 7 in 1,000.
 - With 43% of the sealed messages torn at any byte, 19 were wrong, and 25% became scraps. Between
@@ -132,7 +183,8 @@ Each row is a single run of 20,000 messages from three simulated writers, with 8
 
 It reads over 10 MB/s of whole lines, and about 1 MB/s if some are torn between fields. While lines
 wait for a writer that died, that can fall to 100 KB/s, and with cuts inside fields or very many
-tears, to 30 KB/s.
+tears, to 30 KB/s. A stretch with a dead writer, or with some message open for a whole window, is
+read twice, which can halve those speeds.
 
 ## What's proved, and what's tested
 
@@ -152,6 +204,7 @@ Only tested:
   leave out the starts of headers that could pass for part of a field.
 - That whole lines are believed after a writer dies, and that the lines which wait for one message
   are bundled and let out together correctly.
+- Which beginnings are taken for dead, and what counts as a sign of a cut inside a field.
 - That messages have their shapes, and that the same lines give the same records.
 - Turning records into JSON and offsets into places in files, late bytes, and a change of shapes.
 - Rotation, restarts, kills, power cuts and failing disks, on a simulated machine. test/live.py
