@@ -38,3 +38,21 @@ awk 'BEGIN {
 "$PROGRAM" --shapes "$example/shapes" --out dead --finish logs dead
 [ "$(wc -l < dead/messages.jsonl)" = 30000 ]
 [ "$(wc -l < dead/scraps.jsonl)" = 1 ]
+
+# Three writers die while another is torn now and then, and the follower is restarted while it waits.
+awk 'BEGIN {
+  for (n = 0; n < 30000; n++) {
+    if (n % 10000 == 1) printf "REFUND dead%d #1 order=00000000 ", n
+    if (n % 100 == 50) printf "REFUND a #%d order=%08x ", n / 100, n
+    printf "REFUND b #%d order=%08x cents=%d\n", n, n, n * 7
+    if (n % 100 == 50) printf "cents=5\n"
+  }
+}' > whole_log
+head -c 600000 whole_log > logs/deaths
+"$PROGRAM" --shapes "$example/shapes" --out restarted --once logs deaths
+tail -c +600001 whole_log >> logs/deaths
+"$PROGRAM" --shapes "$example/shapes" --out restarted --finish logs deaths
+"$PROGRAM" --shapes "$example/shapes" --out deaths --finish logs deaths
+[ "$(wc -l < deaths/messages.jsonl)" = 29700 ]
+cmp deaths/messages.jsonl restarted/messages.jsonl
+cmp deaths/scraps.jsonl restarted/scraps.jsonl
