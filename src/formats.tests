@@ -5,6 +5,7 @@ import ./shapes
 import ./untangler { Record, Untangler }
 
 pub const separators = " \t!\"#$%&'()*+,-./:;<=>?@[\\]^_`\{|}~"
+const memos: List<Text> = ["rent", "two teas", ""]
 
 // A field is in angle brackets, and ~ stands for any separator. Writers don't stop before they've
 // written `first_stop` bytes. That's the end of the header's last field, or all of a header whose
@@ -16,6 +17,7 @@ pub table Layout | pattern: Str                                        | first_s
   memo           | `{"gw":"<writer>","seq":<seq>,"cents":<digits>,"memo":"<text>"}` | 7
   timed          | `23:59:<digits:2> <writer>~#<seq>~cents=<digits>`   | 8
   bracketed      | `23:59:<digits:2> [<writer>]~#<seq>~cents=<digits>` | 8
+  sealed         | `PAY~<writer>~#<seq>~len=<length>~cents=<digits>~memo=<body>~end=<writer>#<seq>` | 4
 }
 
 pub type Part = fixed(Text) | field(Text)
@@ -71,7 +73,9 @@ pub fn Format.compose(self, writer: Size, seq: Size, edit rng: random.Rng) -> Me
       :field("seq") => "{seq}"
       :field("digits:2") => rng.below(3).zero_pad(2)  // so that times are often the same
       :field("hex:8") => rng.below(1 << 32).hex(8)
-      :field("text") => copy ["rent", "two teas", ""][rng.below(3)]
+      :field("text") => copy memos[rng.below(3)]
+      :field("body") => copy memos[seq % 3]
+      :field("length") => "{memos[seq % 3].size}"
       :field(_) => "{rng.below(100_000)}"
     })
   }
