@@ -22,6 +22,10 @@ pub data Companion { verdict: Verdict, spans: List<Span> }
 pub fn Finding.start(self) -> Size { @spans[0].start }
 pub fn Finding.end(self) -> Size { @spans[@spans.size - 1].end }
 
+pub spec fn Finding.has_offset(self, offset: Int) -> Bool {
+  any span in @spans { span.start <= offset < span.end }
+}
+
 pub fn Finding.is_bundle(self) -> Bool { not @companions.is_empty() }
 
 // Returns the earliest of the findings, with all the others as its companions.

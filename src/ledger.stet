@@ -37,11 +37,14 @@ pub fn Ledger.add(edit self, bytes: [u8]) {
   @end += bytes.size
 }
 
-// Returns a copy of each span's bytes, or none unless each lies inside one held fragment.
+// Returns a copy of each span's bytes, or none if some of them have been handed out.
 pub fn Ledger.peek(self, spans: [Span]) -> List<List<u8>>? {
   var copied = List<List<u8>>()
   for span in spans {
-    whole = try @held.get(@held.partition_point(fragment => fragment.start <= span.start) - 1)
+    next = @held.partition_point(fragment => fragment.start <= span.start)
+    whole = try @held.get(next - 1)
+    end = whole.start + whole.bytes.size
+    if end < span.end and @held.get(next)?.start == end { panic("a span is in two pieces") }
     copied.push(try whole.bytes.slice(span.start - whole.start, span.end - whole.start))
   }
 

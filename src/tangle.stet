@@ -9,6 +9,7 @@ import ./search { SmoothPlaces, TooTangled }
 import ./sequences { Sequences }
 import ./shapes { Shape }
 import ./signs
+import ./spent { Spent }
 
 const many_readings = 16
 const enough_rough_tears = 3
@@ -63,7 +64,8 @@ pub type Tangle {
   unsure_until: Int = 0,  // fragments of messages that it gave up on may come until this offset
   recent_tears: u16 = 0,  // a bit for each of the last torn beginnings, set if it was plainly rough
   ignores_smooth_seams: Bool = false,
-  end: Size = 0,
+  pub readonly end: Size = 0,
+  pub readonly spent: Spent = Spent(),
 }
 
 pub Tangle is Bytes
@@ -77,6 +79,8 @@ pub fn Tangle.add(
   ledger: Ledger,
   piece: Piece,
 ) -> List<Frozen<Finding>> {
+  claim @end == piece.end() and @follows(old self, result)
+
   @end = piece.end()
   @watch_for_rough_cuts(shapes, piece)
   if @lost_track is none {
@@ -85,25 +89,49 @@ pub fn Tangle.add(
     @advance(shapes, ledger, piece) catch TooTangled {} { @lose_track(open_count) }
   }
 
-  if @lost_track is none { return findings.unbundled(take_agreed(edit @readings)) }
+  if @lost_track is none {
+    return @let_out(findings.unbundled(take_agreed(edit @readings)))
+  }
 
   @wait_for_calm(shapes, piece)
   @unsure_until = @end + @window
   spans: List<Span> = [Span { start: piece.start, end: @end }]
-  [findings.single(:scrap(:too_tangled), spans)]
+  @let_out([findings.single(:scrap(:too_tangled), spans)])
 }
 
 // Decides everything, for when nothing that's open can be continued.
 pub fn Tangle.finish(edit self) -> List<Frozen<Finding>> {
+  claim @end == old @end and @follows(old self, result)
+
   @collapse(@end)
   @lost_track = none
   @forgotten = none
-  findings.unbundled(take_agreed(edit @readings))
+  @let_out(findings.unbundled(take_agreed(edit @readings)))
+}
+
+// No byte that's let out has been let out before, or was given up as being before the horizon.
+pub spec fn Tangle.follows(self, earlier: Tangle, found: [Frozen<Finding>]) -> Bool {
+  @window == earlier.window
+    and @spent.horizon >= earlier.spent.horizon
+    and (every finding in found { earlier.spent.allows(finding, @end) })
+    and every offset: Size {
+      if earlier.spent.has(offset) or any finding in found { finding.has_offset(offset) } {
+        @spent.has(offset)
+      }
+    }
+}
+
+fn Tangle.let_out(edit self, take found: List<Frozen<Finding>>) -> List<Frozen<Finding>> {
+  claim result == old found and @end == old @end and @follows(old self, result)
+
+  @spent.add_all(found, @end)
+  @spent.add_before(@oldest())
+  found
 }
 
 // Returns a tangle that knows as much about the writers, and goes on from here.
 pub fn Tangle.with_nothing_open(self) -> Tangle {
-  Tangle { ..self, readings: [Reading {}], lost_track: none, forgotten: none }
+  Tangle { ..self, readings: [Reading {}], lost_track: none, forgotten: none, spent: Spent(@end) }
 }
 
 pub fn Tangle.is_calm(self) -> Bool {
@@ -114,11 +142,17 @@ pub fn Tangle.is_rough(self) -> Bool { @is_rough_log() or @tears_since_sign is n
 
 // Stops following the message that began at `start`.
 pub fn Tangle.forget(edit self, start: Size) {
+  claim @end == old @end and @follows(old self, [])
+
   for edit each in @readings { each.drafts.retain(draft => draft.state.start != start) }
+  @spent.add_before(@oldest())
 }
 
 // No later finding will have a byte from before this offset.
-pub fn Tangle.horizon(self) -> Size {
+pub fn Tangle.horizon(self) -> Size { @spent.horizon }
+
+// The offset of the oldest byte that a reading still has a use for.
+fn Tangle.oldest(self) -> Size {
   var oldest = @end
   for each in @readings { oldest = each.oldest(oldest) }
   oldest
@@ -274,12 +308,12 @@ fn Tangle.wait_for_calm(edit self, shapes: [Shape], piece: Piece) {
 }
 
 fn Tangle.decide_overdue(edit self, cutoff: Int) {
-  if @horizon() >= cutoff { return }
+  if @oldest() >= cutoff { return }
 
   // A reading that's behind has had its chance, and mustn't force a decision on the others.
   least = least_cost(@readings)
   @readings.retain(each => each.cost.is_within(0, least) or each.oldest(@end) >= cutoff)
-  if @horizon() < cutoff {
+  if @oldest() < cutoff {
     @collapse(cutoff)
     @unsure_until = @end + @window
   }
