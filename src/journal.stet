@@ -3,6 +3,7 @@
 // A checkpoint has the state and the lines that are about to be added. It's saved before they are,
 // so the next run can finish adding them, and a line that a reader has seen never changes.
 import bytes { Bytes }
+import crc
 import error
 import io
 import ./follower { State }
@@ -14,12 +15,37 @@ const checkpoint_name = "checkpoint"
 // needn't survive a power cut.
 const receipt_name = "checkpoint.done"
 
+// A checkpoint begins with this and a checksum, unless it's from a release that had none.
+const checksum_label = "untangle crc32\n"
+
 // Text that belongs at a known place in an output file.
 data Addition { name: Text, at: Size, text: Text }
 
 data Checkpoint { state: State, additions: List<Addition> }
 
 Checkpoint is Bytes { is_saved = true }
+
+// It holds bytes of the log that haven't come out, so damage that went unnoticed could alter them.
+fn Checkpoint.encode(self) -> List<u8> {
+  contents = bytes.encode(self)
+  concat([checksum_label, crc.crc32(0, contents).be_bytes(), contents])
+}
+
+fn Checkpoint.decode(saved: [u8]) -> Checkpoint? {
+  checked = saved.strip_prefix(checksum_label) else {
+    unchecked = try bytes.try_decode<Checkpoint>(saved)
+    return if unchecked.state.untangler.is_consistent() { unchecked } else { none }
+  }
+
+  checksum = try checked.be32(0)
+  if checksum != crc.crc32(0, checked[4..]) { return none }
+  bytes.try_decode<Checkpoint>(checked[4..])
+}
+
+// The state reads back as it was saved. The checksum around it is only tested.
+pub proof fn state_reads_back(checkpoint: Checkpoint) {
+  claim bytes.try_decode<Checkpoint>(bytes.encode(checkpoint)) == checkpoint
+}
 
 pub type Journal { folder: io.Folder, _lock: io.Lock, sizes: Map<Text, Size> = Map() }
 
@@ -44,8 +70,8 @@ pub fn Journal.recover(edit self) -> State? {
     return none
   }
 
-  checkpoint = bytes.try_decode<Checkpoint>(saved)
-    else fail error.other("{@folder.name_of(checkpoint_name)} is damaged")
+  checkpoint =
+    Checkpoint.decode(saved) else fail error.other("{@folder.name_of(checkpoint_name)} is damaged")
 
   // The last run may have been killed before the checkpoint's name was on the disk.
   @folder.sync()
@@ -69,7 +95,7 @@ pub fn Journal.commit(edit self, state: State, batch: Batch) {
     batch.by_file().map(((name, text)) => { Addition { name, at: @sizes.get(name) else 0, text } })
 
   checkpoint = Checkpoint { state, additions }
-  @folder.save(checkpoint_name, bytes.encode(checkpoint))
+  @folder.save(checkpoint_name, checkpoint.encode())
   @apply_all(checkpoint.additions)
 }
 

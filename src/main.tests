@@ -4,8 +4,8 @@ import io
 import json
 import sim
 import server/scenarios {
-  CommandResult, becomes_true, main_host, start_command, wait, power_loss, read_file, remove_file,
-  run_command, write_file,
+  CommandResult, becomes_true, main_host, start_command, wait, power_loss, read_file,
+  read_file_bytes, remove_file, run_command, write_file,
 }
 
 const follow = "--shapes shapes --out out logs log"
@@ -116,6 +116,36 @@ test "output that something else has changed is left alone" with scenarios {
     outcome = run_command(command)
     expect outcome.exit_code == 1 and outcome.stderr.contains(problem)
     expect read_file("out/messages.jsonl") == before
+  })
+}
+
+test "a checkpoint with a damaged byte is refused" with scenarios {
+  set_time_limit(120s)
+  with_log("PAY a n=1PAY b n=2\n0", () => {
+    expect run_command(command) == CommandResult {}
+    saved = read_file_bytes("out/checkpoint") else panic("there's no checkpoint")
+    for at in 0..saved.size by 5 {
+      var damaged = copy saved
+      damaged[at] ^= 1
+      write_file("out/checkpoint", damaged)
+      outcome = run_command("--finish {command}")
+      expect outcome.exit_code == 1 and outcome.stderr.contains("damaged")
+    }
+  })
+}
+
+const unchecked_checkpoint: [u8] = embed "golden/unchecked_checkpoint"
+const damaged_checkpoint: [u8] = embed "golden/damaged_checkpoint"
+
+test "a checkpoint without a checksum still opens, unless it's plainly damaged" with scenarios {
+  run_as_written()  // Damage to such a checkpoint can't always be noticed.
+  with_log("PAY a n=1PAY b n=2\n05\n", () => {
+    write_file("out/checkpoint", damaged_checkpoint)
+    expect run_command(command).stderr.contains("damaged")
+
+    write_file("out/checkpoint", unchecked_checkpoint)
+    expect run_command(command) == CommandResult {}
+    expect records_in("messages").sorted() == ["1:0+9 1:19+3 PAY a n=105", "1:9+10 PAY b n=2"]
   })
 }
 

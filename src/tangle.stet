@@ -151,6 +151,9 @@ pub fn Tangle.forget(edit self, start: Size) {
 // No later finding will have a byte from before this offset.
 pub fn Tangle.horizon(self) -> Size { @spent.horizon }
 
+// Only damage to a checkpoint can make this false.
+pub fn Tangle.is_consistent(self) -> Bool { @horizon() <= @oldest() }
+
 // The offset of the oldest byte that a reading still has a use for.
 fn Tangle.oldest(self) -> Size {
   var oldest = @end

@@ -33,6 +33,8 @@ pub fn Untangler.new(take shapes: List<Shape>, window: Size) -> Untangler {
 
 pub fn Untangler.bytes_read(self) -> Size { @ledger.end + @cutter.partial.size }
 
+pub fn Untangler.is_consistent(self) -> Bool { @tangle.is_consistent() }
+
 // Takes the next read, and adds to `out` what has become certain.
 pub fn Untangler.feed(edit self, chunk: [u8], edit out: List<Record>) {
   // Each byte is accounted for once, at its own offset, unless it's still in the unfinished line.
