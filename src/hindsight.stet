@@ -67,23 +67,75 @@ pub fn Hindsight.screen(
   first: Tangle,
   take found: List<Frozen<Finding>>,
 ) -> List<Frozen<Finding>> {
+  // It adds nothing, and lets no fragment through that a forgotten beginning could have had.
+  claim every finding in result {
+    (old found).has(finding)
+      and ledger.peek(finding.spans) is some(fragments)
+      and not (old self).may_have_forgotten(shapes, first, fragments)
+  }
+
+  // It has no other reason to hold back a message whose bytes haven't come out.
+  claim every finding in old found {
+    if finding.verdict is :message(_) and ledger.peek(finding.spans) is some(fragments) {
+      result.has(finding) or (old self).may_have_forgotten(shapes, first, fragments)
+    }
+  }
+
   if found is [only] and only.verdict is :scrap(:too_tangled) and @stretch is not none {
     @note_tangled(only.spans[0], ledger)
     return []
   }
 
-  // It has forgotten what was open when it last gave up.
-  forgot_at = if first.is_rough() { 0 } else { @tangled.last()?.end else 0 }
-  found.retain(finding => {
-    fragments = ledger.peek(finding.spans) else return false
-    fragments.size == 1
-      or not @census.open.any(
-        each => each.start < forgot_at
-          and fragments[1..].any(fragment => each.could_take(shapes, fragment))
-      )
-  })
-
+  found.retain(
+    finding => ledger.peek(finding.spans) is some(fragments)
+      and not @fits_forgotten(shapes, first, fragments)
+  )
   found
+}
+
+// The first tangle has forgotten what was open when it last gave up.
+fn Hindsight.fits_forgotten(self, shapes: [Shape], first: Tangle, fragments: [List<u8>]) -> Bool {
+  claim result == @may_have_forgotten(shapes, first, fragments)
+
+  gave_up = @tangled.last() else return false
+  if fragments.size == 1 or first.is_rough() { return false }
+  @census.open.any(each => each.start < gave_up.end and could_take_later(each, shapes, fragments))
+}
+
+fn could_take_later(beginning: Beginning, shapes: [Shape], fragments: [List<u8>]) -> Bool {
+  claim result == fits_later_fragment(beginning, shapes, fragments)
+
+  for at in 1..fragments.size {
+    if beginning.could_take(shapes, fragments[at]) { return true }
+  }
+
+  false
+}
+
+// Says whether a message has a fragment that fits a beginning which is still open from before the
+// tangle last gave up. That isn't asked of a log that's being cut inside fields.
+pub spec fn Hindsight.may_have_forgotten(
+  self,
+  shapes: [Shape],
+  first: Tangle,
+  fragments: [List<u8>],
+) -> Bool {
+  gave_up = @tangled.last() else return false
+  not first.is_rough() and any each in @census.open.items() {
+    each.start < gave_up.end and fits_later_fragment(each, shapes, fragments)
+  }
+}
+
+pub spec fn fits(beginning: Beginning, shapes: [Shape], bytes: [u8]) -> Bool {
+  beginning.could_take(shapes, bytes) returns _ and beginning.could_take(shapes, bytes)
+}
+
+pub spec fn fits_later_fragment(
+  beginning: Beginning,
+  shapes: [Shape],
+  fragments: [List<u8>],
+) -> Bool {
+  any at in 1..fragments.size { fits(beginning, shapes, fragments[at]) }
 }
 
 fn Hindsight.note_tangled(edit self, span: Span, ledger: Ledger) {
@@ -108,23 +160,26 @@ pub fn Hindsight.catch_up(
   ledger: Ledger,
   edit first: Tangle,
 ) -> List<Frozen<Finding>> {
+  claim every finding in result {
+    old @stretch is some(stretch) and stretch.may_let_out(shapes, ledger, finding)
+  }
+
   edit stretch = @stretch else return []
   has_dead = stretch.dead_count + stretch.dead_ahead.size > 0
   var found = List<Frozen<Finding>>()
   if @census.open.first() is some(oldest) {
     if ledger.end - stretch.ledger.end > first.window {
-      found = stretch.read_to(shapes, oldest.start)
+      found = stretch.read_to(shapes, ledger, oldest.start)
     }
   } else {
     if has_dead {
-      found = stretch.read_to(shapes, ledger.end)
+      found = stretch.read_to(shapes, ledger, ledger.end)
       first = copy stretch.tangle
     }
 
     @stretch = none
   }
 
-  found.retain(finding => ledger.peek(finding.spans) is not none)
   found
 }
 
@@ -137,10 +192,58 @@ pub fn Hindsight.horizon(self, first: Tangle) -> Size {
   }
 }
 
-// Reads the pieces that end by `offset`.
-fn Stretch.read_to(edit self, shapes: [Shape], offset: Size) -> List<Frozen<Finding>> {
+spec fn Stretch.dead(self) -> [Beginning] { @dead_behind.items() + @dead_ahead.items() }
+
+// The second reading only lets out a message, and none that a dead writer within the window of it
+// could have had a part in.
+spec fn Stretch.may_let_out(self, shapes: [Shape], ledger: Ledger, finding: Finding) -> Bool {
+  finding.verdict is :message(_)
+    and ledger.peek(finding.spans) is some(fragments)
+    and every dead in @dead() {
+      if is_in_reach(dead, finding, @tangle.window) {
+        not could_have_part(dead, shapes, @sequences, fragments)
+      }
+    }
+}
+
+spec fn is_in_reach(dead: Beginning, finding: Finding, window: Int) -> Bool {
+  any span in finding.spans { dead.start < span.end and span.start <= dead.start + window }
+}
+
+// A whole line is always believed. Of a torn message, a dead beginning could have had any later
+// fragment, or any ending at all unless the message's writer is known to have gone on.
+spec fn could_have_part(
+  dead: Beginning,
+  shapes: [Shape],
+  sequences: Sequences,
+  fragments: [List<u8>],
+) -> Bool {
+  fits_later_fragment(dead, shapes, fragments)
+    or (fragments.size > 1
+      and unless_writer_went_on(shapes, sequences, fragments) is some(text)
+      and any at in 1..text.size { fits(dead, shapes, text[at..]) })
+}
+
+// Reads the pieces that end by `offset`. `waiting` has the bytes that haven't come out.
+fn Stretch.read_to(
+  edit self,
+  shapes: [Shape],
+  waiting: Ledger,
+  offset: Size,
+) -> List<Frozen<Finding>> {
+  claim every finding in result { (old self).may_let_out(shapes, waiting, finding) }
+  claim every dead in (old self).dead() { @remembers(dead, @tangle.spent.horizon) }
+
+  if not is_in_order(@dead_ahead) { panic("the census lists its beginnings oldest first") }
+
   var messages = List<Frozen<Finding>>()
   while @unread.first() is some(next) and @ledger.end + next.bytes.size <= offset {
+    invariant @tangle.window == old @tangle.window and identical(@sequences, old @sequences)
+    invariant is_sorted_by_start(@dead_ahead.items())
+    invariant every dead in (old self).dead() { @remembers(dead, @tangle.spent.horizon) }
+    invariant every finding in messages { (old self).may_let_out(shapes, waiting, finding) }
+
+    spec earlier = @tangle.spent.horizon
     kept = @unread.pop_front() else panic("there's a next piece")
     piece = Piece(shapes, @ledger.end, kept.bytes)
     @ledger.add(kept.bytes)
@@ -150,19 +253,74 @@ fn Stretch.read_to(edit self, shapes: [Shape], offset: Size) -> List<Frozen<Find
     // The count is the better judge of this, since a dead writer may have left later fragments.
     if kept.unended == @dead_count and not @tangle.is_calm() { found.append(@tangle.finish()) }
 
-    messages.append(found.filter(finding => @is_believed(shapes, finding)))
-    horizon = @tangle.horizon()
-    _ = @ledger.release_before(horizon)
-    while @dead_behind.first() is some(dead) and horizon - dead.start > @tangle.window {
-      _ = @dead_behind.pop_front()
+    prove every finding in found {
+      every span in finding.spans { earlier <= span.start and span.end <= @ledger.end }
     }
+
+    prove every dead in (old self).dead() { @remembers(dead, earlier) }
+    prove every finding in found {
+      every dead in (old self).dead() {
+        if is_in_reach(dead, finding, @tangle.window) { @dead_behind.items().has(dead) }
+      }
+    }
+
+    messages.append(found.filter(finding => @is_believed(shapes, waiting, finding)))
+    _ = @ledger.release_before(@tangle.horizon())
+    drop_before(edit @dead_behind, @tangle.horizon() - @tangle.window)
   }
 
   messages
 }
 
+// A dead beginning is kept until the horizon is more than a window past it.
+spec fn Stretch.remembers(self, dead: Beginning, horizon: Int) -> Bool {
+  @dead().has(dead) or dead.start + @tangle.window < horizon
+}
+
+spec fn is_sorted_by_start(beginnings: [Beginning]) -> Bool {
+  every j in 0..beginnings.size {
+    every i in 0..j { beginnings[i].start <= beginnings[j].start }
+  }
+}
+
+fn is_in_order(beginnings: Deque<Beginning>) -> Bool {
+  claim if result { is_sorted_by_start(beginnings.items()) }
+
+  for at in 1..beginnings.size {
+    invariant is_sorted_by_start(beginnings.items()[..min(at, beginnings.size)])
+
+    if beginnings[at - 1].start > beginnings[at].start { return false }
+  }
+
+  true
+}
+
+fn drop_before(edit beginnings: Deque<Beginning>, cutoff: Int) {
+  claim every each in (old beginnings).items() {
+    beginnings.items().has(each) or each.start < cutoff
+  }
+
+  while beginnings.first() is some(oldest) and oldest.start < cutoff {
+    invariant every each in (old beginnings).items() {
+      beginnings.items().has(each) or each.start < cutoff
+    }
+
+    _ = beginnings.pop_front()
+  }
+}
+
 fn Stretch.bury_dead(edit self) {
+  proved require is_sorted_by_start(@dead_ahead.items())
+  claim is_sorted_by_start(@dead_ahead.items()) and @dead() == (old self).dead()
+  claim every dead in @dead_ahead.items() { dead.start >= @ledger.end }
+  claim @tangle.window == old @tangle.window and @tangle.end == old @tangle.end
+  claim @tangle.spent.horizon >= old @tangle.spent.horizon
+
   while @dead_ahead.first() is some(dead) and dead.start < @ledger.end {
+    invariant is_sorted_by_start(@dead_ahead.items()) and @dead() == (old self).dead()
+    invariant @tangle.window == old @tangle.window and @tangle.end == old @tangle.end
+    invariant @tangle.spent.horizon >= old @tangle.spent.horizon
+
     @tangle.forget(dead.start)
     @dead_behind.push_back(dead)
     @dead_count += 1
@@ -171,26 +329,38 @@ fn Stretch.bury_dead(edit self) {
 }
 
 // Who died is only assumed as far as whole lines go.
-fn Stretch.is_believed(self, shapes: [Shape], finding: Frozen<Finding>) -> Bool {
-  if finding.verdict is :scrap(_) { return false }
-  if finding.spans.size == 1 { return true }
+fn Stretch.is_believed(self, shapes: [Shape], waiting: Ledger, finding: Frozen<Finding>) -> Bool {
+  claim if result {
+    finding.verdict is :message(_)
+      and waiting.peek(finding.spans) is some(fragments)
+      and every dead in @dead_behind.items() {
+        not could_have_part(dead, shapes, @sequences, fragments)
+      }
+  }
 
-  fragments = @ledger.peek(finding.spans) else panic("nothing after the horizon is released")
+  if finding.verdict is :scrap(_) { return false }
+  fragments = waiting.peek(finding.spans) else return false
+  if fragments.size == 1 { return true }
   if fragments[1..].any(fragment => @fits_dead(shapes, fragment)) { return false }
 
   // Its own writer could be the one that died, just where the other went on.
-  bytes = fragments.flat_map(fragment => fragment)
-  @has_gone_on(shapes, bytes)
-    or not List.filled_by(bytes.size - 1, at => at + 1).any(at => @fits_dead(shapes, bytes[at..]))
+  text = unless_writer_went_on(shapes, @sequences, fragments) else return true
+  for at in 1..text.size {
+    if @fits_dead(shapes, text[at..]) { return false }
+  }
+
+  true
 }
 
 fn Stretch.fits_dead(self, shapes: [Shape], bytes: [u8]) -> Bool {
   @dead_behind.any(dead => dead.could_take(shapes, bytes))
 }
 
-// Says whether a message's writer is known to have written a later one.
-fn Stretch.has_gone_on(self, shapes: [Shape], message: [u8]) -> Bool {
-  matching.whole_match(shapes, message)?.sender.latest() is some(latest)
-    and @sequences.get([], latest.writer) is some(reached)
+// Returns a message's text, or none if its writer is known to have written a later one.
+fn unless_writer_went_on(shapes: [Shape], written: Sequences, fragments: [List<u8>]) -> List<u8>? {
+  text = fragments.flat_map(fragment => fragment)
+  has_gone_on = matching.whole_match(shapes, text)?.sender.latest() is some(latest)
+    and written.get([], latest.writer) is some(reached)
     and reached > latest.seq
+  if has_gone_on { none } else { text }
 }
