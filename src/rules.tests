@@ -2,6 +2,7 @@
 import random
 import ./matching
 import ./shapes
+import ./templates
 import ./untangler { Record, Untangler }
 import ./writers { Dialect, Load, Tearing }
 
@@ -60,6 +61,7 @@ test "every byte comes out once, at its own offset, and every message has a shap
     expect record.bytes() == offsets.map(at => log[at])
     if record.verdict is :message(_) {
       expect matching.whole_match(shapes.parse(dialect.template), record.bytes()) is not none
+      expect templates.shape_of(dialect.template, record.bytes()) == "pay"
       expect offsets[offsets.size - 1] - offsets[0] < window
     }
   }

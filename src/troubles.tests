@@ -3,6 +3,7 @@ import bytes
 import random
 import ./formats { Format, Layout, separators }
 import ./shapes
+import ./templates
 import ./traffic { Cuts, troubled_log }
 import ./untangler { Record, Untangler }
 
@@ -33,7 +34,7 @@ fn expect_each_byte_once(log: [u8], records: [Record]) {
   expect records.all(record => record.fragments.map(fragment => fragment.start).is_sorted())
 }
 
-test "whatever the writers do, every byte comes out once, at its own offset" (
+test "whatever the writers do, every byte comes out once, and every message has its shape" (
   layout: Layout,
   cuts: Cuts,
   window: Window,
@@ -41,7 +42,15 @@ test "whatever the writers do, every byte comes out once, at its own offset" (
 ) {
   set_time_limit(120s)
   (format, log) = troubled_log(layout, cuts, 120, seed)
-  expect_each_byte_once(log, records_of(log, format, window))
+  records = records_of(log, format, window)
+  expect_each_byte_once(log, records)
+  for record in records {
+    shape = templates.shape_of(format.template(), record.bytes())
+    if record.verdict is :message(name) { expect shape == name }
+
+    // So the last check has refused nothing that the matcher put together, or that has a shape.
+    if record.verdict is :scrap(:stray) { expect record.fragments.size == 1 and shape is none }
+  }
 }
 
 test "wherever the reads are split and the state is saved and loaded, the records are the same" (

@@ -1,5 +1,6 @@
 // Turns the bytes of a log into messages and scraps. It uses no ports, and has no clock.
 import bytes { Bytes }
+import ./conformance
 import ./findings { Finding, Verdict }
 import ./hindsight { Hindsight }
 import ./ledger { Fragment, Ledger, copies, has_byte }
@@ -12,9 +13,30 @@ import ./tangle { Tangle }
 pub data Record { verdict: Verdict, fragments: List<Fragment> }
 
 pub fn Record.bytes(self) -> List<u8> {
+  claim result == text_of(@fragments)
+
   var bytes = List<u8>()
   for fragment in @fragments { bytes.extend(fragment.bytes) }
   bytes
+}
+
+pub spec fn text_of(fragments: [Fragment]) -> [u8] {
+  fragments.flat_map(fragment => fragment.bytes)
+}
+
+// Says whether the record is a scrap, or a message that has the shape that it names.
+pub spec fn Record.is_sound(self, shapes: [Shape]) -> Bool {
+  if @verdict is :message(name) {
+    conformance.is_message(shapes, name, text_of(@fragments))
+  } else {
+    true
+  }
+}
+
+// Says whether the later list is the earlier one and then some sound records.
+pub spec fn only_adds_sound(earlier: [Record], later: [Record], shapes: [Shape]) -> Bool {
+  earlier.is_prefix_of(later)
+    and every at in earlier.size..later.size { later[at].is_sound(shapes) }
 }
 
 pub type Untangler {
@@ -47,6 +69,7 @@ pub fn Untangler.feed(edit self, chunk: [u8], edit out: List<Record>) {
   }
 
   claim @ledger.end + @cutter.partial.size == old @ledger.end + input.size
+  claim only_adds_sound(old out, out, @shapes) and @shapes == old @shapes
 
   proof lines.cutting_loses_nothing(@cutter.limit, @cutter.partial, chunk)
   complete = @cutter.feed(chunk)
@@ -55,6 +78,7 @@ pub fn Untangler.feed(edit self, chunk: [u8], edit out: List<Record>) {
     spec done = complete[..index].flat_map(each => each)
 
     invariant @ledger.end == old @ledger.end + done.size and @cutter.partial == rest
+    invariant only_adds_sound(old out, out, @shapes) and @shapes == old @shapes
     invariant every offset: Size, byte: u8 {
       accounted(@ledger, out, offset, byte)
         == accounted(old @ledger, old out, offset, byte)
@@ -85,6 +109,8 @@ pub fn Untangler.finish(edit self, edit out: List<Record>) {
         + Int(has_byte(old @ledger.end, old @cutter.partial, offset, byte))
   }
 
+  claim only_adds_sound(old out, out, @shapes) and @shapes == old @shapes
+
   @add_line(@cutter.take_partial(), edit out)
   @hindsight.give_up_before(@ledger.end)
   @let_out(@tangle.finish(), edit out)
@@ -110,9 +136,12 @@ fn Untangler.add_line(edit self, line: [u8], edit out: List<Record>) {
         + Int(has_byte(old @ledger.end, line, offset, byte))
   }
 
+  claim only_adds_sound(old out, out, @shapes) and @shapes == old @shapes
+
   var at = 0
   while at < line.size {
     invariant 0 <= at <= line.size and @ledger.end == old @ledger.end + at
+    invariant only_adds_sound(old out, out, @shapes) and @shapes == old @shapes
 
     bytes = line[at..at + pieces.first_size(@shapes, line[at..])]
     piece = Piece(@shapes, @ledger.end, bytes)
@@ -130,27 +159,45 @@ fn Untangler.let_out(edit self, take found: List<Frozen<Finding>>, edit out: Lis
     accounted(@ledger, out, offset, byte) == accounted(old @ledger, old out, offset, byte)
   }
 
+  claim only_adds_sound(old out, out, @shapes) and @shapes == old @shapes
+
   screened = @hindsight.screen(@shapes, @ledger, @tangle, found)
-  release(edit @ledger, screened, edit out)
+  release(edit @ledger, @shapes, screened, edit out)
   added = @hindsight.catch_up(@shapes, @ledger, edit @tangle)
-  release(edit @ledger, added, edit out)
+  release(edit @ledger, @shapes, added, edit out)
   release_scraps(edit @ledger, @hindsight, @hindsight.horizon(@tangle), edit out)
 }
 
 // Hands out the bytes of each finding.
-fn release(edit ledger: Ledger, found: [Frozen<Finding>], edit out: List<Record>) {
+fn release(edit ledger: Ledger, shapes: [Shape], found: [Frozen<Finding>], edit out: List<Record>) {
+  claim only_adds_sound(old out, out, shapes)
   claim ledger.end == old ledger.end
   claim every offset: Size, byte: u8 {
     accounted(ledger, out, offset, byte) == accounted(old ledger, old out, offset, byte)
   }
 
   for finding in found {
+    invariant only_adds_sound(old out, out, shapes)
     invariant every offset: Size, byte: u8 {
       accounted(ledger, out, offset, byte) == accounted(old ledger, old out, offset, byte)
     }
 
-    out.push(Record { verdict: finding.verdict, fragments: ledger.release_all(finding.spans) })
+    out.push(checked(shapes, Record {
+      verdict: finding.verdict,
+      fragments: ledger.release_all(finding.spans),
+    }))
   }
+}
+
+// A log can fool the matcher, with two names that have the same hash, so this is no reason to stop.
+fn checked(shapes: [Shape], take record: Record) -> Record {
+  claim result.is_sound(shapes) and result.fragments == old record.fragments
+
+  if record.verdict is :message(name) and not conformance.check(shapes, name, record.bytes()) {
+    record.verdict = :scrap(:stray)
+  }
+
+  record
 }
 
 // What's left before the horizon is part of no finding, and never will be, so it's a scrap.
@@ -162,6 +209,8 @@ fn release_scraps(
 ) {
   claim ledger.end == old ledger.end
   claim if horizon >= ledger.end { ledger.held.is_empty() }
+  claim (old out).is_prefix_of(out)
+    and every at in old out.size..out.size { out[at].verdict is :scrap(_) }
   claim every offset: Size, byte: u8 {
     accounted(ledger, out, offset, byte) == accounted(old ledger, old out, offset, byte)
   }
@@ -169,6 +218,8 @@ fn release_scraps(
   spec earlier = out
   leftovers = ledger.release_before(horizon)
   for index, fragment in leftovers {
+    invariant earlier.is_prefix_of(out)
+      and every at in earlier.size..out.size { out[at].verdict is :scrap(_) }
     invariant every offset: Size, byte: u8 {
       emitted(out, offset, byte)
         == emitted(earlier, offset, byte) + copies(leftovers[..index], offset, byte)

@@ -502,3 +502,9 @@ test "a writer that pauses puts the lines in doubt, however many tears come befo
   records = untangle([last_words, log, "cents=100\n"], 1 << 20, refund)
   expect records.all(record => record.starts_with("(ambiguous)"))
 }
+
+test "two names that have the same hash don't pass for one another" {
+  (one, other) = ("36tCQmJoKZm", "9KGHCADNOHo")
+  expect untangle(["M {one} /{other}\n", "M {one} /{one}\n"], templates: `m M {writer} /{writer}`)
+    == ["(stray) M {one} /{other}", "m M {one} /{one}"]
+}
