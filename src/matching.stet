@@ -78,6 +78,11 @@ pub fn Progress.push(edit self, shapes: [Shape], byte: u8) -> Bool {
   count = @cursors.size
   if count == 1 {  // This is by far the commonest case, and has no duplicates to look for.
     cursor = @cursors[0]
+    if cursor.only_steps_over(shapes[cursor.shape], byte) {
+      @cursors[0].entered += 1
+      return true
+    }
+
     @cursors.clear()
     cursor.each_successor(shapes[cursor.shape], byte, next => @cursors.push(next))
     return @is_possible()
@@ -232,6 +237,16 @@ pub fn whole_match(shapes: [Shape], bytes: [u8]) -> Match? {
   var progress = Progress.new(shapes)
   if not progress.extend(shapes, bytes) { return none }
   progress.finished(shapes)
+}
+
+// Says whether the byte goes on with fixed text or a plain field that has a width, and isn't
+// counted.
+inline fn Cursor.only_steps_over(self, shape: Shape, byte: u8) -> Bool {
+  step = shape.steps.get(@entered) else return false
+  not step.starts_part
+    and step.role is :plain
+    and shape.measures is not :line
+    and step.class.has(byte)
 }
 
 inline fn Cursor.each_successor(self, shape: Shape, byte: u8, found: fn(Cursor)) {
