@@ -1,4 +1,6 @@
 // Turns the bytes of a log into messages and scraps. It uses no ports, and has no clock.
+part splitting
+
 import bytes { Bytes }
 import ./conformance
 import ./findings { Finding, Verdict }
@@ -71,6 +73,12 @@ pub fn Untangler.feed(edit self, chunk: [u8], edit out: List<Record>) {
   claim @ledger.end + @cutter.partial.size == old @ledger.end + input.size
   claim only_adds_sound(old out, out, @shapes) and @shapes == old @shapes
 
+  // All that it does follows from the lines.
+  spec cut = lines.cut(old @cutter.limit, old @cutter.partial, chunk)
+  spec start = (old self).stage(old out)
+  claim identical(after_lines(@shapes, start, cut.lines), some(@stage(out)))
+  claim @cutter.partial == cut.partial and @cutter.limit == old @cutter.limit
+
   proof lines.cutting_loses_nothing(@cutter.limit, @cutter.partial, chunk)
   complete = @cutter.feed(chunk)
   spec rest = @cutter.partial
@@ -78,6 +86,7 @@ pub fn Untangler.feed(edit self, chunk: [u8], edit out: List<Record>) {
     spec done = complete[..index].flat_map(each => each)
 
     invariant @ledger.end == old @ledger.end + done.size and @cutter.partial == rest
+    invariant identical(after_lines(@shapes, start, complete[..index]), some(@stage(out)))
     invariant only_adds_sound(old out, out, @shapes) and @shapes == old @shapes
     invariant every offset: Size, byte: u8 {
       accounted(@ledger, out, offset, byte)
@@ -85,7 +94,7 @@ pub fn Untangler.feed(edit self, chunk: [u8], edit out: List<Record>) {
           + Int(has_byte(old @ledger.end, done, offset, byte))
     }
 
-    @add_line(line, edit out)
+    add_line(@shapes, edit @ledger, edit @tangle, edit @hindsight, line, edit out)
   }
 }
 
@@ -111,9 +120,10 @@ pub fn Untangler.finish(edit self, edit out: List<Record>) {
 
   claim only_adds_sound(old out, out, @shapes) and @shapes == old @shapes
 
-  @add_line(@cutter.take_partial(), edit out)
+  add_line(@shapes, edit @ledger, edit @tangle, edit @hindsight, @cutter.take_partial(), edit out)
   @hindsight.give_up_before(@ledger.end)
-  @let_out(@tangle.finish(), edit out)
+  found = @tangle.finish()
+  let_out(@shapes, edit @ledger, edit @tangle, edit @hindsight, found, edit out)
   release_scraps(edit @ledger, @hindsight, @ledger.end, edit out)
 }
 
@@ -127,45 +137,61 @@ spec fn accounted(ledger: Ledger, records: [Record], offset: Int, byte: u8) -> I
   copies(ledger.held, offset, byte) + emitted(records, offset, byte)
 }
 
-fn Untangler.add_line(edit self, line: [u8], edit out: List<Record>) {
+// It isn't given the line cutter, so it can't depend on where a read ended.
+fn add_line(
+  shapes: [Shape],
+  edit ledger: Ledger,
+  edit tangle: Tangle,
+  edit hindsight: Hindsight,
+  line: [u8],
+  edit out: List<Record>,
+) {
   // Each byte of the line is accounted for once, at its own offset, and nothing else changes.
-  claim @ledger.end == old @ledger.end + line.size and @cutter == old @cutter
+  claim ledger.end == old ledger.end + line.size
   claim every offset: Size, byte: u8 {
-    accounted(@ledger, out, offset, byte)
-      == accounted(old @ledger, old out, offset, byte)
-        + Int(has_byte(old @ledger.end, line, offset, byte))
+    accounted(ledger, out, offset, byte)
+      == accounted(old ledger, old out, offset, byte)
+        + Int(has_byte(old ledger.end, line, offset, byte))
   }
 
-  claim only_adds_sound(old out, out, @shapes) and @shapes == old @shapes
+  claim only_adds_sound(old out, out, shapes)
 
   var at = 0
   while at < line.size {
-    invariant 0 <= at <= line.size and @ledger.end == old @ledger.end + at
-    invariant only_adds_sound(old out, out, @shapes) and @shapes == old @shapes
+    invariant 0 <= at <= line.size and ledger.end == old ledger.end + at
+    invariant only_adds_sound(old out, out, shapes)
 
-    bytes = line[at..at + pieces.first_size(@shapes, line[at..])]
-    piece = Piece(@shapes, @ledger.end, bytes)
-    @ledger.add(bytes)
-    @hindsight.add(@shapes, @tangle, piece)
-    @let_out(@tangle.add(@shapes, @ledger, piece), edit out)
+    bytes = line[at..at + pieces.first_size(shapes, line[at..])]
+    piece = Piece(shapes, ledger.end, bytes)
+    ledger.add(bytes)
+    hindsight.add(shapes, tangle, piece)
+    found = tangle.add(shapes, ledger, piece)
+    let_out(shapes, edit ledger, edit tangle, edit hindsight, found, edit out)
     at += bytes.size
   }
 }
 
 // Hands out what the tangle has found, what hindsight adds, and what neither has a use for.
-fn Untangler.let_out(edit self, take found: List<Frozen<Finding>>, edit out: List<Record>) {
-  claim @ledger.end == old @ledger.end and @cutter == old @cutter
+fn let_out(
+  shapes: [Shape],
+  edit ledger: Ledger,
+  edit tangle: Tangle,
+  edit hindsight: Hindsight,
+  take found: List<Frozen<Finding>>,
+  edit out: List<Record>,
+) {
+  claim ledger.end == old ledger.end
   claim every offset: Size, byte: u8 {
-    accounted(@ledger, out, offset, byte) == accounted(old @ledger, old out, offset, byte)
+    accounted(ledger, out, offset, byte) == accounted(old ledger, old out, offset, byte)
   }
 
-  claim only_adds_sound(old out, out, @shapes) and @shapes == old @shapes
+  claim only_adds_sound(old out, out, shapes)
 
-  screened = @hindsight.screen(@shapes, @ledger, @tangle, found)
-  release(edit @ledger, @shapes, screened, edit out)
-  added = @hindsight.catch_up(@shapes, @ledger, edit @tangle)
-  release(edit @ledger, @shapes, added, edit out)
-  release_scraps(edit @ledger, @hindsight, @hindsight.horizon(@tangle), edit out)
+  screened = hindsight.screen(shapes, ledger, tangle, found)
+  release(edit ledger, shapes, screened, edit out)
+  added = hindsight.catch_up(shapes, ledger, edit tangle)
+  release(edit ledger, shapes, added, edit out)
+  release_scraps(edit ledger, hindsight, hindsight.horizon(tangle), edit out)
 }
 
 // Hands out the bytes of each finding.
