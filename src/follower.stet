@@ -1,10 +1,11 @@
 // Reads a log's files as one stream, from where it last left off, and turns what's new into lines
 // of output.
 import io
+import ./ledger { Fragment, copies, has_byte }
 import ./lines { LineCutter }
 import ./log_files { LogFile, LogFolder, Moving }
 import ./marks { Mark, Rewritten }
-import ./output { Batch, Source }
+import ./output { Batch }
 import ./shapes { Shape }
 import ./untangler { Record, Untangler }
 
@@ -202,22 +203,51 @@ fn Follower.untangle(edit self, work: fn(edit Untangler, edit List<Record>)) {
 
 // Returns whether there was anything to read.
 fn Retired.read_late(edit self, file: io.File, edit batch: Batch) -> Bool {
-  var offset = @mark.size - @late.partial.size
+  size = @mark.size
   chunk = @mark.read_on(file)
-  for line in @late.feed(chunk) {
-    batch.add_late(line, Source { file: @mark.number, offset, length: line.size })
-    offset += line.size
-  }
+  for line in late_lines(edit @late, size, chunk) { batch.add_late(@mark.number, line) }
 
   not chunk.is_empty()
 }
 
+// Returns the lines that a chunk completes. It was read from offset `size` of its file.
+fn late_lines(edit late: LineCutter, size: Size, chunk: [u8]) -> List<Fragment> {
+  // Each byte is in one of them or in the unfinished line, at its own offset.
+  claim every offset: Size, byte: u8 {
+    copies(result, offset, byte)
+        + Int(has_byte(size + chunk.size - late.partial.size, late.partial, offset, byte))
+      == Int(has_byte(size - old late.partial.size, old late.partial + chunk, offset, byte))
+  }
+
+  proof lines.cutting_loses_nothing(late.limit, late.partial, chunk)
+  var start: Size = size - late.partial.size, fragments = List<Fragment>()
+  spec first = start
+  complete = late.feed(chunk)
+  for index, line in complete {
+    spec done = complete[..index].flat_map(each => each)
+
+    invariant start == first + done.size
+    invariant every offset: Size, byte: u8 {
+      copies(fragments, offset, byte) == Int(has_byte(first, done, offset, byte))
+    }
+
+    fragments.push(Fragment { start, bytes: line })
+    start += line.size
+  }
+
+  fragments
+}
+
 fn Retired.flush(edit self, edit batch: Batch) {
+  // The unfinished line comes out as the last bytes that were read.
+  claim @late.partial.is_empty() and Batch.add_late.calls.size == Int(old @late.partial.size > 0)
+  claim before Batch.add_late(_, file, fragment) {
+    file == old @mark.number
+      and fragment.bytes == old @late.partial
+      and fragment.start + fragment.bytes.size == old @mark.size
+  }
+
   rest = @late.take_partial()
   if rest.is_empty() { return }
-  batch.add_late(rest, Source {
-    file: @mark.number,
-    offset: @mark.size - rest.size,
-    length: rest.size,
-  })
+  batch.add_late(@mark.number, Fragment { start: @mark.size - rest.size, bytes: rest })
 }

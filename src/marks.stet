@@ -18,6 +18,8 @@ pub data Rewritten {}
 
 // Returns the file's next bytes, which are empty at its end.
 pub fn Mark.read_on(edit self, file: io.File) -> List<u8> {
+  claim if succeeds { @size == old @size + result.size } else { @size == old @size }
+
   // The tail is read again in the same call, so a file that has been emptied and has then grown
   // past the mark can't pass for the one that it was.
   unread = max(file.size() - @size, 0)

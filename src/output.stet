@@ -2,8 +2,8 @@
 import codec
 import json
 import ./findings { Reason }
-import ./ledger { Span }
-import ./untangler { Record }
+import ./ledger { Fragment, Span }
+import ./untangler { Record, text_of }
 
 // Lines that are ready to be added to the output files.
 pub data Batch { messages: Text = "", scraps: Text = "", files: Text = "" }
@@ -16,22 +16,48 @@ pub fn Batch.by_file(self) -> List<(Str, Str)> {
 // Some bytes of one log file. Files are numbered from 1, in the order that they were read.
 pub data Source { file: Size, offset: Size, length: Size }
 
+// Says whether the source has some bytes, and stops before the next file begins.
+pub spec fn Source.is_in_its_file(self, file_starts: [Size]) -> Bool {
+  1 <= @file <= file_starts.size
+    and @length > 0
+    and (@file == file_starts.size
+      or file_starts[@file - 1] + @offset + @length <= file_starts[@file])
+}
+
+// The offsets of the sources' bytes in the whole log, in order.
+pub spec fn offsets_of(sources: [Source], file_starts: [Size]) -> [Int] {
+  sources.flat_map(source => {
+    start = (file_starts.get(source.file - 1) else 0) + source.offset
+    range_list(start, start + source.length)
+  })
+}
+
+// Says whether the sources lead to just the fragments' bytes, in their order.
+pub spec fn lead_to(sources: [Source], fragments: [Fragment], file_starts: [Size]) -> Bool {
+  (every source in sources { source.is_in_its_file(file_starts) })
+    and offsets_of(sources, file_starts)
+      == fragments.flat_map(each => range_list(each.start, each.start + each.bytes.size))
+}
+
 // `file_starts` has the offset at which each log file begins.
 pub fn Batch.add_record(edit self, record: Record, file_starts: [Size]) {
-  var sources = List<Source>()
-  for fragment in record.fragments {
-    span = Span { start: fragment.start, end: fragment.start + fragment.bytes.size }
-    add_sources(edit sources, span, file_starts)
+  // It writes one line, with the record's bytes and the places that they came from.
+  claim add_line.calls.size == 1
+  claim before add_line(_, _, _, bytes, places) {
+    bytes == text_of(record.fragments) and lead_to(places, record.fragments, file_starts)
   }
 
+  sources = sources_of(record.fragments, file_starts)
   match record.verdict {
     :message(shape) => add_line(edit @messages, "shape", shape, record.bytes(), sources)
     :scrap(reason) => add_line(edit @scraps, "reason", reason.name, record.bytes(), sources)
   }
 }
 
-pub fn Batch.add_late(edit self, bytes: [u8], source: Source) {
-  add_line(edit @scraps, "reason", Reason.late.name, bytes, [source])
+// The fragment's offset is from the start of its own file.
+pub fn Batch.add_late(edit self, file: Size, fragment: Fragment) {
+  source = Source { file, offset: fragment.start, length: fragment.bytes.size }
+  add_line(edit @scraps, "reason", Reason.late.name, fragment.bytes, [source])
 }
 
 // Says what a file's number stands for. The name is the one that it had when it was first read.
@@ -44,10 +70,39 @@ pub fn Batch.add_gap(edit self, number: Size, size: Size) {
   @files.add("\{\"file\":{number},\"gone_after\":{size}}\n")
 }
 
+fn sources_of(fragments: [Fragment], file_starts: [Size]) -> List<Source> {
+  claim lead_to(result, fragments, file_starts)
+
+  var sources = List<Source>()
+  for at, fragment in fragments {
+    invariant lead_to(sources, fragments[..at], file_starts)
+
+    span = Span { start: fragment.start, end: fragment.start + fragment.bytes.size }
+    add_sources(edit sources, span, file_starts)
+  }
+
+  sources
+}
+
 // A span has a source in each file that it reaches into.
 fn add_sources(edit sources: List<Source>, span: Span, file_starts: [Size]) {
+  claim every source in sources {
+    (old sources).has(source) or source.is_in_its_file(file_starts)
+  }
+
+  claim offsets_of(sources, file_starts)
+    == offsets_of(old sources, file_starts) + range_list(span.start, span.end)
+
   var at = span.start
   while at < span.end {
+    invariant span.start <= at <= max(span.start, span.end)
+    invariant every source in sources {
+      (old sources).has(source) or source.is_in_its_file(file_starts)
+    }
+
+    invariant offsets_of(sources, file_starts)
+      == offsets_of(old sources, file_starts) + range_list(span.start, at)
+
     file = file_starts.partition_point(start => start <= at)
     end = min(span.end, file_starts.get(file) else span.end)
     sources.push(Source { file, offset: at - file_starts[file - 1], length: end - at })

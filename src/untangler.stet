@@ -100,6 +100,20 @@ pub fn Untangler.feed(edit self, chunk: [u8], edit out: List<Record>) {
 
 // Changes the settings. What's open was matched under the old ones, so it's decided first.
 pub fn Untangler.reconfigure(edit self, shapes: [Shape], window: Size, edit out: List<Record>) {
+  // Each byte is still accounted for once, at its own offset, or is in the unfinished line.
+  claim @ledger.end + @cutter.partial.size == old @ledger.end + old @cutter.partial.size
+  claim every offset: Size, byte: u8 {
+    accounted(@ledger, out, offset, byte)
+        + Int(has_byte(@ledger.end, @cutter.partial, offset, byte))
+      == accounted(old @ledger, old out, offset, byte)
+        + Int(has_byte(old @ledger.end, old @cutter.partial, offset, byte))
+  }
+
+  claim @shapes == shapes and (old out).is_prefix_of(out)
+  claim every at in old out.size..out.size {
+    out[at].is_sound(old @shapes) or out[at].is_sound(shapes)
+  }
+
   if shapes == @shapes and window == @cutter.limit { return }
 
   partial = @cutter.take_partial()
@@ -112,6 +126,7 @@ pub fn Untangler.reconfigure(edit self, shapes: [Shape], window: Size, edit out:
 pub fn Untangler.finish(edit self, edit out: List<Record>) {
   // Each byte that was held, or in the unfinished line, has come out once.
   claim @ledger.held.is_empty() and @cutter.partial.is_empty()
+  claim @ledger.end == old @ledger.end + old @cutter.partial.size
   claim every offset: Size, byte: u8 {
     emitted(out, offset, byte)
       == accounted(old @ledger, old out, offset, byte)
