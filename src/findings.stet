@@ -28,11 +28,47 @@ pub spec fn Finding.has_offset(self, offset: Int) -> Bool {
 
 pub fn Finding.is_bundle(self) -> Bool { not @companions.is_empty() }
 
+// Says whether the finding is this one, or has it as a companion.
+pub spec fn Finding.stands_for(self, one: Companion) -> Bool {
+  (@verdict == one.verdict and @spans == one.spans) or any companion in @companions {
+    companion.verdict == one.verdict and companion.spans == one.spans
+  }
+}
+
+pub spec fn includes(found: [Frozen<Finding>], one: Companion) -> Bool {
+  any each in found { each.stands_for(one) }
+}
+
+pub spec fn start_apart(found: [Frozen<Finding>]) -> Bool {
+  every a in found {
+    every b in found { a == b or a.spans.first()?.start != b.spans.first()?.start }
+  }
+}
+
 // Returns the earliest of the findings, with all the others as its companions.
 pub fn bundle(group: [Frozen<Finding>]) -> Frozen<Finding> {
+  // It makes up nothing, and it loses nothing unless two findings begin with the same byte.
+  claim every one: Companion {
+    if result.stands_for(one) { includes(group, one) }
+  }
+
+  claim every one: Companion {
+    if start_apart(group) and includes(group, one) { result.stands_for(one) }
+  }
+
   first = group.min_by(each => each.start()) else panic("there's nothing to bundle")
   var companions = List<Frozen<Companion>>()
-  for each in group {
+  for at, each in group {
+    spec so_far = Finding { verdict: first.verdict, spans: first.spans, companions }
+
+    invariant every one: Companion {
+      if so_far.stands_for(one) { includes(group, one) }
+    }
+
+    invariant every one: Companion {
+      if start_apart(group) and includes(group[..at], one) { so_far.stands_for(one) }
+    }
+
     if each.start() != first.start() {
       companions.push(Frozen.of(Companion { verdict: each.verdict, spans: each.spans }))
     }
@@ -45,15 +81,29 @@ pub fn bundle(group: [Frozen<Finding>]) -> Frozen<Finding> {
 
 // Makes each companion a finding again.
 pub fn unbundled(take found: List<Frozen<Finding>>) -> List<Frozen<Finding>> {
+  claim every each in result { each.companions.is_empty() }
+  claim every one: Companion { includes(result, one) == includes(old found, one) }
+
   if not found.any(each => each.is_bundle()) { return found }
 
   var all = List<Frozen<Finding>>()
-  for each in found {
-    all.push(single(each.verdict, each.spans))
-    for companion in each.companions { all.push(single(companion.verdict, companion.spans)) }
+  for at, each in found {
+    invariant every done in all { done.companions.is_empty() }
+    invariant every one: Companion { includes(all, one) == includes(found[..at], one) }
+
+    all.append(each.singles())
   }
 
   all.sort_by(each => each.end())
+  all
+}
+
+fn Finding.singles(self) -> List<Frozen<Finding>> {
+  claim every each in result { each.companions.is_empty() }
+  claim every one: Companion { includes(result, one) == @stands_for(one) }
+
+  var all: List<Frozen<Finding>> = [single(@verdict, @spans)]
+  for companion in @companions { all.push(single(companion.verdict, companion.spans)) }
   all
 }
 

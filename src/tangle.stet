@@ -1,7 +1,7 @@
 // Keeps the readings of the log that are still in the running, and lets out what they agree on.
 import bytes { Bytes }
 import ./cost { Cost, slack }
-import ./findings { Finding }
+import ./findings { Companion, Finding, includes }
 import ./ledger { Ledger, Span }
 import ./pieces { Piece }
 import ./reading { Outlook, Reading }
@@ -325,12 +325,26 @@ fn Tangle.decide_overdue(edit self, cutoff: Int) {
 // Gives up on what began before `cutoff`, and leaves one reading that stands for all the best.
 fn Tangle.collapse(edit self, cutoff: Int) {
   for edit each in @readings { each.expire(cutoff) }
-  keep_best(edit @readings)
+  @readings = [consensus(replace(edit @readings, []))]
+}
 
-  simplest = @readings.find_min_by(each => each.drafts.size) else panic("there's always a reading")
-  var survivor = @readings.remove(simplest)
-  for rival in @readings { survivor.absorb(rival) }
-  @readings = [survivor]
+fn consensus(take readings: List<Reading>) -> Reading {
+  claim every each in old readings {
+    if is_best(each, old readings) { finds_no_more(result, each) }
+  }
+
+  keep_best(edit readings)
+  simplest = readings.find_min_by(each => each.drafts.size) else panic("there's always a reading")
+  var survivor = readings.remove(simplest)
+  spec chosen = survivor
+  for at, rival in readings {
+    invariant finds_no_more(survivor, chosen)
+      and every done in readings[..at] { finds_no_more(survivor, done) }
+
+    survivor.absorb(rival)
+  }
+
+  survivor
 }
 
 fn Tangle.share_sequences(edit self) {
@@ -346,6 +360,10 @@ spec fn is_worse(one: Reading, other: Reading) -> Bool {
 spec fn is_best(one: Reading, readings: [Reading]) -> Bool {
   (every other in readings { one.cost.seams <= other.cost.seams })
     or (every other in readings { one.cost.rough_seams <= other.cost.rough_seams })
+}
+
+spec fn finds_no_more(one: Reading, other: Reading) -> Bool {
+  every finding in one.found { other.found.has(finding) }
 }
 
 fn least_cost(readings: [Reading]) -> Cost {
@@ -381,10 +399,28 @@ fn contenders(take readings: List<Reading>) -> List<Reading> {
 
 // Leaves one reading for each outlook, since nothing that comes later could choose among them.
 fn merged(take readings: List<Reading>) -> List<Reading> {
+  // For each of the best, one is left that finds no more than it does.
+  claim every each in old readings {
+    if is_best(each, old readings) {
+      any kept in result { finds_no_more(kept, each) }
+    }
+  }
+
   if readings.size == 1 { return readings }
 
   var kept = List<Reading>(), positions = Map<Outlook, Size>()
-  for each in take readings {
+  for index, each in take readings {
+    invariant every one in kept {
+      (any other in old readings { other.cost.seams <= one.cost.seams })
+        and (any other in old readings { other.cost.rough_seams <= one.cost.rough_seams })
+    }
+
+    invariant every done in (old readings)[..index] {
+      if is_best(done, old readings) {
+        any one in kept { covers(one, done) }
+      }
+    }
+
     at = positions.get_or_insert(each.outlook(), kept.size)
     if at == kept.size { kept.push(each) } else { merge(edit kept[at], each) }
   }
@@ -392,7 +428,18 @@ fn merged(take readings: List<Reading>) -> List<Reading> {
   kept
 }
 
+// Says whether one reading can stand for the other, which mustn't then be beaten by both measures.
+spec fn covers(one: Reading, other: Reading) -> Bool {
+  one.cost.seams <= other.cost.seams
+    and one.cost.rough_seams <= other.cost.rough_seams
+    and finds_no_more(one, other)
+}
+
 fn merge(edit kept: Reading, take rival: Reading) {
+  claim kept.cost == (old kept).cost.least((old rival).cost)
+  claim covers(kept, old rival) or is_worse(old rival, old kept)
+  claim covers(kept, old kept) or is_worse(old kept, old rival)
+
   // A finding survives only if each reading that isn't worse by both measures has it.
   claim every finding in kept.found {
     ((old kept).found.has(finding) or is_worse(old kept, old rival))
@@ -409,17 +456,44 @@ fn merge(edit kept: Reading, take rival: Reading) {
 // A reading is copied for each way of going on, so it can't keep a whole window's findings apart.
 // Those that the same readings have will all come out, or none will, so they can travel as one.
 fn bundle_findings(edit readings: List<Reading>) {
+  // No reading gains a finding that it didn't have.
+  claim gain_nothing(readings, old readings)
+
   longest = readings.max_by(each => each.found.size) else panic("there's always a reading")
   groups = longest.found.group_by(finding => readings.map(each => each.has_found(finding)))
   for is_holder, group in groups {
+    invariant gain_nothing(readings, old readings)
+
     if group.size == 1 { continue }
 
     bundle = findings.bundle(group)
     ends = Set.of(group.map(finding => finding.end()))
-    for at, edit each in readings {
+    for at in 0..readings.size {
+      invariant gain_nothing(readings, old readings)
+
       if not is_holder[at] { continue }
-      each.found.retain(finding => not ends.has(finding.end()))
-      each.add_finding(bundle)
+      prove every finding in group { (old readings)[at].found.has(finding) }
+      prove every one: Companion {
+        if bundle.stands_for(one) { includes((old readings)[at].found, one) }
+      }
+
+      put_bundle(edit readings[at], bundle, ends)
+    }
+  }
+}
+
+// Replaces the findings that have these ends.
+fn put_bundle(edit holder: Reading, bundle: Frozen<Finding>, ends: Set<Size>) {
+  claim every each in holder.found { each == bundle or (old holder).found.has(each) }
+
+  holder.found.retain(finding => not ends.has(finding.end()))
+  holder.add_finding(bundle)
+}
+
+spec fn gain_nothing(later: [Reading], earlier: [Reading]) -> Bool {
+  later.size == earlier.size and every at in 0..later.size {
+    every one: Companion {
+      if includes(later[at].found, one) { includes(earlier[at].found, one) }
     }
   }
 }
