@@ -49,6 +49,12 @@ pub proof fn state_reads_back(checkpoint: Checkpoint) {
 
 pub type Journal { folder: io.Folder, _lock: io.Lock, sizes: Map<Text, Size> = Map() }
 
+pub fn is_output_name(name: Str) -> Bool {
+  name == checkpoint_name
+    or name == receipt_name
+    or Batch {}.by_file().any(((own, _)) => own == name)
+}
+
 // Takes over a folder. The system releases its lock however this process ends.
 pub fn Journal.open(path: Path) -> Journal {
   // It will have a copy of the log, which may not be for everyone.

@@ -7,9 +7,8 @@ import io
 import sockets { SignalQueue }
 import unix { SignalKind }
 import ./follower { Follower, State }
-import ./journal { Journal }
+import ./journal { Journal, is_output_name }
 import ./log_files { LogFolder }
-import ./output { Batch }
 import ./shapes { Shape }
 import ./untangler { Untangler }
 import ./waiting { Waiter }
@@ -42,8 +41,7 @@ type Window = Int where 1 <= it <= 1 << 56
 fn run(options: Options, kinds: [Shape], signals: SignalQueue) -> SignalKind? {
   log = LogFolder { folder: options.folder.path(), name: options.name }
   var journal = Journal.open(options.out.path())
-  if Batch {}.by_file().any(((name, _)) => name == log.name)
-      and io.is_same_file(log.folder, options.out.path()) {
+  if is_output_name(log.name) and io.is_same_file(log.folder, options.out.path()) {
     fail error.other("the log can't be one of the output files")
   }
 

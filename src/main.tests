@@ -262,6 +262,16 @@ test "the log can't be the follower's own output" with scenarios {
   })
 }
 
+test "a log that has the name of any file in the output is left alone" with scenarios {
+  with_log("", () => {
+    name = each("messages.jsonl", "files.jsonl", "checkpoint", "checkpoint.done")
+    write_file("logs/{name}", "PAY a n=1\n")
+    outcome = run_command("--once --shapes shapes --out logs logs {name}")
+    expect read_file("logs/{name}") == "PAY a n=1\n"
+    expect outcome.exit_code == 1
+  })
+}
+
 test "a missing log is an error, unless it's being followed" with scenarios {
   with_log("", () => {
     remove_file("logs/log")
