@@ -7,6 +7,7 @@ import server/scenarios {
   CommandResult, becomes_true, main_host, start_command, wait, power_loss, read_file,
   read_file_bytes, remove_file, run_command, write_file,
 }
+import ./traffic { Cuts, troubled_log }
 
 const follow = "--shapes shapes --out out logs log"
 const command = "--once {follow}"
@@ -375,4 +376,109 @@ test "a power cut doesn't take back bytes that have been read" with scenarios {
     expect run_command(command) == CommandResult {}
     expect records_in("messages") == ["1:0+10 PAY a n=1", "1:10+10 PAY a n=2"]
   })
+}
+
+// Two writers die, and another is torn now and then. In a window of 200 bytes, the first death has
+// been noticed by line 24, while the second one's message is still open.
+fn log_with_deaths(from: Size, to: Size) -> Text {
+  var log = ""
+  for line in from..to {
+    if line is 1 | 18 { log.add("PAY dead{line} ") }
+    log.add(if line % 10 == 5 { "PAY b PAY a{line} n=1\nn=7\n" } else { "PAY a{line} n=1\n" })
+  }
+
+  log
+}
+
+test "whatever fails while a stretch is being read again, the output is that of one run"
+    with scenarios {
+  set_time_limit(120s)
+  with_log(log_with_deaths(0, 24), () => {
+    expect run_command("--window 200 {command}") == CommandResult {}
+
+    // Only the second reading can have let line 1 out, and those from 18 on are still held.
+    expect records_in("messages").has("1:21+11 PAY a1 n=1") and records_in("messages").size == 16
+    rename("logs/log", "logs/log.1")
+    write_file("logs/log", log_with_deaths(24, 50))
+    last = "--window 200 --grace 0s {each("--once", "--finish")}"
+    _ = simulate(() => run_command("{last} {follow}"))
+
+    expect run_command("{last} {follow}") == CommandResult {}
+    expect run_command("{last} --shapes shapes --out whole logs log") == CommandResult {}
+    power_loss()
+    expect records_in("messages").size == 45 and read_file("out/files.jsonl")?.lines().size == 2
+    for name in ["messages", "scraps"] {
+      expect read_file("out/{name}.jsonl") == read_file("whole/{name}.jsonl")
+    }
+  })
+}
+
+type Event = write(u8) | write_late(u8) | rotate | run | finish | change_window | cut_power
+type Events = List<Event> where it.size <= 20
+
+// Expects the output to have each byte of these files once, beside its own place.
+fn expect_each_byte_once(files: [Text]) {
+  var counts = files.map(text => List.filled(text.size, 0))
+  for line in (
+    (read_file("out/messages.jsonl") else "") + (read_file("out/scraps.jsonl") else "")
+  ).lines() {
+    var text = ""
+    record = json.parse(line)
+    for source in record.at("sources").items() {
+      (file, from) = (source.at("file").int() - 1, source.at("offset").int())
+      to = from + source.at("length").int()
+      text.add(files[file][from..to])
+      for at in from..to { counts[file][at] += 1 }
+    }
+
+    expect record.at("text").text() == text
+  }
+
+  expect counts == files.map(text => List.filled(text.size, 1))
+}
+
+test "through any rotations, late writes and restarts, each byte of each file comes out once" (
+  cuts: Cuts,
+  events: Events,
+  seed: u32,
+) with scenarios {
+  set_time_limit(120s)
+  (format, log) = troubled_log(:json, cuts, 150, seed)
+  with_log(log[..30], () => {
+    write_file("shapes", format.template())
+    var files: List<Text> = [log[..30]], written = 30, window = 600
+    for event in events + [:finish] {
+      count = files.size
+      match event {
+        :write(size) | :write_late(size) => {
+          text = log[written..].first_bytes(Int(size) + 1)
+          age = Int(event is :write_late(_) and count > 1)
+          append(name_at(age), text)
+          files[count - 1 - age].add(text)
+          written += text.size
+        }
+        :rotate => {
+          for age in reverse 0..count { rename(name_at(age), name_at(age + 1)) }
+          files.push(log[written..written + 20])
+          write_file("logs/log", files[count])
+          written += 20
+        }
+        :change_window => window = 700 - window
+        :run | :finish | :cut_power => {
+          mode = if event is :finish { "--finish" } else { "--once" }
+          expect run_command("{mode} --window {window} {follow}") == CommandResult {}
+          if event is :cut_power { power_loss() }
+        }
+      }
+    }
+
+    expect_each_byte_once(files)
+    for age in 0..files.size {
+      expect read_file(name_at(age).display()) == files[files.size - 1 - age]
+    }
+  })
+}
+
+fn name_at(age: Size) -> Path {
+  if age == 0 { "logs/log" } else { "logs/log.{age}" }
 }
