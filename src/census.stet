@@ -175,7 +175,10 @@ fn Census.count_misfit(edit self, shapes: [Shape], piece: Piece) {
     }
   }
 
-  is_junk = has_newline and @junk_at is not none
+  // Other junk doesn't make junk of what ends as a message does, or a writer that had finished
+  // would be taken for dead.
+  is_junk = has_newline
+    and (@junk_at == piece.start or (@junk_at is not none and piece.ends_in_junk(shapes)))
   if has_header or not is_junk { @guessed_at = piece.end() }
   if has_header and (not has_newline or (is_junk and not @open.is_empty())) {
     stops: List<Progress> = [Progress.of_longest_prefix(shapes, piece.bytes)]

@@ -17,6 +17,12 @@ pub fn Piece.new(shapes: [Shape], start: Size, bytes: [u8]) -> Piece {
 
 pub fn Piece.end(self) -> Size { @start + @bytes.size }
 
+// Says whether it ends with a newline, after a byte that no message can have there.
+pub fn Piece.ends_in_junk(self, shapes: [Shape]) -> Bool {
+  [.., last, '\n'] = @bytes else return false
+  not shapes.any(shape => shape.steps[shape.steps.size - 2].class.has(last))
+}
+
 // Returns the size of the line's first piece.
 pub fn first_size(shapes: [Shape], line: [u8]) -> Size {
   require line.size > 0

@@ -2,6 +2,17 @@
 import ./matching { Progress, Resumption }
 import ./pieces { Piece }
 import ./shapes { Shape }
+import ./sharing
+
+const junk_owners = 4  // how many unknown messages are offered a line before it's called junk
+
+// Says whether the piece is a line that has no header, and that no messages could share out.
+pub fn is_junk(shapes: [Shape], piece: Piece) -> Bool {
+  if piece.header_size > 0 or not piece.ends_in_junk(shapes) { return false }
+
+  anywhere = Progress.at_each(shapes, (_, _) => true)
+  sharing.find(shapes, piece, List.filled(junk_owners, anywhere)) is none
+}
 
 // Says whether the piece breaks off or goes on in the middle of a word, as `"cen` does. It has to
 // be a beginning, an ending or one of each, and no cut between fields may explain it too. Digits

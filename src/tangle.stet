@@ -38,11 +38,11 @@ data LostTrack {
   unmarked_count: Int = 0,  // more that may have begun since then, without a whole header
 }
 
-fn LostTrack.count(edit self, piece: Piece, unmarked_count: Size, window: Size) {
+fn LostTrack.count(edit self, shapes: [Shape], piece: Piece, unmarked_count: Size, window: Size) {
   @unmarked_count += unmarked_count
   @whole_lines = if piece.whole is none { 0 } else { @whole_lines + 1 }
   if piece.header_size > 0 { @open_count += 1 }
-  if piece.bytes.ends_with("\n") { @open_count -= 1 }
+  if piece.bytes.ends_with("\n") and not signs.is_junk(shapes, piece) { @open_count -= 1 }
 
   // Messages that have stayed open for a whole window will never end.
   @fewest_open = min(@fewest_open, @open_count)
@@ -216,7 +216,7 @@ fn Tangle.watch_for_rough_cuts(edit self, shapes: [Shape], piece: Piece) {
   }
 
   edit forgotten = @forgotten else return
-  forgotten.count(piece, piece.count_unmarked(shapes), @window)
+  forgotten.count(shapes, piece, piece.count_unmarked(shapes), @window)
   if forgotten.have_all_ended() { @forgotten = none }
 }
 
@@ -292,7 +292,7 @@ fn Tangle.lose_track(edit self, open_count: Size) {
 fn Tangle.wait_for_calm(edit self, shapes: [Shape], piece: Piece) {
   (is_rough_log, has_sign) = (@is_rough_log(), @tears_since_sign is not none)
   edit lost = @lost_track else return
-  lost.count(piece, if is_rough_log { 0 } else { piece.count_unmarked(shapes) }, @window)
+  lost.count(shapes, piece, if is_rough_log { 0 } else { piece.count_unmarked(shapes) }, @window)
 
   needed = if is_rough_log or has_sign {
     calm_lines_if_rough

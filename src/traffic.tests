@@ -9,8 +9,10 @@ pub data Traffic {
   cuts: Cuts,
   messages: Size,
   writers: Size = 4,
+  first_name: Size = 0,
   percent_torn: Int = 10,
-  percent_junk: Int = 0,     // of the writes, which are then followed by a line of junk
+  percent_junk: Int = 0,  // of the writes, which are then followed by a line of junk
+  has_junk_in_midline: Bool = true,
   percent_dying: Int = 0,    // of the writes that stop in midline
   percent_pausing: Int = 0,  // of those too
   pause: Size = 0,           // how many bytes the others write meanwhile
@@ -36,7 +38,8 @@ const junk_lines: List<Text> = ["!! out of memory\n", "  at handle (gateway.js:1
 
 pub fn Traffic.history(self, format: Format, edit rng: random.Rng) -> History {
   var history = History {}, begun = 0, next_name = @writers
-  var writers = List.filled_by(@writers, name => Writer { name, seq: rng.below(200) })
+  var writers =
+    List.filled_by(@writers, at => Writer { name: @first_name + at, seq: rng.below(200) })
   while begun < @messages or writers.any(each => each.is_in_midline()) {
     edit writer = writers[rng.below(@writers)]
     if begun < @messages and history.log.size < writer.wakes_at {
@@ -58,7 +61,10 @@ pub fn Traffic.history(self, format: Format, edit rng: random.Rng) -> History {
       if @cuts is not :in_blocks or writer.total % block_size == 0 { break }
     }
 
-    if rng.below(100) < @percent_junk { history.log.add(junk_lines[rng.below(junk_lines.size)]) }
+    if rng.below(100) < @percent_junk and (@has_junk_in_midline or history.log.ends_with("\n")) {
+      history.log.add(junk_lines[rng.below(junk_lines.size)])
+    }
+
     if not writer.is_in_midline() { continue }
 
     if rng.below(100) < @percent_pausing { writer.wakes_at = history.log.size + @pause }

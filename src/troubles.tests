@@ -4,7 +4,7 @@ import random
 import ./formats { Format, Layout, separators }
 import ./shapes
 import ./templates
-import ./traffic { Cuts, troubled_log }
+import ./traffic { Cuts, History, Traffic, troubled_log }
 import ./untangler { Record, Untangler }
 
 // With the two short windows, the second reading runs beside the first.
@@ -90,4 +90,70 @@ test "every byte comes out once, even if the settings change or a run finishes i
 
   subject.finish(edit out)
   expect_each_byte_once(log, out)
+}
+
+// Free text would take the junk for its own, so those layouts are left out.
+test "lines of junk among writers that stop between fields never lead to a wrong message" (
+  seed: u32,
+) {
+  set_time_limit(120s)
+  var rng = random.new(seed)
+  for layout in [Layout.labeled, :json, :timed, :bracketed, :sealed] {
+    format = Format(layout, rng.below(separators.size))
+    traffic = Traffic {
+      cuts: :between_fields,
+      messages: 12,
+      writers: 3,
+      percent_torn: 35,
+      percent_junk: 20,
+      has_junk_in_midline: false,
+    }
+
+    history = traffic.history(format, edit rng)
+    expect format.messages_in(history.log).all(found => history.has_written(found))
+  }
+}
+
+// Returns the messages that nobody wrote, among those that have a byte from `offset` on.
+fn wrong_messages(history: History, format: Format, offset: Size) -> List<Text> {
+  records_of(history.log, format, :short)
+    .filter(
+      each => each.verdict is :message(_) and each.fragments.any(part => part.start >= offset)
+    )
+    .map(each => each.bytes().utf8_lossy())
+    .filter(text => not history.has_written(text))
+}
+
+const disturbed = Traffic {
+  cuts: :between_fields,
+  messages: 40,
+  writers: 3,
+  percent_torn: 20,
+  percent_junk: 8,
+  percent_pausing: 15,
+  pause: Window.short.size,
+}
+
+// They can give a wrong message while they last, and test/figures.py limits how often.
+test "junk in midline, and pauses beyond the window, do no harm after two windows of whole lines" (
+  layout: Layout,
+  seed: u32,
+) {
+  set_time_limit(120s)
+  var rng = random.new(seed)
+  format = Format(layout, rng.below(separators.size))
+  var log = disturbed.history(format, edit rng).log
+  calm_at = log.size + 2 * Window.short.size
+  while log.size < calm_at { log.add(format.compose(98, log.size, edit rng).text) }
+
+  // These are new writers, since a jump in an old one's numbers would be a trouble of its own.
+  later = Traffic {
+    cuts: :between_fields,
+    messages: 10,
+    writers: 3,
+    percent_torn: 35,
+    first_name: 4,
+  }.history(format, edit rng)
+
+  expect wrong_messages(History { ..later, log: log + later.log }, format, log.size).is_empty()
 }

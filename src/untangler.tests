@@ -508,3 +508,25 @@ test "two names that have the same hash don't pass for one another" {
   expect untangle(["M {one} /{other}\n", "M {one} /{one}\n"], templates: `m M {writer} /{writer}`)
     == ["(stray) M {one} /{other}", "m M {one} /{one}"]
 }
+
+test "earlier junk doesn't make a writer that finishes seem dead" {
+  writes: [Str] = [
+    "REFUND gw0 #55 order=",
+    "REFUND gw1 #168 order=0eec7752 cents=62714\n",
+    "!! out of memory\n",
+    "REFUND gw2 #188 order=79cf6f28 cents=46574\n",
+    "REFUND gw1",
+    "622188de",
+    " #169 order=e4f81698 cents=40827\n",
+    " cents=41913\n",
+  ]
+  expect not messages(untangle(writes, templates: refund)).any(record => record.contains("#169"))
+}
+
+test "after giving up, it doesn't count a line of junk as an ending" {
+  beginnings = List.filled_by(12, index => "BARE w{index} ").join("")
+  ends = List.filled_by(11, index => "n={index}\n").join("")
+  writes: [Str] = [beginnings, ends, "oops!\n", "BARE x ", "n=11\n", "n=12\n", "BARE y n=13\n"]
+  expect messages(untangle(writes, templates: `bare BARE {word} n={digits}`))
+    == ["bare BARE y n=13"]
+}
