@@ -28,6 +28,9 @@ const calm_lines_if_rough = 8
 // What looks like the start of a header may be none, so it isn't waited for as long either.
 const calm_lines_if_unmarked = 32
 
+// Junk ends no message, but it also makes strays, which leave more messages seeming open than are.
+const calm_lines_if_junk = 8
+
 // Fragments of the messages that were open when it lost track are still to come, and could be taken
 // for parts of new ones. So until each header has had its newline, it only counts those.
 data LostTrack {
@@ -36,23 +39,25 @@ data LostTrack {
   counted_from: Size,
   whole_lines: Size = 0,
   unmarked_count: Int = 0,  // more that may have begun since then, without a whole header
+  junk_count: Int = 0,      // newlines since then that were counted, but ended only junk
 }
 
 fn LostTrack.count(edit self, shapes: [Shape], piece: Piece, unmarked_count: Size, window: Size) {
   @unmarked_count += unmarked_count
   @whole_lines = if piece.whole is none { 0 } else { @whole_lines + 1 }
   if piece.header_size > 0 { @open_count += 1 }
-  if piece.bytes.ends_with("\n") and not signs.is_junk(shapes, piece) { @open_count -= 1 }
+  if piece.bytes.ends_with("\n") { @open_count -= 1 }
+  if signs.is_junk(shapes, piece) { @junk_count += 1 }
 
   // Messages that have stayed open for a whole window will never end.
   @fewest_open = min(@fewest_open, @open_count)
   if piece.end() - @counted_from > window {
     @open_count -= @fewest_open
-    (@fewest_open, @unmarked_count, @counted_from) = (@open_count, 0, piece.end())
+    (@fewest_open, @unmarked_count, @junk_count, @counted_from) = (@open_count, 0, 0, piece.end())
   }
 }
 
-fn LostTrack.have_all_ended(self) -> Bool { @open_count + @unmarked_count <= 0 }
+fn LostTrack.have_all_ended(self) -> Bool { @open_count + @unmarked_count + @junk_count <= 0 }
 
 pub type Tangle {
   pub readonly window: Size,  // how many bytes of log may pass before something has to be decided
@@ -296,6 +301,8 @@ fn Tangle.wait_for_calm(edit self, shapes: [Shape], piece: Piece) {
 
   needed = if is_rough_log or has_sign {
     calm_lines_if_rough
+  } else if lost.open_count + lost.unmarked_count <= 0 {
+    calm_lines_if_junk
   } else if lost.open_count <= 0 {
     calm_lines_if_unmarked
   } else {
