@@ -17,7 +17,7 @@ SPEC.md is a brief, so these are my decisions. The owner may want others.
    too, as with `LOG {writer} {text}`. Rule 3 wins there.
 4. **Should a field be doubted if it holds the start of a header?** Today it isn't, or a writer
    named PAY1 or a memo that ends in a time would spoil a clean log. So a writer that stops short of
-   its header's end can get those bytes into another's name or memo, and README.md says how often.
+   its header's end can get those bytes into another's name or memo, though seldom.
 5. **What does a shape look like?** One template for each kind of message, in a file. A message is
    one line, and begins with a header of fixed width. Each writer has its own sequence numbers.
 6. **May the output be rotated?** Not today. It's refused if its size isn't what the checkpoint says.
@@ -26,6 +26,13 @@ SPEC.md is a brief, so these are my decisions. The owner may want others.
    starts again in hindsight, from where the live writers had finished. Those lines come out late.
 8. **Is a dead writer's message open?** Yes, for a window. So one cut inside a field in that time
    makes cuts beside punctuation unsafe for the rest of it.
+9. **Should a line with a header and no shape count as an open message?** It may be a beginning that
+   junk landed on. Today it doesn't put whole lines in doubt, or each message of an unlisted kind
+   would hold up the log for a window. So **rule 3 can break when junk lands in midline.** README.md
+   says how often.
+10. **May a writer's numbers jump?** The spec has them as evidence, so a reading with a jump isn't as
+    good as one without. If the message that jumps is torn, a wrong one can come out. Ignoring the
+    numbers would stop that, and would also lose the repairs that they make.
 
 ## Rules that must always hold
 1. Every byte of the log comes out exactly once, in a message or in a scrap.
@@ -51,6 +58,7 @@ SPEC.md is a brief, so these are my decisions. The owner may want others.
   begin a whole message itself. So text that quotes a header usually makes scraps.
 - If open beginnings have no more than a header, and are the same bytes, the newest goes on first.
   So a message may be given the offsets of another writer's copy of its header.
+- A message that fails the last check of its shape is a `stray`.
 - A line that fits several shapes has the first. A length or a number has to fit in 64 bits.
 - Junk that happens to fit the only open message is taken as part of it. So is the start of a
   header, if it fits the field that it lands in. Otherwise it begins a message.
@@ -58,7 +66,8 @@ SPEC.md is a brief, so these are my decisions. The owner may want others.
 - While dozens of whole lines are in doubt at once, sequence numbers don't help to choose.
 - After it gives up, all is `too_tangled` until every header has had its newline, or 256 lines in a
   row are whole. That's 8 lines if the writers are being cut off inside fields, and 32 if all that
-  may still be open stopped short of a header's end.
+  may still be open stopped short of a header's end. It's also 8 if only the newlines of junk would
+  make up the count.
 - While a busy log keeps being torn inside fields, a seam between fields counts like any other. That
   lasts until such tears have stopped.
 - A line that's longer than the window is cut into scraps of that size.
@@ -74,4 +83,6 @@ SPEC.md is a brief, so these are my decisions. The owner may want others.
 - The log is synced as it's read, so that a power cut can't take back bytes that are in the output.
 - After a stop in the middle of a write, the last batch of output is cut off and written again, the
   same as before.
+- A checkpoint from before they had checksums still opens, and damage to it may go unnoticed.
+- The log can't have the name of a file that the follower writes, if it's in the output folder.
 - Only one follower can use an output folder. If it makes the folder, only its user can read it.

@@ -63,7 +63,8 @@ a width, so it can include a timestamp such as `{digits:2}:{digits:2}`.
 | scraps.jsonl | scrap, with a `reason` in place of the shape |
 | files.jsonl | log file, with the number that sources use, and the name and inode that it had |
 
-Bytes that aren't UTF-8 come as `base64` in place of `text`. The folder also has the checkpoint.
+Bytes that aren't UTF-8 come as `base64` in place of `text`. The folder also has the checkpoint,
+which is refused if it's damaged.
 
 | Reason | The bytes |
 |-|-|
@@ -114,20 +115,6 @@ live one goes into neither, and a writer that pauses and then finishes still put
   still be lost. Junk can do that, and so can a header that's swallowed by free text, or a fragment
   of a message with free text that was cut several times.
 
-Each row is one run of 50,000 messages from four simulated writers, with 5% cut between fields.
-`json` is given below, and `memo` has a `{text}` in place of its order, and no header cut short.
-
-| Shape | Each is cut | Deaths | Torn ones repaired | Whole ones kept | Wrong texts |
-|-|-|-:|-:|-:|-:|
-| json | once | 0 | 39% | 94.1% | 0 |
-| json | once | 5 | 36% | 94.3% | 0 |
-| json | once | 100 | 19% | 94.0% | 0 |
-| json | up to 3 times | 5 | 19% | 88.0% | 0 |
-| memo | once | 0 | 28% | 91.9% | 0 |
-| memo | once | 5 | 15% | 92.2% | 0 |
-| memo | up to 3 times | 0 | 15% | 85.6% | 0 |
-| memo | up to 3 times | 5 | 12% | 84.9% | 0 |
-
 ### When writers buffer
 
 Once the log has shown a cut inside a field, whole lines are believed more readily, until no message
@@ -141,45 +128,63 @@ after 8 whole lines.
 - A name or a memo that's written by itself can pass for such a broken word, if it happens to fit.
 - What was lost before the first sign stays lost, and cuts inside fields can give wrong messages.
 
-Each row is one run of 30,000 messages, written 4,096 bytes at a time.
+### Junk, and jumps in numbers
 
-| Shape | Writers | Torn ones repaired | Whole ones kept | Wrong texts |
-|-|-:|-:|-:|-:|
-| json | 8 | 97% | 100.0% | 2 |
-| memo | 4 | 44% | 99.9% | 29 |
+A line of junk is a `stray`. It can still lead to a wrong message if it fits an open message, as it
+does any free text. So can junk that lands in midline, since the fragments before it are lost with
+it, and a later one may then seem to fit only one message. A jump or a restart in a writer's numbers
+counts against the true reading, so if that message is torn, a wrong one can win. All these are rare,
+but a seal doesn't rule them out.
 
 ### How much is repaired
 
 That depends on the shapes. It helps most to *seal* a message, as the example's `pay` does: declare
-its length, and end it with its writer and number again. The other two shapes here are
+its length, and end it with its writer and number again. `refund` is the example's too, and the
+other shapes here are
 
     json   {{"gw":"{writer}","seq":{seq},"order":"{hex:8}","cents":{digits}}}
     timed  {digits:2}:{digits:2}:{digits:2} [{writer}] #{seq} cents={digits}
+    memo   {{"gw":"{writer}","seq":{seq},"cents":{digits},"memo":"{text}"}}
+    loose  PAY {word} cents={digits} memo={text}
 
-Each row is a single run of 20,000 messages from three simulated writers, with 8% of them torn, or
-2 to 4% by buffers. The figures in this section for cuts inside fields were measured without the
-rule for buffered writers, which keeps more, and can give more wrong texts.
+Each row is a single run of 10,000 messages from three simulated writers. They cut 8% of them up to
+three times, or else write 4,096 bytes at a time. Only `refund` is cut between fields where the start
+of its header could pass for part of a name, and that goes wrong too seldom to show here.
+[test/figures.py](test/figures.py) prints this table, and fails if a row gets worse.
 
-| Shape | The writers are cut off | Torn ones repaired | Whole ones kept | Wrong texts |
-|-|-|-:|-:|-:|
-| sealed | between fields | 85% | 99% | 0 |
-| | at any byte | 92% | over 99% | 0 |
-| | when a buffer fills | 96% | over 99% | 0 |
-| json | between fields | 31% | 90% | 0 |
-| | at any byte | 85% | 99% | 3 |
-| | when a buffer fills | 87% | 98% | 14 |
-| timed | between fields | 29% | 88% | 0 |
-| | at any byte | 80% | 98% | 54 |
-| | when a buffer fills | 71% | 98% | 35 |
-
-- Of 100,000 messages from four writers, with 5% of them cut once between fields, none came out
-  wrong as json or timed. With the example's `refund`, 3 did, and none if no header was cut short.
-- With eight writers, one sealed message was wrong, and the other shapes were much as above. But
-  about half of the json and timed ones became scraps if they were cut between fields.
-- With cuts inside fields, and free text that has no length or ending, up to 4 in 1,000 were wrong,
-  and with no writer or number either, 7 in 1,000.
-- With 43% of the sealed messages torn at any byte, 19 were wrong, and 25% became scraps. Between
-  fields, none were wrong, and 86% became scraps.
+| Shape | The writers are cut off | With | Torn ones repaired | Whole ones kept | Wrong texts |
+|-|-|-|-:|-:|-:|
+| sealed | between fields | | 83% | 99.2% | 0 |
+| sealed | at any byte | | 93% | 99.9% | 0 |
+| sealed | when a buffer fills | | 93% | 100.0% | 0 |
+| json | between fields | | 33% | 91.8% | 0 |
+| json | at any byte | | 88% | 99.6% | 8 |
+| json | when a buffer fills | | 91% | 100.0% | 6 |
+| timed | between fields | | 41% | 92.9% | 0 |
+| timed | at any byte | | 82% | 99.8% | 11 |
+| timed | when a buffer fills | | 46% | 82.0% | 5 |
+| memo | between fields | | 22% | 89.9% | 0 |
+| memo | at any byte | | 82% | 99.4% | 13 |
+| memo | when a buffer fills | | 43% | 97.5% | 7 |
+| loose | between fields | | 8% | 80.0% | 0 |
+| loose | at any byte | | 69% | 98.2% | 27 |
+| loose | when a buffer fills | | 24% | 100.0% | 26 |
+| refund | between fields | 20% cut | 24% | 80.8% | 0 |
+| json | between fields | 8 writers | 12% | 59.7% | 0 |
+| json | when a buffer fills | 8 writers | 94% | 100.0% | 0 |
+| sealed | between fields | 40% cut | 67% | 95.4% | 0 |
+| sealed | at any byte | 40% cut | 61% | 82.4% | 4 |
+| json | between fields | 5 deaths | 26% | 91.6% | 0 |
+| json | between fields | 50 deaths | 11% | 90.9% | 1 |
+| memo | between fields | 5 deaths | 19% | 89.7% | 0 |
+| json | between fields | 5 deaths, 100 lines of junk | 24% | 91.6% | 0 |
+| sealed | between fields | 500 lines of junk | 77% | 98.8% | 0 |
+| json | between fields | 500 lines of junk | 26% | 89.4% | 0 |
+| memo | between fields | 500 lines of junk | 21% | 85.3% | 0 |
+| json | between fields | 2000 lines of junk, 20% cut | 17% | 74.3% | 4 |
+| json | between fields | 50 pauses beyond the window | 30% | 92.7% | 0 |
+| json | between fields | 500 jumps in numbers | 34% | 92.4% | 0 |
+| json | between fields | 2000 jumps in numbers, 20% cut | 29% | 85.3% | 2 |
 
 It reads over 10 MB/s of whole lines, and about 1 MB/s if some are torn between fields. While lines
 wait for a writer that died, that can fall to 100 KB/s, and with cuts inside fields or very many
