@@ -130,8 +130,6 @@ fn read_field(
 
   var size: Size = 0
   while size < text.size {
-    invariant size <= text.size and every byte in text[..size] { step.class.has(byte) }
-
     if (size > 0 or step.class is :any_byte)
         and rest.first()?.class.has(text[size]) == true
         and known.with_field(step.role, text[..size]) is some(next)

@@ -62,10 +62,6 @@ pub fn bundle(group: [Frozen<Finding>]) -> Frozen<Finding> {
     spec so_far = Finding { verdict: first.verdict, spans: first.spans, companions }
 
     invariant every one: Companion {
-      if so_far.stands_for(one) { includes(group, one) }
-    }
-
-    invariant every one: Companion {
       if start_apart(group) and includes(group[..at], one) { so_far.stands_for(one) }
     }
 
@@ -88,7 +84,6 @@ pub fn unbundled(take found: List<Frozen<Finding>>) -> List<Frozen<Finding>> {
 
   var all = List<Frozen<Finding>>()
   for at, each in found {
-    invariant every done in all { done.companions.is_empty() }
     invariant every one: Companion { includes(all, one) == includes(found[..at], one) }
 
     all.append(each.singles())

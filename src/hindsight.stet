@@ -238,8 +238,6 @@ fn Stretch.read_to(
 
   var messages = List<Frozen<Finding>>()
   while @unread.first() is some(next) and @ledger.end + next.bytes.size <= offset {
-    invariant @tangle.window == old @tangle.window and identical(@sequences, old @sequences)
-    invariant is_sorted_by_start(@dead_ahead.items())
     invariant every dead in (old self).dead() { @remembers(dead, @tangle.spent.horizon) }
     invariant every finding in messages { (old self).may_let_out(shapes, waiting, finding) }
 
@@ -258,6 +256,8 @@ fn Stretch.read_to(
     }
 
     prove every dead in (old self).dead() { @remembers(dead, earlier) }
+
+    // So each dead beginning that's near a finding has been buried, and hasn't been dropped yet.
     prove every finding in found {
       every dead in (old self).dead() {
         if is_in_reach(dead, finding, @tangle.window) { @dead_behind.items().has(dead) }
@@ -287,8 +287,6 @@ fn is_in_order(beginnings: Deque<Beginning>) -> Bool {
   claim if result { is_sorted_by_start(beginnings.items()) }
 
   for at in 1..beginnings.size {
-    invariant is_sorted_by_start(beginnings.items()[..min(at, beginnings.size)])
-
     if beginnings[at - 1].start > beginnings[at].start { return false }
   }
 
@@ -300,13 +298,7 @@ fn drop_before(edit beginnings: Deque<Beginning>, cutoff: Int) {
     beginnings.items().has(each) or each.start < cutoff
   }
 
-  while beginnings.first() is some(oldest) and oldest.start < cutoff {
-    invariant every each in (old beginnings).items() {
-      beginnings.items().has(each) or each.start < cutoff
-    }
-
-    _ = beginnings.pop_front()
-  }
+  while beginnings.first() is some(oldest) and oldest.start < cutoff { _ = beginnings.pop_front() }
 }
 
 fn Stretch.bury_dead(edit self) {
@@ -317,10 +309,6 @@ fn Stretch.bury_dead(edit self) {
   claim @tangle.spent.horizon >= old @tangle.spent.horizon
 
   while @dead_ahead.first() is some(dead) and dead.start < @ledger.end {
-    invariant is_sorted_by_start(@dead_ahead.items()) and @dead() == (old self).dead()
-    invariant @tangle.window == old @tangle.window and @tangle.end == old @tangle.end
-    invariant @tangle.spent.horizon >= old @tangle.spent.horizon
-
     @tangle.forget(dead.start)
     @dead_behind.push_back(dead)
     @dead_count += 1

@@ -74,9 +74,7 @@ fn sources_of(fragments: [Fragment], file_starts: [Size]) -> List<Source> {
   claim lead_to(result, fragments, file_starts)
 
   var sources = List<Source>()
-  for at, fragment in fragments {
-    invariant lead_to(sources, fragments[..at], file_starts)
-
+  for fragment in fragments {
     span = Span { start: fragment.start, end: fragment.start + fragment.bytes.size }
     add_sources(edit sources, span, file_starts)
   }
@@ -96,9 +94,6 @@ fn add_sources(edit sources: List<Source>, span: Span, file_starts: [Size]) {
   var at = span.start
   while at < span.end {
     invariant span.start <= at <= max(span.start, span.end)
-    invariant every source in sources {
-      (old sources).has(source) or source.is_in_its_file(file_starts)
-    }
 
     invariant offsets_of(sources, file_starts)
       == offsets_of(old sources, file_starts) + range_list(span.start, at)

@@ -35,15 +35,7 @@ pub fn Spent.add_all(edit self, found: [Frozen<Finding>], end: Size) {
     @has(offset) == ((old self).has(offset) or any finding in found { finding.has_offset(offset) })
   }
 
-  for at, finding in found {
-    invariant every done in found[..at] { (old self).allows(done, end) }
-    invariant every offset: Size {
-      @has(offset)
-        == ((old self).has(offset) or any done in found[..at] { done.has_offset(offset) })
-    }
-
-    @add_finding(finding, end)
-  }
+  for finding in found { @add_finding(finding, end) }
 }
 
 fn Spent.add_finding(edit self, finding: Finding, end: Size) {
@@ -53,7 +45,6 @@ fn Spent.add_finding(edit self, finding: Finding, end: Size) {
   }
 
   for at, span in finding.spans {
-    invariant every done in finding.spans[..at] { (old self).allows_span(done, end) }
     invariant every offset: Size {
       @has(offset)
         == ((old self).has(offset)

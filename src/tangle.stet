@@ -469,20 +469,13 @@ fn bundle_findings(edit readings: List<Reading>) {
   longest = readings.max_by(each => each.found.size) else panic("there's always a reading")
   groups = longest.found.group_by(finding => readings.map(each => each.has_found(finding)))
   for is_holder, group in groups {
-    invariant gain_nothing(readings, old readings)
-
     if group.size == 1 { continue }
 
     bundle = findings.bundle(group)
     ends = Set.of(group.map(finding => finding.end()))
     for at in 0..readings.size {
-      invariant gain_nothing(readings, old readings)
-
       if not is_holder[at] { continue }
       prove every finding in group { (old readings)[at].found.has(finding) }
-      prove every one: Companion {
-        if bundle.stands_for(one) { includes((old readings)[at].found, one) }
-      }
 
       put_bundle(edit readings[at], bundle, ends)
     }

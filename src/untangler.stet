@@ -87,7 +87,6 @@ pub fn Untangler.feed(edit self, chunk: [u8], edit out: List<Record>) {
 
     invariant @ledger.end == old @ledger.end + done.size and @cutter.partial == rest
     invariant identical(after_lines(@shapes, start, complete[..index]), some(@stage(out)))
-    invariant only_adds_sound(old out, out, @shapes) and @shapes == old @shapes
     invariant every offset: Size, byte: u8 {
       accounted(@ledger, out, offset, byte)
         == accounted(old @ledger, old out, offset, byte)
@@ -174,7 +173,6 @@ fn add_line(
   var at = 0
   while at < line.size {
     invariant 0 <= at <= line.size and ledger.end == old ledger.end + at
-    invariant only_adds_sound(old out, out, shapes)
 
     bytes = line[at..at + pieces.first_size(shapes, line[at..])]
     piece = Piece(shapes, ledger.end, bytes)
@@ -218,11 +216,6 @@ fn release(edit ledger: Ledger, shapes: [Shape], found: [Frozen<Finding>], edit 
   }
 
   for finding in found {
-    invariant only_adds_sound(old out, out, shapes)
-    invariant every offset: Size, byte: u8 {
-      accounted(ledger, out, offset, byte) == accounted(old ledger, old out, offset, byte)
-    }
-
     out.push(checked(shapes, Record {
       verdict: finding.verdict,
       fragments: ledger.release_all(finding.spans),
