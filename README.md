@@ -194,25 +194,50 @@ read twice, which can halve those speeds.
 ## What's proved, and what's tested
 
 Proved, for the calls that return:
-- Each byte that's fed to the matcher is either still held or in exactly one record, unchanged and
-  at its own offset, and finishing leaves none held. That the matcher never asks for a byte twice
-  is checked on every call.
-- However the reads are split, they're cut into the same lines.
-- Each step that compares readings is cautious: dropping those that are behind keeps all the best,
-  merging two equally good ones keeps only what both found, and what's let out is in every one.
+- **Each byte once.** Each byte that's fed to the matcher is either still held or in exactly one
+  record, unchanged and at its own offset, even across a change of shapes. Finishing leaves none
+  held. Late bytes are cut into lines in the same way.
+- **Offsets.** The sources beside a record lead to its bytes in order, and none runs into the next
+  file, given the offsets at which the files begin.
+- **Split reads.** Two reads give the same records, and leave the same state, as one read of both.
+  A saved state reads back equal to what it was.
+- **Caution.** Dropping the readings that are behind keeps all the best. Merging or collapsing
+  readings leaves one that finds no more than each best one did, bundling makes up no finding, and
+  what's let out is in every reading. These are proofs of the steps, and not of their order.
+- **Dead and forgotten writers.** The second reading lets out only messages, and no torn one with a
+  later fragment that fits a beginning taken for dead within a window of it. After giving up, the
+  first reading lets out none with a later fragment that fits a beginning which the census still has
+  open from before, unless the log is being cut inside fields. The only other messages of its own
+  that it drops are those whose bytes are no longer held.
 - A commit adds no output until its checkpoint has been saved.
+
+Checked on every call:
+- **Shapes.** Each message is checked against the shape that it names, and is a `stray` if it fails.
+  It's proved that no message skips the check, and that one which passes has the shape's fields in
+  order, the declared length, and the same writer and number throughout.
+- Neither reading finds a byte twice, or one that it had given up, and no byte is handed out twice.
+  Either would stop the program. That's meant to leave the other reading as the only reason why a
+  finding's bytes can be gone, which isn't itself proved.
 
 Only tested:
 - That nothing is guessed from start to finish, since that also depends on which readings the search
   finds. Writers that are only cut off between fields never got a wrong message, in generated trials
   with every separator, JSON and times, and in every interleaving of three messages. Those trials
   leave out the starts of headers that could pass for part of a field.
-- That whole lines are believed after a writer dies, and that the lines which wait for one message
-  are bundled and let out together correctly.
-- Which beginnings are taken for dead, and what counts as a sign of a cut inside a field.
-- That messages have their shapes, and that the same lines give the same records.
-- Turning records into JSON and offsets into places in files, late bytes, and a change of shapes.
-- Rotation, restarts, kills, power cuts and failing disks, on a simulated machine. test/live.py
-  tries rotations and kills with real writers, and compares the output with that of a single run.
+- That lines of junk give no wrong message if the shape has no `{text}`. Junk in midline, and pauses
+  beyond the window, can give one, and are tested to do no harm after two windows of whole lines.
+  The table above limits the wrong texts from those, and from deaths, jumps and other cuts.
+- That anything is repaired or believed at all, since the proofs would allow nothing but scraps. The
+  table has floors, and other tests expect the whole lines after a writer dies.
+- Which beginnings are taken for dead, whether a fragment fits one, and what counts as a sign of a
+  cut inside a field.
+- Reading the templates, which bytes a field may hold, and that the check accepts every message that
+  has a shape. Those and the matcher are compared with a separate model.
+- Reading the files, noting where each begins, and writing records as JSON.
+- That a restart changes nothing, in generated logs whose state is saved and loaded as they're read,
+  and that a damaged checkpoint is refused.
+- Rotation, restarts, kills, power cuts and failing disks, on a simulated machine, and also while a
+  second reading is under way. test/live.py tries rotations and kills with real writers, and
+  compares the output with that of a single run.
 
 The runtime keeps it from writing anywhere but the output folder.
