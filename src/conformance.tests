@@ -85,3 +85,7 @@ test "fields that could end anywhere don't make the check slow" {
   run = "a.".repeat(20_000)
   expect check(kinds, "m", "M {run}!.a.a.a.a;\n") and not check(kinds, "m", "M {run}!\n")
 }
+
+test "a field that led nowhere for one writer's name is tried again for another" {
+  expect verdicts(`m M {text} {writer} {text} /{writer}`, "M x a b c /b\n") == [true, true, true]
+}
