@@ -25,6 +25,14 @@ test "writers that stop between fields never get a message that none of them wro
   seed: u32,
 ) {
   set_time_limit(120s)
+  expect_no_guess(layout, count, seed)
+}
+
+test "four writers never get such a message when one's amount lands after another's order" {
+  expect_no_guess(:labeled, 4, 327679)
+}
+
+fn expect_no_guess(layout: Layout, count: Size, seed: Int) {
   var rng = random.new(seed)
   format = Format(layout, rng.below(separators.size))
   var written = List<Text>(), queues = List.filled_by(count, _ => Deque<Text>())

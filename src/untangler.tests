@@ -530,3 +530,19 @@ test "after giving up, it doesn't count a line of junk as an ending" {
   expect messages(untangle(writes, templates: `bare BARE {word} n={digits}`))
     == ["bare BARE y n=13"]
 }
+
+test "a number that's written by itself, just after an order, doesn't pass for a cut in the order" {
+  writes: [Str] = [
+    `{"gw":"gw0","seq":109,"order":"fc138475","cents":`,
+    `{"gw":"gw1","seq":13,"order":"be9ceb3c`,
+    "7117",
+    `","cents":21440}` + "\n",
+    `{"gw":"gw2","seq":10,"order":"8981ff46",`,
+    `{"gw":"gw3","seq":69,"order":"22d0b04f",`,
+    `"cents":28795}` + "\n",
+    `"cents":59494}` + "\n",
+    "}\n",
+  ]
+  records = messages(untangle(writes, templates: json_refund))
+  expect not records.any(record => record.contains("gw2") or record.contains("gw3"))
+}
