@@ -125,7 +125,8 @@ after 8 whole lines.
 
 - While it has given up, and for a window after that, a cut only shows if it breaks a word of fixed
   text, or a field with a width after a letter. Digits could be another writer's number.
-- A name or a memo that's written by itself can pass for such a broken word, if it happens to fit.
+- A name that's written by itself, or a fragment that begins with a memo, can pass for such a broken
+  word if it happens to fit.
 - What was lost before the first sign stays lost, and cuts inside fields can give wrong messages.
 
 ### Junk, and jumps in numbers

@@ -16,16 +16,23 @@ pub fn is_junk(shapes: [Shape], piece: Piece) -> Bool {
 
 // Says whether the piece breaks off or goes on in the middle of a word, as `"cen` does. It has to
 // be a beginning, an ending or one of each, and no cut between fields may explain it too. Digits
-// show nothing, since they could be all of another writer's number.
+// show nothing, since they could be all of another writer's number, even between the two.
 pub fn shows_rough_cut(shapes: [Shape], piece: Piece) -> Bool {
   if piece.whole is not none { return false }
 
   anywhere = Progress.at_each(shapes, is_telling_start)
   var beginning = Progress(shapes), has_broken_word = false
+  var may_be_after_number = false  // since the beginning was between fields
   var smooth_ending = Progress.impossible(), rough_ending = Progress.impossible()
   for byte in piece.bytes {
     _ = smooth_ending.push(shapes, byte)
     _ = rough_ending.push(shapes, byte)
+    if may_be_after_number and anywhere.resumed(shapes, byte, :between_fields) is some(start) {
+      smooth_ending.include(start)
+    }
+
+    may_be_after_number =
+      byte.is_digit() and (may_be_after_number or beginning.is_between_fields(shapes))
     if not beginning.is_possible() { continue }
 
     for how in Resumption.all {
