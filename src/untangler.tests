@@ -546,3 +546,10 @@ test "a number that's written by itself, just after an order, doesn't pass for a
   records = messages(untangle(writes, templates: json_refund))
   expect not records.any(record => record.contains("gw2") or record.contains("gw3"))
 }
+
+test "amounts aren't guessed when one of the two writers has skipped a number" {
+  earlier = "REFUND gw1 #6 order=523303f5 cents=1\n"
+  (one, other) = ("REFUND gw1 #8 order=0000cafe ", "REFUND gw2 #32 order=0000beef ")
+  records = untangle([earlier, one, other, "cents=99\n", "cents=5000\n"], templates: refund)
+  expect messages(records) == ["refund {earlier.trim()}"]
+}
