@@ -19,6 +19,37 @@ test "two writers that stop at the same place are never given each other's endin
   }
 }
 
+// What a writer's number is, after its last message's.
+table Numbering | previous: Size? | seq: Size {
+  first         | none            | 70
+  next          | 40              | 41
+  skipping      | 40              | 45
+  restarting    | 150             | 1
+}
+
+test "two writers are never given each other's endings because their numbers skip or restart" {
+  set_time_limit(120s)
+  (format, numberings) = (Format(each(Layout.all), 0), [each(Numbering.all), each(Numbering.all)])
+  var rng = random.new(1), earlier = List<Text>(), torn = List<Message>()
+  for writer, numbering in numberings {
+    // The second writer's numbers are far from the first's, so that neither can pass for the other.
+    base = writer * 7000
+    if numbering.previous is some(seq) {
+      earlier.push(format.compose(writer, base + seq, edit rng).text)
+    }
+
+    torn.push(format.compose(writer, base + numbering.seq, edit rng))
+  }
+
+  (one, other) = (torn[0], torn[1])
+  for index in 0..min(one.stops.size, other.stops.size) {
+    (a, b) = (one.stops[index], other.stops[index])
+    tangle = "{one.text[..a]}{other.text[..b]}{one.text[a..]}{other.text[b..]}"
+    found = format.messages_in(earlier.join("") + tangle)
+    expect found.filter(text => not (earlier + [one.text, other.text]).has(text)) == []
+  }
+}
+
 test "writers that stop between fields never get a message that none of them wrote" (
   layout: Layout,
   count: WriterCount,
