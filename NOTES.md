@@ -31,8 +31,9 @@ SPEC.md is a brief, so these are my decisions. The owner may want others.
    would hold up the log for a window. So **rule 3 can break when junk lands in midline.** README.md
    says how often.
 10. **May a writer's numbers jump?** The spec has them as evidence, so a reading with a jump isn't as
-    good as one without. If the message that jumps is torn, a wrong one can come out. Ignoring the
-    numbers would stop that, and would also lose the repairs that they make.
+    good as one without. If the message that jumps is torn, and can be read without the jump, **a wrong
+    one can come out.** Ignoring the numbers would stop that, and would also lose the repairs that
+    they make. A message whose shape has no `{seq}` isn't expected to use up a number.
 
 ## Rules that must always hold
 1. Every byte of the log comes out exactly once, in a message or in a scrap.

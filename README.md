@@ -134,8 +134,9 @@ after 8 whole lines.
 A line of junk is a `stray`. It can still lead to a wrong message if it fits an open message, as it
 does any free text. So can junk that lands in midline, since the fragments before it are lost with
 it, and a later one may then seem to fit only one message. A jump or a restart in a writer's numbers
-counts against the true reading, so if that message is torn, a wrong one can win. All these are rare,
-but a seal doesn't rule them out.
+counts against the true reading. So if that message is torn, a wrong reading can win if it does
+without the jump, as by moving a digit from one writer's name to another's number. One can also win
+if two jumps come before it has shown one. All these are rare, but a seal doesn't rule them out.
 
 ### How much is repaired
 
@@ -158,34 +159,35 @@ of its header could pass for part of a name, and that goes wrong too seldom to s
 | sealed | between fields | | 83% | 99.2% | 0 |
 | sealed | at any byte | | 93% | 99.9% | 0 |
 | sealed | when a buffer fills | | 93% | 100.0% | 0 |
-| json | between fields | | 33% | 91.8% | 0 |
-| json | at any byte | | 88% | 99.6% | 8 |
+| json | between fields | | 32% | 91.4% | 0 |
+| json | at any byte | | 89% | 99.7% | 8 |
 | json | when a buffer fills | | 91% | 100.0% | 6 |
-| timed | between fields | | 41% | 92.9% | 0 |
+| timed | between fields | | 39% | 92.2% | 0 |
 | timed | at any byte | | 82% | 99.8% | 11 |
-| timed | when a buffer fills | | 46% | 82.0% | 5 |
-| memo | between fields | | 22% | 89.9% | 0 |
+| timed | when a buffer fills | | 47% | 82.0% | 5 |
+| memo | between fields | | 22% | 89.6% | 0 |
 | memo | at any byte | | 82% | 99.4% | 13 |
 | memo | when a buffer fills | | 43% | 97.5% | 7 |
 | loose | between fields | | 8% | 80.0% | 0 |
 | loose | at any byte | | 69% | 98.2% | 27 |
 | loose | when a buffer fills | | 24% | 100.0% | 26 |
-| refund | between fields | 20% cut | 24% | 80.8% | 0 |
-| json | between fields | 8 writers | 12% | 59.7% | 0 |
+| refund | between fields | 20% cut | 22% | 78.9% | 0 |
+| json | between fields | 8 writers | 10% | 57.0% | 0 |
 | json | when a buffer fills | 8 writers | 94% | 100.0% | 0 |
 | sealed | between fields | 40% cut | 67% | 95.4% | 0 |
 | sealed | at any byte | 40% cut | 61% | 82.4% | 4 |
-| json | between fields | 5 deaths | 26% | 91.6% | 0 |
-| json | between fields | 50 deaths | 11% | 90.9% | 1 |
-| memo | between fields | 5 deaths | 19% | 89.7% | 0 |
-| json | between fields | 5 deaths, 100 lines of junk | 24% | 91.6% | 0 |
+| json | between fields | 5 deaths | 25% | 91.1% | 0 |
+| json | between fields | 50 deaths | 11% | 90.5% | 1 |
+| memo | between fields | 5 deaths | 18% | 89.2% | 0 |
+| json | between fields | 5 deaths, 100 lines of junk | 23% | 91.1% | 0 |
 | sealed | between fields | 500 lines of junk | 77% | 98.8% | 0 |
-| json | between fields | 500 lines of junk | 26% | 89.4% | 0 |
-| memo | between fields | 500 lines of junk | 21% | 85.3% | 0 |
-| json | between fields | 2000 lines of junk, 20% cut | 17% | 74.3% | 4 |
-| json | between fields | 50 pauses beyond the window | 30% | 92.7% | 0 |
-| json | between fields | 500 jumps in numbers | 34% | 92.4% | 0 |
-| json | between fields | 2000 jumps in numbers, 20% cut | 29% | 85.3% | 2 |
+| json | between fields | 500 lines of junk | 25% | 89.0% | 0 |
+| memo | between fields | 500 lines of junk | 20% | 85.6% | 0 |
+| json | between fields | 2000 lines of junk, 20% cut | 16% | 72.8% | 4 |
+| json | between fields | 50 pauses beyond the window | 29% | 92.4% | 0 |
+| json | between fields | 500 jumps in numbers | 29% | 91.0% | 0 |
+| json | between fields | 2000 jumps in numbers, 20% cut | 22% | 81.1% | 0 |
+| memo | between fields | 2000 jumps in numbers, 20% cut | 16% | 75.6% | 0 |
 
 It reads over 10 MB/s of whole lines, and about 1 MB/s if some are torn between fields. While lines
 wait for a writer that died, that can fall to 100 KB/s, and with cuts inside fields or very many

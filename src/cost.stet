@@ -7,6 +7,7 @@
 pub data Cost {
   seams: Int = 0,        // all hidden seams
   rough_seams: Int = 0,  // only those that aren't between fields, in both messages
+  gaps: Int = 0,         // in sequence numbers, which are also charged to both of those
 }
 
 // What else a reading may have to suppose, and how many seams that's worth by both measures.
@@ -23,15 +24,22 @@ pub const slack = 1
 pub fn Cost.charge(edit self, oddity: Oddity) {
   @seams += oddity.weight
   @rough_seams += oddity.weight
+  if oddity is :sequence_gap { @gaps += 1 }
 }
 
 // The lower of the two by each measure.
 pub fn Cost.least(self, other: Cost) -> Cost {
-  Cost { seams: min(@seams, other.seams), rough_seams: min(@rough_seams, other.rough_seams) }
+  Cost {
+    seams: min(@seams, other.seams),
+    rough_seams: min(@rough_seams, other.rough_seams),
+    gaps: min(@gaps, other.gaps),
+  }
 }
 
-// Only the first measure gets the margin. With none, this says that `other` isn't better by both
-// measures.
+// With no margin, this says that `other` isn't better by both measures. The second measure only
+// gets one for a gap, which is charged when its message ends: a rival that still has the message
+// open may have the same gap to pay for.
 pub fn Cost.is_within(self, margin: Int, other: Cost) -> Bool {
-  @seams <= other.seams + margin or @rough_seams <= other.rough_seams
+  rough_margin = if @gaps > other.gaps { margin } else { 0 }
+  @seams <= other.seams + margin or @rough_seams <= other.rough_seams + rough_margin
 }

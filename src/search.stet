@@ -209,7 +209,7 @@ fn Search.allows_smooth_seams(self) -> Bool { @smooth_places is not :nowhere }
 fn Search.can_afford_seam(self, cost: Cost, is_smooth: Bool) -> Bool {
   if not @allows_seams { return false }
   least = @least else return true
-  after = Cost { seams: cost.seams + 1, rough_seams: cost.rough_seams + Int(not is_smooth) }
+  after = Cost { ..cost, seams: cost.seams + 1, rough_seams: cost.rough_seams + Int(not is_smooth) }
   after.is_within(slack, least)
 }
 

@@ -443,7 +443,8 @@ spec fn covers(one: Reading, other: Reading) -> Bool {
 }
 
 fn merge(edit kept: Reading, take rival: Reading) {
-  claim kept.cost == (old kept).cost.least((old rival).cost)
+  spec least = (old kept).cost.least((old rival).cost)
+  claim kept.cost.seams == least.seams and kept.cost.rough_seams == least.rough_seams
   claim covers(kept, old rival) or is_worse(old rival, old kept)
   claim covers(kept, old kept) or is_worse(old kept, old rival)
 

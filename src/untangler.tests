@@ -190,8 +190,12 @@ test "a writer that restarts has abandoned its open message" {
 }
 
 test "a gap in the sequence numbers loses nothing" {
-  expect untangle(["TICK a #1 n=1\n", "TICK a #5 n", "BARE b n=1\n", "=2\n"]).last()
-    == "tick TICK a #5 n|=2"
+  start = "TICK a #1 n=1\nTICK a #{each(2, 5)} n"
+  expect untangle([start, "NOTE b len=0 \n", "=2\n"]).last() == "tick {start.lines()[1]}|=2"
+
+  // Nor does it settle who wrote which amount.
+  expect untangle([start, "BARE b n=1\n", "=2\n"])[1..]
+    .all(record => record.starts_with("(ambiguous)"))
 }
 
 test "with too many readings it gives up, until every open message has ended" {

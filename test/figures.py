@@ -61,7 +61,7 @@ ROWS = [
     Row("json", BETWEEN, 31, 91, 0),
     Row("json", ANYWHERE, 86, 99, 10),
     Row("json", BUFFERS, 89, 99, 8),
-    Row("timed", BETWEEN, 39, 92, 0),
+    Row("timed", BETWEEN, 37, 92, 0),
     Row("timed", ANYWHERE, 80, 99, 14),
     Row("timed", BUFFERS, 44, 81, 7),
     Row("memo", BETWEEN, 20, 89, 0),
@@ -70,8 +70,8 @@ ROWS = [
     Row("loose", BETWEEN, 6, 79, 0),
     Row("loose", ANYWHERE, 67, 97, 34),
     Row("loose", BUFFERS, 22, 99, 33),
-    Row("refund", BETWEEN, 22, 80, 0, percent_torn=20),
-    Row("json", BETWEEN, 10, 59, 0, writers=8),
+    Row("refund", BETWEEN, 20, 78, 0, percent_torn=20),
+    Row("json", BETWEEN, 9, 56, 0, writers=8),
     Row("json", BUFFERS, 92, 99, 0, writers=8),
     Row("sealed", BETWEEN, 65, 94, 0, percent_torn=40),
     Row("sealed", ANYWHERE, 59, 81, 5, percent_torn=40),
@@ -82,10 +82,11 @@ ROWS = [
     Row("sealed", BETWEEN, 75, 98, 0, junk=500),
     Row("json", BETWEEN, 24, 88, 0, junk=500),
     Row("memo", BETWEEN, 19, 84, 0, junk=500),
-    Row("json", BETWEEN, 15, 73, 5, junk=2000, percent_torn=20),
+    Row("json", BETWEEN, 15, 72, 5, junk=2000, percent_torn=20),
     Row("json", BETWEEN, 28, 92, 0, pauses=50),
-    Row("json", BETWEEN, 32, 91, 0, jumps=500),
-    Row("json", BETWEEN, 27, 84, 3, jumps=2000, percent_torn=20),
+    Row("json", BETWEEN, 27, 90, 0, jumps=500),
+    Row("json", BETWEEN, 20, 80, 0, jumps=2000, percent_torn=20),
+    Row("memo", BETWEEN, 14, 74, 0, jumps=2000, percent_torn=20),
 ]
 
 
