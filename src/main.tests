@@ -25,6 +25,12 @@ fn rename(from: Path, to: Path) {
   main_host().run_function(() => io.rename(from, to) catch e { panic("{e}") })
 }
 
+// Moves each of the log's `count` files up by one, and begins a new one.
+fn rotate(count: Size, text: Str) {
+  for age in reverse 0..count { rename(name_at(age), name_at(age + 1)) }
+  write_file("logs/log", text)
+}
+
 // Empties a file and writes to it, without giving it a new inode.
 fn overwrite(path: Path, text: Str) {
   main_host().run_function(() => {
@@ -51,6 +57,11 @@ fn records_in(name: Str) -> List<Text> {
 
     places + record.at("text").text().trim_suffix("\n")
   })
+}
+
+fn texts_in(name: Str) -> List<Text> {
+  (read_file("out/{name}.jsonl") else "").lines()
+    .map(line => copy json.parse(line).at("text").text())
 }
 
 test "messages and scraps go to their own files, with their offsets" with scenarios {
@@ -238,6 +249,33 @@ test "what's added to a file after it has been left behind is a scrap" with scen
     expect run_command(command) == CommandResult {}
     expect records_in("messages") == ["1:0+10 PAY a n=1", "2:0+10 PAY a n=1"]
     expect records_in("scraps") == ["1:10+10 PAY b n=9", "1:20+2 PA"]
+  })
+}
+
+test "what's added to a file that was rotated while it was empty is a scrap" with scenarios {
+  with_log("PAY a n=1\nPAY a n=", () => {
+    write_file("logs/log.1", "")
+    expect run_command(command) == CommandResult {}
+    append("logs/log.1", "PAY b n=7\n")
+    expect run_command(command) == CommandResult {}
+    expect records_in("scraps") == ["2:0+10 PAY b n=7"]
+
+    rotate(2, "2\n")
+    expect run_command("--finish {command}") == CommandResult {}
+    expect records_in("messages") == ["1:0+10 PAY a n=1", "1:10+8 3:0+2 PAY a n=2"]
+  })
+}
+
+test "an old file that's uncompressed again repeats no message" with scenarios {
+  with_log("PAY a n=2\n", () => {
+    write_file("logs/log.1", "PAY a n=1\n")
+    expect run_command(command) == CommandResult {}
+    remove_file("logs/log.1")
+    expect run_command(command) == CommandResult {}
+    write_file("logs/log.1", "PAY a n=1\n")
+    rotate(2, "PAY a n=3\n")
+    expect run_command(command) == CommandResult {}
+    expect texts_in("messages") == ["PAY a n=1\n", "PAY a n=2\n", "PAY a n=3\n"]
   })
 }
 
@@ -458,9 +496,8 @@ test "through any rotations, late writes and restarts, each byte of each file co
           written += text.size
         }
         :rotate => {
-          for age in reverse 0..count { rename(name_at(age), name_at(age + 1)) }
           files.push(log[written..written + 20])
-          write_file("logs/log", files[count])
+          rotate(count, files[count])
           written += 20
         }
         :change_window => window = 700 - window
