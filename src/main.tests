@@ -519,3 +519,78 @@ test "through any rotations, late writes and restarts, each byte of each file co
 fn name_at(age: Size) -> Path {
   if age == 0 { "logs/log" } else { "logs/log.{age}" }
 }
+
+// What can happen to a log's folder. Files are only compressed, or written to late, once the
+// follower has left them behind.
+type Chore = write | write_late(u8) | rotate | compress | uncompress | run
+type Chores = List<Chore> where it.size <= 16
+
+// The files are listed oldest first.
+type Upkeep {
+  files: List<Text>,
+  compressed: List<Text> = [],
+  left_behind: Size = 0,  // how many of the files
+  timely: List<Text> = [],
+  late: List<Text> = [],
+  may_repeat_scraps: Bool = false,
+}
+
+fn Upkeep.add_line(edit self, at: Size, line: Str) {
+  append(name_at(@files.size - 1 - at), line)
+  @files[at].add(line)
+}
+
+fn Upkeep.run(edit self) {
+  expect run_command("--grace 0s {command}") == CommandResult {}
+  @left_behind = @files.find_last_where(text => not text.is_empty()) else 0
+}
+
+fn Upkeep.apply(edit self, chore: Chore) {
+  line = "PAY a n={100 + @timely.size + @late.size}\n"
+  match chore {
+    :write => {
+      @add_line(@files.size - 1, line)
+      @timely.push(line)
+    }
+    :write_late(choice) => if @left_behind > 0 {
+      @add_line(Int(choice) % @left_behind, line)
+      @late.push(line)
+    }
+    :rotate => {
+      rotate(@files.size, "")
+      @files.push("")
+    }
+    :compress => if @left_behind > 0 {
+      @run()
+      remove_file(name_at(@files.size - 1).display())
+      @compressed.push(@files.remove(0))
+      @left_behind -= 1
+    }
+    :uncompress => if @compressed.pop() is some(text) {
+      write_file(name_at(@files.size).display(), text)
+      @files.insert(0, text)
+      @left_behind += 1
+      @may_repeat_scraps = true
+    }
+    :run => @run()
+  }
+}
+
+test "whatever is done to the folder, the messages are the lines written in time, once and in order" (
+  chores: Chores,
+) with scenarios {
+  set_time_limit(120s)
+  with_log("", () => {
+    var upkeep = Upkeep { files: [""] }
+    for chore in [Chore.rotate, :write, :rotate, :write, :run] + chores + [:run] {
+      upkeep.apply(chore)
+    }
+
+    expect texts_in("messages") == upkeep.timely
+    if upkeep.may_repeat_scraps {
+      expect upkeep.late.all(line => texts_in("scraps").has(line))
+    } else {
+      expect texts_in("scraps").sorted() == upkeep.late
+    }
+  })
+}
