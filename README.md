@@ -72,7 +72,7 @@ which is refused if it's damaged.
 | `unfinished` | begin a message whose end never came |
 | `stray` | fit no shape and no open message |
 | `too_tangled` | came while there were too many possibilities to follow |
-| `late` | were added to a rotated file after it had been left behind |
+| `late` | turned up in a rotated file after the follower had gone past it |
 
 ## How it decides
 

@@ -19,7 +19,10 @@ pub data State {
   file_starts: List<Size> = [],  // each file's offset in the stream
   current: Mark? = none,
   retired: List<Retired> = [],
+  last_number: Size = 0,  // of a file that has no place in the stream
 }
+
+fn State.next_number(self) -> Size { max(@file_starts.size, @last_number) + 1 }
 
 // A file that the stream has moved on from. Whatever is added to it now has no place in the stream.
 pub data Retired { mark: Mark, late: LineCutter }
@@ -80,12 +83,15 @@ fn Follower.try_round(edit self) -> Outcome {
   // Each file is taken off this list when it's recognized.
   var unread = @log.files(inodes)
   has_late_bytes = @check_retired(edit unread)
-  is_live = @find_current(edit unread)
+  if @file is none { @open_current(unread) }
   if @read_current() or has_late_bytes { return :more }
-  if is_live { return :caught_up }
 
-  next =
-    unread.first_where(file => file.kind is not :renamed and file.size > 0) else return :caught_up
+  if @place_in(unread) is some(at) {
+    if @retire_older(unread[..at], is_live: unread[at].kind is :live) { return :more }
+    unread.remove_range(0, at + 1)
+  }
+
+  next = unread.first_where(file => file.has_log_bytes()) else return :caught_up
   if next.kind is :live and @file is not none and not @has_waited() { return :rotating }
 
   @switch_to(next)
@@ -119,26 +125,47 @@ fn Follower.check_retired(edit self, edit unread: List<LogFile>) -> Bool {
   has_late_bytes
 }
 
-// Opens the current file if it isn't open, wherever it has got to. Returns whether it's the live
-// one.
-fn Follower.find_current(edit self, edit unread: List<LogFile>) -> Bool {
-  edit mark = @state.current else return false
-  if @file is not none {
-    at = unread.find_where(file => file.inode == mark.inode) else return false
-    return unread.remove(at).kind is :live
-  }
+// Opens the current file, wherever it has got to.
+fn Follower.open_current(edit self, unread: [LogFile]) {
+  edit mark = @state.current else return
+  at = @log.find_same(unread, mark)
+    else @log.find_copy(unread, mark, is_current: true)
+    else return @note_gap(mark.number, mark.size)
 
-  at = @log.find_same(unread, mark) else @log.find_copy(unread, mark, is_current: true) else {
-    @note_gap(mark.number, mark.size)
-    return false
-  }
-
-  listed = unread.remove(at)
-  file = @log.open(listed)
+  file = @log.open(unread[at])
   mark.move_to(file)
   @file = file
   @has_news = true
-  listed.kind is :live
+}
+
+// Returns the current file's position, unless it's gone.
+fn Follower.place_in(self, files: [LogFile]) -> Size? {
+  mark = try @state.current
+  files.find_where(file => file.inode == mark.inode)
+}
+
+// Takes in the unknown files from before the current one, such as one that was rotated while it was
+// empty. The stream has passed them, so all their bytes are late. Returns whether there were any.
+fn Follower.retire_older(edit self, older: [LogFile], is_live: Bool) -> Bool {
+  var has_any = false
+  for listed in older {
+    if not listed.has_log_bytes() { continue }
+    file = @log.open(listed)
+
+    // The log may be about to be emptied, and then this copy will take its place.
+    if is_live and @state.current is some(current) and current.begins_like(file) { continue }
+
+    mark = Mark { number: @state.next_number(), inode: listed.inode }
+    var retired = Retired { mark, late: LineCutter(round_size) }
+    if not retired.read_late(file, edit @batch) { continue }
+
+    @batch.add_file(mark.number, listed.name, listed.inode)
+    @state.last_number = mark.number
+    @state.retired.push(retired)
+    (has_any, @has_news) = (true, true)
+  }
+
+  has_any
 }
 
 // Bytes may be missing here, so nothing is joined across this place.
@@ -174,7 +201,7 @@ fn Follower.has_waited(edit self) -> Bool {
 
 fn Follower.switch_to(edit self, next: LogFile) {
   file = @log.open(next)
-  var mark = Mark { number: @state.file_starts.size + 1, inode: next.inode }
+  var mark = Mark { number: @state.next_number(), inode: next.inode }
   chunk = mark.read_on(file)
   if chunk.is_empty() { fail Moving {} }  // With no bytes, the mark would fit any file.
 
@@ -185,7 +212,7 @@ fn Follower.switch_to(edit self, next: LogFile) {
   }
 
   @file = file
-  @state.file_starts.push(@state.untangler.bytes_read())
+  @state.file_starts.grow_to(mark.number, @state.untangler.bytes_read())
   @feed(chunk)
 }
 

@@ -9,6 +9,8 @@ pub type Kind = renamed | rotated | live
 
 pub data LogFile { name: Text, kind: Kind, inode: Int, size: Int }
 
+pub fn LogFile.has_log_bytes(self) -> Bool { @kind is not :renamed and @size > 0 }
+
 // A rotation is going on, so what was seen of the folder can't be relied on.
 pub data Moving {}
 

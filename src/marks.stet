@@ -48,10 +48,12 @@ pub fn Mark.fits(self, file: io.File) -> Bool {
 }
 
 // Says whether the file is a copy that was made before the last of those bytes were written.
-pub fn Mark.extends(self, file: io.File) -> Bool {
-  size = file.size()
-  common = @head.first_items(size)
-  0 < size < @size and file.read_exact(0, common.size) is some(bytes) and bytes == common
+pub fn Mark.extends(self, file: io.File) -> Bool { file.size() < @size and @begins_like(file) }
+
+// Says whether the file could be a copy of any length.
+pub fn Mark.begins_like(self, file: io.File) -> Bool {
+  common = @head.first_items(file.size())
+  not common.is_empty() and file.read_exact(0, common.size) is some(bytes) and bytes == common
 }
 
 // Makes this the mark of a file that it fits or extends.
