@@ -31,6 +31,14 @@ fn rotate(count: Size, text: Str) {
   write_file("logs/log", text)
 }
 
+fn with_empty_folder(scene: fn()) {
+  rename("logs", "away")
+  main_host().run_function(() => io.make_folders("logs") catch e { panic("{e}") })
+  scene()
+  main_host().run_function(() => io.remove_tree("logs") catch e { panic("{e}") })
+  rename("away", "logs")
+}
+
 // Empties a file and writes to it, without giving it a new inode.
 fn overwrite(path: Path, text: Str) {
   main_host().run_function(() => {
@@ -276,6 +284,20 @@ test "an old file that's uncompressed again repeats no message" with scenarios {
     rotate(2, "PAY a n=3\n")
     expect run_command(command) == CommandResult {}
     expect texts_in("messages") == ["PAY a n=1\n", "PAY a n=2\n", "PAY a n=3\n"]
+  })
+}
+
+test "a run while the log's disk isn't mounted makes the next one repeat nothing" with scenarios {
+  with_log("PAY a n=1\nPAY a n=", () => {
+    expect run_command(command) == CommandResult {}
+    with_empty_folder(() => {
+      outcome = run_command(command)
+      expect outcome.exit_code == 0 and outcome.stderr == "untangle: there's no log to read\n"
+    })
+
+    append("logs/log", "2\n")
+    expect run_command(command) == CommandResult {}
+    expect records_in("messages") == ["1:0+10 PAY a n=1", "1:10+10 PAY a n=2"]
   })
 }
 
