@@ -544,7 +544,15 @@ fn name_at(age: Size) -> Path {
 
 // What can happen to a log's folder. Files are only compressed, or written to late, once the
 // follower has left them behind.
-type Chore = write | write_late(u8) | rotate | compress | uncompress | run
+type Chore =
+  | write
+  | write_late(u8)
+  | rotate
+  | compress
+  | uncompress
+  | run
+  | run_unmounted(has_empty_log: Bool)
+
 type Chores = List<Chore> where it.size <= 16
 
 // The files are listed oldest first.
@@ -595,6 +603,10 @@ fn Upkeep.apply(edit self, chore: Chore) {
       @may_repeat_scraps = true
     }
     :run => @run()
+    :run_unmounted(has_empty_log) => with_empty_folder(() => {
+      if has_empty_log { write_file("logs/log", "") }
+      expect run_command(command).exit_code == 0
+    })
   }
 }
 
