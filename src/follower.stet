@@ -82,6 +82,10 @@ fn Follower.try_round(edit self) -> Outcome {
 
   // Each file is taken off this list when it's recognized.
   var unread = @log.files(inodes)
+
+  // The folder may be the wrong one, or its disk not mounted, so nothing is taken to be gone yet.
+  if @file is none and unread.all(file => file.size == 0) { return :caught_up }
+
   has_late_bytes = @check_retired(edit unread)
   if @file is none { @open_current(unread) }
   if @read_current() or has_late_bytes { return :more }

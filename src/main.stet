@@ -47,9 +47,14 @@ fn run(options: Options, kinds: [Shape], signals: SignalQueue) -> SignalKind? {
 
   state = journal.recover() else State { untangler: Untangler(kinds, options.window) }
   stops_at_end = options.once or options.finish
-  if state.file_starts.is_empty() and not log.exists() {
-    if stops_at_end { fail io.error(log.path_of(log.name), :missing) }
-    Log.line("untangle: waiting for {log.name} to be created")
+  if not log.exists() {
+    if not stops_at_end {
+      Log.line("untangle: waiting for {log.name} to be created")
+    } else if state.file_starts.is_empty() {
+      fail io.error(log.path_of(log.name), :missing)
+    } else {
+      Log.line("untangle: there's no {log.name} to read")
+    }
   }
 
   waiter: Waiter? = if stops_at_end { none } else { Waiter(log) }
