@@ -301,6 +301,26 @@ test "a run while the log's disk isn't mounted makes the next one repeat nothing
   })
 }
 
+test "a file isn't taken for a removed one that had only the same first line" with scenarios {
+  with_log("started\nPAY a n=1\n", () => {
+    write_file("logs/log.1", "started\n")
+    expect run_command(command) == CommandResult {}
+    if each(false, true) {
+      rotate(1, "started\nPAY a n=2\n")
+    } else {
+      // The new log has the removed file's inode.
+      rename("logs/log.1", "logs/next")
+      rename("logs/log", "logs/log.1")
+      overwrite("logs/next", "started\nPAY a n=2\n")
+      rename("logs/next", "logs/log")
+    }
+
+    expect run_command(command) == CommandResult {}
+    expect texts_in("messages") == ["PAY a n=1\n", "PAY a n=2\n"]
+    expect texts_in("scraps") == List.filled(3, "started\n")
+  })
+}
+
 test "files that were restored from a backup aren't read again" with scenarios {
   with_log("PAY a n=2\n", () => {
     write_file("logs/log.1", "PAY a n=1\n")
