@@ -577,6 +577,7 @@ type Chores = List<Chore> where it.size <= 16
 
 // The files are listed oldest first.
 type Upkeep {
+  banner: Text,  // each file's first line
   files: List<Text>,
   compressed: List<Text> = [],
   left_behind: Size = 0,  // how many of the files
@@ -607,8 +608,8 @@ fn Upkeep.apply(edit self, chore: Chore) {
       @late.push(line)
     }
     :rotate => {
-      rotate(@files.size, "")
-      @files.push("")
+      rotate(@files.size, @banner)
+      @files.push(@banner)
     }
     :compress => if @left_behind > 0 {
       @run()
@@ -632,10 +633,12 @@ fn Upkeep.apply(edit self, chore: Chore) {
 
 test "whatever is done to the folder, the messages are the lines written in time, once and in order" (
   chores: Chores,
+  has_banner: Bool,
 ) with scenarios {
   set_time_limit(120s)
-  with_log("", () => {
-    var upkeep = Upkeep { files: [""] }
+  banner = if has_banner { "started\n" } else { "" }
+  with_log(banner, () => {
+    var upkeep = Upkeep { banner, files: [banner] }
     for chore in [Chore.rotate, :write, :rotate, :write, :run] + chores + [:run] {
       upkeep.apply(chore)
     }
@@ -644,7 +647,7 @@ test "whatever is done to the folder, the messages are the lines written in time
     if upkeep.may_repeat_scraps {
       expect upkeep.late.all(line => texts_in("scraps").has(line))
     } else {
-      expect texts_in("scraps").sorted() == upkeep.late
+      expect texts_in("scraps").filter(text => text != banner).sorted() == upkeep.late
     }
   })
 }
