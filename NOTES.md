@@ -75,11 +75,13 @@ SPEC.md is a brief, so these are my decisions. The owner may want others.
 - A run with other shapes or another window first gives up on the messages that were open.
 - A rotated file is named LOG.1, LOG.2 and so on, or has a date, as in LOG-20270108. One that has
   been read from is also found under any other name in the folder. Compressed files aren't read.
+- A file is known by its inode, and by the first and last 1,024 bytes that were read from it. If the
+  current file is gone too, a new one that begins with all of a removed one can pass for it.
 - A higher number is an older file, and a date has at least 8 digits, with the year first.
 - If an unknown file has bytes and is older than the one being read, they're all `late`. So it is
   with a file that was rotated while empty, and with one that's uncompressed again, whose bytes then
-  come out a second time, under a new number, but never as messages. If it begins as the live file
-  does, it may be a copy that's about to take its place, so that waits for the next rotation.
+  come out a second time, under a new number, but never as messages. If it's the start of the live
+  file, it may be a copy that's about to take its place, so that waits for the next rotation.
 - A log may also be rotated by copying and emptying it. Writes between the two are lost unnoticed,
   unless the follower had read them.
 - If a file goes away before it's known to have ended, nothing is joined across the gap. That's

@@ -86,9 +86,9 @@ fn Follower.try_round(edit self) -> Outcome {
   // The folder may be the wrong one, or its disk not mounted, so nothing is taken to be gone yet.
   if @file is none and unread.all(file => file.size == 0) { return :caught_up }
 
-  has_late_bytes = @check_retired(edit unread)
   if @file is none { @open_current(unread) }
-  if @read_current() or has_late_bytes { return :more }
+  has_more = @read_current()
+  if @check_retired(edit unread) or has_more { return :more }
 
   if @place_in(unread) is some(at) {
     if @retire_older(unread[..at], is_live: unread[at].kind is :live) { return :more }
@@ -107,14 +107,8 @@ fn Follower.try_round(edit self) -> Outcome {
 fn Follower.check_retired(edit self, edit unread: List<LogFile>) -> Bool {
   var has_late_bytes = false
   for index in reverse 0..@state.retired.size {
+    at = @find_retired(unread, @state.retired[index].mark)
     edit retired = @state.retired[index]
-    at = @log.find_same(unread, retired.mark)
-      else if @file is none {
-        @log.find_copy(unread, retired.mark, is_current: false)
-      } else {
-        none
-      }
-
     if at is some(found) {
       file = @log.open(unread.remove(found))
       retired.mark.move_to(file)
@@ -129,11 +123,32 @@ fn Follower.check_retired(edit self, edit unread: List<LogFile>) -> Bool {
   has_late_bytes
 }
 
+// If every file begins with a banner, any of them fits a mark that has no more than that. A newer
+// file may even have been given the marked one's inode.
+fn Follower.find_retired(self, unread: [LogFile], mark: Mark) -> Size? {
+  same = @log.find_same(unread, mark)
+  place = @place_in(unread) else {
+    return same else if @file is none { @log.find_old_copy(unread, mark) } else { none }
+  }
+
+  is_banner = @state.current?.head.starts_with(mark.head) == true
+  newer_from = if unread[place].kind is :renamed {
+    unread.count(file => file.kind is not :live)
+  } else {
+    place
+  }
+
+  if same is some(at) and at != place and not (is_banner and at >= newer_from) { return at }
+
+  @log.find_old_copy(unread[..place], mark)
+}
+
 // Opens the current file, wherever it has got to.
 fn Follower.open_current(edit self, unread: [LogFile]) {
   edit mark = @state.current else return
+  retired = @state.retired.map(each => copy each.mark)
   at = @log.find_same(unread, mark)
-    else @log.find_copy(unread, mark, is_current: true)
+    else @log.find_copy(unread, mark, retired)
     else return @note_gap(mark.number, mark.size)
 
   file = @log.open(unread[at])
@@ -157,7 +172,12 @@ fn Follower.retire_older(edit self, older: [LogFile], is_live: Bool) -> Bool {
     file = @log.open(listed)
 
     // The log may be about to be emptied, and then this copy will take its place.
-    if is_live and @state.current is some(current) and current.begins_like(file) { continue }
+    if is_live
+        and @state.current is some(current)
+        and listed.size <= current.size
+        and current.begins_like(file) {
+      continue
+    }
 
     mark = Mark { number: @state.next_number(), inode: listed.inode }
     var retired = Retired { mark, late: LineCutter(round_size) }

@@ -42,18 +42,29 @@ pub fn LogFolder.find_same(self, files: [LogFile], mark: Mark) -> Size? {
   )
 }
 
-// Returns the position of a copy of that file, as after a restore from a backup, or a rotation that
-// copies the log and empties it.
-pub fn LogFolder.find_copy(self, files: [LogFile], mark: Mark, is_current: Bool) -> Size? {
-  was_emptied = is_current and files.any(file => file.kind is :live and file.inode == mark.inode)
+// Returns the position of a copy of the current file, as after a restore from a backup, or a
+// rotation that copies the log and empties it. A file that fits a retired one as well is left to
+// that.
+pub fn LogFolder.find_copy(self, files: [LogFile], mark: Mark, retired: [Mark]) -> Size? {
+  was_emptied = files.any(file => file.kind is :live and file.inode == mark.inode)
   files.find_where(listed => {
     match listed.kind {
       _ if listed.size == 0 => false
       :renamed => false
-      :rotated => @fits(listed, mark) or (was_emptied and mark.extends(@open(listed)))
-      :live => is_current and @fits(listed, mark)
+      :rotated => (@fits(listed, mark) or (was_emptied and mark.extends(@open(listed))))
+        and not retired.any(
+          other => other.size >= min(mark.size, listed.size) and @fits(listed, other)
+        )
+      :live => @fits(listed, mark)
     }
   })
+}
+
+// Returns the position of the newest copy of a retired file.
+pub fn LogFolder.find_old_copy(self, files: [LogFile], mark: Mark) -> Size? {
+  files.find_last_where(
+    listed => listed.kind is :rotated and listed.size > 0 and @fits(listed, mark)
+  )
 }
 
 fn LogFolder.fits(self, listed: LogFile, mark: Mark) -> Bool {

@@ -321,6 +321,19 @@ test "a file isn't taken for a removed one that had only the same first line" wi
   })
 }
 
+test "a newer rotated file isn't taken for such a removed one, though it has its inode"
+    with scenarios {
+  with_log("started\nPAY a n=1\n", () => {
+    write_file("logs/log.1", "started\n")
+    expect run_command(command) == CommandResult {}
+    rename("logs/log", "logs/log.2")
+    append("logs/log.1", "PAY a n=2\n")
+    write_file("logs/log", "started\n")
+    expect run_command(command) == CommandResult {}
+    expect texts_in("messages") == ["PAY a n=1\n", "PAY a n=2\n"]
+  })
+}
+
 test "files that were restored from a backup aren't read again" with scenarios {
   with_log("PAY a n=2\n", () => {
     write_file("logs/log.1", "PAY a n=1\n")
