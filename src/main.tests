@@ -428,6 +428,17 @@ test "a log that's copied and emptied under a running follower loses nothing" wi
   })
 }
 
+test "a run that starts between copying the log and emptying it repeats nothing" with scenarios {
+  with_log("PAY a n=1\n", () => {
+    write_file("logs/log.1", "PAY a n=1\n")
+    process = start_command("--finish {follow}")
+    wait(3s)
+    overwrite("logs/log", "PAY a n=2\n")
+    expect process.wait_for_exit(1m) == 0 and run_command(command) == CommandResult {}
+    expect records_in("messages") == ["1:0+10 PAY a n=1", "2:0+10 PAY a n=2"]
+  })
+}
+
 test "a rotation in the middle of any step loses and repeats nothing" with scenarios {
   set_time_limit(120s)
   with_log("PAY a n=2\n", () => {
