@@ -462,6 +462,35 @@ test "a rotation in the middle of any step loses and repeats nothing" with scena
   })
 }
 
+test "copying and emptying the log in the middle of any step loses and repeats nothing"
+    with scenarios {
+  set_time_limit(120s)
+  with_log("PAY a n=1\n", () => {
+    if each(false, true) { expect run_command(command) == CommandResult {} }
+    append("logs/log", "PAY a n=2\n")
+    copied = each("", "PAY a n=1\nPAY")
+    if not copied.is_empty() { write_file("logs/log.1", copied) }
+
+    operation = each(1..=200)
+    (outcome, rotated) = sim.pause_at_file_operation(
+      operation,
+      1m,
+      () => run_command("--grace 0s {command}"),
+      _ => {
+        append("logs/log.1", "PAY a n=1\nPAY a n=2\n"[copied.size..])
+        overwrite("logs/log", "PAY b n=3\n")
+      },
+    )
+
+    // So no operation was left out, except in the wait for a copy to be finished.
+    if operation == 200 and copied.is_empty() { expect rotated is none }
+    if rotated is none { return }
+    expect outcome == CommandResult {} and run_command(command) == CommandResult {}
+    expect records_in("messages") == ["1:0+10 PAY a n=1", "1:10+10 PAY a n=2", "2:0+10 PAY b n=3"]
+    expect records_in("scraps").is_empty()
+  })
+}
+
 test "a second follower refuses to share the output" with scenarios {
   with_log("PAY a n=1\n", () => {
     _ = start_command(follow)
