@@ -83,7 +83,8 @@ SPEC.md is a brief, so these are my decisions. The owner may want others.
   come out a second time, under a new number, but never as messages. If it's the start of the live
   file, it may be a copy that's about to take its place, so that waits for the next rotation.
 - A log may also be rotated by copying and emptying it. Writes between the two are lost unnoticed,
-  unless the follower had read them.
+  unless the follower had read them. If the live file begins with all of the newest rotated one, it's
+  given 10 seconds to be emptied, even with `--finish`. After that its bytes count as new.
 - If a file goes away before it's known to have ended, nothing is joined across the gap. That's
   reported on standard error, and in files.jsonl as `gone_after`. While the folder has no bytes of
   the log at all, as when its disk isn't mounted, no file is taken to be gone.

@@ -13,6 +13,9 @@ import ./untangler { Record, Untangler }
 // noticed.
 const round_size = 4 << 20
 
+// How long a rotation may take to empty the log, once it has copied it.
+const time_to_empty = 10s
+
 // All that has to outlast a restart.
 pub data State {
   untangler: Untangler,
@@ -80,14 +83,16 @@ fn Follower.try_round(edit self) -> Outcome {
   var inodes = @state.retired.map(each => each.mark.inode)
   if @state.current is some(mark) { inodes.push(mark.inode) }
 
-  // Each file is taken off this list when it's recognized.
-  var unread = @log.files(inodes)
+  files = @log.files(inodes)
 
   // The folder may be the wrong one, or its disk not mounted, so nothing is taken to be gone yet.
-  if @file is none and unread.all(file => file.size == 0) { return :caught_up }
+  if @file is none and files.all(file => file.size == 0) { return :caught_up }
 
-  if @file is none { @open_current(unread) }
+  if @file is none { @open_current(files) }
   has_more = @read_current()
+
+  // Each file is taken off this list when it's recognized.
+  var unread = copy files
   if @check_retired(edit unread) or has_more { return :more }
 
   if @place_in(unread) is some(at) {
@@ -96,9 +101,14 @@ fn Follower.try_round(edit self) -> Outcome {
   }
 
   next = unread.first_where(file => file.has_log_bytes()) else return :caught_up
-  if next.kind is :live and @file is not none and not @has_waited() { return :rotating }
+  if next.kind is :live and @file is not none {
+    if not @has_waited(next) { return :rotating }
 
-  @switch_to(next)
+    // If it's a copy, it may have been finished since it was read.
+    if @read_current() { return :more }
+  }
+
+  @switch_to(next, files)
   :more
 }
 
@@ -144,14 +154,15 @@ fn Follower.find_retired(self, unread: [LogFile], mark: Mark) -> Size? {
 }
 
 // Opens the current file, wherever it has got to.
-fn Follower.open_current(edit self, unread: [LogFile]) {
+fn Follower.open_current(edit self, files: [LogFile]) {
   edit mark = @state.current else return
   retired = @state.retired.map(each => copy each.mark)
-  at = @log.find_same(unread, mark)
-    else @log.find_copy(unread, mark, retired)
-    else return @note_gap(mark.number, mark.size)
+  at = @log.find_same(files, mark) else @log.find_copy(files, mark, retired) else {
+    @log.confirm(files)
+    return @note_gap(mark.number, mark.size)
+  }
 
-  file = @log.open(unread[at])
+  file = @log.open(files[at])
   mark.move_to(file)
   @file = file
   @has_news = true
@@ -216,19 +227,24 @@ fn Follower.read_current(edit self) -> Bool {
 }
 
 // Writers go on with the old file until they reopen the log, so it gets some time to fall quiet.
-fn Follower.has_waited(edit self) -> Bool {
+// If the live one begins with all its bytes, it may be a copy, and then those mustn't be read
+// again.
+fn Follower.has_waited(edit self, live: LogFile) -> Bool {
   now = Clock.monotonic()
   since = @quiet_since else now
   @quiet_since = since
-  now - since >= @grace
+  if now - since < @grace { return false }
+  now - since >= time_to_empty or not (@state.current is some(mark) and mark.fits(@log.open(live)))
 }
 
-fn Follower.switch_to(edit self, next: LogFile) {
+fn Follower.switch_to(edit self, next: LogFile, listed: [LogFile]) {
   file = @log.open(next)
   var mark = Mark { number: @state.next_number(), inode: next.inode }
   chunk = mark.read_on(file)
   if chunk.is_empty() { fail Moving {} }  // With no bytes, the mark would fit any file.
 
+  // The inode doesn't show whether the log has been copied and emptied since it was listed.
+  @log.confirm(listed)
   marks.make_durable(io.open(@log.folder))  // So that a power cut doesn't undo the rotation.
   @batch.add_file(mark.number, next.name, next.inode)
   if replace(edit @state.current, mark) is some(previous) {

@@ -19,12 +19,17 @@ pub fn LogFolder.files(self, known_inodes: [Int]) -> List<LogFile> {
   // A listing isn't atomic, and can miss a file that's being renamed.
   first = @list(known_inodes)
   second = @list(known_inodes)
-  if first.map(file => LogFile { ..file, size: 0 })
-      != second.map(file => LogFile { ..file, size: 0 }) {
-    fail Moving {}
-  }
-
+  if outline(first) != outline(second) { fail Moving {} }
   second
+}
+
+// Fails if a file has come, gone or been renamed, or has had its first bytes or lost them all.
+pub fn LogFolder.confirm(self, listed: [LogFile]) {
+  if outline(@list(listed.map(file => file.inode))) != outline(listed) { fail Moving {} }
+}
+
+fn outline(files: [LogFile]) -> List<LogFile> {
+  files.map(file => LogFile { ..file, size: min(file.size, 1) })
 }
 
 pub fn LogFolder.exists(self) -> Bool { not @list([]).is_empty() }

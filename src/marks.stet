@@ -59,8 +59,10 @@ pub fn Mark.begins_like(self, file: io.File) -> Bool {
 // Makes this the mark of a file that it fits or extends.
 pub fn Mark.move_to(edit self, file: io.File) {
   stat = file.stat()
-  @inode = stat.inode
-  if stat.size < @size {
+  is_copy = replace(edit @inode, stat.inode) != stat.inode
+
+  // If the file itself is shorter, it has just been emptied, and the next read will find that out.
+  if is_copy and stat.size < @size {
     @size = stat.size
     @head.truncate(stat.size)
     @tail.clear()
