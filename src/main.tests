@@ -416,6 +416,21 @@ test "a rotated file is read until it falls quiet, even if it's removed" with sc
   })
 }
 
+test "nothing is joined across a file that went away before its turn" with scenarios {
+  with_log("PAY a n=1", () => {
+    process = start_command("--grace 10s {follow}")
+    wait(2s)
+    rotate(1, "00\nPAY b n=")
+    wait(2s)
+    remove_file("logs/log")
+    write_file("logs/log", "7\n")
+    wait(30s)
+    expect records_in("messages").is_empty() and process.stderr().contains("file 2 is gone")
+    expect records_in("scraps") == ["1:0+9 PAY a n=1", "3:0+2 7"]
+    expect read_file("out/files.jsonl")?.lines().get(2) == `{"file":2,"gone_after":0}`
+  })
+}
+
 test "a log that's copied and emptied under a running follower loses nothing" with scenarios {
   with_log("PAY a n=1\n", () => {
     _ = start_command("--grace 0s {follow}")
