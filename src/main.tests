@@ -431,6 +431,35 @@ test "nothing is joined across a file that went away before its turn" with scena
   })
 }
 
+type Fate = kept | renamed | copied | restored | removed | emptied
+
+test "a file that's waiting for its turn is either read or reported gone" with scenarios {
+  with_log("PAY a n=1", () => {
+    _ = start_command("--grace 10s {follow}")
+    wait(2s)
+    rotate(1, "2")
+    wait(2s)
+    fate = each(Fate.all)
+    if fate is :renamed | :copied { rename("logs/log.1", "logs/log.2") }
+    match fate {
+      :kept => {}
+      :renamed => rename("logs/log", "logs/log.1")
+      :copied => write_file("logs/log.1", "2")
+      :restored => write_file("logs/restored", "2")
+      :removed => remove_file("logs/log")
+      :emptied => {}
+    }
+
+    if fate is :copied | :emptied { overwrite("logs/log", "") }
+    if fate is :restored { rename("logs/restored", "logs/log") }
+    append("logs/log", "3\n")
+    wait(30s)
+    is_lost = fate is :removed | :emptied
+    expect texts_in("messages") == if is_lost { [] } else { ["PAY a n=123\n"] }
+    expect read_file("out/files.jsonl")?.contains("gone_after") == is_lost
+  })
+}
+
 test "a log that's copied and emptied under a running follower loses nothing" with scenarios {
   with_log("PAY a n=1\n", () => {
     _ = start_command("--grace 0s {follow}")
