@@ -88,6 +88,8 @@ SPEC.md is a brief, so these are my decisions. The owner may want others.
 - If a file goes away before it's known to have ended, nothing is joined across the gap. That's
   reported on standard error, and in files.jsonl as `gone_after`. While the folder has no bytes of
   the log at all, as when its disk isn't mounted, no file is taken to be gone.
+- So is a file that was seen to be next, and went away before its turn. One that came and went
+  unseen isn't noticed if the current file is still there, or is still open.
 - A rotated file is left behind after the grace period, or at once if it isn't the newest or the run
   has `--finish`. Whether later writes to it are `late` is the one thing that depends on timing.
 - The log is synced as it's read, so that a power cut can't take back bytes that are in the output.

@@ -23,12 +23,17 @@ pub data State {
   current: Mark? = none,
   retired: List<Retired> = [],
   last_number: Size = 0,  // of a file that has no place in the stream
+  upcoming: Upcoming? = none,
 }
 
 fn State.next_number(self) -> Size { max(@file_starts.size, @last_number) + 1 }
 
 // A file that the stream has moved on from. Whatever is added to it now has no place in the stream.
 pub data Retired { mark: Mark, late: LineCutter }
+
+// The file after the current one, as it was first seen. If the follower is behind, it may be
+// compressed or removed before its turn.
+pub data Upcoming { name: Text, mark: Mark }
 
 pub type Outcome =
   | more      // there may be more to read at once
@@ -93,14 +98,16 @@ fn Follower.try_round(edit self) -> Outcome {
 
   // Each file is taken off this list when it's recognized.
   var unread = copy files
-  if @check_retired(edit unread) or has_more { return :more }
-
-  if @place_in(unread) is some(at) {
-    if @retire_older(unread[..at], is_live: unread[at].kind is :live) { return :more }
-    unread.remove_range(0, at + 1)
+  has_late_bytes = @check_retired(edit unread)
+  place = @place_in(unread)
+  newer = unread[place.map(at => at + 1) else 0..].filter(file => file.has_log_bytes())
+  if newer.first() is some(next) { @note_upcoming(next) }
+  if has_more or has_late_bytes { return :more }
+  if place is some(at) and @retire_older(unread[..at], is_live: unread[at].kind is :live) {
+    return :more
   }
 
-  next = unread.first_where(file => file.has_log_bytes()) else return :caught_up
+  next = newer.first() else return :caught_up
   if next.kind is :live and @file is not none {
     if not @has_waited(next) { return :rotating }
 
@@ -108,8 +115,33 @@ fn Follower.try_round(edit self) -> Outcome {
     if @read_current() { return :more }
   }
 
+  @check_upcoming(newer, files)
   @switch_to(next, files)
   :more
+}
+
+fn Follower.note_upcoming(edit self, next: LogFile) {
+  if @state.upcoming is not none { return }
+
+  var mark = Mark { number: 0, inode: next.inode }
+  if mark.read_on(@log.open(next)).is_empty() { fail Moving {} }
+  @state.upcoming = Upcoming { name: next.name, mark }
+  @has_news = true
+}
+
+// Reports the upcoming file if it isn't among the newer ones.
+fn Follower.check_upcoming(edit self, newer: [LogFile], listed: [LogFile]) {
+  upcoming = @state.upcoming else return
+  if newer.any(file => upcoming.mark.begins_like(@log.open(file))) { return }
+
+  // It may have been the log that the current file is a copy of.
+  if @file is some(current) and upcoming.mark.begins_like(current) { return }
+
+  @log.confirm(listed)
+  number = @state.next_number()
+  @batch.add_file(number, upcoming.name, upcoming.mark.inode)
+  @note_gap(number, 0)
+  (@state.last_number, @state.upcoming) = (number, none)
 }
 
 // Reads what has been added to the retired files, and forgets those that are gone. Returns whether
@@ -159,7 +191,9 @@ fn Follower.open_current(edit self, files: [LogFile]) {
   retired = @state.retired.map(each => copy each.mark)
   at = @log.find_same(files, mark) else @log.find_copy(files, mark, retired) else {
     @log.confirm(files)
-    return @note_gap(mark.number, mark.size)
+    @note_gap(mark.number, mark.size)
+    @state.current = none
+    return
   }
 
   file = @log.open(files[at])
@@ -208,7 +242,6 @@ fn Follower.note_gap(edit self, number: Size, size: Size) {
   Log.line("untangle: file {number} is gone, so anything after its first {size} bytes is lost")
   @untangle((edit untangler, edit out) => untangler.finish(edit out))
   @batch.add_gap(number, size)
-  @state.current = none
 }
 
 // Returns whether it stopped before the file's end.
@@ -251,7 +284,7 @@ fn Follower.switch_to(edit self, next: LogFile, listed: [LogFile]) {
     @state.retired.push(Retired { mark: previous, late: LineCutter(round_size) })
   }
 
-  @file = file
+  (@file, @state.upcoming) = (file, none)
   @state.file_starts.grow_to(mark.number, @state.untangler.bytes_read())
   @feed(chunk)
 }

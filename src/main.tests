@@ -487,7 +487,7 @@ test "a rotation in the middle of any step loses and repeats nothing" with scena
   set_time_limit(120s)
   with_log("PAY a n=2\n", () => {
     write_file("logs/log.1", "PAY a n=1\n")
-    operation = each(1..=400)
+    operation = each(1..=500)
     (outcome, rotated) = sim.pause_at_file_operation(
       operation,
       1m,
@@ -499,7 +499,7 @@ test "a rotation in the middle of any step loses and repeats nothing" with scena
       },
     )
 
-    if operation == 400 { expect rotated is none }  // So no operation was left out.
+    if operation == 500 { expect rotated is none }  // So no operation was left out.
     if rotated is none { return }
     expect outcome == CommandResult {} and run_command(command) == CommandResult {}
     expect records_in("messages") == ["1:0+10 PAY a n=1", "2:0+10 PAY a n=2", "3:0+10 PAY a n=3"]
