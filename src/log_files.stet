@@ -129,3 +129,7 @@ test "rotated files are known by their names, and ordered by them" {
     expect age_key("a", name) is none
   }
 }
+
+test "a day's tenth file comes after its second" {
+  expect ["a.2027-01-08.2", "a.2027-01-08.10"].filter_map(name => age_key("a", name)).is_sorted()
+}
