@@ -133,3 +133,14 @@ test "rotated files are known by their names, and ordered by them" {
 test "a day's tenth file comes after its second" {
   expect ["a.2027-01-08.2", "a.2027-01-08.10"].filter_map(name => age_key("a", name)).is_sorted()
 }
+
+test "dated files are ordered by their dates, and then by their counts" (
+  one: (u8, u16),
+  other: (u8, u16),
+) {
+  separator = each(".", "-", "_")
+  keys = [one, other].filter_map(
+    ((day, count)) => age_key("a", "a-2027{day.zero_pad(4)}{separator}{count}")
+  )
+  expect (keys[0] < keys[1]) == (one < other)
+}
