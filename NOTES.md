@@ -77,7 +77,8 @@ SPEC.md is a brief, so these are my decisions. The owner may want others.
   been read from is also found under any other name in the folder. Compressed files aren't read.
 - A file is known by its inode, and by the first and last 1,024 bytes that were read from it. If the
   current file is gone too, a new one that begins with all of a removed one can pass for it.
-- A higher number is an older file, and a date has at least 8 digits, with the year first.
+- A higher number is an older file, and a date has at least 8 digits, with the year first. A count
+  after a date goes up with each new file.
 - If an unknown file has bytes and is older than the one being read, they're all `late`. So it is
   with a file that was rotated while empty, and with one that's uncompressed again, whose bytes then
   come out a second time, under a new number, but never as messages. If it's the start of the live

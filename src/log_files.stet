@@ -2,6 +2,8 @@
 import io
 import ./marks { Mark }
 
+const separators = ascii_set(".-_")  // of the numbers in a rotated file's name
+
 pub data LogFolder { folder: Path, name: Text }
 
 // A file that's `renamed` was once the log, but its name no longer says so.
@@ -113,10 +115,13 @@ fn LogFolder.list(self, known_inodes: [Int]) -> List<LogFile> {
 fn age_key(log_name: Str, name: Str) -> (Int, Text)? {
   suffix = try name.strip_prefix(log_name)
   if not (suffix.starts_with(".") or suffix.starts_with("-")) { return none }
-  if not suffix.bytes.all(byte => byte.is_digit() or byte is '.' | '-' | '_') { return none }
+  if not suffix.bytes.all(byte => byte.is_digit() or separators.has(byte)) { return none }
 
   is_date = suffix.bytes.count(byte => byte.is_digit()) >= 8
-  if is_date { return (1, suffix) }
+  if is_date {
+    return (1, suffix.split_in(separators).map(digits => digits.pad_start(20, '0')).join(""))
+  }
+
   number = try (try suffix.strip_prefix(".")).parse_digits(10)
   (-number, "")
 }
