@@ -60,6 +60,8 @@ SPEC.md is a brief, so these are my decisions. The owner may want others.
 - If open beginnings have no more than a header, and are the same bytes, the newest goes on first.
   So a message may be given the offsets of another writer's copy of its header.
 - A message that fails the last check of its shape is a `stray`.
+- If free text could be followed by more than 64 different names or numbers, none of them helps to
+  choose, and the message is a `stray` if it only seemed to have its shape.
 - A line that fits several shapes has the first. A length or a number has to fit in 64 bits.
 - Junk that happens to fit the only open message is taken as part of it. So is the start of a
   header, if it fits the field that it lands in. Otherwise it begins a message.

@@ -194,6 +194,10 @@ wait for a writer that died, that can fall to 100 KB/s, and with cuts inside fie
 tears, to 30 KB/s. A stretch with a dead writer, or with some message open for a whole window, is
 read twice, which can halve those speeds.
 
+Time can still grow with the square of a line's length, to many seconds for 100 KB, if a shape has
+`{text}` before a name that comes twice, or if the line has thousands of headers of a sealed shape
+that has `{text}` or shares its start with another.
+
 ## What's proved, and what's tested
 
 Proved, for the calls that return:

@@ -27,6 +27,11 @@ pub fn Beginning.could_take(self, shapes: [Shape], fragment: [u8]) -> Bool {
   @stops.any(stop => stop.could_take(shapes, fragment))
 }
 
+// Says whether it could take some ending of the text, short of all of it.
+pub fn Beginning.could_take_end(self, shapes: [Shape], text: [u8]) -> Bool {
+  @stops.any(stop => stop.could_take_end(shapes, text, at => at > 0))
+}
+
 pub type Census {
   pub readonly open: Deque<Beginning> = Deque(),  // oldest first
   guessed_at: Size = 0,  // the end of the last piece that wasn't just a beginning or an ending

@@ -221,7 +221,8 @@ spec fn could_have_part(
   fits_later_fragment(dead, shapes, fragments)
     or (fragments.size > 1
       and unless_writer_went_on(shapes, sequences, fragments) is some(text)
-      and any at in 1..text.size { fits(dead, shapes, text[at..]) })
+      and dead.could_take_end(shapes, text) returns _
+      and dead.could_take_end(shapes, text))
 }
 
 // Reads the pieces that end by `offset`. `waiting` has the bytes that haven't come out.
@@ -333,11 +334,7 @@ fn Stretch.is_believed(self, shapes: [Shape], waiting: Ledger, finding: Frozen<F
 
   // Its own writer could be the one that died, just where the other went on.
   text = unless_writer_went_on(shapes, @sequences, fragments) else return true
-  for at in 1..text.size {
-    if @fits_dead(shapes, text[at..]) { return false }
-  }
-
-  true
+  not @dead_behind.any(dead => dead.could_take_end(shapes, text))
 }
 
 fn Stretch.fits_dead(self, shapes: [Shape], bytes: [u8]) -> Bool {

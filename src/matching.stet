@@ -3,6 +3,10 @@ import bytes { Bytes }
 import ./sequences { Latest }
 import ./shapes { Shape, Step }
 
+// Free text before a name or a number leaves a cursor for each value that it could have. If a
+// shape has more than this many, the values are forgotten, and left to the last check of a message.
+const max_cursors = 64
+
 // One way in which the bytes so far are the start of a shape.
 data Cursor {
   shape: Size,
@@ -30,6 +34,11 @@ pub Progress is Bytes
 
 pub fn Progress.new(shapes: [Shape]) -> Progress {
   Progress { cursors: List.filled_by(shapes.size, shape => Cursor { shape }) }
+}
+
+// Only tries the shapes that are sealed.
+pub fn Progress.of_sealed(shapes: [Shape]) -> Progress {
+  Progress { cursors: Progress(shapes).cursors.filter(cursor => shapes[cursor.shape].is_sealed) }
 }
 
 pub fn Progress.impossible() -> Progress { Progress { cursors: [] } }
@@ -73,6 +82,22 @@ pub fn Progress.could_take(self, shapes: [Shape], bytes: [u8]) -> Bool {
   after.extend(shapes, bytes)
 }
 
+// Says whether it could take the bytes from one of the chosen positions on. They're read only once.
+pub fn Progress.could_take_end(
+  self,
+  shapes: [Shape],
+  bytes: [u8],
+  is_start: fn(Size) -> Bool,
+) -> Bool {
+  var all = Progress.impossible()
+  for at, byte in bytes {
+    if is_start(at) { all.include(self) }
+    _ = all.push(shapes, byte)
+  }
+
+  all.is_possible()
+}
+
 // Takes one more byte, and returns whether some shape still fits.
 pub fn Progress.push(edit self, shapes: [Shape], byte: u8) -> Bool {
   count = @cursors.size
@@ -96,7 +121,13 @@ pub fn Progress.push(edit self, shapes: [Shape], byte: u8) -> Bool {
   }
 
   @cursors.remove_range(0, count)
+  if @cursors.size > max_cursors and @has_too_many_values() { @blur() }
   @is_possible()
+}
+
+fn Progress.has_too_many_values(self) -> Bool {
+  exact = @cursors.filter(cursor => not cursor.is_blurred)
+  exact.group_by(cursor => cursor.shape).any((_, group) => group.size > max_cursors)
 }
 
 // If it's in a body, takes as many of the next `size` bytes as belong there without looking at

@@ -61,3 +61,26 @@ test "the first shape that fits is the one" {
   expect whole_match(kinds, "M 1\n")?.shape == "number"
     and whole_match(kinds, "M 1a\n")?.shape == "other"
 }
+
+test "many shapes that begin alike don't make it forget who wrote a message" {
+  kinds = shapes.parse(List.filled_by(100, at => "m{at} M \{writer} \{text} k{at}").join("\n"))
+  expect whole_match(kinds, "M a hello k7\n")?.sender.writer is not none
+}
+
+test "a name can be found among more words than it keeps apart" {
+  words = List.filled_by(200, at => "w{at}").join(" ")
+  expect fits(`M {text} {writer} {text} /{writer}`, "M {words} /w150")
+}
+
+type Word = name | number | space | semicolon | newline
+type Words = List<Word> where it.size <= 12
+
+test "one pass finds an ending that fits just when trying each start does" (words: Words) {
+  kinds = shapes.parse("a M \{writer} \{length} \{body};\nb M \{text} \{seq};\{seq}")
+  text = words.map(word => ["ab", "2", " ", ";", "\n"][Int(word)]).join("")
+  var progress = Progress(kinds)
+  expect progress.extend(kinds, each("M ", "M ab", "M ab 2 ", "M ab 2;"))
+  starts = List.filled_by(text.size, at => at).filter(at => at > 0)
+  expect progress.could_take_end(kinds, text, at => at > 0)
+    == starts.any(at => progress.could_take(kinds, text[at..]))
+}

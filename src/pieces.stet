@@ -1,5 +1,5 @@
 // Splits a line where a header shows that another writer broke in.
-import ./matching { Match }
+import ./matching { Match, Progress }
 import ./shapes { Shape }
 
 // The bytes between two seams that can be seen: the end of a line, or the start of a header.
@@ -46,15 +46,17 @@ fn next_header(shapes: [Shape], line: [u8]) -> Size? {
 // A memo may say "PAY the rent". That's no interruption if the line is sealed, so that it has room
 // for nobody else's bytes, and no whole message begins inside it.
 fn only_quotes_headers(shapes: [Shape], line: [u8]) -> Bool {
+  // This is asked at each header, and free text would take all the rest of the line each time.
+  if not Progress.of_sealed(shapes).could_take(shapes, line) { return false }
   if matching.whole_match(shapes, line)?.is_sealed != true { return false }
 
-  var rest = line
-  while next_header(shapes, rest) is some(at) {
-    rest = rest[at..]
-    if matching.whole_match(shapes, rest) is not none { return false }
+  var headers = Set<Size>(), at: Size = 0
+  while next_header(shapes, line[at..]) is some(size) {
+    at += size
+    headers.add(at)
   }
 
-  true
+  not Progress(shapes).could_take_end(shapes, line, start => headers.has(start))
 }
 
 // Returns the size of the longest header that the bytes begin with, or 0.
