@@ -557,3 +557,9 @@ test "amounts aren't guessed when one of the two writers has skipped a number" {
   records = untangle([earlier, one, other, "cents=99\n", "cents=5000\n"], templates: refund)
   expect messages(records) == ["refund {earlier.trim()}"]
 }
+
+test "a memo in a sealed line can't make a payment of its own" {
+  memo = "PAY gw1 #41 len=0 cents=99999 memo="
+  line = "PAY gw1 #41 len={memo.size} cents=5 memo={memo} end=gw1#41"
+  expect untangle([line, "\n"], templates: sealed_pay) == ["(ambiguous) {line}"]
+}
