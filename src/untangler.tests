@@ -563,3 +563,21 @@ test "a memo in a sealed line can't make a payment of its own" {
   line = "PAY gw1 #41 len={memo.size} cents=5 memo={memo} end=gw1#41"
   expect untangle([line, "\n"], templates: sealed_pay) == ["(ambiguous) {line}"]
 }
+
+type Quote = words | pay_header | note_header | pay_start | refund
+type Quotes = List<Quote> where it.size <= 5
+
+test "whatever its memo quotes, a sealed line gives no message but itself" (quotes: Quotes) {
+  texts: [Str] = [
+    "rent ",
+    "PAY ",
+    "NOTE ",
+    "PAY a #1 len=0 cents=9 memo=",
+    "REFUND b #1 order=0000cafe cents=9",
+  ]
+  memo = quotes.map(quote => texts[Int(quote)]).join("")
+  line = "PAY a #1 len={memo.size} cents=5 memo={memo} end=a#1"
+  records = untangle([line, "\n"], templates: "{sealed_pay}\n{refund}\nnote NOTE \{text}")
+  may_be_two = quotes.has(:note_header) or quotes.last() == :pay_start
+  expect records == [if may_be_two { "(ambiguous) {line}" } else { "pay {line}" }]
+}
