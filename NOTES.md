@@ -55,8 +55,9 @@ SPEC.md is a brief, so these are my decisions. The owner may want others.
 - If a writer restarts its numbers, its open message is taken for dead before an older one is.
 - After it has given up and started again, a fragment that fits a beginning from before goes into no
   message, unless the log is being cut inside fields.
-- A header in midline is always an interruption, unless it's inside a whole, sealed line and doesn't
-  begin a whole message itself. So text that quotes a header usually makes scraps.
+- A header in midline is always an interruption, unless it's inside a whole, sealed line. So text
+  that quotes a header usually makes scraps. A sealed line that ends in another whole message is
+  `ambiguous`.
 - If open beginnings have no more than a header, and are the same bytes, the newest goes on first.
   So a message may be given the offsets of another writer's copy of its header.
 - A message that fails the last check of its shape is a `stray`.

@@ -29,7 +29,7 @@ pub fn first_size(shapes: [Shape], line: [u8]) -> Size {
   claim 0 < result <= line.size
 
   at = next_header(shapes, line) else return line.size
-  if only_quotes_headers(shapes, line) { line.size } else { at }
+  if is_sealed(shapes, line) { line.size } else { at }
 }
 
 fn next_header(shapes: [Shape], line: [u8]) -> Size? {
@@ -44,19 +44,22 @@ fn next_header(shapes: [Shape], line: [u8]) -> Size? {
 }
 
 // A memo may say "PAY the rent". That's no interruption if the line is sealed, so that it has room
-// for nobody else's bytes, and no whole message begins inside it.
-fn only_quotes_headers(shapes: [Shape], line: [u8]) -> Bool {
+// for nobody else's bytes.
+fn is_sealed(shapes: [Shape], line: [u8]) -> Bool {
   // This is asked at each header, and free text would take all the rest of the line each time.
-  if not Progress.of_sealed(shapes).could_take(shapes, line) { return false }
-  if matching.whole_match(shapes, line)?.is_sealed != true { return false }
+  Progress.of_sealed(shapes).could_take(shapes, line)
+    and matching.whole_match(shapes, line)?.is_sealed == true
+}
 
+// Says whether another whole message begins at a header inside the line.
+pub fn ends_in_message(shapes: [Shape], line: [u8]) -> Bool {
   var headers = Set<Size>(), at: Size = 0
   while next_header(shapes, line[at..]) is some(size) {
     at += size
     headers.add(at)
   }
 
-  not Progress(shapes).could_take_end(shapes, line, start => headers.has(start))
+  at > 0 and Progress(shapes).could_take_end(shapes, line, start => headers.has(start))
 }
 
 // Returns the size of the longest header that the bytes begin with, or 0.

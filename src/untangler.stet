@@ -231,6 +231,15 @@ fn checked(shapes: [Shape], take record: Record) -> Record {
     record.verdict = :scrap(:stray)
   }
 
+  // A sealed line that quotes a whole message could also be a dead writer's start, and that
+  // message.
+  if record.verdict is :message(name)
+      and shapes.any(shape => shape.is_sealed and shape.name == name)
+      and record.fragments is [line]
+      and pieces.ends_in_message(shapes, line.bytes) {
+    record.verdict = :scrap(:ambiguous)
+  }
+
   record
 }
 
