@@ -95,7 +95,7 @@ pub fn Journal.recover(edit self) -> State? {
 
 pub fn Journal.commit(edit self, state: State, batch: Batch) {
   // No line is added until the checkpoint that has it is safe.
-  claim before Journal.apply_all(_, _) { io.Folder.save returned _ }
+  claim before io.Appender.add(_, _) { io.Folder.save(_, checkpoint_name, _, _, true) returned _ }
 
   additions =
     batch.by_file().map(((name, text)) => { Addition { name, at: @sizes.get(name) else 0, text } })
