@@ -7,6 +7,9 @@ SPEC.md is a brief, so these are my decisions. The owner may want others.
    open message, and nothing could be repaired. I compare whole readings of the log, by all their
    unmarked seams and by only those inside fields. A reading that's best by either can cast doubt.
    So a true reading that needs more seams inside fields can lose, and README.md says how often.
+   **Two writers that both stop after `ce` get each other's `nts=`,** if the first one's ending
+   makes the second's line look whole. Doubting that would cost writers that buffer their whole
+   lines.
 2. **Is a line that looks whole believed?** It's doubted if it could trade its last fields with an
    open message, and a leftover fragment or that message's writer shows that it may have. If the
    open message is never continued, the line is believed. Otherwise one crash would spoil every
@@ -20,9 +23,10 @@ SPEC.md is a brief, so these are my decisions. The owner may want others.
    its header's end can get those bytes into another's name or memo, though seldom.
 5. **What does a shape look like?** One template for each kind of message, in a file. A message is
    one line, and begins with a header of fixed width. Each writer has its own sequence numbers.
-6. **May the output be rotated?** Not today. It's refused if its size isn't what the checkpoint says.
-7. **How soon should it start again if it gave up and a writer is dead?** A dead writer can't be told
-   from a paused one until the window has passed, and starting sooner would break rule 3. So it
+6. **May the output be rotated?** Not today. It's refused if its size isn't what the checkpoint
+   says.
+7. **How soon should it start again if it gave up and a writer is dead?** A dead writer can't be
+   told from a paused one until the window has passed, and starting sooner would break rule 3. So it
    starts again in hindsight, from where the live writers had finished. Those lines come out late.
 8. **Is a dead writer's message open?** Yes, for a window. So one cut inside a field in that time
    makes cuts beside punctuation unsafe for the rest of it.
@@ -30,10 +34,21 @@ SPEC.md is a brief, so these are my decisions. The owner may want others.
    junk landed on. Today it doesn't put whole lines in doubt, or each message of an unlisted kind
    would hold up the log for a window. So **rule 3 can break when junk lands in midline.** README.md
    says how often.
-10. **May a writer's numbers jump?** The spec has them as evidence, so a reading with a jump isn't as
-    good as one without. If the message that jumps is torn, and can be read without the jump, **a wrong
-    one can come out.** Ignoring the numbers would stop that, and would also lose the repairs that
-    they make. A message whose shape has no `{seq}` isn't expected to use up a number.
+10. **May a writer's numbers jump?** The spec has them as evidence, so a reading with a jump isn't
+    as good as one without. If the message that jumps is torn, and can be read without the jump, **a
+    wrong one can come out.** Ignoring the numbers would stop that, and would also lose the repairs
+    that they make. A message whose shape has no `{seq}` isn't expected to use up a number.
+11. **May customers choose the free text?** Then **a memo can forge a message.** If it ends with a
+    whole one, that comes out, and what's before it is taken for a dead writer's. Only a sealed line
+    that isn't torn is safe from that. A declared length could be trusted too, but it can fit by
+    chance, and a whole line after a death would then be lost.
+12. **Should it go on doubting after it gives up on what's open?** Today `--finish`, a change of
+    shapes or window, and a file that's gone all make it forget the open messages. If their endings
+    still come, **one can go into a newer message.** It could make scraps of all until they've come,
+    but that would lose up to 256 good lines when they never do.
+13. **Should a gap in the rotated files' numbers be reported?** Today it isn't, since an empty file
+    may rightly be removed. So if LOG.2 is the current file, and LOG.1 was compressed or removed
+    unseen, LOG.2 is joined to the live one. A rotated file that's a symbolic link is skipped too.
 
 ## Rules that must always hold
 1. Every byte of the log comes out exactly once, in a message or in a scrap.
@@ -87,13 +102,13 @@ SPEC.md is a brief, so these are my decisions. The owner may want others.
   come out a second time, under a new number, but never as messages. If it's the start of the live
   file, it may be a copy that's about to take its place, so that waits for the next rotation.
 - A log may also be rotated by copying and emptying it. Writes between the two are lost unnoticed,
-  unless the follower had read them. If the live file begins with all of the newest rotated one, it's
-  given 10 seconds to be emptied, even with `--finish`. After that its bytes count as new.
+  unless the follower had read them. If the live file begins with all of the newest rotated one,
+  it's given 10 seconds to be emptied, even with `--finish`. After that its bytes count as new.
 - If a file goes away before it's known to have ended, nothing is joined across the gap. That's
   reported on standard error, and in files.jsonl as `gone_after`. While the folder has no bytes of
   the log at all, as when its disk isn't mounted, no file is taken to be gone.
-- So is a file that was seen to be next, and went away before its turn. One that came and went
-  unseen isn't noticed if the current file is still there, or is still open.
+- A file that was seen to be next, and went away before its turn, is reported in the same way. One
+  that came and went unseen isn't noticed if the current file is still there, or is still open.
 - A rotated file is left behind after the grace period, or at once if it isn't the newest or the run
   has `--finish`. Whether later writes to it are `late` is the one thing that depends on timing.
 - The log is synced as it's read, so that a power cut can't take back bytes that are in the output.

@@ -25,7 +25,9 @@ Nothing says which gateway refunded the 99 cents, so the last two lines go to sc
     untangle --shapes FILE --out FOLDER [options] LOG_FOLDER LOG_NAME
 
 It reads the rotated files, oldest first, and then follows the live one until a signal stops it.
-However it's stopped, the next run with the same `--out` goes on from there.
+However it's stopped, the next run with the same `--out` goes on from there. Use `--finish`, or
+other shapes or another window, only once the writers have stopped: each forgets the open messages,
+whose endings could then go into others.
 
 | Option | |
 |-|-|
@@ -118,16 +120,21 @@ live one goes into neither, and a writer that pauses and then finishes still put
 ### When writers buffer
 
 Once the log has shown a cut inside a field, whole lines are believed more readily, until no message
-is open. A cut in a header, or beside punctuation in fixed text, then casts no doubt unless it's also
-at a field's edge or a space after the header. If doubts pile up all the same, soon after such a cut
-or with three messages open, they're all dropped. If the follower has given up, it starts again
-after 8 whole lines.
+is open. A cut in a header, or beside punctuation in fixed text, then casts no doubt unless it's
+also at a field's edge or a space after the header. If doubts pile up all the same, soon after such
+a cut or with three messages open, they're all dropped. If the follower has given up, it starts
+again after 8 whole lines.
 
 - While it has given up, and for a window after that, a cut only shows if it breaks a word of fixed
   text, or a field with a width after a letter. Digits could be another writer's number.
 - A name that's written by itself, or a fragment that begins with a memo, can pass for such a broken
   word if it happens to fit.
 - What was lost before the first sign stays lost, and cuts inside fields can give wrong messages.
+
+### Memos that quote messages
+
+A header in free text looks just like another writer breaking in. So a memo that ends with a whole
+message can forge one, unless its own line is sealed and isn't torn.
 
 ### Junk, and jumps in numbers
 
@@ -150,8 +157,8 @@ other shapes here are
     loose  PAY {word} cents={digits} memo={text}
 
 Each row is a single run of 10,000 messages from three simulated writers. They cut 8% of them up to
-three times, or else write 4,096 bytes at a time. Only `refund` is cut between fields where the start
-of its header could pass for part of a name, and that goes wrong too seldom to show here.
+three times, or else write 4,096 bytes at a time. Only `refund` is cut between fields where the
+start of its header could pass for part of a name, and that goes wrong too seldom to show here.
 [test/figures.py](test/figures.py) prints this table, and fails if a row gets worse.
 
 | Shape | The writers are cut off | With | Torn ones repaired | Whole ones kept | Wrong texts |
@@ -210,7 +217,8 @@ Proved, for the calls that return:
   A saved state reads back equal to what it was.
 - **Caution.** Dropping the readings that are behind keeps all the best. Merging or collapsing
   readings leaves one that finds no more than each best one did, bundling makes up no finding, and
-  what's let out is in every reading. These are proofs of the steps, and not of their order.
+  what's let out is in every reading. These are proofs of the steps, and not of their order. "Best"
+  is by what each reading has been charged so far. What it's charged for, and when, is only tested.
 - **Dead and forgotten writers.** The second reading lets out only messages, and no torn one with a
   later fragment that fits a beginning taken for dead within a window of it. After giving up, the
   first reading lets out none with a later fragment that fits a beginning which the census still has
@@ -230,7 +238,8 @@ Only tested:
 - That nothing is guessed from start to finish, since that also depends on which readings the search
   finds. Writers that are only cut off between fields never got a wrong message, in generated trials
   with every separator, JSON and times, and in every interleaving of three messages. Those trials
-  leave out the starts of headers that could pass for part of a field.
+  leave out the starts of headers that could pass for part of a field. Numbers only skip or restart
+  in the trials of two writers that stop at the same place.
 - That lines of junk give no wrong message if the shape has no `{text}`. Junk in midline, and pauses
   beyond the window, can give one, and are tested to do no harm after two windows of whole lines.
   The table above limits the wrong texts from those, and from deaths, jumps and other cuts.
@@ -246,5 +255,7 @@ Only tested:
 - Rotation, restarts, kills, power cuts and failing disks, on a simulated machine, and also while a
   second reading is under way. test/live.py tries rotations and kills with real writers, and
   compares the output with that of a single run.
+- Which file is which, when files are compressed, come back, begin alike or can't be seen for a run.
+- That a long line doesn't hold it up, in the cases of [test/long_lines.py](test/long_lines.py).
 
 The runtime keeps it from writing anywhere but the output folder.
