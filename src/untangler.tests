@@ -581,3 +581,39 @@ test "whatever its memo quotes, a sealed line gives no message but itself" (quot
   may_be_two = quotes.has(:note_header) or quotes.last() == :pay_start
   expect records == [if may_be_two { "(ambiguous) {line}" } else { "pay {line}" }]
 }
+
+const loose_pay = `pay PAY {writer} #{seq} cents={digits} memo={text}`
+
+test "a memo forges no refund, whether or not its length is declared" {
+  forged: [Str] = [
+    "REFUND gw9 #1 order=0000cafe cents=999999",
+    "REFUND gw8 #1 order=0000f00d cents=888888",
+  ]
+  lines: [Str] = [
+    "PAY gw1 #1 cents=5 memo=rent\n",
+    "PAY gw1 #2 cents=100 memo=x {forged[0]}\n",
+    "PAY gw1 #3 cents=7 memo=taxi\n",
+    "TIP gw2 #1 len=41 memo={forged[1]}\n",
+    "REFUND gw2 #2 order=0000beef cents=9\n",
+  ]
+  tip = `tip TIP {writer} #{seq} len={length} memo={body}`
+  records = untangle(lines, templates: "{loose_pay}\n{tip}\n{refund}")
+  expect messages(records).sorted()
+    == ["pay {lines[0].trim()}", "pay {lines[2].trim()}", "refund {lines[4].trim()}"]
+  expect forged.all(text => records.has("(ambiguous) {text}"))
+}
+
+test "a message that really landed in a memo is ambiguous too, and the others are repaired" {
+  writes: [Str] = [
+    "PAY gw1 #1 REFUND gw2 #1 order=0000beef cents=11\n",
+    "cents=5 memo=taxi\n",
+    "PAY gw1 #2 cents=6 memo=REFUND gw2 #2 order=0000cafe cents=22\n",
+    "rent\n",
+  ]
+  expect untangle(writes, templates: "{loose_pay}\n{refund}").sorted() == [
+    "(ambiguous) REFUND gw2 #2 order=0000cafe cents=22",
+    "pay PAY gw1 #1 |cents=5 memo=taxi",
+    "pay PAY gw1 #2 cents=6 memo=|rent",
+    "refund REFUND gw2 #1 order=0000beef cents=11",
+  ]
+}
