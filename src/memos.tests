@@ -1,0 +1,98 @@
+// Customers who choose their memos in order to forge a message.
+import bytes
+import random
+import ./shapes
+import ./templates
+import ./untangler { Record, Untangler }
+
+const others = """
+  refund REFUND \{writer} #\{seq} cents=\{digits}
+  timed \{digits:2}:\{digits:2} [\{writer}] \{text}
+  json \{\{"n":\{digits}}}
+  """
+
+// In a sample, ~ stands for the memo and ^ for its size.
+table Host | template: Str                                   | sample: Str {
+  text     | `PAY {writer} #{seq} memo={text}`               | "PAY a #1 memo=~"
+  body     | `PAY {writer} len={length} memo={body}`         | "PAY a len=^ memo=~"
+  sealed   | `PAY {writer} len={length} memo={body} cents={digits} {writer}` | "PAY a len=^ memo=~ cents=5 a"
+  early    | `PAY {writer} memo={text} cents={digits}`       | "PAY a memo=~ cents=5"
+  twice    | `PAY {writer} to={text} n={digits} memo={text}` | "PAY a to=~ n=5 memo=~"
+  braced   | `PAY {writer} {{{text}}}`                       | "PAY a \{~}"
+  named    | `PAY {writer} {text}`                           | "PAY a ~"
+}
+
+fn Host.source(self) -> Text { "pay {@template}\n{others}" }
+
+fn Host.line(self, memo: Str) -> Text {
+  @sample.replace("^", "{memo.size}").replace("~", memo) + "\n"
+}
+
+table Phrase | text: Str {
+  words      | "for the rent, and for two teas "
+  pay        | "PAY b "
+  header     | "REFUND "
+  start      | "REFUND b #1"
+  amount     | " cents=9"
+  refund     | "REFUND b #2 cents=999"
+  time       | "12:00 "
+  timed      | "12:00 [b] "
+  json       | `{"n":9}`
+  unbraced   | `"n":9`
+}
+
+type Memo = List<Phrase> where it.size <= 4
+type Memos = List<Memo> where 1 <= it.size <= 4
+
+fn messages_of(records: [Record]) -> List<Record> {
+  records.filter(record => record.verdict is :message(_))
+}
+
+test "whatever the memos say, and whenever it's restarted, each message begins a line" (
+  memos: Memos,
+  seed: u32,
+) {
+  set_time_limit(120s)
+  var rng = random.new(seed)
+  for host in Host.all {
+    log = memos.map(memo => host.line(memo.map(phrase => phrase.text).join(""))).join("")
+    choices = [shapes.parse(host.source()), shapes.parse("ping PING\n{host.source()}")]
+
+    // A line may be longer than the short windows.
+    windows = [30, 60, 1000]
+    var subject = Untangler(choices[0], windows[rng.below(3)]), out = List<Record>()
+    while subject.bytes_read() < log.size {
+      subject.feed(log[subject.bytes_read()..].first_bytes(rng.below(200)), edit out)
+      subject = bytes.try_decode<Untangler>(bytes.encode(subject)) else panic("it can't be loaded")
+      match rng.below(6) {
+        0 => subject.finish(edit out)
+        1 => subject.reconfigure(choices[rng.below(2)], windows[rng.below(3)], edit out)
+        else => {}
+      }
+    }
+
+    subject.finish(edit out)
+    forged = messages_of(out).filter(message => {
+      start = message.fragments[0].start
+      start > 0 and log[start - 1] != '\n'
+    })
+
+    expect forged.map(message => message.bytes().utf8_lossy()) == []
+  }
+}
+
+test "a message that breaks in is lost only if it's in the memo of a line that has a shape" {
+  host = each(Host.text, :body, :early, :named)
+  (intruder, size) = ("REFUND b #7 cents=9\n", each(19, 22, 30))
+  line = host.line("~".repeat(size))
+  for stop in 1..line.size {
+    log = line[..stop] + intruder
+    var subject = Untangler(shapes.parse(host.source()), 1000), out = List<Record>()
+    subject.feed(log, edit out)
+    subject.finish(edit out)
+
+    is_lost = stop >= line.find_or_end('~') and templates.shape_of(host.source(), log) is not none
+    last = out.first_where(record => record.bytes() == intruder) else panic("it didn't come out")
+    expect last.verdict == if is_lost { :scrap(:ambiguous) } else { :message("refund") }
+  }
+}
