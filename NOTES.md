@@ -38,10 +38,10 @@ SPEC.md is a brief, so these are my decisions. The owner may want others.
     as good as one without. If the message that jumps is torn, and can be read without the jump, **a
     wrong one can come out.** Ignoring the numbers would stop that, and would also lose the repairs
     that they make. A message whose shape has no `{seq}` isn't expected to use up a number.
-11. **May customers choose the free text?** Then **a memo can forge a message.** If it ends with a
-    whole one, that comes out, and what's before it is taken for a dead writer's. Only a sealed line
-    that isn't torn is safe from that. A declared length could be trusted too, but it can fit by
-    chance, and a whole line after a death would then be lost.
+11. **Should a memo be kept out of other messages too?** The owner's rule only stops a message that
+    begins in a memo, and leaves the others alone. So while gw2's refund is open, the untorn line
+    `TIP gw1 #1 len=26 memo=REFUND gw9 #1 cents=999999` **gives gw2's refund that amount.** Refusing
+    every fragment from such a memo would stop that, and would lose some real repairs.
 12. **Should it go on doubting after it gives up on what's open?** Today `--finish`, a change of
     shapes or window, and a file that's gone all make it forget the open messages. If their endings
     still come, **one can go into a newer message.** It could make scraps of all until they've come,
@@ -60,7 +60,9 @@ SPEC.md is a brief, so these are my decisions. The owner may want others.
 6. A rotation, a kill or a power cut loses nothing and repeats nothing.
 7. The log is never changed.
 8. A beginning that's never continued costs its own message and the torn ones that could be mistaken
-   for it, and not the whole lines after it. README.md says when a death can go unnoticed.
+   for it, and not the whole lines after it. README.md says when a death can go unnoticed. A line that
+   passes for the dead writer's memo is lost too, by rule 9.
+9. Nothing that's written in the free text of an untorn line comes out as a message of its own.
 
 ## Other rules
 - Records come out when they become certain, which isn't always in the log's order. A whole line
@@ -73,6 +75,8 @@ SPEC.md is a brief, so these are my decisions. The owner may want others.
 - A header in midline is always an interruption, unless it's inside a whole, sealed line. So text
   that quotes a header usually makes scraps. A sealed line that ends in another whole message is
   `ambiguous`.
+- A message begins in a line's free text if any byte of its header is there, by any shape that the
+  line has. That holds even if the line is longer than the window, or `--finish` came in the middle.
 - If open beginnings have no more than a header, and are the same bytes, the newest goes on first.
   So a message may be given the offsets of another writer's copy of its header.
 - A message that fails the last check of its shape is a `stray`.

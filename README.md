@@ -70,7 +70,7 @@ which is refused if it's damaged.
 
 | Reason | The bytes |
 |-|-|
-| `ambiguous` | could be read in more than one way |
+| `ambiguous` | could be read in more than one way, or could be part of a memo |
 | `unfinished` | begin a message whose end never came |
 | `stray` | fit no shape and no open message |
 | `too_tangled` | came while there were too many possibilities to follow |
@@ -133,8 +133,20 @@ again after 8 whole lines.
 
 ### Memos that quote messages
 
-A header in free text looks just like another writer breaking in. So a memo that ends with a whole
-message can forge one, unless its own line is sealed and isn't torn.
+A header in free text looks just like another writer breaking in. So if a line of the log, taken
+whole, has one of the shapes, no message comes out that begins in its `{text}` or `{body}`. Such a
+message is `ambiguous`, even if it really broke in there, or the first writer died. The message with
+the memo is usually lost too, unless it's sealed.
+
+**A memo in a torn line can still forge a message.** That's so if its own message was interrupted,
+or landed in the middle of another, since the line then has no shape, or another's. And while
+another message is open, a memo that has a header in it can supply that one's ending, and so its
+amount, even from an untorn line that isn't sealed.
+
+Writers can prevent all that by encoding each memo so that it can hold no header and no newline, as
+hex or percent-encoding does for the example's shapes. Or they can prevent tears, if every one of
+them writes each line with a single `write` to a file that's opened with `O_APPEND`. A memo then
+only has to have no newline.
 
 ### Junk, and jumps in numbers
 
@@ -172,11 +184,11 @@ start of its header could pass for part of a name, and that goes wrong too seldo
 | timed | between fields | | 39% | 92.2% | 0 |
 | timed | at any byte | | 82% | 99.8% | 11 |
 | timed | when a buffer fills | | 47% | 82.0% | 5 |
-| memo | between fields | | 22% | 89.6% | 0 |
-| memo | at any byte | | 82% | 99.4% | 13 |
+| memo | between fields | | 22% | 89.5% | 0 |
+| memo | at any byte | | 82% | 98.8% | 13 |
 | memo | when a buffer fills | | 43% | 97.5% | 7 |
 | loose | between fields | | 8% | 80.0% | 0 |
-| loose | at any byte | | 69% | 98.2% | 27 |
+| loose | at any byte | | 69% | 97.5% | 27 |
 | loose | when a buffer fills | | 24% | 100.0% | 26 |
 | refund | between fields | 20% cut | 22% | 78.9% | 0 |
 | json | between fields | 8 writers | 10% | 57.0% | 0 |
@@ -185,16 +197,16 @@ start of its header could pass for part of a name, and that goes wrong too seldo
 | sealed | at any byte | 40% cut | 61% | 82.4% | 4 |
 | json | between fields | 5 deaths | 25% | 91.1% | 0 |
 | json | between fields | 50 deaths | 11% | 90.5% | 1 |
-| memo | between fields | 5 deaths | 18% | 89.2% | 0 |
+| memo | between fields | 5 deaths | 18% | 89.1% | 0 |
 | json | between fields | 5 deaths, 100 lines of junk | 23% | 91.1% | 0 |
 | sealed | between fields | 500 lines of junk | 77% | 98.8% | 0 |
 | json | between fields | 500 lines of junk | 25% | 89.0% | 0 |
-| memo | between fields | 500 lines of junk | 20% | 85.6% | 0 |
+| memo | between fields | 500 lines of junk | 19% | 85.4% | 0 |
 | json | between fields | 2000 lines of junk, 20% cut | 16% | 72.8% | 4 |
 | json | between fields | 50 pauses beyond the window | 29% | 92.4% | 0 |
 | json | between fields | 500 jumps in numbers | 29% | 91.0% | 0 |
 | json | between fields | 2000 jumps in numbers, 20% cut | 22% | 81.1% | 0 |
-| memo | between fields | 2000 jumps in numbers, 20% cut | 16% | 75.6% | 0 |
+| memo | between fields | 2000 jumps in numbers, 20% cut | 16% | 75.4% | 0 |
 
 It reads over 10 MB/s of whole lines, and about 1 MB/s if some are torn between fields. While lines
 wait for a writer that died, that can fall to 100 KB/s, and with cuts inside fields or very many
@@ -243,6 +255,8 @@ Only tested:
 - That lines of junk give no wrong message if the shape has no `{text}`. Junk in midline, and pauses
   beyond the window, can give one, and are tested to do no harm after two windows of whole lines.
   The table above limits the wrong texts from those, and from deaths, jumps and other cuts.
+- That no message begins in the free text of a line that has a shape, in generated memos with
+  restarts, other shapes and lines that are longer than the window.
 - That anything is repaired or believed at all, since the proofs would allow nothing but scraps. The
   table has floors, and other tests expect the whole lines after a writer dies.
 - Which beginnings are taken for dead, whether a fragment fits one, and what counts as a sign of a

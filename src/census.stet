@@ -128,7 +128,11 @@ fn Census.give_to_newest(edit self, shapes: [Shape], piece: Piece) -> Bool {
 fn Census.loose_progress(self, shapes: [Shape], rank: Size) -> Progress {
   each = @open[@position(rank)]
   if each.has_restarted { return Progress.impossible() }
-  if each.start < @guessed_at { anywhere(shapes) } else { each.progress().loosened(shapes) }
+  if each.start < @guessed_at {
+    Progress.anywhere(shapes)
+  } else {
+    each.progress().loosened(shapes)
+  }
 }
 
 fn Census.give_to_any(edit self, shapes: [Shape], piece: Piece) -> Bool {
@@ -175,7 +179,7 @@ fn Census.count_misfit(edit self, shapes: [Shape], piece: Piece) {
     is_quiet = @guessed_at <= max(piece.start - gap_bytes, 0)
     if is_quiet
         and (is_alone or @open.size == 1)
-        and not anywhere(shapes).could_take(shapes, piece.bytes) {
+        and not Progress.anywhere(shapes).could_take(shapes, piece.bytes) {
       @junk_at = piece.start
     }
   }
@@ -192,5 +196,3 @@ fn Census.count_misfit(edit self, shapes: [Shape], piece: Piece) {
     _ = @open.pop_back()
   }
 }
-
-fn anywhere(shapes: [Shape]) -> Progress { Progress.at_each(shapes, (_, _) => true) }

@@ -1,6 +1,7 @@
 // Writers that stop wherever README.md calls "between fields", whatever separates those.
 import random
 import ./formats { Format, Layout, Message, separators }
+import ./templates
 
 type WriterCount = Size where 1 <= it <= 4
 
@@ -108,7 +109,10 @@ test "wherever a writer dies between fields, the whole lines after it are all be
   }
 
   for stop in last_words.stops {
-    expect format.messages_in(last_words.text[..stop] + lines.join("")).sorted() == lines.sorted()
+    // The first of them is lost if it passes for the dead writer's memo.
+    is_memo = templates.shape_of(format.template(), last_words.text[..stop] + lines[0]) is not none
+    expect format.messages_in(last_words.text[..stop] + lines.join("")).sorted()
+      == lines[Int(is_memo)..].sorted()
   }
 }
 

@@ -7,7 +7,7 @@
 import bytes { Bytes }
 import ./census { Beginning, Census }
 import ./findings { Finding, Reason }
-import ./ledger { Ledger, Span }
+import ./ledger { Fragment, Ledger, Span }
 import ./matching
 import ./pieces { Piece }
 import ./sequences { Sequences }
@@ -50,6 +50,14 @@ pub fn Hindsight.add(edit self, shapes: [Shape], first: Tangle, piece: Piece) {
   if piece.whole?.sender.latest() is some(latest) { stretch.sequences.put(latest) }
   unended = @census.open.size + stretch.dead_ahead.size + stretch.dead_count
   stretch.unread.push_back(Kept { bytes: piece.bytes, unended })
+}
+
+// Returns the pieces that are kept for a second reading, whether or not they've come out.
+pub fn Hindsight.kept_pieces(self) -> List<Fragment> {
+  stretch = @stretch else return []
+  var all = copy stretch.ledger
+  for kept in stretch.unread { all.add(kept.bytes) }
+  all.held
 }
 
 // Takes the open beginnings from before `cutoff` to be dead.

@@ -169,6 +169,21 @@ test "a checkpoint without a checksum still opens, unless it's plainly damaged" 
   })
 }
 
+const checkpoint_without_quotes: [u8] = embed "golden/checkpoint_without_quotes"
+
+test "a memo that an earlier release was still holding forges nothing" with scenarios {
+  with_log("REFUND c REFUND d n=1\nPAY a #7 memo=x REFUND b n=999\n", () => {
+    write_file(
+      "shapes",
+      "pay PAY \{writer} #\{seq} memo=\{text}\nrefund REFUND \{writer} n=\{digits}",
+    )
+    write_file("out/checkpoint", checkpoint_without_quotes)
+    expect run_command("--finish {follow}") == CommandResult {}
+    expect texts_in("messages") == ["REFUND d n=1\n"]
+    expect texts_in("scraps").has("REFUND b n=999\n")
+  })
+}
+
 test "whatever fails, the next run leaves each record there once" with scenarios {
   set_time_limit(120s)
   with_log("PAY a n=1\noops\nPAY a n=3PAY b n=2\n", () => {

@@ -59,6 +59,17 @@ pub fn Progress.at_each(shapes: [Shape], is_chosen: fn(Shape, Size) -> Bool) -> 
   Progress { cursors }
 }
 
+pub fn Progress.anywhere(shapes: [Shape]) -> Progress { Progress.at_each(shapes, (_, _) => true) }
+
+// Keeps only the ways in which the last byte was free text.
+pub fn Progress.in_free_text(self, shapes: [Shape]) -> Progress {
+  Progress {
+    cursors: @cursors.filter(
+      cursor => shapes[cursor.shape].steps[cursor.entered - 1].is_free_text()
+    ),
+  }
+}
+
 pub fn Progress.include(edit self, other: Progress) {
   for cursor in other.cursors { @cursors.push_unique(cursor) }
 }

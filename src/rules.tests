@@ -98,8 +98,12 @@ test "wherever a writer dies, the whole lines after it are all believed" {
   written = writers.write_log(load, 1)
   last_words = writers.write_log(Load { ..load, messages: 1 }, 2).bytes.replace("gw", "ex")
   for size in 1..last_words.size {
-    found = messages_in(last_words[..size] + written.bytes, dialect.template)
-    expect found.sorted() == written.messages.map(message => message.map(at => at + size)).sorted()
+    log = last_words[..size] + written.bytes
+
+    // The first of them is lost if it passes for the dead writer's memo.
+    is_memo = templates.shape_of(dialect.template, log[..log.find_or_end('\n') + 1]) is not none
+    expect messages_in(log, dialect.template).sorted()
+      == written.messages.map(message => message.map(at => at + size)).sorted()[Int(is_memo)..]
   }
 }
 

@@ -10,8 +10,7 @@ const junk_owners = 4  // how many unknown messages are offered a line before it
 pub fn is_junk(shapes: [Shape], piece: Piece) -> Bool {
   if piece.header_size > 0 or not piece.ends_in_junk(shapes) { return false }
 
-  anywhere = Progress.at_each(shapes, (_, _) => true)
-  sharing.find(shapes, piece, List.filled(junk_owners, anywhere)) is none
+  sharing.find(shapes, piece, List.filled(junk_owners, Progress.anywhere(shapes))) is none
 }
 
 // Says whether the piece breaks off or goes on in the middle of a word, as `"cen` does. It has to

@@ -2,16 +2,30 @@
 part of untangler
 
 // All that a line can change.
-pub data Stage { ledger: Ledger, tangle: Tangle, hindsight: Hindsight, out: List<Record> }
+pub data Stage {
+  ledger: Ledger,
+  tangle: Tangle,
+  hindsight: Hindsight,
+  quotes: Quotes,
+  out: List<Record>,
+}
 
 pub spec fn Untangler.stage(self, out: List<Record>) -> Stage {
-  Stage { ledger: @ledger, tangle: @tangle, hindsight: @hindsight, out }
+  Stage { ledger: @ledger, tangle: @tangle, hindsight: @hindsight, quotes: @quotes, out }
 }
 
 // To a proof, this is none if the call doesn't return.
 pub fn after_line(shapes: [Shape], stage: Stage, line: [u8]) -> Stage? {
   var next = copy stage
-  add_line(shapes, edit next.ledger, edit next.tangle, edit next.hindsight, line, edit next.out)
+  add_line(
+    shapes,
+    edit next.ledger,
+    edit next.tangle,
+    edit next.hindsight,
+    edit next.quotes,
+    line,
+    edit next.out,
+  )
   next
 }
 

@@ -8,6 +8,7 @@ import ./hindsight { Hindsight }
 import ./ledger { Fragment, Ledger, copies, has_byte }
 import ./lines { LineCutter }
 import ./pieces { Piece }
+import ./quotes { Quotes }
 import ./shapes { Shape }
 import ./tangle { Tangle }
 
@@ -47,6 +48,7 @@ pub type Untangler {
   ledger: Ledger = Ledger(),
   tangle: Tangle,
   hindsight: Hindsight = Hindsight(),
+  quotes: Quotes = Quotes(),
 }
 
 pub Untangler is Bytes
@@ -93,7 +95,7 @@ pub fn Untangler.feed(edit self, chunk: [u8], edit out: List<Record>) {
           + Int(has_byte(old @ledger.end, done, offset, byte))
     }
 
-    add_line(@shapes, edit @ledger, edit @tangle, edit @hindsight, line, edit out)
+    add_line(@shapes, edit @ledger, edit @tangle, edit @hindsight, edit @quotes, line, edit out)
   }
 }
 
@@ -113,12 +115,27 @@ pub fn Untangler.reconfigure(edit self, shapes: [Shape], window: Size, edit out:
     out[at].is_sound(old @shapes) or out[at].is_sound(shapes)
   }
 
+  if @quotes.end() < @ledger.end { @quotes = @recover_quotes() }
   if shapes == @shapes and window == @cutter.limit { return }
 
   partial = @cutter.take_partial()
   @finish(edit out)
-  self = Untangler { ..Untangler(shapes, window), ledger: @ledger }
+  self = Untangler { ..Untangler(shapes, window), ledger: @ledger, quotes: @quotes }
+  @quotes.change_shapes(shapes)
   @feed(partial, edit out)
+}
+
+// A checkpoint from before there were quotes may be holding a message that's in a memo.
+fn Untangler.recover_quotes(self) -> Quotes {
+  var quotes = Quotes()
+  kept = @hindsight.kept_pieces()
+  kept_from = kept.first()?.start else @ledger.end
+  for piece in @ledger.held.filter(each => each.start < kept_from) + kept {
+    quotes.add(@shapes, piece.start, piece.bytes, @tangle.window)
+  }
+
+  if quotes.end() < @ledger.end { quotes.begin_line(@ledger.end) }
+  quotes
 }
 
 // Adds to `out` all that's left, for when nothing that's open can be continued.
@@ -134,10 +151,11 @@ pub fn Untangler.finish(edit self, edit out: List<Record>) {
 
   claim only_adds_sound(old out, out, @shapes) and @shapes == old @shapes
 
-  add_line(@shapes, edit @ledger, edit @tangle, edit @hindsight, @cutter.take_partial(), edit out)
+  partial = @cutter.take_partial()
+  add_line(@shapes, edit @ledger, edit @tangle, edit @hindsight, edit @quotes, partial, edit out)
   @hindsight.give_up_before(@ledger.end)
   found = @tangle.finish()
-  let_out(@shapes, edit @ledger, edit @tangle, edit @hindsight, found, edit out)
+  let_out(@shapes, edit @ledger, edit @tangle, edit @hindsight, @quotes, found, edit out)
   release_scraps(edit @ledger, @hindsight, @ledger.end, edit out)
 }
 
@@ -157,6 +175,7 @@ fn add_line(
   edit ledger: Ledger,
   edit tangle: Tangle,
   edit hindsight: Hindsight,
+  edit quotes: Quotes,
   line: [u8],
   edit out: List<Record>,
 ) {
@@ -177,9 +196,11 @@ fn add_line(
     bytes = line[at..at + pieces.first_size(shapes, line[at..])]
     piece = Piece(shapes, ledger.end, bytes)
     ledger.add(bytes)
+    quotes.add(shapes, piece.start, bytes, tangle.window)
     hindsight.add(shapes, tangle, piece)
     found = tangle.add(shapes, ledger, piece)
-    let_out(shapes, edit ledger, edit tangle, edit hindsight, found, edit out)
+    let_out(shapes, edit ledger, edit tangle, edit hindsight, quotes, found, edit out)
+    quotes.forget_before(hindsight.horizon(tangle))
     at += bytes.size
   }
 }
@@ -190,6 +211,7 @@ fn let_out(
   edit ledger: Ledger,
   edit tangle: Tangle,
   edit hindsight: Hindsight,
+  quotes: Quotes,
   take found: List<Frozen<Finding>>,
   edit out: List<Record>,
 ) {
@@ -201,14 +223,20 @@ fn let_out(
   claim only_adds_sound(old out, out, shapes)
 
   screened = hindsight.screen(shapes, ledger, tangle, found)
-  release(edit ledger, shapes, screened, edit out)
+  release(edit ledger, shapes, quotes, screened, edit out)
   added = hindsight.catch_up(shapes, ledger, edit tangle)
-  release(edit ledger, shapes, added, edit out)
+  release(edit ledger, shapes, quotes, added, edit out)
   release_scraps(edit ledger, hindsight, hindsight.horizon(tangle), edit out)
 }
 
 // Hands out the bytes of each finding.
-fn release(edit ledger: Ledger, shapes: [Shape], found: [Frozen<Finding>], edit out: List<Record>) {
+fn release(
+  edit ledger: Ledger,
+  shapes: [Shape],
+  quotes: Quotes,
+  found: [Frozen<Finding>],
+  edit out: List<Record>,
+) {
   claim only_adds_sound(old out, out, shapes)
   claim ledger.end == old ledger.end
   claim every offset: Size, byte: u8 {
@@ -216,7 +244,7 @@ fn release(edit ledger: Ledger, shapes: [Shape], found: [Frozen<Finding>], edit 
   }
 
   for finding in found {
-    out.push(checked(shapes, Record {
+    out.push(checked(shapes, quotes, Record {
       verdict: finding.verdict,
       fragments: ledger.release_all(finding.spans),
     }))
@@ -224,11 +252,15 @@ fn release(edit ledger: Ledger, shapes: [Shape], found: [Frozen<Finding>], edit 
 }
 
 // A log can fool the matcher, with two names that have the same hash, so this is no reason to stop.
-fn checked(shapes: [Shape], take record: Record) -> Record {
+fn checked(shapes: [Shape], quotes: Quotes, take record: Record) -> Record {
   claim result.is_sound(shapes) and result.fragments == old record.fragments
 
   if record.verdict is :message(name) and not conformance.check(shapes, name, record.bytes()) {
     record.verdict = :scrap(:stray)
+  }
+
+  if record.verdict is :message(_) and quotes.has_header_of(shapes, record.fragments[0]) {
+    record.verdict = :scrap(:ambiguous)
   }
 
   // A sealed line that quotes a whole message could also be a dead writer's start, and that

@@ -245,7 +245,9 @@ test "a length and a repeated number show that a header is only being quoted" {
   writes: [Str] = ["NOTE c len=4 ", "NOTE a len=10 ", "PAY b ", "rent\n"]
   expect not untangle(writes).any(record => record.contains("note NOTE a"))
   expect untangle(["NOTE a len=10 ", "BARE b n=1\n", "0123456789\n"]).sorted()
-    == ["bare BARE b n=1", "note NOTE a len=10 |0123456789"]
+    == ["(ambiguous) BARE b n=1", "note NOTE a len=10 |0123456789"]
+  expect untangle(["NOTE a len=9 ", "BARE b n=1\n", "012345678\n"]).sorted()
+    == ["bare BARE b n=1", "note NOTE a len=9 |012345678"]
 }
 
 test "amounts aren't guessed when two writers stop after a comma" {
@@ -565,9 +567,9 @@ test "a memo in a sealed line can't make a payment of its own" {
 }
 
 type Quote = words | pay_header | note_header | pay_start | refund
-type Quotes = List<Quote> where it.size <= 5
+type Memo = List<Quote> where it.size <= 5
 
-test "whatever its memo quotes, a sealed line gives no message but itself" (quotes: Quotes) {
+test "whatever its memo quotes, a sealed line gives no message but itself" (memo_parts: Memo) {
   texts: [Str] = [
     "rent ",
     "PAY ",
@@ -575,10 +577,10 @@ test "whatever its memo quotes, a sealed line gives no message but itself" (quot
     "PAY a #1 len=0 cents=9 memo=",
     "REFUND b #1 order=0000cafe cents=9",
   ]
-  memo = quotes.map(quote => texts[Int(quote)]).join("")
+  memo = memo_parts.map(quote => texts[Int(quote)]).join("")
   line = "PAY a #1 len={memo.size} cents=5 memo={memo} end=a#1"
   records = untangle([line, "\n"], templates: "{sealed_pay}\n{refund}\nnote NOTE \{text}")
-  may_be_two = quotes.has(:note_header) or quotes.last() == :pay_start
+  may_be_two = memo_parts.has(:note_header) or memo_parts.last() == :pay_start
   expect records == [if may_be_two { "(ambiguous) {line}" } else { "pay {line}" }]
 }
 

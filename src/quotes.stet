@@ -1,0 +1,93 @@
+// Remembers the lines whose free text may be quoting a message.
+//
+// A header in a memo looks just like another writer breaking in, and the tangle takes it for that.
+// So if a line has a shape when it's taken whole, what begins in its free text mustn't come out.
+import bytes { Bytes }
+import ./ledger { Fragment }
+import ./matching { Progress }
+import ./pieces
+import ./shapes { Shape }
+
+// A line, or the end of a long one.
+data Line {
+  start: Size,
+  bytes: List<u8> = [],
+  skipped: Progress? = none,  // how far the line had got by `start`, if it began earlier
+}
+
+fn Line.end(self) -> Size { @start + @bytes.size }
+
+fn Line.progress_at_start(self, shapes: [Shape]) -> Progress { @skipped else Progress(shapes) }
+
+fn Line.keep_last(edit self, shapes: [Shape], size: Size) {
+  var progress = @progress_at_start(shapes)
+  count = @bytes.size - size
+  _ = progress.extend(shapes, @bytes[..count])
+  @bytes.remove_range(0, count)
+  (@start, @skipped) = (@start + count, progress)
+}
+
+pub type Quotes {
+  lines: List<Line> = [],            // those that have a shape and came in several pieces, in order
+  latest: Line = Line { start: 0 },  // which has had no newline yet
+}
+
+pub Quotes is Bytes
+
+pub fn Quotes.new() -> Quotes { Quotes {} }
+
+// The offset of the end of the last piece.
+pub fn Quotes.end(self) -> Size { @latest.end() }
+
+// Takes a piece. If it doesn't follow the last one, it's taken to begin a line.
+pub fn Quotes.add(edit self, shapes: [Shape], start: Size, bytes: [u8], window: Size) {
+  if start != @end() { @begin_line(start) }
+
+  if not bytes.ends_with("\n") {
+    @latest.bytes.extend(bytes)
+
+    // No message can still begin more than a window back.
+    if @latest.bytes.size > 2 * window { @latest.keep_last(shapes, window) }
+    return
+  }
+
+  if not @latest.bytes.is_empty() {
+    @latest.bytes.extend(bytes)
+    if @latest.progress_at_start(shapes).could_take(shapes, @latest.bytes) { @lines.push(@latest) }
+  }
+
+  @begin_line(start + bytes.size)
+}
+
+pub fn Quotes.begin_line(edit self, start: Size) { @latest = Line { start } }
+
+pub fn Quotes.forget_before(edit self, offset: Size) {
+  @lines.remove_range(0, @lines.partition_point(line => line.end() <= offset))
+}
+
+// The start of a long line can't be matched again, so it may have led anywhere.
+pub fn Quotes.change_shapes(edit self, shapes: [Shape]) {
+  for edit line in @lines {
+    line.skipped = line.skipped.map(_ => Progress.anywhere(shapes))
+  }
+
+  @latest.skipped = @latest.skipped.map(_ => Progress.anywhere(shapes))
+}
+
+// Says whether a message with this first fragment has a byte of its header in a line's free text.
+pub fn Quotes.has_header_of(self, shapes: [Shape], first: Fragment) -> Bool {
+  line = @lines.get(@lines.partition_point(each => each.end() <= first.start)) else return false
+  from = first.start - line.start
+  if from < 0 or (from == 0 and line.skipped is none) { return false }
+
+  to = from + max(pieces.header_size(shapes, first.bytes), 1)
+  var all = line.progress_at_start(shapes), quoting = Progress.impossible()
+  for at, byte in line.bytes {
+    _ = quoting.push(shapes, byte)
+    if at < to and all.push(shapes, byte) and at >= from {
+      quoting.include(all.in_free_text(shapes))
+    }
+  }
+
+  quoting.is_possible()
+}
