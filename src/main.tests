@@ -763,3 +763,63 @@ test "whatever is done to the folder, the messages are the lines written in time
     }
   })
 }
+
+const example_shapes = """
+  pay PAY \{writer} #\{seq} len=\{length} cents=\{digits} memo=\{body} end=\{writer}#\{seq}
+  refund REFUND \{writer} #\{seq} order=\{hex:8} cents=\{digits}
+  """
+
+const left_open = "REFUND gw1 #1 order=0000cafe "
+const rent = "PAY gw3 #1 len=4 cents=7 memo=rent end=gw3#1\n"
+const taxi = "PAY gw3 #2 len=4 cents=8 memo=taxi end=gw3#2\n"
+
+// Returns each scrap's reason and text, as in "stray oops".
+fn reasons() -> List<Text> {
+  (read_file("out/scraps.jsonl") else "").lines().map(line => {
+    record = json.parse(line)
+    "{record.at("reason").text()} {record.at("text").text()}"
+  })
+}
+
+test "an ending isn't guessed after a restart with other shapes or another window" with scenarios {
+  with_log(left_open + rent, () => {
+    write_file("shapes", example_shapes)
+    expect run_command(command) == CommandResult {}
+    expect texts_in("messages") == [rent] and reasons().is_empty()
+
+    later = "REFUND gw2 #2 order=00000002 cents=12\n"
+    append("logs/log", "REFUND gw2 #1 order=0000beef {taxi}cents=5000\ncents=99\n{later}")
+    window = each("", "--window 500 ")
+    if window.is_empty() {
+      write_file("shapes", "{example_shapes}\nvoid VOID \{writer} #\{seq} order=\{hex:8}")
+    }
+
+    expect run_command("{window}--finish {follow}") == CommandResult {}
+    expect texts_in("messages") == [rent, taxi, later]
+  })
+}
+
+test "a line that looks whole is doubted for a message that an earlier run gave up" with scenarios {
+  with_log(left_open + rent, () => {
+    write_file("shapes", example_shapes)
+    expect run_command("--finish {follow}") == CommandResult {}
+    expect texts_in("messages") == [rent] and reasons() == ["unfinished {left_open}"]
+
+    append("logs/log", "REFUND gw2 #1 order=0000beef cents=5000\ncents=99\n{taxi}")
+    expect run_command("--finish {follow}") == CommandResult {}
+    expect texts_in("messages") == [rent, taxi]
+  })
+}
+
+test "an ending isn't guessed after a file has gone" with scenarios {
+  with_log(left_open + rent, () => {
+    write_file("shapes", example_shapes)
+    expect run_command(command) == CommandResult {}
+    overwrite("logs/log", "REFUND gw2 #1 order=0000beef {taxi}")
+    expect run_command(command).stderr.contains("gone") and reasons() == ["unfinished {left_open}"]
+
+    append("logs/log", "cents=5000\ncents=99\n")
+    expect run_command("--finish {follow}") == CommandResult {}
+    expect texts_in("messages") == [rent, taxi]
+  })
+}
