@@ -42,10 +42,11 @@ SPEC.md is a brief, so these are my decisions. The owner may want others.
     begins in a memo, and leaves the others alone. So while gw2's refund is open, the untorn line
     `TIP gw1 #1 len=26 memo=REFUND gw9 #1 cents=999999` **gives gw2's refund that amount.** Refusing
     every fragment from such a memo would stop that, and would lose some real repairs.
-12. **Should it go on doubting after it gives up on what's open?** Today `--finish`, a change of
-    shapes or window, and a file that's gone all make it forget the open messages. If their endings
-    still come, **one can go into a newer message.** It could make scraps of all until they've come,
-    but that would lose up to 256 good lines when they never do.
+12. **What should `--finish` do with a line that's already in doubt?** It has to let every byte out,
+    and can't tell a paused writer from a dead one, so rules 3 and 8 clash. It believes the line, as
+    it always has, or one crash would cost a window of whole lines. So **rule 3 can break if an open
+    message's ending landed in another before the `--finish`.** The same goes for a waiting message
+    whose shape is taken away. For other changes and for gaps, such messages go on waiting.
 13. **Should a gap in the rotated files' numbers be reported?** Today it isn't, since an empty file
     may rightly be removed. So if LOG.2 is the current file, and LOG.1 was compressed or removed
     unseen, LOG.2 is joined to the live one. A rotated file that's a symbolic link is skipped too.
@@ -54,7 +55,8 @@ SPEC.md is a brief, so these are my decisions. The owner may want others.
 1. Every byte of the log comes out exactly once, in a message or in a scrap.
 2. The offsets beside a message or a scrap lead to exactly its bytes in the log.
 3. Where writers are cut off between fields, a fragment that fits two open messages equally well is
-   never guessed into either, whatever separates the fields.
+   never guessed into either, whatever separates the fields. That holds even if the shapes or the
+   window were changed in between, a file went missing or a run had `--finish` (but see question 12).
 4. Every message that comes out has one of the given shapes.
 5. The results don't depend on how the reads were split, or on when the follower was restarted.
 6. A rotation, a kill or a power cut loses nothing and repeats nothing.
@@ -94,7 +96,12 @@ SPEC.md is a brief, so these are my decisions. The owner may want others.
 - While a busy log keeps being torn inside fields, a seam between fields counts like any other. That
   lasts until such tears have stopped.
 - A line that's longer than the window is cut into scraps of that size.
-- A run with other shapes or another window first gives up on the messages that were open.
+- A message that was given up casts no doubt while it fits none of the shapes. It does again if its
+  shape comes back within its window, even if its ending came in the meantime.
+- After a change of shapes, a message that was waiting comes out under the name that it has by the
+  new ones. If it has none, it's decided at once, by the old ones.
+- A line that has no newline yet is carried over to other shapes or another window. `--finish` and a
+  gap give it up.
 - A rotated file is named LOG.1, LOG.2 and so on, or has a date, as in LOG-20270108. One that has
   been read from is also found under any other name in the folder. Compressed files aren't read.
 - A file is known by its inode, and by the first and last 1,024 bytes that were read from it. If the

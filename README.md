@@ -25,9 +25,8 @@ Nothing says which gateway refunded the 99 cents, so the last two lines go to sc
     untangle --shapes FILE --out FOLDER [options] LOG_FOLDER LOG_NAME
 
 It reads the rotated files, oldest first, and then follows the live one until a signal stops it.
-However it's stopped, the next run with the same `--out` goes on from there. Use `--finish`, or
-other shapes or another window, only once the writers have stopped: each forgets the open messages,
-whose endings could then go into others.
+However it's stopped, the next run with the same `--out` goes on from there. The shapes and the
+window can be changed while the writers go on, at the cost of the messages that are open.
 
 | Option | |
 |-|-|
@@ -116,6 +115,18 @@ live one goes into neither, and a writer that pauses and then finishes still put
 - A death goes unnoticed if something else passes for its ending, and the lines up to there can
   still be lost. Junk can do that, and so can a header that's swallowed by free text, or a fragment
   of a message with free text that was cut several times.
+
+### After `--finish`, other settings or a file that's gone
+
+Each of those makes scraps of the open messages at once. But until such a message's ending comes or
+its window passes, it puts later fragments and whole lines in doubt as if it were open, in later
+runs too. That's judged by the shapes and the window that are in force then. An ending that only
+fits such a message is a `stray`. If it's never continued, it costs what a dead writer does.
+
+Messages that were already waiting for an open one go on waiting. **`--finish` can't wait,** so it
+decides them as if the open ones' writers had died, and so does a change of shapes that leaves a
+waiting message with none. If such a writer was alive, and its ending had already landed in another
+message, that wrong message comes out. So use `--once` while the writers are at work.
 
 ### When writers buffer
 
@@ -221,8 +232,8 @@ that has `{text}` or shares its start with another.
 
 Proved, for the calls that return:
 - **Each byte once.** Each byte that's fed to the matcher is either still held or in exactly one
-  record, unchanged and at its own offset, even across a change of shapes. Finishing leaves none
-  held. Late bytes are cut into lines in the same way.
+  record, unchanged and at its own offset, even across a change of shapes or a gap. Finishing
+  leaves none held. Late bytes are cut into lines in the same way.
 - **Offsets.** The sources beside a record lead to its bytes in order, and none runs into the next
   file, given the offsets at which the files begin.
 - **Split reads.** Two reads give the same records, and leave the same state, as one read of both.
@@ -235,7 +246,8 @@ Proved, for the calls that return:
   later fragment that fits a beginning taken for dead within a window of it. After giving up, the
   first reading lets out none with a later fragment that fits a beginning which the census still has
   open from before, unless the log is being cut inside fields. The only other messages of its own
-  that it drops are those whose bytes are no longer held.
+  that it drops are those whose bytes are no longer held. What's then dropped because of `--finish`,
+  other settings or a gap is only tested.
 - A commit adds no output until its checkpoint has been saved.
 
 Checked on every call:
@@ -255,6 +267,8 @@ Only tested:
 - That lines of junk give no wrong message if the shape has no `{text}`. Junk in midline, and pauses
   beyond the window, can give one, and are tested to do no harm after two windows of whole lines.
   The table above limits the wrong texts from those, and from deaths, jumps and other cuts.
+- That a message still casts doubt after `--finish`, other settings or a gap, that nothing is joined
+  across those, and that it costs no whole line if it's never continued.
 - That no message begins in the free text of a line that has a shape, in generated memos with
   restarts, other shapes and lines that are longer than the window.
 - That anything is repaired or believed at all, since the proofs would allow nothing but scraps. The

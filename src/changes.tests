@@ -16,6 +16,7 @@ type Change =
   | edited_shape
   | there_and_back  // by way of shapes that the open messages don't fit
   | other_window
+  | gap
 
 // A follower that's restarted after each change.
 type Run { format: Format, window: Size, subject: Untangler, out: List<Record> = [] }
@@ -34,6 +35,7 @@ fn Run.apply(edit self, change: Change) {
   template = @format.template()
   match change {
     :finish => @subject.finish(edit @out)
+    :gap => @subject.skip_gap(edit @out)
     :more_shapes => @use_shapes("void VOID \{word}\n{ping_shape}{template}")
     :fewer_shapes => @use_shapes(template)
     :edited_shape => @use_shapes(ping_shape + template.replace("kind", "new").replace(":8", ""))
@@ -95,14 +97,35 @@ test "whatever changes and when, writers that stop between fields get no wrong m
   format = Format(layout, rng.below(separators.size))
   traffic = Traffic { cuts: :between_fields, messages: 12, writers: 3, percent_torn: 35 }
   history = traffic.history(format, edit rng)
-  var run = Run(format)
+  var run = Run(format), breaks = List<Size>()
   for line in history.log.lines() {
     run.feed("{line}\n")
-    if rng.below(3) == 0 { run.apply_in_doubt(Change.all[rng.below(Change.all.size)]) }
+    if rng.below(3) > 0 { continue }
+
+    // The other changes do nothing if they come twice in a row.
+    change = Change.all[rng.below(Change.all.size)]
+    if change is :finish | :gap | :other_window | :there_and_back {
+      breaks.push(run.subject.bytes_read())
+    }
+
+    run.apply_in_doubt(change)
   }
 
   run.apply(:finish)
   expect run.messages().filter(text => not history.has_written(text)) == []
+  for record in run.out.filter(each => each.verdict is :message(_)) {
+    starts = record.fragments.map(fragment => fragment.start)
+    expect not breaks.any(at => starts[0] < at <= starts[starts.size - 1])
+  }
+}
+
+test "two messages that share a piece still cast doubt when their shape comes back" {
+  var run = Run(Format(:labeled, 0))
+  run.feed("REFUND gw1 #1 REFUND gw2 #1 order=0000cafe order=0000f00d {ping}")
+  run.apply(:there_and_back)
+  run.feed("cents=6\nREFUND gw3 #1 order=0000beef {ping}cents=7\ncents=8\n")
+  run.apply(:finish)
+  expect run.messages() == []
 }
 
 // What becomes of a message that was given up.
@@ -128,4 +151,60 @@ test "a message that's given up is a scrap at once, and costs no line unless it'
     if sequel is :run_finishes { run.apply(:finish) }
     expect run.messages().sorted() == (lines + [first]).sorted()
   }
+}
+
+test "a change doesn't make it forget the messages that it had lost track of" {
+  set_time_limit(120s)
+  (format, change) = (Format(each(Layout.all), 0), each(Change.all))
+  var rng = random.new(1)
+  all = List.filled_by(13, writer => format.compose(20 + writer, 1, edit rng))
+  stops = all.map(message => message.stops[message.stops.size - 3])
+  beginnings = List.filled_by(13, at => copy all[at].text[..stops[at]])
+  endings = List.filled_by(13, at => copy all[at].text[stops[at]..])
+
+  var run = Run(format)
+  run.feed(beginnings[..12].join("") + endings[..11].join(""))
+  run.apply_in_doubt(change)
+  run.feed(beginnings[12] + endings[11] + endings[12])
+  run.apply(:finish)
+  expect run.messages().filter(text => not all.any(message => message.text == text)) == []
+}
+
+test "messages that are in doubt at a change come out if the open one is never continued" {
+  (format, change) = (Format(each(Layout.all), 0), each(Change.all))
+  var rng = random.new(1)
+  dead = format.compose(9, 42, edit rng)
+  lines = List.filled_by(4, seq => format.compose(0, seq, edit rng).text)
+  var run = Run(format)
+  run.feed(dead.text[..dead.stops[dead.stops.size - 3]] + ping + lines[..2].join(""))
+  run.apply(change)
+  run.feed(lines[2..].join(""))
+  run.apply(:finish)
+  expect run.messages() == lines
+}
+
+test "the window that's now in force says how long a message casts doubt" {
+  var run = Run(Format(:labeled, 0), each(100, 1000))
+  line = "REFUND gw2 #1 order=0000beef cents=5\n"
+  run.feed("REFUND gw1 #1 order=0000cafe {ping}")
+  run.apply(:finish)
+  run.window = 1100 - run.window
+  run.use_shapes(run.format.template() + ping_shape)
+  run.feed(ping.repeat(20) + line)
+  expect run.messages() == if run.window == 100 { [line] } else { [] }
+}
+
+test "the shapes that are now in force say what a message could be continued with" {
+  var run = Run(Format(:labeled, 0))
+  (line, fits) = each(
+    ("REFUND gw2 #1 order=0000beef euros=5\n", true),
+    ("REFUND gw2 #1 id=0000beef euros=5\n", false),
+  )
+  run.feed("REFUND gw1 #1 order=0000cafe {ping}")
+  run.use_shapes(
+    "new REFUND \{writer} #\{seq} {if fits { "order" } else { "id" }}=\{hex:8} euros=\{digits}"
+  )
+  run.feed(line + "euros=7\n")
+  run.apply(:finish)
+  expect run.messages() == if fits { [] } else { [line] }
 }

@@ -240,7 +240,7 @@ fn Follower.retire_older(edit self, older: [LogFile], is_live: Bool) -> Bool {
 // Bytes may be missing here, so nothing is joined across this place.
 fn Follower.note_gap(edit self, number: Size, size: Size) {
   Log.line("untangle: file {number} is gone, so anything after its first {size} bytes is lost")
-  @untangle((edit untangler, edit out) => untangler.finish(edit out))
+  @untangle((edit untangler, edit out) => untangler.skip_gap(edit out))
   @batch.add_gap(number, size)
 }
 

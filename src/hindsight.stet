@@ -15,7 +15,11 @@ import ./shapes { Shape }
 import ./tangle { Tangle }
 
 // A piece that may have to be read again, and how many beginnings were open or dead after it.
-data Kept { bytes: List<u8>, unended: Size }
+data Kept {
+  bytes: List<u8>,
+  unended: Size,
+  start: Size = 0,  // if that's before the last piece's end, it follows that piece
+}
 
 // The log since no beginning was open.
 data Stretch {
@@ -49,14 +53,18 @@ pub fn Hindsight.add(edit self, shapes: [Shape], first: Tangle, piece: Piece) {
   edit stretch = @stretch else return
   if piece.whole?.sender.latest() is some(latest) { stretch.sequences.put(latest) }
   unended = @census.open.size + stretch.dead_ahead.size + stretch.dead_count
-  stretch.unread.push_back(Kept { bytes: piece.bytes, unended })
+  stretch.unread.push_back(Kept { bytes: piece.bytes, unended, start: piece.start })
 }
 
 // Returns the pieces that are kept for a second reading, whether or not they've come out.
 pub fn Hindsight.kept_pieces(self) -> List<Fragment> {
   stretch = @stretch else return []
   var all = copy stretch.ledger
-  for kept in stretch.unread { all.add(kept.bytes) }
+  for kept in stretch.unread {
+    all.skip_to(kept.start)
+    all.add(kept.bytes)
+  }
+
   all.held
 }
 
@@ -246,12 +254,13 @@ fn Stretch.read_to(
   if not is_in_order(@dead_ahead) { panic("the census lists its beginnings oldest first") }
 
   var messages = List<Frozen<Finding>>()
-  while @unread.first() is some(next) and @ledger.end + next.bytes.size <= offset {
+  while @unread.first() is some(next) and max(@ledger.end, next.start) + next.bytes.size <= offset {
     invariant every dead in (old self).dead() { @remembers(dead, @tangle.spent.horizon) }
     invariant every finding in messages { (old self).may_let_out(shapes, waiting, finding) }
 
     spec earlier = @tangle.spent.horizon
     kept = @unread.pop_front() else panic("there's a next piece")
+    @ledger.skip_to(kept.start)
     piece = Piece(shapes, @ledger.end, kept.bytes)
     @ledger.add(kept.bytes)
     var found = @tangle.add(shapes, @ledger, piece)

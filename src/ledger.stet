@@ -7,6 +7,8 @@ pub data Span { start: Size, end: Size }
 
 pub data Fragment { start: Size, bytes: List<u8> }
 
+pub fn Fragment.span(self) -> Span { Span { start: @start, end: @start + @bytes.size } }
+
 // The fragments are in order of their offsets.
 pub type Ledger { pub readonly held: List<Fragment> = [], pub readonly end: Size = 0 }
   claim every fragment in @held { fragment.bytes.size <= @end - fragment.start }
@@ -36,6 +38,9 @@ pub fn Ledger.add(edit self, bytes: [u8]) {
   @held.push(Fragment { start: @end, bytes })
   @end += bytes.size
 }
+
+// Leaves out the log's bytes before `offset`, unless it has had them.
+pub fn Ledger.skip_to(edit self, offset: Size) { @end = max(@end, offset) }
 
 // Returns a copy of each span's bytes, or none if some of them have been handed out.
 pub fn Ledger.peek(self, spans: [Span]) -> List<List<u8>>? {

@@ -62,6 +62,7 @@ pub fn Quotes.add(edit self, shapes: [Shape], start: Size, bytes: [u8], window: 
 pub fn Quotes.begin_line(edit self, start: Size) { @latest = Line { start } }
 
 pub fn Quotes.forget_before(edit self, offset: Size) {
+  if @lines.is_empty() { return }
   @lines.remove_range(0, @lines.partition_point(line => line.end() <= offset))
 }
 

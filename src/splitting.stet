@@ -7,11 +7,19 @@ pub data Stage {
   tangle: Tangle,
   hindsight: Hindsight,
   quotes: Quotes,
+  shadow: Shadow,
   out: List<Record>,
 }
 
 pub spec fn Untangler.stage(self, out: List<Record>) -> Stage {
-  Stage { ledger: @ledger, tangle: @tangle, hindsight: @hindsight, quotes: @quotes, out }
+  Stage {
+    ledger: @ledger,
+    tangle: @tangle,
+    hindsight: @hindsight,
+    quotes: @quotes,
+    shadow: @shadow,
+    out,
+  }
 }
 
 // To a proof, this is none if the call doesn't return.
@@ -23,6 +31,7 @@ pub fn after_line(shapes: [Shape], stage: Stage, line: [u8]) -> Stage? {
     edit next.tangle,
     edit next.hindsight,
     edit next.quotes,
+    edit next.shadow,
     line,
     edit next.out,
   )

@@ -1,5 +1,5 @@
 // Turns the bytes of a log into messages and scraps. It uses no ports, and has no clock.
-part splitting
+part giving_up, splitting
 
 import bytes { Bytes }
 import ./conformance
@@ -7,8 +7,10 @@ import ./findings { Finding, Verdict }
 import ./hindsight { Hindsight }
 import ./ledger { Fragment, Ledger, copies, has_byte }
 import ./lines { LineCutter }
+import ./matching
 import ./pieces { Piece }
 import ./quotes { Quotes }
+import ./shadow { Shadow }
 import ./shapes { Shape }
 import ./tangle { Tangle }
 
@@ -49,6 +51,7 @@ pub type Untangler {
   tangle: Tangle,
   hindsight: Hindsight = Hindsight(),
   quotes: Quotes = Quotes(),
+  shadow: Shadow = Shadow(),
 }
 
 pub Untangler is Bytes
@@ -95,34 +98,17 @@ pub fn Untangler.feed(edit self, chunk: [u8], edit out: List<Record>) {
           + Int(has_byte(old @ledger.end, done, offset, byte))
     }
 
-    add_line(@shapes, edit @ledger, edit @tangle, edit @hindsight, edit @quotes, line, edit out)
+    add_line(
+      @shapes,
+      edit @ledger,
+      edit @tangle,
+      edit @hindsight,
+      edit @quotes,
+      edit @shadow,
+      line,
+      edit out,
+    )
   }
-}
-
-// Changes the settings. What's open was matched under the old ones, so it's decided first.
-pub fn Untangler.reconfigure(edit self, shapes: [Shape], window: Size, edit out: List<Record>) {
-  // Each byte is still accounted for once, at its own offset, or is in the unfinished line.
-  claim @ledger.end + @cutter.partial.size == old @ledger.end + old @cutter.partial.size
-  claim every offset: Size, byte: u8 {
-    accounted(@ledger, out, offset, byte)
-        + Int(has_byte(@ledger.end, @cutter.partial, offset, byte))
-      == accounted(old @ledger, old out, offset, byte)
-        + Int(has_byte(old @ledger.end, old @cutter.partial, offset, byte))
-  }
-
-  claim @shapes == shapes and (old out).is_prefix_of(out)
-  claim every at in old out.size..out.size {
-    out[at].is_sound(old @shapes) or out[at].is_sound(shapes)
-  }
-
-  if @quotes.end() < @ledger.end { @quotes = @recover_quotes() }
-  if shapes == @shapes and window == @cutter.limit { return }
-
-  partial = @cutter.take_partial()
-  @finish(edit out)
-  self = Untangler { ..Untangler(shapes, window), ledger: @ledger, quotes: @quotes }
-  @quotes.change_shapes(shapes)
-  @feed(partial, edit out)
 }
 
 // A checkpoint from before there were quotes may be holding a message that's in a memo.
@@ -136,27 +122,6 @@ fn Untangler.recover_quotes(self) -> Quotes {
 
   if quotes.end() < @ledger.end { quotes.begin_line(@ledger.end) }
   quotes
-}
-
-// Adds to `out` all that's left, for when nothing that's open can be continued.
-pub fn Untangler.finish(edit self, edit out: List<Record>) {
-  // Each byte that was held, or in the unfinished line, has come out once.
-  claim @ledger.held.is_empty() and @cutter.partial.is_empty()
-  claim @ledger.end == old @ledger.end + old @cutter.partial.size
-  claim every offset: Size, byte: u8 {
-    emitted(out, offset, byte)
-      == accounted(old @ledger, old out, offset, byte)
-        + Int(has_byte(old @ledger.end, old @cutter.partial, offset, byte))
-  }
-
-  claim only_adds_sound(old out, out, @shapes) and @shapes == old @shapes
-
-  partial = @cutter.take_partial()
-  add_line(@shapes, edit @ledger, edit @tangle, edit @hindsight, edit @quotes, partial, edit out)
-  @hindsight.give_up_before(@ledger.end)
-  found = @tangle.finish()
-  let_out(@shapes, edit @ledger, edit @tangle, edit @hindsight, @quotes, found, edit out)
-  release_scraps(edit @ledger, @hindsight, @ledger.end, edit out)
 }
 
 // How many times the records have `byte` at `offset`.
@@ -176,6 +141,7 @@ fn add_line(
   edit tangle: Tangle,
   edit hindsight: Hindsight,
   edit quotes: Quotes,
+  edit shadow: Shadow,
   line: [u8],
   edit out: List<Record>,
 ) {
@@ -194,15 +160,41 @@ fn add_line(
     invariant 0 <= at <= line.size and ledger.end == old ledger.end + at
 
     bytes = line[at..at + pieces.first_size(shapes, line[at..])]
-    piece = Piece(shapes, ledger.end, bytes)
-    ledger.add(bytes)
-    quotes.add(shapes, piece.start, bytes, tangle.window)
-    hindsight.add(shapes, tangle, piece)
-    found = tangle.add(shapes, ledger, piece)
-    let_out(shapes, edit ledger, edit tangle, edit hindsight, quotes, found, edit out)
-    quotes.forget_before(hindsight.horizon(tangle))
+    add_piece(
+      shapes,
+      edit ledger,
+      edit tangle,
+      edit hindsight,
+      edit quotes,
+      edit shadow,
+      bytes,
+      edit out,
+    )
     at += bytes.size
   }
+}
+
+fn add_piece(
+  shapes: [Shape],
+  edit ledger: Ledger,
+  edit tangle: Tangle,
+  edit hindsight: Hindsight,
+  edit quotes: Quotes,
+  edit shadow: Shadow,
+  bytes: [u8],
+  edit out: List<Record>,
+) {
+  piece = Piece(shapes, ledger.end, bytes)
+  ledger.add(bytes)
+  shadow.add(bytes)
+  quotes.add(shapes, piece.start, bytes, tangle.window)
+  hindsight.add(shapes, tangle, piece)
+  found = tangle.add(shapes, shadow.undecided(ledger), piece)
+  let_out(shapes, edit ledger, edit tangle, edit hindsight, quotes, edit shadow, found, edit out)
+
+  horizon = hindsight.horizon(tangle)
+  quotes.forget_before(horizon)
+  shadow.forget_before(horizon, tangle.window)
 }
 
 // Hands out what the tangle has found, what hindsight adds, and what neither has a use for.
@@ -212,6 +204,7 @@ fn let_out(
   edit tangle: Tangle,
   edit hindsight: Hindsight,
   quotes: Quotes,
+  edit shadow: Shadow,
   take found: List<Frozen<Finding>>,
   edit out: List<Record>,
 ) {
@@ -222,10 +215,10 @@ fn let_out(
 
   claim only_adds_sound(old out, out, shapes)
 
-  screened = hindsight.screen(shapes, ledger, tangle, found)
-  release(edit ledger, shapes, quotes, screened, edit out)
-  added = hindsight.catch_up(shapes, ledger, edit tangle)
-  release(edit ledger, shapes, quotes, added, edit out)
+  screened = hindsight.screen(shapes, shadow.undecided(ledger), tangle, found)
+  release(edit ledger, shapes, quotes, shadow.settle(ledger, screened), edit out)
+  added = hindsight.catch_up(shapes, shadow.undecided(ledger), edit tangle)
+  release(edit ledger, shapes, quotes, shadow.settle(ledger, added), edit out)
   release_scraps(edit ledger, hindsight, hindsight.horizon(tangle), edit out)
 }
 

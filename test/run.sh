@@ -56,3 +56,14 @@ tail -c +600001 whole_log >> logs/deaths
 [ "$(wc -l < deaths/messages.jsonl)" = 29700 ]
 cmp deaths/messages.jsonl restarted/messages.jsonl
 cmp deaths/scraps.jsonl restarted/scraps.jsonl
+
+# The same log, with other shapes from the middle on, or after a run that finished there.
+{ cat "$example/shapes"; echo 'ping PING'; } > more_shapes
+for first_run in once finish; do
+  head -c 600000 whole_log > logs/$first_run
+  "$PROGRAM" --shapes "$example/shapes" --out $first_run --$first_run logs $first_run
+  tail -c +600001 whole_log >> logs/$first_run
+  "$PROGRAM" --shapes more_shapes --out $first_run --finish logs $first_run
+done
+[ "$(wc -l < once/messages.jsonl)" = 29700 ]
+[ "$(wc -l < finish/messages.jsonl)" = 29699 ]  # One line was only half written.

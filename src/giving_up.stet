@@ -1,0 +1,149 @@
+// Gives up on the open messages, for --finish, other settings or a gap in the log.
+//
+// Their bytes come out at once, but the tangles aren't told. So those messages go on casting doubt,
+// until they end or are taken for dead like any other.
+part of untangler
+
+// Adds to `out` all that's left, as if nothing that's open could be continued.
+pub fn Untangler.finish(edit self, edit out: List<Record>) {
+  // Each byte that was held, or in the unfinished line, has come out once.
+  claim @ledger.held.is_empty() and @cutter.partial.is_empty()
+  claim @ledger.end == old @ledger.end + old @cutter.partial.size
+  claim every offset: Size, byte: u8 {
+    emitted(out, offset, byte)
+      == accounted(old @ledger, old out, offset, byte)
+        + Int(has_byte(old @ledger.end, old @cutter.partial, offset, byte))
+  }
+
+  claim only_adds_sound(old out, out, @shapes) and @shapes == old @shapes
+
+  @end_line(edit out)
+  @give_up(waiting_shapes: [], edit out)
+  release_scraps(edit @ledger, @hindsight, @ledger.end, edit out)
+}
+
+// Says that bytes of the log are missing here, so that nothing is joined across this place.
+pub fn Untangler.skip_gap(edit self, edit out: List<Record>) {
+  // Each byte that was held, or in the unfinished line, is still accounted for once.
+  claim @ledger.end == old @ledger.end + old @cutter.partial.size and @cutter.partial.is_empty()
+  claim every offset: Size, byte: u8 {
+    accounted(@ledger, out, offset, byte)
+      == accounted(old @ledger, old out, offset, byte)
+        + Int(has_byte(old @ledger.end, old @cutter.partial, offset, byte))
+  }
+
+  claim only_adds_sound(old out, out, @shapes) and @shapes == old @shapes
+
+  @end_line(edit out)
+  @give_up(waiting_shapes: @shapes, edit out)
+  @quotes.begin_line(@ledger.end)
+}
+
+// Changes the settings. What's open was matched under the old ones, so it's given up first.
+pub fn Untangler.reconfigure(edit self, shapes: [Shape], window: Size, edit out: List<Record>) {
+  // Each byte is still accounted for once, at its own offset, or is in the unfinished line.
+  claim @ledger.end + @cutter.partial.size == old @ledger.end + old @cutter.partial.size
+  claim every offset: Size, byte: u8 {
+    accounted(@ledger, out, offset, byte)
+        + Int(has_byte(@ledger.end, @cutter.partial, offset, byte))
+      == accounted(old @ledger, old out, offset, byte)
+        + Int(has_byte(old @ledger.end, old @cutter.partial, offset, byte))
+  }
+
+  claim @shapes == shapes and (old out).is_prefix_of(out)
+  claim every at in old out.size..out.size {
+    out[at].is_sound(old @shapes) or out[at].is_sound(shapes)
+  }
+
+  if @quotes.end() < @ledger.end { @quotes = @recover_quotes() }
+  if shapes == @shapes and window == @cutter.limit { return }
+
+  partial = @cutter.take_partial()
+  @give_up(waiting_shapes: shapes, edit out)
+  @read_again(shapes, window, edit out)
+  @feed(partial, edit out)
+}
+
+fn Untangler.end_line(edit self, edit out: List<Record>) {
+  line = @cutter.take_partial()
+  add_line(
+    @shapes,
+    edit @ledger,
+    edit @tangle,
+    edit @hindsight,
+    edit @quotes,
+    edit @shadow,
+    line,
+    edit out,
+  )
+}
+
+// A message that's in doubt goes on waiting if it has one of `waiting_shapes`, since it may have an
+// open one's ending in it.
+fn Untangler.give_up(edit self, waiting_shapes: [Shape], edit out: List<Record>) {
+  if @ledger.held.is_empty() { return }
+
+  var records = @last_records()
+  records.retain(
+    record => record.verdict is :scrap(_)
+      or matching.whole_match(waiting_shapes, record.bytes()) is none
+  )
+  @shadow.hold(@shadow.undecided(@ledger))
+  @hand_out(records, edit out)
+}
+
+// Returns what would come out if nothing that's open were continued.
+fn Untangler.last_records(self) -> List<Record> {
+  var last = copy self, records = List<Record>()
+  last.hindsight.give_up_before(@ledger.end)
+  found = last.tangle.finish()
+  let_out(
+    @shapes,
+    edit last.ledger,
+    edit last.tangle,
+    edit last.hindsight,
+    @quotes,
+    edit last.shadow,
+    found,
+    edit records,
+  )
+  release_scraps(edit last.ledger, last.hindsight, @ledger.end, edit records)
+  records
+}
+
+// Takes on new settings, and finds out what's open by those. The messages that were certain are
+// left out of that, since they may have a shape that's gone.
+fn Untangler.read_again(edit self, shapes: [Shape], window: Size, edit out: List<Record>) {
+  var next = Untangler(shapes, window), records = List<Record>()
+  for piece in @shadow.pieces_for(@ledger, @shapes, shapes) {
+    next.ledger.skip_to(piece.start)
+    add_piece(
+      shapes,
+      edit next.ledger,
+      edit next.tangle,
+      edit next.hindsight,
+      edit next.quotes,
+      edit next.shadow,
+      piece.bytes,
+      edit records,
+    )
+  }
+
+  for record in records {
+    if record.verdict is :scrap(:stray) and record.fragments is [piece] { @shadow.put_aside(piece) }
+  }
+
+  next.ledger.skip_to(@ledger.end)
+  @shadow.hold(next.ledger)
+  @quotes.change_shapes(shapes)
+  self = Untangler { ..next, ledger: @ledger, quotes: @quotes, shadow: @shadow }
+  @hand_out(records, edit out)
+}
+
+// Hands out what's left of the records that were made from a copy of the bytes.
+fn Untangler.hand_out(edit self, records: [Record], edit out: List<Record>) {
+  found = records.map(
+    record => findings.single(record.verdict, record.fragments.map(each => each.span()))
+  )
+  release(edit @ledger, @shapes, @quotes, @shadow.what_is_left(@ledger, found), edit out)
+}
