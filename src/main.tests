@@ -823,3 +823,18 @@ test "an ending isn't guessed after a file has gone" with scenarios {
     expect texts_in("messages") == [rent, taxi]
   })
 }
+
+fn count_gaps() -> Size { (read_file("out/files.jsonl") else "").count("gone_after") }
+
+test "a compressed file in between is reported, and nothing is joined across it" with scenarios {
+  with_log(taxi, () => {
+    write_file("shapes", example_shapes)
+    write_file("logs/log.3", left_open + rent)
+    write_file("logs/log.2.gz", "compressed")
+    write_file("logs/log.1", "cents=17\n")
+    outcome = run_command("--finish {follow}")
+    expect texts_in("messages") == [rent, taxi]
+    expect reasons() == ["unfinished {left_open}", "stray cents=17\n"]
+    expect outcome.exit_code == 0 and outcome.stderr.contains("gone") and count_gaps() == 1
+  })
+}
