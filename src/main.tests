@@ -838,3 +838,116 @@ test "a compressed file in between is reported, and nothing is joined across it"
     expect outcome.exit_code == 0 and outcome.stderr.contains("gone") and count_gaps() == 1
   })
 }
+
+// What has become of a rotated file.
+type Slot = kept | half_compressed | empty | absent | compressed | linked
+type Slots = List<Slot> where it.size <= 6
+type Naming = from_one | from_zero | dated
+
+fn Naming.path(self, at: Size, count: Size) -> Path {
+  match self {
+    :from_one => "logs/log.{count - at}"
+    :from_zero => "logs/log.{count - at - 1}"
+    :dated => "logs/log-2027010{at + 1}"
+  }
+}
+
+fn Slot.make(self, path: Path, text: Str) {
+  if self is :kept | :half_compressed { write_file(path.display(), text) }
+  if self is :half_compressed | :compressed { write_file("{path.display()}.gz", "compressed") }
+  if self is :empty { write_file(path.display(), "") }
+  if self is :linked {
+    main_host()
+      .run_function(() => file_details.make_symlink("elsewhere", path) catch e { panic("{e}") })
+  }
+}
+
+test "whatever has become of the rotated files, each gap is reported once, and only gaps part messages" (
+  slots: Slots,
+  naming: Naming,
+) with scenarios {
+  set_time_limit(120s)
+  with_log("{slots.size}\n", () => {
+    // Each file ends the message that the one before it began.
+    var joined = List<Text>(), gaps = 0, last_read: Size? = none, is_parted = false
+    for at, slot in slots + [:kept] {
+      if at < slots.size { slot.make(naming.path(at, slots.size), "{at}\nPAY w{at} n=") }
+      if slot is :kept | :half_compressed {
+        if last_read is some(writer) and not is_parted { joined.push("PAY w{writer} n={at}\n") }
+        (last_read, is_parted) = (at, false)
+      }
+
+      // Numbers that are skipped one after another are one gap.
+      is_optional = naming is :dated or (naming is :from_zero and at == slots.size - 1)
+      is_skipped = slot is :absent and not is_optional and at > 0 and slots[at - 1] is not :absent
+      if last_read is not none and (is_skipped or slot is :compressed | :linked) {
+        (gaps, is_parted) = (gaps + 1, true)
+      }
+    }
+
+    outcomes = [run_command(command), run_command("--finish {follow}")]
+    expect texts_in("messages") == joined
+    expect count_gaps() == gaps and outcomes[0].stderr.count("gone") == gaps
+    expect outcomes[0].exit_code == 0 and outcomes[1] == CommandResult {}
+  })
+}
+
+test "a gap is none if it closes within the grace period" with scenarios {
+  with_log("3\n", () => {
+    write_file("logs/log.3", "PAY a n=1")
+    write_file("logs/log.2", "2")
+    _ = start_command("--grace 10s {each("", "--once ", "--finish ")}{follow}")
+    delay = each(8s, 12s)
+    wait(delay)
+    rename("logs/log", "logs/log.1")
+    write_file("logs/log", "PAY b n=4\n")
+    wait(30s)
+    expect texts_in("messages").has("PAY a n=123\n") == (delay < 10s)
+    expect count_gaps() == Int(delay > 10s)
+  })
+}
+
+test "a file that was seen to be next, and is then compressed, is reported once" with scenarios {
+  with_log("PAY a n=1", () => {
+    _ = start_command("--grace 10s {follow}")
+    wait(2s)
+    rotate(1, "2")
+    wait(2s)
+    rename("logs/log.1", "logs/log.2")
+    write_file("logs/log.1.gz", "compressed")
+    remove_file("logs/log")
+    write_file("logs/log", "3\n")
+    wait(30s)
+    expect texts_in("messages").is_empty() and count_gaps() == 1
+  })
+}
+
+test "a gap is noticed after a file that was compressed while it was being read" with scenarios {
+  with_log("", () => {
+    write_file("logs/log-20270105", "PAY a n=1")
+    _ = start_command(follow)
+    wait(2s)
+    write_file("logs/log-20270105.gz", "compressed")
+    main_host().run_function(() => io.remove("logs/log-20270105") catch e { panic("{e}") })
+    is_missing = each(false, true)
+    if is_missing {
+      write_file("logs/log-20270106.{each("gz", "zst", "tar.xz")}", "compressed")
+    }
+
+    write_file("logs/log-20270106.sha256", "no part of the log")
+    append("logs/log", "2\n")
+    wait(30s)
+    expect texts_in("messages") == if is_missing { [] } else { ["PAY a n=12\n"] }
+    expect count_gaps() == Int(is_missing)
+  })
+}
+
+test "whatever fails, a missing file is in the output once" with scenarios {
+  set_time_limit(120s)
+  with_log("2\nPAY b n=3\n", () => {
+    write_file("logs/log.2", "PAY a n=1")
+    _ = simulate(() => run_command("--grace 0s {command}"))
+    expect run_command(command).exit_code == 0
+    expect texts_in("messages") == ["PAY b n=3\n"] and count_gaps() == 1
+  })
+}
