@@ -47,9 +47,6 @@ SPEC.md is a brief, so these are my decisions. The owner may want others.
     it always has, or one crash would cost a window of whole lines. So **rule 3 can break if an open
     message's ending landed in another before the `--finish`.** The same goes for a waiting message
     whose shape is taken away. For other changes and for gaps, such messages go on waiting.
-13. **Should a gap in the rotated files' numbers be reported?** Today it isn't, since an empty file
-    may rightly be removed. So if LOG.2 is the current file, and LOG.1 was compressed or removed
-    unseen, LOG.2 is joined to the live one. A rotated file that's a symbolic link is skipped too.
 
 ## Rules that must always hold
 1. Every byte of the log comes out exactly once, in a message or in a scrap.
@@ -118,8 +115,12 @@ SPEC.md is a brief, so these are my decisions. The owner may want others.
 - If a file goes away before it's known to have ended, nothing is joined across the gap. That's
   reported on standard error, and in files.jsonl as `gone_after`. While the folder has no bytes of
   the log at all, as when its disk isn't mounted, no file is taken to be gone.
-- A file that was seen to be next, and went away before its turn, is reported in the same way. One
-  that came and went unseen isn't noticed if the current file is still there, or is still open.
+- A missing file gets a number in files.jsonl, and is `gone_after` 0 bytes. Numbers that are skipped
+  one after another are one report, under the oldest one's name and with inode 0. If the file that
+  was seen to be next has gone too, it's taken to be one of the missing ones.
+- A compressed file's name ends in .gz, .bz2, .xz, .zst or the like. It isn't missing if the file
+  that it's being made from is read. A dated file may follow number 1 or 0, as the live one may.
+- Each gap is given the whole grace period, even with `--finish`.
 - A rotated file is left behind after the grace period, or at once if it isn't the newest or the run
   has `--finish`. Whether later writes to it are `late` is the one thing that depends on timing.
 - The log is synced as it's read, so that a power cut can't take back bytes that are in the output.

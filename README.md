@@ -33,7 +33,7 @@ window can be changed while the writers go on, at the cost of the messages that 
 | `--once` | Stop at the end of the log, and keep what's open for the next run |
 | `--finish` | Stop at the end of the log, and give up on what's open |
 | `--window BYTES` | How much of the log one message may be spread over (1048576) |
-| `--grace DURATION` | How long a rotated file has to be quiet before the live one is read (2s) |
+| `--grace DURATION` | How long a rotated file has to be quiet before the live one is read, and a gap between files is given to close (2s) |
 
 It exits with 2 for a bad option or shapes file, and with 1 if it can't read or write. Scraps aren't
 a failure.
@@ -74,6 +74,28 @@ which is refused if it's damaged.
 | `stray` | fit no shape and no open message |
 | `too_tangled` | came while there were too many possibilities to follow |
 | `late` | turned up in a rotated file after the follower had gone past it |
+
+## Missing files
+
+A file is missing if a number is skipped between one file that's read and the next, or if a
+compressed file or a symbolic link lies between them by number or date. The live file may follow
+number 1 or 0. Unless the gap closes within the grace period, the file is reported once, on standard
+error and in files.jsonl with `gone_after`. Nothing is joined across it, and the follower goes on.
+The same happens if the file that it was reading, or had seen to be next, goes away.
+
+**These losses still can't be noticed,** and a message can be joined across them:
+- A dated file that was removed, or moved to another folder, since dates may rightly be skipped. So
+  may a count after a date, which could be an hour.
+- A numbered file that was removed if the older ones were then renumbered, or LOG.0 just before the
+  live file.
+- A file that came and went unseen after the one being read was removed, compressed or given an
+  unrelated name, since that one's place may no longer be known. If the follower was down at the
+  time, it reports that one, and joins nothing, but doesn't name the others.
+- Lines that were cut from the end of a file before they were read, as are those written between
+  copying the log and emptying it.
+
+Files older than the first one read aren't missing. A gap is only reported once a later file has
+bytes. And a message that began in a missing file is unknown, so its ending can go into another.
 
 ## How it decides
 
@@ -284,6 +306,7 @@ Only tested:
   second reading is under way. test/live.py tries rotations and kills with real writers, and
   compares the output with that of a single run.
 - Which file is which, when files are compressed, come back, begin alike or can't be seen for a run.
+- Which files are missing, in generated folders, and that each is reported once.
 - That a long line doesn't hold it up, in the cases of [test/long_lines.py](test/long_lines.py).
 
 The runtime keeps it from writing anywhere but the output folder.

@@ -3,7 +3,7 @@
 import io
 import ./ledger { Fragment, copies, has_byte }
 import ./lines { LineCutter }
-import ./log_files { LogFile, LogFolder, Moving }
+import ./log_files { LogFile, LogFolder, MissingFile, Moving }
 import ./marks { Mark, Rewritten }
 import ./output { Batch }
 import ./shapes { Shape }
@@ -44,16 +44,26 @@ pub type Follower {
   pub readonly state: State,
   log: LogFolder,
   grace: Duration,
+  gap_grace: Duration,  // how long a gap between files is given to close
   // The current file is kept open, so that it can be read to its end even if it's removed.
   file: io.File? = none,
+  // Its latest name that said where it belongs. It may have been compressed since.
+  file_name: Text = "",
+  // Since when a file has been missing after it.
+  gap_since: MonotonicTime? = none,
   // Since when the current file has stood still, while the live one had something in it.
   quiet_since: MonotonicTime? = none,
   batch: Batch = Batch {},
   has_news: Bool = true,
 }
 
-pub fn Follower.new(take state: State, take log: LogFolder, grace: Duration) -> Follower {
-  Follower { state, log, grace }
+pub fn Follower.new(
+  take state: State,
+  take log: LogFolder,
+  grace: Duration,
+  gap_grace: Duration,
+) -> Follower {
+  Follower { state, log, grace, gap_grace }
 }
 
 pub fn Follower.reconfigure(edit self, shapes: [Shape], window: Size) {
@@ -100,6 +110,8 @@ fn Follower.try_round(edit self) -> Outcome {
   var unread = copy files
   has_late_bytes = @check_retired(edit unread)
   place = @place_in(unread)
+  if place is some(at) and unread[at].kind is not :renamed { @file_name = unread[at].name }
+
   newer = unread[place.map(at => at + 1) else 0..].filter(file => file.has_log_bytes())
   if newer.first() is some(next) { @note_upcoming(next) }
   if has_more or has_late_bytes { return :more }
@@ -107,6 +119,7 @@ fn Follower.try_round(edit self) -> Outcome {
     return :more
   }
 
+  missing = @find_missing(newer)
   next = newer.first() else return :caught_up
   if next.kind is :live and @file is not none {
     if not @has_waited(next) { return :rotating }
@@ -115,9 +128,24 @@ fn Follower.try_round(edit self) -> Outcome {
     if @read_current() { return :more }
   }
 
-  @check_upcoming(newer, files)
-  @switch_to(next, files)
+  if @gap_since is some(since) and Clock.monotonic() - since < @gap_grace { return :rotating }
+
+  // If the upcoming file is gone too, it's taken to be one of the missing ones.
+  if missing.is_empty() { @check_upcoming(newer, files) }
+  @switch_to(next, missing, files)
   :more
+}
+
+// Returns the files that are missing before the first of the newer ones, and notes since when.
+fn Follower.find_missing(edit self, newer: [LogFile]) -> List<MissingFile> {
+  missing = if @file is not none and newer.first() is some(next) {
+    @log.missing_between(@file_name, next.name)
+  } else {
+    []
+  }
+
+  @gap_since = if missing.is_empty() { none } else { @gap_since else Clock.monotonic() }
+  missing
 }
 
 fn Follower.note_upcoming(edit self, next: LogFile) {
@@ -138,10 +166,15 @@ fn Follower.check_upcoming(edit self, newer: [LogFile], listed: [LogFile]) {
   if @file is some(current) and upcoming.mark.begins_like(current) { return }
 
   @log.confirm(listed)
+  @report(MissingFile { name: upcoming.name, inode: upcoming.mark.inode })
+  @state.upcoming = none
+}
+
+fn Follower.report(edit self, missing: MissingFile) {
   number = @state.next_number()
-  @batch.add_file(number, upcoming.name, upcoming.mark.inode)
+  @batch.add_file(number, missing.name, missing.inode)
   @note_gap(number, 0)
-  (@state.last_number, @state.upcoming) = (number, none)
+  @state.last_number = number
 }
 
 // Reads what has been added to the retired files, and forgets those that are gone. Returns whether
@@ -270,21 +303,25 @@ fn Follower.has_waited(edit self, live: LogFile) -> Bool {
   now - since >= time_to_empty or not (@state.current is some(mark) and mark.fits(@log.open(live)))
 }
 
-fn Follower.switch_to(edit self, next: LogFile, listed: [LogFile]) {
+fn Follower.switch_to(edit self, next: LogFile, missing: [MissingFile], listed: [LogFile]) {
   file = @log.open(next)
-  var mark = Mark { number: @state.next_number(), inode: next.inode }
+  var mark = Mark { number: 0, inode: next.inode }
   chunk = mark.read_on(file)
   if chunk.is_empty() { fail Moving {} }  // With no bytes, the mark would fit any file.
 
   // The inode doesn't show whether the log has been copied and emptied since it was listed.
   @log.confirm(listed)
   marks.make_durable(io.open(@log.folder))  // So that a power cut doesn't undo the rotation.
+
+  // Nothing can fail from here on, so each of these is reported once.
+  for each in missing { @report(each) }
+  mark.number = @state.next_number()
   @batch.add_file(mark.number, next.name, next.inode)
   if replace(edit @state.current, mark) is some(previous) {
     @state.retired.push(Retired { mark: previous, late: LineCutter(round_size) })
   }
 
-  (@file, @state.upcoming) = (file, none)
+  (@file, @file_name, @gap_since, @state.upcoming) = (file, next.name, none, none)
   @state.file_starts.grow_to(mark.number, @state.untangler.bytes_read())
   @feed(chunk)
 }

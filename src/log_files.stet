@@ -4,6 +4,13 @@ import ./marks { Mark }
 
 const separators = ascii_set(".-_")  // of the numbers in a rotated file's name
 
+// What the names of compressed files end with.
+const compressions: List<Text> = [
+  "gz", "bz2", "xz", "zst", "zstd", "lz4", "lz", "lzma", "lzo", "br", "Z", "zip", "7z", "tgz",
+]
+
+const live_age = (2, "")  // later than any that `age_key` returns
+
 pub data LogFolder { folder: Path, name: Text }
 
 // A file that's `renamed` was once the log, but its name no longer says so.
@@ -12,6 +19,9 @@ pub type Kind = renamed | rotated | live
 pub data LogFile { name: Text, kind: Kind, inode: Int, size: Int }
 
 pub fn LogFile.has_log_bytes(self) -> Bool { @kind is not :renamed and @size > 0 }
+
+// A file of the log that can't be read. Its inode is 0 if there's only a skipped number to show it.
+pub data MissingFile { name: Text, inode: Int }
 
 // A rotation is going on, so what was seen of the folder can't be relied on.
 pub data Moving {}
@@ -32,6 +42,41 @@ pub fn LogFolder.confirm(self, listed: [LogFile]) {
 
 fn outline(files: [LogFile]) -> List<LogFile> {
   files.map(file => LogFile { ..file, size: min(file.size, 1) })
+}
+
+// Returns the files that are missing between the two with these names, oldest first. Numbers that
+// are skipped one after another count as one file, since there may be millions.
+pub fn LogFolder.missing_between(self, earlier: Str, later: Str) -> List<MissingFile> {
+  from = age_key(@name, earlier) else return []
+  to = age_key(@name, later) else live_age
+  var missing = Map<(Int, Text), MissingFile>(), numbers = List<Int>()
+  for entry in io.list(@folder) {
+    plain_name = uncompressed_name(entry.name)
+    age = age_key(@name, plain_name) else continue
+    if not (from < age < to and entry.stat.kind is :file | :link) { continue }
+
+    numbers.push(-age.0)
+    if plain_name != entry.name or entry.stat.kind is :link {
+      missing[age] = MissingFile { name: entry.name, inode: entry.stat.inode }
+    }
+  }
+
+  // A file with no number may follow number 1 or 0.
+  var last = -from.0
+  for number in reverse (numbers + [-to.0]).sorted() {
+    if last - max(number, 0) > 1 {
+      missing[(1 - last, "")] = MissingFile { name: "{@name}.{last - 1}", inode: 0 }
+    }
+
+    last = number
+  }
+
+  missing.entry_list().sorted_by(entry => entry.key).map(entry => copy entry.value)
+}
+
+fn uncompressed_name(name: Str) -> Str {
+  (stem, some(extension)) = name.cut_last('.') else return name
+  if compressions.any(each => each == extension) { stem.trim_suffix(".tar") } else { name }
 }
 
 pub fn LogFolder.exists(self) -> Bool { not @list([]).is_empty() }

@@ -18,7 +18,7 @@ data Options {
   shapes: cli.File,          // the shapes that messages may take, one on each line
   out: cli.File,             // the folder for messages.jsonl and scraps.jsonl
   window: Window = 1 << 20,  // how many bytes of log a message may be spread over
-  grace: Duration = 2s,      // how long a rotated file has to be quiet before the live one is read
+  grace: Duration = 2s,      // how long a rotation is given to settle
   once: Bool,                // stop at the end of the log, and keep what's open for the next run
   finish: Bool,              // stop at the end of the log, and give up on what's open
   folder: cli.File,          // the folder that has the log and its rotated files
@@ -58,7 +58,8 @@ fn run(options: Options, kinds: [Shape], signals: SignalQueue) -> SignalKind? {
   }
 
   waiter: Waiter? = if stops_at_end { none } else { Waiter(log) }
-  var follower = Follower(state, log, if options.finish { 0s } else { options.grace })
+  grace = if options.finish { 0s } else { options.grace }
+  var follower = Follower(state, log, grace, gap_grace: options.grace)
   follower.reconfigure(kinds, options.window)
   loop {
     outcome = follower.read_round()
