@@ -619,3 +619,14 @@ test "a message that really landed in a memo is ambiguous too, and the others ar
     "refund REFUND gw2 #1 order=0000beef cents=11",
   ]
 }
+
+test "an ending that fits a dead writer goes into no message, even from the middle of a fragment" {
+  pay = "PAY gw3 #1 len=4 cents=7 memo=rent end=gw3#1"
+  log = "REFUND gw1 #1 order=0000cafe REFUND gw2 #1 {pay}\norder=0000beef cents=5000\n"
+  expect untangle([log], templates: "{sealed_pay}\n{refund}") == [
+    "pay {pay}",
+    "(ambiguous) REFUND gw1 #1 order=0000cafe ",
+    "(ambiguous) REFUND gw2 #1 ",
+    "(ambiguous) order=0000beef cents=5000",
+  ]
+}
