@@ -295,8 +295,10 @@ Only tested:
   restarts, other shapes and lines that are longer than the window.
 - That anything is repaired or believed at all, since the proofs would allow nothing but scraps. The
   table has floors, and other tests expect the whole lines after a writer dies.
-- Which beginnings are taken for dead, whether a fragment fits one, and what counts as a sign of a
-  cut inside a field.
+- Which beginnings are taken for dead, and what counts as a sign of a cut inside a field.
+- What the proofs about dead and forgotten writers take on trust. Whether a fragment, or the end of a
+  message, fits a beginning is compared with a separate model. Other tests try whether a writer is
+  known to have gone on, and whether the log is being cut inside fields.
 - Reading the templates, which bytes a field may hold, and that the check accepts every message that
   has a shape. Those and the matcher are compared with a separate model.
 - Reading the files, noting where each begins, and writing records as JSON.
