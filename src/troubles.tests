@@ -80,12 +80,15 @@ test "every byte comes out once, even if the settings change or a run finishes i
 ) {
   set_time_limit(120s)
   (format, log) = troubled_log(layout, cuts, 80, seed)
-  choices = [shapes.parse(format.template()), shapes.parse("{format.template()}\nping PING")]
+  choices = [format.template(), "{format.template()}\nping PING", "ping PING"].map(
+    source => shapes.parse(source)
+  )
   var subject = Untangler(choices[0], 600), out = List<Record>(), rng = random.new(seed)
   while subject.bytes_read() < log.size {
     subject.feed(log[subject.bytes_read()..].first_bytes(rng.below(2000)), edit out)
     if rng.below(3) == 0 { subject.finish(edit out) }
-    subject.reconfigure(choices[rng.below(2)], [30, 600, 2500][rng.below(3)], edit out)
+    if rng.below(3) == 0 { subject.skip_gap(edit out) }
+    subject.reconfigure(choices[rng.below(3)], [30, 600, 2500][rng.below(3)], edit out)
   }
 
   subject.finish(edit out)
