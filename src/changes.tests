@@ -208,3 +208,25 @@ test "the shapes that are now in force say what a message could be continued wit
   run.apply(:finish)
   expect run.messages() == if fits { [] } else { [line] }
 }
+
+test "the messages that have come out aren't taken for a jump in their writer's numbers" {
+  // gw2's first ending lands in a memo.
+  lines: [Str] = [
+    `{"gw":"gw2","seq":58,"cents":30351,"memo":"rent"}`,
+    `{"gw":"{"gw":"gw2","seqgw1","seq":73,"cents":91448,"memo":""}`,
+    `{"gw":"gw1","seq":74,"cents":77837,"memo":"two teas"}`,
+    `{"gw":"gw1","seq":75,"cents":44769,"memo":"two teas"}`,
+    `{"gw":"gw1","seq":76,"cents":99556,"memo":"two teas"}`,
+    `{"gw":"gw1","seq":77,"cents":91192,"memo":"two teas"":59,"cents":40546,"memo":"rent"}`,
+    `{"gw":"gw2","seq":60,{"gw":"gw0","seq":116,"cents":67551,"memo":"rent"}`,
+    `{"gw":"gw0",""cents":37307,"memo":""}`,
+    `seq":117,"cents":25280,"memo":""}`,
+    `}`,
+  ]
+  var run = Run(Format(:memo, 0))
+  run.feed(lines[..4].join("\n") + "\n")
+  run.apply(:other_window)
+  run.feed(lines[4..].join("\n") + "\n")
+  run.apply(:finish)
+  expect not run.messages().has(lines[5] + "\n")
+}

@@ -86,6 +86,7 @@ pub fn Tangle.add(
 ) -> List<Frozen<Finding>> {
   claim @end == piece.end() and @follows(old self, result)
 
+  if piece.start > @end { @forget_numbers() }
   @end = piece.end()
   @watch_for_rough_cuts(shapes, piece)
   if @lost_track is none {
@@ -284,6 +285,12 @@ fn Tangle.blur_doubts(edit self) {
   @sequences = Sequences()
   for edit each in @readings { each.blur_doubts() }
   @readings = merged(replace(edit @readings, []))
+}
+
+// Messages that were left out mustn't look like a jump in their writers' numbers.
+fn Tangle.forget_numbers(edit self) {
+  @sequences = Sequences()
+  for edit each in @readings { each.recent.clear() }
 }
 
 // Forgets every reading, so that all that's undecided becomes scraps.
