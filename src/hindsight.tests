@@ -54,3 +54,17 @@ test "a forgotten writer's ending goes into no other message, unless cuts are in
   messages = out.filter(record => record.verdict is :message(_)).map(record => record.bytes())
   expect messages.has("PING\n".bytes) and messages.has("M late cents=3\n".bytes) == is_rough
 }
+
+test "a torn message isn't believed if its memo could hold a fragment of a dead writer's" {
+  (format, dead) = (Format(:memo, 0), `{"gw":"gw1"`)
+  line = `{"gw":"gw2","seq":25,"cents":337,"memo":""}` + "\n"
+  next = `{"gw":"gw0","seq":178,"cents":6942,"memo":"two teas"}` + "\n"
+  log = dead
+    + line
+    + `{"gw":"gw2","seq":26,"cents":94433,"memo":"two teas"`
+    + `{"gw":"gw0","seq":177,"cents":1371,"memo":"rent`
+    + `,"seq":24,"cents":91132,"memo`
+    + "}\n\"}\n"
+    + next
+  expect format.messages_in(log).filter(text => text != line and text != next) == []
+}
