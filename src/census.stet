@@ -32,6 +32,11 @@ pub fn Beginning.could_take_end(self, shapes: [Shape], text: [u8]) -> Bool {
   @stops.any(stop => stop.could_take_end(shapes, text, at => at > 0))
 }
 
+// Says whether a fragment of it could have passed for some of the message's free text.
+pub fn Beginning.could_be_in_text(self, shapes: [Shape], message: [u8]) -> Bool {
+  @stops.any(stop => stop.could_be_in_text(shapes, message))
+}
+
 pub type Census {
   pub readonly open: Deque<Beginning> = Deque(),  // oldest first
   guessed_at: Size = 0,  // the end of the last piece that wasn't just a beginning or an ending

@@ -349,6 +349,9 @@ fn Stretch.is_believed(self, shapes: [Shape], waiting: Ledger, finding: Frozen<F
   if fragments.size == 1 { return true }
   if fragments[1..].any(fragment => @fits_dead(shapes, fragment)) { return false }
 
+  whole = fragments.flat_map(fragment => fragment)
+  if @dead_behind.any(dead => dead.could_be_in_text(shapes, whole)) { return false }
+
   // Its own writer could be the one that died, just where the other went on.
   text = unless_writer_went_on(shapes, @sequences, fragments) else return true
   not @dead_behind.any(dead => dead.could_take_end(shapes, text))

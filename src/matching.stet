@@ -109,6 +109,28 @@ pub fn Progress.could_take_end(
   all.is_possible()
 }
 
+// Says whether a message's free text could have swallowed a fragment that goes on from here, and
+// that's cut between fields at both ends.
+pub fn Progress.could_be_in_text(self, shapes: [Shape], message: [u8]) -> Bool {
+  var host = Progress(shapes), guest = Progress.impossible()
+  var after_guest = Progress.impossible()  // the ways of reading the message that have had one
+  for byte in message {
+    _ = host.push(shapes, byte)
+    _ = after_guest.push(shapes, byte)
+    in_text = host.in_free_text(shapes)
+    if not in_text.is_possible() {
+      guest = Progress.impossible()
+      continue
+    }
+
+    _ = guest.push(shapes, byte)
+    if @resumed(shapes, byte, :between_fields) is some(start) { guest.include(start) }
+    if guest.is_between_fields(shapes) { after_guest.include(in_text) }
+  }
+
+  after_guest.is_possible()
+}
+
 // Takes one more byte, and returns whether some shape still fits.
 pub fn Progress.push(edit self, shapes: [Shape], byte: u8) -> Bool {
   count = @cursors.size
