@@ -3,6 +3,7 @@ import bytes
 import random
 import ./formats { Format, Layout, separators }
 import ./shapes
+import ./templates
 import ./traffic { Traffic }
 import ./untangler { Record, Untangler }
 
@@ -52,12 +53,15 @@ fn Run.apply(edit self, change: Change) {
   @subject = bytes.try_decode<Untangler>(bytes.encode(@subject)) else panic("it can't be loaded")
 }
 
-// Leaves out the whole lines that the change has to believe, as it would after a death.
+// Leaves out the whole lines that can't go on waiting, and are believed as they'd be after a death.
 fn Run.apply_in_doubt(edit self, change: Change) {
   count = @out.size
   @apply(change)
-  if change is :finish | :there_and_back {
-    @out += @out.split_off(count).filter(record => record.fragments.size > 1)
+  for record in @out.split_off(count) {
+    // Only the edited shape can have matched a line that the usual one doesn't.
+    can_wait = change is not :finish | :there_and_back
+      and templates.shape_of(@format.template(), record.bytes()) is not none
+    if can_wait or record.fragments.size > 1 { @out.push(record) }
   }
 }
 
