@@ -132,6 +132,16 @@ test "two messages that share a piece still cast doubt when their shape comes ba
   expect run.messages() == []
 }
 
+test "so do two that were both cut short of their headers' ends" {
+  var run = Run(Format(:json, 0))
+  run.feed(`{"gw{"gw"":"gw2","seq":56,"order":"6384267f",:"gw1","seq":172,"order":"0c2d97e6",`)
+  run.feed(`"cents":1}` + "\n")
+  run.apply(:there_and_back)
+  run.feed(`{"gw":"gw3","seq":1,"order":"024cc0a2","cents":2}` + "\n" + `"cents":3}` + "\n")
+  run.apply(:finish)
+  expect run.messages() == []
+}
+
 // What becomes of a message that was given up.
 type Sequel = ends | run_finishes | window_passes
 

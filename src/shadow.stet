@@ -97,7 +97,8 @@ pub fn Shadow.put_aside(edit self, piece: Fragment) {
 }
 
 fn signs_of_beginning(shapes: [Shape], piece: Fragment) -> Int {
-  Int(pieces.header_size(shapes, piece.bytes) > 0)
+  Int(pieces.may_begin_message(shapes, piece.bytes))
+    + Int(pieces.header_size(shapes, piece.bytes) > 0)
     + Int(Progress(shapes).could_take(shapes, piece.bytes))
 }
 
