@@ -46,7 +46,8 @@ SPEC.md is a brief, so these are my decisions. The owner may want others.
     and can't tell a paused writer from a dead one, so rules 3 and 8 clash. It believes the line, as
     it always has, or one crash would cost a window of whole lines. So **rule 3 can break if an open
     message's ending landed in another before the `--finish`.** The same goes for a waiting message
-    whose shape is taken away. For other changes and for gaps, such messages go on waiting.
+    whose shape is taken away. For other changes and for gaps, such messages go on waiting. After a
+    `too_tangled` stretch, a torn message can also be wrong in this way, though very seldom.
 
 ## Rules that must always hold
 1. Every byte of the log comes out exactly once, in a message or in a scrap.

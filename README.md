@@ -148,8 +148,9 @@ fits such a message is a `stray`. If it's never continued, it costs what a dead 
 
 Messages that were already waiting for an open one go on waiting. **`--finish` can't wait,** so it
 decides them as if the open ones' writers had died, and so does a change of shapes that leaves a
-waiting message with none. If such a writer was alive, and its ending had already landed in another
-message, that wrong message comes out. So use `--once` while the writers are at work.
+waiting message with none. If such a writer was alive, and its ending had already landed in a line
+that looks whole, that wrong line comes out. A torn message has to be certain even with those writers
+alive, unless its stretch of the log was `too_tangled`. So use `--once` while the writers are at work.
 
 ### When writers buffer
 

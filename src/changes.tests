@@ -244,3 +244,12 @@ test "the messages that have come out aren't taken for a jump in their writer's 
   run.apply(:finish)
   expect not run.messages().has(lines[5] + "\n")
 }
+
+test "a run that finishes believes no torn message that an open one's fragment puts in doubt" {
+  var run = Run(Format(:timed, separators.find_or_end('|')))
+  run.feed("23:59:01 gw0|#50|cents=40866\n23:59:02 gw1|#18123:59:00 gw0|#51|cents=92899\n")
+  run.feed("23:59:0223:59:00 gw0|#52 gw2|#133|cents=97606\n23:59:01 gw2|#134|cents=52094\n")
+  run.feed("23:59:02 gw2|#135|cents=80456\n23:59:00 gw2|#136|cents=77600\n||cents=70886\n")
+  run.apply(:finish)
+  expect not run.messages().has("23:59:00 gw2|#133|cents=97606\n")
+}

@@ -97,6 +97,7 @@ fn Untangler.last_records(self) -> List<Record> {
   var last = copy self, records = List<Record>()
   last.hindsight.give_up_before(@ledger.end)
   found = last.tangle.finish()
+  agreed = Set.of(found.map(finding => finding.start()))
   let_out(
     @shapes,
     edit last.ledger,
@@ -108,6 +109,17 @@ fn Untangler.last_records(self) -> List<Record> {
     edit records,
   )
   release_scraps(edit last.ledger, last.hindsight, @ledger.end, edit records)
+  if @hindsight.has_lost_track(@tangle) { return records }
+
+  // The open messages' writers may well be alive, and only the first reading allows for that.
+  for edit record in records {
+    if record.verdict is :message(_)
+        and record.fragments is [first, _, ..]
+        and not agreed.has(first.start) {
+      record.verdict = :scrap(:ambiguous)
+    }
+  }
+
   records
 }
 

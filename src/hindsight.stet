@@ -163,6 +163,11 @@ fn Hindsight.note_tangled(edit self, span: Span, ledger: Ledger) {
   }
 }
 
+// Says whether the first tangle lost track of bytes that are still undecided.
+pub fn Hindsight.has_lost_track(self, first: Tangle) -> Bool {
+  @tangled.last() is some(span) and span.end > @horizon(first)
+}
+
 // Says why bytes that are part of no finding are a scrap.
 pub fn Hindsight.reason_at(self, offset: Size) -> Reason {
   if @tangled.any(span => span.start <= offset < span.end) { :too_tangled } else { :ambiguous }
