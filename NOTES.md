@@ -1,7 +1,8 @@
 # Notes
 
 ## Open questions
-SPEC.md is a brief, so these are my decisions. The owner may want others.
+SPEC.md is a brief, so these are my decisions. The owner has accepted 7 to 10. Questions 11 and 12
+are new, and can each give a wrong amount.
 
 1. **What does "equally well" mean?** With enough unseen interruptions, any byte could belong to any
    open message, and nothing could be repaired. I compare whole readings of the log, by all their
@@ -54,14 +55,14 @@ SPEC.md is a brief, so these are my decisions. The owner may want others.
 2. The offsets beside a message or a scrap lead to exactly its bytes in the log.
 3. Where writers are cut off between fields, a fragment that fits two open messages equally well is
    never guessed into either, whatever separates the fields. That holds even if the shapes or the
-   window were changed in between, a file went missing or a run had `--finish` (but see question 12).
+   window were changed in between, a file went missing or a run had `--finish`, but for question 12.
 4. Every message that comes out has one of the given shapes.
 5. The results don't depend on how the reads were split, or on when the follower was restarted.
 6. A rotation, a kill or a power cut loses nothing and repeats nothing.
 7. The log is never changed.
 8. A beginning that's never continued costs its own message and the torn ones that could be mistaken
-   for it, and not the whole lines after it. README.md says when a death can go unnoticed. A line that
-   passes for the dead writer's memo is lost too, by rule 9.
+   for it, and not the whole lines after it. README.md says when a death can go unnoticed. A line
+   that passes for the dead writer's memo is lost too, by rule 9.
 9. Nothing that's written in the free text of an untorn line comes out as a message of its own.
 
 ## Other rules

@@ -149,8 +149,9 @@ fits such a message is a `stray`. If it's never continued, it costs what a dead 
 Messages that were already waiting for an open one go on waiting. **`--finish` can't wait,** so it
 decides them as if the open ones' writers had died, and so does a change of shapes that leaves a
 waiting message with none. If such a writer was alive, and its ending had already landed in a line
-that looks whole, that wrong line comes out. A torn message has to be certain even with those writers
-alive, unless its stretch of the log was `too_tangled`. So use `--once` while the writers are at work.
+that looks whole, that wrong line comes out. A torn message has to be certain even with those
+writers alive, unless its stretch of the log was `too_tangled`. So use `--once` while the writers
+are at work.
 
 ### When writers buffer
 
@@ -292,14 +293,15 @@ Only tested:
   beyond the window, can give one, and are tested to do no harm after two windows of whole lines.
   The table above limits the wrong texts from those, and from deaths, jumps and other cuts.
 - That a message still casts doubt after `--finish`, other settings or a gap, that nothing is joined
-  across those, and that it costs no whole line if it's never continued.
+  across those, and that it costs no whole line if it's never continued. Those trials leave out the
+  whole lines that couldn't wait, and were believed at once.
 - That no message begins in the free text of a line that has a shape, in generated memos with
   restarts, other shapes and lines that are longer than the window.
 - That anything is repaired or believed at all, since the proofs would allow nothing but scraps. The
   table has floors, and other tests expect the whole lines after a writer dies.
 - Which beginnings are taken for dead, and what counts as a sign of a cut inside a field.
-- What the proofs about dead and forgotten writers take on trust. Whether a fragment, or the end of a
-  message, fits a beginning is compared with a separate model. Other tests try whether a writer is
+- What the proofs about dead and forgotten writers take on trust. Whether a fragment, or the end of
+  a message, fits a beginning is compared with a separate model. Other tests try whether a writer is
   known to have gone on, and whether the log is being cut inside fields.
 - Reading the templates, which bytes a field may hold, and that the check accepts every message that
   has a shape. Those and the matcher are compared with a separate model.
