@@ -128,8 +128,9 @@ If there are more torn beginnings than endings by the end of the window or of a 
 it isn't clear which was never continued, it's taken to be the oldest as far as whole lines go. The
 log is then read again without it, even where the follower had given up. That holds for several
 deaths, and whether or not the name comes back. An ending that fits both the dead beginning and a
-live one goes into neither, and nor does a torn message come out if its free text could hold a
-fragment of the dead one. A writer that pauses and then finishes still puts lines in doubt.
+live one goes into neither, and nor does a torn message come out if free text of no declared length
+could hold a fragment of the dead one. A writer that pauses and then finishes still puts lines in
+doubt.
 
 - The lines in doubt, and the `ambiguous` and `too_tangled` scraps, wait for up to a window.
 - If another writer's ending lands straight after the dead one's last bytes and makes a whole line

@@ -68,3 +68,11 @@ test "a torn message isn't believed if its memo could hold a fragment of a dead 
     + next
   expect format.messages_in(log).filter(text => text != line and text != next) == []
 }
+
+test "only free text of no declared length could hold such a fragment" {
+  kinds =
+    shapes.parse("a A \{writer} \{text}\nb B \{length} \{body}\nc C \{length} \{text}\nd D \{word}")
+  dead = Beginning { start: 0, stops: [matching.Progress.of_longest_prefix(kinds, "A ")] }
+  texts = ["A w rent\n", "A w !!\n", "B 4 rent\n", "C 8 rent\n", "D rent\n"]
+  expect texts.filter(text => dead.could_be_in_text(kinds, text)) == ["A w rent\n"]
+}

@@ -110,14 +110,15 @@ pub fn Progress.could_take_end(
 }
 
 // Says whether a message's free text could have swallowed a fragment that goes on from here, and
-// that's cut between fields at both ends.
+// that's cut between fields at both ends. A declared length would have shown that.
 pub fn Progress.could_be_in_text(self, shapes: [Shape], message: [u8]) -> Bool {
   var host = Progress(shapes), guest = Progress.impossible()
   var after_guest = Progress.impossible()  // the ways of reading the message that have had one
   for byte in message {
     _ = host.push(shapes, byte)
     _ = after_guest.push(shapes, byte)
-    in_text = host.in_free_text(shapes)
+    var in_text = host.in_free_text(shapes)
+    in_text.cursors.retain(cursor => not cursor.is_counted(shapes[cursor.shape]))
     if not in_text.is_possible() {
       guest = Progress.impossible()
       continue
@@ -196,6 +197,11 @@ pub fn Progress.resumed(self, shapes: [Shape], byte: u8, how: Resumption) -> Pro
 
 pub fn Progress.is_between_fields(self, shapes: [Shape]) -> Bool {
   @cursors.any(cursor => cursor.is_between_fields(shapes[cursor.shape]))
+}
+
+// Says whether the last byte counted toward a declared length.
+fn Cursor.is_counted(self, shape: Shape) -> Bool {
+  shape.measures is :line or shape.steps[@entered - 1].role is :body
 }
 
 fn Cursor.is_between_fields(self, shape: Shape) -> Bool {
