@@ -1,8 +1,8 @@
 # Notes
 
 ## Open questions
-SPEC.md is a brief, so these are my decisions. The owner has accepted 7 to 10. Questions 11 and 12
-are new, and can each give a wrong amount.
+SPEC.md is a brief, so these are my decisions. The owner has accepted 7 to 10 and 12, and will
+report 11 separately. Questions 13 to 16 are new, and are about marks.
 
 1. **What does "equally well" mean?** With enough unseen interruptions, any byte could belong to any
    open message, and nothing could be repaired. I compare whole readings of the log, by all their
@@ -49,6 +49,18 @@ are new, and can each give a wrong amount.
     message's ending landed in another before the `--finish`.** The same goes for a waiting message
     whose shape is taken away. For other changes and for gaps, such messages go on waiting. After a
     `too_tangled` stretch, a torn message can also be wrong in this way, though very seldom.
+13. **What if marked texts can be told apart in two ways?** With headers `PAY ` and `REPAY `, and a
+    shape that ends in a word, `A xREPAY 1` may be `A x` and `REPAY 1`, or `A xRE` and `PAY 1`.
+    Rules 3 and 11 clash there, and rule 3 wins: both are `ambiguous`.
+14. **When could a header be in a memo?** Only if the message can go on from there to its first
+    mark. If the line ends first, the mark was wrong, so the beginning is `off_mark` and the header
+    begins a message. So **with a wrong mark, a memo can still forge one.**
+15. **May a memo that comes after a mark end at a header?** Not if the line has a shape when it's
+    taken whole. The message is `ambiguous` then, though it seems to lack only its newline.
+    Otherwise a memo in an untorn line could supply the fields after it, against rule 9.
+16. **Should a newline that an unmarked message could have go to a marked one?** The owner's rule
+    leaves that out, so it goes to neither. A print that's interrupted by an unmarked whole line
+    therefore costs both, unless that shape is marked too.
 
 ## Rules that must always hold
 1. Every byte of the log comes out exactly once, in a message or in a scrap.
@@ -56,6 +68,7 @@ are new, and can each give a wrong amount.
 3. Where writers are cut off between fields, a fragment that fits two open messages equally well is
    never guessed into either, whatever separates the fields. That holds even if the shapes or the
    window were changed in between, a file went missing or a run had `--finish`, but for question 12.
+   A newline is the exception, if all that it could end are marked and can lack nothing else.
 4. Every message that comes out has one of the given shapes.
 5. The results don't depend on how the reads were split, or on when the follower was restarted.
 6. A rotation, a kill or a power cut loses nothing and repeats nothing.
@@ -64,6 +77,12 @@ are new, and can each give a wrong amount.
    for it, and not the whole lines after it. README.md says when a death can go unnoticed. A line
    that passes for the dead writer's memo is lost too, by rule 9.
 9. Nothing that's written in the free text of an untorn line comes out as a message of its own.
+10. No message of a marked shape is ever joined anywhere but at its marks.
+11. If every shape is marked only at its end and has no `{text}`, and the writers keep to that,
+    every message comes out as it was written, however many writers and tears there are, unless it
+    gets no newline within the window. Question 13 has the one exception.
+12. Where no mark comes before a marked shape's memo, a header that could be in that memo begins no
+    message, even in a torn line.
 
 ## Other rules
 - Records come out when they become certain, which isn't always in the log's order. A whole line
@@ -73,9 +92,19 @@ are new, and can each give a wrong amount.
 - If a writer restarts its numbers, its open message is taken for dead before an older one is.
 - After it has given up and started again, a fragment that fits a beginning from before goes into no
   message, unless the log is being cut inside fields.
-- A header in midline is always an interruption, unless it's inside a whole, sealed line. So text
-  that quotes a header usually makes scraps. A sealed line that ends in another whole message is
-  `ambiguous`.
+- A header in midline is always an interruption, unless it's inside a whole, sealed line, or a
+  marked message runs through it to its first mark. So text that quotes a header usually makes
+  scraps. A sealed line that ends in another whole message is `ambiguous`, unless its marks show
+  that it can't have stopped there.
+- A marked message has waited for its newline since its text ended. One that's in doubt, or was
+  given up, takes no newline from the others. A newline that's left over is `ambiguous` if it may be
+  a doubtful message's, and otherwise a `stray`.
+- If a memo before the first mark may or may not have ended at a header, all that it could reach to
+  is `ambiguous`, and so is any message with a fragment there. While another message is open, that's
+  also so if it may have ended earlier.
+- A marked message that's cut short by `--finish`, a gap or the window is `unfinished`, and not
+  `off_mark`. Junk that lands straight after its text makes a `stray` of both.
+- Two marks in one place are one mark.
 - A message begins in a line's free text if any byte of its header is there, by any shape that the
   line has. That holds even if the line is longer than the window, or `--finish` came in the middle.
 - If open beginnings have no more than a header, and are the same bytes, the newest goes on first.
@@ -94,7 +123,8 @@ are new, and can each give a wrong amount.
   make up the count.
 - While a busy log keeps being torn inside fields, a seam between fields counts like any other. That
   lasts until such tears have stopped.
-- A line that's longer than the window is cut into scraps of that size.
+- A line that's longer than the window is cut into scraps of that size. If a shape has marks, it's
+  cut between messages where it can be, and those are decided as usual.
 - A message that was given up casts no doubt while it fits none of the shapes. It does again if its
   shape comes back within its window, even if its ending came in the meantime.
 - After a change of shapes, a message that was waiting comes out under the name that it has by the
