@@ -96,6 +96,14 @@ test "bad shapes and bad options exit with 2" with scenarios {
   })
 }
 
+test "a mark inside the header is refused" with scenarios {
+  with_log("REFUND gw1 #1 order=0000cafe cents=5\n", () => {
+    write_file("shapes", `refund REF{cut}UND {writer} #{seq} order={hex:8} cents={digits}`)
+    message = "untangle: shapes: line 1: a mark can't come before the end of the header\n"
+    expect run_command("--finish {follow}") == CommandResult { exit_code: 2, stderr: message }
+  })
+}
+
 test "the next run goes on with the messages and the line that were open" with scenarios {
   with_log("PAY a n=1PAY b n=2\n0", () => {
     expect run_command(command) == CommandResult {}

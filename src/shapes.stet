@@ -14,6 +14,7 @@ pub data Step {
   repeats: Bool = false,
   // A part is a field, a space, the text between those, or the final newline.
   starts_part: Bool = true,
+  follows_mark: Bool = false,  // one write may end, and the next begin, just before it
 }
 
 // A shape's header is its first `header_size` steps: all that comes before a field of varying
@@ -24,7 +25,10 @@ pub data Shape {
   header_size: Size,
   measures: Measured,
   is_sealed: Bool,  // it declares its length, and its last field repeats its writer or its number
+  is_marked: Bool = false,  // so its writers stop only at its marks
 }
+
+const mark = `{cut}`
 
 // What a shape's {length} counts.
 pub type Measured = nothing | line | body
@@ -39,6 +43,7 @@ pub table Problem | message: Str {
   no_header       | "a template needs some text before its first field without a width"
   bad_body        | "a template can have one body, and needs a length before it"
   holds_header    | "its fixed text contains a header, which would be taken for another message"
+  mark_in_header  | "a mark can't come before the end of the header"
   no_shapes       | "there are no shapes"
 }
 
@@ -142,21 +147,24 @@ fn parse_shape(line: Str, earlier: [Shape]) -> Shape {
   if template.is_blank() { fail Problem.no_template }
   if earlier.any(shape => shape.name == name) { fail Problem.repeated_name }
 
-  var steps = parse_template(template.trim_start())
+  var marks = List<Size>(), steps = parse_template(template.trim_start(), edit marks)
   header_size = steps.find_where(step => step.repeats) else steps.size
   if not steps[..header_size].any(step => step.is_literal()) { fail Problem.no_header }
+  if marks.any(at => at < header_size) { fail Problem.mark_in_header }
 
   steps.push(Step { class: :exactly('\n') })
+  for at in marks { steps[at].follows_mark = true }
   measures = what_is_measured(steps)
   fields = steps.filter(step => step.starts_part and not step.is_literal()).map(step => step.role)
   is_sealed = measures is not :nothing
     and fields.last() is some(last)
     and last is :writer | :seq
     and fields.count(role => role == last) > 1
-  Shape { name, steps, header_size, measures, is_sealed }
+  Shape { name, steps, header_size, measures, is_sealed, is_marked: not marks.is_empty() }
 }
 
-fn parse_template(template: [u8]) -> List<Step> {
+// Adds to `marks` the number of steps that come before each one.
+fn parse_template(template: [u8], edit marks: List<Size>) -> List<Step> {
   var steps = List<Step>(), at = 0
   while at < template.size {
     byte = template[at]
@@ -164,6 +172,9 @@ fn parse_template(template: [u8]) -> List<Step> {
     if not is_brace or template.get(at + 1) == byte {
       add_literal(edit steps, byte)
       at += if is_brace { 2 } else { 1 }
+    } else if template[at..].starts_with(mark) {
+      marks.push(steps.size)
+      at += mark.size
     } else {
       if byte == '}' { fail Problem.unclosed_brace }
       size = template[at + 1..].find('}') else fail Problem.unclosed_brace

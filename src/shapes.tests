@@ -43,6 +43,33 @@ test "in a header, a cut is only between fields from the end of its last field" 
   expect cuts_in(`PAY: {word}`) == "PAY^:^ ^0^"
 }
 
+fn marks_in(template: Str) -> List<Int> {
+  steps = shape_of(template).steps
+  List.filled_by(steps.size, at => at).filter(at => steps[at].follows_mark)
+}
+
+test "a mark matches no bytes, and changes nothing else about a shape" {
+  template = `A {cut}{word} n{cut}o={hex:2}{cut}{cut}{text}{cut}`
+  expect marks_in(template) == [2, 5, 9, 10]
+
+  var shape = shape_of(template)
+  expect replace(edit shape.is_marked, false)
+  for edit step in shape.steps { step.follows_mark = false }
+  expect shape == shape_of(template.replace(`{cut}`, ""))
+}
+
+test "a mark may be at the header's end, and not before it" {
+  expect marks_in(`PING{cut}`) == [4] and marks_in(`{digits:2} {cut}{word}`) == [3]
+  template = each(`{cut}A {word}`, `A{cut} {word}`, `{digits:2}{cut} {word}`, `A {cut}{hex:2}`)
+  expect problem_with(template) == :mark_in_header
+}
+
+test "a mark is no text between two fields, has no width, and can be written as text" {
+  expect problem_with(`A {word}{cut}{digits}`) == :no_separator
+  expect problem_with(`A {word}{cut:1}`) == :unknown_field
+  expect not shape_of(`A {{cut}}`).is_marked
+}
+
 test "doubled braces are literal" {
   classes = shape_of(`{{{digits}}}`).steps.map(step => step.class)
   expect classes == [:exactly('{'), :digit, :exactly('}'), :exactly('\n')]
