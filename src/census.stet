@@ -164,7 +164,7 @@ fn Census.share_out(edit self, shapes: [Shape], piece: Piece, candidates: [Progr
     }
 
     if at == @open.size { @open.push_back(Beginning { start: share.start, stops: [] }) }
-    @open[at].stops.push(share.progress)
+    @open[at].stops.push(share.progress.stopped(shapes))
     if share.progress.finished(shapes) is not none { _ = @open.remove(at) }
   }
 
@@ -195,7 +195,7 @@ fn Census.count_misfit(edit self, shapes: [Shape], piece: Piece) {
     and (@junk_at == piece.start or (@junk_at is not none and piece.ends_in_junk(shapes)))
   if has_header or not is_junk { @guessed_at = piece.end() }
   if has_header and (not has_newline or (is_junk and not @open.is_empty())) {
-    stops: List<Progress> = [Progress.of_longest_prefix(shapes, piece.bytes)]
+    stops: List<Progress> = [Progress.of_longest_prefix(shapes, piece.bytes).stopped(shapes)]
     @open.push_back(Beginning { start: piece.start, stops, is_junk })
   } else if has_newline and not (has_header or is_junk) {
     _ = @open.pop_back()

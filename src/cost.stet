@@ -16,6 +16,7 @@ pub table Oddity | weight: Int {
   sequence_gap   | 1  // a writer's sequence number didn't go up by one
   out_of_turn    | 1  // a writer began a message before it had finished the last
   stray          | 3
+  off_mark       | 3  // a writer stopped where its shape has no mark
 }
 
 // A reading that's this many seams behind is kept, since later pieces may prove it right.

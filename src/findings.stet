@@ -8,6 +8,7 @@ pub type Reason =
   | ambiguous    // they could be read in more than one way
   | too_tangled  // they came while there were too many readings to follow
   | late         // they were added to a rotated file after the next one had been started on
+  | off_mark     // they begin a marked message, and a header broke in where it has no mark
 
 pub type Verdict = message(shape: Text) | scrap(Reason)
 

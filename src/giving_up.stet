@@ -142,7 +142,9 @@ fn Untangler.read_again(edit self, shapes: [Shape], window: Size, edit out: List
   }
 
   for record in records {
-    if record.verdict is :scrap(:stray) and record.fragments is [piece] { @shadow.put_aside(piece) }
+    if record.verdict is :scrap(:stray | :off_mark) {
+      for piece in record.fragments { @shadow.put_aside(piece) }
+    }
   }
 
   next.ledger.skip_to(@ledger.end)

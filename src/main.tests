@@ -192,6 +192,23 @@ test "a memo that an earlier release was still holding forges nothing" with scen
   })
 }
 
+const checkpoint_without_marks: [u8] = embed "golden/checkpoint_without_marks"
+
+test "an output folder from before there were marks opens, and they can be added" with scenarios {
+  with_log("PAY a PAY b n=2\n", () => {
+    write_file("out/checkpoint", checkpoint_without_marks)
+    is_marked = each(false, true)
+    if is_marked { write_file("shapes", `pay PAY {writer} n={digits}{cut}`) }
+    append("logs/log", "n=5\nPAY c n=7\n")
+    expect run_command(command) == CommandResult {}
+
+    // By the marks, b's line can't have been cut.
+    expect texts_in("messages")
+      == if is_marked { ["PAY b n=2\n", "PAY c n=7\n"] } else { ["PAY c n=7\n"] }
+    expect texts_in("scraps").has("PAY a ") and texts_in("scraps").has("n=5\n")
+  })
+}
+
 test "whatever fails, the next run leaves each record there once" with scenarios {
   set_time_limit(120s)
   with_log("PAY a n=1\noops\nPAY a n=3PAY b n=2\n", () => {

@@ -16,6 +16,7 @@ data Cursor {
   length: u64? = none,
   sender: Sender = Sender {},
   is_blurred: Bool = false,  // it neither records nor checks names, numbers and lengths
+  is_stopped: Bool = false,  // at a mark, so the field before that can't grow
 }
 
 // What a message has said so far about where it came from. The writer is a hash of its name.
@@ -139,6 +140,7 @@ pub fn Progress.push(edit self, shapes: [Shape], byte: u8) -> Bool {
     cursor = @cursors[0]
     if cursor.only_steps_over(shapes[cursor.shape], byte) {
       @cursors[0].entered += 1
+      @cursors[0].is_stopped = false
       return true
     }
 
@@ -181,18 +183,43 @@ pub fn Progress.skip_body(edit self, shapes: [Shape], size: Int) -> Int {
 // Where a message that was interrupted goes on. See `Shape.is_between_fields`.
 pub type Resumption = between_fields | inside_field
 
-// Returns the progress after one more byte, if that can be taken in this way.
+// Returns the progress after one more byte, if that can be taken in this way. A marked shape only
+// goes on from a mark, which counts as between fields.
 pub fn Progress.resumed(self, shapes: [Shape], byte: u8, how: Resumption) -> Progress? {
   var cursors = List<Cursor>()
   for cursor in @cursors {
     shape = shapes[cursor.shape]
-    cursor.each_successor(shape, byte, next => {
-      is_between = next.entered > cursor.entered and cursor.is_between_fields(shape)
+    cursor.each_stop(shape, stop => stop.each_successor(shape, byte, next => {
+      is_between = next.entered > stop.entered and stop.is_between_fields(shape)
       if is_between == (how is :between_fields) { cursors.push_unique(next) }
-    })
+    }))
   }
 
   if cursors.is_empty() { none } else { Progress { cursors } }
+}
+
+// Returns the progress of a message whose writer has stopped here.
+pub fn Progress.stopped(self, shapes: [Shape]) -> Progress {
+  var cursors = List<Cursor>()
+  for cursor in @cursors {
+    cursor.each_stop(shapes[cursor.shape], stop => cursors.push(stop))
+  }
+
+  Progress { cursors }
+}
+
+pub fn Progress.can_stop(self, shapes: [Shape]) -> Bool {
+  @cursors.any(cursor => cursor.can_stop(shapes[cursor.shape]))
+}
+
+// Says whether every shape that it fits has marks.
+pub fn Progress.is_marked(self, shapes: [Shape]) -> Bool {
+  @cursors.all(cursor => shapes[cursor.shape].is_marked)
+}
+
+// A cut that's off a mark shows that the mark is wrong, and not how the other writers are cut.
+pub fn Progress.is_inside_field(self, shapes: [Shape]) -> Bool {
+  not (@is_between_fields(shapes) or @is_marked(shapes))
 }
 
 pub fn Progress.is_between_fields(self, shapes: [Shape]) -> Bool {
@@ -205,19 +232,25 @@ fn Cursor.is_counted(self, shape: Shape) -> Bool {
 }
 
 fn Cursor.is_between_fields(self, shape: Shape) -> Bool {
+  if shape.is_marked { return @can_stop(shape) }
   shape.is_between_fields(@entered) and @after_field(shape.steps[@entered - 1]) is not none
 }
 
 pub fn Progress.is_between_parts(self, shapes: [Shape]) -> Bool {
-  @cursors.any(cursor => shapes[cursor.shape].is_between_parts(cursor.entered))
+  @cursors.any(cursor => {
+    shape = shapes[cursor.shape]
+    if shape.is_marked { cursor.can_stop(shape) } else { shape.is_between_parts(cursor.entered) }
+  })
 }
 
 // Says whether it's partway through a word of fixed text, or a field that has a width and isn't
-// free text, however it's read.
+// free text, however it's read. A marked shape doesn't count.
 pub fn Progress.is_in_fixed_part(self, shapes: [Shape]) -> Bool {
   @cursors.all(cursor => {
     shape = shapes[cursor.shape]
-    not (shape.is_between_fields(cursor.entered) or shape.steps[cursor.entered - 1].is_free_text())
+    not shape.is_marked
+      and not shape.is_between_fields(cursor.entered)
+      and not shape.steps[cursor.entered - 1].is_free_text()
   })
 }
 
@@ -282,7 +315,9 @@ pub fn Progress.of_any_prefix(shapes: [Shape], bytes: [u8], max_places: Size) ->
   for byte in bytes {
     if not prefix.push(shapes, byte) { break }
     for cursor in prefix.cursors {
-      if cursor.sender.writer is not none { cursors.push_unique(cursor) }
+      if cursor.sender.writer is not none and cursor.can_stop(shapes[cursor.shape]) {
+        cursors.push_unique(cursor)
+      }
     }
 
     if cursors.size > max_places { return none }
@@ -319,8 +354,35 @@ inline fn Cursor.only_steps_over(self, shape: Shape, byte: u8) -> Bool {
     and step.class.has(byte)
 }
 
+fn Cursor.can_stop(self, shape: Shape) -> Bool {
+  var can_stop = false
+  @each_stop(shape, _ => { can_stop = true })
+  can_stop
+}
+
+// Finds each way in which a write can end here. Without marks, one can end anywhere.
+inline fn Cursor.each_stop(self, shape: Shape, found: fn(Cursor)) {
+  if not shape.is_marked { return found(self) }
+  if @at_mark(shape) is some(stop) { found(stop) }
+
+  // The next mark is here too, if the free text before it is empty.
+  if shape.steps.get(@entered)?.may_be_empty() == true
+      and @after_field(shape.steps[@entered - 1]) is some(next)
+      and (Cursor { ..next, entered: @entered + 1 }).at_mark(shape) is some(stop) {
+    found(stop)
+  }
+}
+
+// Returns none unless the next step follows a mark, and no declared length rules that out.
+fn Cursor.at_mark(self, shape: Shape) -> Cursor? {
+  if not (try shape.steps.get(@entered)).follows_mark { return none }
+  _ = try @after_field(shape.steps[@entered - 1])
+  if @entered == shape.steps.size - 1 { _ = try @taking(shape, @entered, '\n') }
+  Cursor { ..self, is_stopped: true }
+}
+
 inline fn Cursor.each_successor(self, shape: Shape, byte: u8, found: fn(Cursor)) {
-  if @entered > 0 and shape.steps[@entered - 1].repeats {
+  if @entered > 0 and not @is_stopped and shape.steps[@entered - 1].repeats {
     if @taking(shape, @entered - 1, byte) is some(next) { found(next) }
   }
 
@@ -335,7 +397,9 @@ inline fn Cursor.each_successor(self, shape: Shape, byte: u8, found: fn(Cursor))
 inline fn Cursor.taking(self, shape: Shape, index: Size, byte: u8) -> Cursor? {
   step = shape.steps[index]
   if not step.class.has(byte) { return none }
-  if @is_blurred { return Cursor { ..self, entered: index + 1 } }
+  if @is_blurred {
+    return Cursor { ..self, entered: index + 1, is_stopped: false }
+  }
 
   var next = self
   if index >= @entered and step.starts_part and @entered > 0 {
@@ -343,6 +407,7 @@ inline fn Cursor.taking(self, shape: Shape, index: Size, byte: u8) -> Cursor? {
   }
 
   next.entered = index + 1
+  next.is_stopped = false
   next.value = try value_with(step, next.value, byte)
   is_counted = match shape.measures {
     :nothing => false

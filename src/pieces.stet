@@ -82,9 +82,10 @@ fn begins_with_header(shape: Shape, bytes: [u8]) -> Bool {
 }
 
 // Says whether the bytes begin with enough of a header that a writer could have stopped between
-// fields, as one does after the time in `12:00:00 [`.
+// fields, as one does after the time in `12:00:00 [`. A marked shape's header is never cut.
 pub fn may_begin_message(shapes: [Shape], bytes: [u8]) -> Bool {
   shapes.any(shape => {
+    if shape.is_marked { return false }
     for at, byte in bytes.first_items(shape.header_size) {
       if not shape.steps[at].class.has(byte) { return false }
       if shape.is_between_fields(at + 1) { return true }

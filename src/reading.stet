@@ -110,6 +110,14 @@ fn Reading.abandon(edit self, index: Size) {
   @close_draft(index, :scrap(:unfinished))
 }
 
+// Closes the drafts that the marks say can't go on, once it's known that their writes have ended.
+pub fn Reading.end_writes(edit self, shapes: [Shape]) {
+  while @drafts.find_where(draft => not draft.state.progress.can_stop(shapes)) is some(index) {
+    @cost.charge(:off_mark)
+    @close_draft(index, :scrap(:off_mark))
+  }
+}
+
 pub fn Reading.resume(edit self, index: Size, how: Resumption) {
   if @drafts[index].state.is_salvaged {
     @note_stray()
@@ -124,7 +132,7 @@ pub fn Reading.resume(edit self, index: Size, how: Resumption) {
 
 // Says whether the draft has been torn inside a field, given how far it has got.
 pub fn Draft.is_rough(self, shapes: [Shape], progress: Progress) -> Bool {
-  not @state.is_salvaged and (@state.tears is :rough or not progress.is_between_fields(shapes))
+  not @state.is_salvaged and (@state.tears is :rough or progress.is_inside_field(shapes))
 }
 
 // Says whether the draft has no more than a header, and it's certain which bytes those are.

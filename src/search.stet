@@ -1,7 +1,8 @@
 // Finds every way in which a reading can go on with the next piece.
 //
 // A piece may hold fragments of several messages. It can have any number of smooth seams, or one
-// rough one. A seam is smooth if no open message has been torn inside a field.
+// rough one. A seam is smooth if no open message has been torn inside a field, or if it has a mark
+// on both sides.
 import ./cost { Cost, slack }
 import ./ledger { Ledger, Span }
 import ./matching { Match, Progress, Resumption }
@@ -30,6 +31,7 @@ type Search {
   ledger: read Ledger,
   piece: read Piece,
   smooth_places: SmoothPlaces,
+  has_marks: Bool,
   effort_left: Int,
   allows_seams: Bool = false,
   allows_unmarked_beginnings: Bool = false,
@@ -42,6 +44,8 @@ type Search {
 // `progress`.
 data Turn { draft: Size, from: Size, to: Size, progress: Progress }
 
+fn Turn.can_end(self, shapes: [Shape]) -> Bool { @to > @from and @progress.can_stop(shapes) }
+
 // Returns what the readings can become. One that has no place for the piece calls it a stray.
 pub fn successors(
   take readings: List<Reading>,
@@ -52,7 +56,8 @@ pub fn successors(
   smooth_places: SmoothPlaces,
 ) -> List<Reading> {
   effort_left = base_effort + effort_per_byte * piece.bytes.size
-  var search = Search { shapes, sequences, ledger, piece, smooth_places, effort_left }
+  has_marks = shapes.any(shape => shape.is_marked)
+  var search = Search { shapes, sequences, ledger, piece, smooth_places, has_marks, effort_left }
 
   // The ways with no hidden seam are quick to find, and their cost rules out most of the others.
   if readings.size > 1 {
@@ -82,13 +87,19 @@ pub fn successors(
 
 fn Search.explain(edit self, before: Reading) {
   if @piece.whole is some(message)
-      and (before.drafts.is_empty() or not @can_afford_seam(before.cost, @allows_smooth_seams())) {
+      and (before.drafts.is_empty() or not @can_afford_any_seam(before.cost)) {
     return @add_whole(before, message)
   }
 
   if @piece.header_size > 0 { return @begin(before, 0) }
 
-  for index in 0..before.drafts.size {
+  for index, draft in before.drafts {
+    // A line that was ended early, as by --finish, wasn't cut by its writer.
+    if draft.spans.last()?.end == @piece.start and draft.state.progress.is_marked(@shapes) {
+      @follow(before, Turn { draft: index, from: 0, to: 0, progress: draft.state.progress })
+      continue
+    }
+
     if @yields_to_twin(before, index, none) { continue }
     for how in Resumption.all {
       turn = @first_byte(before, index, 0, how) else continue
@@ -129,7 +140,7 @@ fn Search.first_byte(self, before: Reading, index: Size, at: Size, how: Resumpti
 fn Search.follow(edit self, take before: Reading, take turn: Turn) {
   while turn.to < @piece.bytes.size {
     @spend(before.drafts.size)
-    if @can_afford_seam(before.cost, @allows_smooth_seams()) {
+    if @can_afford_any_seam(before.cost) and turn.can_end(@shapes) {
       for index in 0..before.drafts.size {
         if index != turn.draft { @hand_over(before, turn, index) }
       }
@@ -151,10 +162,9 @@ fn Search.hand_over(edit self, before: Reading, turn: Turn, index: Size) {
     var next = @first_byte(before, index, turn.to, how) else continue
     if @yields_to_twin(before, index, turn) { return }
 
-    is_smooth = @allows_smooth_seams()
-      and how is :between_fields
+    is_smooth = how is :between_fields
       and not before.drafts[index].state.is_salvaged
-      and @is_all_smooth(before, turn)
+      and @is_smooth_seam(before, turn, next.progress.is_marked(@shapes))
     if is_smooth {
       @spend(effort_per_seam)
       @smooth_seams += 1
@@ -205,6 +215,15 @@ fn Search.yields_to_twin(self, before: Reading, index: Size, turn: Turn?) -> Boo
 }
 
 fn Search.allows_smooth_seams(self) -> Bool { @smooth_places is not :nowhere }
+
+fn Search.is_smooth_seam(self, before: Reading, turn: Turn, is_next_marked: Bool) -> Bool {
+  (is_next_marked and turn.progress.is_marked(@shapes))
+    or (@allows_smooth_seams() and @is_all_smooth(before, turn))
+}
+
+fn Search.can_afford_any_seam(self, cost: Cost) -> Bool {
+  @can_afford_seam(cost, is_smooth: @allows_smooth_seams() or @has_marks)
+}
 
 fn Search.can_afford_seam(self, cost: Cost, is_smooth: Bool) -> Bool {
   if not @allows_seams { return false }
@@ -285,7 +304,7 @@ fn Search.add_result(edit self, take after: Reading) {
 }
 
 fn Search.record(self, edit after: Reading, turn: Turn) {
-  if not turn.progress.is_between_fields(@shapes) and @piece.bytes[turn.to - 1] != '\n' {
+  if turn.progress.is_inside_field(@shapes) and @piece.bytes[turn.to - 1] != '\n' {
     after.has_rough_cut = true
   }
 

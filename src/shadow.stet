@@ -97,8 +97,9 @@ pub fn Shadow.put_aside(edit self, piece: Fragment) {
 }
 
 fn signs_of_beginning(shapes: [Shape], piece: Fragment) -> Int {
-  Int(pieces.may_begin_message(shapes, piece.bytes))
-    + Int(pieces.header_size(shapes, piece.bytes) > 0)
+  has_header = pieces.header_size(shapes, piece.bytes) > 0
+  Int(has_header or pieces.may_begin_message(shapes, piece.bytes))
+    + Int(has_header)
     + Int(Progress(shapes).could_take(shapes, piece.bytes))
 }
 

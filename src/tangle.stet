@@ -88,6 +88,10 @@ pub fn Tangle.add(
 
   if piece.start > @end { @forget_numbers() }
   @end = piece.end()
+  if piece.header_size > 0 {
+    for edit each in @readings { each.end_writes(shapes) }
+  }
+
   @watch_for_rough_cuts(shapes, piece)
   if @lost_track is none {
     @decide_overdue(@end - @window)

@@ -630,3 +630,74 @@ test "an ending that fits a dead writer goes into no message, even from the midd
     "(ambiguous) order=0000beef cents=5000",
   ]
 }
+
+const printed_refund = refund + `{cut}`
+const split_refund = `refund REFUND {writer} #{seq} order={hex:8} {cut}cents={digits}`
+const printed_tip = `tip TIP {writer} #{seq} cents={digits}{cut}`
+
+test "a marked message is joined at its mark, and an ending that fits two goes into neither" {
+  lines: [Str] = [
+    "REFUND gw1 #1 order=0000cafe TIP gw3 #1 cents=3\n",
+    "cents=5000\n",
+    "REFUND gw1 #2 order=0000f00d REFUND gw2 #1 order=0000beef cents=17\n",
+    "cents=99\n",
+  ]
+  expect untangle(lines, templates: "{split_refund}\n{printed_tip}") == [
+    "tip TIP gw3 #1 cents=3",
+    "refund REFUND gw1 #1 order=0000cafe |cents=5000",
+    "(ambiguous) REFUND gw1 #2 order=0000f00d ",
+    "(ambiguous) REFUND gw2 #1 order=0000beef cents=17",
+    "(ambiguous) cents=99",
+  ]
+}
+
+test "a message that's broken into where it has no mark is a scrap at once, and casts no doubt" {
+  line = "REFUND gw2 #1 order=0000beef cents=99"
+  text = "REFUND gw1 #1 order=0000cafe cents=5000"
+  stop = each(1..=text.size - 4)
+  expect untangle_so_far([text[..stop], line, "\n", text[stop..], "\n"], 1000, printed_refund)
+    == ["(off_mark) {text[..stop]}", "refund {line}", "(stray) {text[stop..]}"]
+}
+
+test "a whole line doesn't wait for an open message unless it could be cut to suit" {
+  writes: [Str] = ["REFUND gw1 #1 order=0000cafe ", "TIP gw3 #1 cents=3\n"]
+  expect untangle_so_far(writes, 1000, "{split_refund}\n{printed_tip}")
+    == ["tip TIP gw3 #1 cents=3"]
+  expect untangle_so_far(writes, 1000, "{split_refund}\ntip TIP \{writer} #\{seq} cents=\{digits}")
+    == []
+}
+
+test "the field before a mark doesn't grow after it" {
+  templates = "a A \{digits}\{cut} end\nping PING"
+  expect untangle(["A 1", "PING\n", "2 end\n", " end\n"], templates: templates)
+    == ["ping PING", "(stray) 2 end", "a A 1| end"]
+}
+
+test "a mark may be inside a word, and on either side of empty text" {
+  (template, first, rest) = each(
+    (`{digits} ce{cut}nts`, "1 ce", "nts"),
+    (`{digits} <{text}{cut}>`, "1 <", ">"),
+    (`{digits} <{cut}{text}>`, "1 <", ">"),
+    (`{length} <{body}{cut}>`, "0 <", ">"),
+  )
+  expect untangle(["A {first}", "B 1\n", "{rest}\n"], templates: "a A {template}\nb B \{digits}")
+    == ["b B 1", "a A {first}|{rest}"]
+}
+
+test "a beginning that fits an unmarked shape too stays open, but only for that shape" {
+  templates = "a A \{digits} x=\{digits}\{cut}\nb A \{digits} y=\{digits}\nping PING"
+  expect untangle(["A 1 ", "PING\n", "y=2\n"], templates: templates) == ["ping PING", "b A 1 |y=2"]
+  expect untangle(["A 1 ", "PING\n", "x=2\n"], templates: templates)
+    == ["ping PING", "(stray) x=2", "(unfinished) A 1 "]
+}
+
+test "a marked line that's cut short by a finish is unfinished, and still casts doubt" {
+  var untangler = Untangler(shapes.parse("{split_refund}\nping PING"), 1000), out = List<Record>()
+  untangler.feed("REFUND gw1 #1 ord", edit out)
+  untangler.finish(edit out)
+  expect out.map(describe) == ["(unfinished) REFUND gw1 #1 ord"]
+
+  untangler.feed("er=0000cafe REFUND gw2 #1 order=0000beef PING\ncents=1\ncents=2\n", edit out)
+  untangler.finish(edit out)
+  expect messages(out.map(describe)) == ["ping PING"]
+}
