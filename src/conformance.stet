@@ -1,13 +1,37 @@
-// Checks that a finished message has its shape, just before it comes out.
+// Checks that a finished message has its shape, and was joined only where its marks allow, just
+// before it comes out.
 //
 // It shares only the shapes with matching.stet, whose matches may be blurred, are put together from
 // several readings, and know a writer's name only by its hash. This reads the text a part at a
 // time.
+import ./ledger { Fragment }
 import ./shapes { Role, Shape, Step }
 
 // Says whether the text is a message of a shape with this name.
 pub spec fn is_message(shapes: [Shape], name: Str, text: [u8]) -> Bool {
   any shape in shapes { shape.name == name and has_shape(shape, text) }
+}
+
+// Says whether these fragments meet only at the marks of a shape with this name, if it has any.
+pub spec fn is_joined_at_marks(shapes: [Shape], name: Str, fragments: [Fragment]) -> Bool {
+  any shape in shapes {
+    shape.name == name
+      and (not shape.is_marked
+        or fragments.size == 1
+        or any values: Values { is_written_as(shape.steps, fragments, values) })
+  }
+}
+
+// Says whether the steps can be cut at marks, so that each run of them makes one fragment.
+pub spec fn is_written_as(steps: [Step], fragments: [Fragment], values: Values) -> Bool {
+  decreases fragments.size
+
+  if fragments.size == 0 { return steps.size == 0 }
+  any count in 1..=steps.size {
+    (count == steps.size or steps[count].follows_mark)
+      and is_made_of(steps[..count], fragments[0].bytes, values)
+      and is_written_as(steps[count..], fragments[1..], values)
+  }
 }
 
 // What a message's fields say. Each holds for all the fields that have that role.
@@ -62,6 +86,39 @@ pub fn check(shapes: [Shape], name: Str, text: [u8]) -> Bool {
   values = read_parts(shape.steps, text, known, edit dead_ends) else return false
   prove is_made_of(shape.steps, text, values)
   true
+}
+
+pub fn check_joins(shapes: [Shape], name: Str, fragments: [Fragment]) -> Bool {
+  claim if result { is_joined_at_marks(shapes, name, fragments) }
+
+  shape = shapes.first_where(each => each.name == name) else return false
+  if not shape.is_marked or fragments.size == 1 { return true }
+
+  // A fragment may not show by itself which of its words is the writer's name.
+  text = fragments.flat_map(fragment => fragment.bytes)
+  var dead_ends = List<DeadEnd>()
+  known = read_parts(shape.steps, text, Values {}, edit dead_ends) else return false
+  read_fragments(shape.steps, fragments, known) is not none
+}
+
+// Tries each mark as the end of the first fragment, nearest first.
+fn read_fragments(steps: [Step], take fragments: [Fragment], take known: Values) -> Values? {
+  claim if result is some(values) {
+    values.includes(known) and is_written_as(steps, fragments, values)
+  }
+
+  if fragments.is_empty() {
+    return if steps.is_empty() { known } else { none }
+  }
+
+  for count in 1..=steps.size {
+    if count < steps.size and not steps[count].follows_mark { continue }
+    var dead_ends = List<DeadEnd>()
+    next = read_parts(steps[..count], fragments[0].bytes, known, edit dead_ends) else continue
+    if read_fragments(steps[count..], fragments[1..], next) is some(values) { return values }
+  }
+
+  none
 }
 
 // With this many steps to go, a plain field led nowhere from any of these places. They're counted
@@ -129,15 +186,15 @@ fn read_field(
   }
 
   var size: Size = 0
-  while size < text.size {
+  loop {
     if (size > 0 or step.class is :any_byte)
-        and rest.first()?.class.has(text[size]) == true
+        and (size == text.size or rest.first()?.class.has(text[size]) == true)
         and known.with_field(step.role, text[..size]) is some(next)
         and read_parts(rest, text[size..], next, edit dead_ends) is some(values) {
       return values
     }
 
-    if not step.class.has(text[size]) { break }
+    if size == text.size or not step.class.has(text[size]) { break }
     size += 1
   }
 

@@ -89,3 +89,32 @@ test "fields that could end anywhere don't make the check slow" {
 test "a field that led nowhere for one writer's name is tried again for another" {
   expect verdicts(`m M {text} {writer} {text} /{writer}`, "M x a b c /b\n") == [true, true, true]
 }
+
+test "the check and the matcher both let a message be cut at its marks, and nowhere else" {
+  // A sample has a bar at each mark.
+  (template, sample) = each(
+    (`M {cut}{writer} #{seq}{cut} ce{cut}nts={digits}{cut}`, "M |gw #12| ce|nts=50|"),
+    (`M {length} {cut}{body}{cut};{hex:2}{cut}{text}`, "M 3 |a;b|;0f|hi"),
+    (`M {length} {body}{cut} <{text}{cut}>`, "M 0 | <|>"),
+    (`M {length} {word}{cut}`, "M 7 abc|"),
+    (`M {text} {writer} {cut}/{writer}`, "M a b c |/c"),
+  )
+  kinds = shapes.parse("m {template}")
+  text = sample.replace("|", "") + "\n"
+  writes = "{sample}\n".split('|').map(write => { Fragment { start: 0, bytes: write.bytes } })
+  expect check_joins(kinds, "m", writes)
+
+  marks = List.filled_by(writes.size, count => writes[..count].sum(write => write.bytes.size))
+  for at in 1..text.size {
+    is_mark = marks.has(at)
+    fragments = [
+      Fragment { start: 0, bytes: text[..at].bytes },
+      Fragment { start: 99, bytes: text[at..].bytes },
+    ]
+    expect check_joins(kinds, "m", fragments) == is_mark
+
+    var progress = matching.Progress(kinds)
+    _ = progress.extend(kinds, text[..at])
+    expect progress.stopped(kinds).could_take(kinds, text[at..]) == is_mark
+  }
+}

@@ -29,10 +29,12 @@ pub spec fn text_of(fragments: [Fragment]) -> [u8] {
   fragments.flat_map(fragment => fragment.bytes)
 }
 
-// Says whether the record is a scrap, or a message that has the shape that it names.
+// Says whether the record is a scrap, or a message that has the shape that it names and was joined
+// only at that shape's marks.
 pub spec fn Record.is_sound(self, shapes: [Shape]) -> Bool {
   if @verdict is :message(name) {
     conformance.is_message(shapes, name, text_of(@fragments))
+      and conformance.is_joined_at_marks(shapes, name, @fragments)
   } else {
     true
   }
@@ -248,7 +250,9 @@ fn release(
 fn checked(shapes: [Shape], quotes: Quotes, take record: Record) -> Record {
   claim result.is_sound(shapes) and result.fragments == old record.fragments
 
-  if record.verdict is :message(name) and not conformance.check(shapes, name, record.bytes()) {
+  if record.verdict is :message(name)
+      and not (conformance.check(shapes, name, record.bytes())
+        and conformance.check_joins(shapes, name, record.fragments)) {
     record.verdict = :scrap(:stray)
   }
 
