@@ -73,6 +73,7 @@ fn Untangler.end_line(edit self, edit out: List<Record>) {
     edit @hindsight,
     edit @quotes,
     edit @shadow,
+    edit @newlines,
     line,
     edit out,
   )
@@ -97,7 +98,7 @@ fn Untangler.last_records(self) -> List<Record> {
   var last = copy self, records = List<Record>()
   last.hindsight.give_up_before(@ledger.end)
   found = last.tangle.finish()
-  agreed = Set.of(found.map(finding => finding.start()))
+  agreed = Set.of(found.map(finding => finding.start()) + @newlines.starts())
   let_out(
     @shapes,
     edit last.ledger,
@@ -105,7 +106,25 @@ fn Untangler.last_records(self) -> List<Record> {
     edit last.hindsight,
     @quotes,
     edit last.shadow,
+    edit last.newlines,
     found,
+    edit records,
+  )
+
+  deadline = Deadline {
+    window: @tangle.window,
+    owed_from: @tangle.owed_from(),
+    decided_to: @ledger.end,
+    is_final: true,
+  }
+
+  release_waiting(
+    @shapes,
+    edit last.ledger,
+    @quotes,
+    edit last.shadow,
+    edit last.newlines,
+    deadline,
     edit records,
   )
   release_scraps(edit last.ledger, last.hindsight, @ledger.end, edit records)
@@ -136,6 +155,7 @@ fn Untangler.read_again(edit self, shapes: [Shape], window: Size, edit out: List
       edit next.hindsight,
       edit next.quotes,
       edit next.shadow,
+      edit next.newlines,
       piece.bytes,
       edit records,
     )

@@ -351,7 +351,7 @@ fn Stretch.is_believed(self, shapes: [Shape], waiting: Ledger, finding: Frozen<F
 
   if finding.verdict is :scrap(_) { return false }
   fragments = waiting.peek(finding.spans) else return false
-  if fragments.size == 1 { return true }
+  if fragments is [line] and line.ends_with("\n") { return true }
   if fragments[1..].any(fragment => @fits_dead(shapes, fragment)) { return false }
 
   whole = fragments.flat_map(fragment => fragment)
@@ -369,7 +369,8 @@ fn Stretch.fits_dead(self, shapes: [Shape], bytes: [u8]) -> Bool {
 // Returns a message's text, or none if its writer is known to have written a later one.
 fn unless_writer_went_on(shapes: [Shape], written: Sequences, fragments: [List<u8>]) -> List<u8>? {
   text = fragments.flat_map(fragment => fragment)
-  has_gone_on = matching.whole_match(shapes, text)?.sender.latest() is some(latest)
+  line = if text.ends_with("\n") { copy text } else { concat([text, "\n"]) }
+  has_gone_on = matching.whole_match(shapes, line)?.sender.latest() is some(latest)
     and written.get([], latest.writer) is some(reached)
     and reached > latest.seq
   if has_gone_on { none } else { text }

@@ -192,6 +192,64 @@ test "a memo that an earlier release was still holding forges nothing" with scen
   })
 }
 
+const printed_refund = `refund REFUND {writer} #{seq} order={hex:8} cents={digits}{cut}`
+
+test "printed messages get their newlines, across a rotation that isn't a cut" with scenarios {
+  texts: [Str] = [
+    "REFUND gw1 #1 order=0000cafe cents=5000",
+    "REFUND gw2 #1 order=0000beef cents=99",
+    "PAY gw3 #1 len=4 cents=7 memo=rent end=gw3#1",
+  ]
+  with_log("{texts.join("")}\nREFUND gw1 #2 order=0000f00d ce", () => {
+    pay = `pay PAY {writer} #{seq} len={length} cents={digits} memo={body} end={writer}#{seq}{cut}`
+    write_file("shapes", "{pay}\n{printed_refund}")
+    rotate(1, "nts=12\n\n\n")
+    expect run_command("--finish {follow}") == CommandResult {}
+    expect records_in("scraps") == []
+    expect records_in("messages") == [
+      "1:76+45 {texts[2]}",
+      "1:121+31 2:0+7 REFUND gw1 #2 order=0000f00d cents=12",
+      "1:0+39 2:7+1 {texts[0]}",
+      "1:39+37 2:8+1 {texts[1]}",
+    ]
+  })
+}
+
+test "forty writers that all print at once lose nothing" with scenarios {
+  texts = List.filled_by(400, at => {
+    (writer, seq) = (at % 40 + 1, at / 40 + 1)
+    order = ((at + 1) * 0x9e37_79b1 + 0xb8ab_03a8) % (1 << 32)
+    "REFUND gw{writer} #{seq} order={order.hex(8)} cents={seq * 100 + writer}"
+  })
+
+  with_log(texts.chunks(40).map(round => round.join("") + "\n".repeat(40)).join(""), () => {
+    write_file("shapes", printed_refund)
+    expect run_command("--finish {follow}") == CommandResult {}
+    expect records_in("scraps") == []
+    expect texts_in("messages").sorted() == texts.map(text => "{text}\n").sorted()
+  })
+}
+
+test "a newline that never comes costs one message, which may be a later one" with scenarios {
+  texts: [Str] = [
+    "REFUND gw1 #1 order=0000cafe cents=5000",
+    "REFUND gw2 #1 order=0000beef cents=99\n",
+    "REFUND gw2 #2 order=0000f00d cents=12\n",
+    "REFUND gw2 #3 order=00000003 cents=13",
+    "REFUND gw3 #1 order=00000004 cents=14\n",
+  ]
+  with_log(texts[..3].join(""), () => {
+    write_file("shapes", printed_refund)
+    expect run_command(command) == CommandResult {}
+    expect texts_in("messages") == [texts[1], texts[2]] and texts_in("scraps") == []
+
+    append("logs/log", "{texts[3]}{texts[4]}\n")
+    expect run_command("--finish {follow}") == CommandResult {}
+    expect texts_in("messages")[2..] == [texts[4], "{texts[0]}\n"]
+    expect reasons() == ["unfinished {texts[3]}"]
+  })
+}
+
 const checkpoint_without_marks: [u8] = embed "golden/checkpoint_without_marks"
 
 test "an output folder from before there were marks opens, and they can be added" with scenarios {

@@ -212,6 +212,18 @@ pub fn Progress.can_stop(self, shapes: [Shape]) -> Bool {
   @cursors.any(cursor => cursor.can_stop(shapes[cursor.shape]))
 }
 
+// Returns the message that a newline would make, if it's marked and can lack nothing else.
+pub fn Progress.lacking_only_newline(self, shapes: [Shape]) -> Match? {
+  if not @is_marked(shapes) { return none }
+  var text = @stopped(shapes)
+  if text.cursors.any(cursor => cursor.entered < shapes[cursor.shape].steps.size - 1) {
+    return none
+  }
+
+  _ = text.push(shapes, '\n')
+  text.finished(shapes)
+}
+
 // Says whether every shape that it fits has marks.
 pub fn Progress.is_marked(self, shapes: [Shape]) -> Bool {
   @cursors.all(cursor => shapes[cursor.shape].is_marked)
@@ -315,7 +327,11 @@ pub fn Progress.of_any_prefix(shapes: [Shape], bytes: [u8], max_places: Size) ->
   for byte in bytes {
     if not prefix.push(shapes, byte) { break }
     for cursor in prefix.cursors {
-      if cursor.sender.writer is not none and cursor.can_stop(shapes[cursor.shape]) {
+      // A marked message that lacks only its newline would cast doubt, and catch nothing else.
+      shape = shapes[cursor.shape]
+      if cursor.sender.writer is not none
+          and cursor.can_stop(shape)
+          and not (shape.is_marked and cursor.entered == shape.steps.size - 1) {
         cursors.push_unique(cursor)
       }
     }

@@ -35,8 +35,12 @@ pub type Tears =
   | untested  // last at a hidden seam, which only counts as smooth if it goes on between fields
   | rough     // inside a field
 
+// A newline that's owed to a marked message, whose text is no longer a draft. See newlines.stet.
+pub data Owed { waiting_since: Size, is_suspect: Bool }
+
 pub data Reading {
   drafts: List<Draft> = [],  // oldest first
+  owed: List<Owed> = [],     // oldest first
   // What it has concluded that hasn't come out yet, in order of where each finding ends.
   found: List<Frozen<Finding>> = [],
   recent: List<Latest> = [],  // the sequence numbers that it doesn't yet share with the others
@@ -45,11 +49,13 @@ pub data Reading {
 }
 
 // Two readings with the same outlook can go on in just the same ways.
-pub data Outlook { drafts: List<DraftState>, recent: List<Latest> }
+pub data Outlook { drafts: List<DraftState>, owed: List<Owed>, recent: List<Latest> }
 
 pub fn Reading.outlook(self) -> Outlook {
-  Outlook { drafts: @drafts.map(draft => copy draft.state), recent: @recent }
+  Outlook { drafts: @drafts.map(draft => copy draft.state), owed: @owed, recent: @recent }
 }
+
+pub fn Reading.is_calm(self) -> Bool { @drafts.is_empty() and @owed.is_empty() }
 
 pub fn Reading.has_found(self, finding: Frozen<Finding>) -> Bool {
   claim if result { @found.has(finding) }
@@ -110,12 +116,28 @@ fn Reading.abandon(edit self, index: Size) {
   @close_draft(index, :scrap(:unfinished))
 }
 
-// Closes the drafts that the marks say can't go on, once it's known that their writes have ended.
-pub fn Reading.end_writes(edit self, shapes: [Shape]) {
+// Closes the drafts that the marks say can take no more text, once their writes have surely ended.
+pub fn Reading.end_writes(edit self, shapes: [Shape], agreed: Sequences) {
   while @drafts.find_where(draft => not draft.state.progress.can_stop(shapes)) is some(index) {
     @cost.charge(:off_mark)
     @close_draft(index, :scrap(:off_mark))
   }
+
+  while @drafts.find_where(draft => draft.lacks_only_newline(shapes)) is some(index) {
+    DraftState { waiting_since, is_suspect, progress, .. } = copy @drafts[index].state
+    message = progress.lacking_only_newline(shapes) else panic("it lacks only that")
+    at = @owed.partition_point(each => each.waiting_since <= waiting_since)
+    @owed.insert(at, Owed { waiting_since, is_suspect })
+    @complete(index, message, agreed)
+  }
+}
+
+// Counts a newline as paid. The newest debt goes, whichever message gets it, or one that's never
+// paid would be passed on and cast doubt for good.
+pub fn Reading.pay_newline(edit self) { _ = @owed.pop() }
+
+pub fn Draft.lacks_only_newline(self, shapes: [Shape]) -> Bool {
+  @state.progress.lacking_only_newline(shapes) is not none
 }
 
 pub fn Reading.resume(edit self, index: Size, how: Resumption) {
@@ -179,17 +201,20 @@ pub fn Reading.salvage(edit self, start: Size, take progress: Progress) {
 }
 
 // Notes that the newest draft, whose line looks whole, is being cut so that another can have part.
-pub fn Reading.doubt_newest(edit self, in_favor_of: Size) {
+// If that's no draft, it's a message that's owed the newline.
+pub fn Reading.doubt_newest(edit self, in_favor_of: Size?) {
   // That's enough to doubt the line, but never to make other messages of it.
   newest = @drafts.size - 1
-  for index in [newest, in_favor_of] {
+  for index in [newest, in_favor_of else newest] {
     @drafts[index].is_disputed = true
     @drafts[index].state.is_suspect = true
   }
 
   // This opens one draft in place of another, and the next line could do the same. Without the
   // older one's deadline, a writer that died would leave every later line in doubt.
-  deadline = @drafts[in_favor_of].state.waiting_since
+  deadline = in_favor_of.map(index => @drafts[index].state.waiting_since)
+    else @owed.last()?.waiting_since
+    else return
   @drafts[newest].state.waiting_since = min(@drafts[newest].state.waiting_since, deadline)
 }
 
@@ -207,16 +232,31 @@ pub fn Reading.blur_doubts(edit self) {
   @drafts.sort_by(draft => draft.state.start)
 }
 
-// Gives up on the drafts that have waited since before `cutoff`.
+// Gives up on the newlines that have been owed since before `cutoff`.
+pub fn Reading.expire_owed(edit self, cutoff: Int) {
+  count = @owed.partition_point(each => each.waiting_since < cutoff)
+  for each in @owed[..count] {
+    if each.is_suspect { @cost.charge(:needless_cut) }
+  }
+
+  @owed.remove_range(0, count)
+}
+
+// Gives up on all that has waited since before `cutoff`.
 pub fn Reading.expire(edit self, cutoff: Int) {
+  @expire_owed(cutoff)
   while @drafts.find_where(draft => draft.state.waiting_since < cutoff) is some(index) {
     @abandon(index)
   }
 }
 
+pub fn Reading.owed_from(self, end: Size) -> Size {
+  min(end, @owed.first()?.waiting_since else end)
+}
+
 // The offset of the oldest byte that this reading still has a use for.
 pub fn Reading.oldest(self, end: Size) -> Size {
-  var oldest = end
+  var oldest = @owed_from(end)
   for draft in @drafts { oldest = min(oldest, draft.state.waiting_since) }
   for finding in @found { oldest = min(oldest, finding.start()) }
   oldest

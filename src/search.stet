@@ -86,14 +86,18 @@ pub fn successors(
 }
 
 fn Search.explain(edit self, before: Reading) {
-  if @piece.whole is some(message)
-      and (before.drafts.is_empty() or not @can_afford_any_seam(before.cost)) {
+  if @piece.whole is some(message) and (before.is_calm() or not @can_afford_any_seam(before.cost)) {
     return @add_whole(before, message)
   }
 
   if @piece.header_size > 0 { return @begin(before, 0) }
 
+  is_newline = @piece.bytes == "\n"
+  if is_newline and @owes_newline(before, none) { @pay_newline(before) }
+
   for index, draft in before.drafts {
+    if is_newline and draft.lacks_only_newline(@shapes) { continue }
+
     // A line that was ended early, as by --finish, wasn't cut by its writer.
     if draft.spans.last()?.end == @piece.start and draft.state.progress.is_marked(@shapes) {
       @follow(before, Turn { draft: index, from: 0, to: 0, progress: draft.state.progress })
@@ -145,6 +149,7 @@ fn Search.follow(edit self, take before: Reading, take turn: Turn) {
         if index != turn.draft { @hand_over(before, turn, index) }
       }
 
+      if @piece.bytes[turn.to] == '\n' { @hand_over_newline(before, turn) }
       if @allows_unmarked_beginnings { @hand_over_to_new(before, turn) }
     }
 
@@ -157,6 +162,7 @@ fn Search.follow(edit self, take before: Reading, take turn: Turn) {
 
 fn Search.hand_over(edit self, before: Reading, turn: Turn, index: Size) {
   if @piece.whole is not none and before.drafts[index].state.is_salvaged { return }
+  if @piece.bytes[turn.to] == '\n' and before.drafts[index].lacks_only_newline(@shapes) { return }
 
   for how in Resumption.all {
     var next = @first_byte(before, index, turn.to, how) else continue
@@ -175,6 +181,41 @@ fn Search.hand_over(edit self, before: Reading, turn: Turn, index: Size) {
       @end_piece(@with_seam(before, turn, index, how, is_smooth), next)
     }
   }
+}
+
+// Supposes a seam before the newline, which goes to one of the messages that lack nothing else. If
+// the turn's own message is one of those, it keeps it.
+fn Search.hand_over_newline(edit self, before: Reading, turn: Turn) {
+  if not @owes_newline(before, turn.draft) { return }
+  if turn.progress.lacking_only_newline(@shapes) is not none { return }
+
+  is_smooth = @is_smooth_seam(before, turn, is_next_marked: true)
+  if not (is_smooth or @allows_rough_seam(before, turn)) { return }
+
+  @spend(effort_per_seam)
+  var after = @cut_at(before, turn, is_smooth)
+  if @piece.whole is not none { after.doubt_newest(in_favor_of: none) }
+  @pay_newline(after)
+}
+
+fn Search.owes_newline(self, before: Reading, except: Size?) -> Bool {
+  for index, draft in before.drafts {
+    if index != except and draft.lacks_only_newline(@shapes) { return true }
+  }
+
+  not before.owed.is_empty()
+}
+
+// Gives the piece's last byte to one of the messages that lack nothing else. Which one is left
+// open.
+fn Search.pay_newline(edit self, take after: Reading) {
+  after.end_writes(@shapes, @sequences)
+  after.pay_newline()
+
+  // A line that looks whole is never cut up to make other messages.
+  size = @piece.bytes.size
+  if @piece.whole is none { after.conclude(:scrap(:ambiguous), [@span(size - 1, size)]) }
+  @add_result(after)
 }
 
 // Supposes a smooth seam, and then a writer that stopped before the end of its header.
@@ -275,9 +316,15 @@ fn Search.with_seam(
   how: Resumption,
   is_smooth: Bool,
 ) -> Reading {
+  var after = @cut_at(before, turn, is_smooth)
+  after.resume(index, how)
+  if @piece.whole is not none { after.doubt_newest(in_favor_of: index) }
+  after
+}
+
+fn Search.cut_at(self, before: Reading, turn: Turn, is_smooth: Bool) -> Reading {
   var after = copy before
   @record(edit after, turn)
-  after.resume(index, how)
   after.cost.seams += 1
   if is_smooth {
     after.drafts[turn.draft].state.tears = :untested
@@ -285,7 +332,6 @@ fn Search.with_seam(
     after.cost.rough_seams += 1
   }
 
-  if @piece.whole is not none { after.doubt_newest(in_favor_of: index) }
   after
 }
 
@@ -293,6 +339,7 @@ fn Search.end_piece(edit self, take after: Reading, turn: Turn) {
   @record(edit after, turn)
   if turn.progress.finished(@shapes) is some(message) {
     after.complete(turn.draft, message, @sequences)
+    after.end_writes(@shapes, @sequences)
   }
 
   @add_result(after)

@@ -8,6 +8,7 @@ pub data Stage {
   hindsight: Hindsight,
   quotes: Quotes,
   shadow: Shadow,
+  newlines: Newlines,
   out: List<Record>,
 }
 
@@ -18,6 +19,7 @@ pub spec fn Untangler.stage(self, out: List<Record>) -> Stage {
     hindsight: @hindsight,
     quotes: @quotes,
     shadow: @shadow,
+    newlines: @newlines,
     out,
   }
 }
@@ -32,6 +34,7 @@ pub fn after_line(shapes: [Shape], stage: Stage, line: [u8]) -> Stage? {
     edit next.hindsight,
     edit next.quotes,
     edit next.shadow,
+    edit next.newlines,
     line,
     edit next.out,
   )

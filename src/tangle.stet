@@ -89,13 +89,13 @@ pub fn Tangle.add(
   if piece.start > @end { @forget_numbers() }
   @end = piece.end()
   if piece.header_size > 0 {
-    for edit each in @readings { each.end_writes(shapes) }
+    for edit each in @readings { each.end_writes(shapes, @sequences) }
   }
 
   @watch_for_rough_cuts(shapes, piece)
   if @lost_track is none {
     @decide_overdue(@end - @window)
-    open_count = @open_count()
+    open_count = @open_count() + @owed_count()
     @advance(shapes, ledger, piece) catch TooTangled {} { @lose_track(open_count) }
   }
 
@@ -145,7 +145,7 @@ pub fn Tangle.with_nothing_open(self) -> Tangle {
 }
 
 pub fn Tangle.is_calm(self) -> Bool {
-  @lost_track is none and @forgotten is none and @readings.all(each => each.drafts.is_empty())
+  @lost_track is none and @forgotten is none and @readings.all(each => each.is_calm())
 }
 
 pub fn Tangle.is_rough(self) -> Bool { @is_rough_log() or @tears_since_sign is not none }
@@ -154,12 +154,23 @@ pub fn Tangle.is_rough(self) -> Bool { @is_rough_log() or @tears_since_sign is n
 pub fn Tangle.forget(edit self, start: Size) {
   claim @end == old @end and @follows(old self, [])
 
-  for edit each in @readings { each.drafts.retain(draft => draft.state.start != start) }
+  for edit each in @readings {
+    each.drafts.retain(draft => draft.state.start != start)
+    each.owed.retain(owed => owed.waiting_since != start)
+  }
+
   @spent.add_before(@oldest())
 }
 
 // No later finding will have a byte from before this offset.
 pub fn Tangle.horizon(self) -> Size { @spent.horizon }
+
+// No reading owes a newline to a message that began before this offset.
+pub fn Tangle.owed_from(self) -> Size {
+  var oldest = @end
+  for each in @readings { oldest = each.owed_from(oldest) }
+  oldest
+}
 
 // Only damage to a checkpoint can make this false.
 pub fn Tangle.is_consistent(self) -> Bool { @horizon() <= @oldest() }
@@ -180,6 +191,12 @@ fn Tangle.open_count(self) -> Size {
     if each.cost.rough_seams == least.rough_seams { most = max(most, each.drafts.size) }
   }
 
+  most
+}
+
+fn Tangle.owed_count(self) -> Size {
+  var most: Size = 0
+  for each in @readings { most = max(most, each.owed.size) }
   most
 }
 
@@ -331,6 +348,9 @@ fn Tangle.wait_for_calm(edit self, shapes: [Shape], piece: Piece) {
 fn Tangle.decide_overdue(edit self, cutoff: Int) {
   if @oldest() >= cutoff { return }
 
+  // A newline that never came is no reason to hurry any other decision.
+  for edit each in @readings { each.expire_owed(cutoff) }
+
   // A reading that's behind has had its chance, and mustn't force a decision on the others.
   least = least_cost(@readings)
   @readings.retain(each => each.cost.is_within(0, least) or each.oldest(@end) >= cutoff)
@@ -410,7 +430,7 @@ fn contenders(take readings: List<Reading>) -> List<Reading> {
   }
 
   least = least_cost(readings)
-  is_calm = readings.any(each => each.cost.is_within(0, least) and each.drafts.is_empty())
+  is_calm = readings.any(each => each.cost.is_within(0, least) and each.is_calm())
   readings.retain(each => each.cost.is_within(if is_calm { 0 } else { slack }, least))
   readings
 }

@@ -8,6 +8,7 @@ import ./hindsight { Hindsight }
 import ./ledger { Fragment, Ledger, copies, has_byte }
 import ./lines { LineCutter }
 import ./matching
+import ./newlines { Deadline, Newlines }
 import ./pieces { Piece }
 import ./quotes { Quotes }
 import ./shadow { Shadow }
@@ -54,6 +55,7 @@ pub type Untangler {
   hindsight: Hindsight = Hindsight(),
   quotes: Quotes = Quotes(),
   shadow: Shadow = Shadow(),
+  newlines: Newlines = Newlines(),
 }
 
 pub Untangler is Bytes
@@ -107,6 +109,7 @@ pub fn Untangler.feed(edit self, chunk: [u8], edit out: List<Record>) {
       edit @hindsight,
       edit @quotes,
       edit @shadow,
+      edit @newlines,
       line,
       edit out,
     )
@@ -144,6 +147,7 @@ fn add_line(
   edit hindsight: Hindsight,
   edit quotes: Quotes,
   edit shadow: Shadow,
+  edit newlines: Newlines,
   line: [u8],
   edit out: List<Record>,
 ) {
@@ -169,6 +173,7 @@ fn add_line(
       edit hindsight,
       edit quotes,
       edit shadow,
+      edit newlines,
       bytes,
       edit out,
     )
@@ -183,6 +188,7 @@ fn add_piece(
   edit hindsight: Hindsight,
   edit quotes: Quotes,
   edit shadow: Shadow,
+  edit newlines: Newlines,
   bytes: [u8],
   edit out: List<Record>,
 ) {
@@ -192,14 +198,33 @@ fn add_piece(
   quotes.add(shapes, piece.start, bytes, tangle.window)
   hindsight.add(shapes, tangle, piece)
   found = tangle.add(shapes, shadow.undecided(ledger), piece)
-  let_out(shapes, edit ledger, edit tangle, edit hindsight, quotes, edit shadow, found, edit out)
+  let_out(
+    shapes,
+    edit ledger,
+    edit tangle,
+    edit hindsight,
+    quotes,
+    edit shadow,
+    edit newlines,
+    found,
+    edit out,
+  )
 
-  horizon = hindsight.horizon(tangle)
+  deadline = Deadline {
+    window: tangle.window,
+    owed_from: tangle.owed_from(),
+    decided_to: tangle.horizon(),
+  }
+
+  release_waiting(shapes, edit ledger, quotes, edit shadow, edit newlines, deadline, edit out)
+
+  horizon = newlines.hold_back(hindsight.horizon(tangle))
+  release_scraps(edit ledger, hindsight, horizon, edit out)
   quotes.forget_before(horizon)
   shadow.forget_before(horizon, tangle.window)
 }
 
-// Hands out what the tangle has found, what hindsight adds, and what neither has a use for.
+// Hands out what the tangle has found and what hindsight adds, unless it has to wait for a newline.
 fn let_out(
   shapes: [Shape],
   edit ledger: Ledger,
@@ -207,6 +232,7 @@ fn let_out(
   edit hindsight: Hindsight,
   quotes: Quotes,
   edit shadow: Shadow,
+  edit newlines: Newlines,
   take found: List<Frozen<Finding>>,
   edit out: List<Record>,
 ) {
@@ -217,11 +243,36 @@ fn let_out(
 
   claim only_adds_sound(old out, out, shapes)
 
-  screened = hindsight.screen(shapes, shadow.undecided(ledger), tangle, found)
+  has_marks = shapes.any(shape => shape.is_marked)
+  var screened = hindsight.screen(shapes, shadow.undecided(ledger), tangle, found)
+  if has_marks { screened = newlines.keep(ledger, screened) }
   release(edit ledger, shapes, quotes, shadow.settle(ledger, screened), edit out)
-  added = hindsight.catch_up(shapes, shadow.undecided(ledger), edit tangle)
+
+  var added = hindsight.catch_up(shapes, shadow.undecided(ledger), edit tangle)
+  if has_marks { added = newlines.keep(ledger, added) }
   release(edit ledger, shapes, quotes, shadow.settle(ledger, added), edit out)
-  release_scraps(edit ledger, hindsight, hindsight.horizon(tangle), edit out)
+}
+
+// Hands out the marked messages that have had a newline, or have waited too long for one.
+fn release_waiting(
+  shapes: [Shape],
+  edit ledger: Ledger,
+  quotes: Quotes,
+  edit shadow: Shadow,
+  edit newlines: Newlines,
+  deadline: Deadline,
+  edit out: List<Record>,
+) {
+  claim ledger.end == old ledger.end
+  claim every offset: Size, byte: u8 {
+    accounted(ledger, out, offset, byte) == accounted(old ledger, old out, offset, byte)
+  }
+
+  claim only_adds_sound(old out, out, shapes)
+
+  while newlines.next(ledger, deadline) is some(finding) {
+    release(edit ledger, shapes, quotes, shadow.settle(ledger, [finding]), edit out)
+  }
 }
 
 // Hands out the bytes of each finding.

@@ -701,3 +701,73 @@ test "a marked line that's cut short by a finish is unfinished, and still casts 
   untangler.finish(edit out)
   expect messages(out.map(describe)) == ["ping PING"]
 }
+
+const prints = """
+  a A \{writer} n=\{digits}\{cut}
+  b B \{writer} \{cut}n=\{digits}\{cut}
+  u U \{writer} n=\{digits}
+  """
+
+test "a newline goes to the text before it, or else to the one that has waited longest" {
+  expect untangle_so_far(["A a n=1", "A b n=2", "A c n=3\n", "\n"], 1000, prints)
+    == ["a A c n=3", "a A a n=1|"]
+
+  // That's the one whose text ended first.
+  expect untangle_so_far(["B a ", "A b n=2", "A c n=3\n", "n=1", "A d n=4\n", "\n"], 1000, prints)
+    == ["a A c n=3", "a A d n=4", "a A b n=2|"]
+}
+
+test "a newline that lands at another message's mark goes to the one that's waiting" {
+  expect untangle_so_far(["A a n=1", "B b ", "\n", "n=2\n"], 1000, prints)
+    == ["a A a n=1|", "b B b |n=2"]
+  expect untangle_so_far(["B a ", "B b n=1\n"], 1000, prints) == []
+}
+
+test "a message goes on waiting for its newline when its writer begins another" {
+  expect untangle(["A a n=1", "A a n=2\n", "A a n=3\n", "\n"], templates: prints)
+    == ["a A a n=2", "a A a n=3", "a A a n=1|"]
+}
+
+test "a message waits for its newline for just a window" {
+  writes: [Str] = ["A a n=1", "A b n=2\n", "\n"]
+  expect untangle_so_far(writes, 16, prints) == ["a A b n=2", "a A a n=1|"]
+  expect untangle_so_far(writes, 15, prints) == ["a A b n=2", "(unfinished) A a n=1", "(stray) "]
+}
+
+test "a newline that could end an unmarked message too goes into neither" {
+  expect is_all_ambiguous(["A a n=1", "U b n=2\n", "\n"], prints)
+  expect is_all_ambiguous(["U b n=2", "A a n=1\n", "\n"], prints)
+}
+
+test "so does one that could end a marked message that may lack more" {
+  templates = "a A \{digits}\{cut}\nm M \{digits} \{cut}\{text}\{cut}"
+  expect is_all_ambiguous(["A 1", "M 2 ", "\n", "\n"], templates)
+  expect untangle(["A 1", "M 2 x", "\n", "\n"], templates: templates) == ["m M 2 x", "a A 1|"]
+}
+
+test "an unmarked message's fragment is told from the marked text that it lands after" {
+  expect untangle(["U b ", "A a n=1", "n=", "\n", "2\n"], templates: prints)
+    == ["a A a n=1|", "u U b |n=|2"]
+}
+
+test "a marked writer that dies before its newline costs no whole line of an unmarked shape" {
+  lines = List.filled_by(100, index => "U u n={index}\n").join("")
+  tear = each("", "A b n=2A c n=3\n\n")
+  records = untangle(["A a n=1", lines, tear, lines], each(300, 10_000), prints)
+  expect records.count(record => record.starts_with("u U")) == 200
+  expect records.count(record => record.starts_with("a A")) >= Int(not tear.is_empty())
+}
+
+test "a message that was given up takes no newline from one that's waiting" {
+  var untangler = Untangler(shapes.parse(prints), 1000), out = List<Record>()
+  untangler.feed("A a n=1A b n=2\n", edit out)
+  if each(false, true) {
+    untangler.finish(edit out)
+  } else {
+    untangler.reconfigure(shapes.parse(prints), 999, edit out)
+  }
+
+  untangler.feed("A c n=3A d n=4\n\n\n", edit out)
+  expect out.map(describe)
+    == ["a A b n=2", "(unfinished) A a n=1", "a A d n=4", "a A c n=3|", "(stray) "]
+}

@@ -1,0 +1,131 @@
+// Hands out newlines to the marked messages that lack nothing else.
+//
+// It makes no difference which of them gets which, so the readings only count them. A tangle finds
+// such a message's text without a newline, and finds each newline that no one text comes straight
+// before as a scrap. They wait here for each other, and their bytes stay in the ledger.
+import bytes { Bytes }
+import ./findings { Finding }
+import ./ledger { Ledger }
+
+pub type Newlines {
+  texts: List<Frozen<Finding>> = [],  // in order of where they start
+  spare: List<Frozen<Finding>> = [],  // in order too
+}
+
+pub Newlines is Bytes
+
+// What says when a text has waited long enough.
+pub data Deadline {
+  window: Size,
+  owed_from: Size,   // by every reading, the texts that began before this offset have had newlines
+  decided_to: Size,  // a newline that's still held before this offset will never be given to one
+  is_final: Bool = false,
+}
+
+pub fn Newlines.new() -> Newlines { Newlines {} }
+
+// Keeps the texts and the lone newlines, and returns the other findings.
+pub fn Newlines.keep(
+  edit self,
+  ledger: Ledger,
+  take found: List<Frozen<Finding>>,
+) -> List<Frozen<Finding>> {
+  var others = List<Frozen<Finding>>()
+  for finding in take found {
+    match (finding.verdict, ledger.peek(finding.spans)) {
+      (:message(_), some([.., last])) if not last.ends_with("\n") => insert(edit @texts, finding)
+      (:scrap(:stray | :ambiguous), some([only])) if only == "\n" => insert(edit @spare, finding)
+      else => others.push(finding)
+    }
+  }
+
+  others
+}
+
+fn insert(edit sorted: List<Frozen<Finding>>, finding: Frozen<Finding>) {
+  sorted.insert(sorted.partition_point(each => each.start() <= finding.start()), finding)
+}
+
+// The offsets at which the waiting texts begin.
+pub fn Newlines.starts(self) -> List<Size> { @texts.map(text => text.start()) }
+
+// Returns an offset that's no later than this one, or than any text that's waiting.
+pub fn Newlines.hold_back(self, horizon: Size) -> Size {
+  min(horizon, @texts.first()?.start() else horizon)
+}
+
+// Returns the next thing that can come out, which has to leave the ledger before the next call.
+// Whatever has left it in another way is forgotten, as when a message is given up or found twice.
+pub fn Newlines.next(edit self, ledger: Ledger, deadline: Deadline) -> Frozen<Finding>? {
+  @next_message(ledger, deadline.window) else @next_loss(ledger, deadline) else @next_stray(ledger)
+}
+
+fn Newlines.next_message(edit self, ledger: Ledger, window: Size) -> Frozen<Finding>? {
+  while not @spare.is_empty() and @longest_waiting() is some(index) {
+    text = @texts[index]
+    at = @spare.partition_point(each => each.start() < text.end())
+    newline = try @spare.get(at)
+    if not is_held(ledger, text) {
+      _ = @texts.remove(index)
+    } else if not is_held(ledger, newline) {
+      _ = @spare.remove(at)
+    } else if newline.end() - text.start() > window {
+      return @give_up(index, :unfinished)
+    } else {
+      return findings.single(text.verdict, @texts.remove(index).spans + @spare.remove(at).spans)
+    }
+  }
+
+  none
+}
+
+// Returns the position of the text that ended first.
+fn Newlines.longest_waiting(self) -> Size? {
+  var end = (try @texts.first()).end(), longest: Size = 0
+  for at, text in @texts {
+    if text.start() >= end { break }
+    if text.end() < end { (end, longest) = (text.end(), at) }
+  }
+
+  longest
+}
+
+fn Newlines.next_loss(edit self, ledger: Ledger, deadline: Deadline) -> Frozen<Finding>? {
+  while @texts.first() is some(text) and not is_held(ledger, text) { _ = @texts.remove(0) }
+
+  text = try @texts.first()
+  if text.start() < ledger.end - deadline.window { return @give_up(0, :unfinished) }
+  if text.start() < deadline.owed_from and holds_newline(ledger, text.end(), deadline.decided_to) {
+    return @give_up(0, :ambiguous)
+  }
+
+  if deadline.is_final { @give_up(0, :unfinished) } else { none }
+}
+
+fn Newlines.give_up(edit self, index: Size, reason: findings.Reason) -> Frozen<Finding> {
+  findings.single(:scrap(reason), @texts.remove(index).spans)
+}
+
+// A newline that some message is owed stays for as long as there are earlier bytes in doubt, since
+// those may yet turn out to be its text. If they don't, it's ambiguous as they are.
+fn Newlines.next_stray(edit self, ledger: Ledger) -> Frozen<Finding>? {
+  oldest = ledger.held.first()?.start else ledger.end
+  while @spare.find_where(each => each.verdict is :scrap(:stray) or each.start() <= oldest)
+      is some(at) {
+    newline = @spare.remove(at)
+    if is_held(ledger, newline) { return findings.single(:scrap(:stray), newline.spans) }
+  }
+
+  none
+}
+
+fn is_held(ledger: Ledger, finding: Finding) -> Bool { ledger.peek(finding.spans) is not none }
+
+fn holds_newline(ledger: Ledger, from: Size, to: Size) -> Bool {
+  for fragment in ledger.held[ledger.held.partition_point(each => each.start < from)..] {
+    if fragment.span().end > to { break }
+    if fragment.bytes.ends_with("\n") { return true }
+  }
+
+  false
+}
