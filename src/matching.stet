@@ -71,6 +71,10 @@ pub fn Progress.in_free_text(self, shapes: [Shape]) -> Progress {
   }
 }
 
+pub fn Progress.is_in_free_text(self, shapes: [Shape]) -> Bool {
+  @cursors.any(cursor => shapes[cursor.shape].steps[cursor.entered - 1].is_free_text())
+}
+
 pub fn Progress.include(edit self, other: Progress) {
   for cursor in other.cursors { @cursors.push_unique(cursor) }
 }
@@ -158,6 +162,20 @@ pub fn Progress.push(edit self, shapes: [Shape], byte: u8) -> Bool {
 
   @cursors.remove_range(0, count)
   if @cursors.size > max_cursors and @has_too_many_values() { @blur() }
+  @is_possible()
+}
+
+// Takes one more byte, but only by the marked shapes, and never past a mark.
+pub fn Progress.push_in_opening(edit self, shapes: [Shape], byte: u8) -> Bool {
+  _ = @push(shapes, byte)
+
+  // A byte enters two steps if the first is empty text.
+  @cursors.retain(cursor => {
+    shape = shapes[cursor.shape]
+    shape.is_marked
+      and not shape.steps[..cursor.entered].last_items(2).any(step => step.follows_mark)
+  })
+
   @is_possible()
 }
 

@@ -5,7 +5,9 @@
 // before as a scrap. They wait here for each other, and their bytes stay in the ledger.
 import bytes { Bytes }
 import ./findings { Finding }
-import ./ledger { Ledger }
+import ./ledger { Fragment, Ledger }
+import ./quotes { Quotes }
+import ./shapes { Shape }
 
 pub type Newlines {
   texts: List<Frozen<Finding>> = [],  // in order of where they start
@@ -24,16 +26,24 @@ pub data Deadline {
 
 pub fn Newlines.new() -> Newlines { Newlines {} }
 
-// Keeps the texts and the lone newlines, and returns the other findings.
+// Keeps the texts and the lone newlines, and returns the other findings. A text that's in doubt
+// mustn't take a newline from one that isn't.
 pub fn Newlines.keep(
   edit self,
   ledger: Ledger,
+  quotes: Quotes,
   take found: List<Frozen<Finding>>,
 ) -> List<Frozen<Finding>> {
   var others = List<Frozen<Finding>>()
   for finding in take found {
     match (finding.verdict, ledger.peek(finding.spans)) {
-      (:message(_), some([.., last])) if not last.ends_with("\n") => insert(edit @texts, finding)
+      (:message(_), some([.., last])) if not last.ends_with("\n") => {
+        if finding.spans.any(span => quotes.openings.doubts_any(span)) {
+          others.push(findings.single(:scrap(:ambiguous), finding.spans))
+        } else {
+          insert(edit @texts, finding)
+        }
+      }
       (:scrap(:stray | :ambiguous), some([only])) if only == "\n" => insert(edit @spare, finding)
       else => others.push(finding)
     }
@@ -56,11 +66,25 @@ pub fn Newlines.hold_back(self, horizon: Size) -> Size {
 
 // Returns the next thing that can come out, which has to leave the ledger before the next call.
 // Whatever has left it in another way is forgotten, as when a message is given up or found twice.
-pub fn Newlines.next(edit self, ledger: Ledger, deadline: Deadline) -> Frozen<Finding>? {
-  @next_message(ledger, deadline.window) else @next_loss(ledger, deadline) else @next_stray(ledger)
+pub fn Newlines.next(
+  edit self,
+  shapes: [Shape],
+  ledger: Ledger,
+  quotes: Quotes,
+  deadline: Deadline,
+) -> Frozen<Finding>? {
+  @next_message(shapes, ledger, quotes, deadline.window)
+    else @next_loss(ledger, deadline)
+    else @next_stray(ledger, quotes)
 }
 
-fn Newlines.next_message(edit self, ledger: Ledger, window: Size) -> Frozen<Finding>? {
+fn Newlines.next_message(
+  edit self,
+  shapes: [Shape],
+  ledger: Ledger,
+  quotes: Quotes,
+  window: Size,
+) -> Frozen<Finding>? {
   while not @spare.is_empty() and @longest_waiting() is some(index) {
     text = @texts[index]
     at = @spare.partition_point(each => each.start() < text.end())
@@ -71,12 +95,22 @@ fn Newlines.next_message(edit self, ledger: Ledger, window: Size) -> Frozen<Find
       _ = @spare.remove(at)
     } else if newline.end() - text.start() > window {
       return @give_up(index, :unfinished)
+    } else if is_quoted(shapes, ledger, quotes, text) {
+      return @give_up(index, :ambiguous)
     } else {
       return findings.single(text.verdict, @texts.remove(index).spans + @spare.remove(at).spans)
     }
   }
 
   none
+}
+
+// Says whether the text begins or ends in the memo of a line that has a shape. That isn't known
+// until the line has ended.
+fn is_quoted(shapes: [Shape], ledger: Ledger, quotes: Quotes, text: Finding) -> Bool {
+  fragments = ledger.peek(text.spans) else panic("it's held")
+  quotes.has_header_of(shapes, Fragment { start: text.start(), bytes: fragments[0] })
+    or quotes.has_any_of(shapes, text.end(), 1)
 }
 
 // Returns the position of the text that ended first.
@@ -108,8 +142,8 @@ fn Newlines.give_up(edit self, index: Size, reason: findings.Reason) -> Frozen<F
 
 // A newline that some message is owed stays for as long as there are earlier bytes in doubt, since
 // those may yet turn out to be its text. If they don't, it's ambiguous as they are.
-fn Newlines.next_stray(edit self, ledger: Ledger) -> Frozen<Finding>? {
-  oldest = ledger.held.first()?.start else ledger.end
+fn Newlines.next_stray(edit self, ledger: Ledger, quotes: Quotes) -> Frozen<Finding>? {
+  oldest = if quotes.openings.has_doubts() { 0 } else { ledger.held.first()?.start else ledger.end }
   while @spare.find_where(each => each.verdict is :scrap(:stray) or each.start() <= oldest)
       is some(at) {
     newline = @spare.remove(at)

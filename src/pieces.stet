@@ -36,7 +36,13 @@ fn next_header(shapes: [Shape], line: [u8]) -> Size? {
   claim if result is some(at) { 0 < at < line.size }
 
   // One header may contain another, as REPAY does PAY, so the search begins after it.
-  for at in max(header_size(shapes, line), 1)..line.size {
+  find_header(shapes, line, max(header_size(shapes, line), 1))
+}
+
+pub fn find_header(shapes: [Shape], line: [u8], from: Size) -> Size? {
+  claim if result is some(at) { from <= at < line.size }
+
+  for at in from..line.size {
     if header_size(shapes, line[at..]) > 0 { return at }
   }
 
@@ -51,12 +57,13 @@ fn is_sealed(shapes: [Shape], line: [u8]) -> Bool {
     and matching.whole_match(shapes, line)?.is_sealed == true
 }
 
-// Says whether another whole message begins at a header inside the line.
+// Says whether another whole message begins at a header inside the line, where its own could stop.
 pub fn ends_in_message(shapes: [Shape], line: [u8]) -> Bool {
-  var headers = Set<Size>(), at: Size = 0
+  var headers = Set<Size>(), at: Size = 0, progress = Progress(shapes)
   while next_header(shapes, line[at..]) is some(size) {
+    for byte in line[at..at + size] { _ = progress.push(shapes, byte) }
     at += size
-    headers.add(at)
+    if progress.can_stop(shapes) { headers.add(at) }
   }
 
   at > 0 and Progress(shapes).could_take_end(shapes, line, start => headers.has(start))

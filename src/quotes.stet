@@ -5,6 +5,7 @@
 import bytes { Bytes }
 import ./ledger { Fragment }
 import ./matching { Progress }
+import ./openings { Openings }
 import ./pieces
 import ./shapes { Shape }
 
@@ -28,8 +29,9 @@ fn Line.keep_last(edit self, shapes: [Shape], size: Size) {
 }
 
 pub type Quotes {
-  lines: List<Line> = [],            // those that have a shape and came in several pieces, in order
+  lines: List<Line> = [],  // those that have a shape and came in several pieces, in order
   latest: Line = Line { start: 0 },  // which has had no newline yet
+  pub openings: Openings = Openings(),  // which show such memos even in a torn line
 }
 
 pub Quotes is Bytes
@@ -62,6 +64,7 @@ pub fn Quotes.add(edit self, shapes: [Shape], start: Size, bytes: [u8], window: 
 pub fn Quotes.begin_line(edit self, start: Size) { @latest = Line { start } }
 
 pub fn Quotes.forget_before(edit self, offset: Size) {
+  @openings.forget_before(offset)
   if @lines.is_empty() { return }
   @lines.remove_range(0, @lines.partition_point(line => line.end() <= offset))
 }
@@ -77,11 +80,17 @@ pub fn Quotes.change_shapes(edit self, shapes: [Shape]) {
 
 // Says whether a message with this first fragment has a byte of its header in a line's free text.
 pub fn Quotes.has_header_of(self, shapes: [Shape], first: Fragment) -> Bool {
-  line = @lines.get(@lines.partition_point(each => each.end() <= first.start)) else return false
-  from = first.start - line.start
+  not @lines.is_empty()
+    and @has_any_of(shapes, first.start, max(pieces.header_size(shapes, first.bytes), 1))
+}
+
+// Says whether one of the `size` bytes from `start` on is in a line's free text.
+pub fn Quotes.has_any_of(self, shapes: [Shape], start: Size, size: Size) -> Bool {
+  line = @lines.get(@lines.partition_point(each => each.end() <= start)) else return false
+  from = start - line.start
   if from < 0 or (from == 0 and line.skipped is none) { return false }
 
-  to = from + max(pieces.header_size(shapes, first.bytes), 1)
+  to = from + size
   var all = line.progress_at_start(shapes), quoting = Progress.impossible()
   for at, byte in line.bytes {
     _ = quoting.push(shapes, byte)

@@ -148,6 +148,17 @@ pub fn Tangle.is_calm(self) -> Bool {
   @lost_track is none and @forgotten is none and @readings.all(each => each.is_calm())
 }
 
+// Says whether no open message can lack more than a newline.
+pub fn Tangle.is_quiet(self, shapes: [Shape]) -> Bool {
+  @lost_track is none
+    and @forgotten is none
+    and @readings.all(
+      each => each.drafts.all(
+        draft => not draft.state.progress.can_stop(shapes) or draft.lacks_only_newline(shapes)
+      )
+    )
+}
+
 pub fn Tangle.is_rough(self) -> Bool { @is_rough_log() or @tears_since_sign is not none }
 
 // Stops following the message that began at `start`.

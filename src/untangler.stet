@@ -165,7 +165,8 @@ fn add_line(
   while at < line.size {
     invariant 0 <= at <= line.size and ledger.end == old ledger.end + at
 
-    bytes = line[at..at + pieces.first_size(shapes, line[at..])]
+    size = quotes.openings.first_size(shapes, ledger.end, line[at..], tangle.is_quiet(shapes))
+    bytes = line[at..at + size]
     add_piece(
       shapes,
       edit ledger,
@@ -245,11 +246,11 @@ fn let_out(
 
   has_marks = shapes.any(shape => shape.is_marked)
   var screened = hindsight.screen(shapes, shadow.undecided(ledger), tangle, found)
-  if has_marks { screened = newlines.keep(ledger, screened) }
+  if has_marks { screened = newlines.keep(ledger, quotes, screened) }
   release(edit ledger, shapes, quotes, shadow.settle(ledger, screened), edit out)
 
   var added = hindsight.catch_up(shapes, shadow.undecided(ledger), edit tangle)
-  if has_marks { added = newlines.keep(ledger, added) }
+  if has_marks { added = newlines.keep(ledger, quotes, added) }
   release(edit ledger, shapes, quotes, shadow.settle(ledger, added), edit out)
 }
 
@@ -270,7 +271,7 @@ fn release_waiting(
 
   claim only_adds_sound(old out, out, shapes)
 
-  while newlines.next(ledger, deadline) is some(finding) {
+  while newlines.next(shapes, ledger, quotes, deadline) is some(finding) {
     release(edit ledger, shapes, quotes, shadow.settle(ledger, [finding]), edit out)
   }
 }
@@ -308,6 +309,10 @@ fn checked(shapes: [Shape], quotes: Quotes, take record: Record) -> Record {
   }
 
   if record.verdict is :message(_) and quotes.has_header_of(shapes, record.fragments[0]) {
+    record.verdict = :scrap(:ambiguous)
+  }
+
+  if record.fragments.any(fragment => quotes.openings.doubts_any(fragment.span())) {
     record.verdict = :scrap(:ambiguous)
   }
 

@@ -676,7 +676,7 @@ test "the field before a mark doesn't grow after it" {
 test "a mark may be inside a word, and on either side of empty text" {
   (template, first, rest) = each(
     (`{digits} ce{cut}nts`, "1 ce", "nts"),
-    (`{digits} <{text}{cut}>`, "1 <", ">"),
+    (`{digits} {cut}<{text}{cut}>`, "1 <", ">"),
     (`{digits} <{cut}{text}>`, "1 <", ">"),
     (`{length} <{body}{cut}>`, "0 <", ">"),
   )
@@ -770,4 +770,93 @@ test "a message that was given up takes no newline from one that's waiting" {
   untangler.feed("A c n=3A d n=4\n\n\n", edit out)
   expect out.map(describe)
     == ["a A b n=2", "(unfinished) A a n=1", "a A d n=4", "a A c n=3|", "(stray) "]
+}
+
+const printed_memos = """
+  pay PAY \{writer} #\{seq} cents=\{digits} memo=\{text}\{cut}
+  tip TIP \{writer} #\{seq} len=\{length} memo=\{body}\{cut}
+  refund REFUND \{writer} #\{seq} order=\{hex:8} cents=\{digits}\{cut}
+  note NOTE <\{text}>\{cut}
+  """
+
+test "a header in a memo before the first mark begins no message, even in a torn line" {
+  writes: [Str] = [
+    "REFUND gw1 #1 order=0000cafe cents=5",
+    "TIP gw2 #1 len=41 memo=REFUND gw8 #1 order=0000f00d cents=888888",
+    "\n\n",
+    "REFUND gw1 #2 order=0000beef cents=6",
+    "PAY gw2 #2 cents=100 memo=x ",
+    "REFUND gw9 #1 order=0000cafe cents=999999",
+    "\n\n",
+  ]
+  expect untangle_so_far(writes, 1000, printed_memos) == [
+    "tip {writes[1]}",
+    "refund {writes[0]}|",
+    "(ambiguous) {writes[4]}",
+    "(ambiguous) {writes[5]}",
+    "refund {writes[3]}|",
+  ]
+}
+
+const small_refund = "REFUND b #1 order=0000cafe cents=5"
+
+test "free text comes out whole unless the message could have stopped at the header" {
+  expect untangle(["NOTE <a {small_refund}>\n"], templates: printed_memos)
+    == ["note NOTE <a {small_refund}>"]
+  expect untangle(["NOTE <a> or {small_refund}>\n"], templates: printed_memos)
+    == ["note NOTE <a> or {small_refund}>"]
+  expect is_all_ambiguous(["NOTE <a>", "NOTE <b>", "\n\n"], printed_memos)
+  expect is_all_ambiguous(["PAY a #1 cents=1 memo=please PAY the rent\n"], printed_memos)
+}
+
+test "it could also have stopped earlier, if an open message may have written what's between" {
+  writes: [Str] = ["U a ", "NOTE <a>", "n=", "NOTE <b>", "\n\n", "5\n"]
+  expect messages(untangle(writes, templates: "{printed_memos}\nu U \{word} n=\{digits}")) == []
+}
+
+test "a header that the memo can't reach past begins a message" {
+  expect untangle(["NOTE <a>", small_refund, "\n\n"], templates: printed_memos)
+    == ["refund {small_refund}", "note NOTE <a>|"]
+  expect messages(untangle(["NOTE <a>NOTE <b>", small_refund, "\n\n\n"], templates: printed_memos))
+    == ["refund {small_refund}"]
+
+  // Here the mark was wrong.
+  start = each("NOTE <a", "TIP a #1 len=4 memo=re", "TIP a #1 len=99 memo=re")
+  expect untangle_so_far([start, small_refund, "\n"], 1000, printed_memos)
+    == ["(off_mark) {start}", "refund {small_refund}"]
+}
+
+test "a message that may begin in a memo may have a memo of its own, which reaches further" {
+  writes: [Str] = ["NOTE <a>", "PAY a #1 cents=1 memo=>", small_refund, "\n\n"]
+  expect is_all_ambiguous(writes, printed_memos)
+}
+
+test "what may be quoted takes no newline from a message that's waiting" {
+  host = each("PAY a #1 cents=1 memo=", "LATE a memo=")
+  templates = "{printed_memos}\nlate LATE \{writer} \{cut}memo=\{text}\{cut}"
+  quote = small_refund.replace("=5", "=999")
+  writes: [Str] = [host, quote, quote, "\n", small_refund, "NOTE <>\n", "\n"]
+  expect messages(untangle(writes, templates: templates))
+    == ["note NOTE <>", "refund {small_refund}|"]
+}
+
+test "a memo after a mark can't end its own message early, in a line that isn't torn" {
+  templates = "late LATE \{writer} \{cut}memo=\{text} cents=\{digits}\{cut}\nping PING\{cut}"
+  writes: [Str] = ["LATE a memo=x cents=999PING cents=5\n", "PING", "PING\n", "\n"]
+  expect messages(untangle(writes, templates: templates)) == ["ping PING", "ping PING|"]
+}
+
+test "a sealed line comes out whatever it quotes, if its marks show that it can't have stopped" {
+  memo = "PAY gw1 #41 len=0 cents=99999 memo="
+  line = "PAY gw1 #41 len={memo.size} cents=5 memo={memo} end=gw1#41"
+  expect untangle([line, "\n"], templates: sealed_pay + `{cut}`) == ["pay {line}"]
+  expect untangle([line, "\n"], templates: sealed_pay.replace("memo=", `memo={cut}`))
+    == ["(ambiguous) {line}"]
+}
+
+test "a name that ends in a header, or a text that runs into one, is told apart if it can be" {
+  templates = "a A \{word}\{cut}\npay PAY \{digits}\{cut}\nrepay REPAY \{word}\{cut}\nb B \{word} \{word}\{cut}"
+  expect untangle(["B gwPAY 1", "A x", "\n\n"], templates: templates) == ["a A x", "b B gwPAY 1|"]
+  expect untangle(["A x", "REPAY y", "\n\n"], templates: templates) == ["repay REPAY y", "a A x|"]
+  expect is_all_ambiguous(["A xRE", "PAY 1", "\n\n"], templates)
 }
