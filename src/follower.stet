@@ -356,10 +356,10 @@ fn late_lines(edit late: LineCutter, size: Size, chunk: [u8]) -> List<Fragment> 
       == Int(has_byte(size - old late.partial.size, old late.partial + chunk, offset, byte))
   }
 
-  proof lines.cutting_loses_nothing(late.limit, late.partial, chunk)
+  proof lines.cutting_loses_nothing([], late.limit, late.partial, chunk)
   var start: Size = size - late.partial.size, fragments = List<Fragment>()
   spec first = start
-  complete = late.feed(chunk)
+  complete = late.feed([], chunk)
   for index, line in complete {
     spec done = complete[..index].flat_map(each => each)
 

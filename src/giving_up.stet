@@ -37,6 +37,7 @@ pub fn Untangler.skip_gap(edit self, edit out: List<Record>) {
   @end_line(edit out)
   @give_up(waiting_shapes: @shapes, edit out)
   @quotes.begin_line(@ledger.end)
+  @quotes.openings.skip_gap()
 }
 
 // Changes the settings. What's open was matched under the old ones, so it's given up first.

@@ -9,8 +9,12 @@ import ./matching { Progress }
 import ./pieces
 import ./shapes { Shape }
 
+// The openings that were under way at `end`, where a line was ended early. The first is at `start`.
+data Unfinished { start: Size, end: Size, progress: Progress }
+
 pub type Openings {
   doubts: List<Span> = [],  // what may be one opening or several messages, in order
+  unfinished: Unfinished? = none,
 }
 
 pub Openings is Bytes
@@ -31,9 +35,13 @@ pub fn Openings.first_size(
 
   var at = pieces.first_size(shapes, line)
   if not shapes.any(shape => shape.is_marked) { return at }
-  if at == line.size or @doubts_any(Span { start, end: start + 1 }) { return at }
+
+  @go_on(shapes, start, line)
+  if at == line.size and line.ends_with("\n") { return at }
+  if @doubts_any(Span { start, end: start + 1 }) { return at }
 
   reach = Reach(shapes, line, Progress(shapes))
+  @carry(start, start + line.size, reach.rest)
   var progress = Progress(shapes), done: Size = 0, has_passed_stop = false
   while at < reach.end() {
     invariant 0 < at <= line.size
@@ -56,7 +64,7 @@ pub fn Openings.first_size(
     end = if is_in_memo { reach.end() } else { reach.clear_end(shapes, line, is_quiet) }
     if end <= at { break }
     if may_have_stopped and (is_in_memo or could_begin(shapes, line[at..], is_quiet)) {
-      @doubts.push(Span { start, end: start + widened(shapes, line, at, end) })
+      @doubt(shapes, start, start + at, line[at..], end - at)
       break
     }
 
@@ -64,6 +72,64 @@ pub fn Openings.first_size(
   }
 
   at
+}
+
+// Follows the openings that were under way when the start of this line was taken for all of it.
+fn Openings.go_on(edit self, shapes: [Shape], start: Size, line: [u8]) {
+  if not (@unfinished is some(last) and last.end <= start) { return }
+  earlier = @unfinished.take() else panic("there's one")
+  if earlier.end < start { return }
+
+  reach = Reach(shapes, line, earlier.progress)
+  @carry(earlier.start, start + line.size, reach.rest)
+  end = reach.likely_end(shapes, line)
+  if pieces.find_header(shapes, line, 0) is some(at) and at < end {
+    @doubt(shapes, earlier.start, start + at, line[at..], end - at)
+  }
+}
+
+fn Openings.carry(edit self, start: Size, end: Size, progress: Progress) {
+  if not progress.is_possible() { return }
+  if edit @unfinished is some(all) {
+    all.progress.include(progress)
+  } else {
+    @unfinished = Unfinished { start, end, progress }
+  }
+}
+
+// Doubts the opening at `start`, which may take in `size` bytes of the rest of a line. That begins
+// with a header, at `offset`. The messages that may begin in those bytes have openings too.
+fn Openings.doubt(
+  edit self,
+  shapes: [Shape],
+  take start: Size,
+  offset: Size,
+  rest: [u8],
+  size: Size,
+) {
+  var from: Size = 0, to = size
+  while from < to and rest.get(to) != '\n' {
+    reach = Reach(shapes, rest[from..], Progress.impossible(), until: to - from)
+    @carry(start, offset + rest.size, reach.rest)
+    (from, to) = (to, max(to, from + reach.likely_end(shapes, rest[from..])))
+  }
+
+  while @doubts.last() is some(last) and last.end > start {
+    start = min(start, last.start)
+    _ = @doubts.pop()
+  }
+
+  @doubts.push(Span { start, end: offset + to })
+}
+
+// Says that the next bytes aren't the rest of a line.
+pub fn Openings.skip_gap(edit self) { @unfinished = none }
+
+// What was under way can't be matched again, so it may have led anywhere.
+pub fn Openings.change_shapes(edit self, shapes: [Shape]) {
+  edit unfinished = @unfinished else return
+  unfinished.progress =
+    Progress.at_each(shapes, (shape, at) => not shape.steps[..at].any(step => step.follows_mark))
 }
 
 pub fn Openings.doubts_any(self, span: Span) -> Bool {
@@ -80,8 +146,9 @@ pub fn Openings.forget_before(edit self, offset: Size) {
 
 // How far some openings could go in a line.
 data Reach {
-  ends: List<Size> = [],  // in order
-  memo_end: Size = 0,     // of the last byte that could be their free text
+  ends: List<Size> = [],                   // in order
+  memo_end: Size = 0,                      // of the last byte that could be their free text
+  rest: Progress = Progress.impossible(),  // those that are still under way, if it has no newline
 }
 
 // Follows the openings that have got as far as `progress`, and those at the headers before `until`.
@@ -99,6 +166,7 @@ fn Reach.new(shapes: [Shape], line: [u8], take progress: Progress, until: Size =
 
   // The line was ended early, so they could go further.
   if progress.is_possible() { reach.ends.push(line.size) }
+  reach.rest = progress
   reach
 }
 
@@ -132,12 +200,23 @@ fn could_begin(shapes: [Shape], bytes: [u8], is_quiet: Bool) -> Bool {
   true
 }
 
-// Returns where a doubt ends, given that the messages which may begin in it have openings too.
-fn widened(shapes: [Shape], line: [u8], take from: Size, take to: Size) -> Size {
-  while from < to and line.get(to) != '\n' {
-    reach = Reach(shapes, line[from..], Progress.impossible(), until: to - from)
-    (from, to) = (to, max(to, from + reach.likely_end(shapes, line[from..])))
+// Returns how much to take of a line that has filled the window. Marked messages can follow each
+// other for as long as they like, so the last one is left for the next line, as is a header's
+// start.
+pub fn best_break(shapes: [Shape], line: [u8]) -> Size {
+  require line.size > 0
+  claim 0 < result <= line.size
+
+  if not shapes.any(shape => shape.is_marked) { return line.size }
+
+  var openings = Openings(), last: Size = 0
+  loop {
+    invariant last < line.size
+
+    size = openings.first_size(shapes, last, line[last..], is_quiet: true)
+    if last + size == line.size { break }
+    last += size
   }
 
-  to
+  if last > 0 { last } else { pieces.find_cut_header(shapes, line) else line.size }
 }

@@ -49,6 +49,19 @@ pub fn find_header(shapes: [Shape], line: [u8], from: Size) -> Size? {
   none
 }
 
+// Returns the first place, after the line's own header, from which it could be the start of
+// another.
+pub fn find_cut_header(shapes: [Shape], line: [u8]) -> Size? {
+  claim if result is some(at) { 0 < at < line.size }
+
+  for at in max(header_size(shapes, line), 1)..line.size {
+    rest = line[at..]
+    if shapes.any(shape => rest.size < shape.header_size and fits_header(shape, rest)) { return at }
+  }
+
+  none
+}
+
 // A memo may say "PAY the rent". That's no interruption if the line is sealed, so that it has room
 // for nobody else's bytes.
 fn is_sealed(shapes: [Shape], line: [u8]) -> Bool {
@@ -80,9 +93,12 @@ pub fn header_size(shapes: [Shape], bytes: [u8]) -> Size {
 }
 
 fn begins_with_header(shape: Shape, bytes: [u8]) -> Bool {
-  if bytes.size < shape.header_size { return false }
-  for at in 0..shape.header_size {
-    if not shape.steps[at].class.has(bytes[at]) { return false }
+  bytes.size >= shape.header_size and fits_header(shape, bytes[..shape.header_size])
+}
+
+fn fits_header(shape: Shape, bytes: [u8]) -> Bool {
+  for at, byte in bytes {
+    if not shape.steps[at].class.has(byte) { return false }
   }
 
   true

@@ -76,6 +76,7 @@ pub fn Quotes.change_shapes(edit self, shapes: [Shape]) {
   }
 
   @latest.skipped = @latest.skipped.map(_ => Progress.anywhere(shapes))
+  @openings.change_shapes(shapes)
 }
 
 // Says whether a message with this first fragment has a byte of its header in a line's free text.

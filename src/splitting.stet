@@ -75,9 +75,11 @@ pub fn splitting_changes_nothing(subject: Untangler, first: [u8], second: [u8]) 
   var whole = copy subject, whole_out = List<Record>()
   whole.feed(concat([first, second]), edit whole_out)
 
-  spec early = lines.cut(subject.cutter.limit, subject.cutter.partial, first)
-  spec late = lines.cut(subject.cutter.limit, early.partial, second)
-  proof lines.splitting_changes_nothing(subject.cutter.limit, subject.cutter.partial, first, second)
+  spec early = lines.cut(subject.shapes, subject.cutter.limit, subject.cutter.partial, first)
+  spec late = lines.cut(subject.shapes, subject.cutter.limit, early.partial, second)
+  proof lines.splitting_changes_nothing(
+    subject.shapes, subject.cutter.limit, subject.cutter.partial, first, second,
+  )
   proof lines_add_up(subject.shapes, subject.stage([]), middle, early.lines, late.lines)
   proof_only(identical(split, whole) and split_out == whole_out)
 }

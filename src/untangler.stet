@@ -83,13 +83,13 @@ pub fn Untangler.feed(edit self, chunk: [u8], edit out: List<Record>) {
   claim only_adds_sound(old out, out, @shapes) and @shapes == old @shapes
 
   // All that it does follows from the lines.
-  spec cut = lines.cut(old @cutter.limit, old @cutter.partial, chunk)
+  spec cut = lines.cut(old @shapes, old @cutter.limit, old @cutter.partial, chunk)
   spec start = (old self).stage(old out)
   claim identical(after_lines(@shapes, start, cut.lines), some(@stage(out)))
   claim @cutter.partial == cut.partial and @cutter.limit == old @cutter.limit
 
-  proof lines.cutting_loses_nothing(@cutter.limit, @cutter.partial, chunk)
-  complete = @cutter.feed(chunk)
+  proof lines.cutting_loses_nothing(@shapes, @cutter.limit, @cutter.partial, chunk)
+  complete = @cutter.feed(@shapes, chunk)
   spec rest = @cutter.partial
   for index, line in complete {
     spec done = complete[..index].flat_map(each => each)

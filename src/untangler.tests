@@ -860,3 +860,32 @@ test "a name that ends in a header, or a text that runs into one, is told apart 
   expect untangle(["A x", "REPAY y", "\n\n"], templates: templates) == ["repay REPAY y", "a A x|"]
   expect is_all_ambiguous(["A xRE", "PAY 1", "\n\n"], templates)
 }
+
+test "in a line that's longer than the window, each text that gets a newline in time comes out" {
+  texts = List.filled_by(9, at => "A w{at} n={at}")
+  window = each(20..=27)
+  records = untangle([texts.join(""), "\n\n"], window, prints)
+  expect records.filter(record => not record.starts_with("(unfinished)"))
+    == ["a {texts[8]}", "a {texts[if window < 26 { 7 } else { 6 }]}|"]
+}
+
+test "a memo in a torn line forges nothing, wherever the window or a finish cuts the line" {
+  memo = "x".repeat(60) + small_refund.replace("=5", "=999")
+  host = each("TIP a #1 len={memo.size} memo=", "PAY a #1 cents=1 memo=")
+  log = "{small_refund}{host}{memo}\n\n"
+  (marked, cause) = (shapes.parse(printed_memos), each("window", "finish", "finish and shapes"))
+  for size in 40..log.size {
+    var untangler = Untangler(marked, if cause == "window" { size } else { 1000 })
+    var out = List<Record>()
+    untangler.feed(log[..size], edit out)
+    if cause != "window" { untangler.finish(edit out) }
+    if cause == "finish and shapes" {
+      untangler.reconfigure(shapes.parse("ping PING\n{printed_memos}"), 1000, edit out)
+    }
+
+    untangler.feed(log[size..], edit out)
+    untangler.finish(edit out)
+    expect not out.map(describe)
+      .any(record => record.starts_with("refund") and record.contains("999"))
+  }
+}
