@@ -147,7 +147,8 @@ fn Untangler.last_records(self) -> List<Record> {
 // left out of that, since they may have a shape that's gone.
 fn Untangler.read_again(edit self, shapes: [Shape], window: Size, edit out: List<Record>) {
   var next = Untangler(shapes, window), records = List<Record>()
-  for piece in @shadow.pieces_for(@ledger, @shapes, shapes) {
+  undecided = @shadow.pieces_for(@ledger, @shapes, shapes)
+  for piece in undecided {
     next.ledger.skip_to(piece.start)
     add_piece(
       shapes,
@@ -171,6 +172,7 @@ fn Untangler.read_again(edit self, shapes: [Shape], window: Size, edit out: List
   next.ledger.skip_to(@ledger.end)
   @shadow.hold(next.ledger)
   @quotes.change_shapes(shapes)
+  @quotes.openings.review(shapes, undecided)
   self = Untangler { ..next, ledger: @ledger, quotes: @quotes, shadow: @shadow }
   @hand_out(records, edit out)
 }

@@ -4,7 +4,7 @@
 // An opening is written in one go, so nobody can have broken into it. If the message can't have
 // stopped at the header, that's only some of its bytes. If it can, nothing says which is so.
 import bytes { Bytes }
-import ./ledger { Span }
+import ./ledger { Fragment, Span }
 import ./matching { Progress }
 import ./pieces
 import ./shapes { Shape }
@@ -99,14 +99,7 @@ fn Openings.carry(edit self, start: Size, end: Size, progress: Progress) {
 
 // Doubts the opening at `start`, which may take in `size` bytes of the rest of a line. That begins
 // with a header, at `offset`. The messages that may begin in those bytes have openings too.
-fn Openings.doubt(
-  edit self,
-  shapes: [Shape],
-  take start: Size,
-  offset: Size,
-  rest: [u8],
-  size: Size,
-) {
+fn Openings.doubt(edit self, shapes: [Shape], start: Size, offset: Size, rest: [u8], size: Size) {
   var from: Size = 0, to = size
   while from < to and rest.get(to) != '\n' {
     reach = Reach(shapes, rest[from..], Progress.impossible(), until: to - from)
@@ -114,12 +107,56 @@ fn Openings.doubt(
     (from, to) = (to, max(to, from + reach.likely_end(shapes, rest[from..])))
   }
 
-  while @doubts.last() is some(last) and last.end > start {
-    start = min(start, last.start)
-    _ = @doubts.pop()
+  @add_doubt(Span { start, end: offset + to })
+}
+
+fn Openings.add_doubt(edit self, take span: Span) {
+  at = @doubts.partition_point(each => each.end <= span.start)
+  while @doubts.get(at) is some(other) and other.start < span.end {
+    span = Span { start: min(span.start, other.start), end: max(span.end, other.end) }
+    _ = @doubts.remove(at)
   }
 
-  @doubts.push(Span { start, end: offset + to })
+  @doubts.insert(at, span)
+}
+
+// Looks again at pieces that were split by other shapes. By these, an opening may run through some.
+pub fn Openings.review(edit self, shapes: [Shape], held: [Fragment]) {
+  if not shapes.any(shape => shape.is_marked) { return }
+
+  var fresh = Openings()
+  for line in joined(held) {
+    var at: Size = 0
+    while at < line.bytes.size {
+      start = line.start + at
+      at += fresh.first_size(shapes, start, line.bytes[at..], is_quiet: false)
+      next = held.get(held.partition_point(piece => piece.start <= start))
+      if next is some(piece)
+          and piece.start < line.start + at
+          and pieces.header_size(shapes, piece.bytes) > 0 {
+        @add_doubt(Span { start, end: line.start + at })
+      }
+    }
+  }
+
+  for span in fresh.doubts { @add_doubt(span) }
+  if @unfinished is none { @unfinished = take fresh.unfinished }
+}
+
+// Puts together the pieces that were next to each other in a line.
+fn joined(held: [Fragment]) -> List<Fragment> {
+  var lines = List<Fragment>()
+  for piece in held {
+    if lines.last() is some(last)
+        and last.span().end == piece.start
+        and not last.bytes.ends_with("\n") {
+      lines[lines.size - 1].bytes.extend(piece.bytes)
+    } else {
+      lines.push(piece)
+    }
+  }
+
+  lines
 }
 
 // Says that the next bytes aren't the rest of a line.

@@ -889,3 +889,45 @@ test "a memo in a torn line forges nothing, wherever the window or a finish cuts
       .any(record => record.starts_with("refund") and record.contains("999"))
   }
 }
+
+// Returns the records of a log whose shapes change after each of these parts but the last.
+fn untangle_with_changes(parts: [(Str, Str)]) -> List<Text> {
+  var untangler = Untangler(shapes.parse(parts[0].0), 1000), out = List<Record>()
+  for (templates, text) in parts {
+    untangler.reconfigure(shapes.parse(templates), 1000, edit out)
+    untangler.feed(text, edit out)
+  }
+
+  untangler.finish(edit out)
+  out.map(describe)
+}
+
+test "when a mark is added, a line that was waiting comes out unless it could be in a memo" {
+  unmarked = printed_memos.replace(`{cut}`, "")
+  text = small_refund.replace("b #1", "a #1")
+  expect untangle_with_changes([(unmarked, "{text}{small_refund}\n"), (printed_memos, "\n")])
+    == ["(unfinished) {text}", "refund {small_refund}", "(stray) "]
+
+  host = each("TIP c #1 len={small_refund.size} memo=", "PAY c #1 cents=1 memo=")
+  log = "{text}{host}{small_refund}\n"
+  expect messages(untangle_with_changes([(unmarked, log), (printed_memos, "\n")])) == []
+}
+
+test "a message that's given up casts doubt by the marks that are now in force" {
+  line = "REFUND gw2 #1 order=0000beef cents=17"
+  (before, after) = (each(refund, split_refund), each(refund, split_refund, printed_refund))
+  records = untangle_with_changes([
+    ("{before}\nping PING", "REFUND gw1 #1 order=0000cafe PING\n"),
+    ("{each(before, printed_refund)}\nother OTHER", ""),
+    (after, "{line}\ncents=99\n"),
+  ])
+  expect messages(records)[1..] == if after == printed_refund { ["refund {line}"] } else { [] }
+}
+
+test "a text that was waiting casts doubt when its mark is taken away" {
+  records = untangle_with_changes([
+    (printed_refund, "{small_refund}REFUND c #1 order=0000beef cents=1\n"),
+    (refund, "REFUND d #1 order=0000f00d cents=2\n\n"),
+  ])
+  expect messages(records) == ["refund REFUND c #1 order=0000beef cents=1"]
+}
