@@ -64,7 +64,7 @@ pub fn Newlines.hold_back(self, horizon: Size) -> Size {
   min(horizon, @texts.first()?.start() else horizon)
 }
 
-// Returns the next thing that can come out, which has to leave the ledger before the next call.
+// Returns the next text that can come out, which has to leave the ledger before the next call.
 // Whatever has left it in another way is forgotten, as when a message is given up or found twice.
 pub fn Newlines.next(
   edit self,
@@ -73,9 +73,7 @@ pub fn Newlines.next(
   quotes: Quotes,
   deadline: Deadline,
 ) -> Frozen<Finding>? {
-  @next_message(shapes, ledger, quotes, deadline.window)
-    else @next_loss(ledger, deadline)
-    else @next_stray(ledger, quotes)
+  @next_message(shapes, ledger, quotes, deadline.window) else @next_loss(ledger, deadline)
 }
 
 fn Newlines.next_message(
@@ -140,12 +138,17 @@ fn Newlines.give_up(edit self, index: Size, reason: findings.Reason) -> Frozen<F
   findings.single(:scrap(reason), @texts.remove(index).spans)
 }
 
-// A newline that some message is owed stays for as long as there are earlier bytes in doubt, since
-// those may yet turn out to be its text. If they don't, it's ambiguous as they are.
-fn Newlines.next_stray(edit self, ledger: Ledger, quotes: Quotes) -> Frozen<Finding>? {
-  oldest = if quotes.openings.has_doubts() { 0 } else { ledger.held.first()?.start else ledger.end }
-  while @spare.find_where(each => each.verdict is :scrap(:stray) or each.start() <= oldest)
-      is some(at) {
+// Returns the next newline that's no message's, or can only be one's that was given up. The others
+// stay while there are earlier bytes in doubt, which may yet be their texts, and are then
+// ambiguous.
+pub fn Newlines.next_stray(edit self, ledger: Ledger, has_given_up: Bool) -> Frozen<Finding>? {
+  if @spare.is_empty() { return none }
+  oldest = ledger.held.first()?.start else ledger.end
+  @spare.remove_range(0, @spare.partition_point(each => each.start() < oldest))
+
+  while @spare.find_where(
+    each => each.verdict is :scrap(:stray) or (has_given_up and each.start() == oldest)
+  ) is some(at) {
     newline = @spare.remove(at)
     if is_held(ledger, newline) { return findings.single(:scrap(:stray), newline.spans) }
   }

@@ -174,8 +174,6 @@ pub fn Openings.doubts_any(self, span: Span) -> Bool {
     and doubt.start < span.end
 }
 
-pub fn Openings.has_doubts(self) -> Bool { not @doubts.is_empty() }
-
 pub fn Openings.forget_before(edit self, offset: Size) {
   if @doubts.is_empty() { return }
   @doubts.remove_range(0, @doubts.partition_point(each => each.end <= offset))

@@ -30,6 +30,9 @@ pub fn Shadow.hold(edit self, take undecided: Ledger) {
   @ledger = undecided
 }
 
+// Says whether a message that was given up may still be open in the tangles.
+pub fn Shadow.is_holding(self) -> Bool { @ledger is not none }
+
 pub fn Shadow.add(edit self, bytes: [u8]) {
   if edit @ledger is some(own) { own.add(bytes) }
 }

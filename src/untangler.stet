@@ -271,7 +271,9 @@ fn release_waiting(
 
   claim only_adds_sound(old out, out, shapes)
 
-  while newlines.next(shapes, ledger, quotes, deadline) is some(finding) {
+  while (newlines.next(shapes, ledger, quotes, deadline)
+        else newlines.next_stray(ledger, shadow.is_holding()))
+      is some(finding) {
     release(edit ledger, shapes, quotes, shadow.settle(ledger, [finding]), edit out)
   }
 }
