@@ -410,8 +410,9 @@ inline fn Cursor.each_stop(self, shape: Shape, found: fn(Cursor)) {
 // Returns none unless the next step follows a mark, and no declared length rules that out.
 fn Cursor.at_mark(self, shape: Shape) -> Cursor? {
   if not (try shape.steps.get(@entered)).follows_mark { return none }
-  _ = try @after_field(shape.steps[@entered - 1])
-  if @entered == shape.steps.size - 1 { _ = try @taking(shape, @entered, '\n') }
+  next = try @after_field(shape.steps[@entered - 1])
+  is_last = @entered == shape.steps.size - 1
+  if is_last and next.length is some(length) and next.counted != length { return none }
   Cursor { ..self, is_stopped: true }
 }
 

@@ -340,6 +340,9 @@ fn Search.end_piece(edit self, take after: Reading, turn: Turn) {
   if turn.progress.finished(@shapes) is some(message) {
     after.complete(turn.draft, message, @sequences)
     after.end_writes(@shapes, @sequences)
+  } else if turn.from > 0 and not turn.progress.can_stop(@shapes) {
+    // A seam that only moves a wrong mark to another message is a last resort.
+    after.cost.charge(:off_mark)
   }
 
   @add_result(after)

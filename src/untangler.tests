@@ -659,6 +659,17 @@ test "a message that's broken into where it has no mark is a scrap at once, and 
     == ["(off_mark) {text[..stop]}", "refund {line}", "(stray) {text[stop..]}"]
 }
 
+test "a wrong mark isn't blamed on an open message that could have written the last bytes" {
+  writes: [Str] = [
+    "REFUND gw1 #1 order=0000cafe ",
+    "REFUND gw2 #1 order=0000beef ce",
+    "TIP gw3 #1 cents=3\n",
+    "cents=5000\n",
+  ]
+  expect untangle_so_far(writes, 1000, "{split_refund}\n{printed_tip}")
+    == ["(off_mark) {writes[1]}", "tip TIP gw3 #1 cents=3", "refund {writes[0]}|cents=5000"]
+}
+
 test "a whole line doesn't wait for an open message unless it could be cut to suit" {
   writes: [Str] = ["REFUND gw1 #1 order=0000cafe ", "TIP gw3 #1 cents=3\n"]
   expect untangle_so_far(writes, 1000, "{split_refund}\n{printed_tip}")
