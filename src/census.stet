@@ -66,7 +66,7 @@ pub fn Census.add(edit self, shapes: [Shape], piece: Piece) {
   }
 
   if piece.whole is some(message) {
-    @note_restart(message.sender)
+    @note_restart(shapes, message.sender)
     return @note_hidden_endings(shapes, piece)
   }
 
@@ -84,11 +84,14 @@ fn Census.is_recent(self, rank: Size, piece: Piece) -> Bool {
   rank < @open.size and piece.start - @open[@position(rank)].start <= recent_bytes
 }
 
-fn Census.note_restart(edit self, sender: Sender) {
+fn Census.note_restart(edit self, shapes: [Shape], sender: Sender) {
   latest = sender.latest() else return
   for rank in 0..@reach() {
     edit each = @open[@position(rank)]
-    reached = each.progress().sender().latest() else continue
+
+    // A later fragment may have been another writer's. Without marks, that's still taken on trust.
+    known = if each.stops[0].is_marked(shapes) { each.stops[0] } else { each.progress() }
+    reached = known.sender().latest() else continue
     if reached.writer == latest.writer and latest.seq <= reached.seq { each.has_restarted = true }
   }
 }

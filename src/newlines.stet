@@ -66,7 +66,7 @@ pub fn Newlines.hold_back(self, horizon: Size) -> Size {
 
 // Returns the next text that can come out, which has to leave the ledger before the next call.
 // Whatever has left it in another way is forgotten, as when a message is given up or found twice.
-pub fn Newlines.next(
+pub fn Newlines.next_text(
   edit self,
   shapes: [Shape],
   ledger: Ledger,

@@ -254,7 +254,8 @@ fn let_out(
   release(edit ledger, shapes, quotes, shadow.settle(ledger, added), edit out)
 }
 
-// Hands out the marked messages that have had a newline, or have waited too long for one.
+// Hands out the marked messages that have had a newline or have waited too long for one, and the
+// newlines that are left over.
 fn release_waiting(
   shapes: [Shape],
   edit ledger: Ledger,
@@ -271,9 +272,10 @@ fn release_waiting(
 
   claim only_adds_sound(old out, out, shapes)
 
-  while (newlines.next(shapes, ledger, quotes, deadline)
-        else newlines.next_stray(ledger, shadow.is_holding()))
-      is some(finding) {
+  loop {
+    finding = newlines.next_text(shapes, ledger, quotes, deadline)
+      else newlines.next_stray(ledger, shadow.is_holding())
+      else return
     release(edit ledger, shapes, quotes, shadow.settle(ledger, [finding]), edit out)
   }
 }
