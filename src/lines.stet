@@ -13,7 +13,7 @@ pub LineCutter is Bytes
 pub fn LineCutter.new(limit: Size) -> LineCutter { LineCutter { limit, partial: [] } }
 
 // Returns the lines that this read completes, with their newlines.
-pub fn LineCutter.feed(edit self, shapes: [Shape], chunk: [u8]) -> List<List<u8>> {
+pub inline fn LineCutter.feed(edit self, shapes: [Shape], chunk: [u8]) -> List<List<u8>> {
   spec expected = cut(shapes, old @limit, old @partial, chunk)
   claim result == expected.lines and @partial == expected.partial and @limit == old @limit
 

@@ -16,7 +16,7 @@ data Cursor {
   length: u64? = none,
   sender: Sender = Sender {},
   is_blurred: Bool = false,  // it neither records nor checks names, numbers and lengths
-  is_stopped: Bool = false,  // at a mark, so the field before that can't grow
+  is_stopped: Bool = false,  // at a mark after a field, which then can't grow
 }
 
 // What a message has said so far about where it came from. The writer is a hash of its name.
@@ -144,7 +144,6 @@ pub fn Progress.push(edit self, shapes: [Shape], byte: u8) -> Bool {
     cursor = @cursors[0]
     if cursor.only_steps_over(shapes[cursor.shape], byte) {
       @cursors[0].entered += 1
-      @cursors[0].is_stopped = false
       return true
     }
 
@@ -227,7 +226,9 @@ pub fn Progress.stopped(self, shapes: [Shape]) -> Progress {
 }
 
 pub fn Progress.can_stop(self, shapes: [Shape]) -> Bool {
-  @cursors.any(cursor => cursor.can_stop(shapes[cursor.shape]))
+  @cursors.any(
+    cursor => not shapes[cursor.shape].is_marked or cursor.can_stop(shapes[cursor.shape])
+  )
 }
 
 // Returns the message that a newline would make, if it's marked and can lack nothing else.
@@ -248,7 +249,7 @@ pub fn Progress.is_marked(self, shapes: [Shape]) -> Bool {
 }
 
 // A cut that's off a mark shows that the mark is wrong, and not how the other writers are cut.
-pub fn Progress.is_inside_field(self, shapes: [Shape]) -> Bool {
+pub inline fn Progress.is_inside_field(self, shapes: [Shape]) -> Bool {
   not (@is_between_fields(shapes) or @is_marked(shapes))
 }
 
@@ -413,7 +414,7 @@ fn Cursor.at_mark(self, shape: Shape) -> Cursor? {
   next = try @after_field(shape.steps[@entered - 1])
   is_last = @entered == shape.steps.size - 1
   if is_last and next.length is some(length) and next.counted != length { return none }
-  Cursor { ..self, is_stopped: true }
+  Cursor { ..self, is_stopped: shape.steps[@entered - 1].repeats }
 }
 
 inline fn Cursor.each_successor(self, shape: Shape, byte: u8, found: fn(Cursor)) {

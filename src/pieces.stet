@@ -96,7 +96,7 @@ fn begins_with_header(shape: Shape, bytes: [u8]) -> Bool {
   bytes.size >= shape.header_size and fits_header(shape, bytes[..shape.header_size])
 }
 
-fn fits_header(shape: Shape, bytes: [u8]) -> Bool {
+inline fn fits_header(shape: Shape, bytes: [u8]) -> Bool {
   for at, byte in bytes {
     if not shape.steps[at].class.has(byte) { return false }
   }

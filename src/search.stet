@@ -144,7 +144,7 @@ fn Search.first_byte(self, before: Reading, index: Size, at: Size, how: Resumpti
 fn Search.follow(edit self, take before: Reading, take turn: Turn) {
   while turn.to < @piece.bytes.size {
     @spend(before.drafts.size)
-    if @can_afford_any_seam(before.cost) and turn.can_end(@shapes) {
+    if @can_afford_any_seam(before.cost) and (not @has_marks or turn.can_end(@shapes)) {
       for index in 0..before.drafts.size {
         if index != turn.draft { @hand_over(before, turn, index) }
       }
@@ -162,11 +162,11 @@ fn Search.follow(edit self, take before: Reading, take turn: Turn) {
 
 fn Search.hand_over(edit self, before: Reading, turn: Turn, index: Size) {
   if @piece.whole is not none and before.drafts[index].state.is_salvaged { return }
-  if @piece.bytes[turn.to] == '\n' and before.drafts[index].lacks_only_newline(@shapes) { return }
 
   for how in Resumption.all {
     var next = @first_byte(before, index, turn.to, how) else continue
     if @yields_to_twin(before, index, turn) { return }
+    if @has_marks and before.drafts[index].lacks_only_newline(@shapes) { return }
 
     is_smooth = how is :between_fields
       and not before.drafts[index].state.is_salvaged

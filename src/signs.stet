@@ -17,7 +17,7 @@ pub fn is_junk(shapes: [Shape], piece: Piece) -> Bool {
 // be a beginning, an ending or one of each, and no cut between fields may explain it too. Digits
 // show nothing, since they could be all of another writer's number, even between the two.
 pub fn shows_rough_cut(shapes: [Shape], piece: Piece) -> Bool {
-  if piece.whole is not none { return false }
+  if piece.whole is not none or shapes.all(shape => shape.is_marked) { return false }
 
   anywhere = Progress.at_each(shapes, is_telling_start)
   var beginning = Progress(shapes), has_broken_word = false
