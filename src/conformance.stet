@@ -97,28 +97,25 @@ pub fn check_joins(shapes: [Shape], name: Str, fragments: [Fragment]) -> Bool {
   // A fragment may not show by itself which of its words is the writer's name.
   text = fragments.flat_map(fragment => fragment.bytes)
   var dead_ends = List<DeadEnd>()
-  known = read_parts(shape.steps, text, Values {}, edit dead_ends) else return false
-  read_fragments(shape.steps, fragments, known) is not none
+  values = read_parts(shape.steps, text, Values {}, edit dead_ends) else return false
+  fits_fragments(shape.steps, fragments, values)
 }
 
 // Tries each mark as the end of the first fragment, nearest first.
-fn read_fragments(steps: [Step], take fragments: [Fragment], take known: Values) -> Values? {
-  claim if result is some(values) {
-    values.includes(known) and is_written_as(steps, fragments, values)
-  }
+fn fits_fragments(steps: [Step], fragments: [Fragment], values: Values) -> Bool {
+  claim if result { is_written_as(steps, fragments, values) }
 
-  if fragments.is_empty() {
-    return if steps.is_empty() { known } else { none }
-  }
-
+  if fragments.is_empty() { return steps.is_empty() }
   for count in 1..=steps.size {
-    if count < steps.size and not steps[count].follows_mark { continue }
     var dead_ends = List<DeadEnd>()
-    next = read_parts(steps[..count], fragments[0].bytes, known, edit dead_ends) else continue
-    if read_fragments(steps[count..], fragments[1..], next) is some(values) { return values }
+    if (count == steps.size or steps[count].follows_mark)
+        and read_parts(steps[..count], fragments[0].bytes, values, edit dead_ends) == values
+        and fits_fragments(steps[count..], fragments[1..], values) {
+      return true
+    }
   }
 
-  none
+  false
 }
 
 // With this many steps to go, a plain field led nowhere from any of these places. They're counted

@@ -57,7 +57,7 @@ pub spec fn cut(shapes: [Shape], limit: Int, partial: [u8], bytes: [u8]) -> Cut 
   line = before.partial + [last]
   if last == '\n' {
     Cut { lines: before.lines + [line], partial: [] }
-  } else if line.size >= limit {
+  } else if limit <= line.size <= Size.max_items() {
     size = min(break_in(shapes, line) else line.size, line.size)
     Cut { lines: before.lines + [line[..size]], partial: line[size..] }
   } else {

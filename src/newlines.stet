@@ -83,7 +83,22 @@ fn Newlines.next_message(
   quotes: Quotes,
   window: Size,
 ) -> Frozen<Finding>? {
+  // A message gains nothing here but a spare newline that came after its text, within the window.
+  claim if result is some(message) and message.verdict is :message(_) {
+    any text in old @texts {
+      any newline in old @spare {
+        message.verdict == text.verdict
+          and message.spans == text.spans + newline.spans
+          and text.end() <= newline.start()
+          and newline.end() - text.start() <= window
+      }
+    }
+  }
+
   while not @spare.is_empty() and @longest_waiting() is some(index) {
+    invariant (every each in @texts { (old @texts).has(each) })
+      and every each in @spare { (old @spare).has(each) }
+
     text = @texts[index]
     at = @spare.partition_point(each => each.start() < text.end())
     newline = try @spare.get(at)
