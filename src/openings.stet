@@ -140,7 +140,10 @@ pub fn Openings.review(edit self, shapes: [Shape], held: [Fragment]) {
   }
 
   for span in fresh.doubts { @add_doubt(span) }
-  if @unfinished is none { @unfinished = take fresh.unfinished }
+
+  // If the start of the last line's opening is still here, it has now been matched again.
+  if @unfinished is some(last) and not held.any(piece => piece.start == last.start) { return }
+  @unfinished = take fresh.unfinished
 }
 
 // Puts together the pieces that were next to each other in a line.

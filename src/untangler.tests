@@ -942,3 +942,12 @@ test "a text that was waiting casts doubt when its mark is taken away" {
   ])
   expect messages(records) == ["refund REFUND c #1 order=0000beef cents=1"]
 }
+
+test "a text that a finish gave up isn't taken for a memo when the shapes change" {
+  var untangler = Untangler(shapes.parse(printed_memos), 1000), out = List<Record>()
+  untangler.feed(small_refund, edit out)
+  untangler.finish(edit out)
+  untangler.reconfigure(shapes.parse("ping PING\n{printed_memos}"), 1000, edit out)
+  untangler.feed("{small_refund}\n", edit out)
+  expect out.map(describe) == ["(unfinished) {small_refund}", "refund {small_refund}"]
+}
