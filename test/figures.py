@@ -21,6 +21,14 @@ SHAPES = {
     "loose": "PAY {word} cents={digits} memo={text}",
     "refund": "REFUND {writer} #{seq} order={hex:8} cents={digits}",
 }
+
+# Each of these is also marked as a print is, and as a writer that writes field by field.
+FIELDS = {
+    "refund": ["REFUND {writer} ", "#{seq} ", "order={hex:8} ", "cents={digits}"],
+    "sealed": ["PAY {writer} ", "#{seq} ", "len={length} ", "cents={digits} ", "memo={body} ",
+               "end={writer}#{seq}"],
+    "loose": ["PAY {word} ", "cents={digits} ", "memo={text}"],
+}
 MEMOS = ["rent", "two teas", "invoice 4411", "card 4242", "taxi", ""]
 JUNK = ["!! out of memory\n", "  at handle (gateway.js:12)\n"]
 
@@ -29,6 +37,7 @@ JUNK = ["!! out of memory\n", "  at handle (gateway.js:12)\n"]
 FIRST_STOP = {"sealed": 4, "json": 1, "timed": 8, "memo": 7, "loose": 4, "refund": 6}
 
 BETWEEN, ANYWHERE, BUFFERS = "between fields", "at any byte", "when a buffer fills"
+PRINTS, FIELD_BY_FIELD = "before the newline", "after each field"
 
 
 @dataclass
@@ -44,13 +53,23 @@ class Row:
     junk: int = 0     # lines, which may land in midline
     pauses: int = 0   # that outlast the window
     jumps: int = 0    # in a writer's numbers
+    marks: str = ""   # where the shape says that the writers stop
+
+    def template(self, places):
+        """Returns the shape, with a mark at each of these places."""
+        if places not in (PRINTS, FIELD_BY_FIELD):
+            return SHAPES[self.shape]
+        return ("" if places == PRINTS else "{cut}").join(FIELDS[self.shape]) + "{cut}"
 
     def troubles(self):
         counts = [(self.deaths, "deaths"), (self.junk, "lines of junk"),
                   (self.pauses, "pauses beyond the window"), (self.jumps, "jumps in numbers"),
                   (self.writers if self.writers != 3 else 0, "writers")]
         words = [f"{count} {what}" for count, what in counts if count]
-        return ", ".join(words + [f"{self.percent_torn}% cut"] * (self.percent_torn != 8))
+        words += [f"{self.percent_torn}% cut"] * (self.percent_torn != 8)
+        if self.marks:
+            words.insert(0, "marks" if self.marks == self.cuts else f"marks only {self.marks}")
+        return ", ".join(words)
 
 
 # Each limit is a little worse than what was measured, but where nothing was wrong, nothing may be.
@@ -87,16 +106,34 @@ ROWS = [
     Row("json", BETWEEN, 27, 90, 0, jumps=500),
     Row("json", BETWEEN, 20, 80, 0, jumps=2000, percent_torn=20),
     Row("memo", BETWEEN, 14, 74, 0, jumps=2000, percent_torn=20),
+    Row("refund", PRINTS, 0, 11, 0, writers=4, percent_torn=100),
+    Row("refund", PRINTS, 100, 100, 0, writers=4, percent_torn=100, marks=PRINTS),
+    Row("refund", PRINTS, 100, 100, 0, writers=200, percent_torn=100, marks=PRINTS),
+    Row("refund", PRINTS, 98, 100, 0, writers=4, percent_torn=100, marks=PRINTS, deaths=50),
+    Row("sealed", PRINTS, 100, 100, 0, writers=4, percent_torn=100, marks=PRINTS),
+    Row("loose", PRINTS, 0, 94, 0, marks=PRINTS),
+    Row("refund", FIELD_BY_FIELD, 19, 90, 0),
+    Row("refund", FIELD_BY_FIELD, 37, 93, 0, marks=FIELD_BY_FIELD),
+    Row("refund", FIELD_BY_FIELD, 31, 80, 0, marks=FIELD_BY_FIELD, percent_torn=40),
+    Row("refund", FIELD_BY_FIELD, 7, 88, 0, marks=FIELD_BY_FIELD, deaths=5),
+    Row("sealed", FIELD_BY_FIELD, 73, 97, 0),
+    Row("sealed", FIELD_BY_FIELD, 95, 99, 0, marks=FIELD_BY_FIELD),
+    Row("sealed", FIELD_BY_FIELD, 86, 99, 0, marks=FIELD_BY_FIELD, percent_torn=40),
+    Row("loose", FIELD_BY_FIELD, 1, 83, 0, marks=FIELD_BY_FIELD),
+    Row("refund", FIELD_BY_FIELD, 13, 99, 16, marks=PRINTS),
+    Row("refund", ANYWHERE, 0, 99, 20, marks=PRINTS),
 ]
 
 
-def compose(shape, name, seq, clock, rng):
-    """Returns a message, and the places in it that README.md calls between fields."""
+def compose(row, name, seq, clock, rng):
+    """Returns a message, and the places in it where its writer may stop."""
     memo = rng.choice(MEMOS)
     times = iter([clock // 3600 % 24, clock // 60 % 60, clock % 60])
-    text, stops = "", set()
-    for part in re.findall(r"\{\{|\}\}|\{[^}]*\}|[A-Za-z0-9]+|.", SHAPES[shape]):
-        if part == "{digits:2}":
+    text, stops, marks = "", set(), []
+    for part in re.findall(r"\{\{|\}\}|\{[^}]*\}|[A-Za-z0-9]+|.", row.template(row.cuts)):
+        if part == "{cut}":
+            marks.append(len(text))
+        elif part == "{digits:2}":
             text += f"{next(times):02}"
         else:
             text += {
@@ -105,7 +142,7 @@ def compose(shape, name, seq, clock, rng):
                 "{digits}": str(rng.randrange(100_000)), "{hex:8}": f"{rng.getrandbits(32):08x}",
             }.get(part, part)
         stops.add(len(text))
-    return text + "\n", sorted(stop for stop in stops if stop >= FIRST_STOP[shape])
+    return text + "\n", marks or sorted(stop for stop in stops if stop >= FIRST_STOP[row.shape])
 
 
 def cut_log(row, rng):
@@ -123,12 +160,15 @@ def cut_log(row, rng):
             if number == MESSAGES:
                 continue
             seqs[at] += rng.randrange(2, 100) if number in jumping else 1
-            text, stops = compose(row.shape, names[at], seqs[at], number // 20, rng)
-            places = stops if row.cuts == BETWEEN else range(1, len(text))
+            text, stops = compose(row, names[at], seqs[at], number // 20, rng)
+            places = range(1, len(text)) if row.cuts == ANYWHERE else stops
             is_torn = rng.random() * 100 < row.percent_torn or number in dying or number in pausing
-            ends = sorted(rng.sample(places, rng.choice([1, 1, 1, 2, 3]) if is_torn else 0))
+            count = min(rng.choice([1, 1, 1, 2, 3]), len(places)) if is_torn else 0
+            ends = sorted(rng.sample(places, count))
             pending[at] = [text[a:b] for a, b in zip([0] + ends, ends + [len(text)])]
             if number in dying:
+                if row.marks and pending[at][0] == text[:-1]:  # It may get another's newline.
+                    written.append(text)
                 pending[at], names[at], seqs[at] = pending[at][:1], f"gw{10 + number}", 0
             else:
                 written.append(text)
@@ -148,7 +188,7 @@ def buffered_log(row, rng):
     for number in range(MESSAGES):
         at = rng.randrange(row.writers)
         seqs[at] += 1
-        written.append(compose(row.shape, f"gw{at}", seqs[at], number // 20, rng)[0])
+        written.append(compose(row, f"gw{at}", seqs[at], number // 20, rng)[0])
         buffers[at] += written[-1]
         if len(buffers[at]) >= BLOCK_SIZE:
             writes.append(buffers[at][:BLOCK_SIZE])
@@ -162,7 +202,7 @@ def measure(index):
     writes, written = (buffered_log if row.cuts == BUFFERS else cut_log)(row, rng)
     log = "".join(writes)
     os.mkdir(folder)
-    for name, text in [("log", log), ("shapes", f"kind {SHAPES[row.shape]}\n")]:
+    for name, text in [("log", log), ("shapes", f"kind {row.template(row.marks)}\n")]:
         with open(f"{folder}/{name}", "w") as file:
             file.write(text)
 
