@@ -60,7 +60,8 @@ report 11 separately. Questions 13 to 16 are new, and are about marks.
     Otherwise a memo in an untorn line could supply the fields after it, against rule 9.
 16. **Should a newline that an unmarked message could have go to a marked one?** The owner's rule
     leaves that out, so it goes to neither. A print that's interrupted by an unmarked whole line
-    therefore costs both, unless that shape is marked too.
+    therefore costs both, unless that shape is marked too. If other prints are waiting, the one
+    that's lost may be a later one, and be `unfinished`.
 
 ## Rules that must always hold
 1. Every byte of the log comes out exactly once, in a message or in a scrap.
@@ -104,7 +105,7 @@ report 11 separately. Questions 13 to 16 are new, and are about marks.
   also so if it may have ended earlier.
 - A marked message that's cut short by `--finish`, a gap or the window is `unfinished`, and not
   `off_mark`. Junk that lands straight after its text makes a `stray` of both.
-- Two marks in one place are one mark.
+- A shapes file is refused if a mark has a width. Two marks in one place are one mark.
 - A message begins in a line's free text if any byte of its header is there, by any shape that the
   line has. That holds even if the line is longer than the window, or `--finish` came in the middle.
 - If open beginnings have no more than a header, and are the same bytes, the newest goes on first.

@@ -56,6 +56,23 @@ Each line of the shapes file has a name and a template, as in [example/shapes](e
 twice has to be the same both times. The *header* is all that comes before the first field without
 a width, so it can include a timestamp such as `{digits:2}:{digits:2}`.
 
+### Marks
+
+The log can't show where writers stop, but a shape can say so. `{cut}` matches no bytes, and marks a
+place where one write may end and the next begin. A plain print writes the text and then the
+newline, so it has one mark, at the end:
+
+    refund REFUND {writer} #{seq} order={hex:8} cents={digits}{cut}
+
+A writer that writes field by field has one after each write:
+
+    refund REFUND {writer} {cut}#{seq} {cut}order={hex:8} {cut}cents={digits}{cut}
+
+Leave out the last if the newline is written with the last field. A shape that has marks is never
+joined anywhere else, so mark every place. A mark can't come before the header's end, and doesn't
+count as text between two fields. Marked and unmarked shapes may share a log, and adding or moving a
+mark is a change of shapes like any other. [With marks](#with-marks) says what they do.
+
 ## Output
 
 | File | A line for each |
@@ -74,6 +91,7 @@ which is refused if it's damaged.
 | `stray` | fit no shape and no open message |
 | `too_tangled` | came while there were too many possibilities to follow |
 | `late` | turned up in a rotated file after the follower had gone past it |
+| `off_mark` | begin a marked message, and a header broke in where it has no mark |
 
 ## Missing files
 
@@ -103,9 +121,50 @@ It keeps several *readings* of the log, which are ways of sharing out the bytes 
 best ones suppose the fewest seams that no header or newline marks. A message comes out only if the
 best readings all have it, at the same offsets. No clock is involved.
 
+### With marks
+
+A marked message is put together only at its marks, and a fragment or a whole line is in doubt only
+if the marks allow another reading. A rotation or the end of a read isn't a cut. A fragment that
+still fits two messages equally well goes into neither.
+
+**Newlines** are the exception. If every message that one could end is marked, and can lack nothing
+else, it makes no difference who gets it. Straight after such a message's text, it's that message's.
+Otherwise it goes to the one that has waited longest, which comes out at once. A newline that never
+comes costs one message, which is `unfinished` and may not be the dead writer's. One that an
+unmarked message could have too goes to neither, so mark all the shapes if you can.
+
+So if every shape is marked only at its end and has no `{text}`, and the writers keep to that, every
+message comes out as it was written, unless it gets no newline within the window. The one exception
+is two texts that can be split in two ways, as `A xREPAY 1` can if both `PAY ` and `REPAY ` are
+headers. Those are `ambiguous`.
+
+**Memos.** Where no mark comes before a shape's `{text}` or `{body}`, a header that could be in that
+memo begins no message, even in a torn line. If the message can't have stopped there, as in a
+`{body}`, it comes out with its whole memo. If it can, both are `ambiguous`. So a print that ends in
+`{text}` is lost whenever another message lands before its newline, and so is the rest of that line.
+Declare the memo's length to avoid that.
+
+**A memo after a mark can still forge a message** if its line is torn, as any memo can
+[without marks](#memos-that-quote-messages). Its own message can then come out too, cut short at the
+header, and with the fields that come after the memo taken from inside it.
+
+**Wrong marks.** If a header breaks into a marked message where it has no mark, the beginning is
+`off_mark` at once, and an ending that fits nothing else is a `stray`. A beginning that fits an
+unmarked shape too stays open for that one. **Wrong marks can still give a wrong message,** so look
+into any `off_mark` scrap:
+
+- The beginning casts no doubt. If its ending lands in another line and makes that look whole, or
+  fits another open message, that one comes out with the wrong fields.
+- A writer that's cut inside a field, just where a mark could be, seems to have finished it. So
+  `cents=50` and then `00` can come out as 50 cents, with no `off_mark` scrap.
+- A memo that's cut before it reaches its mark can forge a message.
+
+Junk that lands straight after a text, before its newline, makes a `stray` of both, or is taken as
+part of the text if it fits.
+
 ### Between fields
 
-The log can't show where its writers stop, so one rule says where they're expected to. A cut is
+For a shape without marks, one rule says where its writers are expected to stop. A cut is
 *between fields* if it's at either end of a field, just before the newline, or on either side of a
 space, a tab or an ASCII punctuation mark in the template's fixed text. If the header has fields,
 such as a time, that applies from the end of the last one. Any other cut is *inside a field*: in a
@@ -173,7 +232,7 @@ again after 8 whole lines.
 A header in free text looks just like another writer breaking in. So if a line of the log, taken
 whole, has one of the shapes, no message comes out that begins in its `{text}` or `{body}`. Such a
 message is `ambiguous`, even if it really broke in there, or the first writer died. The message with
-the memo is usually lost too, unless it's sealed.
+the memo is usually lost too, unless it's sealed. [Marks](#with-marks) can do more.
 
 **A memo in a torn line can still forge a message.** That's so if its own message was interrupted,
 or landed in the middle of another, since the line then has no shape, or another's. And while
@@ -245,14 +304,41 @@ start of its header could pass for part of a name, and that goes wrong too seldo
 | json | between fields | 2000 jumps in numbers, 20% cut | 22% | 81.1% | 0 |
 | memo | between fields | 2000 jumps in numbers, 20% cut | 16% | 75.4% | 0 |
 
+The same script measures marks. A print is cut only before its newline, and the other writers only
+after a field. In the last two rows the marks are wrong.
+
+| Shape | The writers are cut off | With | Torn ones repaired | Whole ones kept | Wrong texts |
+|-|-|-|-:|-:|-:|
+| refund | before the newline | 4 writers, 100% cut | 0% | 12.0% | 0 |
+| refund | before the newline | marks, 4 writers, 100% cut | 100% | 100.0% | 0 |
+| refund | before the newline | marks, 200 writers, 100% cut | 100% | 100.0% | 0 |
+| refund | before the newline | marks, 50 deaths, 4 writers, 100% cut | 99% | 100.0% | 0 |
+| sealed | before the newline | marks, 4 writers, 100% cut | 100% | 100.0% | 0 |
+| loose | before the newline | marks | 0% | 94.8% | 0 |
+| refund | after each field | | 21% | 90.6% | 0 |
+| refund | after each field | marks | 39% | 93.6% | 0 |
+| refund | after each field | marks, 40% cut | 33% | 81.0% | 0 |
+| refund | after each field | marks, 5 deaths | 8% | 88.3% | 0 |
+| sealed | after each field | | 75% | 97.7% | 0 |
+| sealed | after each field | marks | 97% | 100.0% | 0 |
+| sealed | after each field | marks, 40% cut | 88% | 100.0% | 0 |
+| loose | after each field | marks | 2% | 84.1% | 0 |
+| refund | after each field | marks only before the newline | 15% | 100.0% | 13 |
+| refund | at any byte | marks only before the newline | 1% | 100.0% | 16 |
+
+Four real processes that print flat out get all of their 20,000 refunds with the mark, in
+[test/prints.py](test/prints.py). In one run without it, they got 391.
+
 It reads over 10 MB/s of whole lines, and about 1 MB/s if some are torn between fields. While lines
 wait for a writer that died, that can fall to 100 KB/s, and with cuts inside fields or very many
 tears, to 30 KB/s. A stretch with a dead writer, or with some message open for a whole window, is
-read twice, which can halve those speeds.
+read twice, which can halve those speeds. Marked prints are read at about 5 MB/s if nearly all are
+torn, and at about 1 MB/s if a whole window of them is waiting.
 
 Time can still grow with the square of a line's length, to many seconds for 100 KB, if a shape has
 `{text}` before a name that comes twice, or if the line has thousands of headers of a sealed shape
-that has `{text}` or shares its start with another.
+that has `{text}` or shares its start with another. So it can if a line has thousands of beginnings
+of a marked shape whose `{text}` never reaches its first mark.
 
 ## What's proved, and what's tested
 
@@ -273,13 +359,19 @@ Proved, for the calls that return:
   first reading lets out none with a later fragment that fits a beginning which the census still has
   open from before, unless the log is being cut inside fields. The only other messages of its own
   that it drops are those whose bytes are no longer held. What's then dropped because of `--finish`,
-  other settings or a gap is only tested.
+  other settings or a gap is only tested. A newline that a marked text waited for is added later,
+  and isn't covered.
+- **Waiting for a newline.** A text that waits gains nothing but one spare newline, which came after
+  it and within the window. Which newlines are spare, and who gets each, is only tested.
 - A commit adds no output until its checkpoint has been saved.
 
 Checked on every call:
 - **Shapes.** Each message is checked against the shape that it names, and is a `stray` if it fails.
   It's proved that no message skips the check, and that one which passes has the shape's fields in
   order, the declared length, and the same writer and number throughout.
+- **Marks.** A message of a marked shape is checked for where its fragments meet, and is a `stray`
+  if it fails. It's proved that none skips the check, and that in one which passes, each fragment is
+  just a part of the template that begins and ends at a mark, or at one of its ends.
 - Neither reading finds a byte twice, or one that it had given up, and no byte is handed out twice.
   Either would stop the program. That's meant to leave the other reading as the only reason why a
   finding's bytes can be gone, which isn't itself proved.
@@ -290,6 +382,13 @@ Only tested:
   with every separator, JSON and times, and in every interleaving of three messages. Those trials
   leave out the starts of headers that could pass for part of a field. Numbers only skip or restart
   in the trials of two writers that stop at the same place.
+- That every printed message comes out as it was written, with the newline that the rule gives it.
+  That's compared with a separate model, with up to 200 writers, deaths, short windows, restarts and
+  memos that quote headers.
+- That writers that keep to their marks get no wrong message, in generated trials that mix marked
+  and unmarked shapes. Those have no `{text}`, deaths or junk.
+- Where a template's marks are, what's `off_mark`, and that no message begins in a memo before the
+  first mark.
 - That lines of junk give no wrong message if the shape has no `{text}`. Junk in midline, and pauses
   beyond the window, can give one, and are tested to do no harm after two windows of whole lines.
   The table above limits the wrong texts from those, and from deaths, jumps and other cuts.
