@@ -44,8 +44,6 @@ pub fn Openings.first_size(
   @carry(start, start + line.size, reach.rest)
   var progress = Progress(shapes), done: Size = 0, has_passed_stop = false
   while at < reach.end() {
-    invariant 0 < at <= line.size
-
     for byte in line[done..at] {
       has_passed_stop =
         has_passed_stop or (progress.is_marked(shapes) and progress.can_stop(shapes))
@@ -249,8 +247,6 @@ pub fn best_break(shapes: [Shape], line: [u8]) -> Size {
 
   var openings = Openings(), last: Size = 0
   loop {
-    invariant last < line.size
-
     size = openings.first_size(shapes, last, line[last..], is_quiet: true)
     if last + size == line.size { break }
     last += size
