@@ -130,8 +130,12 @@ still fits two messages equally well goes into neither.
 **Newlines** are the exception. If every message that one could end is marked, and can lack nothing
 else, it makes no difference who gets it. Straight after such a message's text, it's that message's.
 Otherwise it goes to the one that has waited longest, which comes out at once. A newline that never
-comes costs one message, which is `unfinished` and may not be the dead writer's. One that an
-unmarked message could have too goes to neither, so mark all the shapes if you can.
+comes costs one message, which is `unfinished` and may not be the dead writer's.
+
+A newline that an unmarked message could have too goes to neither, even if that's in a line that
+looks whole. The doubt lasts until no print is waiting, so **mark every shape in a busy log.** In
+one trial, an unmarked line in every fifty cost four writers that printed flat out 17% of their
+messages, and forty writers all of them.
 
 So if every shape is marked only at its end and has no `{text}`, and the writers keep to that, every
 message comes out as it was written, unless it gets no newline within the window. The one exception
