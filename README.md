@@ -201,7 +201,8 @@ doubt.
   wasn't the dead one, or if a writer pauses for longer than the window.
 - A death goes unnoticed if something else passes for its ending, and the lines up to there can
   still be lost. Junk can do that, and so can a header that's swallowed by free text, or a fragment
-  of a message with free text that was cut several times.
+  of a message with free text that was cut several times. Without marks, so can an ending whose
+  message was taken for another writer's, if two writers both stopped before their numbers.
 
 ### After `--finish`, other settings or a file that's gone
 
