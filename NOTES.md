@@ -1,8 +1,8 @@
 # Notes
 
 ## Open questions
-SPEC.md is a brief, so these are my decisions. The owner has accepted 7 to 10 and 12, and will
-report 11 separately. Questions 13 to 16 are new, and are about marks.
+SPEC.md is a brief, so these are my decisions. The owner has accepted 7 to 10 and 12 to 16, and
+will report 11 separately. Question 6 is new, and is about archiving.
 
 1. **What does "equally well" mean?** With enough unseen interruptions, any byte could belong to any
    open message, and nothing could be repaired. I compare whole readings of the log, by all their
@@ -24,8 +24,12 @@ report 11 separately. Questions 13 to 16 are new, and are about marks.
    its header's end can get those bytes into another's name or memo, though seldom.
 5. **What does a shape look like?** One template for each kind of message, in a file. A message is
    one line, and begins with a header of fixed width. Each writer has its own sequence numbers.
-6. **May the output be rotated?** Not today. It's refused if its size isn't what the checkpoint
-   says.
+6. **What if it can't be known how much of a batch went with a file that was taken?** That's so if
+   the follower was stopped in the middle of a write, and the file was then emptied in place, or
+   taken on a disk that has no hard links. Going on would lose or repeat records, so rule 6 wins,
+   and it's refused until the file is put back or the owner asks for the batch again. If it was the
+   file's first batch, or an earlier release was writing it, nothing shows that the write had begun.
+   So it goes on, and **that batch can be in both files.**
 7. **How soon should it start again if it gave up and a writer is dead?** A dead writer can't be
    told from a paused one until the window has passed, and starting sooner would break rule 3. So it
    starts again in hindsight, from where the live writers had finished. Those lines come out late.
@@ -84,6 +88,11 @@ report 11 separately. Questions 13 to 16 are new, and are about marks.
     gets no newline within the window. Question 13 has the one exception.
 12. Where no mark comes before a marked shape's memo, a header that could be in that memo begins no
     message, even in a torn line.
+13. If messages.jsonl or scraps.jsonl has had lines and is missing or empty, a new one begins with
+    the next record, and that's a whole one. Rules 1 and 6 hold for the old and new files together.
+    Question 6 has the exceptions.
+14. An output file that something else has added to, or has cut short but not emptied, is refused
+    and left as it is. So is a files.jsonl that has had lines and is missing or empty.
 
 ## Other rules
 - Records come out when they become certain, which isn't always in the log's order. A whole line
@@ -158,7 +167,9 @@ report 11 separately. Questions 13 to 16 are new, and are about marks.
   has `--finish`. Whether later writes to it are `late` is the one thing that depends on timing.
 - The log is synced as it's read, so that a power cut can't take back bytes that are in the output.
 - After a stop in the middle of a write, the last batch of output is cut off and written again, the
-  same as before.
+  same as before. Bytes that something else added since can pass for part of it, if they don't reach
+  past its end.
+- A new file is announced once the checkpoint has it, so a stop just then can leave that unsaid.
 - A checkpoint from before they had checksums still opens, and damage to it may go unnoticed.
 - The log can't have the name of a file that the follower writes, if it's in the output folder.
 - Only one follower can use an output folder. If it makes the folder, only its user can read it.
