@@ -6,13 +6,15 @@ import bytes { Bytes }
 import crc
 import error
 import io
+import json
 import ./follower { State }
-import ./output { Batch }
+import ./marks { make_durable }
+import ./output { Batch, may_be_archived }
 
 const checkpoint_name = "checkpoint"
 
-// Says which additions have been synced. It only saves the next run from writing them again, so it
-// needn't survive a power cut.
+// Has the size up to which each output file has been synced. It shows that an addition was made,
+// even if the file has been taken away since.
 const receipt_name = "checkpoint.done"
 
 // A checkpoint begins with this and a checksum, unless it's from a release that had none.
@@ -47,7 +49,12 @@ pub proof fn state_reads_back(checkpoint: Checkpoint) {
   claim bytes.try_decode<Checkpoint>(bytes.encode(checkpoint)) == checkpoint
 }
 
-pub type Journal { folder: io.Folder, _lock: io.Lock, sizes: Map<Text, Size> = Map() }
+pub type Journal {
+  folder: io.Folder,
+  _lock: io.Lock,
+  sizes: Map<Text, Size> = Map(),
+  receipt: List<Int> = [],  // as it is on the disk
+}
 
 pub fn is_output_name(name: Str) -> Bool {
   name == checkpoint_name
@@ -73,23 +80,24 @@ pub fn Journal.open(path: Path) -> Journal {
 pub fn Journal.recover(edit self) -> State? {
   saved = @folder.read(checkpoint_name) catch io.Error { reason: :missing, .. } {
     @check_unused()
+    @folder.remove(receipt_name)
     return none
   }
 
-  checkpoint =
+  var checkpoint =
     Checkpoint.decode(saved) else fail error.other("{@folder.name_of(checkpoint_name)} is damaged")
 
   // The last run may have been killed before the checkpoint's name was on the disk.
   @folder.sync()
   receipt = @folder.read(receipt_name) catch io.Error { reason: :missing, .. } { [] }
-  if receipt == receipt_for(checkpoint.additions) {
-    for addition in checkpoint.additions {
-      @apply(Addition { name: addition.name, at: addition.end(), text: "" })
-    }
-  } else {
-    @apply_all(checkpoint.additions)
+
+  // An earlier release didn't sync it, so a power cut may have spoiled it.
+  @receipt = json.decode<List<Int>>(receipt) catch _ { [] }
+  for index, edit addition in checkpoint.additions {
+    if @receipt.get(index) == addition.end() { addition.settle() }
   }
 
+  @apply_all(edit checkpoint)
   take checkpoint.state
 }
 
@@ -100,9 +108,9 @@ pub fn Journal.commit(edit self, state: State, batch: Batch) {
   additions =
     batch.by_file().map(((name, text)) => { Addition { name, at: @sizes.get(name) else 0, text } })
 
-  checkpoint = Checkpoint { state, additions }
+  var checkpoint = Checkpoint { state, additions }
   @folder.save(checkpoint_name, checkpoint.encode())
-  @apply_all(checkpoint.additions)
+  @apply_all(edit checkpoint)
 }
 
 // Without a checkpoint the log is read from its start, which would repeat what's already there.
@@ -114,17 +122,26 @@ fn Journal.check_unused(self) {
   }
 }
 
-fn Journal.apply_all(edit self, additions: [Addition]) {
-  for addition in additions { @apply(addition) }
-  @folder.save(receipt_name, receipt_for(additions), durable: false)
+// files.jsonl comes first, so that no new file is begun if it was taken along with the others.
+fn Journal.apply_all(edit self, edit checkpoint: Checkpoint) {
+  for index in reverse 0..checkpoint.additions.size {
+    addition = checkpoint.additions[index]
+    if addition.text.is_empty() and @sizes.has(addition.name) { continue }
+    @apply(edit checkpoint, index)
+  }
 }
 
 // Whatever an earlier run wrote of this addition is written again, even if it looks right: after a
 // failed sync, bytes read back that aren't on the disk.
-fn Journal.apply(edit self, addition: Addition) {
-  if addition.text.is_empty() and @sizes.has(addition.name) { return }
+fn Journal.apply(edit self, edit checkpoint: Checkpoint, index: Size) {
+  name = copy checkpoint.additions[index].name
+  var file = @folder.open_appender(name)
+  if may_be_archived(name) and file.size == 0 and checkpoint.additions[index].at > 0 {
+    make_durable(file.file)  // If it was emptied in place, a power cut could bring its lines back.
+    @begin_anew(edit checkpoint, index)
+  }
 
-  var file = @folder.open_appender(addition.name)
+  edit addition = checkpoint.additions[index]
   if not (addition.at <= file.size <= addition.end()) {
     fail error.other("something else has changed {file.file.name}")
   }
@@ -132,11 +149,30 @@ fn Journal.apply(edit self, addition: Addition) {
   file.cut_to(addition.at)
   file.add(addition.text)
   file.sync()
-  @sizes[addition.name] = addition.end()
+  addition.settle()
+  @sizes[name] = addition.at
+  @save_receipt(checkpoint.additions)
+}
+
+// Moves an addition to the start of a new file.
+fn Journal.begin_anew(edit self, edit checkpoint: Checkpoint, index: Size) {
+  edit addition = checkpoint.additions[index]
+  addition.at = 0
+
+  // The old file's size could be where the addition now ends, and so pass for its receipt.
+  if not addition.text.is_empty() { @save_receipt(checkpoint.additions) }
+  @folder.save(checkpoint_name, checkpoint.encode())
+  Log.line("untangle: began a new {checkpoint.additions[index].name}")
+}
+
+fn Journal.save_receipt(edit self, additions: [Addition]) {
+  receipt: List<Int> = additions.map(addition => Int(addition.at))
+  if receipt == @receipt { return }
+  @folder.save(receipt_name, "{receipt}\n")
+  @receipt = receipt
 }
 
 fn Addition.end(self) -> Size { @at + @text.size }
 
-fn receipt_for(additions: [Addition]) -> List<u8> {
-  concat(["{additions.map(addition => addition.end())}\n"])
-}
+// Its text is in the file, so there's nothing left to add.
+fn Addition.settle(edit self) { (@at, @text) = (@end(), "") }

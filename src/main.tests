@@ -1034,3 +1034,175 @@ test "whatever fails, a missing file is in the output once" with scenarios {
     expect texts_in("messages") == ["PAY b n=3\n"] and count_gaps() == 1
   })
 }
+
+fn began(name: Str) -> CommandResult {
+  CommandResult { stderr: "untangle: began a new {name}.jsonl\n" }
+}
+
+fn refused(name: Str) -> CommandResult {
+  CommandResult { exit_code: 1, stderr: "untangle: something else has changed out/{name}.jsonl\n" }
+}
+
+const refund_of_7 = "REFUND gw1 #3 order=0000f00d cents=7\n"
+
+test "new output files go on with what was open, and with the same numbers and offsets"
+    with scenarios {
+  refunds: List<Text> = [
+    "REFUND gw1 #1 order=0000cafe cents=5\n",
+    "REFUND gw1 #2 order=0000beef cents=6\n",
+  ]
+  beginning = "PAY gw2 #1 len=8 cents=1250 memo=two "
+  with_log("{refunds[0]}warning: pool exhausted\n{beginning}{refunds[1]}", () => {
+    write_file("shapes", example_shapes)
+    expect run_command(command) == CommandResult {}
+    expect texts_in("messages") == refunds and reasons() == ["stray warning: pool exhausted\n"]
+
+    payment = "1:61+37 1:135+15 {beginning}teas end=gw2#1"
+    append("logs/log", "teas end=gw2#1\nwarning: slow disk\n")
+    write_file("out/messages.jsonl", "")
+    expect run_command(command) == began("messages")
+    expect records_in("messages") == [payment]
+    expect reasons() == ["stray warning: pool exhausted\n", "stray warning: slow disk\n"]
+
+    write_file("out/scraps.jsonl", "")
+    expect run_command(command) == began("scraps")
+    expect records_in("messages") == [payment] and read_file("out/scraps.jsonl") == ""
+
+    rotate(1, refund_of_7)
+    for name in ["messages", "scraps"] { write_file("out/{name}.jsonl", "") }
+    expect run_command("--finish {follow}") == began("messages")
+    expect records_in("messages") == ["2:0+37 {refund_of_7.trim()}"] and reasons() == []
+
+    whole = read_file("out/messages.jsonl") else ""
+    for changed in [whole[..17], "{whole}checked\n"] {
+      write_file("out/messages.jsonl", changed)
+      expect run_command(command) == refused("messages")
+      expect read_file("out/messages.jsonl") == changed
+    }
+  })
+}
+
+test "files.jsonl can't be taken, and all is well once it's put back" with scenarios {
+  with_log(refund_of_7, () => {
+    write_file("shapes", example_shapes)
+    expect run_command(command) == CommandResult {} and texts_in("messages") == [refund_of_7]
+
+    names: [Str] = if each(false, true) { ["files", "messages"] } else { ["files"] }
+    for name in names { rename("out/{name}.jsonl", "logs/{name}") }
+    if each(false, true) { write_file("out/files.jsonl", "") }
+    for _ in 0..2 { expect run_command(command) == refused("files") }
+
+    for name in names { rename("logs/{name}", "out/{name}.jsonl") }
+    expect run_command(command) == CommandResult {} and texts_in("messages") == [refund_of_7]
+  })
+}
+
+// The last release saved this when messages.jsonl was moved from under it. The record that it
+// couldn't add is just as long as the old file was.
+const stuck_checkpoint: [u8] = embed "golden/stuck_checkpoint"
+
+test "whatever fails, a folder that an earlier release left stuck opens, and loses nothing"
+    with scenarios {
+  set_time_limit(120s)
+  with_log("PAY a n=11\nPAY a n=2\noops\n", () => {
+    write_file("out/checkpoint", stuck_checkpoint)
+    write_file("out/checkpoint.done", "[84, 0, 40]\n")
+    write_file("out/files.jsonl", `{"file":1,"name":"log","inode":9977870}` + "\n")
+    for name in ["messages", "scraps"] { write_file("out/{name}.jsonl", "") }
+
+    first = simulate(() => run_command(command))
+    second = run_command(command)
+    expect second == CommandResult {} or second == began("messages")
+    if first.exit_code == 0 {
+      expect first == began("messages") and second == CommandResult {}
+    }
+
+    expect records_in("messages") == ["1:11+10 PAY a n=2"]
+    expect records_in("scraps") == ["1:21+5 oops"]
+  })
+}
+
+type Taking = renamed | replaced | removed | emptied
+
+// Takes an output file, and adds what it has to the archive. One that's renamed is only read later.
+type Archive { paths: List<(Text, Text)> = [] }
+
+fn Archive.take_file(edit self, name: Str, how: Taking) {
+  contents = read_file_bytes("out/{name}.jsonl") else return
+  copy_name = "{name}.{@paths.size}"
+  @paths.push((name, copy_name))
+  if how is :renamed | :replaced {
+    rename("out/{name}.jsonl", "./{copy_name}")
+  } else {
+    write_file(copy_name, contents)
+  }
+
+  match how {
+    :renamed => {}
+    :replaced => write_file("out/{name}.jsonl", "")
+    :removed => remove_file("out/{name}.jsonl")
+    :emptied => overwrite("out/{name}.jsonl", "")
+  }
+}
+
+// Returns the lines of all the files that have had this name, oldest first.
+fn Archive.lines(self, name: Str) -> Text {
+  taken = @paths.filter(((own, _)) => own == name).map(((_, path)) => read_file(path) else "")
+  taken.join("") + (read_file("out/{name}.jsonl") else "")
+}
+
+fn Archive.expect_output_of_one_run(self) {
+  expect run_command("--once --shapes shapes --out whole logs log") == CommandResult {}
+  for name in ["messages", "scraps"] { expect @lines(name) == read_file("whole/{name}.jsonl") }
+}
+
+type Errand = write | take_messages(Taking) | take_scraps(Taking) | start | stop | cut_power
+type Errands = List<Errand> where it.size <= 14
+
+test "however the output is archived, it adds up to one run's, and each file is announced once" (
+  errands: Errands,
+) with scenarios {
+  set_time_limit(120s)
+  with_log("PAY a n=1\noops\n", () => {
+    var archive = Archive {}, taken = List<Text>(), runs = [start_command(follow)].list()
+    for step, errand in errands + [:start] {
+      wait(2s)
+      is_running = runs[runs.size - 1].exit_code() is none
+      match errand {
+        :write => append("logs/log", "PAY a n=5\noops\nPAY b{step} ".repeat(step % 2 + 1))
+        :take_messages(how) | :take_scraps(how) => {
+          name = if errand is :take_messages(_) { "messages" } else { "scraps" }
+          if not texts_in(name).is_empty() { taken.push(began(name).stderr.trim()) }
+          archive.take_file(name, how)
+        }
+        :start | :stop => {
+          if is_running { runs[runs.size - 1].signal(:kill) }
+          wait(1s)
+          if errand is :start { runs.push(start_command(follow)) }
+        }
+        :cut_power => {
+          main_host().run_function(() => io.sync_tree(".") catch e { panic("{e}") })
+          power_loss()
+        }
+      }
+    }
+
+    wait(2s)
+    said = runs.map(run => run.stderr()).join("")
+    expect said.lines().map(line => copy line).sorted() == taken.sorted()
+    archive.expect_output_of_one_run()
+  })
+}
+
+test "a power cut doesn't make it forget what was in a file that's then taken" with scenarios {
+  with_log("PAY a n=1\noops\n", () => {
+    expect run_command(command) == CommandResult {}
+    power_loss()
+    var archive = Archive {}
+    archive.take_file("messages", each(Taking.all))
+    expect run_command(command) == began("messages")
+    power_loss()
+    expect run_command(command) == CommandResult {}
+    archive.expect_output_of_one_run()
+  })
+}

@@ -13,6 +13,9 @@ pub fn Batch.by_file(self) -> List<(Str, Str)> {
   [("messages.jsonl", @messages), ("scraps.jsonl", @scraps), ("files.jsonl", @files)]
 }
 
+// files.jsonl has to stay, since the records of every other file use its numbers.
+pub fn may_be_archived(name: Str) -> Bool { name is "messages.jsonl" | "scraps.jsonl" }
+
 // Some bytes of one log file. Files are numbered from 1, in the order that they were read.
 pub data Source { file: Size, offset: Size, length: Size }
 
