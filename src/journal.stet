@@ -2,9 +2,13 @@
 //
 // A checkpoint has the state and the lines that are about to be added. It's saved before they are,
 // so the next run can finish adding them, and a line that a reader has seen never changes.
+//
+// An output file may be taken away to an archive at any time. So while it's being added to, it has
+// a second name here, a hard link, by which the next run can see how much of the addition it got.
 import bytes { Bytes }
 import crc
 import error
+import file_details
 import io
 import json
 import ./follower { State }
@@ -59,8 +63,10 @@ pub type Journal {
 pub fn is_output_name(name: Str) -> Bool {
   name == checkpoint_name
     or name == receipt_name
-    or Batch {}.by_file().any(((own, _)) => own == name)
+    or Batch {}.by_file().any(((own, _)) => own == name or link_name(own) == name)
 }
+
+fn link_name(name: Str) -> Text { ".{name}.writing" }
 
 // Takes over a folder. The system releases its lock however this process ends.
 pub fn Journal.open(path: Path) -> Journal {
@@ -81,6 +87,7 @@ pub fn Journal.recover(edit self) -> State? {
   saved = @folder.read(checkpoint_name) catch io.Error { reason: :missing, .. } {
     @check_unused()
     @folder.remove(receipt_name)
+    for (name, _) in Batch {}.by_file() { @folder.remove(link_name(name)) }
     return none
   }
 
@@ -136,9 +143,13 @@ fn Journal.apply_all(edit self, edit checkpoint: Checkpoint) {
 fn Journal.apply(edit self, edit checkpoint: Checkpoint, index: Size) {
   name = copy checkpoint.additions[index].name
   var file = @folder.open_appender(name)
-  if may_be_archived(name) and file.size == 0 and checkpoint.additions[index].at > 0 {
-    make_durable(file.file)  // If it was emptied in place, a power cut could bring its lines back.
-    @begin_anew(edit checkpoint, index)
+  if may_be_archived(name) and file.size == 0 {
+    delivered = @delivered_earlier(checkpoint.additions[index])
+    if checkpoint.additions[index].at + delivered > 0 {
+      // If it was emptied in place, a power cut could bring its lines back.
+      make_durable(file.file)
+      @begin_anew(edit checkpoint, index, delivered)
+    }
   }
 
   edit addition = checkpoint.additions[index]
@@ -146,18 +157,82 @@ fn Journal.apply(edit self, edit checkpoint: Checkpoint, index: Size) {
     fail error.other("something else has changed {file.file.name}")
   }
 
+  // One that an earlier run left is only needed if that run wrote something here.
+  if file.size == addition.at { @unlink(name) }
+  if not addition.text.is_empty() { @link(name) }
   file.cut_to(addition.at)
   file.add(addition.text)
   file.sync()
   addition.settle()
   @sizes[name] = addition.at
   @save_receipt(checkpoint.additions)
+  @unlink(name)
 }
 
-// Moves an addition to the start of a new file.
-fn Journal.begin_anew(edit self, edit checkpoint: Checkpoint, index: Size) {
+// On a disk that has no hard links, an empty file shows at least that the write has begun.
+fn Journal.link(self, name: Str) {
+  file_details.make_hard_link_in(@folder, name, link_name(name)) catch e {
+    match e.reason {
+      :exists => {}
+      :unsupported | :denied => @folder.save(link_name(name), "")
+      else => fail e
+    }
+  }
+
+  @folder.sync()
+}
+
+fn Journal.unlink(self, name: Str) { @folder.remove(link_name(name), durable: false) }
+
+// Returns how much of an addition an earlier run got into a file that has been taken since.
+fn Journal.delivered_earlier(self, addition: Addition) -> Size {
+  if addition.text.is_empty() { return 0 }
+  taken = @folder.open(link_name(addition.name)) catch io.Error { reason: :missing, .. } {
+    return 0
+  }
+
+  if taken.size() < addition.at {
+    path = @folder.name_of(addition.name)
+    fail error.other(
+      "can't tell what {path} had of the last batch. Put it back, or remove {taken.name} to have that batch written again"
+    )
+  }
+
+  addition.delivered_to(taken)
+}
+
+// Returns the size of its whole records in the file, once they're safe there.
+fn Addition.delivered_to(self, file: io.File) -> Size {
+  make_durable(file)
+  var found = List<u8>()
+  file.read_with(at: @at, max_bytes: @text.size, piece => found.extend(piece))
+  whole_lines_in_common(@text, found)
+}
+
+// Returns the size of the lines that both begin with.
+fn whole_lines_in_common(text: [u8], found: [u8]) -> Size {
+  // What's left begins with a whole line.
+  claim result <= text.size and (result == 0 or text[result - 1] == '\n')
+
+  // No line is left out unless it was found, and the next one wasn't.
+  claim result <= found.size and found[..result] == text[..result]
+  claim every end in result + 1..=min(text.size, found.size) {
+    text[end - 1] != '\n' or found[..end] != text[..end]
+  }
+
+  var size = 0
+  for at in 0..min(text.size, found.size) {
+    if text[at] != found[at] { break }
+    if text[at] == '\n' { size = at + 1 }
+  }
+
+  size
+}
+
+// Moves what's left of an addition to the start of a new file.
+fn Journal.begin_anew(edit self, edit checkpoint: Checkpoint, index: Size, delivered: Size) {
   edit addition = checkpoint.additions[index]
-  addition.at = 0
+  (addition.at, addition.text) = (0, copy addition.text[delivered..])
 
   // The old file's size could be where the addition now ends, and so pass for its receipt.
   if not addition.text.is_empty() { @save_receipt(checkpoint.additions) }

@@ -456,7 +456,8 @@ test "the log can't be the follower's own output" with scenarios {
 
 test "a log that has the name of any file in the output is left alone" with scenarios {
   with_log("", () => {
-    name = each("messages.jsonl", "files.jsonl", "checkpoint", "checkpoint.done")
+    name =
+      each("messages.jsonl", "files.jsonl", "checkpoint", "checkpoint.done", ".files.jsonl.writing")
     write_file("logs/{name}", "PAY a n=1\n")
     outcome = run_command("--once --shapes shapes --out logs logs {name}")
     expect read_file("logs/{name}") == "PAY a n=1\n"
@@ -585,7 +586,7 @@ test "a rotation in the middle of any step loses and repeats nothing" with scena
   set_time_limit(120s)
   with_log("PAY a n=2\n", () => {
     write_file("logs/log.1", "PAY a n=1\n")
-    operation = each(1..=500)
+    operation = each(1..=650)
     (outcome, rotated) = sim.pause_at_file_operation(
       operation,
       1m,
@@ -597,7 +598,7 @@ test "a rotation in the middle of any step loses and repeats nothing" with scena
       },
     )
 
-    if operation == 500 { expect rotated is none }  // So no operation was left out.
+    if operation == 650 { expect rotated is none }  // So no operation was left out.
     if rotated is none { return }
     expect outcome == CommandResult {} and run_command(command) == CommandResult {}
     expect records_in("messages") == ["1:0+10 PAY a n=1", "2:0+10 PAY a n=2", "3:0+10 PAY a n=3"]
@@ -1122,13 +1123,26 @@ test "whatever fails, a folder that an earlier release left stuck opens, and los
   })
 }
 
+// The scenarios' own helpers know a file by only one of its names.
+fn read_by_name(path: Path) -> List<u8>? {
+  main_host().run_function(() => {
+    some(io.read(path)) catch e {
+      if e.reason is :missing { none } else { panic("{e}") }
+    }
+  })
+}
+
+fn unlink(path: Path) {
+  main_host().run_function(() => io.remove(path) catch e { panic("{e}") })
+}
+
 type Taking = renamed | replaced | removed | emptied
 
 // Takes an output file, and adds what it has to the archive. One that's renamed is only read later.
 type Archive { paths: List<(Text, Text)> = [] }
 
 fn Archive.take_file(edit self, name: Str, how: Taking) {
-  contents = read_file_bytes("out/{name}.jsonl") else return
+  contents = read_by_name("out/{name}.jsonl") else return
   copy_name = "{name}.{@paths.size}"
   @paths.push((name, copy_name))
   if how is :renamed | :replaced {
@@ -1140,7 +1154,7 @@ fn Archive.take_file(edit self, name: Str, how: Taking) {
   match how {
     :renamed => {}
     :replaced => write_file("out/{name}.jsonl", "")
-    :removed => remove_file("out/{name}.jsonl")
+    :removed => unlink("out/{name}.jsonl")
     :emptied => overwrite("out/{name}.jsonl", "")
   }
 }
@@ -1203,6 +1217,149 @@ test "a power cut doesn't make it forget what was in a file that's then taken" w
     expect run_command(command) == began("messages")
     power_loss()
     expect run_command(command) == CommandResult {}
+    archive.expect_output_of_one_run()
+  })
+}
+
+// If the follower's sync of the log failed, the disk would lose these bytes for good.
+fn add_to_log(text: Str) {
+  append("logs/log", text)
+  main_host().run_function(() => io.sync("logs/log") catch e { panic("{e}") })
+}
+
+// Its batch has records for both files, and they have lines already or else are new.
+fn with_batch_to_write(scene: fn()) {
+  with_log("PAY a n=1\noops\n", () => {
+    if each(false, true) { expect run_command(command) == CommandResult {} }
+    add_to_log("PAY a n=2\nagain\nPAY a n=3\n")
+    scene()
+  })
+}
+
+// A file that was taken after a crash may end in part of a record.
+fn Archive.drop_torn_ends(self) {
+  for (_, path) in @paths {
+    contents = read_file_bytes(path) else []
+    remove_file(path)
+    write_file(path, contents[..contents.find_last('\n').map(at => at + 1) else 0])
+  }
+}
+
+test "whatever stops a write, taking the files afterwards loses and repeats nothing"
+    with scenarios {
+  set_time_limit(120s)
+  with_batch_to_write(() => {
+    _ = simulate(() => run_command(command))
+    var archive = Archive {}
+    how = each(Taking.replaced, Taking.removed)
+    for name in ["messages", "scraps"] { archive.take_file(name, how) }
+
+    expect run_command(command).exit_code == 0
+    expect run_command(command) == CommandResult {}
+    archive.drop_torn_ends()
+    archive.expect_output_of_one_run()
+    expect output_names()
+      == ["checkpoint", "checkpoint.done", "files.jsonl", "messages.jsonl", "scraps.jsonl"]
+  })
+}
+
+// A save that was cut short may leave a draft, which isn't listed.
+fn output_names() -> List<Text> {
+  main_host()
+    .run_function(() => io.list_names("out") catch e { panic("{e}") })
+    .filter(name => not name.ends_with("~"))
+}
+
+test "whatever fails while a new file is begun, nothing is lost or repeated" with scenarios {
+  set_time_limit(120s)
+  with_log("PAY a n=11\n", () => {
+    process = start_command(follow)
+    wait(2s)
+    var archive = Archive {}
+    archive.take_file("messages", :renamed)
+    add_to_log("PAY a n=2\n")  // Its record is as long as the old file.
+    simulate(() => wait(2s))
+
+    if process.exit_code() is none { process.signal(:kill) }
+    wait(1s)
+    if each(false, true) { archive.take_file("messages", :renamed) }
+    expect run_command(command).exit_code == 0
+    archive.drop_torn_ends()
+    archive.expect_output_of_one_run()
+  })
+}
+
+// Leaves the folder as a kill would, when it has written so many bytes of the records of 2 and 3.
+fn with_write_cut_short(written: Size, scene: fn()) {
+  with_log("PAY a n=1\n", () => {
+    expect run_command(command) == CommandResult {}
+    size = (read_file("out/messages.jsonl") else "").size
+    receipt = read_file("out/checkpoint.done") else ""
+    append("logs/log", "PAY a n=2\nPAY a n=3\n")
+    expect run_command(command) == CommandResult {}
+
+    write_file("out/checkpoint.done", receipt)
+    overwrite("out/messages.jsonl", (read_file("out/messages.jsonl") else "")[..size + written])
+    main_host().run_function(() => {
+      file_details.make_hard_link("out/messages.jsonl", "out/.messages.jsonl.writing") catch e {
+        panic("{e}")
+      }
+    })
+
+    scene()
+  })
+}
+
+test "a new file begins with the first record that the old one doesn't have whole" with scenarios {
+  written = each(0, 1, 83, 84, 85, 167, 168)  // Each record has 84 bytes.
+  with_write_cut_short(written, () => {
+    before = read_file("out/messages.jsonl")
+    rename("out/messages.jsonl", "archived")
+    expect run_command(command) == began("messages")
+    expect texts_in("messages").join("") == "PAY a n=2\nPAY a n=3\n"[written / 84 * 10..]
+    expect read_file("archived") == before
+  })
+}
+
+test "it's refused if it can't be known what the old file got, until the owner says"
+    with scenarios {
+  with_write_cut_short(84, () => {
+    before = read_file("out/messages.jsonl") else ""
+    overwrite("out/messages.jsonl", "")
+    outcome = run_command(command)
+    expect outcome.exit_code == 1 and outcome.stderr.contains("remove out/.messages.jsonl.writing")
+
+    if each(false, true) {
+      write_file("out/messages.jsonl", before)
+      expect run_command(command) == CommandResult {}
+      expect texts_in("messages") == ["PAY a n=1\n", "PAY a n=2\n", "PAY a n=3\n"]
+    } else {
+      unlink("out/.messages.jsonl.writing")
+      expect run_command(command) == began("messages")
+      expect texts_in("messages") == ["PAY a n=2\n", "PAY a n=3\n"]
+    }
+  })
+}
+
+test "without hard links, a file that's taken after a crash may be refused, but repeats nothing"
+    with scenarios {
+  set_time_limit(120s)
+  with_log("PAY a n=1\n", () => {
+    main_host().edit_disk((edit disk) => disk.supports_links = false)
+    expect run_command(command) == CommandResult {}
+    add_to_log("PAY a n=2\n")
+    _ = simulate(() => run_command(command))
+    was_writing = output_names().has(".messages.jsonl.writing")
+    var archive = Archive {}
+    archive.take_file("messages", :renamed)
+
+    outcome = run_command(command)
+    if outcome != began("messages") {
+      expect was_writing and outcome.exit_code == 1 and outcome.stderr.contains("Put it back")
+      rename("messages.0", "out/messages.jsonl")
+      expect run_command(command) == CommandResult {}
+    }
+
     archive.expect_output_of_one_run()
   })
 }
