@@ -138,48 +138,90 @@ fn Journal.apply_all(edit self, edit checkpoint: Checkpoint) {
   }
 }
 
-// Whatever an earlier run wrote of this addition is written again, even if it looks right: after a
-// failed sync, bytes read back that aren't on the disk.
 fn Journal.apply(edit self, edit checkpoint: Checkpoint, index: Size) {
   name = copy checkpoint.additions[index].name
-  var file = @folder.open_appender(name)
-  if may_be_archived(name) and file.size == 0 {
-    delivered = @delivered_earlier(checkpoint.additions[index])
-    if checkpoint.additions[index].at + delivered > 0 {
-      // If it was emptied in place, a power cut could bring its lines back.
-      make_durable(file.file)
-      @begin_anew(edit checkpoint, index, delivered)
+  var known_delivered: Size? = none
+  loop {
+    var file = @folder.open_appender(name)
+    if may_be_archived(name) and checkpoint.additions[index].finds_emptied(file) {
+      delivered = known_delivered else @delivered_earlier(checkpoint.additions[index])
+      if checkpoint.additions[index].at + delivered > 0 {
+        // If it was emptied in place, a power cut could bring its lines back.
+        make_durable(file.file)
+        @begin_anew(edit checkpoint, index, delivered)
+      }
     }
-  }
 
-  edit addition = checkpoint.additions[index]
+    edit addition = checkpoint.additions[index]
+    if @write(addition, edit file) is :interrupted(delivered) {
+      if delivered == 0 { @unlink(name) }
+      known_delivered = delivered
+      continue
+    }
+
+    addition.settle()
+    @sizes[name] = addition.at
+    @save_receipt(checkpoint.additions)
+    @unlink(name)
+    return
+  }
+}
+
+// If the file was emptied just before the write, the text has landed at its start.
+fn Addition.finds_emptied(self, file: io.Appender) -> Bool {
+  file.size == 0 or (@at > 0 and file.size == @text.size and file.file.read_all() == @text.bytes)
+}
+
+// A write is interrupted if the file is taken or changed meanwhile.
+type Write = synced | interrupted(delivered: Size)
+
+// Whatever an earlier run wrote of this addition is written again, even if it looks right: after a
+// failed sync, bytes read back that aren't on the disk.
+fn Journal.write(self, addition: Addition, edit file: io.Appender) -> Write {
   if not (addition.at <= file.size <= addition.end()) {
     fail error.other("something else has changed {file.file.name}")
   }
 
   // One that an earlier run left is only needed if that run wrote something here.
-  if file.size == addition.at { @unlink(name) }
-  if not addition.text.is_empty() { @link(name) }
-  file.cut_to(addition.at)
-  file.add(addition.text)
-  file.sync()
-  addition.settle()
-  @sizes[name] = addition.at
-  @save_receipt(checkpoint.additions)
-  @unlink(name)
+  if file.size == addition.at { @unlink(addition.name) }
+  var is_added = false
+  {
+    if not addition.text.is_empty() { @link(addition.name, file.file) }
+    file.cut_to(addition.at)
+    file.add(addition.text)
+    is_added = true
+    file.sync()
+  } catch io.Error { reason: :changed, .. } {
+    if is_added {
+      make_durable(file.file)
+      return :interrupted(addition.text.size)
+    }
+
+    // If it was copied and then removed, the text may have come too late for the copy.
+    is_removed = file_details.metadata_of(file.file).links
+      == Int(@is_name_of(link_name(addition.name), file.file))
+    return :interrupted(if is_removed { 0 } else { addition.delivered_to(file.file) })
+  }
+
+  :synced
 }
 
 // On a disk that has no hard links, an empty file shows at least that the write has begun.
-fn Journal.link(self, name: Str) {
+fn Journal.link(self, name: Str, file: io.File) {
   file_details.make_hard_link_in(@folder, name, link_name(name)) catch e {
     match e.reason {
-      :exists => {}
+      :exists | :missing => {}
       :unsupported | :denied => @folder.save(link_name(name), "")
       else => fail e
     }
   }
 
   @folder.sync()
+  if not @is_name_of(name, file) { fail file.error(:changed) }
+}
+
+fn Journal.is_name_of(self, name: Str, file: io.File) -> Bool {
+  @folder.stat(name) is some(stat) and stat.is_same_file(file.stat())
 }
 
 fn Journal.unlink(self, name: Str) { @folder.remove(link_name(name), durable: false) }

@@ -1363,3 +1363,51 @@ test "without hard links, a file that's taken after a crash may be refused, but 
     archive.expect_output_of_one_run()
   })
 }
+
+// Takes out of the archive what the newest file has too.
+fn Archive.drop_repeats(self, name: Str) {
+  newest = read_file("out/{name}.jsonl") else ""
+  for (_, path) in @paths.filter(((own, _)) => own == name) {
+    contents = read_file(path) else ""
+    write_file(path, contents.trim_suffix(newest))
+  }
+}
+
+test "taking the files in the middle of any step loses nothing, and a rename repeats nothing"
+    with scenarios {
+  set_time_limit(120s)
+  with_batch_to_write(() => {
+    how = each(Taking.all)
+    operation = each(1..=400)
+    (outcome, taken) = sim.pause_at_file_operation(
+      operation,
+      1m,
+      () => run_command(command),
+      _ => {
+        var archive = Archive {}, being_written = List<Text>()
+        for name in ["messages", "scraps"] {
+          if read_by_name("out/.{name}.jsonl.writing") is not none { being_written.push(name) }
+          archive.take_file(name, how)
+        }
+
+        (archive, being_written)
+      },
+    )
+
+    if operation == 400 { expect taken is none }  // So no operation was left out.
+    (archive, being_written) = taken else return
+    next = run_command(command)
+    expect outcome.exit_code == 0 and next.exit_code == 0
+
+    // The follower can't tell a copy that was made just after its write from one just before.
+    if how is :removed | :emptied {
+      for name in being_written { archive.drop_repeats(name) }
+    }
+
+    archive.expect_output_of_one_run()
+    for (name, path) in archive.paths {
+      had_lines = read_file(path) != ""
+      expect (outcome.stderr + next.stderr).count(began(name).stderr) == Int(had_lines)
+    }
+  })
+}
