@@ -178,7 +178,7 @@ type Write = synced | interrupted(delivered: Size)
 // Whatever an earlier run wrote of this addition is written again, even if it looks right: after a
 // failed sync, bytes read back that aren't on the disk.
 fn Journal.write(self, addition: Addition, edit file: io.Appender) -> Write {
-  if not (addition.at <= file.size <= addition.end()) {
+  if not @is_own(addition, file) {
     fail error.other("something else has changed {file.file.name}")
   }
 
@@ -204,6 +204,21 @@ fn Journal.write(self, addition: Addition, edit file: io.Appender) -> Write {
   }
 
   :synced
+}
+
+// Says whether the file has all that came before the addition, and then at most an attempt at it.
+fn Journal.is_own(self, addition: Addition, file: io.Appender) -> Bool {
+  if not (addition.at <= file.size <= addition.end()) { return false }
+
+  // After a power cut, a write that had begun may have left any bytes.
+  if file.size == addition.at or @folder.exists(link_name(addition.name)) { return true }
+
+  // An earlier release made no link, and a power cut most often leaves zeros.
+  for at, byte in addition.found_in(file.file) {
+    if byte != addition.text[at] and byte != 0 { return false }
+  }
+
+  true
 }
 
 // On a disk that has no hard links, an empty file shows at least that the write has begun.
@@ -246,9 +261,14 @@ fn Journal.delivered_earlier(self, addition: Addition) -> Size {
 // Returns the size of its whole records in the file, once they're safe there.
 fn Addition.delivered_to(self, file: io.File) -> Size {
   make_durable(file)
+  whole_lines_in_common(@text, @found_in(file))
+}
+
+// Returns what the file has where the text belongs.
+fn Addition.found_in(self, file: io.File) -> List<u8> {
   var found = List<u8>()
   file.read_with(at: @at, max_bytes: @text.size, piece => found.extend(piece))
-  whole_lines_in_common(@text, found)
+  found
 }
 
 // Returns the size of the lines that both begin with.

@@ -1411,3 +1411,54 @@ test "taking the files in the middle of any step loses nothing, and a rename rep
     }
   })
 }
+
+test "a few bytes that something else adds in the middle of any step aren't written over"
+    with scenarios {
+  set_time_limit(120s)
+  with_log("PAY a n=1\n", () => {
+    expect run_command(command) == CommandResult {}
+    add_to_log("PAY a n=2\n")
+    operation = each(1..=300)
+    (outcome, changed) = sim.pause_at_file_operation(
+      operation,
+      1m,
+      () => run_command(command),
+      _ => append("out/messages.jsonl", "mine\n"),
+    )
+
+    if operation == 300 { expect changed is none }  // So no operation was left out.
+    if changed is none { return }
+    before = read_by_name("out/messages.jsonl") else []
+    expect before.contains("mine\n")
+    expect outcome == CommandResult {} or outcome == refused("messages")
+    expect run_command(command) == refused("messages")
+    expect read_by_name("out/messages.jsonl") == before
+  })
+}
+
+test "a running follower refuses a file that has been added to or cut short" with scenarios {
+  with_log("PAY a n=1\n", () => {
+    process = start_command(follow)
+    wait(2s)
+    whole = read_file("out/messages.jsonl") else ""
+    changed = each("{whole}mine\n", copy whole[..17])
+    overwrite("out/messages.jsonl", changed)
+    append("logs/log", "PAY a n=2\n")
+    expect process.wait_for_exit(5s) == 1 and process.stderr() == refused("messages").stderr
+    expect run_command(command) == refused("messages")
+    expect read_file("out/messages.jsonl") == changed
+
+    overwrite("out/messages.jsonl", whole)
+    expect run_command(command) == CommandResult {}
+    expect texts_in("messages") == ["PAY a n=1\n", "PAY a n=2\n"]
+  })
+}
+
+test "a write that an earlier release left torn is made again" with scenarios {
+  with_write_cut_short(20, () => {
+    unlink("out/.messages.jsonl.writing")
+    if each(false, true) { append("out/messages.jsonl", "\0\0\0") }  // as after a power cut
+    expect run_command(command) == CommandResult {}
+    expect texts_in("messages") == ["PAY a n=1\n", "PAY a n=2\n", "PAY a n=3\n"]
+  })
+}
