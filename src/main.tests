@@ -1462,3 +1462,26 @@ test "a write that an earlier release left torn is made again" with scenarios {
     expect texts_in("messages") == ["PAY a n=1\n", "PAY a n=2\n", "PAY a n=3\n"]
   })
 }
+
+test "whatever fails, what's left in a folder without a checkpoint stands for no write"
+    with scenarios {
+  set_time_limit(120s)
+  with_write_cut_short(168, () => {
+    write_file("out/checkpoint.done", "[251, 0, 33]\n")
+    for name in ["checkpoint", "messages.jsonl", "files.jsonl"] { unlink("out/{name}") }
+    main_host().run_function(() => io.sync_tree(".") catch e { panic("{e}") })
+    _ = simulate(() => run_command(command))
+    expect run_command(command) == CommandResult {}
+    expect texts_in("messages") == ["PAY a n=1\n", "PAY a n=2\n", "PAY a n=3\n"]
+  })
+}
+
+test "a power cut that undoes the emptying of a file doesn't leave it stuck" with scenarios {
+  set_time_limit(120s)
+  with_log("PAY a n=1\n", () => {
+    expect run_command(command) == CommandResult {}
+    overwrite("out/messages.jsonl", "")
+    _ = simulate(() => run_command(command))
+    expect run_command(command).exit_code == 0
+  })
+}
