@@ -29,7 +29,8 @@ will report 11 separately. Question 6 is new, and is about archiving.
    taken on a disk that has no hard links. Going on would lose or repeat records, so rule 6 wins,
    and it's refused until the file is put back or the owner asks for the batch again. If it was the
    file's first batch, or an earlier release was writing it, nothing shows that the write had begun.
-   So it goes on, and **that batch can be in both files.**
+   So it goes on, and **that batch can be in both files.** Nor can it know what a copy has, so
+   **a file that's copied from under a running follower needs `flock`,** as README.md shows.
 7. **How soon should it start again if it gave up and a writer is dead?** A dead writer can't be
    told from a paused one until the window has passed, and starting sooner would break rule 3. So it
    starts again in hindsight, from where the live writers had finished. Those lines come out late.
@@ -169,6 +170,8 @@ will report 11 separately. Question 6 is new, and is about archiving.
 - After a stop in the middle of a write, the last batch of output is cut off and written again, the
   same as before. Bytes that something else added since can pass for part of it, if they don't reach
   past its end.
+- A file that has been taken isn't mended, so one that was taken after such a stop may end in part of
+  a batch.
 - A new file is announced once the checkpoint has it, so a stop just then can leave that unsaid.
 - A checkpoint from before they had checksums still opens, and damage to it may go unnoticed.
 - The log can't have the name of a file that the follower writes, if it's in the output folder.

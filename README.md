@@ -93,6 +93,33 @@ which is refused if it's damaged.
 | `late` | turned up in a rotated file after the follower had gone past it |
 | `off_mark` | begin a marked message, and a header broke in where it has no mark |
 
+### Archiving the output
+
+Take messages.jsonl or scraps.jsonl away whenever you like, whether the follower is running or not:
+
+    cd tmp/untangled
+    for name in messages scraps; do
+      flock $name.jsonl mv $name.jsonl /archive/$name-$(date +%Y%m%dT%H%M%S).jsonl
+    done
+
+If either has had lines and is now missing or empty, the follower begins a new one with the next
+record, and says `untangle: began a new messages.jsonl` on standard error. It notices at its next
+start, or at its next record for that file. Open messages go on, and sources keep their numbers and
+offsets. Leave files.jsonl and the checkpoint where they are. It exits with 1 if files.jsonl has
+lost its lines, or if an output file has been added to, or cut short but not emptied.
+
+- **`flock` waits for the batch that's being written,** and holds back the next. A rename on the
+  same disk loses and repeats nothing without it, though that batch may still land in the renamed
+  file just afterwards. **Use it if the file is copied,** as it is by a move to another disk.
+  Otherwise records that come between the copy and the removal are lost, and a batch can be in both.
+- **After a kill or a power cut in the middle of a write,** the file that's taken may end in part of
+  a batch. The new one begins with the first record that's missing or torn there. To know which,
+  the follower has a hard link to the file, such as `.messages.jsonl.writing`, until that write is
+  finished. So until it's started again, gzip refuses the file, and removing it frees no space.
+- If that file is emptied in place, or the disk has no hard links, it can't know. It then exits with
+  1 until you put the file back, or remove the link to have the whole batch written again. If that
+  was the file's first batch, or an earlier release was writing it, it's written again unasked.
+
 ## Missing files
 
 A file is missing if a number is skipped between one file that's read and the next, or if a
@@ -369,6 +396,9 @@ Proved, for the calls that return:
 - **Waiting for a newline.** A text that waits gains nothing but one spare newline, which came after
   it and within the window. Which newlines are spare, and who gets each, is only tested.
 - A commit adds no output until its checkpoint has been saved.
+- **A batch that's split by archiving.** Given the bytes that were found in the old file, the batch
+  is split between two records, just before the first that isn't whole there. Finding those bytes,
+  and writing the rest to the new file, is only tested.
 
 Checked on every call:
 - **Shapes.** Each message is checked against the shape that it names, and is a `stray` if it fails.
@@ -416,6 +446,10 @@ Only tested:
 - Rotation, restarts, kills, power cuts and failing disks, on a simulated machine, and also while a
   second reading is under way. test/live.py tries rotations and kills with real writers, and
   compares the output with that of a single run.
+- That the archived files and the new ones add up to the output of a single run, and that each is
+  announced once. Files are taken before each file operation of a run, and after kills, power cuts
+  and failing disks, on a simulated machine. test/archive.py takes them from a real follower.
+- That an output file that something else has added to or cut short is refused, and left as it is.
 - Which file is which, when files are compressed, come back, begin alike or can't be seen for a run.
 - Which files are missing, in generated folders, and that each is reported once.
 - That a long line doesn't hold it up, in the cases of [test/long_lines.py](test/long_lines.py).
