@@ -138,9 +138,10 @@ fn Journal.apply_all(edit self, edit checkpoint: Checkpoint) {
   }
 }
 
+// Gets one addition into its file, or into a new one each time that the file is taken.
 fn Journal.apply(edit self, edit checkpoint: Checkpoint, index: Size) {
   name = copy checkpoint.additions[index].name
-  var known_delivered: Size? = none
+  var known_delivered: Size? = none  // by this run's latest interrupted write
   loop {
     var file = @folder.open_appender(name)
     if may_be_archived(name) and checkpoint.additions[index].finds_emptied(file) {
