@@ -374,49 +374,57 @@ of a marked shape whose `{text}` never reaches its first mark.
 
 ## What's proved, and what's tested
 
-Proved, for the calls that return:
-- **Each byte once.** Each byte that's fed to the matcher is either still held or in exactly one
-  record, unchanged and at its own offset, even across a change of shapes or a gap. Finishing
+The proofs are mostly about the *matcher*, which is given the log's bytes and returns messages and
+scraps. **It isn't proved that a message is one that a writer wrote,** or that all that was logged is
+given to the matcher just once. [REVIEWS.md](REVIEWS.md) has cases where each fails.
+
+Below, the *second pass* is the one that goes over a stretch of the log again, without the beginnings
+that are [taken for dead](#when-a-writer-dies).
+
+Proved, unless the program stops or hangs:
+- **Each byte once.** Each byte that's given to the matcher is either still held or in exactly one
+  record, unchanged and at its own offset, even across a change of shapes or a gap. `--finish`
   leaves none held. Late bytes are cut into lines in the same way.
 - **Offsets.** The sources beside a record lead to its bytes in order, and none runs into the next
-  file, given the offsets at which the files begin.
+  file, given the offsets at which the files begin. For `late` scraps, that's only tested.
 - **Split reads.** Two reads give the same records, and leave the same state, as one read of both.
   A saved state reads back equal to what it was.
-- **Caution.** Dropping the readings that are behind keeps all the best. Merging or collapsing
-  readings leaves one that finds no more than each best one did, bundling makes up no finding, and
-  what's let out is in every reading. These are proofs of the steps, and not of their order. "Best"
-  is by what each reading has been charged so far. What it's charged for, and when, is only tested.
-- **Dead and forgotten writers.** The second reading lets out only messages, and no torn one with a
-  later fragment that fits a beginning taken for dead within a window of it. After giving up, the
-  first reading lets out none with a later fragment that fits a beginning which the census still has
-  open from before, unless the log is being cut inside fields. The only other messages of its own
-  that it drops are those whose bytes are no longer held. What's then dropped because of `--finish`,
-  other settings or a gap is only tested. A newline that a marked text waited for is added later,
-  and isn't covered.
-- **Waiting for a newline.** A text that waits gains nothing but one spare newline, which came after
-  it and within the window. Which newlines are spare, and who gets each, is only tested.
-- A commit adds no output until its checkpoint has been saved.
-- **A batch that's split by archiving.** Given the bytes that were found in the old file, the batch
-  is split between two records, just before the first that isn't whole there. Finding those bytes,
-  and writing the rest to the new file, is only tested.
+- **Caution.** When readings are weeded out after a fragment, all the best are kept. When they're
+  merged, the reading that stands for a best one has no message which that one lacked. A pass only
+  offers a message that all its remaining readings have. These steps are proved one by one. Their
+  order, how readings are scored, and which are dropped when a window runs out are only tested.
+- **Dead writers.** The second pass lets out only messages. It lets out no torn one if a fragment
+  after its first also fits a dead beginning within a window of it.
+- **After a `too_tangled` stretch,** the first pass lets out no torn message if a fragment after its
+  first also fits a beginning that's still counted as open from before. That doesn't apply while the
+  log is being cut inside fields. This check holds back no other message that has yet to come out.
+- **Waiting for a newline.** A marked text that waits gains nothing but one spare newline, which came
+  after it and within the window. The two rules above don't cover that newline. Which newlines are
+  spare, and who gets each, is only tested.
+- **Checkpoint first.** No batch of output is written until a checkpoint has been saved to the disk.
+  That the next run can finish the batch from it is only tested.
+- **A batch that's split by archiving.** Given the bytes that were found in the old file, the place
+  to split the batch is just before the first record that isn't whole there. Finding those bytes, and
+  writing the rest to the new file, is only tested.
 
 Checked on every call:
 - **Shapes.** Each message is checked against the shape that it names, and is a `stray` if it fails.
   It's proved that no message skips the check, and that one which passes has the shape's fields in
   order, the declared length, and the same writer and number throughout.
 - **Marks.** A message of a marked shape is checked for where its fragments meet, and is a `stray`
-  if it fails. It's proved that none skips the check, and that in one which passes, each fragment is
-  just a part of the template that begins and ends at a mark, or at one of its ends.
-- Neither reading finds a byte twice, or one that it had given up, and no byte is handed out twice.
-  Either would stop the program. That's meant to leave the other reading as the only reason why a
-  finding's bytes can be gone, which isn't itself proved.
+  if it fails. It's proved that none skips the check, and that the fragments of one which passes
+  meet only at marks.
+- **No byte is used twice.** The program stops if one pass uses a byte twice, or uses one that it had
+  given up, or if a byte is about to come out twice. A message is dropped if some of its bytes have
+  already come out. That should only happen if the other pass let them out, which isn't proved.
 
 Only tested:
 - That nothing is guessed from start to finish, since that also depends on which readings the search
-  finds. Writers that are only cut off between fields never got a wrong message, in generated trials
-  with every separator, JSON and times, and in every interleaving of three messages. Those trials
-  leave out the starts of headers that could pass for part of a field. Numbers only skip or restart
-  in the trials of two writers that stop at the same place.
+  finds. Writers that are only cut off between fields got no wrong message in generated trials with
+  every separator, JSON and times, or in any interleaving of three messages. Those trials leave out
+  the starts of headers that could pass for part of a field. Numbers only skip or restart in the
+  trials of two writers that stop at the same place. **A review did get wrong messages with such
+  cuts,** mostly where a header begins with an id or a pid, or a memo has a header in it.
 - That every printed message comes out as it was written, with the newline that the rule gives it.
   That's compared with a separate model, with up to 200 writers, deaths, short windows, restarts and
   memos that quote headers.
@@ -435,9 +443,10 @@ Only tested:
 - That anything is repaired or believed at all, since the proofs would allow nothing but scraps. The
   table has floors, and other tests expect the whole lines after a writer dies.
 - Which beginnings are taken for dead, and what counts as a sign of a cut inside a field.
-- What the proofs about dead and forgotten writers take on trust. Whether a fragment, or the end of
-  a message, fits a beginning is compared with a separate model. Other tests try whether a writer is
-  known to have gone on, and whether the log is being cut inside fields.
+- What the proofs about dead writers and `too_tangled` stretches take on trust. Whether a fragment,
+  or the end of a message, fits a beginning is compared with a separate model. Other tests try which
+  beginnings are open, where such a stretch ends, whether a writer is known to have gone on, whether
+  the log is being cut inside fields, and what's dropped after `--finish`, other settings or a gap.
 - Reading the templates, which bytes a field may hold, and that the check accepts every message that
   has a shape. Those and the matcher are compared with a separate model.
 - Reading the files, noting where each begins, and writing records as JSON.
