@@ -125,3 +125,144 @@ I saw each of these. README.md or NOTES.md names the first five.
 - An old `log-20250101.gz` beside numbered rotations is reported as missing at every rotation, and
   the messages that are open then are lost.
 - SIGTERM doesn't stop a follower while it waits for the archiver's `flock`.
+
+## 2027-01-09, a second review, at 66b1b6b
+
+I looked where the review above didn't. The code hasn't changed since, so its bugs and gaps stand.
+
+- About 150,000 short logs had random templates. Some also had missing files, `--finish` runs, and
+  changes of shapes and windows. None gave a panic.
+- In 6,500 runs, one system call was killed or failed, with and without archiving. The next run
+  always gave the right records, and left no file behind.
+- By hand I tried logs that are replaced, cut short or uncompressed again, `savelog`, links and a pipe
+  as output files, a closed or full standard error, and the named gaps that the first review left.
+- I timed untorn logs with junk, odd memos or a dead writer, and folders of many rotated files.
+
+I didn't try power cuts either. The shapes, the log and "a run" are as above.
+
+### Bugs, worst first
+
+**8. An amount loses digits in a clean log.** The shape is
+`pay {digits:4} {writer} #{seq} {digits} {word}`, which begins with a time. The whole log is one
+untorn line:
+
+    0930 gw1 #1 125000 EUR
+
+- Right: that line, or scraps. NOTES.md's question 2 says that a line that looks whole is never cut
+  up to make other messages.
+- Seen: a run gives the message `0930 gw1 #1 12 EUR`. `5000` later becomes an `unfinished` scrap.
+- So it is with `pay {seq:4}|{writer}|{digits}|{hex:8}`, where `0002|gw1|1250000|0000beef` comes out
+  with 125. With `pay PAY {writer} #{seq} via={word} cents={digits}`, `via=APPLEPAY` comes out as
+  `via=APPLE`. Those two are right if the shape ends in `{cut}`.
+- It's like bug 1, but needs no memo, and changes amounts.
+
+**9. If the log is replaced by a copy while the follower runs, every refund comes out again.** Write
+refund #1, and start the follower. Then do as rsync does: copy the log to `logs/.t`, add refund #2 to
+that, and `mv logs/.t logs/log`.
+
+- Right: each refund once. That's what comes out if the follower is down at the time, and by rule 5
+  that makes no difference. NOTES.md's 10 seconds are for a live file that begins with all of a
+  rotated one, and here there's none.
+- Seen: messages.jsonl soon has #1, #1, #2. There's no report on standard error or in files.jsonl.
+  A `sed -i` that changes nothing does the same.
+- After `cp -a logs new; mv logs old; mv new logs`, all the rotated files come out again too.
+
+**10. An old file that's uncompressed again comes out as messages.** Write refund #1, and start the
+follower. Rotate the log to `log-20270107` and gzip that, and write refund #2 to a new log. Rotate
+and gzip that as `log-20270108`, and leave an empty log. Then `gunzip logs/log-20270107.gz`, and
+write refund #3. I paused after each step, with `--grace 200ms`.
+
+- Right: the second #1 is `late`. NOTES.md says that such bytes come out again, "but never as
+  messages".
+- Seen: messages.jsonl has #1, #2, #1, #3. The only report is of a missing file, though every file
+  had been read. Numbered files and `--once` runs repeat the refund too, if the file that was being
+  read has been compressed since the last run, as logrotate's `compress` does at each rotation.
+
+**11. A sealed message swallows another, if its shape also has `{text}`.** The shape is
+`pay PAY {writer} #{seq} shop={text} cents={digits} len={length} memo={body} end={writer}#{seq}`.
+Both writers stop between fields, after their amounts:
+
+    PAY gw1 #1 shop=Cafe cents=500 PAY gw2 #1 shop=Bar cents=9 len=3 memo=tea end=gw1#1
+    len=4 memo=beer end=gw2#1
+
+- Right: gw1's payment of 500 and gw2's of 9, or scraps. Each ending names its writer, and gw1's
+  does come out right if the shape has one more field at its end, so that it isn't sealed.
+- Seen: a run gives the whole first line as one message, so by its shape gw1 paid 9 cents. gw2's
+  ending is a `stray`. It's the same with a `{cut}` before `shop=`, `cents=` and `len=`.
+- NOTES.md does exempt a header in a sealed line. But this length doesn't cover the shop, and
+  README.md recommends sealing with no word of this.
+
+**12. An ending is guessed if the other beginning was `late`.** Write a refund and run. Rename the
+log to `log.1`. Then make these writes, with a run after each. gw1 is a writer that's slow to reopen
+the log, and does so in mid-message.
+
+| To | Bytes |
+|-|-|
+| log | `REFUND gw2 #1 order=0000bbbb ` |
+| log.1 | `REFUND gw1 #2 order=0000aaaa ` |
+| log | `cents=999\n` |
+| log | `cents=5\n` |
+
+- Right: both endings fit both beginnings, so rule 3 lets neither out. README.md makes an exception
+  for a beginning in a missing file, but the follower has read this one.
+- Seen: `REFUND gw2 #1 order=0000bbbb cents=999` is a message, where gw2 wrote 5. A running follower
+  does the same, once the grace period has passed.
+
+**13. A line of junk that ends in a message gives that message.** The log is one untorn line,
+`ERROR bank declined: REFUND gw1 #1 order=0000cafe cents=500`.
+
+- Right: no refund. README.md says that a line of junk is a `stray`, and gives no wrong message if
+  the shape has no `{text}`. Nothing is open, and no message can begin with `ERROR`.
+- Seen: a run gives the refund of 500 as a message, with or without a `{cut}` at the shape's end. So
+  does a kind that isn't listed, such as `PARTIAL_REFUND gw1 #1 order=0000cafe cents=7`.
+- Junk with no newline, followed by a real refund, would look the same. If the owner wants that
+  refund, then it's README.md that's wrong.
+
+**14. Half a year of hourly files takes over five minutes.** There are 4,380 files, from
+`log-2026010100` on, each with 30 whole refunds. That's 5.4 MB in all. Run with `--finish`.
+
+- Right: seconds. The same bytes in one file take 0.2 s.
+- Seen: 327 s. With other work on the machine, a year's files were less than half read after nine
+  minutes. The cost stays afterwards: in that folder, a running follower wrote about 600 MB for 100
+  more refunds that came in 10 s.
+
+**15. A few memos make a clean log 900 times slower.** The shape is README.md's `loose`. There are
+50,000 untorn lines, `PAY gw{i % 3} cents={i} memo=lunch`, and every 2,000th has `memo=PAY ASAP`.
+That's 1.5 MB. Run with `--finish`.
+
+- Right: seconds. It takes 0.1 s without those 25 memos, and README.md gives speeds this low only for
+  logs with cuts inside fields or very many tears.
+- Seen: 89 s, and 170 s for twice as many lines. The messages are right.
+
+**16. An ending is guessed although every shape is marked, and the writers keep to the marks.** The
+shapes are `rate RATE {word:3}{cut}`, `none RATE {cut}` and
+`pay PAY {hex} {cut}cents={digits}{cut}`. The log is
+`RATE PAY aaaa \nPAY bbbb cents=1\ncents=2\n`. Run with `--finish`. Such shapes should be rare.
+
+- Right: either amount could be either payment's, so rule 3 lets neither out. That's what happens
+  without the `rate` shape, which no line uses.
+- Seen: `PAY bbbb cents=1` is a message, and the other two lines are `stray`.
+
+### More gaps for the owner to decide
+
+I saw each of these. README.md or NOTES.md names all but the first two.
+
+- **Trimming or editing the log repeats all that's left of it,** as with `truncate`, with
+  `tail -n 2 log > t; mv t log`, or with `sed -i` to blank a card number. A follower that was down
+  says only that bytes may be lost. In the last two cases, one that's running says nothing.
+- **Two ways of writing the date are read in the wrong order.** A first run reads `log-2027-01-08`
+  before `log-20270107`, and joined a refund to another's amount, with no report.
+- **A line that's cut off in its amount comes out, if prints are marked,** as might happen after a
+  crash or a full disk. `REFUND gw1 #9 order=0000aaaa cents=12` lacks its last digits and its
+  newline. It takes a later torn print's newline and comes out with 12, and that good refund is
+  `unfinished`. That's so even though gw1 has started again from #1 in between.
+- **Junk can add digits to an amount.** A refund is interrupted after `cents=5`, and a line of junk
+  says `404` before its newline comes. It comes out with 5404.
+- **Junk in midline can swap amounts** (question 9, accepted). After
+  `REFUND gw1 #1 order=0000aaaa oops!\n`, gw1 casts no doubt, so
+  `REFUND gw2 #1 order=0000bbbb cents=100\ncents=200\n` gives gw2 the 100. So does a pause of gw1's
+  that's longer than the window, or a beginning of gw1's that's in a missing file.
+- **A refund is joined across a dated file that was removed,** with another's amount and no report.
+- **A backup named `log.1` repeats its refunds** on a first run, after the 10 seconds.
+- **One writer that doesn't reopen the log holds up all the others.** While it added a line to
+  `log.1` each second, nothing came out of the live file, and nothing said why.
