@@ -1485,3 +1485,47 @@ test "a power cut that undoes the emptying of a file doesn't leave it stuck" wit
     expect run_command(command).exit_code == 0
   })
 }
+
+const hourly: [Str] = [
+  "REFUND gw1 #1 order=0000aaaa ",
+  "cents=100\nREFUND gw2 #1 order=0000bbbb cents=5\nREFUND gw2 #2 order=0000cccc ",
+  "cents=999\n",
+]
+
+// The follower reads the first of those, and is down while it and the second get these names.
+fn with_two_rotations(first: Str, second: Str, scene: fn()) {
+  with_log(hourly[0], () => {
+    write_file("shapes", example_shapes)
+    expect run_command(command) == CommandResult {}
+    rename("logs/log", "logs/{first}")
+    write_file("logs/{second}", hourly[1])
+    write_file("logs/log", hourly[2])
+    scene()
+  })
+}
+
+test "files whose dates have a time are read in order" with scenarios {
+  with_two_rotations("log.2027-01-08T10", "log.2027-01-08T11", () => {
+    if each(false, true) {
+      main_host().run_function(() => io.remove_tree("out") catch _ {})
+    }
+
+    expect run_command("--finish {follow}") == CommandResult {}
+    expect records_in("messages") == [
+      "1:0+29 2:0+10 REFUND gw1 #1 order=0000aaaa cents=100",
+      "2:10+37 REFUND gw2 #1 order=0000bbbb cents=5",
+      "2:47+29 3:0+10 REFUND gw2 #2 order=0000cccc cents=999",
+    ]
+    expect reasons() == [] and count_gaps() == 0
+  })
+}
+
+test "an unread file with a later month's name is missing" with scenarios {
+  with_two_rotations("log.2026-11", "log.2026-12", () => {
+    expect run_command(command).stderr.contains("file 2 is gone")
+    expect run_command("--finish {follow}") == CommandResult {}
+    expect reasons() == ["unfinished {hourly[0]}", "stray {hourly[2]}"]
+    expect texts_in("messages") == [] and count_gaps() == 1
+    expect read_file("out/files.jsonl")?.contains("log.2026-12") == true
+  })
+}
