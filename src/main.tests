@@ -1529,3 +1529,69 @@ test "an unread file with a later month's name is missing" with scenarios {
     expect read_file("out/files.jsonl")?.contains("log.2026-12") == true
   })
 }
+
+// Ways of naming the rotated files. Those that have no full date aren't a rotation's.
+table Style | is_dated: Bool {
+  hour      | true
+  compact   | true
+  utc       | true
+  local     | true
+  millis    | true
+  mixed     | true
+  month     | false
+  week      | false
+  infix     | false
+  cycle     | false
+}
+
+// Returns the name of the file that has `at` older ones.
+fn Style.file_name(self, at: Size) -> Text {
+  (day, hour) = ((8 + (at + 21) / 24).zero_pad(2), ((at + 21) % 24).zero_pad(2))
+  match self {
+    :hour => "log.2027-01-{day}T{hour}"
+    :compact => "log-202701{day}T{hour}0000"
+    :utc => "log.2027-01-{day}T{hour}:00:00Z"
+    :local => "log.2027-01-08T10:{59 - at}:00-{at.zero_pad(2)}:00"  // The clocks keep going back.
+    :millis => "log.2027-01-{day}T{hour}-00-00.000"
+    :mixed => [Style.hour, :compact, :utc][at % 3].file_name(at)
+    :month => "log.{2026 + (at + 9) / 12}-{((at + 9) % 12 + 1).zero_pad(2)}"
+    :week => "log-W{at + 8}"
+    :infix => "old-{at + 8}.log"
+    :cycle => "log.h{hour}"
+  }
+}
+
+type Outages = List<Bool> where it.size <= 6  // for each rotation, whether the follower was down
+
+test "whatever the rotated files are called, each is read in its turn or reported once" (
+  style: Style,
+  outages: Outages,
+) with scenarios {
+  set_time_limit(120s)
+  with_log("0\nPAY w0 n=", () => {
+    expect run_command(command) == CommandResult {}
+
+    // Each file ends the message that the one before it began.
+    var joined = List<Text>(), missing = List<Text>(), was_read = true
+    for at, is_down in outages + [false] {
+      rename("logs/log", "logs/{style.file_name(at)}")
+      write_file("logs/log", "{at + 1}\nPAY w{at + 1} n=")
+      if not is_down { expect run_command("--grace 0s {command}").exit_code == 0 }
+
+      is_read = style.is_dated or not is_down
+      if was_read and is_read { joined.push("PAY w{at} n={at + 1}\n") }
+      if not is_read { missing.push(style.file_name(at + 1)) }
+      was_read = is_read
+    }
+
+    expect run_command("--finish {follow}") == CommandResult {}
+    listed = read_file("out/files.jsonl") else ""
+
+    // Names that start again from 0 don't show every gap.
+    if style is not :cycle {
+      expect texts_in("messages") == joined and count_gaps() == missing.size
+    }
+
+    expect missing.all(name => listed.count(json.quote(name)) <= 1)
+  })
+}
