@@ -142,12 +142,14 @@ will report 11 separately. Question 6 is new, and is about archiving.
   new ones. If it has none, it's decided at once, by the old ones.
 - A line that has no newline yet is carried over to other shapes or another window. `--finish` and a
   gap give it up.
-- A rotated file is named LOG.1, LOG.2 and so on, or has a date, as in LOG-20270108. One that has
-  been read from is also found under any other name in the folder. Compressed files aren't read.
+- A file that has been read from is found under any name in the folder. Compressed files aren't read.
 - A file is known by its inode, and by the first and last 1,024 bytes that were read from it. If the
   current file is gone too, a new one that begins with all of a removed one can pass for it.
 - A higher number is an older file, and a date has at least 8 digits, with the year first. A count
-  after a date goes up with each new file.
+  after a date goes up with each new file. Dates are compared as numbers, with or without their
+  separators, and in UTC if they end in a zone such as +01:00.
+- Names that differ only by numbers are compared from the left. Numbers from the log's own name, as
+  in gw1.log, have to be the same. Such a file is missing even if it has been compressed.
 - If an unknown file has bytes and is older than the one being read, they're all `late`. So it is
   with a file that was rotated while empty, and with one that's uncompressed again, whose bytes then
   come out a second time, under a new number, but never as messages. If it's the start of the live

@@ -122,7 +122,12 @@ lost its lines, or if an output file has been added to, or cut short but not emp
 
 ## Missing files
 
-A file is missing if a number is skipped between one file that's read and the next, or if a
+A rotated file has a number, as in LOG.1, or a full date with the year first, as in LOG-20270108.
+The date may have a time, as in LOG.2027-01-08T10 or LOG.2027-01-08T10:00:00Z. Files with other
+names, such as LOG.2026-11, aren't read. If the file that's being read is given such a name, an
+unread one that has bytes, and whose name differs only by higher numbers, is missing.
+
+A file is also missing if a number is skipped between one file that's read and the next, or if a
 compressed file or a symbolic link lies between them by number or date. The live file may follow
 number 1 or 0. Unless the gap closes within the grace period, the file is reported once, on standard
 error and in files.jsonl with `gone_after`. Nothing is joined across it, and the follower goes on.
@@ -133,9 +138,11 @@ The same happens if the file that it was reading, or had seen to be next, goes a
   may a count after a date, which could be an hour.
 - A numbered file that was removed if the older ones were then renumbered, or LOG.0 just before the
   live file.
-- A file that came and went unseen after the one being read was removed, compressed or given an
-  unrelated name, since that one's place may no longer be known. If the follower was down at the
-  time, it reports that one, and joins nothing, but doesn't name the others.
+- A file that came and went unseen after the one being read was removed or compressed, since that
+  one's place may no longer be known. If the follower was down at the time, it reports that one, and
+  joins nothing, but doesn't name the others.
+- A file whose name isn't a rotation's, unless it differs by higher numbers as above. So LOG.dec is
+  skipped in silence after LOG.nov, and so is LOG.h00 after LOG.h23.
 - Lines that were cut from the end of a file before they were read, as are those written between
   copying the log and emptying it.
 

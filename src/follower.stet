@@ -24,6 +24,7 @@ pub data State {
   retired: List<Retired> = [],
   last_number: Size = 0,  // of a file that has no place in the stream
   upcoming: Upcoming? = none,
+  skipped: Set<(Int, Int)> = Set(),  // the inode and size of each that `unread_in_series` reported
 }
 
 fn State.next_number(self) -> Size { max(@file_starts.size, @last_number) + 1 }
@@ -49,6 +50,8 @@ pub type Follower {
   file: io.File? = none,
   // Its latest name that said where it belongs. It may have been compressed since.
   file_name: Text = "",
+  // Its latest name that didn't, such as LOG.2026-11.
+  other_name: Text? = none,
   // Since when a file has been missing after it.
   gap_since: MonotonicTime? = none,
   // Since when the current file has stood still, while the live one had something in it.
@@ -110,7 +113,10 @@ fn Follower.try_round(edit self) -> Outcome {
   var unread = copy files
   has_late_bytes = @check_retired(edit unread)
   place = @place_in(unread)
-  if place is some(at) and unread[at].kind is not :renamed { @file_name = unread[at].name }
+  if place is some(at) {
+    name = unread[at].name
+    if unread[at].kind is :renamed { @other_name = name } else { @file_name = name }
+  }
 
   newer = unread[place.map(at => at + 1) else 0..].filter(file => file.has_log_bytes())
   if newer.first() is some(next) { @note_upcoming(next) }
@@ -119,7 +125,8 @@ fn Follower.try_round(edit self) -> Outcome {
     return :more
   }
 
-  missing = @find_missing(newer)
+  skipped = @unread_in_series(files, unread)
+  missing = @find_missing(newer, skipped)
   next = newer.first() else return :caught_up
   if next.kind is :live and @file is not none {
     if not @has_waited(next) { return :rotating }
@@ -133,19 +140,33 @@ fn Follower.try_round(edit self) -> Outcome {
   // If the upcoming file is gone too, it's taken to be one of the missing ones.
   if missing.is_empty() { @check_upcoming(newer, files) }
   @switch_to(next, missing, files)
+  for file in skipped { @state.skipped.add((file.inode, file.size)) }
   :more
 }
 
 // Returns the files that are missing before the first of the newer ones, and notes since when.
-fn Follower.find_missing(edit self, newer: [LogFile]) -> List<MissingFile> {
+fn Follower.find_missing(edit self, newer: [LogFile], skipped: [LogFile]) -> List<MissingFile> {
   missing = if @file is not none and newer.first() is some(next) {
-    @log.missing_between(@file_name, next.name)
+    skipped.map(file => MissingFile { name: file.name, inode: file.inode })
+      + @log.missing_between(@file_name, next.name)
   } else {
     []
   }
 
   @gap_since = if missing.is_empty() { none } else { @gap_since else Clock.monotonic() }
   missing
+}
+
+// If the current file's name isn't a rotation's, the files that were named after it won't be read.
+fn Follower.unread_in_series(self, listed: [LogFile], unread: [LogFile]) -> List<LogFile> {
+  name = @other_name else return []
+
+  // One may have been listed only because it has a removed file's inode.
+  known = listed.filter(file => file.kind is not :renamed or not unread.has(file))
+  @log.later_in_series(name).filter(
+    file => not known.any(each => each.inode == file.inode)
+      and not @state.skipped.has((file.inode, file.size))
+  )
 }
 
 fn Follower.note_upcoming(edit self, next: LogFile) {
@@ -321,7 +342,8 @@ fn Follower.switch_to(edit self, next: LogFile, missing: [MissingFile], listed: 
     @state.retired.push(Retired { mark: previous, late: LineCutter(round_size) })
   }
 
-  (@file, @file_name, @gap_since, @state.upcoming) = (file, next.name, none, none)
+  (@file, @file_name, @other_name) = (file, next.name, none)
+  (@gap_since, @state.upcoming) = (none, none)
   @state.file_starts.grow_to(mark.number, @state.untangler.bytes_read())
   @feed(chunk)
 }

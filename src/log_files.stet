@@ -1,8 +1,11 @@
 // Finds a log's files: the live one, and those that rotation has made of it.
 import io
+import time
 import ./marks { Mark }
 
-const separators = ascii_set(".-_")  // of the numbers in a rotated file's name
+// What may come between the numbers of a date, and between those of a time after it.
+const date_separators = ascii_set(".-_")
+const time_separators = ascii_set(".-_ :+TZ")
 
 // What the names of compressed files end with.
 const compressions: List<Text> = [
@@ -72,6 +75,25 @@ pub fn LogFolder.missing_between(self, earlier: Str, later: Str) -> List<Missing
   }
 
   missing.entry_list().sorted_by(entry => entry.key).map(entry => copy entry.value)
+}
+
+// Returns the files that have bytes, and whose names differ from this one only by higher numbers,
+// oldest first.
+pub fn LogFolder.later_in_series(self, name: Str) -> List<LogFile> {
+  from = series_key(@name, name, name) else panic("a name is like itself")
+  var later = List<(Text, LogFile)>()
+  for entry in io.list(@folder) {
+    key = series_key(@name, name, uncompressed_name(entry.name)) else continue
+    if key > from and entry.stat.kind is :file and entry.stat.size > 0 {
+      (inode, size) = (entry.stat.inode, entry.stat.size)
+      later.push((key, LogFile { name: entry.name, kind: :renamed, inode, size }))
+    }
+  }
+
+  // A file and the compressed one that's being made from it count once.
+  later.sort_by(((key, _)) => key[..])
+  later.dedup_by(((key, _)) => copy key)
+  later.map(((_, file)) => copy file)
 }
 
 fn uncompressed_name(name: Str) -> Str {
@@ -160,22 +182,71 @@ fn LogFolder.list(self, known_inodes: [Int]) -> List<LogFile> {
 fn age_key(log_name: Str, name: Str) -> (Int, Text)? {
   suffix = try name.strip_prefix(log_name)
   if not (suffix.starts_with(".") or suffix.starts_with("-")) { return none }
-  if not suffix.bytes.all(byte => byte.is_digit() or separators.has(byte)) { return none }
-
-  is_date = suffix.bytes.count(byte => byte.is_digit()) >= 8
-  if is_date {
-    return (1, suffix.split_in(separators).map(digits => digits.pad_start(20, '0')).join(""))
-  }
+  if uncompressed_name(name) != name { return none }
+  if date_key(suffix[1..]) is some(key) { return (1, key) }
 
   number = try (try suffix.strip_prefix(".")).parse_digits(10)
   (-number, "")
+}
+
+// Returns a key that's the same for 2027-01-08T10:00 and 20270108T1000.
+fn date_key(written: Str) -> Text? {
+  // A time that says its zone is compared in UTC, since the clocks may have gone back.
+  text = time.parse(written).map(time.format) else copy written
+  size =
+    text.bytes.find_where(byte => not (byte.is_digit() or date_separators.has(byte))) else text.size
+  (date, clock) = (text[..size], text[size..])
+  if date.bytes.count(byte => byte.is_digit()) < 8 { return none }
+  if not clock.bytes.all(byte => byte.is_digit() or time_separators.has(byte)) { return none }
+
+  padded(numbers_in(date, [4, 2, 2]) + numbers_in(clock, [2, 2]))
+}
+
+// Returns the runs of digits. The first is cut up if it's long enough to be several numbers that
+// have these widths.
+fn numbers_in(text: Str, widths: [Size] = []) -> List<Text> {
+  var numbers = runs_in(text).filter(run => run[0].is_digit())
+  if numbers.is_empty() or numbers[0].size < widths.sum() { return numbers }
+
+  for at, width in widths {
+    run = numbers[at]
+    if run.size > width {
+      numbers[at] = run[..width]
+      numbers.insert(at + 1, run[width..])
+    }
+  }
+
+  numbers
+}
+
+// Cuts the text wherever a number begins or ends.
+fn runs_in(text: Str) -> List<Text> {
+  text.bytes.chunks_by(byte => byte.is_digit()).map(run => run.utf8_lossy())
+}
+
+fn padded(numbers: [Text]) -> Text { numbers.map(digits => digits.pad_start(20, '0')).join("") }
+
+// Returns a key that sorts by the name's numbers, if those are all that it differs from the model
+// by. Any that the model has from the log's own name, as in gw1.log, have to be the same.
+fn series_key(log_name: Str, model: Str, name: Str) -> Text? {
+  (own, expected, runs) = (runs_in(log_name), runs_in(model), runs_in(name))
+  if runs.size != expected.size { return none }
+  for at, run in runs {
+    may_differ =
+      run[0].is_digit() and expected[at][0].is_digit() and not own.starts_with(expected[..at + 1])
+    if not may_differ and run != expected[at] { return none }
+  }
+
+  padded(numbers_in(name))
 }
 
 test "rotated files are known by their names, and ordered by them" {
   names: [Str] = ["a.10", "a.9", "a.0", "a-2027-01-08", "a-2027-01-09"]
   expect names.filter_map(name => age_key("a", name)).size == 5
   expect names.filter_map(name => age_key("a", name)).is_sorted()
-  for name in ["a", "a.", "a1", "a-2", "a.1.gz", "a.old", "b.1"] {
+  for name in [
+    "a", "a.", "a1", "a-2", "a.1.gz", "a.old", "b.1", "a.2027-01T10", "a.20270108T10.Z",
+  ] {
     expect age_key("a", name) is none
   }
 }
@@ -193,4 +264,11 @@ test "dated files are ordered by their dates, and then by their counts" (
     ((day, count)) => age_key("a", "a-2027{day.zero_pad(4)}{separator}{count}")
   )
   expect (keys[0] < keys[1]) == (one < other)
+}
+
+test "another log's files aren't in this one's series" {
+  expect series_key("gw1.log", "gw1.log.2026-11", "gw1.log.2026-12") is not none
+  expect series_key("gw1.log", "gw1.log.2026-11", "gw2.log.2026-12") is none
+  expect series_key("gw1.log", "gw1-2026-11.log", "gw2-2026-12.log") is none
+  expect series_key("gw1.log", "gw1.log.2026-11", "gw1.log.2026_12") is none
 }

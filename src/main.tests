@@ -1595,3 +1595,20 @@ test "whatever the rotated files are called, each is read in its turn or reporte
     expect missing.all(name => listed.count(json.quote(name)) <= 1)
   })
 }
+
+test "such a file is missing even if it has a removed one's inode, but not if it's empty"
+    with scenarios {
+  with_log("PAY a n=1\n", () => {
+    for (month, text) in [(10, "PAY a n=2"), (11, "3\n")] {
+      expect run_command(command) == CommandResult {}
+      rename("logs/log", "logs/log.2026-{month}")
+      write_file("logs/log", text)
+    }
+
+    rename("logs/log.2026-10", "logs/log.2026-12")
+    is_empty = each(false, true)
+    overwrite("logs/log.2026-12", if is_empty { "" } else { "0\nPAY b n=4" })
+    expect run_command(command).exit_code == 0 and count_gaps() == Int(not is_empty)
+    expect texts_in("messages")[1..] == if is_empty { ["PAY a n=23\n"] } else { [] }
+  })
+}
