@@ -1612,3 +1612,23 @@ test "such a file is missing even if it has a removed one's inode, but not if it
     expect texts_in("messages")[1..] == if is_empty { ["PAY a n=23\n"] } else { [] }
   })
 }
+
+// Does as rsync does.
+fn replace_with_copy(name: Str, added: Str) {
+  write_file("logs/.draft", ((read_file("logs/{name}") else "").bytes) + added)
+  rename("logs/.draft", "logs/{name}")
+}
+
+test "a copy that's renamed over the log of a running follower repeats nothing" with scenarios {
+  with_log("PAY a n=1\n", () => {
+    process = start_command(follow)
+    for line in ["PAY a n=2\n", "PAY a n=3\n"] {
+      wait(2s)
+      replace_with_copy("log", line)
+      wait(30s)
+    }
+
+    expect records_in("messages") == ["1:0+10 PAY a n=1", "1:10+10 PAY a n=2", "1:20+10 PAY a n=3"]
+    expect process.stderr() == ""
+  })
+}
