@@ -1632,3 +1632,101 @@ test "a copy that's renamed over the log of a running follower repeats nothing" 
     expect process.stderr() == ""
   })
 }
+
+// How a copy takes a file's place.
+type Swap =
+  | renamed_over
+  | after_backup  // as with sed -i.bak
+  | after_removal
+  | in_place  // as with cp, which may be slow
+  | whole_folder
+  | lagging  // It lacks the last line at first, as one from a mirror may.
+
+type Deed = write | rotate | swap(Swap, age: u8, adds_line: Bool) | start | stop
+type Deeds = List<Deed> where it.size <= 8
+
+// Puts a copy in the place of one of the `count` files, and pauses wherever it's half done.
+fn Swap.apply(self, age: Size, count: Size, added: Str) {
+  path = name_at(age)
+  old_text = read_file(path.display()) else panic("there's no such file")
+  text = old_text + added
+  match self {
+    :renamed_over => {}
+    :after_backup => rename(path, "logs/backup")
+    :after_removal => {
+      unlink(path)
+      wait(1s)
+    }
+    :whole_folder => {
+      for at in 0..count {
+        name = name_at(at).display()
+        write_file(
+          name.replace("logs", "fresh"),
+          if at == age { text } else { read_file(name) else "" },
+        )
+      }
+
+      rename("logs", "stale")
+      wait(1s)
+      rename("fresh", "logs")
+      return main_host().run_function(() => io.remove_tree("stale") catch e { panic("{e}") })
+    }
+    :in_place => {
+      overwrite(path, "")
+      for part in [text[..5], text[5..]] {
+        wait(1s)
+        append(path, part)
+      }
+
+      return
+    }
+    :lagging => {
+      write_file("logs/.draft", old_text[..old_text.size - 10])
+      rename("logs/.draft", path)
+      wait(30s)
+    }
+  }
+
+  write_file("logs/.draft", text)
+  rename("logs/.draft", path)
+}
+
+test "however copies take the files' places, each line comes out once, running or not" (
+  deeds: Deeds,
+) with scenarios {
+  set_time_limit(120s)
+  with_log("PAY a n=101\n", () => {
+    var lines: List<Text> = ["PAY a n=100\n", "PAY a n=101\n"], count = 2
+    write_file("logs/log.1", lines[0])
+    var runs = [start_command(follow)].list()
+    for deed in deeds + [:start] {
+      wait(15s)
+      line = "PAY a n={100 + lines.size}\n"
+      match deed {
+        :write => {
+          append("logs/log", line)
+          lines.push(line)
+        }
+        :rotate => {
+          rotate(count, line)
+          lines.push(line)
+          count += 1
+        }
+        :swap(how, choice, adds_line) => {
+          age = Int(choice) % count
+          if adds_line and age == 0 { lines.push(line) }
+          how.apply(age, count, if adds_line and age == 0 { line } else { "" })
+        }
+        :start | :stop => {
+          if runs[runs.size - 1].exit_code() is none { runs[runs.size - 1].signal(:kill) }
+          wait(1s)
+          if deed is :start { runs.push(start_command(follow)) }
+        }
+      }
+    }
+
+    wait(30s)
+    expect texts_in("messages") == lines and reasons() == []
+    expect runs.all(run => run.stderr() == "")
+  })
+}
