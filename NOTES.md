@@ -94,6 +94,8 @@ will report 11 separately. Question 6 is new, and is about archiving.
     Question 6 has the exceptions.
 14. An output file that something else has added to, or has cut short but not emptied, is refused
     and left as it is. So is a files.jsonl that has had lines and is missing or empty.
+15. Putting a copy in a log file's place loses nothing and repeats nothing, whether the follower is
+    running or not. README.md says what counts as a copy.
 
 ## Other rules
 - Records come out when they become certain, which isn't always in the log's order. A whole line
@@ -151,15 +153,18 @@ will report 11 separately. Question 6 is new, and is about archiving.
 - Names that differ only by numbers are compared from the left. Numbers from the log's own name, as
   in gw1.log, have to be the same. Such a file is missing even if it has been compressed.
 - If an unknown file has bytes and is older than the one being read, they're all `late`. So it is
-  with a file that was rotated while empty, and with one that's uncompressed again, whose bytes then
-  come out a second time, under a new number, but never as messages. If it's the start of the live
-  file, it may be a copy that's about to take its place, so that waits for the next rotation.
+  with a file that was rotated while empty. One that's uncompressed again is still known until the
+  next rotation, and after that its bytes come out a second time, as `late`. If it's the start of
+  the live file, it may be a copy that's about to take its place, so that waits for the next
+  rotation. README.md says when such files repeat messages.
 - A log may also be rotated by copying and emptying it. Writes between the two are lost unnoticed,
   unless the follower had read them. If the live file begins with all of the newest rotated one,
   it's given 10 seconds to be emptied, even with `--finish`. After that its bytes count as new.
 - If a file goes away before it's known to have ended, nothing is joined across the gap. That's
   reported on standard error, and in files.jsonl as `gone_after`. While the folder has no bytes of
-  the log at all, as when its disk isn't mounted, no file is taken to be gone.
+  the log at all, as when its disk isn't mounted, no file is taken to be gone. If the folder itself
+  goes away, a follower without `--once` or `--finish` waits for it.
+- While the live file may be a copy and has nothing new, `late` bytes wait too.
 - A missing file gets a number in files.jsonl, and is `gone_after` 0 bytes. Numbers that are skipped
   one after another are one report, under the oldest one's name and with inode 0. If the file that
   was seen to be next has gone too, it's taken to be one of the missing ones.

@@ -120,6 +120,22 @@ lost its lines, or if an output file has been added to, or cut short but not emp
   1 until you put the file back, or remove the link to have the whole batch written again. If that
   was the file's first batch, or an earlier release was writing it, it's written again unasked.
 
+## Copies
+
+A copy may take the place of the log, of a rotated file or of the whole folder, as with rsync, `cp`
+or a `sed -i` that changes nothing. The follower goes on in the copy from where it was, under the
+same file number, whether it's running or not. That also holds if the old log is kept under a name
+that has no number, such as LOG.bak.
+
+- **The copy has to have all that has been read.** One of the log that's only shorter is waited for,
+  though for just 10 seconds if it has over 1,024 bytes and the old file can't be read any more.
+  Once it has other bytes, it's a new file, and all of it comes out again.
+- Writers that still have the old file open are followed until the copy grows. What they write to
+  the old one after that is lost unnoticed.
+- If the log is removed first, a follower that starts before the copy is there can take it for gone,
+  and then repeat it. A folder that's filled a file at a time can repeat a file too. So make the copy
+  under another name, and rename it.
+
 ## Missing files
 
 A rotated file has a number, as in LOG.1, or a full date with the year first, as in LOG-20270108.

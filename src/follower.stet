@@ -16,6 +16,9 @@ const round_size = 4 << 20
 // How long a rotation may take to empty the log, once it has copied it.
 const time_to_empty = 10s
 
+// How long it may take to write a copy into the log's place.
+const time_to_copy = 10s
+
 // All that has to outlast a restart.
 pub data State {
   untangler: Untangler,
@@ -30,7 +33,8 @@ pub data State {
 fn State.next_number(self) -> Size { max(@file_starts.size, @last_number) + 1 }
 
 // A file that the stream has moved on from. Whatever is added to it now has no place in the stream.
-pub data Retired { mark: Mark, late: LineCutter }
+// One that's gone is remembered until the next rotation, since a copy may be put in its place.
+pub data Retired { mark: Mark, late: LineCutter, is_gone: Bool = false }
 
 // The file after the current one, as it was first seen. If the follower is behind, it may be
 // compressed or removed before its turn.
@@ -56,6 +60,8 @@ pub type Follower {
   gap_since: MonotonicTime? = none,
   // Since when the current file has stood still, while the live one had something in it.
   quiet_since: MonotonicTime? = none,
+  // Since when it has been out of its place, and the live one has looked like the start of a copy.
+  copying_since: MonotonicTime? = none,
   batch: Batch = Batch {},
   has_news: Bool = true,
 }
@@ -106,12 +112,18 @@ fn Follower.try_round(edit self) -> Outcome {
   // The folder may be the wrong one, or its disk not mounted, so nothing is taken to be gone yet.
   if @file is none and files.all(file => file.size == 0) { return :caught_up }
 
-  if @file is none { @open_current(files) }
-  has_more = @read_current()
+  if @file is none and @state.current is some(mark) and @log.find_same(files, mark) is some(at) {
+    @open_current(files[at])
+  }
+
+  has_more = @file is not none and @read_current()
+  if @look_for_copy(files, has_more) is some(outcome) { return outcome }
+  @copying_since = none
 
   // Each file is taken off this list when it's recognized.
   var unread = copy files
   has_late_bytes = @check_retired(edit unread)
+  @drop_retired_copies(edit unread, files)
   place = @place_in(unread)
   if place is some(at) {
     name = unread[at].name
@@ -198,25 +210,43 @@ fn Follower.report(edit self, missing: MissingFile) {
   @state.last_number = number
 }
 
-// Reads what has been added to the retired files, and forgets those that are gone. Returns whether
-// there was anything to read.
+// Reads what has been added to the retired files, and notes which are gone. Returns whether there
+// was anything to read.
 fn Follower.check_retired(edit self, edit unread: List<LogFile>) -> Bool {
   var has_late_bytes = false
   for index in reverse 0..@state.retired.size {
     at = @find_retired(unread, @state.retired[index].mark)
     edit retired = @state.retired[index]
+    if replace(edit retired.is_gone, at is none) != retired.is_gone { @has_news = true }
     if at is some(found) {
       file = @log.open(unread.remove(found))
       retired.mark.move_to(file)
       if retired.read_late(file, edit @batch) { (has_late_bytes, @has_news) = (true, true) }
     } else {
       retired.flush(edit @batch)
-      _ = @state.retired.remove(index)
-      @has_news = true
     }
   }
 
   has_late_bytes
+}
+
+// Takes off the list each file that's all or the start of a copy of a retired one, if that has left
+// its place. Those after the current file are never such copies.
+fn Follower.drop_retired_copies(self, edit unread: List<LogFile>, files: [LogFile]) {
+  if @file is none { return }
+  displaced = @state.retired.filter(
+    each => each.is_gone
+      or files.any(file => file.inode == each.mark.inode and @log.may_be_backup(file))
+  )
+
+  place = @place_in(unread)
+  end = if place is some(at) and unread[at].kind is not :renamed { at } else { unread.size }
+  for at in reverse 0..end {
+    if unread[at].kind is :rotated
+        and displaced.any(each => each.mark.covers(@log.open(unread[at]))) {
+      _ = unread.remove(at)
+    }
+  }
 }
 
 // If every file begins with a banner, any of them fits a mark that has no more than that. A newer
@@ -239,21 +269,66 @@ fn Follower.find_retired(self, unread: [LogFile], mark: Mark) -> Size? {
   @log.find_old_copy(unread[..place], mark)
 }
 
-// Opens the current file, wherever it has got to.
-fn Follower.open_current(edit self, files: [LogFile]) {
-  edit mark = @state.current else return
+// Goes on in this file, which has the bytes that were read from the current one.
+fn Follower.open_current(edit self, listed: LogFile) {
+  file = @log.open(listed)
+  edit mark = @state.current else panic("there's a current file")
+  mark.move_to(file)
+  (@file, @other_name, @has_news) = (file, none, true)
+}
+
+// If the current file isn't in its place, goes on in a copy of it, or else reports it unless it's
+// still open. Returns none if the round can go on.
+fn Follower.look_for_copy(edit self, files: [LogFile], has_more: Bool) -> Outcome? {
+  mark = copy (try @state.current)
+  if @file is not none and @place_in(files) is some(at) and not @log.may_be_backup(files[at]) {
+    return none
+  }
+
   retired = @state.retired.map(each => copy each.mark)
-  at = @log.find_same(files, mark) else @log.find_copy(files, mark, retired) else {
+  if not has_more and @wait_for_copy(files, mark, retired) is some(outcome) { return outcome }
+  if @log.find_copy(files, mark, retired) is some(at) {
+    if not has_more { @open_current(files[at]) }
+    return :more
+  }
+
+  if @file is none {
     @log.confirm(files)
     @note_gap(mark.number, mark.size)
     @state.current = none
-    return
   }
 
-  file = @log.open(files[at])
-  mark.move_to(file)
-  @file = file
-  @has_news = true
+  none
+}
+
+// There's nothing to do while the only unknown file is a live one that has no new bytes. It may be
+// a copy that's still being written, and the writers may not have left the file that it replaced.
+fn Follower.wait_for_copy(edit self, files: [LogFile], mark: Mark, retired: [Mark]) -> Outcome? {
+  live = try files.last()
+  if live.kind is not :live or live.size > mark.size { return none }
+  if files.any(
+    each => each.kind is :rotated and each.size > 0 and not @log.is_known(each, retired)
+  ) {
+    return none
+  }
+
+  file = @log.open(live)
+  if @file is some(replaced) {
+    return if mark.begins_like(file) and marks.ends_as_in(file, replaced) {
+      :caught_up
+    } else {
+      none
+    }
+  }
+
+  is_emptied = live.size == 0 and live.inode == mark.inode
+  if not (is_emptied or mark.extends(file)) { return none }
+  if 0 < live.size <= mark.head.size { return :caught_up }
+
+  // The mark can't show that this is a copy, so it isn't waited for as long.
+  since = @copying_since else Clock.monotonic()
+  @copying_since = since
+  if Clock.monotonic() - since < time_to_copy { :rotating } else { none }
 }
 
 // Returns the current file's position, unless it's gone.
@@ -338,6 +413,7 @@ fn Follower.switch_to(edit self, next: LogFile, missing: [MissingFile], listed: 
   for each in missing { @report(each) }
   mark.number = @state.next_number()
   @batch.add_file(mark.number, next.name, next.inode)
+  @state.retired.retain(each => not each.is_gone)
   if replace(edit @state.current, mark) is some(previous) {
     @state.retired.push(Retired { mark: previous, late: LineCutter(round_size) })
   }

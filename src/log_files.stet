@@ -141,6 +141,18 @@ pub fn LogFolder.find_old_copy(self, files: [LogFile], mark: Mark) -> Size? {
   )
 }
 
+// Says whether the file is one of the marked ones, or a copy of just what was read from one.
+pub fn LogFolder.is_known(self, listed: LogFile, marks: [Mark]) -> Bool {
+  marks.any(
+    mark => (mark.inode == listed.inode or mark.size == listed.size) and @fits(listed, mark)
+  )
+}
+
+// Says whether the file has a name such as LOG.bak, with no number to make it one of a series.
+pub fn LogFolder.may_be_backup(self, listed: LogFile) -> Bool {
+  listed.kind is :renamed and numbers_in(listed.name).size <= numbers_in(@name).size
+}
+
 fn LogFolder.fits(self, listed: LogFile, mark: Mark) -> Bool {
   // A removed file's inode may have gone to another program's private file.
   file = @open(listed) catch io.Error(e) {

@@ -62,7 +62,12 @@ fn run(options: Options, kinds: [Shape], signals: SignalQueue) -> SignalKind? {
   var follower = Follower(state, log, grace, gap_grace: options.grace)
   follower.reconfigure(kinds, options.window)
   loop {
-    outcome = follower.read_round()
+    // The folder is away for a moment when a copy takes its place.
+    outcome = follower.read_round() catch e {
+      if stops_at_end or e.reason is not :missing { fail e }
+      :caught_up
+    }
+
     if outcome is :caught_up and options.finish { follower.finish() }
     if follower.take_news() is some(batch) { journal.commit(follower.state, batch) }
 

@@ -343,17 +343,20 @@ test "nothing is joined across a file that's gone" with scenarios {
 test "what's added to a file after it has been left behind is a scrap" with scenarios {
   with_log("PAY a n=1\n", () => {
     expect run_command(command) == CommandResult {}
-    rename("logs/log", "logs/old")
-    write_file("logs/log", "PAY a n=1\n")
+
+    // After a rename that's no rotation's, the same bytes again would be a copy.
+    (name, line) = each(("old", "PAY a n=2"), ("log.1", "PAY a n=1"), ("old1", "PAY a n=1"))
+    rename("logs/log", "logs/{name}")
+    write_file("logs/log", "{line}\n")
     expect run_command(command) == CommandResult {}
     for text in ["PAY b", " n=9\nPA"] {
-      append("logs/old", text)
+      append("logs/{name}", text)
       expect run_command(command) == CommandResult {}
     }
 
-    remove_file("logs/old")
+    remove_file("logs/{name}")
     expect run_command(command) == CommandResult {}
-    expect records_in("messages") == ["1:0+10 PAY a n=1", "2:0+10 PAY a n=1"]
+    expect records_in("messages") == ["1:0+10 PAY a n=1", "2:0+10 {line}"]
     expect records_in("scraps") == ["1:10+10 PAY b n=9", "1:20+2 PA"]
   })
 }
@@ -1728,5 +1731,54 @@ test "however copies take the files' places, each line comes out once, running o
     wait(30s)
     expect texts_in("messages") == lines and reasons() == []
     expect runs.all(run => run.stderr() == "")
+  })
+}
+
+test "the files of a copied folder are still known while the log is being replaced" with scenarios {
+  with_log("PAY a n=2\n", () => {
+    write_file("logs/log.1", "PAY a n=1\n")
+    _ = start_command(follow)
+    for how in [Swap.whole_folder, :after_removal] {
+      wait(15s)
+      how.apply(0, 2, "")
+    }
+
+    wait(30s)
+    expect texts_in("messages") == ["PAY a n=1\n", "PAY a n=2\n"] and reasons() == []
+  })
+}
+
+test "a copy that takes the log's place in the middle of any step repeats nothing" with scenarios {
+  set_time_limit(120s)
+  with_log("PAY a n=1\n", () => {
+    if each(false, true) { expect run_command(command) == CommandResult {} }
+    append("logs/log", "PAY a n=2\n")
+    operation = each(1..=300)
+    (outcome, replaced) = sim.pause_at_file_operation(
+      operation,
+      1m,
+      () => run_command(command),
+      _ => replace_with_copy("log", "PAY a n=3\n"),
+    )
+
+    if operation == 300 { expect replaced is none }  // So no operation was left out.
+    if replaced is none { return }
+    expect outcome == CommandResult {} and run_command(command) == CommandResult {}
+    expect records_in("messages") == ["1:0+10 PAY a n=1", "1:10+10 PAY a n=2", "1:20+10 PAY a n=3"]
+  })
+}
+
+test "a long log that's copied over in place is waited for, but not for good" with scenarios {
+  log = List.filled_by(300, at => "PAY a n={100 + at}\n").join("")
+  with_log(log, () => {
+    process = start_command(follow)
+    wait(2s)
+    overwrite("logs/log", log[..1200])
+    delay = each(8s, 15s)
+    wait(delay)
+    append("logs/log", log[1200..])
+    wait(30s)
+    expect process.stderr().contains("file 1 is gone") == (delay > 10s)
+    expect texts_in("messages").join("") == log.repeat(if delay > 10s { 2 } else { 1 })
   })
 }

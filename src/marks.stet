@@ -50,10 +50,23 @@ pub fn Mark.fits(self, file: io.File) -> Bool {
 // Says whether the file is a copy that was made before the last of those bytes were written.
 pub fn Mark.extends(self, file: io.File) -> Bool { file.size() < @size and @begins_like(file) }
 
+// Says whether the file is a copy that has nothing new.
+pub fn Mark.covers(self, file: io.File) -> Bool {
+  @extends(file) or (file.size() == @size and @fits(file))
+}
+
 // Says whether the file could be a copy of any length.
 pub fn Mark.begins_like(self, file: io.File) -> Bool {
   common = @head.first_items(file.size())
   not common.is_empty() and file.read_exact(0, common.size) is some(bytes) and bytes == common
+}
+
+// Says whether the file's last bytes are at the same place in the original.
+pub fn ends_as_in(file: io.File, original: io.File) -> Bool {
+  size = file.size()
+  count = min(size, sample_size)
+  file.read_exact(size - count, count) is some(bytes)
+    and original.read_exact(size - count, count) == bytes
 }
 
 // Makes this the mark of a file that it fits or extends.
