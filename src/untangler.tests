@@ -951,3 +951,14 @@ test "a text that a finish gave up isn't taken for a memo when the shapes change
   untangler.feed("{small_refund}\n", edit out)
   expect out.map(describe) == ["(unfinished) {small_refund}", "refund {small_refund}"]
 }
+
+test "a memo doesn't give an open refund its amount" {
+  rent = "PAY gw3 #1 len=4 cents=7 memo=rent end=gw3#1"
+  writes: [Str] = [
+    "REFUND gw2 #1 order=0000beef {rent}\n",
+    "TIP gw1 #1 len=26 memo=REFUND gw9 #1 cents=999999\n",
+    "cents=5\n",
+  ]
+  tip = `tip TIP {writer} #{seq} len={length} memo={body}`
+  expect messages(untangle(writes, templates: "{sealed_pay}\n{refund}\n{tip}")) == ["pay {rent}"]
+}
