@@ -96,3 +96,26 @@ test "a message that breaks in is lost only if it's in the memo of a line that h
     expect last.verdict == if is_lost { :scrap(:ambiguous) } else { :message("refund") }
   }
 }
+
+test "whatever a memo says, a message that's open gets no byte of it" {
+  set_time_limit(120s)
+  host = each(Host.all)
+  beginning = each("REFUND c ", "REFUND c #5", "REFUND c #5 cents=", "11:59 [c", `{"n":`)
+  marked = host.source().replace(`{seq} cents={digits}`, `{seq}{cut} cents={cut}{digits}{cut}`)
+  kinds = shapes.parse(each(host.source(), marked))
+  before = "{beginning}\{\"n\":1}\n"
+  for memo in Phrase.all.flat_map(one => Phrase.all.map(other => one.text + other.text)) {
+    start = before.size + host.line("~".repeat(memo.size)).find_or_end('~')
+    var subject = Untangler(kinds, 1000), out = List<Record>()
+    subject.feed(before + host.line(memo), edit out)
+    subject.finish(edit out)
+    borrowers = messages_of(out).filter(
+      message => message.fragments[0].start != before.size
+        and message.fragments.any(
+          part => part.start < start + memo.size and start < part.span().end
+        )
+    )
+
+    expect borrowers.map(message => message.bytes().utf8_lossy()) == []
+  }
+}
