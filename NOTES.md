@@ -1,8 +1,7 @@
 # Notes
 
 ## Open questions
-SPEC.md is a brief, so these are my decisions. The owner has accepted 7 to 10 and 12 to 16, and
-will report 11 separately. Question 6 is new, and is about archiving.
+SPEC.md is a brief, so these are my decisions. The owner has accepted 6 to 10 and 12 to 16.
 
 1. **What does "equally well" mean?** With enough unseen interruptions, any byte could belong to any
    open message, and nothing could be repaired. I compare whole readings of the log, by all their
@@ -44,10 +43,7 @@ will report 11 separately. Question 6 is new, and is about archiving.
     as good as one without. If the message that jumps is torn, and can be read without the jump, **a
     wrong one can come out.** Ignoring the numbers would stop that, and would also lose the repairs
     that they make. A message whose shape has no `{seq}` isn't expected to use up a number.
-11. **Should a memo be kept out of other messages too?** The owner's rule only stops a message that
-    begins in a memo, and leaves the others alone. So while gw2's refund is open, the untorn line
-    `TIP gw1 #1 len=26 memo=REFUND gw9 #1 cents=999999` **gives gw2's refund that amount.** Refusing
-    every fragment from such a memo would stop that, and would lose some real repairs.
+11. Settled by the owner: a memo is kept out of other messages too. See rule 9.
 12. **What should `--finish` do with a line that's already in doubt?** It has to let every byte out,
     and can't tell a paused writer from a dead one, so rules 3 and 8 clash. It believes the line, as
     it always has, or one crash would cost a window of whole lines. So **rule 3 can break if an open
@@ -82,7 +78,8 @@ will report 11 separately. Question 6 is new, and is about archiving.
 8. A beginning that's never continued costs its own message and the torn ones that could be mistaken
    for it, and not the whole lines after it. README.md says when a death can go unnoticed. A line
    that passes for the dead writer's memo is lost too, by rule 9.
-9. Nothing that's written in the free text of an untorn line comes out as a message of its own.
+9. Nothing that's written in the free text of an untorn line comes out as a message of its own, or
+   as part of another.
 10. No message of a marked shape is ever joined anywhere but at its marks.
 11. If every shape is marked only at its end and has no `{text}`, and the writers keep to that,
     every message comes out as it was written, however many writers and tears there are, unless it
@@ -118,8 +115,8 @@ will report 11 separately. Question 6 is new, and is about archiving.
 - A marked message that's cut short by `--finish`, a gap or the window is `unfinished`, and not
   `off_mark`. Junk that lands straight after its text makes a `stray` of both.
 - A shapes file is refused if a mark has a width. Two marks in one place are one mark.
-- A message begins in a line's free text if any byte of its header is there, by any shape that the
-  line has. That holds even if the line is longer than the window, or `--finish` came in the middle.
+- A fragment is from a line's free text if any byte of it is there, by any shape that the line
+  has. That holds even if the line is longer than the window, or `--finish` came in the middle.
 - If open beginnings have no more than a header, and are the same bytes, the newest goes on first.
   So a message may be given the offsets of another writer's copy of its header.
 - A message that fails the last check of its shape is a `stray`.

@@ -285,14 +285,13 @@ again after 8 whole lines.
 ### Memos that quote messages
 
 A header in free text looks just like another writer breaking in. So if a line of the log, taken
-whole, has one of the shapes, no message comes out that begins in its `{text}` or `{body}`. Such a
-message is `ambiguous`, even if it really broke in there, or the first writer died. The message with
-the memo is usually lost too, unless it's sealed. [Marks](#with-marks) can do more.
+whole, has one of the shapes, no other message comes out with a fragment from its `{text}` or
+`{body}`. Such a message is `ambiguous`, even if it really broke in there, or the first writer died.
+The message with the memo is usually lost too, unless it's sealed. [Marks](#with-marks) can do more.
 
 **A memo in a torn line can still forge a message.** That's so if its own message was interrupted,
-or landed in the middle of another, since the line then has no shape, or another's. And while
-another message is open, a memo that has a header in it can supply that one's ending, and so its
-amount, even from an untorn line that isn't sealed.
+or landed in the middle of another, since the line then has no shape, or another's. Such a memo can
+also supply an open message's ending, and so its amount.
 
 Writers can prevent all that by encoding each memo so that it can hold no header and no newline, as
 hex or percent-encoding does for the example's shapes. Or they can prevent tears, if every one of

@@ -91,7 +91,7 @@ test "a message that breaks in is lost only if it's in the memo of a line that h
     subject.feed(log, edit out)
     subject.finish(edit out)
 
-    is_lost = stop >= line.find_or_end('~') and templates.shape_of(host.source(), log) is not none
+    is_lost = templates.shape_of(host.source(), log) is not none
     last = out.first_where(record => record.bytes() == intruder) else panic("it didn't come out")
     expect last.verdict == if is_lost { :scrap(:ambiguous) } else { :message("refund") }
   }

@@ -5,7 +5,7 @@
 // before as a scrap. They wait here for each other, and their bytes stay in the ledger.
 import bytes { Bytes }
 import ./findings { Finding }
-import ./ledger { Fragment, Ledger }
+import ./ledger { Ledger }
 import ./quotes { Quotes }
 import ./shapes { Shape }
 
@@ -108,7 +108,7 @@ fn Newlines.next_message(
       _ = @spare.remove(at)
     } else if newline.end() - text.start() > window {
       return @give_up(index, :unfinished)
-    } else if is_quoted(shapes, ledger, quotes, text) {
+    } else if is_quoted(shapes, quotes, text) {
       return @give_up(index, :ambiguous)
     } else {
       return findings.single(text.verdict, @texts.remove(index).spans + @spare.remove(at).spans)
@@ -118,12 +118,10 @@ fn Newlines.next_message(
   none
 }
 
-// Says whether the text begins or ends in the memo of a line that has a shape. That isn't known
-// until the line has ended.
-fn is_quoted(shapes: [Shape], ledger: Ledger, quotes: Quotes, text: Finding) -> Bool {
-  fragments = ledger.peek(text.spans) else panic("it's held")
-  quotes.has_header_of(shapes, Fragment { start: text.start(), bytes: fragments[0] })
-    or quotes.has_any_of(shapes, text.end(), 1)
+// Says whether the text has part of a memo, or ends in one, in a line that has a shape. That isn't
+// known until the line has ended.
+fn is_quoted(shapes: [Shape], quotes: Quotes, text: Finding) -> Bool {
+  quotes.has_part_of(shapes, text.spans) or quotes.is_free_text(shapes, text.end())
 }
 
 // Returns the position of the text that ended first.

@@ -1,12 +1,11 @@
 // Remembers the lines whose free text may be quoting a message.
 //
 // A header in a memo looks just like another writer breaking in, and the tangle takes it for that.
-// So if a line has a shape when it's taken whole, what begins in its free text mustn't come out.
+// So if a line has a shape when it's taken whole, no other message may have any of its free text.
 import bytes { Bytes }
-import ./ledger { Fragment }
+import ./ledger { Span }
 import ./matching { Progress }
 import ./openings { Openings }
-import ./pieces
 import ./shapes { Shape }
 
 // A line, or the end of a long one.
@@ -79,21 +78,34 @@ pub fn Quotes.change_shapes(edit self, shapes: [Shape]) {
   @openings.change_shapes(shapes)
 }
 
-// Says whether a message with this first fragment has a byte of its header in a line's free text.
-pub fn Quotes.has_header_of(self, shapes: [Shape], first: Fragment) -> Bool {
-  not @lines.is_empty()
-    and @has_any_of(shapes, first.start, max(pieces.header_size(shapes, first.bytes), 1))
+// Says whether a message has a byte of a line's free text, other than by beginning that line.
+pub fn Quotes.has_part_of(self, shapes: [Shape], message: [Span]) -> Bool {
+  for at, span in message {
+    line = @line_at(span.start) else continue
+    if at == 0 and line.begins_at(span.start) { continue }
+    if line.has_free_text_in(shapes, span) { return true }
+  }
+
+  false
 }
 
-// Says whether one of the `size` bytes from `start` on is in a line's free text.
-pub fn Quotes.has_any_of(self, shapes: [Shape], start: Size, size: Size) -> Bool {
-  line = @lines.get(@lines.partition_point(each => each.end() <= start)) else return false
-  from = start - line.start
-  if from < 0 or (from == 0 and line.skipped is none) { return false }
+pub fn Quotes.is_free_text(self, shapes: [Shape], offset: Size) -> Bool {
+  @line_at(offset) is some(line)
+    and line.has_free_text_in(shapes, Span { start: offset, end: offset + 1 })
+}
 
-  to = from + size
-  var all = line.progress_at_start(shapes), quoting = Progress.impossible()
-  for at, byte in line.bytes {
+fn Quotes.line_at(self, offset: Size) -> read Line? {
+  line = try @lines.get(@lines.partition_point(each => each.end() <= offset))
+  if line.start <= offset { line } else { none }
+}
+
+fn Line.begins_at(self, offset: Size) -> Bool { @start == offset and @skipped is none }
+
+// That's by any shape that the line has.
+fn Line.has_free_text_in(self, shapes: [Shape], span: Span) -> Bool {
+  (from, to) = (span.start - @start, span.end - @start)
+  var all = @progress_at_start(shapes), quoting = Progress.impossible()
+  for at, byte in @bytes {
     _ = quoting.push(shapes, byte)
     if at < to and all.push(shapes, byte) and at >= from {
       quoting.include(all.in_free_text(shapes))

@@ -312,7 +312,8 @@ fn checked(shapes: [Shape], quotes: Quotes, take record: Record) -> Record {
     record.verdict = :scrap(:stray)
   }
 
-  if record.verdict is :message(_) and quotes.has_header_of(shapes, record.fragments[0]) {
+  if record.verdict is :message(_)
+      and quotes.has_part_of(shapes, record.fragments.map(fragment => fragment.span())) {
     record.verdict = :scrap(:ambiguous)
   }
 
