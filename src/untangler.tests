@@ -962,3 +962,21 @@ test "a memo doesn't give an open refund its amount" {
   tip = `tip TIP {writer} #{seq} len={length} memo={body}`
   expect messages(untangle(writes, templates: "{sealed_pay}\n{refund}\n{tip}")) == ["pay {rent}"]
 }
+
+const fee_by_id = `fee {hex:8} FEE {writer} cents={digits}`
+const fee_by_pid = `fee {digits:4} FEE {writer} cents={digits}`
+
+test "an ending isn't guessed because an order or an amount looks like the start of a header" {
+  orders: [Str] = [
+    "REFUND gw1 #1 order=REFUND gw2 #1 order=0000aaaa cents=100\n",
+    "0000bbbbREFUND gw3 #1 order=0000cccc cents=300\n",
+    " cents=200\n",
+  ]
+  expect is_all_ambiguous(orders, "{sealed_pay}\n{refund}\n{fee_by_id}")
+
+  amounts: [Str] = [
+    "1001 FEE gw1 cents=1002 FEE gw2 cents=95302\n",
+    "374941001 FEE gw1 cents=83\n\n",
+  ]
+  expect messages(untangle(amounts, templates: fee_by_pid)) == []
+}
