@@ -28,7 +28,11 @@ pub data Format { parts: List<Part>, first_stop: Size }
 pub data Message { text: Text, stops: List<Size> }
 
 pub fn Format.new(layout: Layout, separator_at: Size) -> Format {
-  var parts = List<Part>(), rest = layout.pattern
+  Format.of_pattern(layout.pattern, layout.first_stop, separator_at)
+}
+
+pub fn Format.of_pattern(pattern: Str, first_stop: Size, separator_at: Size = 0) -> Format {
+  var parts = List<Part>(), rest = pattern
   while not rest.is_empty() {
     if rest.starts_with("<") and rest[1..].cut('>') is (name, some(after)) {
       parts.push(:field(name))
@@ -40,7 +44,7 @@ pub fn Format.new(layout: Layout, separator_at: Size) -> Format {
     }
   }
 
-  Format { parts: parts + [:fixed("\n")], first_stop: layout.first_stop }
+  Format { parts: parts + [:fixed("\n")], first_stop }
 }
 
 pub fn Format.template(self) -> Text {
@@ -72,6 +76,7 @@ pub fn Format.compose(self, writer: Size, seq: Size, edit rng: random.Rng) -> Me
       :field("writer" | "word") => "gw{writer}"
       :field("seq") => "{seq}"
       :field("digits:2") => rng.below(3).zero_pad(2)  // so that times are often the same
+      :field("digits:4") => rng.below(10_000).zero_pad(4)
       :field("hex:8") => rng.below(1 << 32).hex(8)
       :field("text") => copy memos[rng.below(3)]
       :field("body") => copy memos[seq % 3]
