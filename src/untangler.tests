@@ -980,3 +980,39 @@ test "an ending isn't guessed because an order or an amount looks like the start
   ]
   expect messages(untangle(amounts, templates: fee_by_pid)) == []
 }
+
+const timed_pay = `pay {digits:4} {writer} #{seq} {digits} {word}`
+const pay_via = `pay PAY {writer} #{seq} via={word} cents={digits}`
+const nameless_pay = `pay PAY {word} cents={digits} memo={text}`
+
+fn is_believed_whole(lines: [Str], templates: Str) -> Bool {
+  untangle(lines, templates: templates).map(record => "{record.replace("|", "")}\n")
+    == lines.map(line => "pay {line}")
+}
+
+test "an amount that ends in what could be a time keeps its digits" {
+  lines: [Str] = [
+    "0930 gw1 #1 125000 EUR\n",
+    "0931 gw2 #1 75 EUR\n",
+    "0931 gw1 #2 99950 USD\n",
+    "0932 gw2 #2 5000 EUR\n",
+    "0933 gw1 #3 120 EUR\n",
+  ]
+  expect is_believed_whole(lines, timed_pay)
+}
+
+test "a word that ends in a header stays whole" {
+  lines: [Str] = [
+    "PAY gw1 #1 via=APPLEPAY cents=5\n",
+    "PAY gw2 #1 via=VISA cents=6\n",
+    "PAY gw1 #2 via=APPLEPAY cents=7\n",
+  ]
+  expect is_believed_whole(lines, pay_via)
+}
+
+test "a memo never comes out without a header that was in it" {
+  for memo in ["do not PAY #4411", "please PAY $5 more"] {
+    lines: [Str] = ["PAY gw1 cents=500 memo={memo}\n", "PAY gw2 cents=7 memo=taxi\n"]
+    expect messages(untangle(lines, templates: nameless_pay)) == ["pay PAY gw2 cents=7 memo=taxi"]
+  }
+}
