@@ -13,14 +13,15 @@ SPEC.md is a brief, so these are my decisions. The owner has accepted 6 to 10 an
 2. **Is a line that looks whole believed?** It's doubted if it could trade its last fields with an
    open message, and a leftover fragment or that message's writer shows that it may have. If the
    open message is never continued, the line is believed. Otherwise one crash would spoil every
-   line after it. A line that looks whole is never cut up to make other messages.
+   line after it. A line that looks whole is never cut up to make other messages, but see 17.
 3. **Is a cut in a header that has no fields between fields?** I apply the same rule there, so two
    different headers put each other's endings in doubt, and one that stands alone makes later lines
    wait. Two that are the same both come out, unless the rest could be shared out in another way
    too, as with `LOG {writer} {text}`. Rule 3 wins there.
-4. **Should a field be doubted if it holds the start of a header?** Today it isn't, or a writer
-   named PAY1 or a memo that ends in a time would spoil a clean log. So a writer that stops short of
-   its header's end can get those bytes into another's name or memo, though seldom.
+4. **How far does a leftover cast doubt on lines whose fields look like headers?** Each line in the
+   window may hide a beginning, and doubting them all would let one tear cost the whole window. So
+   it reaches back to where the hidden writer can have begun, as README.md says. If the leftover
+   names no writer, that's a guess, so **a torn line from further back can be believed.**
 5. **What does a shape look like?** One template for each kind of message, in a file. A message is
    one line, and begins with a header of fixed width. Each writer has its own sequence numbers.
 6. **What if it can't be known how much of a batch went with a file that was taken?** That's so if
@@ -63,14 +64,23 @@ SPEC.md is a brief, so these are my decisions. The owner has accepted 6 to 10 an
     leaves that out, so it goes to neither. A print that's interrupted by an unmarked whole line
     therefore costs both, unless that shape is marked too. If other prints are waiting, the one
     that's lost may be a later one, and be `unfinished`.
+17. **May a line be cut short at a header in its memo?** The owner says never, but an earlier case
+    repairs `PAY gw1 #2 cents=6 memo=` and `rent` around a whole message, and that line has a shape
+    too. So it's only done if all from the header on is a whole message, and the ending is in a line
+    that has no shape. That can't happen in a clean log.
+18. **Is rule 3 kept if the true reading needs more seams?** Not always, by question 1. With headers
+    that look like fields, two coincidences can cancel out, and **a wrong message can come out.**
+    README.md says how often. Nor can it be kept where a tear leaves only lines that have a shape,
+    as `PAY a` before `REFUND b #7 cents=9` does with `PAY {writer} {text}`. Rule 16 wins there.
 
 ## Rules that must always hold
 1. Every byte of the log comes out exactly once, in a message or in a scrap.
 2. The offsets beside a message or a scrap lead to exactly its bytes in the log.
 3. Where writers are cut off between fields, a fragment that fits two open messages equally well is
-   never guessed into either, whatever separates the fields. That holds even if the shapes or the
-   window were changed in between, a file went missing or a run had `--finish`, but for question 12.
-   A newline is the exception, if all that it could end are marked and can lack nothing else.
+   never guessed into either, whatever separates the fields, and even if a header begins with an id
+   or a pid. That holds even if the shapes or the window were changed in between, a file went missing
+   or a run had `--finish`, but for questions 12 and 18. A newline is the exception, if all that it
+   could end are marked and can lack nothing else.
 4. Every message that comes out has one of the given shapes.
 5. The results don't depend on how the reads were split, or on when the follower was restarted.
 6. A rotation, a kill or a power cut loses nothing and repeats nothing.
@@ -93,6 +103,8 @@ SPEC.md is a brief, so these are my decisions. The owner has accepted 6 to 10 an
     and left as it is. So is a files.jsonl that has had lines and is missing or empty.
 15. Putting a copy in a log file's place loses nothing and repeats nothing, whether the follower is
     running or not. README.md says what counts as a copy.
+16. If no line of the log is torn, and each has a shape, every message is one of those lines. Each
+    is believed, unless its free text has a header.
 
 ## Other rules
 - Records come out when they become certain, which isn't always in the log's order. A whole line
@@ -102,7 +114,8 @@ SPEC.md is a brief, so these are my decisions. The owner has accepted 6 to 10 an
 - If a writer restarts its numbers, its open message is taken for dead before an older one is.
 - After it has given up and started again, a fragment that fits a beginning from before goes into no
   message, unless the log is being cut inside fields.
-- A header in midline is always an interruption, unless it's inside a whole, sealed line, or a
+- A header in midline is an interruption, unless it's in a line that's whole and sealed, or has a
+  shape by which it isn't in free text, or an open message's next field could be it, or a
   marked message runs through it to its first mark. So text that quotes a header usually makes
   scraps. A sealed line that ends in another whole message is `ambiguous`, unless its marks show
   that it can't have stopped there.
@@ -123,8 +136,8 @@ SPEC.md is a brief, so these are my decisions. The owner has accepted 6 to 10 an
 - If free text could be followed by more than 64 different names or numbers, none of them helps to
   choose, and the message is a `stray` if it only seemed to have its shape.
 - A line that fits several shapes has the first. A length or a number has to fit in 64 bits.
-- Junk that happens to fit the only open message is taken as part of it. So is the start of a
-  header, if it fits the field that it lands in. Otherwise it begins a message.
+- Junk that happens to fit the only open message is taken as part of it.
+- A header's id is all of it up to the end of its last field, if that could pass for a word.
 - A gap in a writer's numbers, or a restart of them, loses no message by itself.
 - While dozens of whole lines are in doubt at once, sequence numbers don't help to choose.
 - After it gives up, all is `too_tangled` until every header has had its newline, or 256 lines in a

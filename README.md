@@ -230,10 +230,36 @@ difference who gets which, and both messages come out. Whole lines wait while an
 could have traded ends with them, and are believed if it's never continued.
 
 **Other cuts can still give a wrong message,** since the simplest reading isn't then always the true
-one. So can the start of a header that happens to fit the field that it lands in, as `REFUND`
-without its space does in a writer's name, or a time in a `{text}`. If there are cuts of both kinds,
-those between fields aren't safe either from a cut inside a field until no message is open, or while
-many such cuts are coming.
+one. If there are cuts of both kinds, those between fields aren't safe either from a cut inside a
+field until no message is open, or while many such cuts are coming.
+
+### Fields that look like headers
+
+If a header begins with a time, an id or a pid, the `5000` of an amount could be another writer's.
+So could the `PAY ` of `via=APPLEPAY cents=5`. **A line that has a shape is believed as it stands**
+all the same, unless the header is in its [free text](#memos-that-quote-messages). So if no line is
+torn and each has a shape, every message is one of those lines.
+
+Such a line **waits for a window,** and so do later ones that it could have traded ends with. In a
+quiet log that lasts until more is written, or a run has `--finish`. If a fragment is left over in
+that time, and could be the rest of a message that's hidden there, they're all `ambiguous`. That
+reaches back to the last whole line of the writer that the fragment names, or else of the one that
+has been silent longest, and at least 1,024 bytes. Lines that could hide nothing themselves are only
+doubted from the newest one that could.
+
+In a torn line, an order or an amount that could be a header's id is read in both ways, and a
+fragment that then fits two messages goes into neither.
+
+- **Such shapes repair much less.** Where nearly every line could hide a time, three writers that
+  cut 5% of their messages kept under a third of them all. [Mark](#marks) the shapes if you can.
+- A wrong line is believed if nothing is left over, as when the hidden writer has died, or its
+  ending passes for another's. The same goes for a leftover that comes after the window.
+- **Two coincidences that cancel out can still give a wrong message,** since the wrong reading is
+  then the simpler one. In short logs with most messages cut between fields, that was about 1 log in
+  10,000 with `{hex:8} FEE …`, 1 in 3,000 with `{digits:4} FEE …`, and up to 1 in 300 with shapes
+  such as `{digits:4} {writer} #{seq} {digits} {word}`, even with a mark after each field.
+- In a torn line, the start of a header that's no id can still be taken for part of the field that
+  it lands in, as `REFUND` without its space is in a writer's name, or 12:00:00 in a `{text}`.
 
 ### When a writer dies
 
@@ -288,6 +314,8 @@ A header in free text looks just like another writer breaking in. So if a line o
 whole, has one of the shapes, no other message comes out with a fragment from its `{text}` or
 `{body}`. Such a message is `ambiguous`, even if it really broke in there, or the first writer died.
 The message with the memo is usually lost too, unless it's sealed. [Marks](#with-marks) can do more.
+It never comes out with some of its memo missing, unless all from the header on is a whole message,
+and its own ending follows in a line that has no shape. It's then taken to have been torn.
 
 **A memo in a torn line can still forge a message.** That's so if its own message was interrupted,
 or landed in the middle of another, since the line then has no shape, or another's. Such a memo can
@@ -334,11 +362,11 @@ start of its header could pass for part of a name, and that goes wrong too seldo
 | timed | between fields | | 39% | 92.2% | 0 |
 | timed | at any byte | | 82% | 99.8% | 11 |
 | timed | when a buffer fills | | 47% | 82.0% | 5 |
-| memo | between fields | | 22% | 89.5% | 0 |
+| memo | between fields | | 21% | 89.5% | 0 |
 | memo | at any byte | | 82% | 98.8% | 13 |
 | memo | when a buffer fills | | 43% | 97.5% | 7 |
 | loose | between fields | | 8% | 80.0% | 0 |
-| loose | at any byte | | 69% | 97.5% | 27 |
+| loose | at any byte | | 69% | 97.5% | 26 |
 | loose | when a buffer fills | | 24% | 100.0% | 26 |
 | refund | between fields | 20% cut | 22% | 78.9% | 0 |
 | json | between fields | 8 writers | 10% | 57.0% | 0 |
@@ -387,7 +415,8 @@ It reads over 10 MB/s of whole lines, and about 1 MB/s if some are torn between 
 wait for a writer that died, that can fall to 100 KB/s, and with cuts inside fields or very many
 tears, to 30 KB/s. A stretch with a dead writer, or with some message open for a whole window, is
 read twice, which can halve those speeds. Marked prints are read at about 5 MB/s if nearly all are
-torn, and at about 1 MB/s if a whole window of them is waiting.
+torn, and at about 1 MB/s if a whole window of them is waiting. So are whole lines whose fields look
+like headers.
 
 Time can still grow with the square of a line's length, to many seconds for 100 KB, if a shape has
 `{text}` before a name that comes twice, or if the line has thousands of headers of a sealed shape
@@ -445,8 +474,11 @@ Only tested:
   finds. Writers that are only cut off between fields got no wrong message in generated trials with
   every separator, JSON and times, or in any interleaving of three messages. Those trials leave out
   the starts of headers that could pass for part of a field. Numbers only skip or restart in the
-  trials of two writers that stop at the same place. **A review did get wrong messages with such
-  cuts,** mostly where a header begins with an id or a pid, or a memo has a header in it.
+  trials of two writers that stop at the same place. Headers that begin with an id or a pid have
+  fixed trials of their own, and [can still go wrong](#fields-that-look-like-headers).
+- That every message of a clean log is one of its lines, and that each line is believed unless its
+  memo has a header. The generated fields hold headers and their starts. That a leftover puts such
+  lines in doubt is tested in a few examples.
 - That every printed message comes out as it was written, with the newline that the rule gives it.
   That's compared with a separate model, with up to 200 writers, deaths, short windows, restarts and
   memos that quote headers.
@@ -461,7 +493,8 @@ Only tested:
   across those, and that it costs no whole line if it's never continued. Those trials leave out the
   whole lines that couldn't wait, and were believed at once.
 - That no message begins in the free text of a line that has a shape, in generated memos with
-  restarts, other shapes and lines that are longer than the window.
+  restarts, other shapes and lines that are longer than the window, and that no open message gets a
+  byte of it.
 - That anything is repaired or believed at all, since the proofs would allow nothing but scraps. The
   table has floors, and other tests expect the whole lines after a writer dies.
 - Which beginnings are taken for dead, and what counts as a sign of a cut inside a field.
@@ -483,6 +516,8 @@ Only tested:
 - That an output file that something else has added to or cut short is refused, and left as it is.
 - Which file is which, when files are compressed, come back, begin alike or can't be seen for a run.
 - Which files are missing, in generated folders, and that each is reported once.
+- That a copy in a file's place loses and repeats nothing, on a simulated machine, and with a real
+  follower in [test/copies.py](test/copies.py).
 - That a long line doesn't hold it up, in the cases of [test/long_lines.py](test/long_lines.py).
 
 The runtime keeps it from writing anywhere but the output folder.

@@ -21,7 +21,7 @@ pub data Beginning {
   is_junk: Bool = false,         // so it's only a beginning if its ending comes soon
 }
 
-fn Beginning.progress(self) -> Progress { @stops[@stops.size - 1] }
+pub fn Beginning.progress(self) -> Progress { @stops[@stops.size - 1] }
 
 pub fn Beginning.could_take(self, shapes: [Shape], fragment: [u8]) -> Bool {
   @stops.any(stop => stop.could_take(shapes, fragment))
@@ -41,6 +41,8 @@ pub type Census {
   pub readonly open: Deque<Beginning> = Deque(),  // oldest first
   guessed_at: Size = 0,  // the end of the last piece that wasn't just a beginning or an ending
   junk_at: Size? = none,  // the last line of plain junk, if it's in the window
+  pub readonly misfit_at: Size = 0,  // the end of the last piece that fitted none exactly
+  hidden: Beginning? = none,  // the latest that may be in a line that looks whole
 }
 
 pub Census is Bytes
@@ -67,12 +69,15 @@ pub fn Census.add(edit self, shapes: [Shape], piece: Piece) {
 
   if piece.whole is some(message) {
     @note_restart(shapes, message.sender)
+    @note_hidden_beginning(shapes, piece)
     return @note_hidden_endings(shapes, piece)
   }
 
-  if not (@give_to_newest(shapes, piece) or @give_to_any(shapes, piece)) {
-    @count_misfit(shapes, piece)
-  }
+  @reveal_beginning(shapes, piece)
+  if @give_without_beginning(shapes, piece) or @give_to_newest(shapes, piece) { return }
+
+  @misfit_at = piece.end()
+  if not @give_to_any(shapes, piece) { @count_misfit(shapes, piece) }
 }
 
 fn Census.reach(self) -> Size { min(@open.size, max_reach) }
@@ -108,6 +113,41 @@ fn Census.note_hidden_endings(edit self, shapes: [Shape], line: Piece) {
   }
 }
 
+// A line that has a header in a field may be a beginning, and then another writer's message.
+fn Census.note_hidden_beginning(edit self, shapes: [Shape], line: Piece) {
+  if @open.is_empty() { return }
+  at = pieces.find_header(shapes, line.bytes, max(line.header_size, 1)) else return
+  progress = Progress.of_longest_prefix(shapes, line.bytes[..at]).stopped(shapes)
+  @hidden = Beginning { start: line.start, stops: [progress] }
+}
+
+// Counts that beginning once a piece fits it alone, or the piece would be given to a dead writer.
+fn Census.reveal_beginning(edit self, shapes: [Shape], piece: Piece) {
+  hidden = @hidden else return
+  if piece.start - hidden.start > recent_bytes {
+    @hidden = none
+  } else if piece.header_size == 0
+      and hidden.could_take(shapes, piece.bytes)
+      and not @open.any(each => each.progress().could_take(shapes, piece.bytes)) {
+    @open.push_back(Beginning { ..hidden, start: piece.start })
+    (@hidden, @misfit_at) = (none, piece.end())
+  }
+}
+
+// What looks like a header or its id may be the next field of an open message, so that's tried
+// first. Returns whether the piece could be shared out.
+fn Census.give_without_beginning(edit self, shapes: [Shape], piece: Piece) -> Bool {
+  if @open.is_empty() { return false }
+  exact = List.filled_by(@reach(), rank => copy @open[@position(rank)].progress())
+  if piece.header_size > 0
+      and exact.any(each => piece.could_go_on(shapes, each))
+      and @share_out(shapes, piece, exact, :nowhere) {
+    return true
+  }
+
+  piece.may_have_id(shapes) and @share_out(shapes, piece, exact, :at_header)
+}
+
 // Tries ever older beginnings, and returns whether the piece could be shared out.
 fn Census.give_to_newest(edit self, shapes: [Shape], piece: Piece) -> Bool {
   var exact = List<Progress>()
@@ -123,7 +163,7 @@ fn Census.give_to_newest(edit self, shapes: [Shape], piece: Piece) -> Bool {
     if (is_before_gap or @open[at].may_have_ended) and @is_recent(rank, piece) {
       loose = List.filled_by(rank + 1, newer => @loose_progress(shapes, newer))
       if @share_out(shapes, piece, loose) {
-        @guessed_at = piece.end()
+        (@guessed_at, @misfit_at) = (piece.end(), piece.end())
         return true
       }
     }
@@ -149,8 +189,14 @@ fn Census.give_to_any(edit self, shapes: [Shape], piece: Piece) -> Bool {
 }
 
 // `candidates` has a progress for each of the newest beginnings, by rank.
-fn Census.share_out(edit self, shapes: [Shape], piece: Piece, candidates: [Progress]) -> Bool {
-  shares = sharing.find(shapes, piece, candidates) else return false
+fn Census.share_out(
+  edit self,
+  shapes: [Shape],
+  piece: Piece,
+  candidates: [Progress],
+  beginnings: sharing.Beginnings = :anywhere,
+) -> Bool {
+  shares = sharing.find(shapes, piece, candidates, beginnings) else return false
 
   // An ending that has no letters may well have fitted others too.
   is_plain_ending = piece.bytes.ends_with("\n") and piece.bytes.any(byte => byte.is_letter())

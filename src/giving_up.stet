@@ -75,6 +75,7 @@ fn Untangler.end_line(edit self, edit out: List<Record>) {
     edit @quotes,
     edit @shadow,
     edit @newlines,
+    edit @suspects,
     line,
     edit out,
   )
@@ -98,8 +99,9 @@ fn Untangler.give_up(edit self, waiting_shapes: [Shape], edit out: List<Record>)
 fn Untangler.last_records(self) -> List<Record> {
   var last = copy self, records = List<Record>()
   last.hindsight.give_up_before(@ledger.end)
+  last.suspects.clear_before(@ledger.end)
   found = last.tangle.finish()
-  agreed = Set.of(found.map(finding => finding.start()) + @newlines.starts())
+  agreed = Set.of(found.map(finding => finding.start()) + @newlines.starts() + @suspects.starts())
   let_out(
     @shapes,
     edit last.ledger,
@@ -108,6 +110,7 @@ fn Untangler.last_records(self) -> List<Record> {
     @quotes,
     edit last.shadow,
     edit last.newlines,
+    edit last.suspects,
     found,
     edit records,
   )
@@ -125,6 +128,7 @@ fn Untangler.last_records(self) -> List<Record> {
     @quotes,
     edit last.shadow,
     edit last.newlines,
+    edit last.suspects,
     deadline,
     edit records,
   )
@@ -148,7 +152,7 @@ fn Untangler.last_records(self) -> List<Record> {
 fn Untangler.read_again(edit self, shapes: [Shape], window: Size, edit out: List<Record>) {
   var next = Untangler(shapes, window), records = List<Record>()
   undecided = @shadow.pieces_for(@ledger, @shapes, shapes)
-  for piece in undecided {
+  for at, piece in undecided {
     next.ledger.skip_to(piece.start)
     add_piece(
       shapes,
@@ -158,7 +162,9 @@ fn Untangler.read_again(edit self, shapes: [Shape], window: Size, edit out: List
       edit next.quotes,
       edit next.shadow,
       edit next.newlines,
+      edit next.suspects,
       piece.bytes,
+      undecided.get(at + 1)?.bytes else [],
       edit records,
     )
   }

@@ -8,7 +8,7 @@ import bytes { Bytes }
 import ./census { Beginning, Census }
 import ./findings { Finding, Reason }
 import ./ledger { Fragment, Ledger, Span }
-import ./matching
+import ./matching { Progress }
 import ./pieces { Piece }
 import ./sequences { Sequences }
 import ./shapes { Shape }
@@ -56,6 +56,26 @@ pub fn Hindsight.add(edit self, shapes: [Shape], first: Tangle, piece: Piece) {
   stretch.unread.push_back(Kept { bytes: piece.bytes, unended, start: piece.start })
 }
 
+// Call it after that. The count may have taken a field for a header, and if the first tangle has
+// found an ending for every beginning, nobody has died.
+pub fn Hindsight.correct(edit self, first: Tangle) {
+  if @stretch is some(stretch)
+      and not @census.open.is_empty()
+      and first.has_ended_all_from(stretch.ledger.end) {
+    _ = @census.take_overdue(first.end)
+  }
+}
+
+// While the first tangle has lost track, only the count can tell that a piece is left over. If the
+// last one was, this returns how far the open messages had got.
+pub fn Hindsight.open_at_misfit(self, first: Tangle) -> List<Progress>? {
+  if first.has_lost_track() and @census.misfit_at == first.end {
+    some(@census.open.map(each => each.progress()))
+  } else {
+    none
+  }
+}
+
 // Returns the pieces that are kept for a second reading, whether or not they've come out.
 pub fn Hindsight.kept_pieces(self) -> List<Fragment> {
   stretch = @stretch else return []
@@ -65,7 +85,7 @@ pub fn Hindsight.kept_pieces(self) -> List<Fragment> {
     all.add(kept.bytes)
   }
 
-  all.held
+  all.held.into_list()
 }
 
 // Takes the open beginnings from before `cutoff` to be dead.
@@ -266,7 +286,8 @@ fn Stretch.read_to(
     spec earlier = @tangle.spent.horizon
     kept = @unread.pop_front() else panic("there's a next piece")
     @ledger.skip_to(kept.start)
-    piece = Piece(shapes, @ledger.end, kept.bytes)
+    following = @unread.first()?.bytes else []
+    piece = Piece(shapes, @ledger.end, kept.bytes, following)
     @ledger.add(kept.bytes)
     var found = @tangle.add(shapes, @ledger, piece)
     @bury_dead()

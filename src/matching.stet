@@ -164,6 +164,13 @@ pub fn Progress.push(edit self, shapes: [Shape], byte: u8) -> Bool {
   @is_possible()
 }
 
+// Takes one more byte, but not as free text.
+pub fn Progress.push_outside_text(edit self, shapes: [Shape], byte: u8) -> Bool {
+  _ = @push(shapes, byte)
+  @cursors.retain(cursor => not shapes[cursor.shape].steps[cursor.entered - 1].is_free_text())
+  @is_possible()
+}
+
 // Takes one more byte, but only by the marked shapes, and never past a mark.
 pub fn Progress.push_in_opening(edit self, shapes: [Shape], byte: u8) -> Bool {
   _ = @push(shapes, byte)

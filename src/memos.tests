@@ -91,7 +91,13 @@ test "a message that breaks in is lost only if it's in the memo of a line that h
     subject.feed(log, edit out)
     subject.finish(edit out)
 
+    // If its header passes for the end of a name, the line is believed as it stands.
     is_lost = templates.shape_of(host.source(), log) is not none
+    if is_lost and stop < line.find_or_end('~') {
+      expect out.map(record => (record.verdict, record.bytes())) == [(:message("pay"), log.bytes)]
+      continue
+    }
+
     last = out.first_where(record => record.bytes() == intruder) else panic("it didn't come out")
     expect last.verdict == if is_lost { :scrap(:ambiguous) } else { :message("refund") }
   }

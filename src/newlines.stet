@@ -121,7 +121,7 @@ fn Newlines.next_message(
 // Says whether the text has part of a memo, or ends in one, in a line that has a shape. That isn't
 // known until the line has ended.
 fn is_quoted(shapes: [Shape], quotes: Quotes, text: Finding) -> Bool {
-  quotes.has_part_of(shapes, text.spans) or quotes.is_free_text(shapes, text.end())
+  quotes.rules_out(shapes, text.spans) or quotes.is_free_text(shapes, text.end())
 }
 
 // Returns the position of the text that ended first.
@@ -172,7 +172,8 @@ pub fn Newlines.next_stray(edit self, ledger: Ledger, has_given_up: Bool) -> Fro
 fn is_held(ledger: Ledger, finding: Finding) -> Bool { ledger.peek(finding.spans) is not none }
 
 fn holds_newline(ledger: Ledger, from: Size, to: Size) -> Bool {
-  for fragment in ledger.held[ledger.held.partition_point(each => each.start < from)..] {
+  for at in ledger.count_before(from)..ledger.held.size {
+    fragment = ledger.held[at]
     if fragment.span().end > to { break }
     if fragment.bytes.ends_with("\n") { return true }
   }

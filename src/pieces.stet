@@ -8,11 +8,13 @@ pub data Piece {
   bytes: [u8],
   header_size: Size,  // 0 if it doesn't begin with a header
   whole: Match?,      // if it has a shape all by itself
+  next_header: [u8],  // the one that it ends at, if any
 }
 
-pub fn Piece.new(shapes: [Shape], start: Size, bytes: [u8]) -> Piece {
+pub fn Piece.new(shapes: [Shape], start: Size, bytes: [u8], rest: [u8] = []) -> Piece {
   whole = matching.whole_match(shapes, bytes)
-  Piece { start, bytes, header_size: header_size(shapes, bytes), whole }
+  next_header = if bytes.ends_with("\n") { rest[..0] } else { rest[..header_size(shapes, rest)] }
+  Piece { start, bytes, header_size: header_size(shapes, bytes), whole, next_header }
 }
 
 pub fn Piece.end(self) -> Size { @start + @bytes.size }
@@ -29,7 +31,7 @@ pub fn first_size(shapes: [Shape], line: [u8]) -> Size {
   claim 0 < result <= line.size
 
   at = next_header(shapes, line) else return line.size
-  if is_sealed(shapes, line) { line.size } else { at }
+  if is_sealed(shapes, line) or has_shape_around_headers(shapes, line) { line.size } else { at }
 }
 
 fn next_header(shapes: [Shape], line: [u8]) -> Size? {
@@ -68,6 +70,66 @@ fn is_sealed(shapes: [Shape], line: [u8]) -> Bool {
   // This is asked at each header, and free text would take all the rest of the line each time.
   Progress.of_sealed(shapes).could_take(shapes, line)
     and matching.whole_match(shapes, line)?.is_sealed == true
+}
+
+// Says whether the line has a shape, by which none of its headers is in free text. They're then
+// only the ends of fields, as `PAY ` is in `via=APPLEPAY cents=5`.
+fn has_shape_around_headers(shapes: [Shape], line: [u8]) -> Bool {
+  own_size = header_size(shapes, line)
+  var progress = Progress(shapes), header_end: Size = 0
+  for at, byte in line {
+    if at >= own_size {
+      header_end = max(header_end, at + header_size(shapes, line[at..]))
+    }
+
+    fits = if at < header_end {
+      progress.push_outside_text(shapes, byte)
+    } else {
+      progress.push(shapes, byte)
+    }
+
+    if not fits { return false }
+  }
+
+  progress.finished(shapes) is not none
+}
+
+// Says whether an open message could go on with the piece's header. One of fixed text could be the
+// end of any name, so where a name may be, the rest of the piece has to fit too, and have no shape.
+pub fn Piece.could_go_on(self, shapes: [Shape], open: Progress) -> Bool {
+  after = holding(shapes, open, @bytes[..@header_size]) else return false
+  id_size(shapes, @bytes) > 0
+    or after.is_in_header(shapes)
+    or open.sender().writer is not none
+    or (@whole is none and @bytes.size > @header_size and open.could_take(shapes, @bytes))
+}
+
+// Says whether the message that has its last byte could go on with the header that comes next.
+pub fn Piece.could_run_on(self, shapes: [Shape], progress: Progress) -> Bool {
+  holding(shapes, progress, @next_header) is not none
+}
+
+// Returns the progress of a message that has taken a header. If that begins with an id, the rest
+// may be from a writer that stopped after its own. Free text could hold anything, so it doesn't
+// count.
+fn holding(shapes: [Shape], open: Progress, header: [u8]) -> Progress? {
+  if header.is_empty() { return none }
+
+  size = id_size(shapes, header)
+  var progress = copy open
+  for at, byte in header {
+    was_in_header = progress.is_in_header(shapes)
+    if not progress.push_outside_text(shapes, byte) { return none }
+    if at + 1 == size or (at < size and was_in_header and progress.is_between_fields(shapes)) {
+      break
+    }
+  }
+
+  progress
+}
+
+fn id_size(shapes: [Shape], bytes: [u8]) -> Size {
+  shapes.first_where(shape => begins_with_header(shape, bytes))?.id_size() else 0
 }
 
 // Says whether another whole message begins at a header inside the line, where its own could stop.
@@ -116,6 +178,47 @@ pub fn may_begin_message(shapes: [Shape], bytes: [u8]) -> Bool {
 
     false
   })
+}
+
+// Says whether a message may begin at this place, even if the piece can be read without it. A torn
+// piece has many readings already, so the start of a header only counts there if it's an id.
+pub fn Piece.may_hide_beginning(self, shapes: [Shape], at: Size) -> Bool {
+  rest = @bytes[at..]
+  if @whole is not none {
+    return may_begin_message(shapes, rest) or header_size(shapes, rest) > 0
+  }
+
+  @may_have_id_at(shapes, at) or (at < @header_size and header_size(shapes, rest) > 0)
+}
+
+pub fn Piece.may_hide_any_beginning(self, shapes: [Shape]) -> Bool {
+  // This is asked of every line, and few bytes could be a header's first.
+  for shape in shapes {
+    first = shape.steps[0].class
+    var at: Size = 1
+    while at < @bytes.size {
+      if first is :exactly(byte) { at += @bytes[at..].find(byte) else break }
+      if first.has(@bytes[at]) and @may_hide_beginning(shapes, at) { return true }
+      at += 1
+    }
+  }
+
+  false
+}
+
+// Says whether a header's id may begin at this place. Its end may have passed for the next header.
+pub fn Piece.may_have_id_at(self, shapes: [Shape], at: Size) -> Bool {
+  shapes.any(shape => {
+    if shape.is_marked or not shape.steps[0].class.has(@bytes[at]) { return false }
+    size = shape.id_size()
+    if size == 0 { return false }
+    id = concat([@bytes[at..].first_items(size), @next_header])
+    size <= id.size and fits_header(shape, id[..size])
+  })
+}
+
+pub fn Piece.may_have_id(self, shapes: [Shape]) -> Bool {
+  any at in @header_size..@bytes.size { @may_have_id_at(shapes, at) }
 }
 
 // Counts the places where a message may begin without a whole header to mark it.

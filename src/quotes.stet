@@ -1,7 +1,8 @@
 // Remembers the lines whose free text may be quoting a message.
 //
 // A header in a memo looks just like another writer breaking in, and the tangle takes it for that.
-// So if a line has a shape when it's taken whole, no other message may have any of its free text.
+// So if a line has a shape when it's taken whole, no other message may have any of its free text,
+// and its own message may not come out with some of that missing.
 import bytes { Bytes }
 import ./ledger { Span }
 import ./matching { Progress }
@@ -78,15 +79,20 @@ pub fn Quotes.change_shapes(edit self, shapes: [Shape]) {
   @openings.change_shapes(shapes)
 }
 
-// Says whether a message has a byte of a line's free text, other than by beginning that line.
-pub fn Quotes.has_part_of(self, shapes: [Shape], message: [Span]) -> Bool {
-  for at, span in message {
-    line = @line_at(span.start) else continue
-    if at == 0 and line.begins_at(span.start) { continue }
-    if line.has_free_text_in(shapes, span) { return true }
+// Says whether a message can't come out because of what it takes from a line that has a shape.
+pub fn Quotes.rules_out(self, shapes: [Shape], message: [Span]) -> Bool {
+  if @line_at(message[0].start) is some(line) {
+    return not (line.begins_at(message[0].start) and @may_be_torn(shapes, line, message))
   }
 
-  false
+  message.any(span => @line_at(span.start) is some(line) and line.has_free_text_in(shapes, span))
+}
+
+// A line's own message may only be cut short by a whole one that landed in it, and then has to go
+// on in lines that have no shape.
+fn Quotes.may_be_torn(self, shapes: [Shape], line: Line, message: [Span]) -> Bool {
+  matching.whole_match(shapes, line.bytes[message[0].end - line.start..]) is not none
+    and message[1..].all(span => @line_at(span.start) is none)
 }
 
 pub fn Quotes.is_free_text(self, shapes: [Shape], offset: Size) -> Bool {

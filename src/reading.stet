@@ -3,6 +3,7 @@ import ./cost { Cost }
 import ./findings { Finding, Verdict }
 import ./ledger { Span }
 import ./matching { Match, Progress, Resumption }
+import ./pieces { Piece }
 import ./sequences { Latest, Sequences }
 import ./shapes { Shape }
 
@@ -46,6 +47,10 @@ pub data Reading {
   recent: List<Latest> = [],  // the sequence numbers that it doesn't yet share with the others
   cost: Cost = Cost {},
   has_rough_cut: Bool = false,  // it needs a cut inside a field for the latest piece
+  lost_before: Size = 0,        // it has given up on nothing that began from this offset on
+  // It supposes a beginning that another reading does without, and has until this offset to show
+  // that it's right. See spares.stet.
+  spare_until: Size? = none,
 }
 
 // Two readings with the same outlook can go on in just the same ways.
@@ -64,6 +69,10 @@ pub fn Reading.has_found(self, finding: Frozen<Finding>) -> Bool {
   at < @found.size and @found[at] == finding
 }
 
+pub fn Reading.has_stray_ending_at(self, end: Size) -> Bool {
+  @found.last() is some(last) and last.verdict is :scrap(:stray) and last.end() == end
+}
+
 pub fn Reading.conclude(edit self, verdict: Verdict, take spans: List<Span>) {
   @add_finding(findings.single(verdict, spans))
 }
@@ -74,8 +83,11 @@ pub fn Reading.add_finding(edit self, finding: Frozen<Finding>) {
 
 fn Reading.close_draft(edit self, index: Size, verdict: Verdict) {
   draft = @drafts.remove(index)
+  if verdict is :scrap(_) { @note_loss(draft.state.start) }
   if not draft.is_disputed { @conclude(verdict, take draft.spans) }
 }
+
+pub fn Reading.note_loss(edit self, start: Size) { @lost_before = max(@lost_before, start + 1) }
 
 // Closes a draft that has become a whole message.
 pub fn Reading.complete(edit self, index: Size, message: Match, agreed: Sequences) {
@@ -138,6 +150,15 @@ pub fn Reading.pay_newline(edit self) { _ = @owed.pop() }
 
 pub fn Draft.lacks_only_newline(self, shapes: [Shape]) -> Bool {
   @state.progress.lacking_only_newline(shapes) is not none
+}
+
+// Says whether the piece's header could be part of an open message.
+pub fn Reading.could_go_on(self, shapes: [Shape], piece: Piece) -> Bool {
+  @drafts.any(draft => draft.could_go_on(shapes, piece))
+}
+
+pub fn Draft.could_go_on(self, shapes: [Shape], piece: Piece) -> Bool {
+  not @state.is_salvaged and piece.could_go_on(shapes, @state.progress)
 }
 
 pub fn Reading.resume(edit self, index: Size, how: Resumption) {
@@ -235,8 +256,9 @@ pub fn Reading.blur_doubts(edit self) {
 // Gives up on the newlines that have been owed since before `cutoff`.
 pub fn Reading.expire_owed(edit self, cutoff: Int) {
   count = @owed.partition_point(each => each.waiting_since < cutoff)
-  for each in @owed[..count] {
+  for each in copy @owed[..count] {
     if each.is_suspect { @cost.charge(:needless_cut) }
+    @note_loss(each.waiting_since)
   }
 
   @owed.remove_range(0, count)
@@ -273,5 +295,7 @@ pub fn Reading.absorb(edit self, rival: Reading) {
   }
 
   @cost = @cost.least(rival.cost)
+  @lost_before = max(@lost_before, rival.lost_before)
+  if rival.spare_until is none { @spare_until = none }
   @has_rough_cut = @has_rough_cut and rival.has_rough_cut
 }

@@ -3,6 +3,9 @@
 // A piece may hold fragments of several messages. It can have any number of smooth seams, or one
 // rough one. A seam is smooth if no open message has been torn inside a field, or if it has a mark
 // on both sides.
+//
+// What looks like a header may be an open message's next field, and what looks like a field may be
+// the start of another writer's header. Both ways are found. See spares.stet for the second.
 import ./cost { Cost, slack }
 import ./ledger { Ledger, Span }
 import ./matching { Match, Progress, Resumption }
@@ -10,6 +13,7 @@ import ./pieces { Piece }
 import ./reading { Draft, DraftState, Reading }
 import ./sequences { Sequences }
 import ./shapes { Shape }
+import ./spares
 
 // The search can take exponential time, so it's stopped after about this many bytes' worth of
 // matching. It's counted and not timed, so that every run stops at the same place.
@@ -25,6 +29,13 @@ pub data TooTangled {}
 // Where a cut counts as smooth. The rougher a log is, the likelier it is to fall there by chance.
 pub type SmoothPlaces = between_fields | between_parts | nowhere
 
+// Which messages may be supposed to begin in the middle of the piece.
+type Unmarked =
+  | none_allowed
+  | needed       // any, since nothing else explains the piece
+  | spare_ahead  // just one, though the piece can be explained without it
+  | spare_behind
+
 type Search {
   shapes: [Shape],
   sequences: read Sequences,
@@ -34,7 +45,7 @@ type Search {
   has_marks: Bool,
   effort_left: Int,
   allows_seams: Bool = false,
-  allows_unmarked_beginnings: Bool = false,
+  unmarked: Unmarked = :none_allowed,
   least: Cost? = none,    // the least cost of any result so far
   smooth_seams: Int = 0,  // in this piece, on the way to the current turn
   results: List<Reading> = [],
@@ -67,53 +78,85 @@ pub fn successors(
   search.results.clear()
   search.allows_seams = true
 
-  may_hide_beginning = search.allows_smooth_seams() and piece.count_unmarked(shapes) > 0
+  may_have_spare = search.allows_smooth_seams() and piece.may_hide_any_beginning(shapes)
+  may_hide_beginning = piece.whole is none
+    and (may_have_spare or (search.allows_smooth_seams() and piece.count_unmarked(shapes) > 0))
+  var explained = List<Reading>()
   for before in take readings {
     count = search.results.size
     search.explain(before)
+    if search.results.size > count {
+      if may_have_spare { explained.push(before) }
+      continue
+    }
 
-    // This is a last resort, or a memo that ends in a time would open a message that never ends.
-    if search.results.size == count and may_hide_beginning {
-      search.allows_unmarked_beginnings = true
+    if may_hide_beginning {
+      search.unmarked = :needed
       search.explain(before)
-      search.allows_unmarked_beginnings = false
+      search.unmarked = :none_allowed
     }
 
     if search.results.size == count { search.add_stray(before) }
+  }
+
+  // A whole line isn't lost for having too many places that a beginning could hide in.
+  search.unmarked = :spare_ahead
+  for before in explained {
+    search.explain(before) catch e {
+      if piece.whole is none { fail e }
+      break
+    }
   }
 
   take search.results
 }
 
 fn Search.explain(edit self, before: Reading) {
-  if @piece.whole is some(message) and (before.is_calm() or not @can_afford_any_seam(before.cost)) {
+  if @piece.whole is some(message)
+      and @unmarked is :none_allowed
+      and (before.is_calm() or not @can_afford_any_seam(before.cost)) {
     return @add_whole(before, message)
   }
 
-  if @piece.header_size > 0 { return @begin(before, 0) }
+  has_header = @piece.header_size > 0
+  if has_header and not before.could_go_on(@shapes, @piece) { return @begin(before, 0) }
 
+  count = @results.size
   is_newline = @piece.bytes == "\n"
   if is_newline and @owes_newline(before, none) { @pay_newline(before) }
 
   for index, draft in before.drafts {
     if is_newline and draft.lacks_only_newline(@shapes) { continue }
-
-    // A line that was ended early, as by --finish, wasn't cut by its writer.
-    if draft.spans.last()?.end == @piece.start and draft.state.progress.is_marked(@shapes) {
-      @follow(before, Turn { draft: index, from: 0, to: 0, progress: draft.state.progress })
-      continue
-    }
-
-    if @yields_to_twin(before, index, none) { continue }
-    for how in Resumption.all {
-      turn = @first_byte(before, index, 0, how) else continue
-      var after = copy before
-      after.resume(index, how)
-      @follow(after, turn)
-    }
+    if not has_header or draft.could_go_on(@shapes, @piece) { @go_on(before, index) }
   }
 
-  @begin(before, 0)  // The piece may begin a message that was cut off inside its header.
+  // Without a header, the piece may begin a message that was cut off inside its own.
+  var other = copy before
+  if has_header { other.end_writes(@shapes, @sequences) }
+  is_spare = @results.size > count and (has_header or @piece.may_have_id_at(@shapes, 0))
+  @begin(other, 0, is_spare)
+}
+
+// Gives the start of the piece to the draft at `index`.
+fn Search.go_on(edit self, take before: Reading, index: Size) {
+  if @piece.whole is not none { before.drafts[index].is_disputed = true }
+
+  // A line that was ended early, as by --finish, wasn't cut by its writer. Nor was a field that
+  // holds a header.
+  draft = before.drafts[index]
+  if draft.spans.last()?.end == @piece.start {
+    var turn = Turn { draft: index, from: 0, to: 0, progress: draft.state.progress }
+    if @piece.header_size > 0 and turn.progress.push(@shapes, @piece.bytes[0]) { turn.to = 1 }
+    if turn.to > 0 or turn.progress.is_marked(@shapes) { return @follow(before, turn) }
+  }
+
+  if @yields_to_twin(before, index, none) { return }
+  for how in Resumption.all {
+    turn = @first_byte(before, index, 0, how) else continue
+    var after = copy before
+    after.resume(index, how)
+    @follow(after, turn)
+  }
 }
 
 fn Search.add_whole(edit self, take after: Reading, message: Match) {
@@ -123,14 +166,15 @@ fn Search.add_whole(edit self, take after: Reading, message: Match) {
 }
 
 // Starts a new draft with the byte at `at`.
-fn Search.begin(edit self, before: Reading, at: Size) {
+fn Search.begin(edit self, before: Reading, at: Size, is_spare: Bool = false) {
   var progress = Progress(@shapes)
   if not progress.push(@shapes, @piece.bytes[at]) { return }
 
   var after = copy before
   start = @piece.start + at
-  state = DraftState { start, waiting_since: start, progress }
-  after.drafts.push(Draft { state })
+  state = DraftState { start, waiting_since: start, progress, is_suspect: is_spare }
+  after.drafts.push(Draft { state, is_disputed: at > 0 and @piece.whole is not none })
+  if is_spare { spares.note(edit after, @piece) }
   @follow(after, Turn { draft: before.drafts.size, from: at, to: at + 1, progress })
 }
 
@@ -150,7 +194,7 @@ fn Search.follow(edit self, take before: Reading, take turn: Turn) {
       }
 
       if @piece.bytes[turn.to] == '\n' { @hand_over_newline(before, turn) }
-      if @allows_unmarked_beginnings { @hand_over_to_new(before, turn) }
+      if @unmarked is :needed | :spare_ahead { @hand_over_to_new(before, turn) }
     }
 
     if not turn.progress.push(@shapes, @piece.bytes[turn.to]) { return }
@@ -220,17 +264,23 @@ fn Search.pay_newline(edit self, take after: Reading) {
 
 // Supposes a smooth seam, and then a writer that stopped before the end of its header.
 fn Search.hand_over_to_new(edit self, before: Reading, turn: Turn) {
-  if not pieces.may_begin_message(@shapes, @piece.bytes[turn.to..]) { return }
+  is_spare = @unmarked is :spare_ahead
+  may_begin = @piece.may_hide_beginning(@shapes, turn.to)
+    or (not is_spare and pieces.may_begin_message(@shapes, @piece.bytes[turn.to..]))
+  if not may_begin or turn.to == turn.from { return }
   if not @is_all_smooth(before, turn) { return }
 
   var after = copy before
   @record(edit after, turn)
   after.cost.seams += 1
   after.drafts[turn.draft].state.tears = :untested
+  if @piece.whole is not none { after.drafts[turn.draft].is_disputed = true }
 
   @spend(effort_per_seam)
   @smooth_seams += 1
-  @begin(after, turn.to)
+  if is_spare { @unmarked = :spare_behind }
+  @begin(after, turn.to, is_spare)
+  if is_spare { @unmarked = :spare_ahead }
   @smooth_seams -= 1
 }
 
@@ -340,7 +390,7 @@ fn Search.end_piece(edit self, take after: Reading, turn: Turn) {
   if turn.progress.finished(@shapes) is some(message) {
     after.complete(turn.draft, message, @sequences)
     after.end_writes(@shapes, @sequences)
-  } else if turn.from > 0 and not turn.progress.can_stop(@shapes) {
+  } else if turn.from > 0 and not turn.progress.can_stop(@shapes) and not @runs_on(turn) {
     // A seam that only moves a wrong mark to another message is a last resort.
     after.cost.charge(:off_mark)
   }
@@ -349,12 +399,16 @@ fn Search.end_piece(edit self, take after: Reading, turn: Turn) {
 }
 
 fn Search.add_result(edit self, take after: Reading) {
+  if @unmarked is :spare_ahead { return }  // It has been found already.
+
   @least = if @least is some(least) { least.least(after.cost) } else { after.cost }
   @results.push(after)
 }
 
 fn Search.record(self, edit after: Reading, turn: Turn) {
-  if turn.progress.is_inside_field(@shapes) and @piece.bytes[turn.to - 1] != '\n' {
+  if turn.progress.is_inside_field(@shapes)
+      and @piece.bytes[turn.to - 1] != '\n'
+      and not @runs_on(turn) {
     after.has_rough_cut = true
   }
 
@@ -363,9 +417,15 @@ fn Search.record(self, edit after: Reading, turn: Turn) {
   draft.spans.push(@span(turn.from, turn.to))
 }
 
+// Says whether the turn may only seem to have been cut, by a header that's its own next bytes.
+fn Search.runs_on(self, turn: Turn) -> Bool {
+  turn.to == @piece.bytes.size and @piece.could_run_on(@shapes, turn.progress)
+}
+
 fn Search.add_stray(edit self, take after: Reading) {
   after.conclude(:scrap(:stray), [@span(0, @piece.bytes.size)])
   after.cost.charge(:stray)
+  after.note_loss(@piece.start)
   after.note_stray()
   if Progress.of_any_prefix(@shapes, @piece.bytes, max_places) is some(progress) {
     after.salvage(@piece.start, progress)

@@ -101,6 +101,15 @@ pub fn Shape.is_between_parts(self, at: Size) -> Bool {
   @header_size < at < @steps.size and @steps[at].starts_part
 }
 
+// Returns the size of the id that the header begins with, or 0. That's all of it up to the end of
+// its last field, if that could pass for a word, as a pid can and 12:00:00 can't.
+pub fn Shape.id_size(self) -> Size {
+  last = @steps[..@header_size].find_last_where(step => not step.is_literal()) else return 0
+  is_word =
+    @steps[..last].all(step => not step.is_separator() or step.class is :exactly('_' | '-' | '.'))
+  if is_word { last + 1 } else { 0 }
+}
+
 // Only free text can be empty.
 pub fn Step.may_be_empty(self) -> Bool { @repeats and @class is :any_byte }
 

@@ -12,20 +12,37 @@ const max_shares = 16  // which bounds the recursion
 // among the candidates, and new beginnings are numbered on from there.
 pub data Share { owner: Size, start: Size, progress: Progress }
 
+// Where in the piece a new message may be supposed to begin.
+pub type Beginnings = nowhere | at_header | anywhere
+
 type Sharing {
   shapes: [Shape],
   piece: read Piece,
   owners: List<Progress>,
+  beginnings: Beginnings,
   allows_rough_cuts: Bool,
   effort_left: Int,
   shares: List<Share> = [],
 }
 
 // It prefers cuts between fields, then long fragments, and then the earlier candidates.
-pub fn find(shapes: [Shape], piece: Piece, candidates: [Progress]) -> List<Share>? {
+pub fn find(
+  shapes: [Shape],
+  piece: Piece,
+  candidates: [Progress],
+  beginnings: Beginnings = :anywhere,
+) -> List<Share>? {
   effort_left = base_effort + effort_per_byte * piece.bytes.size
   for allows_rough_cuts in [false, true] {
-    var sharing = Sharing { shapes, piece, owners: candidates, allows_rough_cuts, effort_left }
+    var sharing = Sharing {
+      shapes,
+      piece,
+      owners: candidates,
+      beginnings,
+      allows_rough_cuts,
+      effort_left,
+    }
+
     if sharing.share_from(0) { return take sharing.shares }
   }
 
@@ -37,8 +54,9 @@ fn Sharing.share_from(edit self, at: Size) -> Bool {
   if at == @piece.bytes.size { return true }
   if @effort_left < 0 or @shares.size == max_shares { return false }
 
-  is_header = at == 0 and @piece.header_size > 0
-  if is_header or pieces.may_begin_message(@shapes, @piece.bytes[at..]) {
+  is_header = at == 0 and @piece.header_size > 0 and @beginnings is not :nowhere
+  if is_header
+      or (@beginnings is :anywhere and pieces.may_begin_message(@shapes, @piece.bytes[at..])) {
     var progress = Progress(@shapes)
     @owners.push(progress)
     if progress.push(@shapes, @piece.bytes[at]) and @follow(@owners.size - 1, at, progress) {

@@ -13,6 +13,14 @@ pub fn is_junk(shapes: [Shape], piece: Piece) -> Bool {
   sharing.find(shapes, piece, List.filled(junk_owners, Progress.anywhere(shapes))) is none
 }
 
+// Says whether the piece could be some other message's fields, although it begins with a header.
+pub fn may_be_fields(shapes: [Shape], piece: Piece) -> Bool {
+  if piece.whole is not none { return false }
+
+  var progress = Progress.anywhere(shapes)
+  piece.bytes.all(byte => progress.push_outside_text(shapes, byte))
+}
+
 // Says whether the piece breaks off or goes on in the middle of a word, as `"cen` does. It has to
 // be a beginning, an ending or one of each, and no cut between fields may explain it too. Digits
 // show nothing, since they could be all of another writer's number, even between the two.
@@ -44,7 +52,10 @@ pub fn shows_rough_cut(shapes: [Shape], piece: Piece) -> Bool {
     has_broken_word = beginning.is_in_fixed_part(shapes) and (has_broken_word or byte.is_letter())
   }
 
-  if beginning.is_possible() { return has_broken_word }
+  if beginning.is_possible() {
+    return has_broken_word and not piece.could_run_on(shapes, beginning)
+  }
+
   rough_ending.finished(shapes) is not none and smooth_ending.finished(shapes) is none
 }
 

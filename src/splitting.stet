@@ -9,6 +9,7 @@ pub data Stage {
   quotes: Quotes,
   shadow: Shadow,
   newlines: Newlines,
+  suspects: Suspects,
   out: List<Record>,
 }
 
@@ -20,6 +21,7 @@ pub spec fn Untangler.stage(self, out: List<Record>) -> Stage {
     quotes: @quotes,
     shadow: @shadow,
     newlines: @newlines,
+    suspects: @suspects,
     out,
   }
 }
@@ -35,6 +37,7 @@ pub fn after_line(shapes: [Shape], stage: Stage, line: [u8]) -> Stage? {
     edit next.quotes,
     edit next.shadow,
     edit next.newlines,
+    edit next.suspects,
     line,
     edit next.out,
   )

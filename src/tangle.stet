@@ -3,13 +3,16 @@ import bytes { Bytes }
 import ./cost { Cost, slack }
 import ./findings { Companion, Finding, includes }
 import ./ledger { Ledger, Span }
+import ./matching { Progress }
 import ./pieces { Piece }
 import ./reading { Outlook, Reading }
 import ./search { SmoothPlaces, TooTangled }
 import ./sequences { Sequences }
 import ./shapes { Shape }
 import ./signs
+import ./spares
 import ./spent { Spent }
+import ./suspects { Hidden }
 
 const many_readings = 16
 const enough_rough_tears = 3
@@ -45,7 +48,10 @@ data LostTrack {
 fn LostTrack.count(edit self, shapes: [Shape], piece: Piece, unmarked_count: Size, window: Size) {
   @unmarked_count += unmarked_count
   @whole_lines = if piece.whole is none { 0 } else { @whole_lines + 1 }
-  if piece.header_size > 0 { @open_count += 1 }
+  if piece.header_size > 0 {
+    if signs.may_be_fields(shapes, piece) { @unmarked_count += 1 } else { @open_count += 1 }
+  }
+
   if piece.bytes.ends_with("\n") { @open_count -= 1 }
   if signs.is_junk(shapes, piece) { @junk_count += 1 }
 
@@ -71,6 +77,10 @@ pub type Tangle {
   ignores_smooth_seams: Bool = false,
   pub readonly end: Size = 0,
   pub readonly spent: Spent = Spent(),
+  // The messages that it stopped following at the last piece, since it can do without them.
+  pub readonly hidden: List<Hidden> = [],
+  // How far the open messages had got, if the last piece may be a stray.
+  pub readonly open_at_stray: List<Progress>? = none,
 }
 
 pub Tangle is Bytes
@@ -88,8 +98,11 @@ pub fn Tangle.add(
 
   if piece.start > @end { @forget_numbers() }
   @end = piece.end()
+  (@hidden, @open_at_stray) = ([], none)
   if piece.header_size > 0 {
-    for edit each in @readings { each.end_writes(shapes, @sequences) }
+    for edit each in @readings {
+      if not each.could_go_on(shapes, piece) { each.end_writes(shapes, @sequences) }
+    }
   }
 
   @watch_for_rough_cuts(shapes, piece)
@@ -103,10 +116,20 @@ pub fn Tangle.add(
     return @let_out(findings.unbundled(take_agreed(edit @readings)))
   }
 
+  @hidden = @hidden_in_line(shapes, ledger, piece)
   @wait_for_calm(shapes, piece)
   @unsure_until = @end + @window
   spans: List<Span> = [Span { start: piece.start, end: @end }]
   @let_out([findings.single(:scrap(:too_tangled), spans)])
+}
+
+// A line may yet be believed on a second reading, so what it could hide is noted in any case.
+fn Tangle.hidden_in_line(self, shapes: [Shape], ledger: Ledger, piece: Piece) -> List<Hidden> {
+  if piece.whole is none or not piece.may_hide_any_beginning(shapes) { return [] }
+
+  var alone = @with_nothing_open()
+  alone.advance(shapes, ledger, piece) catch TooTangled {} { return [] }
+  take alone.hidden
 }
 
 // Decides everything, for when nothing that's open can be continued.
@@ -146,6 +169,20 @@ pub fn Tangle.with_nothing_open(self) -> Tangle {
 
 pub fn Tangle.is_calm(self) -> Bool {
   @lost_track is none and @forgotten is none and @readings.all(each => each.is_calm())
+}
+
+pub fn Tangle.has_lost_track(self) -> Bool { @lost_track is not none }
+
+// Says whether one of the best readings has found an ending for all that began from `offset` on.
+pub fn Tangle.has_ended_all_from(self, offset: Size) -> Bool {
+  if @lost_track is not none or @forgotten is not none or @unsure_until > offset + @window {
+    return false
+  }
+
+  least = least_cost(@readings)
+  @readings.any(
+    each => each.is_calm() and each.cost.is_within(0, least) and each.lost_before <= offset
+  )
 }
 
 // Says whether no open message can lack more than a newline.
@@ -199,7 +236,8 @@ fn Tangle.open_count(self) -> Size {
   least = least_cost(@readings)
   var most: Size = 0
   for each in @readings {
-    if each.cost.rough_seams == least.rough_seams { most = max(most, each.drafts.size) }
+    count = each.drafts.size - Int(each.spare_until is not none)
+    if each.cost.rough_seams == least.rough_seams { most = max(most, count) }
   }
 
   most
@@ -220,7 +258,21 @@ fn Tangle.advance(edit self, shapes: [Shape], ledger: Ledger, piece: Piece) {
     piece,
     @smooth_places(),
   )
-  @readings = merged(contenders(candidates))
+  open_at_stray = candidates
+    .filter(each => each.has_stray_ending_at(@end))
+    .min_by(each => each.cost.seams)
+    .map(each => each.drafts.map(draft => copy draft.state.progress))
+  left = contenders(candidates)
+
+  // If it takes a spare beginning to explain the piece, one that was dropped could do so too.
+  if left.any(each => each.has_stray_ending_at(@end))
+      or left.all(each => each.spare_until is not none) {
+    @open_at_stray = open_at_stray
+  }
+
+  @readings = merged(left)
+  cutoff = if @readings.size > many_readings { Size.max_items() } else { @end }
+  @hidden = spares.drop(edit @readings, shapes, least_cost(@readings), @end, cutoff)
   @notice_rough_cut()
   @learn_tearing(shapes, piece)
 

@@ -13,6 +13,7 @@ import ./pieces { Piece }
 import ./quotes { Quotes }
 import ./shadow { Shadow }
 import ./shapes { Shape }
+import ./suspects { Suspects }
 import ./tangle { Tangle }
 
 // A message or a scrap.
@@ -56,6 +57,7 @@ pub type Untangler {
   quotes: Quotes = Quotes(),
   shadow: Shadow = Shadow(),
   newlines: Newlines = Newlines(),
+  suspects: Suspects = Suspects(),
 }
 
 pub Untangler is Bytes
@@ -110,6 +112,7 @@ pub fn Untangler.feed(edit self, chunk: [u8], edit out: List<Record>) {
       edit @quotes,
       edit @shadow,
       edit @newlines,
+      edit @suspects,
       line,
       edit out,
     )
@@ -121,7 +124,7 @@ fn Untangler.recover_quotes(self) -> Quotes {
   var quotes = Quotes()
   kept = @hindsight.kept_pieces()
   kept_from = kept.first()?.start else @ledger.end
-  for piece in @ledger.held.filter(each => each.start < kept_from) + kept {
+  for piece in @ledger.held.filter(each => each.start < kept_from).into_list() + kept {
     quotes.add(@shapes, piece.start, piece.bytes, @tangle.window)
   }
 
@@ -136,7 +139,7 @@ pub spec fn emitted(records: [Record], offset: Int, byte: u8) -> Int {
 
 // How many times `byte` at `offset` has either come out or is waiting to.
 spec fn accounted(ledger: Ledger, records: [Record], offset: Int, byte: u8) -> Int {
-  copies(ledger.held, offset, byte) + emitted(records, offset, byte)
+  copies(ledger.held.items(), offset, byte) + emitted(records, offset, byte)
 }
 
 // It isn't given the line cutter, so it can't depend on where a read ended.
@@ -148,6 +151,7 @@ fn add_line(
   edit quotes: Quotes,
   edit shadow: Shadow,
   edit newlines: Newlines,
+  edit suspects: Suspects,
   line: [u8],
   edit out: List<Record>,
 ) {
@@ -175,7 +179,9 @@ fn add_line(
       edit quotes,
       edit shadow,
       edit newlines,
+      edit suspects,
       bytes,
+      line[at + size..],
       edit out,
     )
     at += bytes.size
@@ -190,15 +196,25 @@ fn add_piece(
   edit quotes: Quotes,
   edit shadow: Shadow,
   edit newlines: Newlines,
+  edit suspects: Suspects,
   bytes: [u8],
+  rest: [u8],
   edit out: List<Record>,
 ) {
-  piece = Piece(shapes, ledger.end, bytes)
+  piece = Piece(shapes, ledger.end, bytes, rest)
   ledger.add(bytes)
   shadow.add(bytes)
   quotes.add(shapes, piece.start, bytes, tangle.window)
   hindsight.add(shapes, tangle, piece)
   found = tangle.add(shapes, shadow.undecided(ledger), piece)
+  hindsight.correct(tangle)
+  suspects.note_writer(piece)
+  suspects.clear_before(piece.end() - tangle.window)
+  if (tangle.open_at_stray else hindsight.open_at_misfit(tangle)) is some(open) {
+    suspects.add_leftover(shapes, piece, open)
+  }
+
+  for hidden in tangle.hidden { suspects.add(hidden) }
   let_out(
     shapes,
     edit ledger,
@@ -207,6 +223,7 @@ fn add_piece(
     quotes,
     edit shadow,
     edit newlines,
+    edit suspects,
     found,
     edit out,
   )
@@ -217,11 +234,21 @@ fn add_piece(
     decided_to: tangle.horizon(),
   }
 
-  release_waiting(shapes, edit ledger, quotes, edit shadow, edit newlines, deadline, edit out)
+  release_waiting(
+    shapes,
+    edit ledger,
+    quotes,
+    edit shadow,
+    edit newlines,
+    edit suspects,
+    deadline,
+    edit out,
+  )
 
-  horizon = newlines.hold_back(hindsight.horizon(tangle))
+  horizon = suspects.hold_back(newlines.hold_back(hindsight.horizon(tangle)))
   release_scraps(edit ledger, hindsight, horizon, edit out)
   quotes.forget_before(horizon)
+  suspects.forget_before(horizon)
   shadow.forget_before(horizon, tangle.window)
 }
 
@@ -234,6 +261,7 @@ fn let_out(
   quotes: Quotes,
   edit shadow: Shadow,
   edit newlines: Newlines,
+  edit suspects: Suspects,
   take found: List<Frozen<Finding>>,
   edit out: List<Record>,
 ) {
@@ -247,10 +275,12 @@ fn let_out(
   has_marks = shapes.any(shape => shape.is_marked)
   var screened = hindsight.screen(shapes, shadow.undecided(ledger), tangle, found)
   if has_marks { screened = newlines.keep(ledger, quotes, screened) }
+  screened = suspects.keep(shapes, shadow.undecided(ledger), screened)
   release(edit ledger, shapes, quotes, shadow.settle(ledger, screened), edit out)
 
   var added = hindsight.catch_up(shapes, shadow.undecided(ledger), edit tangle)
   if has_marks { added = newlines.keep(ledger, quotes, added) }
+  added = suspects.keep(shapes, shadow.undecided(ledger), added)
   release(edit ledger, shapes, quotes, shadow.settle(ledger, added), edit out)
 }
 
@@ -262,6 +292,7 @@ fn release_waiting(
   quotes: Quotes,
   edit shadow: Shadow,
   edit newlines: Newlines,
+  edit suspects: Suspects,
   deadline: Deadline,
   edit out: List<Record>,
 ) {
@@ -275,7 +306,12 @@ fn release_waiting(
   loop {
     finding = newlines.next_text(shapes, ledger, quotes, deadline)
       else newlines.next_stray(ledger, shadow.is_holding())
-      else return
+      else break
+    found = suspects.keep(shapes, ledger, [finding])
+    release(edit ledger, shapes, quotes, shadow.settle(ledger, found), edit out)
+  }
+
+  while suspects.next(shapes, shadow.undecided(ledger)) is some(finding) {
     release(edit ledger, shapes, quotes, shadow.settle(ledger, [finding]), edit out)
   }
 }
@@ -313,7 +349,7 @@ fn checked(shapes: [Shape], quotes: Quotes, take record: Record) -> Record {
   }
 
   if record.verdict is :message(_)
-      and quotes.has_part_of(shapes, record.fragments.map(fragment => fragment.span())) {
+      and quotes.rules_out(shapes, record.fragments.map(fragment => fragment.span())) {
     record.verdict = :scrap(:ambiguous)
   }
 

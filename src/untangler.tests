@@ -1016,3 +1016,17 @@ test "a memo never comes out without a header that was in it" {
     expect messages(untangle(lines, templates: nameless_pay)) == ["pay PAY gw2 cents=7 memo=taxi"]
   }
 }
+
+test "a line that looks whole isn't believed if a leftover shows that it may have been torn" {
+  expect is_all_ambiguous(["0930 gw1 #1 120931 EUR\n gw2 #1 75 USD\n"], timed_pay)
+  expect is_all_ambiguous(["PAY gw1PAY gw2 #1 via=VISA cents=5\n #1 via=CASH cents=6\n"], pay_via)
+}
+
+test "a leftover still shows that after many lines, and costs none from before the tear" {
+  before = List.filled_by(100, seq => "0929 gw{seq % 2 + 1} #{seq / 2} 7 EUR\n").join("")
+  between = List.filled_by(100, seq => "0931 gw1 #{seq + 51} 8 EUR\n").join("")
+  writes: [Str] = [before, "0930 gw1 #50 120931 EUR\n", between, " gw2 #50 75 USD\n"]
+  found = messages(untangle(writes, 1 << 20, timed_pay))
+  expect found.count(message => message.contains("120931")) == 0
+  expect found.count(message => message.contains("0929")) == 100
+}

@@ -67,3 +67,12 @@ for first_run in once finish; do
 done
 [ "$(wc -l < once/messages.jsonl)" = 29700 ]
 [ "$(wc -l < finish/messages.jsonl)" = 29699 ]  # One line was only half written.
+
+# Every line of a clean log ends in what could be a time, so a whole window of them is waiting.
+echo 'pay {digits:4} {writer} #{seq} {digits} {word}' > timed_shapes
+awk 'BEGIN {
+  for (n = 0; n < 100000; n++) printf "%04d gw%d #%d %d EUR\n", n % 2400, n % 3, n / 3, n * 7919
+}' > logs/timed
+timeout 60 "$PROGRAM" --shapes timed_shapes --out timed --finish logs timed
+sed 's/.*"text":"\(.*\)\\n",.*/\1/' timed/messages.jsonl | sort > timed_texts
+sort logs/timed | cmp - timed_texts
