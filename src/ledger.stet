@@ -12,7 +12,7 @@ pub fn Fragment.span(self) -> Span { Span { start: @start, end: @start + @bytes.
 // The fragments are in order of their offsets. A window of them may be waiting, and leave oldest
 // first.
 pub type Ledger { pub readonly held: Deque<Fragment> = Deque(), pub readonly end: Size = 0 }
-  claim every fragment in @held.items() { fragment.bytes.size <= @end - fragment.start }
+  claim @held.all(fragment => fragment.bytes.size <= @end - fragment.start)
 
 pub Ledger is Bytes
 
