@@ -1030,3 +1030,21 @@ test "a leftover still shows that after many lines, and costs none from before t
   expect found.count(message => message.contains("120931")) == 0
   expect found.count(message => message.contains("0929")) == 100
 }
+
+test "a leftover also shows a tear where a sealed line or a marked word could hide a header" {
+  shop =
+    `pay PAY {writer} #{seq} shop={text} cents={digits} len={length} memo={body} end={writer}#{seq}`
+  sealed: [Str] = [
+    "PAY gw1 #1 shop=Cafe cents=500 PAY gw2 #1 shop=Bar cents=9 len=3 memo=tea end=gw1#1\n",
+    "len=4 memo=beer end=gw2#1\n",
+  ]
+  expect messages(untangle(sealed, templates: shop)) == []
+
+  rates = """
+    rate RATE \{word:3}\{cut}
+    none RATE \{cut}
+    pay PAY \{hex} \{cut}cents=\{digits}\{cut}
+    """
+  expect messages(untangle(["RATE PAY aaaa \nPAY bbbb cents=1\ncents=2\n"], templates: rates))
+    == ["none RATE |"]
+}
