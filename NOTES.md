@@ -74,6 +74,9 @@ SPEC.md is a brief, so these are my decisions. The owner has accepted 6 to 10 an
     as `PAY a` before `REFUND b #7 cents=9` does with `PAY {writer} {text}`. Rule 16 wins there.
 
 ## Rules that must always hold
+README.md lists the known exceptions under "Limits", as the owner has asked. They are to rules 3, 5,
+6 and 12.
+
 1. Every byte of the log comes out exactly once, in a message or in a scrap.
 2. The offsets beside a message or a scrap lead to exactly its bytes in the log.
 3. Where writers are cut off between fields, a fragment that fits two open messages equally well is

@@ -20,6 +20,8 @@ The payment is put together across the rotation, in tmp/untangled/messages.jsonl
 
 Nothing says which gateway refunded the 99 cents, so the last two lines go to scraps.jsonl.
 
+Before you rely on it, read its [limits](#limits).
+
 ## Running it
 
     untangle --shapes FILE --out FOLDER [options] LOG_FOLDER LOG_NAME
@@ -90,7 +92,7 @@ which is refused if it's damaged.
 | `unfinished` | begin a message whose end never came |
 | `stray` | fit no shape and no open message |
 | `too_tangled` | came while there were too many possibilities to follow |
-| `late` | turned up in a rotated file after the follower had gone past it |
+| `late` | turned up in a file that the follower had gone past, or [took to be older](#limits) |
 | `off_mark` | begin a marked message, and a header broke in where it has no mark |
 
 ### Archiving the output
@@ -99,7 +101,7 @@ Take messages.jsonl or scraps.jsonl away whenever you like, whether the follower
 
     cd tmp/untangled
     for name in messages scraps; do
-      flock $name.jsonl mv $name.jsonl /archive/$name-$(date +%Y%m%dT%H%M%S).jsonl
+      flock $name.jsonl mv -n $name.jsonl /archive/$name-$(date +%Y%m%dT%H%M%S).jsonl
     done
 
 If either has had lines and is now missing or empty, the follower begins a new one with the next
@@ -108,14 +110,19 @@ start, or at its next record for that file. Open messages go on, and sources kee
 offsets. Leave files.jsonl and the checkpoint where they are. It exits with 1 if files.jsonl has
 lost its lines, or if an output file has been added to, or cut short but not emptied.
 
+- **Keep the `-n`.** `flock` creates the file if it's missing, so a second run in the same second
+  would put an empty one over the archive.
 - **`flock` waits for the batch that's being written,** and holds back the next. A rename on the
   same disk loses and repeats nothing without it, though that batch may still land in the renamed
   file just afterwards. **Use it if the file is copied,** as it is by a move to another disk.
   Otherwise records that come between the copy and the removal are lost, and a batch can be in both.
+  SIGTERM doesn't stop a follower while it waits for the lock.
 - **After a kill or a power cut in the middle of a write,** the file that's taken may end in part of
   a batch. The new one begins with the first record that's missing or torn there. To know which,
   the follower has a hard link to the file, such as `.messages.jsonl.writing`, until that write is
-  finished. So until it's started again, gzip refuses the file, and removing it frees no space.
+  finished. Until then, gzip refuses the file, and removing it frees no space. So **if the output
+  has filled the disk, archiving doesn't get it going again.** Free some other space, or remove the
+  link, which can repeat that batch.
 - If that file is emptied in place, or the disk has no hard links, it can't know. It then exits with
   1 until you put the file back, or remove the link to have the whole batch written again. If that
   was the file's first batch, or an earlier release was writing it, it's written again unasked.
@@ -129,7 +136,8 @@ that has no number, such as LOG.bak.
 
 - **The copy has to have all that has been read.** One of the log that's only shorter is waited for,
   though for just 10 seconds if it has over 1,024 bytes and the old file can't be read any more.
-  Once it has other bytes, it's a new file, and all of it comes out again.
+  Once it has other bytes, it's a new file, and all of it comes out again. So **trimming or editing
+  the log repeats all that's left of it,** and a follower that's running may not say so.
 - Writers that still have the old file open are followed until the copy grows. What they write to
   the old one after that is lost unnoticed.
 - If the log is removed first, a follower that starts before the copy is there can take it for gone,
@@ -180,7 +188,8 @@ still fits two messages equally well goes into neither.
 **Newlines** are the exception. If every message that one could end is marked, and can lack nothing
 else, it makes no difference who gets it. Straight after such a message's text, it's that message's.
 Otherwise it goes to the one that has waited longest, which comes out at once. A newline that never
-comes costs one message, which is `unfinished` and may not be the dead writer's.
+comes costs one message, which is `unfinished` and may not be the dead writer's. So **a line that a
+crash cut off in its amount can come out,** with too few digits and a later print's newline.
 
 A newline that an unmarked message could have too goes to neither, even if that's in a line that
 looks whole. The doubt lasts until no print is waiting, so **mark every shape in a busy log.** In
@@ -196,7 +205,8 @@ headers. Those are `ambiguous`.
 memo begins no message, even in a torn line. If the message can't have stopped there, as in a
 `{body}`, it comes out with its whole memo. If it can, both are `ambiguous`. So a print that ends in
 `{text}` is lost whenever another message lands before its newline, and so is the rest of that line.
-Declare the memo's length to avoid that.
+Declare the memo's length to avoid that. If a `--finish` run ends in the middle of that message's own
+header, its memo can still forge one.
 
 **A memo after a mark can still forge a message** if its line is torn, as any memo can
 [without marks](#memos-that-quote-messages). Its own message can then come out too, cut short at the
@@ -229,9 +239,15 @@ into neither. If two beginnings have no more than a header and are the same byte
 difference who gets which, and both messages come out. Whole lines wait while an open beginning
 could have traded ends with them, and are believed if it's never continued.
 
+There are exceptions, even between fields. One is [fields that look like
+headers](#fields-that-look-like-headers), and another is a beginning that was `late`, which casts no
+doubt. A third is a `{body}` that can hold another writer's fields, as with `BLOB {length} {body}`:
+`BLOB BLOB BLOB 7 5 lunch7 card 42` and its endings give `BLOB 7 5 lunch`.
+
 **Other cuts can still give a wrong message,** since the simplest reading isn't then always the true
-one. If there are cuts of both kinds, those between fields aren't safe either from a cut inside a
-field until no message is open, or while many such cuts are coming.
+one. Two writers that both stop after `ce` can get each other's `nts=`. If there are cuts of both
+kinds, those between fields aren't safe either from a cut inside a field until no message is open,
+or while many such cuts are coming.
 
 ### Fields that look like headers
 
@@ -328,18 +344,24 @@ only has to have no newline.
 
 ### Junk, and jumps in numbers
 
-A line of junk is a `stray`. It can still lead to a wrong message if it fits an open message, as it
-does any free text. So can junk that lands in midline, since the fragments before it are lost with
-it, and a later one may then seem to fit only one message. A jump or a restart in a writer's numbers
-counts against the true reading. So if that message is torn, a wrong reading can win if it does
-without the jump, as by moving a digit from one writer's name to another's number. One can also win
-if two jumps come before it has shown one. All these are rare, but a seal doesn't rule them out.
+A line of junk is a `stray`, but **one that ends in a message gives that message,** since it looks
+like junk that a writer broke into. So `ERROR bank declined: REFUND gw1 #1 order=0000cafe cents=500`
+is a refund, and so is a line of an unlisted kind such as `PARTIAL_REFUND`.
+
+Junk can also lead to a wrong message if it fits an open one, as it does any free text. A line that
+says `404` turns an amount of 5 that's waiting for its newline into 5404. Junk that lands in midline
+can give a wrong message too, since the fragments before it are lost with it, and a later one may
+then seem to fit only one message. A jump or a restart in a writer's numbers counts against the true
+reading. So if that message is torn, a wrong reading can win if it does without the jump, as by
+moving a digit from one writer's name to another's number. One can also win if two jumps come before
+it has shown one. All these are rare, but a seal doesn't rule them out.
 
 ### How much is repaired
 
 That depends on the shapes. It helps most to *seal* a message, as the example's `pay` does: declare
-its length, and end it with its writer and number again. `refund` is the example's too, and the
-other shapes here are
+its length, and end it with its writer and number again. Give it no `{text}` that the length doesn't
+cover, or it can swallow another's beginning, which only a leftover would show. `refund` is the
+example's too, and the other shapes here are
 
     json   {{"gw":"{writer}","seq":{seq},"order":"{hex:8}","cents":{digits}}}
     timed  {digits:2}:{digits:2}:{digits:2} [{writer}] #{seq} cents={digits}
@@ -418,16 +440,48 @@ read twice, which can halve those speeds. Marked prints are read at about 5 MB/s
 torn, and at about 1 MB/s if a whole window of them is waiting. So are whole lines whose fields look
 like headers.
 
+Memos that have a header make even a clean log slow. With `loose`, 50,000 lines of which
+25 said `memo=PAY ASAP` took 90 s, and 0.1 s without those. Thousands of rotated files are slow too:
+4,380 small ones took over five minutes, and a follower then writes megabytes for each batch.
+
 Time can still grow with the square of a line's length, to many seconds for 100 KB, if a shape has
 `{text}` before a name that comes twice, or if the line has thousands of headers of a sealed shape
 that has `{text}` or shares its start with another. So it can if a line has thousands of beginnings
 of a marked shape whose `{text}` never reaches its first mark.
 
+## Limits
+
+A wrong message can come from:
+- [a memo in a torn line](#memos-that-quote-messages), which can forge a message or set an amount
+- [junk](#junk-and-jumps-in-numbers), above all if it ends in a message
+- [cuts inside fields](#between-fields), [wrong marks](#with-marks) or a crash in a marked print
+- [fields that look like headers](#fields-that-look-like-headers), in a log that's torn
+- [a dead writer](#when-a-writer-dies), or `--finish` while the writers are at work
+- [a file that went unnoticed](#missing-files), or a writer that reopens the log in mid-message after
+  the grace period. Its beginning is then `late`, so its ending can go into another's message.
+
+Messages come out twice, with no report of that, if:
+- the log is [trimmed or edited](#copies)
+- a copy of the log is kept beside it under a rotation's name. That's so for LOG.20270109 beside
+  numbered rotations, and for LOG.1 on a first run.
+- an old file is uncompressed again, after the file that was being read has been compressed
+- a batch is [archived](#archiving-the-output) without `flock`, or emptied in place after a kill
+
+Messages are lost or held up if:
+- the log is a symbolic link, and is only pointed at a new dated file after that has bytes. All that
+  file's lines are then `late`, with nothing on standard error. So move the link first.
+- an old compressed file with a date lies beside numbered rotations. It's reported as missing at
+  each rotation, and the messages that are open then are lost.
+- one writer doesn't reopen the log. While it keeps writing to the rotated file, nothing comes out of
+  the live one, and nothing says why.
+
+[REVIEWS.md](REVIEWS.md) has the steps that show most of these.
+
 ## What's proved, and what's tested
 
 The proofs are mostly about the *matcher*, which is given the log's bytes and returns messages and
 scraps. **It isn't proved that a message is one that a writer wrote,** or that all that was logged is
-given to the matcher just once. [REVIEWS.md](REVIEWS.md) has cases where each fails.
+given to the matcher just once. [Limits](#limits) has cases where each fails.
 
 Below, the *second pass* is the one that goes over a stretch of the log again, without the beginnings
 that are [taken for dead](#when-a-writer-dies).
@@ -486,9 +540,10 @@ Only tested:
   and unmarked shapes. Those have no `{text}`, deaths or junk.
 - Where a template's marks are, what's `off_mark`, and that no message begins in a memo before the
   first mark.
-- That lines of junk give no wrong message if the shape has no `{text}`. Junk in midline, and pauses
-  beyond the window, can give one, and are tested to do no harm after two windows of whole lines.
-  The table above limits the wrong texts from those, and from deaths, jumps and other cuts.
+- That lines of junk give no wrong message if they have no header and fit no field, and the shape
+  has no `{text}`. Junk in midline, and pauses beyond the window, can give one, and are tested to do
+  no harm after two windows of whole lines. The table above limits the wrong texts from those, and
+  from deaths, jumps and other cuts.
 - That a message still casts doubt after `--finish`, other settings or a gap, that nothing is joined
   across those, and that it costs no whole line if it's never continued. Those trials leave out the
   whole lines that couldn't wait, and were believed at once.

@@ -1,5 +1,10 @@
 # Reviews
 
+These are as they were written, and quote README.md and NOTES.md as those were then. Since then,
+bugs 1, 4, 8 and 9 have been fixed, and so have the order of dates and the archiving loop. The logs
+of bugs 3, 11 and 16 no longer give a wrong message, but for `blob`. README.md gives all the rest as
+limits.
+
 ## 2027-01-09, at a0c3f4d
 
 I read the code and ran the built program. Over 300,000 generated logs had marked, unmarked and
