@@ -64,6 +64,10 @@ test "four writers never get such a message when one's amount lands after anothe
   expect_no_guess(:labeled, 4, 327679)
 }
 
+test "two writers never get such a message when one's beginning and its ending both pass for names" {
+  expect_no_guess(:nameless, 2, 4087178967)
+}
+
 fn expect_no_guess(layout: Layout, count: Size, seed: Int) {
   var rng = random.new(seed)
   format = Format(layout, rng.below(separators.size))
