@@ -274,6 +274,8 @@ fragment that then fits two messages goes into neither.
   then the simpler one. In short logs with most messages cut between fields, that was about 1 log in
   10,000 with `{hex:8} FEE …`, 1 in 3,000 with `{digits:4} FEE …`, and up to 1 in 300 with shapes
   such as `{digits:4} {writer} #{seq} {digits} {word}`, even with a mark after each field.
+- If a name is followed by `-`, `.` or `_`, as in `PAY-{writer}-#{seq}`, whole beginnings can pass
+  for part of it. Any leftover then counts, and still about 1 such log in 1,000 went wrong.
 - In a torn line, the start of a header that's no id can still be taken for part of the field that
   it lands in, as `REFUND` without its space is in a writer's name, or 12:00:00 in a `{text}`.
 

@@ -110,6 +110,16 @@ pub fn Shape.id_size(self) -> Size {
   if is_word { last + 1 } else { 0 }
 }
 
+// Says whether a name could take in the fixed text after it, as in `{writer}-{seq}`.
+pub fn Shape.has_greedy_name(self) -> Bool {
+  any at in 1..@steps.size {
+    @steps[at - 1].repeats
+      and not @steps[at - 1].is_free_text()
+      and @steps[at].class is :exactly(byte)
+      and @steps[at - 1].class.has(byte)
+  }
+}
+
 // Only free text can be empty.
 pub fn Step.may_be_empty(self) -> Bool { @repeats and @class is :any_byte }
 

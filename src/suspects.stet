@@ -53,7 +53,13 @@ pub Suspects is Bytes
 
 pub fn Suspects.new() -> Suspects { Suspects {} }
 
-pub fn Suspects.add(edit self, hidden: Hidden) {
+pub fn Suspects.add(edit self, shapes: [Shape], take hidden: Hidden) {
+  // Such a name may have taken in any fields of several writers, so nothing says where they
+  // stopped.
+  if shapes.any(shape => shape.has_greedy_name()) {
+    hidden = Hidden(Progress.anywhere(shapes), hidden.span)
+  }
+
   at = @groups.find_where(group => group.first.place == hidden.place) else @groups.size
   if at == @groups.size { @groups.push(Group { first: hidden }) }
   add_span(edit @groups[at].spans, hidden.span)
@@ -98,7 +104,7 @@ pub fn Suspects.add_leftover(edit self, shapes: [Shape], piece: Piece, open: [Pr
 
   // The readings still don't know of it, so they may take any of its fragments for another's.
   if is_still_open {
-    @add(Hidden(Progress.anywhere(shapes), Span { start: piece.start, end: piece.end() }))
+    @add(shapes, Hidden(Progress.anywhere(shapes), Span { start: piece.start, end: piece.end() }))
   }
 }
 

@@ -214,7 +214,7 @@ fn add_piece(
     suspects.add_leftover(shapes, piece, open)
   }
 
-  for hidden in tangle.hidden { suspects.add(hidden) }
+  for hidden in tangle.hidden { suspects.add(shapes, hidden) }
   let_out(
     shapes,
     edit ledger,
