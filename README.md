@@ -42,7 +42,8 @@ a failure.
 
 ## Shapes
 
-Each line of the shapes file has a name and a template, as in [example/shapes](example/shapes).
+A message is one line of text. Each line of the shapes file gives a name and a template for one kind
+of message, as in [example/shapes](example/shapes).
 
 | Field | Matches |
 |-|-|
@@ -125,7 +126,8 @@ lost its lines, or if an output file has been added to, or cut short but not emp
   link, which can repeat that batch.
 - If that file is emptied in place, or the disk has no hard links, it can't know. It then exits with
   1 until you put the file back, or remove the link to have the whole batch written again. If that
-  was the file's first batch, or an earlier release was writing it, it's written again unasked.
+  was the file's first batch, or an earlier release was writing it, it's written again unasked, so
+  **that batch can be in both files.**
 
 ## Copies
 
@@ -245,9 +247,9 @@ doubt. A third is a `{body}` that can hold another writer's fields, as with `BLO
 `BLOB BLOB BLOB 7 5 lunch7 card 42` and its endings give `BLOB 7 5 lunch`.
 
 **Other cuts can still give a wrong message,** since the simplest reading isn't then always the true
-one. Two writers that both stop after `ce` can get each other's `nts=`. If there are cuts of both
-kinds, those between fields aren't safe either from a cut inside a field until no message is open,
-or while many such cuts are coming.
+one. Two writers that both stop after `ce` get each other's `nts=`, if the first one's ending makes
+the second's line look whole. If there are cuts of both kinds, those between fields aren't safe either
+from a cut inside a field until no message is open, or while many such cuts are coming.
 
 ### Fields that look like headers
 
@@ -269,7 +271,11 @@ fragment that then fits two messages goes into neither.
 - **Such shapes repair much less.** Where nearly every line could hide a time, three writers that
   cut 5% of their messages kept under a third of them all. [Mark](#marks) the shapes if you can.
 - A wrong line is believed if nothing is left over, as when the hidden writer has died, or its
-  ending passes for another's. The same goes for a leftover that comes after the window.
+  ending passes for another's. The same goes for a leftover that comes after the window, and for a
+  tear that leaves only lines that have a shape, as `PAY a` does before `REFUND b #7 cents=9` with
+  `PAY {writer} {text}`.
+- If the leftover names no writer, how far back it reaches is a guess, so **a torn line from further
+  back can be believed.**
 - **Two coincidences that cancel out can still give a wrong message,** since the wrong reading is
   then the simpler one. In short logs with most messages cut between fields, that was about 1 log in
   10,000 with `{hex:8} FEE …`, 1 in 3,000 with `{digits:4} FEE …`, and up to 1 in 300 with shapes
@@ -324,6 +330,8 @@ again after 8 whole lines.
   text, or a field with a width after a letter. Digits could be another writer's number.
 - A name that's written by itself, or a fragment that begins with a memo, can pass for such a broken
   word if it happens to fit.
+- A dead writer's message stays open for a window. So one cut inside a field in that time makes cuts
+  beside punctuation unsafe for the rest of it.
 - What was lost before the first sign stays lost, and cuts inside fields can give wrong messages.
 
 ### Memos that quote messages
