@@ -485,8 +485,6 @@ Messages are lost or held up if:
 - one writer doesn't reopen the log. While it keeps writing to the rotated file, nothing comes out of
   the live one, and nothing says why.
 
-[REVIEWS.md](REVIEWS.md) has the steps that show most of these.
-
 ## What's proved, and what's tested
 
 The proofs are mostly about the *matcher*, which is given the log's bytes and returns messages and
