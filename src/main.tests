@@ -1782,3 +1782,103 @@ test "a long log that's copied over in place is waited for, but not for good" wi
     expect texts_in("messages").join("") == log.repeat(if delay > 10s { 2 } else { 1 })
   })
 }
+
+const timed_pay = `pay {digits:4} {writer} #{seq} {digits} {word}`
+
+// The 0931 in gw1's amount could be the time that another message begins with.
+const timed_lines: [Str] = ["0929 gw2 #1 75 EUR\n", "0930 gw1 #1 120931 EUR\n"]
+
+// This was saved after those lines, when the untangler's parts were all fields of its own.
+const checkpoint_with_hidden_header: [u8] = embed "golden/checkpoint_with_hidden_header"
+
+test "a line that could hide a header waits, and a leftover in the next run makes it ambiguous"
+    with scenarios {
+  with_log(timed_lines.join(""), () => {
+    write_file("shapes", timed_pay)
+    if each(false, true) { write_file("out/checkpoint", checkpoint_with_hidden_header) }
+    expect run_command(command) == CommandResult {}
+    expect texts_in("messages") == [timed_lines[0]] and reasons() == []
+
+    append("logs/log", " gw2 #2 80 USD\n")
+    expect run_command("--finish {follow}") == CommandResult {}
+    expect texts_in("messages") == [timed_lines[0]]
+    expect reasons() == ["ambiguous  gw2 #2 80 USD\n", "ambiguous {timed_lines[1]}"]
+  })
+}
+
+// This is from the same release, when b's line was in doubt and log.1 had been left behind.
+const checkpoint_after_rotation: [u8] = embed "golden/checkpoint_after_rotation"
+
+test "an earlier release's doubts, and its places in the files, carry over" with scenarios {
+  with_log("PAY b n=2\n", () => {
+    write_file("logs/log.1", "PAY a oops\n")
+    write_file("out/checkpoint", checkpoint_after_rotation)
+    write_file("out/files.jsonl", `{"file":1,"name":"log.1","inode":9978603}` + "\n")
+    has_ending = each(false, true)
+    if has_ending { append("logs/log", "n=1\n") }
+
+    expect run_command("--finish {follow}") == CommandResult {}
+    expect records_in("messages") == if has_ending { [] } else { ["2:0+10 PAY b n=2"] }
+    doubted: List<Text> = ["ambiguous PAY a ", "ambiguous PAY b n=2\n", "ambiguous n=1\n"]
+    expect reasons()
+      == if has_ending { doubted + ["late oops\n"] } else { ["late oops\n", "unfinished PAY a "] }
+  })
+}
+
+test "dates that are written in two ways are read in order, and an old file's new line is late"
+    with scenarios {
+  with_log("cents=200\n", () => {
+    write_file("shapes", example_shapes)
+    write_file("logs/log-20270107", "REFUND gw1 #1 order=0000aaaa ")
+    write_file("logs/log-2027-01-08", "cents=100\nREFUND gw1 #2 order=0000bbbb ")
+    refunds: List<Text> = [
+      "1:0+29 2:0+10 REFUND gw1 #1 order=0000aaaa cents=100",
+      "2:10+29 3:0+10 REFUND gw1 #2 order=0000bbbb cents=200",
+    ]
+    expect run_command("--finish {follow}") == CommandResult {}
+    expect records_in("messages") == refunds and reasons() == []
+
+    line = "REFUND gw2 #1 order=0000cccc cents=5"
+    append("logs/log-20270107", "{line}\n")
+    expect run_command("--finish {follow}") == CommandResult {}
+    expect records_in("messages") == refunds
+    expect records_in("scraps") == ["1:29+37 {line}"] and reasons() == ["late {line}\n"]
+  })
+}
+
+test "a skipped number is reported, and nothing is joined across it" with scenarios {
+  with_log(refund_of_7, () => {
+    write_file("shapes", example_shapes)
+    write_file("logs/log.3", left_open)
+    write_file("logs/log.1", "cents=100\n")
+    outcome = run_command("--finish {follow}")
+    expect outcome.exit_code == 0 and outcome.stderr.contains("file 2 is gone")
+    expect texts_in("messages") == [refund_of_7] and count_gaps() == 1
+    expect reasons() == ["unfinished {left_open}", "stray cents=100\n"]
+  })
+}
+
+test "a message that's spread over more than the window is given up" with scenarios {
+  with_log("{left_open}{rent}cents=100\n", () => {
+    write_file("shapes", example_shapes)
+    expect run_command("--window 80 --finish {follow}") == CommandResult {}
+    expect texts_in("messages") == [rent]
+    expect reasons() == ["unfinished {left_open}", "stray cents=100\n"]
+  })
+}
+
+test "nothing comes out if the checkpoint is none, or only another log is there" with scenarios {
+  with_log("PAY a n=1\n", () => {
+    has_log = each(false, true)
+    if has_log {
+      write_file("out/checkpoint", "not a checkpoint\n")
+    } else {
+      rename("logs/log", "logs/other.log")
+    }
+
+    outcome = run_command(command)
+    expect outcome.exit_code == 1
+    expect outcome.stderr.contains(if has_log { "damaged" } else { "logs/log" })
+    expect texts_in("messages") == [] and reasons() == []
+  })
+}
