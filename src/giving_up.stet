@@ -7,83 +7,70 @@ part of untangler
 // Adds to `out` all that's left, as if nothing that's open could be continued.
 pub fn Untangler.finish(edit self, edit out: List<Record>) {
   // Each byte that was held, or in the unfinished line, has come out once.
-  claim @ledger.held.is_empty() and @cutter.partial.is_empty()
-  claim @ledger.end == old @ledger.end + old @cutter.partial.size
+  claim @pipeline.ledger.held.is_empty() and @cutter.partial.is_empty()
+  claim @pipeline.ledger.end == old @pipeline.ledger.end + old @cutter.partial.size
   claim every offset: Size, byte: u8 {
     emitted(out, offset, byte)
-      == accounted(old @ledger, old out, offset, byte)
-        + Int(has_byte(old @ledger.end, old @cutter.partial, offset, byte))
+      == accounted(old @pipeline.ledger, old out, offset, byte)
+        + Int(has_byte(old @pipeline.ledger.end, old @cutter.partial, offset, byte))
   }
 
-  claim only_adds_sound(old out, out, @shapes) and @shapes == old @shapes
+  claim only_adds_sound(old out, out, @pipeline.shapes) and @pipeline.shapes == old @pipeline.shapes
 
-  @end_line(edit out)
-  @give_up(waiting_shapes: [], edit out)
-  release_scraps(edit @ledger, @hindsight, @ledger.end, edit out)
+  @pipeline.add_line(@cutter.take_partial(), edit out)
+  @pipeline.give_up(waiting_shapes: [], edit out)
+  @pipeline.release_scraps(@pipeline.ledger.end, edit out)
 }
 
 // Says that bytes of the log are missing here, so that nothing is joined across this place.
 pub fn Untangler.skip_gap(edit self, edit out: List<Record>) {
   // Each byte that was held, or in the unfinished line, is still accounted for once.
-  claim @ledger.end == old @ledger.end + old @cutter.partial.size and @cutter.partial.is_empty()
+  claim @pipeline.ledger.end == old @pipeline.ledger.end + old @cutter.partial.size
+    and @cutter.partial.is_empty()
   claim every offset: Size, byte: u8 {
-    accounted(@ledger, out, offset, byte)
-      == accounted(old @ledger, old out, offset, byte)
-        + Int(has_byte(old @ledger.end, old @cutter.partial, offset, byte))
+    accounted(@pipeline.ledger, out, offset, byte)
+      == accounted(old @pipeline.ledger, old out, offset, byte)
+        + Int(has_byte(old @pipeline.ledger.end, old @cutter.partial, offset, byte))
   }
 
-  claim only_adds_sound(old out, out, @shapes) and @shapes == old @shapes
+  claim only_adds_sound(old out, out, @pipeline.shapes) and @pipeline.shapes == old @pipeline.shapes
 
-  @end_line(edit out)
-  @give_up(waiting_shapes: @shapes, edit out)
-  @quotes.begin_line(@ledger.end)
-  @quotes.openings.skip_gap()
+  @pipeline.add_line(@cutter.take_partial(), edit out)
+  @pipeline.give_up(waiting_shapes: @pipeline.shapes, edit out)
+  @pipeline.quotes.begin_line(@pipeline.ledger.end)
+  @pipeline.quotes.openings.skip_gap()
 }
 
 // Changes the settings. What's open was matched under the old ones, so it's given up first.
 pub fn Untangler.reconfigure(edit self, shapes: [Shape], window: Size, edit out: List<Record>) {
   // Each byte is still accounted for once, at its own offset, or is in the unfinished line.
-  claim @ledger.end + @cutter.partial.size == old @ledger.end + old @cutter.partial.size
+  claim @pipeline.ledger.end + @cutter.partial.size
+    == old @pipeline.ledger.end + old @cutter.partial.size
   claim every offset: Size, byte: u8 {
-    accounted(@ledger, out, offset, byte)
-        + Int(has_byte(@ledger.end, @cutter.partial, offset, byte))
-      == accounted(old @ledger, old out, offset, byte)
-        + Int(has_byte(old @ledger.end, old @cutter.partial, offset, byte))
+    accounted(@pipeline.ledger, out, offset, byte)
+        + Int(has_byte(@pipeline.ledger.end, @cutter.partial, offset, byte))
+      == accounted(old @pipeline.ledger, old out, offset, byte)
+        + Int(has_byte(old @pipeline.ledger.end, old @cutter.partial, offset, byte))
   }
 
-  claim @shapes == shapes and (old out).is_prefix_of(out)
+  claim @pipeline.shapes == shapes and (old out).is_prefix_of(out)
   claim every at in old out.size..out.size {
-    out[at].is_sound(old @shapes) or out[at].is_sound(shapes)
+    out[at].is_sound(old @pipeline.shapes) or out[at].is_sound(shapes)
   }
 
-  if @quotes.end() < @ledger.end { @quotes = @recover_quotes() }
-  if shapes == @shapes and window == @cutter.limit { return }
+  @pipeline.recover_quotes()
+  if shapes == @pipeline.shapes and window == @cutter.limit { return }
 
   partial = @cutter.take_partial()
-  @give_up(waiting_shapes: shapes, edit out)
-  @read_again(shapes, window, edit out)
+  @pipeline.give_up(waiting_shapes: shapes, edit out)
+  @pipeline.read_again(shapes, window, edit out)
+  @cutter = LineCutter(window)
   @feed(partial, edit out)
-}
-
-fn Untangler.end_line(edit self, edit out: List<Record>) {
-  line = @cutter.take_partial()
-  add_line(
-    @shapes,
-    edit @ledger,
-    edit @tangle,
-    edit @hindsight,
-    edit @quotes,
-    edit @shadow,
-    edit @newlines,
-    edit @suspects,
-    line,
-    edit out,
-  )
 }
 
 // A message that's in doubt goes on waiting if it has one of `waiting_shapes`, since it may have an
 // open one's ending in it.
-fn Untangler.give_up(edit self, waiting_shapes: [Shape], edit out: List<Record>) {
+fn Pipeline.give_up(edit self, waiting_shapes: [Shape], edit out: List<Record>) {
   if @ledger.held.is_empty() { return }
 
   var records = @last_records()
@@ -96,24 +83,13 @@ fn Untangler.give_up(edit self, waiting_shapes: [Shape], edit out: List<Record>)
 }
 
 // Returns what would come out if nothing that's open were continued.
-fn Untangler.last_records(self) -> List<Record> {
+fn Pipeline.last_records(self) -> List<Record> {
   var last = copy self, records = List<Record>()
   last.hindsight.give_up_before(@ledger.end)
   last.suspects.clear_before(@ledger.end)
   found = last.tangle.finish()
   agreed = Set.of(found.map(finding => finding.start()) + @newlines.starts() + @suspects.starts())
-  let_out(
-    @shapes,
-    edit last.ledger,
-    edit last.tangle,
-    edit last.hindsight,
-    @quotes,
-    edit last.shadow,
-    edit last.newlines,
-    edit last.suspects,
-    found,
-    edit records,
-  )
+  last.let_out(found, edit records)
 
   deadline = Deadline {
     window: @tangle.window,
@@ -122,17 +98,8 @@ fn Untangler.last_records(self) -> List<Record> {
     is_final: true,
   }
 
-  release_waiting(
-    @shapes,
-    edit last.ledger,
-    @quotes,
-    edit last.shadow,
-    edit last.newlines,
-    edit last.suspects,
-    deadline,
-    edit records,
-  )
-  release_scraps(edit last.ledger, last.hindsight, @ledger.end, edit records)
+  last.release_waiting(deadline, edit records)
+  last.release_scraps(@ledger.end, edit records)
   if @hindsight.has_lost_track(@tangle) { return records }
 
   // The open messages' writers may well be alive, and only the first reading allows for that.
@@ -149,24 +116,12 @@ fn Untangler.last_records(self) -> List<Record> {
 
 // Takes on new settings, and finds out what's open by those. The messages that were certain are
 // left out of that, since they may have a shape that's gone.
-fn Untangler.read_again(edit self, shapes: [Shape], window: Size, edit out: List<Record>) {
-  var next = Untangler(shapes, window), records = List<Record>()
+fn Pipeline.read_again(edit self, shapes: [Shape], window: Size, edit out: List<Record>) {
+  var next = Pipeline(shapes, window), records = List<Record>()
   undecided = @shadow.pieces_for(@ledger, @shapes, shapes)
   for at, piece in undecided {
     next.ledger.skip_to(piece.start)
-    add_piece(
-      shapes,
-      edit next.ledger,
-      edit next.tangle,
-      edit next.hindsight,
-      edit next.quotes,
-      edit next.shadow,
-      edit next.newlines,
-      edit next.suspects,
-      piece.bytes,
-      undecided.get(at + 1)?.bytes else [],
-      edit records,
-    )
+    next.add_piece(piece.bytes, undecided.get(at + 1)?.bytes else [], edit records)
   }
 
   for record in records {
@@ -179,14 +134,14 @@ fn Untangler.read_again(edit self, shapes: [Shape], window: Size, edit out: List
   @shadow.hold(next.ledger)
   @quotes.change_shapes(shapes)
   @quotes.openings.review(shapes, undecided)
-  self = Untangler { ..next, ledger: @ledger, quotes: @quotes, shadow: @shadow }
+  self = Pipeline { ..next, ledger: @ledger, quotes: @quotes, shadow: @shadow }
   @hand_out(records, edit out)
 }
 
 // Hands out what's left of the records that were made from a copy of the bytes.
-fn Untangler.hand_out(edit self, records: [Record], edit out: List<Record>) {
+fn Pipeline.hand_out(edit self, records: [Record], edit out: List<Record>) {
   found = records.map(
     record => findings.single(record.verdict, record.fragments.map(each => each.span()))
   )
-  release(edit @ledger, @shapes, @quotes, @shadow.what_is_left(@ledger, found), edit out)
+  @release(@shadow.what_is_left(@ledger, found), edit out)
 }
