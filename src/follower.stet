@@ -1,5 +1,7 @@
 // Reads a log's files as one stream, from where it last left off, and turns what's new into lines
 // of output.
+part copies
+
 import io
 import ./ledger { Fragment, copies, has_byte }
 import ./lines { LineCutter }
@@ -112,7 +114,7 @@ fn Follower.try_round(edit self) -> Outcome {
   // The folder may be the wrong one, or its disk not mounted, so nothing is taken to be gone yet.
   if @file is none and files.all(file => file.size == 0) { return :caught_up }
 
-  if @file is none and @state.current is some(mark) and @log.find_same(files, mark) is some(at) {
+  if @file is none and @state.current is some(mark) and @find_same(files, mark) is some(at) {
     @open_current(files[at])
   }
 
@@ -123,7 +125,7 @@ fn Follower.try_round(edit self) -> Outcome {
   // Each file is taken off this list when it's recognized.
   var unread = copy files
   has_late_bytes = @check_retired(edit unread)
-  @drop_retired_copies(edit unread, files)
+  for at in @find_stale_copies(unread, files) { _ = unread.remove(at) }
   place = @place_in(unread)
   if place is some(at) {
     name = unread[at].name
@@ -193,10 +195,7 @@ fn Follower.note_upcoming(edit self, next: LogFile) {
 // Reports the upcoming file if it isn't among the newer ones.
 fn Follower.check_upcoming(edit self, newer: [LogFile], listed: [LogFile]) {
   upcoming = @state.upcoming else return
-  if newer.any(file => upcoming.mark.begins_like(@log.open(file))) { return }
-
-  // It may have been the log that the current file is a copy of.
-  if @file is some(current) and upcoming.mark.begins_like(current) { return }
+  if @is_upcoming_there(upcoming, newer) { return }
 
   @log.confirm(listed)
   @report(MissingFile { name: upcoming.name, inode: upcoming.mark.inode })
@@ -230,45 +229,6 @@ fn Follower.check_retired(edit self, edit unread: List<LogFile>) -> Bool {
   has_late_bytes
 }
 
-// Takes off the list each file that's all or the start of a copy of a retired one, if that has left
-// its place. Those after the current file are never such copies.
-fn Follower.drop_retired_copies(self, edit unread: List<LogFile>, files: [LogFile]) {
-  if @file is none { return }
-  displaced = @state.retired.filter(
-    each => each.is_gone
-      or files.any(file => file.inode == each.mark.inode and @log.may_be_backup(file))
-  )
-
-  place = @place_in(unread)
-  end = if place is some(at) and unread[at].kind is not :renamed { at } else { unread.size }
-  for at in reverse 0..end {
-    if unread[at].kind is :rotated
-        and displaced.any(each => each.mark.covers(@log.open(unread[at]))) {
-      _ = unread.remove(at)
-    }
-  }
-}
-
-// If every file begins with a banner, any of them fits a mark that has no more than that. A newer
-// file may even have been given the marked one's inode.
-fn Follower.find_retired(self, unread: [LogFile], mark: Mark) -> Size? {
-  same = @log.find_same(unread, mark)
-  place = @place_in(unread) else {
-    return same else if @file is none { @log.find_old_copy(unread, mark) } else { none }
-  }
-
-  is_banner = @state.current?.head.starts_with(mark.head) == true
-  newer_from = if unread[place].kind is :renamed {
-    unread.count(file => file.kind is not :live)
-  } else {
-    place
-  }
-
-  if same is some(at) and at != place and not (is_banner and at >= newer_from) { return at }
-
-  @log.find_old_copy(unread[..place], mark)
-}
-
 // Goes on in this file, which has the bytes that were read from the current one.
 fn Follower.open_current(edit self, listed: LogFile) {
   file = @log.open(listed)
@@ -281,13 +241,13 @@ fn Follower.open_current(edit self, listed: LogFile) {
 // still open. Returns none if the round can go on.
 fn Follower.look_for_copy(edit self, files: [LogFile], has_more: Bool) -> Outcome? {
   mark = copy (try @state.current)
-  if @file is not none and @place_in(files) is some(at) and not @log.may_be_backup(files[at]) {
-    return none
+  if @is_current_in_place(files) { return none }
+  if not has_more and @copy_under_way(files, mark) is some(evidence) {
+    if evidence is :certain { return :caught_up }
+    if time_since(edit @copying_since) < time_to_copy { return :rotating }
   }
 
-  retired = @state.retired.map(each => copy each.mark)
-  if not has_more and @wait_for_copy(files, mark, retired) is some(outcome) { return outcome }
-  if @log.find_copy(files, mark, retired) is some(at) {
+  if @find_current_copy(files, mark) is some(at) {
     if not has_more { @open_current(files[at]) }
     return :more
   }
@@ -301,34 +261,12 @@ fn Follower.look_for_copy(edit self, files: [LogFile], has_more: Bool) -> Outcom
   none
 }
 
-// There's nothing to do while the only unknown file is a live one that has no new bytes. It may be
-// a copy that's still being written, and the writers may not have left the file that it replaced.
-fn Follower.wait_for_copy(edit self, files: [LogFile], mark: Mark, retired: [Mark]) -> Outcome? {
-  live = try files.last()
-  if live.kind is not :live or live.size > mark.size { return none }
-  if files.any(
-    each => each.kind is :rotated and each.size > 0 and not @log.is_known(each, retired)
-  ) {
-    return none
-  }
-
-  file = @log.open(live)
-  if @file is some(replaced) {
-    return if mark.begins_like(file) and marks.ends_as_in(file, replaced) {
-      :caught_up
-    } else {
-      none
-    }
-  }
-
-  is_emptied = live.size == 0 and live.inode == mark.inode
-  if not (is_emptied or mark.extends(file)) { return none }
-  if 0 < live.size <= mark.head.size { return :caught_up }
-
-  // The mark can't show that this is a copy, so it isn't waited for as long.
-  since = @copying_since else Clock.monotonic()
-  @copying_since = since
-  if Clock.monotonic() - since < time_to_copy { :rotating } else { none }
+// Returns how long a wait has lasted, and begins it if it hasn't begun.
+fn time_since(edit start: MonotonicTime?) -> Duration {
+  now = Clock.monotonic()
+  since = start else now
+  start = since
+  now - since
 }
 
 // Returns the current file's position, unless it's gone.
@@ -344,14 +282,7 @@ fn Follower.retire_older(edit self, older: [LogFile], is_live: Bool) -> Bool {
   for listed in older {
     if not listed.has_log_bytes() { continue }
     file = @log.open(listed)
-
-    // The log may be about to be emptied, and then this copy will take its place.
-    if is_live
-        and @state.current is some(current)
-        and listed.size <= current.size
-        and current.begins_like(file) {
-      continue
-    }
+    if is_live and @may_replace_live(listed, file) { continue }
 
     mark = Mark { number: @state.next_number(), inode: listed.inode }
     var retired = Retired { mark, late: LineCutter(round_size) }
@@ -389,14 +320,9 @@ fn Follower.read_current(edit self) -> Bool {
 }
 
 // Writers go on with the old file until they reopen the log, so it gets some time to fall quiet.
-// If the live one begins with all its bytes, it may be a copy, and then those mustn't be read
-// again.
 fn Follower.has_waited(edit self, live: LogFile) -> Bool {
-  now = Clock.monotonic()
-  since = @quiet_since else now
-  @quiet_since = since
-  if now - since < @grace { return false }
-  now - since >= time_to_empty or not (@state.current is some(mark) and mark.fits(@log.open(live)))
+  quiet_time = time_since(edit @quiet_since)
+  quiet_time >= @grace and (quiet_time >= time_to_empty or not @may_be_emptied_soon(live))
 }
 
 fn Follower.switch_to(edit self, next: LogFile, missing: [MissingFile], listed: [LogFile]) {

@@ -109,51 +109,13 @@ pub fn LogFolder.open(self, listed: LogFile) -> io.File {
   file
 }
 
-// Returns the position of the file that the mark was made in, if it still has those bytes.
-pub fn LogFolder.find_same(self, files: [LogFile], mark: Mark) -> Size? {
-  files.find_where(
-    file => file.inode == mark.inode and file.size >= mark.size and @fits(file, mark)
-  )
-}
-
-// Returns the position of a copy of the current file, as after a restore from a backup, or a
-// rotation that copies the log and empties it. A file that fits a retired one as well is left to
-// that.
-pub fn LogFolder.find_copy(self, files: [LogFile], mark: Mark, retired: [Mark]) -> Size? {
-  was_emptied = files.any(file => file.kind is :live and file.inode == mark.inode)
-  files.find_where(listed => {
-    match listed.kind {
-      _ if listed.size == 0 => false
-      :renamed => false
-      :rotated => (@fits(listed, mark) or (was_emptied and mark.extends(@open(listed))))
-        and not retired.any(
-          other => other.size >= min(mark.size, listed.size) and @fits(listed, other)
-        )
-      :live => @fits(listed, mark)
-    }
-  })
-}
-
-// Returns the position of the newest copy of a retired file.
-pub fn LogFolder.find_old_copy(self, files: [LogFile], mark: Mark) -> Size? {
-  files.find_last_where(
-    listed => listed.kind is :rotated and listed.size > 0 and @fits(listed, mark)
-  )
-}
-
-// Says whether the file is one of the marked ones, or a copy of just what was read from one.
-pub fn LogFolder.is_known(self, listed: LogFile, marks: [Mark]) -> Bool {
-  marks.any(
-    mark => (mark.inode == listed.inode or mark.size == listed.size) and @fits(listed, mark)
-  )
-}
-
 // Says whether the file has a name such as LOG.bak, with no number to make it one of a series.
 pub fn LogFolder.may_be_backup(self, listed: LogFile) -> Bool {
   listed.kind is :renamed and numbers_in(listed.name).size <= numbers_in(@name).size
 }
 
-fn LogFolder.fits(self, listed: LogFile, mark: Mark) -> Bool {
+// Says whether the file has all that the mark says has been read.
+pub fn LogFolder.fits(self, listed: LogFile, mark: Mark) -> Bool {
   // A removed file's inode may have gone to another program's private file.
   file = @open(listed) catch io.Error(e) {
     if e.reason is :denied and listed.kind is :renamed { return false }
