@@ -1,6 +1,6 @@
 // Reads a log's files as one stream, from where it last left off, and turns what's new into lines
-// of output.
-part copies
+// of output. `Follower.try_round` has the order in which it does things.
+part copies, gaps, retired
 
 import io
 import ./ledger { Fragment, copies, has_byte }
@@ -34,13 +34,11 @@ pub data State {
 
 fn State.next_number(self) -> Size { max(@file_starts.size, @last_number) + 1 }
 
-// A file that the stream has moved on from. Whatever is added to it now has no place in the stream.
-// One that's gone is remembered until the next rotation, since a copy may be put in its place.
-pub data Retired { mark: Mark, late: LineCutter, is_gone: Bool = false }
-
-// The file after the current one, as it was first seen. If the follower is behind, it may be
-// compressed or removed before its turn.
-pub data Upcoming { name: Text, mark: Mark }
+fn State.known_inodes(self) -> List<Int> {
+  var inodes = @retired.map(each => each.mark.inode)
+  if @current is some(mark) { inodes.push(mark.inode) }
+  inodes
+}
 
 pub type Outcome =
   | more      // there may be more to read at once
@@ -105,160 +103,97 @@ pub fn Follower.take_news(edit self) -> Batch? {
   if replace(edit @has_news, false) { replace(edit @batch, Batch {}) } else { none }
 }
 
+// A round reads what's new in the current file, and then takes these steps in order. The first that
+// has an outcome ends the round.
+//
+// 1. Follow a copy of the current file. Until that's settled, any other step could take the copy
+//    for an unknown file, and repeat it.
+// 2. Finish the known files. Their bytes come before those of any new one.
+// 3. Retire the unknown files that are older. After a move, it couldn't be told that they were.
+// 4. Move on to the next file, which can't be undone.
 fn Follower.try_round(edit self) -> Outcome {
-  var inodes = @state.retired.map(each => each.mark.inode)
-  if @state.current is some(mark) { inodes.push(mark.inode) }
-
-  files = @log.files(inodes)
+  listed = @log.files(@state.known_inodes())
 
   // The folder may be the wrong one, or its disk not mounted, so nothing is taken to be gone yet.
-  if @file is none and files.all(file => file.size == 0) { return :caught_up }
+  if @file is none and listed.all(file => file.size == 0) { return :caught_up }
 
-  if @file is none and @state.current is some(mark) and @find_same(files, mark) is some(at) {
-    @open_current(files[at])
+  @reopen_current(listed)
+  has_more = @file is not none and @read_current()
+  var unread = copy listed  // Step 2 takes the retired files and their copies off this list.
+  @follow_copy(listed, has_more)
+    else @finish_known_files(listed, edit unread, has_more)
+    else @retire_older(unread)
+    else @move_on(listed, unread)
+}
+
+// If the current file isn't in its place, waits for a copy of it or goes on in one. Failing that,
+// it's reported unless it's still open.
+fn Follower.follow_copy(edit self, listed: [LogFile], has_more: Bool) -> Outcome? {
+  if not @is_current_in_place(listed) and @state.current is some(mark) {
+    if not has_more and @copy_under_way(listed, mark) is some(evidence) {
+      if evidence is :certain { return :caught_up }
+      if time_since(edit @copying_since) < time_to_copy { return :rotating }
+    }
+
+    if @find_current_copy(listed, mark) is some(at) {
+      if not has_more { @open_current(listed[at]) }
+      return :more
+    }
+
+    if @file is none { @report_current(listed, mark) }
   }
 
-  has_more = @file is not none and @read_current()
-  if @look_for_copy(files, has_more) is some(outcome) { return outcome }
   @copying_since = none
+  none
+}
 
-  // Each file is taken off this list when it's recognized.
-  var unread = copy files
+// Reads the late bytes, and notes the current file's name and which file is next. Those are noted
+// even while there's more to read, since the folder may change meanwhile.
+fn Follower.finish_known_files(
+  edit self,
+  listed: [LogFile],
+  edit unread: List<LogFile>,
+  has_more: Bool,
+) -> Outcome? {
   has_late_bytes = @check_retired(edit unread)
-  for at in @find_stale_copies(unread, files) { _ = unread.remove(at) }
-  place = @place_in(unread)
-  if place is some(at) {
+  for at in @find_stale_copies(unread, listed) { _ = unread.remove(at) }
+  if @place_in(unread) is some(at) {
     name = unread[at].name
     if unread[at].kind is :renamed { @other_name = name } else { @file_name = name }
   }
 
-  newer = unread[place.map(at => at + 1) else 0..].filter(file => file.has_log_bytes())
-  if newer.first() is some(next) { @note_upcoming(next) }
-  if has_more or has_late_bytes { return :more }
-  if place is some(at) and @retire_older(unread[..at], is_live: unread[at].kind is :live) {
-    return :more
-  }
+  if @newer_in(unread).first() is some(next) { @note_upcoming(next) }
+  if has_more or has_late_bytes { :more } else { none }
+}
 
-  skipped = @unread_in_series(files, unread)
+// Goes on in the next file, once the current one has fallen quiet and any gap has had time to
+// close.
+fn Follower.move_on(edit self, listed: [LogFile], unread: [LogFile]) -> Outcome {
+  newer = @newer_in(unread)
+  skipped = @unread_in_series(listed, unread)
   missing = @find_missing(newer, skipped)
   next = newer.first() else return :caught_up
-  if next.kind is :live and @file is not none {
-    if not @has_waited(next) { return :rotating }
-
-    // If it's a copy, it may have been finished since it was read.
-    if @read_current() { return :more }
-  }
-
-  if @gap_since is some(since) and Clock.monotonic() - since < @gap_grace { return :rotating }
+  if @wait_for_quiet(next) is some(outcome) { return outcome }
+  if @is_gap_in_grace() { return :rotating }
 
   // If the upcoming file is gone too, it's taken to be one of the missing ones.
-  if missing.is_empty() { @check_upcoming(newer, files) }
-  @switch_to(next, missing, files)
+  if missing.is_empty() { @check_upcoming(newer, listed) }
+  @switch_to(next, missing, listed)
   for file in skipped { @state.skipped.add((file.inode, file.size)) }
   :more
 }
 
-// Returns the files that are missing before the first of the newer ones, and notes since when.
-fn Follower.find_missing(edit self, newer: [LogFile], skipped: [LogFile]) -> List<MissingFile> {
-  missing = if @file is not none and newer.first() is some(next) {
-    skipped.map(file => MissingFile { name: file.name, inode: file.inode })
-      + @log.missing_between(@file_name, next.name)
-  } else {
-    []
+// Writers go on with the old file until they reopen the log, so it gets some time to fall quiet.
+fn Follower.wait_for_quiet(edit self, next: LogFile) -> Outcome? {
+  if next.kind is not :live or @file is none { return none }
+
+  quiet_time = time_since(edit @quiet_since)
+  if quiet_time < @grace or (quiet_time < time_to_empty and @may_be_emptied_soon(next)) {
+    return :rotating
   }
 
-  @gap_since = if missing.is_empty() { none } else { @gap_since else Clock.monotonic() }
-  missing
-}
-
-// If the current file's name isn't a rotation's, the files that were named after it won't be read.
-fn Follower.unread_in_series(self, listed: [LogFile], unread: [LogFile]) -> List<LogFile> {
-  name = @other_name else return []
-
-  // One may have been listed only because it has a removed file's inode.
-  known = listed.filter(file => file.kind is not :renamed or not unread.has(file))
-  @log.later_in_series(name).filter(
-    file => not known.any(each => each.inode == file.inode)
-      and not @state.skipped.has((file.inode, file.size))
-  )
-}
-
-fn Follower.note_upcoming(edit self, next: LogFile) {
-  if @state.upcoming is not none { return }
-
-  var mark = Mark { number: 0, inode: next.inode }
-  if mark.read_on(@log.open(next)).is_empty() { fail Moving {} }
-  @state.upcoming = Upcoming { name: next.name, mark }
-  @has_news = true
-}
-
-// Reports the upcoming file if it isn't among the newer ones.
-fn Follower.check_upcoming(edit self, newer: [LogFile], listed: [LogFile]) {
-  upcoming = @state.upcoming else return
-  if @is_upcoming_there(upcoming, newer) { return }
-
-  @log.confirm(listed)
-  @report(MissingFile { name: upcoming.name, inode: upcoming.mark.inode })
-  @state.upcoming = none
-}
-
-fn Follower.report(edit self, missing: MissingFile) {
-  number = @state.next_number()
-  @batch.add_file(number, missing.name, missing.inode)
-  @note_gap(number, 0)
-  @state.last_number = number
-}
-
-// Reads what has been added to the retired files, and notes which are gone. Returns whether there
-// was anything to read.
-fn Follower.check_retired(edit self, edit unread: List<LogFile>) -> Bool {
-  var has_late_bytes = false
-  for index in reverse 0..@state.retired.size {
-    at = @find_retired(unread, @state.retired[index].mark)
-    edit retired = @state.retired[index]
-    if replace(edit retired.is_gone, at is none) != retired.is_gone { @has_news = true }
-    if at is some(found) {
-      file = @log.open(unread.remove(found))
-      retired.mark.move_to(file)
-      if retired.read_late(file, edit @batch) { (has_late_bytes, @has_news) = (true, true) }
-    } else {
-      retired.flush(edit @batch)
-    }
-  }
-
-  has_late_bytes
-}
-
-// Goes on in this file, which has the bytes that were read from the current one.
-fn Follower.open_current(edit self, listed: LogFile) {
-  file = @log.open(listed)
-  edit mark = @state.current else panic("there's a current file")
-  mark.move_to(file)
-  (@file, @other_name, @has_news) = (file, none, true)
-}
-
-// If the current file isn't in its place, goes on in a copy of it, or else reports it unless it's
-// still open. Returns none if the round can go on.
-fn Follower.look_for_copy(edit self, files: [LogFile], has_more: Bool) -> Outcome? {
-  mark = copy (try @state.current)
-  if @is_current_in_place(files) { return none }
-  if not has_more and @copy_under_way(files, mark) is some(evidence) {
-    if evidence is :certain { return :caught_up }
-    if time_since(edit @copying_since) < time_to_copy { return :rotating }
-  }
-
-  if @find_current_copy(files, mark) is some(at) {
-    if not has_more { @open_current(files[at]) }
-    return :more
-  }
-
-  if @file is none {
-    @log.confirm(files)
-    @note_gap(mark.number, mark.size)
-    @state.current = none
-  }
-
-  none
+  // If it's a copy, it may have been finished since it was read.
+  if @read_current() { :more } else { none }
 }
 
 // Returns how long a wait has lasted, and begins it if it hasn't begun.
@@ -275,33 +210,24 @@ fn Follower.place_in(self, files: [LogFile]) -> Size? {
   files.find_where(file => file.inode == mark.inode)
 }
 
-// Takes in the unknown files from before the current one, such as one that was rotated while it was
-// empty. The stream has passed them, so all their bytes are late. Returns whether there were any.
-fn Follower.retire_older(edit self, older: [LogFile], is_live: Bool) -> Bool {
-  var has_any = false
-  for listed in older {
-    if not listed.has_log_bytes() { continue }
-    file = @log.open(listed)
-    if is_live and @may_replace_live(listed, file) { continue }
-
-    mark = Mark { number: @state.next_number(), inode: listed.inode }
-    var retired = Retired { mark, late: LineCutter(round_size) }
-    if not retired.read_late(file, edit @batch) { continue }
-
-    @batch.add_file(mark.number, listed.name, listed.inode)
-    @state.last_number = mark.number
-    @state.retired.push(retired)
-    (has_any, @has_news) = (true, true)
-  }
-
-  has_any
+// Returns the files that have bytes and come after the current one, or all of them if it's gone.
+fn Follower.newer_in(self, unread: [LogFile]) -> List<LogFile> {
+  unread[@place_in(unread).map(at => at + 1) else 0..].filter(file => file.has_log_bytes())
 }
 
-// Bytes may be missing here, so nothing is joined across this place.
-fn Follower.note_gap(edit self, number: Size, size: Size) {
-  Log.line("untangle: file {number} is gone, so anything after its first {size} bytes is lost")
-  @untangle((edit untangler, edit out) => untangler.skip_gap(edit out))
-  @batch.add_gap(number, size)
+// The current file isn't open at the start of a run, or after it has been rewritten.
+fn Follower.reopen_current(edit self, listed: [LogFile]) {
+  if @file is none and @state.current is some(mark) and @find_same(listed, mark) is some(at) {
+    @open_current(listed[at])
+  }
+}
+
+// Goes on in this file, which has the bytes that were read from the current one.
+fn Follower.open_current(edit self, listed: LogFile) {
+  file = @log.open(listed)
+  edit mark = @state.current else panic("there's a current file")
+  mark.move_to(file)
+  (@file, @other_name, @has_news) = (file, none, true)
 }
 
 // Returns whether it stopped before the file's end.
@@ -317,12 +243,6 @@ fn Follower.read_current(edit self) -> Bool {
   }
 
   true
-}
-
-// Writers go on with the old file until they reopen the log, so it gets some time to fall quiet.
-fn Follower.has_waited(edit self, live: LogFile) -> Bool {
-  quiet_time = time_since(edit @quiet_since)
-  quiet_time >= @grace and (quiet_time >= time_to_empty or not @may_be_emptied_soon(live))
 }
 
 fn Follower.switch_to(edit self, next: LogFile, missing: [MissingFile], listed: [LogFile]) {
@@ -360,55 +280,4 @@ fn Follower.untangle(edit self, work: fn(edit Untangler, edit List<Record>)) {
   work(edit @state.untangler, edit records)
   for record in records { @batch.add_record(record, @state.file_starts) }
   @has_news = true
-}
-
-// Returns whether there was anything to read.
-fn Retired.read_late(edit self, file: io.File, edit batch: Batch) -> Bool {
-  size = @mark.size
-  chunk = @mark.read_on(file)
-  for line in late_lines(edit @late, size, chunk) { batch.add_late(@mark.number, line) }
-
-  not chunk.is_empty()
-}
-
-// Returns the lines that a chunk completes. It was read from offset `size` of its file.
-fn late_lines(edit late: LineCutter, size: Size, chunk: [u8]) -> List<Fragment> {
-  // Each byte is in one of them or in the unfinished line, at its own offset.
-  claim every offset: Size, byte: u8 {
-    copies(result, offset, byte)
-        + Int(has_byte(size + chunk.size - late.partial.size, late.partial, offset, byte))
-      == Int(has_byte(size - old late.partial.size, old late.partial + chunk, offset, byte))
-  }
-
-  proof lines.cutting_loses_nothing([], late.limit, late.partial, chunk)
-  var start: Size = size - late.partial.size, fragments = List<Fragment>()
-  spec first = start
-  complete = late.feed([], chunk)
-  for index, line in complete {
-    spec done = complete[..index].flat_map(each => each)
-
-    invariant start == first + done.size
-    invariant every offset: Size, byte: u8 {
-      copies(fragments, offset, byte) == Int(has_byte(first, done, offset, byte))
-    }
-
-    fragments.push(Fragment { start, bytes: line })
-    start += line.size
-  }
-
-  fragments
-}
-
-fn Retired.flush(edit self, edit batch: Batch) {
-  // The unfinished line comes out as the last bytes that were read.
-  claim @late.partial.is_empty() and Batch.add_late.calls.size == Int(old @late.partial.size > 0)
-  claim before Batch.add_late(_, file, fragment) {
-    file == old @mark.number
-      and fragment.bytes == old @late.partial
-      and fragment.start + fragment.bytes.size == old @mark.size
-  }
-
-  rest = @late.take_partial()
-  if rest.is_empty() { return }
-  batch.add_late(@mark.number, Fragment { start: @mark.size - rest.size, bytes: rest })
 }
