@@ -37,15 +37,17 @@ pub fn Beginning.could_be_in_text(self, shapes: [Shape], message: [u8]) -> Bool 
   @stops.any(stop => stop.could_be_in_text(shapes, message))
 }
 
+// A piece is a misfit unless it fitted the beginnings just as they had been counted and followed.
+pub type Fit = exact | misfit
+
 pub type Census {
   pub readonly open: Deque<Beginning> = Deque(),  // oldest first
   guessed_at: Size = 0,  // the end of the last piece that wasn't just a beginning or an ending
   junk_at: Size? = none,  // the last line of plain junk, if it's in the window
-  pub readonly misfit_at: Size = 0,  // the end of the last piece that fitted none exactly
   hidden: Beginning? = none,  // the latest that may be in a line that looks whole
 }
 
-pub Census is Bytes
+pub Census is Bytes { removed = ["misfit_at"] }
 
 pub fn Census.new() -> Census { Census {} }
 
@@ -62,7 +64,7 @@ pub fn Census.take_overdue(edit self, cutoff: Int) -> List<Beginning> {
   overdue
 }
 
-pub fn Census.add(edit self, shapes: [Shape], piece: Piece) {
+pub fn Census.add(edit self, shapes: [Shape], piece: Piece) -> Fit {
   while @open.last() is some(newest) and newest.is_junk and piece.start - newest.start > gap_bytes {
     _ = @open.pop_back()
   }
@@ -70,14 +72,20 @@ pub fn Census.add(edit self, shapes: [Shape], piece: Piece) {
   if piece.whole is some(message) {
     @note_restart(shapes, message.sender)
     @note_hidden_beginning(shapes, piece)
-    return @note_hidden_endings(shapes, piece)
+    @note_hidden_endings(shapes, piece)
+    return :exact
   }
 
-  @reveal_beginning(shapes, piece)
-  if @give_without_beginning(shapes, piece) or @give_to_newest(shapes, piece) { return }
+  was_hidden = @reveal_beginning(shapes, piece)
+  fit = @give_out(shapes, piece)
+  if was_hidden { :misfit } else { fit }
+}
 
-  @misfit_at = piece.end()
+fn Census.give_out(edit self, shapes: [Shape], piece: Piece) -> Fit {
+  if @give_without_beginning(shapes, piece) { return :exact }
+  if @give_to_newest(shapes, piece) is some(fit) { return fit }
   if not @give_to_any(shapes, piece) { @count_misfit(shapes, piece) }
+  :misfit
 }
 
 fn Census.reach(self) -> Size { min(@open.size, max_reach) }
@@ -122,16 +130,20 @@ fn Census.note_hidden_beginning(edit self, shapes: [Shape], line: Piece) {
 }
 
 // Counts that beginning once a piece fits it alone, or the piece would be given to a dead writer.
-fn Census.reveal_beginning(edit self, shapes: [Shape], piece: Piece) {
-  hidden = @hidden else return
+// Returns whether it was counted.
+fn Census.reveal_beginning(edit self, shapes: [Shape], piece: Piece) -> Bool {
+  hidden = @hidden else return false
   if piece.start - hidden.start > recent_bytes {
     @hidden = none
   } else if piece.header_size == 0
       and hidden.could_take(shapes, piece.bytes)
       and not @open.any(each => each.progress().could_take(shapes, piece.bytes)) {
     @open.push_back(Beginning { ..hidden, start: piece.start })
-    (@hidden, @misfit_at) = (none, piece.end())
+    @hidden = none
+    return true
   }
+
+  false
 }
 
 // What looks like a header or its id may be the next field of an open message, so that's tried
@@ -148,28 +160,28 @@ fn Census.give_without_beginning(edit self, shapes: [Shape], piece: Piece) -> Bo
   piece.may_have_id(shapes) and @share_out(shapes, piece, exact, :at_header)
 }
 
-// Tries ever older beginnings, and returns whether the piece could be shared out.
-fn Census.give_to_newest(edit self, shapes: [Shape], piece: Piece) -> Bool {
+// Tries ever older beginnings, and returns none if the piece couldn't be shared out.
+fn Census.give_to_newest(edit self, shapes: [Shape], piece: Piece) -> Fit? {
   var exact = List<Progress>()
-  if @share_out(shapes, piece, exact) { return true }
+  if @share_out(shapes, piece, exact) { return :exact }
 
   for rank in 0..@reach() {
     at = @position(rank)
     exact.push(if @open[at].has_restarted { Progress.impossible() } else { @open[at].progress() })
-    if @share_out(shapes, piece, exact) { return true }
+    if @share_out(shapes, piece, exact) { return :exact }
 
     // A mistake about a recent beginning is likelier than the end of a long pause.
     is_before_gap = at == 0 or @open[at].start - @open[at - 1].start > gap_bytes
     if (is_before_gap or @open[at].may_have_ended) and @is_recent(rank, piece) {
       loose = List.filled_by(rank + 1, newer => @loose_progress(shapes, newer))
       if @share_out(shapes, piece, loose) {
-        (@guessed_at, @misfit_at) = (piece.end(), piece.end())
-        return true
+        @guessed_at = piece.end()
+        return :misfit
       }
     }
   }
 
-  false
+  none
 }
 
 // Returns where a beginning may really be, if it has been followed wrongly.

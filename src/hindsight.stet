@@ -5,7 +5,7 @@
 // the pieces are kept for as long as a beginning is open. If the window passes and one still is, a
 // second tangle reads them without it, and finds the messages that the first one couldn't.
 import bytes { Bytes }
-import ./census { Beginning, Census }
+import ./census { Beginning, Census, Fit }
 import ./findings { Finding, Reason }
 import ./ledger { Fragment, Ledger, Span }
 import ./matching { Progress }
@@ -42,18 +42,19 @@ pub Hindsight is Bytes
 
 pub fn Hindsight.new() -> Hindsight { Hindsight {} }
 
-// Call it before the first tangle is given the piece.
-pub fn Hindsight.add(edit self, shapes: [Shape], first: Tangle, piece: Piece) {
+// Call it before the first tangle is given the piece. Returns how that fitted the count.
+pub fn Hindsight.add(edit self, shapes: [Shape], first: Tangle, piece: Piece) -> Fit {
   @give_up_before(piece.end() - first.window)
-  @census.add(shapes, piece)
+  fit = @census.add(shapes, piece)
   if @stretch is none and not @census.open.is_empty() {
     @stretch = Stretch { tangle: first.with_nothing_open(), ledger: Ledger(piece.start) }
   }
 
-  edit stretch = @stretch else return
+  edit stretch = @stretch else return fit
   if piece.whole?.sender.latest() is some(latest) { stretch.sequences.put(latest) }
   unended = @census.open.size + stretch.dead_ahead.size + stretch.dead_count
   stretch.unread.push_back(Kept { bytes: piece.bytes, unended, start: piece.start })
+  fit
 }
 
 // Call it after that. The count may have taken a field for a header, and if the first tangle has
@@ -66,15 +67,8 @@ pub fn Hindsight.correct(edit self, first: Tangle) {
   }
 }
 
-// While the first tangle has lost track, only the count can tell that a piece is left over. If the
-// last one was, this returns how far the open messages had got.
-pub fn Hindsight.open_at_misfit(self, first: Tangle) -> List<Progress>? {
-  if first.has_lost_track() and @census.misfit_at == first.end {
-    some(@census.open.map(each => each.progress()))
-  } else {
-    none
-  }
-}
+// Returns how far the open messages have got, by the count.
+pub fn Hindsight.open_progress(self) -> List<Progress> { @census.open.map(each => each.progress()) }
 
 // Returns the pieces that are kept for a second reading, whether or not they've come out.
 pub fn Hindsight.kept_pieces(self) -> List<Fragment> {
@@ -289,7 +283,7 @@ fn Stretch.read_to(
     following = @unread.first()?.bytes else []
     piece = Piece(shapes, @ledger.end, kept.bytes, following)
     @ledger.add(kept.bytes)
-    var found = @tangle.add(shapes, @ledger, piece)
+    var found = @tangle.add(shapes, @ledger, piece).0
     @bury_dead()
 
     // The count is the better judge of this, since a dead writer may have left later fragments.

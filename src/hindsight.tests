@@ -31,8 +31,8 @@ test "only a later number shows that a torn message's writer went on" {
   )
 
   var hindsight = Hindsight()
-  hindsight.add(kinds, Tangle(1000), Piece(kinds, 0, "M c #1 "))
-  hindsight.add(kinds, Tangle(1000), Piece(kinds, 7, line))
+  _ = hindsight.add(kinds, Tangle(1000), Piece(kinds, 0, "M c #1 "))
+  _ = hindsight.add(kinds, Tangle(1000), Piece(kinds, 7, line))
   written = hindsight.stretch?.sequences else panic("a beginning is open")
   text = unless_writer_went_on(kinds, written, ["M a #7 ".bytes, "n=5\n".bytes])
   expect text == if has_gone_on { none } else { "M a #7 n=5\n".bytes }

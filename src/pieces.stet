@@ -12,6 +12,8 @@ pub data Piece {
 }
 
 pub fn Piece.new(shapes: [Shape], start: Size, bytes: [u8], rest: [u8] = []) -> Piece {
+  from bytes, rest
+
   whole = matching.whole_match(shapes, bytes)
   next_header = if bytes.ends_with("\n") { rest[..0] } else { rest[..header_size(shapes, rest)] }
   Piece { start, bytes, header_size: header_size(shapes, bytes), whole, next_header }

@@ -47,16 +47,10 @@ fn Pipeline.add_piece(edit self, bytes: [u8], rest: [u8], edit out: List<Record>
   @ledger.add(bytes)
   @shadow.add(bytes)
   @quotes.add(@shapes, piece.start, bytes, @tangle.window)
-  @hindsight.add(@shapes, @tangle, piece)
-  found = @tangle.add(@shapes, @shadow.undecided(@ledger), piece)
+  fit = @hindsight.add(@shapes, @tangle, piece)
+  (found, clues) = @tangle.add(@shapes, @shadow.undecided(@ledger), piece)
   @hindsight.correct(@tangle)
-  @suspects.note_writer(piece)
-  @suspects.clear_before(piece.end() - @tangle.window)
-  if (@tangle.open_at_stray else @hindsight.open_at_misfit(@tangle)) is some(open) {
-    @suspects.add_leftover(@shapes, piece, open)
-  }
-
-  for hidden in @tangle.hidden { @suspects.add(@shapes, hidden) }
+  @tell_suspects(piece, clues, fit)
   @let_out(found, edit out)
 
   deadline = Deadline {
@@ -71,6 +65,19 @@ fn Pipeline.add_piece(edit self, bytes: [u8], rest: [u8], edit out: List<Record>
   @quotes.forget_before(horizon)
   @suspects.forget_before(horizon)
   @shadow.forget_before(horizon, @tangle.window)
+}
+
+fn Pipeline.tell_suspects(edit self, piece: Piece, clues: Clues, fit: Fit) {
+  @suspects.note_writer(piece)
+  @suspects.clear_before(piece.end() - @tangle.window)
+  if clues.open_at_stray is some(open) {
+    @suspects.add_leftover(@shapes, piece, open)
+  } else if fit is :misfit and @tangle.has_lost_track() {
+    // While the tangle has lost track, only the count can tell that a piece is left over.
+    @suspects.add_leftover(@shapes, piece, @hindsight.open_progress())
+  }
+
+  for hidden in clues.hidden { @suspects.add(@shapes, hidden) }
 }
 
 // Hands out what the tangle has found, and then what hindsight adds, unless it has to wait.

@@ -29,6 +29,13 @@ pub fn Hidden.new(take progress: Progress, span: Span) -> Hidden {
 
 pub fn Hidden.is_like(self, other: Hidden) -> Bool { @span == other.span and @place == other.place }
 
+// What a tangle saw in one piece.
+pub data Clues {
+  // the messages that it stopped following, since it can do without them
+  hidden: List<Hidden> = [],
+  open_at_stray: List<Progress>? = none,  // how far the open messages had got, if it may be a stray
+}
+
 // The hidden messages that have got as far as `first`. Their spans are in order, and don't overlap.
 data Group { first: Hidden, spans: Deque<Span> = Deque() }
 

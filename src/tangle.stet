@@ -3,7 +3,6 @@ import bytes { Bytes }
 import ./cost { Cost, slack }
 import ./findings { Companion, Finding, includes }
 import ./ledger { Ledger, Span }
-import ./matching { Progress }
 import ./pieces { Piece }
 import ./reading { Outlook, Reading }
 import ./search { SmoothPlaces, TooTangled }
@@ -12,7 +11,7 @@ import ./shapes { Shape }
 import ./signs
 import ./spares
 import ./spent { Spent }
-import ./suspects { Hidden }
+import ./suspects { Clues, Hidden }
 
 const many_readings = 16
 const enough_rough_tears = 3
@@ -77,28 +76,23 @@ pub type Tangle {
   ignores_smooth_seams: Bool = false,
   pub readonly end: Size = 0,
   pub readonly spent: Spent = Spent(),
-  // The messages that it stopped following at the last piece, since it can do without them.
-  pub readonly hidden: List<Hidden> = [],
-  // How far the open messages had got, if the last piece may be a stray.
-  pub readonly open_at_stray: List<Progress>? = none,
 }
 
-pub Tangle is Bytes
+pub Tangle is Bytes { removed = ["hidden", "open_at_stray"] }
 
 pub fn Tangle.new(window: Size) -> Tangle { Tangle { window } }
 
-// Returns what has become certain.
+// Returns what has become certain, and what the piece says about hidden messages.
 pub fn Tangle.add(
   edit self,
   shapes: [Shape],
   ledger: Ledger,
   piece: Piece,
-) -> List<Frozen<Finding>> {
-  claim @end == piece.end() and @follows(old self, result)
+) -> (List<Frozen<Finding>>, Clues) {
+  claim @end == piece.end() and @follows(old self, result.0)
 
   if piece.start > @end { @forget_numbers() }
   @end = piece.end()
-  (@hidden, @open_at_stray) = ([], none)
   if piece.header_size > 0 {
     for edit each in @readings {
       if not each.could_go_on(shapes, piece) { each.end_writes(shapes, @sequences) }
@@ -106,21 +100,27 @@ pub fn Tangle.add(
   }
 
   @watch_for_rough_cuts(shapes, piece)
+  var clues = Clues {}
   if @lost_track is none {
     @decide_overdue(@end - @window)
     open_count = @open_count() + @owed_count()
-    @advance(shapes, ledger, piece) catch TooTangled {} { @lose_track(open_count) }
+    {
+      clues = @advance(shapes, ledger, piece)
+      @regroup(shapes, piece)
+    } catch TooTangled {} {
+      @lose_track(open_count)
+    }
   }
 
   if @lost_track is none {
-    return @let_out(findings.unbundled(take_agreed(edit @readings)))
+    return (@let_out(findings.unbundled(take_agreed(edit @readings))), clues)
   }
 
-  @hidden = @hidden_in_line(shapes, ledger, piece)
+  clues.hidden = @hidden_in_line(shapes, ledger, piece)
   @wait_for_calm(shapes, piece)
   @unsure_until = @end + @window
   spans: List<Span> = [Span { start: piece.start, end: @end }]
-  @let_out([findings.single(:scrap(:too_tangled), spans)])
+  (@let_out([findings.single(:scrap(:too_tangled), spans)]), clues)
 }
 
 // A line may yet be believed on a second reading, so what it could hide is noted in any case.
@@ -128,8 +128,9 @@ fn Tangle.hidden_in_line(self, shapes: [Shape], ledger: Ledger, piece: Piece) ->
   if piece.whole is none or not piece.may_hide_any_beginning(shapes) { return [] }
 
   var alone = @with_nothing_open()
-  alone.advance(shapes, ledger, piece) catch TooTangled {} { return [] }
-  take alone.hidden
+  clues = alone.advance(shapes, ledger, piece) catch TooTangled {} { return [] }
+  alone.regroup(shapes, piece) catch TooTangled {} { return [] }
+  take clues.hidden
 }
 
 // Decides everything, for when nothing that's open can be continued.
@@ -249,7 +250,8 @@ fn Tangle.owed_count(self) -> Size {
   most
 }
 
-fn Tangle.advance(edit self, shapes: [Shape], ledger: Ledger, piece: Piece) {
+// Finds the ways in which the readings can go on with the piece, and keeps the contenders.
+fn Tangle.advance(edit self, shapes: [Shape], ledger: Ledger, piece: Piece) -> Clues {
   candidates = search.successors(
     replace(edit @readings, []),
     shapes,
@@ -265,14 +267,16 @@ fn Tangle.advance(edit self, shapes: [Shape], ledger: Ledger, piece: Piece) {
   left = contenders(candidates)
 
   // If it takes a spare beginning to explain the piece, one that was dropped could do so too.
-  if left.any(each => each.has_stray_ending_at(@end))
-      or left.all(each => each.spare_until is not none) {
-    @open_at_stray = open_at_stray
-  }
-
+  may_be_stray = left.any(each => each.has_stray_ending_at(@end))
+    or left.all(each => each.spare_until is not none)
   @readings = merged(left)
   cutoff = if @readings.size > many_readings { Size.max_items() } else { @end }
-  @hidden = spares.drop(edit @readings, shapes, least_cost(@readings), @end, cutoff)
+  hidden = spares.drop(edit @readings, shapes, least_cost(@readings), @end, cutoff)
+  Clues { hidden, open_at_stray: if may_be_stray { open_at_stray } else { none } }
+}
+
+// Gets ready for the next piece, and fails if there's too much to follow.
+fn Tangle.regroup(edit self, shapes: [Shape], piece: Piece) {
   @notice_rough_cut()
   @learn_tearing(shapes, piece)
 

@@ -2,6 +2,7 @@
 part pipeline, giving_up, splitting
 
 import bytes { Bytes }
+import ./census { Fit }
 import ./conformance
 import ./findings { Finding, Verdict }
 import ./hindsight { Hindsight }
@@ -13,7 +14,7 @@ import ./pieces { Piece }
 import ./quotes { Quotes }
 import ./shadow { Shadow }
 import ./shapes { Shape }
-import ./suspects { Suspects }
+import ./suspects { Clues, Suspects }
 import ./tangle { Tangle }
 
 // A message or a scrap.
