@@ -29,12 +29,12 @@ pub data TooTangled {}
 // Where a cut counts as smooth. The rougher a log is, the likelier it is to fall there by chance.
 pub type SmoothPlaces = between_fields | between_parts | nowhere
 
-// Which messages may be supposed to begin in the middle of the piece.
-type Unmarked =
-  | none_allowed
-  | needed       // any, since nothing else explains the piece
-  | spare_ahead  // just one, though the piece can be explained without it
-  | spare_behind
+// Which more messages a way of reading the piece may suppose to begin in the middle of it.
+type Allowance =
+  | no_beginning
+  | any_beginning  // since nothing else explains the piece
+  | one_spare      // and it has to, since the ways without one have all been found
+  | spare_used
 
 type Search {
   shapes: [Shape],
@@ -45,7 +45,6 @@ type Search {
   has_marks: Bool,
   effort_left: Int,
   allows_seams: Bool = false,
-  unmarked: Unmarked = :none_allowed,
   least: Cost? = none,    // the least cost of any result so far
   smooth_seams: Int = 0,  // in this piece, on the way to the current turn
   results: List<Reading> = [],
@@ -53,7 +52,7 @@ type Search {
 
 // A draft's turn at the piece. It has taken the bytes in `from..to`, which brought it to
 // `progress`.
-data Turn { draft: Size, from: Size, to: Size, progress: Progress }
+data Turn { draft: Size, from: Size, to: Size, progress: Progress, allowance: Allowance }
 
 fn Turn.can_end(self, shapes: [Shape]) -> Bool { @to > @from and @progress.can_stop(shapes) }
 
@@ -72,7 +71,7 @@ pub fn successors(
 
   // The ways with no hidden seam are quick to find, and their cost rules out most of the others.
   if readings.size > 1 {
-    for before in readings { search.explain(before) }
+    for before in readings { search.explain(before, :no_beginning) }
   }
 
   search.results.clear()
@@ -84,25 +83,19 @@ pub fn successors(
   var explained = List<Reading>()
   for before in take readings {
     count = search.results.size
-    search.explain(before)
+    search.explain(before, :no_beginning)
     if search.results.size > count {
       if may_have_spare { explained.push(before) }
       continue
     }
 
-    if may_hide_beginning {
-      search.unmarked = :needed
-      search.explain(before)
-      search.unmarked = :none_allowed
-    }
-
+    if may_hide_beginning { search.explain(before, :any_beginning) }
     if search.results.size == count { search.add_stray(before) }
   }
 
   // A whole line isn't lost for having too many places that a beginning could hide in.
-  search.unmarked = :spare_ahead
   for before in explained {
-    search.explain(before) catch e {
+    search.explain(before, :one_spare) catch e {
       if piece.whole is none { fail e }
       break
     }
@@ -111,48 +104,48 @@ pub fn successors(
   take search.results
 }
 
-fn Search.explain(edit self, before: Reading) {
+fn Search.explain(edit self, before: Reading, allowance: Allowance) {
   if @piece.whole is some(message)
-      and @unmarked is :none_allowed
+      and allowance is :no_beginning
       and (before.is_calm() or not @can_afford_any_seam(before.cost)) {
     return @add_whole(before, message)
   }
 
   has_header = @piece.header_size > 0
-  if has_header and not before.could_go_on(@shapes, @piece) { return @begin(before, 0) }
+  if has_header and not before.could_go_on(@shapes, @piece) { return @begin(before, 0, allowance) }
 
   count = @results.size
   is_newline = @piece.bytes == "\n"
-  if is_newline and @owes_newline(before, none) { @pay_newline(before) }
+  if is_newline and @owes_newline(before, none) { @pay_newline(before, allowance) }
 
   for index, draft in before.drafts {
     if is_newline and draft.lacks_only_newline(@shapes) { continue }
-    if not has_header or draft.could_go_on(@shapes, @piece) { @go_on(before, index) }
+    if not has_header or draft.could_go_on(@shapes, @piece) { @go_on(before, index, allowance) }
   }
 
   // Without a header, the piece may begin a message that was cut off inside its own.
   var other = copy before
   if has_header { other.end_writes(@shapes, @sequences) }
   is_spare = @results.size > count and (has_header or @piece.may_have_id_at(@shapes, 0))
-  @begin(other, 0, is_spare)
+  @begin(other, 0, allowance, is_spare)
 }
 
 // Gives the start of the piece to the draft at `index`.
-fn Search.go_on(edit self, take before: Reading, index: Size) {
+fn Search.go_on(edit self, take before: Reading, index: Size, allowance: Allowance) {
   if @piece.whole is not none { before.drafts[index].is_disputed = true }
 
   // A line that was ended early, as by --finish, wasn't cut by its writer. Nor was a field that
   // holds a header.
   draft = before.drafts[index]
   if draft.spans.last()?.end == @piece.start {
-    var turn = Turn { draft: index, from: 0, to: 0, progress: draft.state.progress }
+    var turn = Turn { draft: index, from: 0, to: 0, progress: draft.state.progress, allowance }
     if @piece.header_size > 0 and turn.progress.push(@shapes, @piece.bytes[0]) { turn.to = 1 }
     if turn.to > 0 or turn.progress.is_marked(@shapes) { return @follow(before, turn) }
   }
 
   if @yields_to_twin(before, index, none) { return }
   for how in Resumption.all {
-    turn = @first_byte(before, index, 0, how) else continue
+    turn = @first_byte(before, index, 0, how, allowance) else continue
     var after = copy before
     after.resume(index, how)
     @follow(after, turn)
@@ -162,11 +155,17 @@ fn Search.go_on(edit self, take before: Reading, index: Size) {
 fn Search.add_whole(edit self, take after: Reading, message: Match) {
   after.conclude(:message(message.shape), [@span(0, @piece.bytes.size)])
   after.weigh(message, @piece.start, @sequences)
-  @add_result(after)
+  @add_result(after, :no_beginning)
 }
 
 // Starts a new draft with the byte at `at`.
-fn Search.begin(edit self, before: Reading, at: Size, is_spare: Bool = false) {
+fn Search.begin(
+  edit self,
+  before: Reading,
+  at: Size,
+  allowance: Allowance,
+  is_spare: Bool = false,
+) {
   var progress = Progress(@shapes)
   if not progress.push(@shapes, @piece.bytes[at]) { return }
 
@@ -175,13 +174,20 @@ fn Search.begin(edit self, before: Reading, at: Size, is_spare: Bool = false) {
   state = DraftState { start, waiting_since: start, progress, is_suspect: is_spare }
   after.drafts.push(Draft { state, is_disputed: at > 0 and @piece.whole is not none })
   if is_spare { spares.note(edit after, @piece) }
-  @follow(after, Turn { draft: before.drafts.size, from: at, to: at + 1, progress })
+  @follow(after, Turn { draft: before.drafts.size, from: at, to: at + 1, progress, allowance })
 }
 
 // Returns the start of a turn, if the draft at `index` can go on in this way with the byte at `at`.
-fn Search.first_byte(self, before: Reading, index: Size, at: Size, how: Resumption) -> Turn? {
+fn Search.first_byte(
+  self,
+  before: Reading,
+  index: Size,
+  at: Size,
+  how: Resumption,
+  allowance: Allowance,
+) -> Turn? {
   progress = try before.drafts[index].state.progress.resumed(@shapes, @piece.bytes[at], how)
-  Turn { draft: index, from: at, to: at + 1, progress }
+  Turn { draft: index, from: at, to: at + 1, progress, allowance }
 }
 
 // Takes a turn as far as it goes, and at each byte also tries handing over to another draft.
@@ -194,7 +200,7 @@ fn Search.follow(edit self, take before: Reading, take turn: Turn) {
       }
 
       if @piece.bytes[turn.to] == '\n' { @hand_over_newline(before, turn) }
-      if @unmarked is :needed | :spare_ahead { @hand_over_to_new(before, turn) }
+      if turn.allowance is :any_beginning | :one_spare { @hand_over_to_new(before, turn) }
     }
 
     if not turn.progress.push(@shapes, @piece.bytes[turn.to]) { return }
@@ -208,7 +214,7 @@ fn Search.hand_over(edit self, before: Reading, turn: Turn, index: Size) {
   if @piece.whole is not none and before.drafts[index].state.is_salvaged { return }
 
   for how in Resumption.all {
-    var next = @first_byte(before, index, turn.to, how) else continue
+    var next = @first_byte(before, index, turn.to, how, turn.allowance) else continue
     if @yields_to_twin(before, index, turn) { return }
     if @has_marks and before.drafts[index].lacks_only_newline(@shapes) { return }
 
@@ -239,7 +245,7 @@ fn Search.hand_over_newline(edit self, before: Reading, turn: Turn) {
   @spend(effort_per_seam)
   var after = @cut_at(before, turn, is_smooth)
   if @piece.whole is not none { after.doubt_newest(in_favor_of: none) }
-  @pay_newline(after)
+  @pay_newline(after, turn.allowance)
 }
 
 fn Search.owes_newline(self, before: Reading, except: Size?) -> Bool {
@@ -252,19 +258,19 @@ fn Search.owes_newline(self, before: Reading, except: Size?) -> Bool {
 
 // Gives the piece's last byte to one of the messages that lack nothing else. Which one is left
 // open.
-fn Search.pay_newline(edit self, take after: Reading) {
+fn Search.pay_newline(edit self, take after: Reading, allowance: Allowance) {
   after.end_writes(@shapes, @sequences)
   after.pay_newline()
 
   // A line that looks whole is never cut up to make other messages.
   size = @piece.bytes.size
   if @piece.whole is none { after.conclude(:scrap(:ambiguous), [@span(size - 1, size)]) }
-  @add_result(after)
+  @add_result(after, allowance)
 }
 
 // Supposes a smooth seam, and then a writer that stopped before the end of its header.
 fn Search.hand_over_to_new(edit self, before: Reading, turn: Turn) {
-  is_spare = @unmarked is :spare_ahead
+  is_spare = turn.allowance is :one_spare
   may_begin = @piece.may_hide_beginning(@shapes, turn.to)
     or (not is_spare and pieces.may_begin_message(@shapes, @piece.bytes[turn.to..]))
   if not may_begin or turn.to == turn.from { return }
@@ -278,9 +284,7 @@ fn Search.hand_over_to_new(edit self, before: Reading, turn: Turn) {
 
   @spend(effort_per_seam)
   @smooth_seams += 1
-  if is_spare { @unmarked = :spare_behind }
-  @begin(after, turn.to, is_spare)
-  if is_spare { @unmarked = :spare_ahead }
+  @begin(after, turn.to, if is_spare { :spare_used } else { turn.allowance }, is_spare)
   @smooth_seams -= 1
 }
 
@@ -395,11 +399,11 @@ fn Search.end_piece(edit self, take after: Reading, turn: Turn) {
     after.cost.charge(:off_mark)
   }
 
-  @add_result(after)
+  @add_result(after, turn.allowance)
 }
 
-fn Search.add_result(edit self, take after: Reading) {
-  if @unmarked is :spare_ahead { return }  // It has been found already.
+fn Search.add_result(edit self, take after: Reading, allowance: Allowance) {
+  if allowance is :one_spare { return }  // It has been found already.
 
   @least = if @least is some(least) { least.least(after.cost) } else { after.cost }
   @results.push(after)
