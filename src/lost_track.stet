@@ -54,7 +54,12 @@ fn Tangle.lose_track(edit self, open_count: Size) {
 fn Tangle.wait_for_calm(edit self, shapes: [Shape], piece: Piece) {
   (is_rough_log, has_sign) = (@is_rough_log(), @tears_since_sign is not none)
   edit lost = @lost_track else return
-  lost.count(shapes, piece, if is_rough_log { 0 } else { piece.count_unmarked(shapes) }, @window)
+  lost.count(
+    shapes,
+    piece,
+    if is_rough_log { 0 } else { piece.count_partial_headers(shapes) },
+    @window,
+  )
 
   needed = if is_rough_log or has_sign {
     calm_lines_if_rough

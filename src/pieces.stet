@@ -1,4 +1,6 @@
 // Splits a line where a header shows that another writer broke in.
+part lookalikes
+
 import ./matching { Match, Progress }
 import ./shapes { Shape }
 
@@ -166,73 +168,6 @@ inline fn fits_header(shape: Shape, bytes: [u8]) -> Bool {
   }
 
   true
-}
-
-// Says whether the bytes begin with enough of a header that a writer could have stopped between
-// fields, as one does after the time in `12:00:00 [`. A marked shape's header is never cut.
-pub fn may_begin_message(shapes: [Shape], bytes: [u8]) -> Bool {
-  shapes.any(shape => {
-    if shape.is_marked { return false }
-    for at, byte in bytes.first_items(shape.header_size) {
-      if not shape.steps[at].class.has(byte) { return false }
-      if shape.is_between_fields(at + 1) { return true }
-    }
-
-    false
-  })
-}
-
-// Says whether a message may begin at this place, even if the piece can be read without it. A torn
-// piece has many readings already, so the start of a header only counts there if it's an id.
-pub fn Piece.may_hide_beginning(self, shapes: [Shape], at: Size) -> Bool {
-  rest = @bytes[at..]
-  if @whole is not none {
-    return may_begin_message(shapes, rest) or header_size(shapes, rest) > 0
-  }
-
-  @may_have_id_at(shapes, at) or (at < @header_size and header_size(shapes, rest) > 0)
-}
-
-pub fn Piece.may_hide_any_beginning(self, shapes: [Shape]) -> Bool {
-  // This is asked of every line, and few bytes could be a header's first.
-  for shape in shapes {
-    first = shape.steps[0].class
-    var at: Size = 1
-    while at < @bytes.size {
-      if first is :exactly(byte) { at += @bytes[at..].find(byte) else break }
-      if first.has(@bytes[at]) and @may_hide_beginning(shapes, at) { return true }
-      at += 1
-    }
-  }
-
-  false
-}
-
-// Says whether a header's id may begin at this place. Its end may have passed for the next header.
-pub fn Piece.may_have_id_at(self, shapes: [Shape], at: Size) -> Bool {
-  shapes.any(shape => {
-    if shape.is_marked or not shape.steps[0].class.has(@bytes[at]) { return false }
-    size = shape.id_size()
-    if size == 0 { return false }
-    id = concat([@bytes[at..].first_items(size), @next_header])
-    size <= id.size and fits_header(shape, id[..size])
-  })
-}
-
-pub fn Piece.may_have_id(self, shapes: [Shape]) -> Bool {
-  any at in @header_size..@bytes.size { @may_have_id_at(shapes, at) }
-}
-
-// Counts the places where a message may begin without a whole header to mark it.
-pub fn Piece.count_unmarked(self, shapes: [Shape]) -> Size {
-  if @whole is not none { return 0 }
-
-  var count: Size = 0
-  for at in @header_size..@bytes.size {
-    if may_begin_message(shapes, @bytes[at..]) { count += 1 }
-  }
-
-  count
 }
 
 test "a piece ends at the next whole header" {

@@ -77,9 +77,10 @@ pub fn successors(
   search.results.clear()
   search.allows_seams = true
 
-  may_have_spare = search.allows_smooth_seams() and piece.may_hide_any_beginning(shapes)
-  may_hide_beginning = piece.whole is none
-    and (may_have_spare or (search.allows_smooth_seams() and piece.count_unmarked(shapes) > 0))
+  may_have_spare = search.allows_smooth_seams() and piece.may_hide_spare(shapes)
+  may_need_beginning = piece.whole is none
+    and (may_have_spare
+      or (search.allows_smooth_seams() and piece.count_partial_headers(shapes) > 0))
   var explained = List<Reading>()
   for before in take readings {
     count = search.results.size
@@ -89,7 +90,7 @@ pub fn successors(
       continue
     }
 
-    if may_hide_beginning { search.explain(before, :any_beginning) }
+    if may_need_beginning { search.explain(before, :any_beginning) }
     if search.results.size == count { search.add_stray(before) }
   }
 
@@ -271,8 +272,8 @@ fn Search.pay_newline(edit self, take after: Reading, allowance: Allowance) {
 // Supposes a smooth seam, and then a writer that stopped before the end of its header.
 fn Search.hand_over_to_new(edit self, before: Reading, turn: Turn) {
   is_spare = turn.allowance is :one_spare
-  may_begin = @piece.may_hide_beginning(@shapes, turn.to)
-    or (not is_spare and pieces.may_begin_message(@shapes, @piece.bytes[turn.to..]))
+  may_begin = @piece.may_hide_spare_at(@shapes, turn.to)
+    or (not is_spare and pieces.begins_with_partial_header(@shapes, @piece.bytes[turn.to..]))
   if not may_begin or turn.to == turn.from { return }
   if not @is_all_smooth(before, turn) { return }
 

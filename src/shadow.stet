@@ -101,7 +101,7 @@ pub fn Shadow.put_aside(edit self, piece: Fragment) {
 
 fn signs_of_beginning(shapes: [Shape], piece: Fragment) -> Int {
   has_header = pieces.header_size(shapes, piece.bytes) > 0
-  Int(has_header or pieces.may_begin_message(shapes, piece.bytes))
+  Int(has_header or pieces.begins_with_partial_header(shapes, piece.bytes))
     + Int(has_header)
     + Int(Progress(shapes).could_take(shapes, piece.bytes))
 }

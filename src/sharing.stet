@@ -56,7 +56,8 @@ fn Sharing.share_from(edit self, at: Size) -> Bool {
 
   is_header = at == 0 and @piece.header_size > 0 and @beginnings is not :nowhere
   if is_header
-      or (@beginnings is :anywhere and pieces.may_begin_message(@shapes, @piece.bytes[at..])) {
+      or (@beginnings is :anywhere
+        and pieces.begins_with_partial_header(@shapes, @piece.bytes[at..])) {
     var progress = Progress(@shapes)
     @owners.push(progress)
     if progress.push(@shapes, @piece.bytes[at]) and @follow(@owners.size - 1, at, progress) {

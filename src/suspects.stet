@@ -220,7 +220,7 @@ fn Doubt.casts_doubt_on(self, shapes: [Shape], message: Finding, text: [u8]) -> 
 
   is_spared = message.spans.size == 1 and message.end() <= @likeliest
   (not is_spared and @place.could_take_end(shapes, text, at => at > 0))
-    or Piece(shapes, 0, text).may_hide_any_beginning(shapes)
+    or Piece(shapes, 0, text).may_hide_spare(shapes)
 }
 
 // Says whether one of them is hidden in the message, or began earlier and could have its ending.

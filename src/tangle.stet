@@ -85,7 +85,7 @@ pub fn Tangle.add(
 
 // A line may yet be believed on a second reading, so what it could hide is noted in any case.
 fn Tangle.hidden_in_line(self, shapes: [Shape], ledger: Ledger, piece: Piece) -> List<Hidden> {
-  if piece.whole is none or not piece.may_hide_any_beginning(shapes) { return [] }
+  if piece.whole is none or not piece.may_hide_spare(shapes) { return [] }
 
   var alone = @with_nothing_open()
   clues = alone.advance(shapes, ledger, piece) catch TooTangled {} { return [] }

@@ -21,7 +21,7 @@ fn Tangle.watch_for_rough_cuts(edit self, shapes: [Shape], piece: Piece) {
   }
 
   edit forgotten = @forgotten else return
-  forgotten.count(shapes, piece, piece.count_unmarked(shapes), @window)
+  forgotten.count(shapes, piece, piece.count_partial_headers(shapes), @window)
   if forgotten.have_all_ended() { @forgotten = none }
 }
 
