@@ -1,7 +1,7 @@
 // Decides which of the folder's files are ones that have been read, or copies of those. Nothing
 // here changes the follower.
 //
-// The rule is that a file is a marked one if it has all the bytes that were read from that,
+// The rule is that a file is a bookmarked one if it has all the bytes that were read from that,
 // whatever its inode. The follower then goes on in it, under the same number. A file that only has
 // the start of those bytes may be a copy that's still being made, so it isn't read as a new file
 // yet.
@@ -24,12 +24,14 @@ part of follower
 // How well it's known that a file is the start of a copy.
 type Evidence =
   | certain   // Its bytes could be compared with the original's.
-  | possible  // It's empty, or longer than the mark's sample, and the original can't be read.
+  | possible  // It's empty, or longer than the bookmark's sample, and the original can't be read.
 
-// Returns the position of the file that the mark was made in, if it still has those bytes.
-fn Follower.find_same(self, files: [LogFile], mark: Mark) -> Size? {
+// Returns the position of the file that the bookmark was made in, if it still has those bytes.
+fn Follower.find_same(self, files: [LogFile], bookmark: Bookmark) -> Size? {
   files.find_where(
-    file => file.inode == mark.inode and file.size >= mark.size and @log.fits(file, mark)
+    file => file.inode == bookmark.inode
+      and file.size >= bookmark.size
+      and @log.fits(file, bookmark)
   )
 }
 
@@ -40,7 +42,7 @@ fn Follower.is_current_in_place(self, files: [LogFile]) -> Bool {
 
 // Says whether the only unknown file is a live one that has no new bytes. It may be a copy that's
 // still being written, and the writers may not have left the file that it replaced.
-fn Follower.copy_under_way(self, files: [LogFile], current: Mark) -> Evidence? {
+fn Follower.copy_under_way(self, files: [LogFile], current: Bookmark) -> Evidence? {
   live = try files.last()
   if live.kind is not :live or live.size > current.size { return none }
   if files.any(each => each.kind is :rotated and each.size > 0 and not @is_retired(each)) {
@@ -49,7 +51,7 @@ fn Follower.copy_under_way(self, files: [LogFile], current: Mark) -> Evidence? {
 
   file = @log.open(live)
   if @file is some(replaced) {
-    is_start = current.begins_like(file) and marks.ends_as_in(file, replaced)
+    is_start = current.begins_like(file) and bookmarks.ends_as_in(file, replaced)
     return if is_start { :certain } else { none }
   }
 
@@ -61,15 +63,15 @@ fn Follower.copy_under_way(self, files: [LogFile], current: Mark) -> Evidence? {
 // Says whether the file is a retired one, or a copy of just what was read from one.
 fn Follower.is_retired(self, listed: LogFile) -> Bool {
   @state.retired.any(
-    each => (each.mark.inode == listed.inode or each.mark.size == listed.size)
-      and @log.fits(listed, each.mark)
+    each => (each.bookmark.inode == listed.inode or each.bookmark.size == listed.size)
+      and @log.fits(listed, each.bookmark)
   )
 }
 
 // Returns the position of a copy of the current file, as after a restore from a backup. After a
 // rotation that copies the log and empties it, the copy may be shorter. A file that fits a retired
 // one as well is left to that.
-fn Follower.find_current_copy(self, files: [LogFile], current: Mark) -> Size? {
+fn Follower.find_current_copy(self, files: [LogFile], current: Bookmark) -> Size? {
   was_emptied = files.any(file => file.kind is :live and file.inode == current.inode)
   files.find_where(listed => {
     match listed.kind {
@@ -78,8 +80,8 @@ fn Follower.find_current_copy(self, files: [LogFile], current: Mark) -> Size? {
       :rotated => (@log.fits(listed, current)
           or (was_emptied and current.extends(@log.open(listed))))
         and not @state.retired.any(
-          other => other.mark.size >= min(current.size, listed.size)
-            and @log.fits(listed, other.mark)
+          other => other.bookmark.size >= min(current.size, listed.size)
+            and @log.fits(listed, other.bookmark)
         )
       :live => @log.fits(listed, current)
     }
@@ -97,14 +99,14 @@ fn Follower.may_be_emptied_soon(self, live: LogFile) -> Bool {
 }
 
 // Returns the position of a retired file, or else of its newest copy.
-fn Follower.find_retired(self, unread: [LogFile], retired: Mark) -> Size? {
+fn Follower.find_retired(self, unread: [LogFile], retired: Bookmark) -> Size? {
   same = @find_same(unread, retired)
   place = @place_in(unread) else {
     return same else if @file is none { @find_newest_copy(unread, retired) } else { none }
   }
 
-  // If every file begins with a banner, any of them fits a mark that has no more than that. A newer
-  // file may even have been given the marked one's inode.
+  // If every file begins with a banner, any of them fits a bookmark that has no more than that. A
+  // newer file may even have been given the bookmarked one's inode.
   is_banner = @state.current?.head.starts_with(retired.head) == true
   newer_from = if unread[place].kind is :renamed {
     unread.count(file => file.kind is not :live)
@@ -117,7 +119,7 @@ fn Follower.find_retired(self, unread: [LogFile], retired: Mark) -> Size? {
   @find_newest_copy(unread[..place], retired)
 }
 
-fn Follower.find_newest_copy(self, files: [LogFile], retired: Mark) -> Size? {
+fn Follower.find_newest_copy(self, files: [LogFile], retired: Bookmark) -> Size? {
   files.find_last_where(
     listed => listed.kind is :rotated and listed.size > 0 and @log.fits(listed, retired)
   )
@@ -129,7 +131,7 @@ fn Follower.find_stale_copies(self, unread: [LogFile], listed: [LogFile]) -> Lis
   if @file is none { return [] }
   displaced = @state.retired.filter(
     each => each.is_gone
-      or listed.any(file => file.inode == each.mark.inode and @log.may_be_backup(file))
+      or listed.any(file => file.inode == each.bookmark.inode and @log.may_be_backup(file))
   )
 
   place = @place_in(unread)
@@ -137,7 +139,7 @@ fn Follower.find_stale_copies(self, unread: [LogFile], listed: [LogFile]) -> Lis
   var stale = List<Size>()
   for at in reverse 0..end {
     if unread[at].kind is :rotated
-        and displaced.any(each => each.mark.covers(@log.open(unread[at]))) {
+        and displaced.any(each => each.bookmark.covers(@log.open(unread[at]))) {
       stale.push(at)
     }
   }
@@ -147,6 +149,6 @@ fn Follower.find_stale_copies(self, unread: [LogFile], listed: [LogFile]) -> Lis
 
 // It may be one of the newer files, or have been the log that the current file is a copy of.
 fn Follower.is_upcoming_there(self, upcoming: Upcoming, newer: [LogFile]) -> Bool {
-  newer.any(file => upcoming.mark.begins_like(@log.open(file)))
-    or (@file is some(current) and upcoming.mark.begins_like(current))
+  newer.any(file => upcoming.bookmark.begins_like(@log.open(file)))
+    or (@file is some(current) and upcoming.bookmark.begins_like(current))
 }

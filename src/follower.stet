@@ -2,11 +2,12 @@
 // of output. `Follower.try_round` has the order in which it does things.
 part copies, gaps, retired
 
+import bytes { Bytes }
 import io
+import ./bookmarks { Bookmark, Rewritten }
 import ./ledger { Fragment, copies, has_byte }
 import ./lines { LineCutter }
 import ./log_files { LogFile, LogFolder, MissingFile, Moving }
-import ./marks { Mark, Rewritten }
 import ./output { Batch }
 import ./shapes { Shape }
 import ./untangler { Record, Untangler }
@@ -25,7 +26,7 @@ const time_to_copy = 10s
 pub data State {
   untangler: Untangler,
   file_starts: List<Size> = [],  // each file's offset in the stream
-  current: Mark? = none,
+  current: Bookmark? = none,
   retired: List<Retired> = [],
   last_number: Size = 0,  // of a file that has no place in the stream
   upcoming: Upcoming? = none,
@@ -35,8 +36,8 @@ pub data State {
 fn State.next_number(self) -> Size { max(@file_starts.size, @last_number) + 1 }
 
 fn State.known_inodes(self) -> List<Int> {
-  var inodes = @retired.map(each => each.mark.inode)
-  if @current is some(mark) { inodes.push(mark.inode) }
+  var inodes = @retired.map(each => each.bookmark.inode)
+  if @current is some(bookmark) { inodes.push(bookmark.inode) }
   inodes
 }
 
@@ -129,18 +130,18 @@ fn Follower.try_round(edit self) -> Outcome {
 // If the current file isn't in its place, waits for a copy of it or goes on in one. Failing that,
 // it's reported unless it's still open.
 fn Follower.follow_copy(edit self, listed: [LogFile], has_more: Bool) -> Outcome? {
-  if not @is_current_in_place(listed) and @state.current is some(mark) {
-    if not has_more and @copy_under_way(listed, mark) is some(evidence) {
+  if not @is_current_in_place(listed) and @state.current is some(bookmark) {
+    if not has_more and @copy_under_way(listed, bookmark) is some(evidence) {
       if evidence is :certain { return :caught_up }
       if time_since(edit @copying_since) < time_to_copy { return :rotating }
     }
 
-    if @find_current_copy(listed, mark) is some(at) {
+    if @find_current_copy(listed, bookmark) is some(at) {
       if not has_more { @open_current(listed[at]) }
       return :more
     }
 
-    if @file is none { @report_current(listed, mark) }
+    if @file is none { @report_current(listed, bookmark) }
   }
 
   @copying_since = none
@@ -206,8 +207,8 @@ fn time_since(edit start: MonotonicTime?) -> Duration {
 
 // Returns the current file's position, unless it's gone.
 fn Follower.place_in(self, files: [LogFile]) -> Size? {
-  mark = try @state.current
-  files.find_where(file => file.inode == mark.inode)
+  bookmark = try @state.current
+  files.find_where(file => file.inode == bookmark.inode)
 }
 
 // Returns the files that have bytes and come after the current one, or all of them if it's gone.
@@ -217,7 +218,9 @@ fn Follower.newer_in(self, unread: [LogFile]) -> List<LogFile> {
 
 // The current file isn't open at the start of a run, or after it has been rewritten.
 fn Follower.reopen_current(edit self, listed: [LogFile]) {
-  if @file is none and @state.current is some(mark) and @find_same(listed, mark) is some(at) {
+  if @file is none
+      and @state.current is some(bookmark)
+      and @find_same(listed, bookmark) is some(at) {
     @open_current(listed[at])
   }
 }
@@ -225,8 +228,8 @@ fn Follower.reopen_current(edit self, listed: [LogFile]) {
 // Goes on in this file, which has the bytes that were read from the current one.
 fn Follower.open_current(edit self, listed: LogFile) {
   file = @log.open(listed)
-  edit mark = @state.current else panic("there's a current file")
-  mark.move_to(file)
+  edit bookmark = @state.current else panic("there's a current file")
+  bookmark.move_to(file)
   (@file, @other_name, @has_news) = (file, none, true)
 }
 
@@ -234,8 +237,8 @@ fn Follower.open_current(edit self, listed: LogFile) {
 fn Follower.read_current(edit self) -> Bool {
   var size = 0
   while size + @batch.messages.size + @batch.scraps.size < round_size {
-    edit mark = @state.current else return false
-    chunk = mark.read_on(@file else panic("the current file is open"))
+    edit bookmark = @state.current else return false
+    chunk = bookmark.read_on(@file else panic("the current file is open"))
     if chunk.is_empty() { return false }
 
     @feed(chunk)
@@ -247,26 +250,26 @@ fn Follower.read_current(edit self) -> Bool {
 
 fn Follower.switch_to(edit self, next: LogFile, missing: [MissingFile], listed: [LogFile]) {
   file = @log.open(next)
-  var mark = Mark { number: 0, inode: next.inode }
-  chunk = mark.read_on(file)
-  if chunk.is_empty() { fail Moving {} }  // With no bytes, the mark would fit any file.
+  var bookmark = Bookmark { number: 0, inode: next.inode }
+  chunk = bookmark.read_on(file)
+  if chunk.is_empty() { fail Moving {} }  // With no bytes, the bookmark would fit any file.
 
   // The inode doesn't show whether the log has been copied and emptied since it was listed.
   @log.confirm(listed)
-  marks.make_durable(io.open(@log.folder))  // So that a power cut doesn't undo the rotation.
+  bookmarks.make_durable(io.open(@log.folder))  // So that a power cut doesn't undo the rotation.
 
   // Nothing can fail from here on, so each of these is reported once.
   for each in missing { @report(each) }
-  mark.number = @state.next_number()
-  @batch.add_file(mark.number, next.name, next.inode)
+  bookmark.number = @state.next_number()
+  @batch.add_file(bookmark.number, next.name, next.inode)
   @state.retired.retain(each => not each.is_gone)
-  if replace(edit @state.current, mark) is some(previous) {
-    @state.retired.push(Retired { mark: previous, late: LineCutter(round_size) })
+  if replace(edit @state.current, bookmark) is some(previous) {
+    @state.retired.push(Retired { bookmark: previous, late: LineCutter(round_size) })
   }
 
   (@file, @file_name, @other_name) = (file, next.name, none)
   (@gap_since, @state.upcoming) = (none, none)
-  @state.file_starts.grow_to(mark.number, @state.untangler.bytes_read())
+  @state.file_starts.grow_to(bookmark.number, @state.untangler.bytes_read())
   @feed(chunk)
 }
 

@@ -3,7 +3,9 @@ part of follower
 
 // The file after the current one, as it was first seen. If the follower is behind, it may be
 // compressed or removed before its turn.
-pub data Upcoming { name: Text, mark: Mark }
+pub data Upcoming { name: Text, bookmark: Bookmark }
+
+pub Upcoming is Bytes { bookmark as "mark" }
 
 // Returns the files that are missing before the first of the newer ones, and notes since when.
 fn Follower.find_missing(edit self, newer: [LogFile], skipped: [LogFile]) -> List<MissingFile> {
@@ -37,9 +39,9 @@ fn Follower.unread_in_series(self, listed: [LogFile], unread: [LogFile]) -> List
 fn Follower.note_upcoming(edit self, next: LogFile) {
   if @state.upcoming is not none { return }
 
-  var mark = Mark { number: 0, inode: next.inode }
-  if mark.read_on(@log.open(next)).is_empty() { fail Moving {} }
-  @state.upcoming = Upcoming { name: next.name, mark }
+  var bookmark = Bookmark { number: 0, inode: next.inode }
+  if bookmark.read_on(@log.open(next)).is_empty() { fail Moving {} }
+  @state.upcoming = Upcoming { name: next.name, bookmark }
   @has_news = true
 }
 
@@ -49,12 +51,12 @@ fn Follower.check_upcoming(edit self, newer: [LogFile], listed: [LogFile]) {
   if @is_upcoming_there(upcoming, newer) { return }
 
   @log.confirm(listed)
-  @report(MissingFile { name: upcoming.name, inode: upcoming.mark.inode })
+  @report(MissingFile { name: upcoming.name, inode: upcoming.bookmark.inode })
   @state.upcoming = none
 }
 
 // Reports that the current file went away before it was known to have ended.
-fn Follower.report_current(edit self, listed: [LogFile], current: Mark) {
+fn Follower.report_current(edit self, listed: [LogFile], current: Bookmark) {
   @log.confirm(listed)
   @note_gap(current.number, current.size)
   @state.current = none

@@ -11,8 +11,8 @@ import error
 import file_details
 import io
 import json
+import ./bookmarks { make_durable }
 import ./follower { State }
-import ./marks { make_durable }
 import ./output { Batch, may_be_archived }
 
 const checkpoint_name = "checkpoint"

@@ -1,7 +1,7 @@
 // Finds a log's files: the live one, and those that rotation has made of it.
 import io
 import time
-import ./marks { Mark }
+import ./bookmarks { Bookmark }
 
 // What may come between the numbers of a date, and between those of a time after it.
 const date_separators = ascii_set(".-_")
@@ -114,15 +114,15 @@ pub fn LogFolder.may_be_backup(self, listed: LogFile) -> Bool {
   listed.kind is :renamed and numbers_in(listed.name).size <= numbers_in(@name).size
 }
 
-// Says whether the file has all that the mark says has been read.
-pub fn LogFolder.fits(self, listed: LogFile, mark: Mark) -> Bool {
+// Says whether the file has all that the bookmark says has been read.
+pub fn LogFolder.fits(self, listed: LogFile, bookmark: Bookmark) -> Bool {
   // A removed file's inode may have gone to another program's private file.
   file = @open(listed) catch io.Error(e) {
     if e.reason is :denied and listed.kind is :renamed { return false }
     fail e
   }
 
-  mark.fits(file)
+  bookmark.fits(file)
 }
 
 pub fn LogFolder.path_of(self, name: Str) -> Path { "{@folder}/{name}" }

@@ -3,19 +3,21 @@ part of follower
 
 // A file that the stream has moved on from. Whatever is added to it now has no place in the stream.
 // One that's gone is remembered until the next rotation, since a copy may be put in its place.
-pub data Retired { mark: Mark, late: LineCutter, is_gone: Bool = false }
+pub data Retired { bookmark: Bookmark, late: LineCutter, is_gone: Bool = false }
+
+pub Retired is Bytes { bookmark as "mark" }
 
 // Reads what has been added to the retired files, and notes which are gone. Returns whether there
 // was anything to read.
 fn Follower.check_retired(edit self, edit unread: List<LogFile>) -> Bool {
   var has_late_bytes = false
   for index in reverse 0..@state.retired.size {
-    at = @find_retired(unread, @state.retired[index].mark)
+    at = @find_retired(unread, @state.retired[index].bookmark)
     edit retired = @state.retired[index]
     if replace(edit retired.is_gone, at is none) != retired.is_gone { @has_news = true }
     if at is some(found) {
       file = @log.open(unread.remove(found))
-      retired.mark.move_to(file)
+      retired.bookmark.move_to(file)
       if retired.read_late(file, edit @batch) { (has_late_bytes, @has_news) = (true, true) }
     } else {
       retired.flush(edit @batch)
@@ -35,12 +37,12 @@ fn Follower.retire_older(edit self, unread: [LogFile]) -> Outcome? {
     file = @log.open(listed)
     if unread[place].kind is :live and @may_replace_live(listed, file) { continue }
 
-    mark = Mark { number: @state.next_number(), inode: listed.inode }
-    var retired = Retired { mark, late: LineCutter(round_size) }
+    bookmark = Bookmark { number: @state.next_number(), inode: listed.inode }
+    var retired = Retired { bookmark, late: LineCutter(round_size) }
     if not retired.read_late(file, edit @batch) { continue }
 
-    @batch.add_file(mark.number, listed.name, listed.inode)
-    @state.last_number = mark.number
+    @batch.add_file(bookmark.number, listed.name, listed.inode)
+    @state.last_number = bookmark.number
     @state.retired.push(retired)
     (has_any, @has_news) = (true, true)
   }
@@ -50,9 +52,9 @@ fn Follower.retire_older(edit self, unread: [LogFile]) -> Outcome? {
 
 // Returns whether there was anything to read.
 fn Retired.read_late(edit self, file: io.File, edit batch: Batch) -> Bool {
-  size = @mark.size
-  chunk = @mark.read_on(file)
-  for line in late_lines(edit @late, size, chunk) { batch.add_late(@mark.number, line) }
+  size = @bookmark.size
+  chunk = @bookmark.read_on(file)
+  for line in late_lines(edit @late, size, chunk) { batch.add_late(@bookmark.number, line) }
 
   not chunk.is_empty()
 }
@@ -89,12 +91,12 @@ fn Retired.flush(edit self, edit batch: Batch) {
   // The unfinished line comes out as the last bytes that were read.
   claim @late.partial.is_empty() and Batch.add_late.calls.size == Int(old @late.partial.size > 0)
   claim before Batch.add_late(_, file, fragment) {
-    file == old @mark.number
+    file == old @bookmark.number
       and fragment.bytes == old @late.partial
-      and fragment.start + fragment.bytes.size == old @mark.size
+      and fragment.start + fragment.bytes.size == old @bookmark.size
   }
 
   rest = @late.take_partial()
   if rest.is_empty() { return }
-  batch.add_late(@mark.number, Fragment { start: @mark.size - rest.size, bytes: rest })
+  batch.add_late(@bookmark.number, Fragment { start: @bookmark.size - rest.size, bytes: rest })
 }

@@ -1,11 +1,12 @@
-// How far a log file has been read, with enough of its contents to know it again. Its inode isn't
-// enough, since those are reused, and a file can be copied and emptied in place of being renamed.
+// A bookmark says how far a log file has been read, and has enough of its bytes to know it again.
+// Its inode isn't enough, since those are reused, and a file can be copied and emptied in place of
+// being renamed.
 import io
 
 const sample_size = 1024
 const chunk_size = 1 << 18
 
-pub data Mark {
+pub data Bookmark {
   number: Size,  // as the output gives it
   inode: Int,
   size: Size = 0,
@@ -17,11 +18,11 @@ pub data Mark {
 pub data Rewritten {}
 
 // Returns the file's next bytes, which are empty at its end.
-pub fn Mark.read_on(edit self, file: io.File) -> List<u8> {
+pub fn Bookmark.read_on(edit self, file: io.File) -> List<u8> {
   claim if succeeds { @size == old @size + result.size } else { @size == old @size }
 
   // The tail is read again in the same call, so a file that has been emptied and has then grown
-  // past the mark can't pass for the one that it was.
+  // past the bookmark can't pass for the one that it was.
   unread = max(file.size() - @size, 0)
   var buffer = List.filled(@tail.size + min(unread, chunk_size), u8(0))
   buffer.truncate(file.read_at(@size - @tail.size, edit buffer))
@@ -42,21 +43,21 @@ pub fn make_durable(file: io.File) {
 }
 
 // Says whether the file has all that has been read.
-pub fn Mark.fits(self, file: io.File) -> Bool {
+pub fn Bookmark.fits(self, file: io.File) -> Bool {
   file.read_exact(0, @head.size) == @head
     and file.read_exact(@size - @tail.size, @tail.size) == @tail
 }
 
 // Says whether the file is a copy that was made before the last of those bytes were written.
-pub fn Mark.extends(self, file: io.File) -> Bool { file.size() < @size and @begins_like(file) }
+pub fn Bookmark.extends(self, file: io.File) -> Bool { file.size() < @size and @begins_like(file) }
 
 // Says whether the file is a copy that has nothing new.
-pub fn Mark.covers(self, file: io.File) -> Bool {
+pub fn Bookmark.covers(self, file: io.File) -> Bool {
   @extends(file) or (file.size() == @size and @fits(file))
 }
 
 // Says whether the file could be a copy of any length.
-pub fn Mark.begins_like(self, file: io.File) -> Bool {
+pub fn Bookmark.begins_like(self, file: io.File) -> Bool {
   common = @head.first_items(file.size())
   not common.is_empty() and file.read_exact(0, common.size) is some(bytes) and bytes == common
 }
@@ -69,8 +70,8 @@ pub fn ends_as_in(file: io.File, original: io.File) -> Bool {
     and original.read_exact(size - count, count) == bytes
 }
 
-// Makes this the mark of a file that it fits or extends.
-pub fn Mark.move_to(edit self, file: io.File) {
+// Makes this the bookmark of a file that it fits or extends.
+pub fn Bookmark.move_to(edit self, file: io.File) {
   stat = file.stat()
   is_copy = replace(edit @inode, stat.inode) != stat.inode
 
