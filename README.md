@@ -92,7 +92,7 @@ which is refused if it's damaged.
 | `ambiguous` | could be read in more than one way, or could be part of a memo |
 | `unfinished` | begin a message whose end never came |
 | `stray` | fit no shape and no open message |
-| `too_tangled` | came while there were too many possibilities to follow |
+| `too_tangled` | came while the follower had *lost track*, with too many possibilities to follow |
 | `late` | turned up in a file that the follower had gone past, or [took to be older](#limits) |
 | `off_mark` | begin a marked message, and a header broke in where it has no mark |
 
@@ -178,7 +178,7 @@ bytes. And a message that began in a missing file is unknown, so its ending can 
 ## How it decides
 
 It keeps several *readings* of the log, which are ways of sharing out the bytes among messages. The
-best ones suppose the fewest seams that no header or newline marks. A message comes out only if the
+best ones suppose the fewest seams that no header or newline shows. A message comes out only if the
 best readings all have it, at the same offsets. No clock is involved.
 
 ### With marks
@@ -232,7 +232,7 @@ part of the text if it fits.
 
 For a shape without marks, one rule says where its writers are expected to stop. A cut is
 *between fields* if it's at either end of a field, just before the newline, or on either side of a
-space, a tab or an ASCII punctuation mark in the template's fixed text. If the header has fields,
+space, a tab or ASCII punctuation in the template's fixed text. If the header has fields,
 such as a time, that applies from the end of the last one. Any other cut is *inside a field*: in a
 field's value, between two letters or digits of fixed text, or earlier in such a header.
 
@@ -288,8 +288,8 @@ fragment that then fits two messages goes into neither.
 ### When a writer dies
 
 If there are more torn beginnings than endings by the end of the window or of a `--finish` run, and
-it isn't clear which was never continued, it's taken to be the oldest as far as whole lines go. The
-log is then read again without it, even where the follower had given up. That holds for several
+it isn't clear which was never continued, it's taken to be the oldest as far as whole lines go. A
+*second pass* then goes over the log without it, even where the follower had lost track. That holds for several
 deaths, and whether or not the name comes back. An ending that fits both the dead beginning and a
 live one goes into neither, and nor does a torn message come out if free text of no declared length
 could hold a fragment of the dead one. A writer that pauses and then finishes still puts lines in
@@ -323,10 +323,10 @@ are at work.
 Once the log has shown a cut inside a field, whole lines are believed more readily, until no message
 is open. A cut in a header, or beside punctuation in fixed text, then casts no doubt unless it's
 also at a field's edge or a space after the header. If doubts pile up all the same, soon after such
-a cut or with three messages open, they're all dropped. If the follower has given up, it starts
+a cut or with three messages open, they're all dropped. If the follower has lost track, it starts
 again after 8 whole lines.
 
-- While it has given up, and for a window after that, a cut only shows if it breaks a word of fixed
+- While it has lost track, and for a window after that, a cut only shows if it breaks a word of fixed
   text, or a field with a width after a letter. Digits could be another writer's number.
 - A name that's written by itself, or a fragment that begins with a memo, can pass for such a broken
   word if it happens to fit.
@@ -445,8 +445,8 @@ Four real processes that print flat out get all of their 20,000 refunds with the
 
 It reads over 10 MB/s of whole lines, and about 1 MB/s if some are torn between fields. While lines
 wait for a writer that died, that can fall to 100 KB/s, and with cuts inside fields or very many
-tears, to 30 KB/s. A stretch with a dead writer, or with some message open for a whole window, is
-read twice, which can halve those speeds. Marked prints are read at about 5 MB/s if nearly all are
+tears, to 30 KB/s. A stretch with a dead writer, or with some message open for a whole window, needs
+a second pass, which can halve those speeds. Marked prints are read at about 5 MB/s if nearly all are
 torn, and at about 1 MB/s if a whole window of them is waiting. So are whole lines whose fields look
 like headers.
 
@@ -487,15 +487,15 @@ Messages are lost or held up if:
 
 ## What's proved, and what's tested
 
-The proofs are mostly about the *matcher*, which is given the log's bytes and returns messages and
+The proofs are mostly about the *untangler*, which is given the log's bytes and returns messages and
 scraps. **It isn't proved that a message is one that a writer wrote,** or that all that was logged is
-given to the matcher just once. [Limits](#limits) has cases where each fails.
+given to the untangler just once. [Limits](#limits) has cases where each fails.
 
 Below, the *second pass* is the one that goes over a stretch of the log again, without the beginnings
 that are [taken for dead](#when-a-writer-dies).
 
 Proved, unless the program stops or hangs:
-- **Each byte once.** Each byte that's given to the matcher is either still held or in exactly one
+- **Each byte once.** Each byte that's given to the untangler is either still held or in exactly one
   record, unchanged and at its own offset, even across a change of shapes or a gap. `--finish`
   leaves none held. Late bytes are cut into lines in the same way.
 - **Offsets.** The sources beside a record lead to its bytes in order, and none runs into the next
@@ -511,9 +511,9 @@ Proved, unless the program stops or hangs:
 - **After a `too_tangled` stretch,** the first pass lets out no torn message if a fragment after its
   first also fits a beginning that's still counted as open from before. That doesn't apply while the
   log is being cut inside fields. This check holds back no other message that has yet to come out.
-- **Waiting for a newline.** A marked text that waits gains nothing but one spare newline, which came
+- **Waiting for a newline.** A marked text that waits gains nothing but one lone newline, which came
   after it and within the window. The two rules above don't cover that newline. Which newlines are
-  spare, and who gets each, is only tested.
+  lone, and who gets each, is only tested.
 - **Checkpoint first.** No batch of output is written until a checkpoint has been saved to the disk.
   That the next run can finish the batch from it is only tested.
 - **A batch that's split by archiving.** Given the bytes that were found in the old file, the place
@@ -571,7 +571,7 @@ Only tested:
 - That a restart changes nothing, in generated logs whose state is saved and loaded as they're read,
   and that a damaged checkpoint is refused.
 - Rotation, restarts, kills, power cuts and failing disks, on a simulated machine, and also while a
-  second reading is under way. test/live.py tries rotations and kills with real writers, and
+  second pass is under way. test/live.py tries rotations and kills with real writers, and
   compares the output with that of a single run.
 - That the archived files and the new ones add up to the output of a single run, and that each is
   announced once. Files are taken before each file operation of a run, and after kills, power cuts

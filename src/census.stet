@@ -1,7 +1,7 @@
 // Counts the beginnings that have had no ending, and says which they're taken to be.
 //
 // It follows just one reading, in which each fragment goes to the newest beginning that it fits, so
-// it never has to give up. That reading can be wrong, and no message is made from it. So an ending
+// it never loses track. That reading can be wrong, and no message is made from it. So an ending
 // that fits nothing is still counted, or a writer that finished would be taken for dead.
 import bytes { Bytes }
 import ./matching { Progress, Sender }

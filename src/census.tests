@@ -1,4 +1,4 @@
-// The second reading's claims take a beginning's word for what it could take. So that's compared
+// The second pass's claims take a beginning's word for what it could take. So that's compared
 // here with README.md's "Shapes", by way of templates.tests.
 import ./templates
 

@@ -1,6 +1,6 @@
 // How much a reading has to suppose that the log doesn't show.
 //
-// A seam is hidden if one writer's bytes follow another's with no header or newline to mark the
+// A seam is hidden if one writer's bytes follow another's with no header or newline to show the
 // place. Some writers make a write for each field, so that hidden seams between fields are
 // everywhere. Others are cut off at any byte, but seldom. The log doesn't say which kind it has, so
 // there's a measure for each, and a reading is among the best if it's best by either.

@@ -166,7 +166,7 @@ fn Format.lines(self, count: Size, edit rng: random.Rng) -> List<Text> {
   lines
 }
 
-// Returns twelve messages that all stop at one place, which is enough to make it give up.
+// Returns twelve messages that all stop at one place, which is enough to make it lose track.
 fn Format.knot(self, edit rng: random.Rng) -> (Text, Text) {
   var beginnings = "", endings = ""
   for writer in 20..32 {
@@ -183,11 +183,11 @@ fn Message.inside_cents(self) -> Size { (@text.find_bytes("cents") else panic("n
 
 test "after a cut inside a field, whole lines are believed until no message is open" {
   set_time_limit(120s)
-  (format, gives_up) = (Format(each(Layout.json, :memo), 0), each(false, true))
+  (format, loses_track) = (Format(each(Layout.json, :memo), 0), each(false, true))
   var rng = random.new(1)
   (rough, paused) = (format.compose(8, 1, edit rng), format.compose(9, 1, edit rng))
   (one, other) = (format.compose(6, 1, edit rng), format.compose(7, 1, edit rng))
-  (before, after) = if gives_up { format.knot(edit rng) } else { ("", "") }
+  (before, after) = if loses_track { format.knot(edit rng) } else { ("", "") }
   (lines, cut) = (format.lines(12, edit rng), rough.inside_cents())
   for at, stop in paused.stops {
     if not paused.text[..stop].ends_with(",") { continue }
@@ -198,7 +198,7 @@ test "after a cut inside a field, whole lines are believed until no message is o
     (a, b) = (one.stops[at], other.stops[at])
     found =
       format.messages_in("{log}{one.text[..a]}{other.text[..b]}{one.text[a..]}{other.text[b..]}")
-    expect lines[if gives_up { 9 } else { 0 }..].all(line => found.has(line))
+    expect lines[if loses_track { 9 } else { 0 }..].all(line => found.has(line))
     expect not found.has(other.text[..b] + one.text[a..])
   }
 }
@@ -296,7 +296,7 @@ test "however many writers die, the lines that no live one could have a part in 
   expect history.written.has_all(found)
 }
 
-test "if it gives up and one of the writers is dead, it starts again once the others have ended" {
+test "if it loses track and one of the writers is dead, it starts again once the others have ended" {
   set_time_limit(120s)
   (format, window) = (Format(each(Layout.all), 0), each(5000, 1 << 20))
   var rng = random.new(1)

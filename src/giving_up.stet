@@ -63,7 +63,7 @@ pub fn Untangler.reconfigure(edit self, shapes: [Shape], window: Size, edit out:
 
   partial = @cutter.take_partial()
   @pipeline.give_up(waiting_shapes: shapes, edit out)
-  @pipeline.read_again(shapes, window, edit out)
+  @pipeline.take_settings(shapes, window, edit out)
   @cutter = LineCutter(window)
   @feed(partial, edit out)
 }
@@ -102,7 +102,7 @@ fn Pipeline.last_records(self) -> List<Record> {
   last.release_scraps(@ledger.end, edit records)
   if @hindsight.has_lost_track(@tangle) { return records }
 
-  // The open messages' writers may well be alive, and only the first reading allows for that.
+  // The open messages' writers may well be alive, and only the first pass allows for that.
   for edit record in records {
     if record.verdict is :message(_)
         and record.fragments is [first, _, ..]
@@ -116,7 +116,7 @@ fn Pipeline.last_records(self) -> List<Record> {
 
 // Takes on new settings, and finds out what's open by those. The messages that were certain are
 // left out of that, since they may have a shape that's gone.
-fn Pipeline.read_again(edit self, shapes: [Shape], window: Size, edit out: List<Record>) {
+fn Pipeline.take_settings(edit self, shapes: [Shape], window: Size, edit out: List<Record>) {
   var next = Pipeline(shapes, window), records = List<Record>()
   undecided = @shadow.pieces_for(@ledger, @shapes, shapes)
   for at, piece in undecided {

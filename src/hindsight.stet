@@ -1,9 +1,10 @@
-// Reads a stretch of the log again, once it's known which beginnings were never continued.
+// Makes a second pass over a stretch of the log, once it's known which beginnings were never
+// continued.
 //
-// On the first reading, a dead writer can't be told from one that has paused. It puts whole lines
-// in doubt, each later ending could be its own, and a few such writers make the tangle give up. So
-// the pieces are kept for as long as a beginning is open. If the window passes and one still is, a
-// second tangle reads them without it, and finds the messages that the first one couldn't.
+// In the first pass, a dead writer can't be told from one that has paused. It puts whole lines
+// in doubt, each later ending could be its own, and a few such writers make the tangle lose track.
+// So the pieces are kept for as long as a beginning is open. If the window passes and one still is,
+// a second tangle reads them without it, and finds the messages that the first one couldn't.
 import bytes { Bytes }
 import ./census { Beginning, Census, Fit }
 import ./findings { Finding, Reason }
@@ -35,7 +36,7 @@ data Stretch {
 pub type Hindsight {
   census: Census = Census(),
   stretch: Stretch? = none,
-  tangled: List<Span> = [],  // what the first tangle gave up on, in order
+  tangled: List<Span> = [],  // what the first tangle lost track of, in order
 }
 
 pub Hindsight is Bytes
@@ -70,7 +71,7 @@ pub fn Hindsight.correct(edit self, first: Tangle) {
 // Returns how far the open messages have got, by the count.
 pub fn Hindsight.open_progress(self) -> List<Progress> { @census.open.map(each => each.progress()) }
 
-// Returns the pieces that are kept for a second reading, whether or not they've come out.
+// Returns the pieces that are kept for a second pass, whether or not they've come out.
 pub fn Hindsight.kept_pieces(self) -> List<Fragment> {
   stretch = @stretch else return []
   var all = copy stretch.ledger
@@ -123,13 +124,13 @@ pub fn Hindsight.screen(
   found
 }
 
-// The first tangle has forgotten what was open when it last gave up.
+// The first tangle has forgotten what was open when it last lost track.
 fn Hindsight.fits_forgotten(self, shapes: [Shape], first: Tangle, fragments: [List<u8>]) -> Bool {
   claim result == @may_have_forgotten(shapes, first, fragments)
 
-  gave_up = @tangled.last() else return false
+  lost = @tangled.last() else return false
   if fragments.size == 1 or first.is_rough() { return false }
-  @census.open.any(each => each.start < gave_up.end and could_take_later(each, shapes, fragments))
+  @census.open.any(each => each.start < lost.end and could_take_later(each, shapes, fragments))
 }
 
 fn could_take_later(beginning: Beginning, shapes: [Shape], fragments: [List<u8>]) -> Bool {
@@ -143,16 +144,16 @@ fn could_take_later(beginning: Beginning, shapes: [Shape], fragments: [List<u8>]
 }
 
 // Says whether a message has a fragment that fits a beginning which is still open from before the
-// tangle last gave up. That isn't asked of a log that's being cut inside fields.
+// tangle last lost track. That isn't asked of a log that's being cut inside fields.
 pub spec fn Hindsight.may_have_forgotten(
   self,
   shapes: [Shape],
   first: Tangle,
   fragments: [List<u8>],
 ) -> Bool {
-  gave_up = @tangled.last() else return false
+  lost = @tangled.last() else return false
   not first.is_rough() and any each in @census.open.items() {
-    each.start < gave_up.end and fits_later_fragment(each, shapes, fragments)
+    each.start < lost.end and fits_later_fragment(each, shapes, fragments)
   }
 }
 
@@ -187,7 +188,7 @@ pub fn Hindsight.reason_at(self, offset: Size) -> Reason {
   if @tangled.any(span => span.start <= offset < span.end) { :too_tangled } else { :ambiguous }
 }
 
-// Returns the messages that a second reading finds. If that reaches the end of the log with nothing
+// Returns the messages that a second pass finds. If that reaches the end of the log with nothing
 // open, it takes the first tangle's place.
 pub fn Hindsight.catch_up(
   edit self,
@@ -229,7 +230,7 @@ pub fn Hindsight.horizon(self, first: Tangle) -> Size {
 
 spec fn Stretch.dead(self) -> [Beginning] { @dead_behind.items() + @dead_ahead.items() }
 
-// The second reading only lets out a message, and none that a dead writer within the window of it
+// The second pass only lets out a message, and none that a dead writer within the window of it
 // could have had a part in.
 spec fn Stretch.may_let_out(self, shapes: [Shape], ledger: Ledger, finding: Finding) -> Bool {
   finding.verdict is :message(_)

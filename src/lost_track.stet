@@ -6,8 +6,8 @@ part of tangle
 const calm_lines = 256
 const calm_lines_if_rough = 8
 
-// What looks like the start of a header may be none, so it isn't waited for as long either.
-const calm_lines_if_unmarked = 32
+// What looks like a partial header may be none, so it isn't waited for as long either.
+const calm_lines_if_partial = 32
 
 // Junk ends no message, but it also makes strays, which leave more messages seeming open than are.
 const calm_lines_if_junk = 8
@@ -19,15 +19,17 @@ data LostTrack {
   fewest_open: Int,  // since `counted_from`
   counted_from: Size,
   whole_lines: Size = 0,
-  unmarked_count: Int = 0,  // more that may have begun since then, without a whole header
-  junk_count: Int = 0,      // newlines since then that were counted, but ended only junk
+  partial_count: Int = 0,  // more that may have begun since then, with only a partial header
+  junk_count: Int = 0,     // newlines since then that were counted, but ended only junk
 }
 
-fn LostTrack.count(edit self, shapes: [Shape], piece: Piece, unmarked_count: Size, window: Size) {
-  @unmarked_count += unmarked_count
+pub LostTrack is Bytes { partial_count as "unmarked_count" }
+
+fn LostTrack.count(edit self, shapes: [Shape], piece: Piece, partial_count: Size, window: Size) {
+  @partial_count += partial_count
   @whole_lines = if piece.whole is none { 0 } else { @whole_lines + 1 }
   if piece.header_size > 0 {
-    if signs.may_be_fields(shapes, piece) { @unmarked_count += 1 } else { @open_count += 1 }
+    if signs.may_be_fields(shapes, piece) { @partial_count += 1 } else { @open_count += 1 }
   }
 
   if piece.bytes.ends_with("\n") { @open_count -= 1 }
@@ -37,11 +39,11 @@ fn LostTrack.count(edit self, shapes: [Shape], piece: Piece, unmarked_count: Siz
   @fewest_open = min(@fewest_open, @open_count)
   if piece.end() - @counted_from > window {
     @open_count -= @fewest_open
-    (@fewest_open, @unmarked_count, @junk_count, @counted_from) = (@open_count, 0, 0, piece.end())
+    (@fewest_open, @partial_count, @junk_count, @counted_from) = (@open_count, 0, 0, piece.end())
   }
 }
 
-fn LostTrack.have_all_ended(self) -> Bool { @open_count + @unmarked_count + @junk_count <= 0 }
+fn LostTrack.have_all_ended(self) -> Bool { @open_count + @partial_count + @junk_count <= 0 }
 
 // Forgets every reading, so that all that's undecided becomes scraps.
 fn Tangle.lose_track(edit self, open_count: Size) {
@@ -63,10 +65,10 @@ fn Tangle.wait_for_calm(edit self, shapes: [Shape], piece: Piece) {
 
   needed = if is_rough_log or has_sign {
     calm_lines_if_rough
-  } else if lost.open_count + lost.unmarked_count <= 0 {
+  } else if lost.open_count + lost.partial_count <= 0 {
     calm_lines_if_junk
   } else if lost.open_count <= 0 {
-    calm_lines_if_unmarked
+    calm_lines_if_partial
   } else {
     calm_lines
   }

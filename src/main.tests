@@ -669,13 +669,12 @@ fn log_with_deaths(from: Size, to: Size) -> Text {
   log
 }
 
-test "whatever fails while a stretch is being read again, the output is that of one run"
-    with scenarios {
+test "whatever fails during a second pass, the output is that of one run" with scenarios {
   set_time_limit(120s)
   with_log(log_with_deaths(0, 24), () => {
     expect run_command("--window 200 {command}") == CommandResult {}
 
-    // Only the second reading can have let line 1 out, and those from 18 on are still held.
+    // Only the second pass can have let line 1 out, and those from 18 on are still held.
     expect records_in("messages").has("1:21+11 PAY a1 n=1") and records_in("messages").size == 16
     rename("logs/log", "logs/log.1")
     write_file("logs/log", log_with_deaths(24, 50))

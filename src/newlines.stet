@@ -1,8 +1,9 @@
 // Hands out newlines to the marked messages that lack nothing else.
 //
 // It makes no difference which of them gets which, so the readings only count them. A tangle finds
-// such a message's text without a newline, and finds each newline that no one text comes straight
-// before as a scrap. They wait here for each other, and their bytes stay in the ledger.
+// such a message's text without a newline, and finds each lone newline, which no one text
+// comes straight before, as a scrap. They wait here for each other, and their bytes stay in the
+// ledger.
 import bytes { Bytes }
 import ./findings { Finding }
 import ./ledger { Ledger }
@@ -11,10 +12,10 @@ import ./shapes { Shape }
 
 pub type Newlines {
   texts: List<Frozen<Finding>> = [],  // in order of where they start
-  spare: List<Frozen<Finding>> = [],  // in order too
+  lone: List<Frozen<Finding>> = [],   // the newlines, in order too
 }
 
-pub Newlines is Bytes
+pub Newlines is Bytes { lone as "spare" }
 
 // What says when a text has waited long enough.
 pub data Deadline {
@@ -44,7 +45,7 @@ pub fn Newlines.keep(
           insert(edit @texts, finding)
         }
       }
-      (:scrap(:stray | :ambiguous), some([only])) if only == "\n" => insert(edit @spare, finding)
+      (:scrap(:stray | :ambiguous), some([only])) if only == "\n" => insert(edit @lone, finding)
       else => others.push(finding)
     }
   }
@@ -83,10 +84,10 @@ fn Newlines.next_message(
   quotes: Quotes,
   window: Size,
 ) -> Frozen<Finding>? {
-  // A message gains nothing here but a spare newline that came after its text, within the window.
+  // A message gains nothing here but a lone newline that came after its text, within the window.
   claim if result is some(message) and message.verdict is :message(_) {
     any text in old @texts {
-      any newline in old @spare {
+      any newline in old @lone {
         message.verdict == text.verdict
           and message.spans == text.spans + newline.spans
           and text.end() <= newline.start()
@@ -95,23 +96,23 @@ fn Newlines.next_message(
     }
   }
 
-  while not @spare.is_empty() and @longest_waiting() is some(index) {
+  while not @lone.is_empty() and @longest_waiting() is some(index) {
     invariant (every each in @texts { (old @texts).has(each) })
-      and every each in @spare { (old @spare).has(each) }
+      and every each in @lone { (old @lone).has(each) }
 
     text = @texts[index]
-    at = @spare.partition_point(each => each.start() < text.end())
-    newline = try @spare.get(at)
+    at = @lone.partition_point(each => each.start() < text.end())
+    newline = try @lone.get(at)
     if not is_held(ledger, text) {
       _ = @texts.remove(index)
     } else if not is_held(ledger, newline) {
-      _ = @spare.remove(at)
+      _ = @lone.remove(at)
     } else if newline.end() - text.start() > window {
       return @give_up(index, :unfinished)
     } else if is_quoted(shapes, quotes, text) {
       return @give_up(index, :ambiguous)
     } else {
-      return findings.single(text.verdict, @texts.remove(index).spans + @spare.remove(at).spans)
+      return findings.single(text.verdict, @texts.remove(index).spans + @lone.remove(at).spans)
     }
   }
 
@@ -155,14 +156,14 @@ fn Newlines.give_up(edit self, index: Size, reason: findings.Reason) -> Frozen<F
 // stay while there are earlier bytes in doubt, which may yet be their texts, and are then
 // ambiguous.
 pub fn Newlines.next_stray(edit self, ledger: Ledger, has_given_up: Bool) -> Frozen<Finding>? {
-  if @spare.is_empty() { return none }
+  if @lone.is_empty() { return none }
   oldest = ledger.held.first()?.start else ledger.end
-  @spare.remove_range(0, @spare.partition_point(each => each.start() < oldest))
+  @lone.remove_range(0, @lone.partition_point(each => each.start() < oldest))
 
-  while @spare.find_where(
+  while @lone.find_where(
     each => each.verdict is :scrap(:stray) or (has_given_up and each.start() == oldest)
   ) is some(at) {
-    newline = @spare.remove(at)
+    newline = @lone.remove(at)
     if is_held(ledger, newline) { return findings.single(:scrap(:stray), newline.spans) }
   }
 

@@ -1,4 +1,5 @@
 // A reading is one way of sharing out the log's recent bytes among messages.
+import bytes { Bytes }
 import ./cost { Cost }
 import ./findings { Finding, Verdict }
 import ./ledger { Span }
@@ -22,10 +23,12 @@ pub data DraftState {
   waiting_since: Size,  // its start, or earlier if it was cut from a line that looked whole
   progress: Progress,
   tears: Tears = :smooth,
-  is_salvaged: Bool = false,  // see `Reading.salvage`
-  may_be_lost: Bool = false,  // a stray has come since it began, and may have held the rest of it
-  is_suspect: Bool = false,   // it supposes a cut that was needless, unless it comes to an end
+  is_salvaged: Bool = false,   // see `Reading.salvage`
+  may_be_lost: Bool = false,   // a stray has come since it began, and may have held the rest of it
+  is_tentative: Bool = false,  // it supposes a cut that was needless, unless it comes to an end
 }
+
+pub DraftState is Bytes { is_tentative as "is_suspect" }
 
 // Salvaged drafts are only a help, so the oldest makes way for a new one.
 const max_salvaged = 16
@@ -37,7 +40,9 @@ pub type Tears =
   | rough     // inside a field
 
 // A newline that's owed to a marked message, whose text is no longer a draft. See newlines.stet.
-pub data Owed { waiting_since: Size, is_suspect: Bool }
+pub data Owed { waiting_since: Size, is_tentative: Bool }
+
+pub Owed is Bytes { is_tentative as "is_suspect" }
 
 pub data Reading {
   drafts: List<Draft> = [],  // oldest first
@@ -123,8 +128,9 @@ pub fn Reading.weigh(edit self, message: Match, start: Size, agreed: Sequences) 
 fn Reading.abandon(edit self, index: Size) {
   state = @drafts[index].state
 
-  // In a checkpoint from before `is_suspect`, only the earlier deadline shows that a line was cut.
-  if state.is_suspect or state.waiting_since < state.start { @cost.charge(:needless_cut) }
+  // In a checkpoint from before `is_tentative`, only the earlier deadline shows that a line was
+  // cut.
+  if state.is_tentative or state.waiting_since < state.start { @cost.charge(:needless_cut) }
   @close_draft(index, :scrap(:unfinished))
 }
 
@@ -136,10 +142,10 @@ pub fn Reading.end_writes(edit self, shapes: [Shape], agreed: Sequences) {
   }
 
   while @drafts.find_where(draft => draft.lacks_only_newline(shapes)) is some(index) {
-    DraftState { waiting_since, is_suspect, progress, .. } = copy @drafts[index].state
+    DraftState { waiting_since, is_tentative, progress, .. } = copy @drafts[index].state
     message = progress.lacking_only_newline(shapes) else panic("it lacks only that")
     at = @owed.partition_point(each => each.waiting_since <= waiting_since)
-    @owed.insert(at, Owed { waiting_since, is_suspect })
+    @owed.insert(at, Owed { waiting_since, is_tentative })
     @complete(index, message, agreed)
   }
 }
@@ -189,7 +195,7 @@ pub fn Reading.is_newest_rough(self, shapes: [Shape]) -> Bool {
 
 // Says whether a message is open that could go on with a name or another word.
 pub fn Reading.awaits_word(self, shapes: [Shape]) -> Bool {
-  @drafts.any(draft => not draft.state.is_suspect and draft.state.progress.awaits_word(shapes))
+  @drafts.any(draft => not draft.state.is_tentative and draft.state.progress.awaits_word(shapes))
 }
 
 // Counts every seam so far as a rough one.
@@ -228,7 +234,7 @@ pub fn Reading.doubt_newest(edit self, in_favor_of: Size?) {
   newest = @drafts.size - 1
   for index in [newest, in_favor_of else newest] {
     @drafts[index].is_disputed = true
-    @drafts[index].state.is_suspect = true
+    @drafts[index].state.is_tentative = true
   }
 
   // This opens one draft in place of another, and the next line could do the same. Without the
@@ -244,7 +250,7 @@ pub fn Reading.doubt_newest(edit self, in_favor_of: Size?) {
 pub fn Reading.blur_doubts(edit self) {
   @recent.clear()
   for edit draft in @drafts {
-    if draft.state.is_suspect and draft.is_disputed {
+    if draft.state.is_tentative and draft.is_disputed {
       draft.state.progress.blur()
       draft.state.start = draft.state.waiting_since
     }
@@ -257,7 +263,7 @@ pub fn Reading.blur_doubts(edit self) {
 pub fn Reading.expire_owed(edit self, cutoff: Int) {
   count = @owed.partition_point(each => each.waiting_since < cutoff)
   for each in copy @owed[..count] {
-    if each.is_suspect { @cost.charge(:needless_cut) }
+    if each.is_tentative { @cost.charge(:needless_cut) }
     @note_loss(each.waiting_since)
   }
 

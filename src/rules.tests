@@ -174,7 +174,7 @@ test "a log of buffered writers can be picked up in the middle" {
     >= count_torn(written.messages.filter(each => each[0] >= skipped)) * 70
 }
 
-test "under heavy load, giving up on one stretch doesn't lose the rest" {
+test "under heavy load, losing track of one stretch doesn't lose the rest" {
   set_time_limit(120s)
   load = Load {
     dialect: :sealed,

@@ -172,7 +172,7 @@ fn Search.begin(
 
   var after = copy before
   start = @piece.start + at
-  state = DraftState { start, waiting_since: start, progress, is_suspect: is_spare }
+  state = DraftState { start, waiting_since: start, progress, is_tentative: is_spare }
   after.drafts.push(Draft { state, is_disputed: at > 0 and @piece.whole is not none })
   if is_spare { spares.note(edit after, @piece) }
   @follow(after, Turn { draft: before.drafts.size, from: at, to: at + 1, progress, allowance })

@@ -83,7 +83,7 @@ pub fn Step.is_letter(self) -> Bool { @class is :exactly(byte) and byte.is_lette
 
 pub fn Step.is_free_text(self) -> Bool { @class is :any_byte }
 
-// A space, a tab or an ASCII punctuation mark in a template's fixed text.
+// A space, a tab or ASCII punctuation in a template's fixed text.
 fn Step.is_separator(self) -> Bool {
   @class is :exactly('\t' | ' '..='/' | ':'..='@' | '['..='`' | '{'..='~')
 }

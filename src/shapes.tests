@@ -34,7 +34,7 @@ fn cuts_in(template: Str) -> Text {
   text.trim_suffix("\n")
 }
 
-test "a cut is between fields beside a field, a space, a tab or a punctuation mark" {
+test "a cut is between fields beside a field, a space, a tab or punctuation" {
   expect cuts_in("A\{word},ab_c1\tde f\{hex:2}\{hex:2}gh") == "A^0^,^ab^_^c1^\t^de^ ^f^00^00^gh^"
 }
 

@@ -218,8 +218,8 @@ fn Suspects.decide(
 fn Doubt.casts_doubt_on(self, shapes: [Shape], message: Finding, text: [u8]) -> Bool {
   if message.end() <= @span.start or @span.end <= message.start() { return false }
 
-  is_spared = message.spans.size == 1 and message.end() <= @likeliest
-  (not is_spared and @place.could_take_end(shapes, text, at => at > 0))
+  is_exempt = message.spans.size == 1 and message.end() <= @likeliest
+  (not is_exempt and @place.could_take_end(shapes, text, at => at > 0))
     or Piece(shapes, 0, text).may_hide_spare(shapes)
 }
 

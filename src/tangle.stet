@@ -29,9 +29,10 @@ pub type Tangle {
   readings: List<Reading> = [Reading {}],  // never empty
   sequences: Sequences = Sequences(),
   lost_track: LostTrack? = none,
-  forgotten: LostTrack? = none,  // what's still open, if it started again because of a rough cut
+  forgotten: LostTrack? = none,    // what's still open, if it started again because of a rough cut
   tears_since_sign: Size? = none,  // if a piece has shown a rough cut since no message was open
-  unsure_until: Int = 0,  // fragments of messages that it gave up on may come until this offset
+  // fragments of messages that it no longer follows may come until this offset
+  unsure_until: Int = 0,
   recent_tears: u16 = 0,  // a bit for each of the last torn beginnings, set if it was plainly rough
   ignores_smooth_seams: Bool = false,
   pub readonly end: Size = 0,
@@ -83,7 +84,7 @@ pub fn Tangle.add(
   (@let_out([findings.single(:scrap(:too_tangled), spans)]), clues)
 }
 
-// A line may yet be believed on a second reading, so what it could hide is noted in any case.
+// A line may yet be believed in a second pass, so what it could hide is noted in any case.
 fn Tangle.hidden_in_line(self, shapes: [Shape], ledger: Ledger, piece: Piece) -> List<Hidden> {
   if piece.whole is none or not piece.may_hide_spare(shapes) { return [] }
 

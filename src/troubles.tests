@@ -7,7 +7,7 @@ import ./templates
 import ./traffic { Cuts, History, Traffic, troubled_log }
 import ./untangler { Record, Untangler }
 
-// With the two short windows, the second reading runs beside the first.
+// With the two short windows, the second pass runs beside the first.
 table Window | size: Size {
   short      | 600
   medium     | 2500

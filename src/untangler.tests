@@ -115,7 +115,7 @@ test "a last line without its newline is unfinished" {
   expect untangle(["BARE a n=1"]) == ["(unfinished) BARE a n=1"]
 }
 
-test "a seam that nothing marks is found by field order or by length" {
+test "a seam that nothing shows is found by field order or by length" {
   expect untangle(["PAY a #1 ce", "BARE b ", "nts=5 end=1\n", "n=2\n"])
     == ["pay PAY a #1 ce|nts=5 end=1", "bare BARE b |n=2"]
   expect untangle(["NOTE a len=9 pay", "NOTE b len=6 ref", "ments!\n", "und\n"])
@@ -198,7 +198,7 @@ test "a gap in the sequence numbers loses nothing" {
     .all(record => record.starts_with("(ambiguous)"))
 }
 
-test "with too many readings it gives up, until every open message has ended" {
+test "with too many readings it loses track, until every open message has ended" {
   beginnings = List.filled_by(12, index => "BARE w{index} ").join("")
   ends = List.filled_by(11, index => "n={index}\n").join("")
 
@@ -208,7 +208,7 @@ test "with too many readings it gives up, until every open message has ended" {
   expect records.has("(too_tangled) BARE x n=11")
 }
 
-test "after giving up, it trusts whole lines again even if some messages never end" {
+test "after losing track, it trusts whole lines again even if some messages never end" {
   lines = List.filled_by(264, index => "PAY a #{index} cents=1 end={index}\n").join("")
   records = untangle_so_far(["BARE w ".repeat(200), "\n", lines], window: 20_000)
   expect records.count(record => record.starts_with("pay")) == 8
@@ -230,7 +230,7 @@ test "lines with a header but no shape are strays, and do the others no harm" {
   expect records.count(record => record.starts_with("(stray) TICK w")) == 200
 }
 
-test "after giving up, it recovers within a window even if the log never calms down" {
+test "after losing track, it recovers within a window even if the log never calms down" {
   torn = List.filled_by(100, index => "PAY a #{index} ceBARE b n=1\nnts=5 end={index}\n").join("")
   records = untangle(["BARE w ".repeat(200), "\n", torn], window: 1500)
   expect records.count(record => record.starts_with("pay")) >= 10
@@ -365,7 +365,7 @@ test "a time at the end of a torn memo is part of the memo" {
     == "t 23:59:59 [a] #1 ce|nts=1 due 12:00:00"
 }
 
-test "after giving up, it also waits for a writer that stopped after its time" {
+test "after losing track, it also waits for a writer that stopped after its time" {
   beginnings = List.filled_by(12, index => "23:59:58 [w{index}] #1 ").join("")
   ends = List.filled_by(12, index => "cents={index}\n")
   tangle = "00:00:00 [a] #1 cents=1\n[b] #1 cents=2\n"
@@ -377,7 +377,7 @@ test "after giving up, it also waits for a writer that stopped after its time" {
   expect records.filter(record => not record.starts_with("(")) == ["t {calm.trim()}"]
 }
 
-test "after giving up, it doesn't wait long for what only looked like a beginning" {
+test "after losing track, it doesn't wait long for what only looked like a beginning" {
   lines = List.filled_by(40, index => "BARE b n={index}\n").join("")
   records =
     untangle_so_far(["BARE w ".repeat(200), "BARE\n", "n=1\n".repeat(199), lines], window: 20_000)
@@ -529,7 +529,7 @@ test "earlier junk doesn't make a writer that finishes seem dead" {
   expect not messages(untangle(writes, templates: refund)).any(record => record.contains("#169"))
 }
 
-test "after giving up, it doesn't count a line of junk as an ending" {
+test "after losing track, it doesn't count a line of junk as an ending" {
   beginnings = List.filled_by(12, index => "BARE w{index} ").join("")
   ends = List.filled_by(11, index => "n={index}\n").join("")
   writes: [Str] = [beginnings, ends, "oops!\n", "BARE x ", "n=11\n", "n=12\n", "BARE y n=13\n"]
