@@ -146,10 +146,10 @@ fn Search.go_on(edit self, take before: Reading, index: Size, allowance: Allowan
 
   if @yields_to_twin(before, index, none) { return }
   for how in Resumption.all {
-    turn = @first_byte(before, index, 0, how, allowance) else continue
+    progress = draft.state.progress.resumed(@shapes, @piece.bytes[0], how) else continue
     var after = copy before
     after.resume(index, how)
-    @follow(after, turn)
+    @follow(after, Turn { draft: index, from: 0, to: 1, progress, allowance })
   }
 }
 
@@ -178,19 +178,6 @@ fn Search.begin(
   @follow(after, Turn { draft: before.drafts.size, from: at, to: at + 1, progress, allowance })
 }
 
-// Returns the start of a turn, if the draft at `index` can go on in this way with the byte at `at`.
-fn Search.first_byte(
-  self,
-  before: Reading,
-  index: Size,
-  at: Size,
-  how: Resumption,
-  allowance: Allowance,
-) -> Turn? {
-  progress = try before.drafts[index].state.progress.resumed(@shapes, @piece.bytes[at], how)
-  Turn { draft: index, from: at, to: at + 1, progress, allowance }
-}
-
 // Takes a turn as far as it goes, and at each byte also tries handing over to another draft.
 fn Search.follow(edit self, take before: Reading, take turn: Turn) {
   while turn.to < @piece.bytes.size {
@@ -212,15 +199,24 @@ fn Search.follow(edit self, take before: Reading, take turn: Turn) {
 }
 
 fn Search.hand_over(edit self, before: Reading, turn: Turn, index: Size) {
-  if @piece.whole is not none and before.drafts[index].state.is_salvaged { return }
+  draft = before.drafts[index]
+  if @piece.whole is not none and draft.state.is_salvaged { return }
 
   for how in Resumption.all {
-    var next = @first_byte(before, index, turn.to, how, turn.allowance) else continue
+    progress = draft.state.progress.resumed(@shapes, @piece.bytes[turn.to], how) else continue
     if @yields_to_twin(before, index, turn) { return }
-    if @has_marks and before.drafts[index].lacks_only_newline(@shapes) { return }
+    if @has_marks and draft.lacks_only_newline(@shapes) { return }
+
+    var next = Turn {
+      draft: index,
+      from: turn.to,
+      to: turn.to + 1,
+      progress,
+      allowance: turn.allowance,
+    }
 
     is_smooth = how is :between_fields
-      and not before.drafts[index].state.is_salvaged
+      and not draft.state.is_salvaged
       and @is_smooth_seam(before, turn, next.progress.is_marked(@shapes))
     if is_smooth {
       @spend(effort_per_seam)
