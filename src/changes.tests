@@ -1,11 +1,9 @@
 // Writers that go on while the follower is made to give up on their messages.
-import bytes
 import random
 import ./formats { Format, Layout, separators }
-import ./shapes
+import ./runs { Run, messages_of, texts_of }
 import ./templates
 import ./traffic { Traffic }
-import ./untangler { Record, Untangler }
 
 const ping = "PING 1\n"
 const ping_shape = "ping PING \{digits}\n"
@@ -20,23 +18,21 @@ type Change =
   | gap
 
 // A follower that's restarted after each change.
-type Run { format: Format, window: Size, subject: Untangler, out: List<Record> = [] }
+type Session { format: Format, window: Size, run: Run }
 
-fn Run.new(format: Format, window: Size = 100_000) -> Run {
-  Run { format, window, subject: Untangler(shapes.parse(format.template() + ping_shape), window) }
+fn Session.new(format: Format, window: Size = 100_000) -> Session {
+  Session { format, window, run: Run(format.template() + ping_shape, window) }
 }
 
-fn Run.feed(edit self, text: Str) { @subject.feed(text, edit @out) }
+fn Session.feed(edit self, text: Str) { @run.feed(text) }
 
-fn Run.use_shapes(edit self, source: Str) {
-  @subject.reconfigure(shapes.parse(source), @window, edit @out)
-}
+fn Session.use_shapes(edit self, source: Str) { @run.reconfigure(source, @window) }
 
-fn Run.apply(edit self, change: Change) {
+fn Session.apply(edit self, change: Change) {
   template = @format.template()
   match change {
-    :finish => @subject.finish(edit @out)
-    :gap => @subject.skip_gap(edit @out)
+    :finish => @run.finish()
+    :gap => @run.skip_gap()
     :more_shapes => @use_shapes("void VOID \{word}\n{ping_shape}{template}")
     :fewer_shapes => @use_shapes(template)
     :edited_shape => @use_shapes(ping_shape + template.replace("kind", "new").replace(":8", ""))
@@ -50,26 +46,23 @@ fn Run.apply(edit self, change: Change) {
     }
   }
 
-  @subject = bytes.try_decode<Untangler>(bytes.encode(@subject)) else panic("it can't be loaded")
+  @run.restart()
 }
 
 // Leaves out the whole lines that can't go on waiting, and are believed as they'd be after a death.
-fn Run.apply_in_doubt(edit self, change: Change) {
-  count = @out.size
+fn Session.apply_in_doubt(edit self, change: Change) {
+  count = @run.out.size
   @apply(change)
-  for record in @out.split_off(count) {
+  for record in @run.out.split_off(count) {
     // Only the edited shape can have matched a line that the usual one doesn't.
     can_wait = change is not :finish | :there_and_back
       and templates.shape_of(@format.template(), record.bytes()) is not none
-    if can_wait or record.fragments.size > 1 { @out.push(record) }
+    if can_wait or record.fragments.size > 1 { @run.out.push(record) }
   }
 }
 
-fn Run.messages(self) -> List<Text> {
-  @out
-    .filter(record => record.verdict is :message(_))
-    .map(record => record.bytes().utf8_lossy())
-    .filter(text => text != ping)
+fn Session.messages(self) -> List<Text> {
+  texts_of(messages_of(@run.out)).filter(text => text != ping)
 }
 
 test "whatever changes while two writers wait at one place, neither gets the other's ending" {
@@ -82,12 +75,12 @@ test "whatever changes while two writers wait at one place, neither gets the oth
     (a, b) = (one.stops[index], other.stops[index])
     writes = [one.text[..a] + ping, other.text[..b] + one.text[a..], copy other.text[b..]]
     for count in 1..=2 {
-      var run = Run(format)
-      run.feed(writes[..count].join(""))
-      run.apply_in_doubt(change)
-      run.feed(writes[count..].join("") + later)
-      run.apply(:finish)
-      expect run.messages().filter(text => text != one.text and text != other.text) == [later]
+      var session = Session(format)
+      session.feed(writes[..count].join(""))
+      session.apply_in_doubt(change)
+      session.feed(writes[count..].join("") + later)
+      session.apply(:finish)
+      expect session.messages().filter(text => text != one.text and text != other.text) == [later]
     }
   }
 }
@@ -101,45 +94,45 @@ test "whatever changes and when, writers that stop between fields get no wrong m
   format = Format(layout, rng.below(separators.size))
   traffic = Traffic { cuts: :between_fields, messages: 12, writers: 3, percent_torn: 35 }
   history = traffic.history(format, edit rng)
-  var run = Run(format), breaks = List<Size>()
+  var session = Session(format), breaks = List<Size>()
   for line in history.log.lines() {
-    run.feed("{line}\n")
+    session.feed("{line}\n")
     if rng.below(3) > 0 { continue }
 
     // The other changes do nothing if they come twice in a row.
     change = Change.all[rng.below(Change.all.size)]
     if change is :finish | :gap | :other_window | :there_and_back {
-      breaks.push(run.subject.bytes_read())
+      breaks.push(session.run.bytes_read())
     }
 
-    run.apply_in_doubt(change)
+    session.apply_in_doubt(change)
   }
 
-  run.apply(:finish)
-  expect run.messages().filter(text => not history.has_written(text)) == []
-  for record in run.out.filter(each => each.verdict is :message(_)) {
+  session.apply(:finish)
+  expect session.messages().filter(text => not history.has_written(text)) == []
+  for record in messages_of(session.run.out) {
     starts = record.fragments.map(fragment => fragment.start)
     expect not breaks.any(at => starts[0] < at <= starts[starts.size - 1])
   }
 }
 
 test "two messages that share a piece still cast doubt when their shape comes back" {
-  var run = Run(Format(:labeled, 0))
-  run.feed("REFUND gw1 #1 REFUND gw2 #1 order=0000cafe order=0000f00d {ping}")
-  run.apply(:there_and_back)
-  run.feed("cents=6\nREFUND gw3 #1 order=0000beef {ping}cents=7\ncents=8\n")
-  run.apply(:finish)
-  expect run.messages() == []
+  var session = Session(Format(:labeled, 0))
+  session.feed("REFUND gw1 #1 REFUND gw2 #1 order=0000cafe order=0000f00d {ping}")
+  session.apply(:there_and_back)
+  session.feed("cents=6\nREFUND gw3 #1 order=0000beef {ping}cents=7\ncents=8\n")
+  session.apply(:finish)
+  expect session.messages() == []
 }
 
 test "so do two that were both cut short of their headers' ends" {
-  var run = Run(Format(:json, 0))
-  run.feed(`{"gw{"gw"":"gw2","seq":56,"order":"6384267f",:"gw1","seq":172,"order":"0c2d97e6",`)
-  run.feed(`"cents":1}` + "\n")
-  run.apply(:there_and_back)
-  run.feed(`{"gw":"gw3","seq":1,"order":"024cc0a2","cents":2}` + "\n" + `"cents":3}` + "\n")
-  run.apply(:finish)
-  expect run.messages() == []
+  var session = Session(Format(:json, 0))
+  session.feed(`{"gw{"gw"":"gw2","seq":56,"order":"6384267f",:"gw1","seq":172,"order":"0c2d97e6",`)
+  session.feed(`"cents":1}` + "\n")
+  session.apply(:there_and_back)
+  session.feed(`{"gw":"gw3","seq":1,"order":"024cc0a2","cents":2}` + "\n" + `"cents":3}` + "\n")
+  session.apply(:finish)
+  expect session.messages() == []
 }
 
 // What becomes of a message that was given up.
@@ -153,17 +146,17 @@ test "a message that's given up is a scrap at once, and costs no line unless it'
   lines = List.filled_by(12, seq => format.compose(0, seq, edit rng).text)
   for index in 0..given_up.stops.size by 3 {
     stop = given_up.stops[index]
-    var run = Run(format, if sequel is :window_passes { 200 } else { 100_000 })
-    run.feed(given_up.text[..stop] + ping)
-    run.apply(change)
-    expect run.out.any(
+    var session = Session(format, if sequel is :window_passes { 200 } else { 100_000 })
+    session.feed(given_up.text[..stop] + ping)
+    session.apply(change)
+    expect session.run.out.any(
       record => record.verdict is :scrap(_) and record.bytes() == given_up.text[..stop]
     )
 
-    if sequel is :ends { run.feed(given_up.text[stop..]) }
-    run.feed(first + lines.join(""))
-    if sequel is :run_finishes { run.apply(:finish) }
-    expect run.messages().sorted() == (lines + [first]).sorted()
+    if sequel is :ends { session.feed(given_up.text[stop..]) }
+    session.feed(first + lines.join(""))
+    if sequel is :run_finishes { session.apply(:finish) }
+    expect session.messages().sorted() == (lines + [first]).sorted()
   }
 }
 
@@ -176,12 +169,12 @@ test "a change doesn't make it forget the messages that it had lost track of" {
   beginnings = List.filled_by(13, at => copy all[at].text[..stops[at]])
   endings = List.filled_by(13, at => copy all[at].text[stops[at]..])
 
-  var run = Run(format)
-  run.feed(beginnings[..12].join("") + endings[..11].join(""))
-  run.apply_in_doubt(change)
-  run.feed(beginnings[12] + endings[11] + endings[12])
-  run.apply(:finish)
-  expect run.messages().filter(text => not all.any(message => message.text == text)) == []
+  var session = Session(format)
+  session.feed(beginnings[..12].join("") + endings[..11].join(""))
+  session.apply_in_doubt(change)
+  session.feed(beginnings[12] + endings[11] + endings[12])
+  session.apply(:finish)
+  expect session.messages().filter(text => not all.any(message => message.text == text)) == []
 }
 
 test "messages that are in doubt at a change come out if the open one is never continued" {
@@ -189,38 +182,38 @@ test "messages that are in doubt at a change come out if the open one is never c
   var rng = random.new(1)
   dead = format.compose(9, 42, edit rng)
   lines = List.filled_by(4, seq => format.compose(0, seq, edit rng).text)
-  var run = Run(format)
-  run.feed(dead.text[..dead.stops[dead.stops.size - 3]] + ping + lines[..2].join(""))
-  run.apply(change)
-  run.feed(lines[2..].join(""))
-  run.apply(:finish)
-  expect run.messages() == lines
+  var session = Session(format)
+  session.feed(dead.text[..dead.stops[dead.stops.size - 3]] + ping + lines[..2].join(""))
+  session.apply(change)
+  session.feed(lines[2..].join(""))
+  session.apply(:finish)
+  expect session.messages() == lines
 }
 
 test "the window that's now in force says how long a message casts doubt" {
-  var run = Run(Format(:labeled, 0), each(100, 1000))
+  var session = Session(Format(:labeled, 0), each(100, 1000))
   line = "REFUND gw2 #1 order=0000beef cents=5\n"
-  run.feed("REFUND gw1 #1 order=0000cafe {ping}")
-  run.apply(:finish)
-  run.window = 1100 - run.window
-  run.use_shapes(run.format.template() + ping_shape)
-  run.feed(ping.repeat(20) + line)
-  expect run.messages() == if run.window == 100 { [line] } else { [] }
+  session.feed("REFUND gw1 #1 order=0000cafe {ping}")
+  session.apply(:finish)
+  session.window = 1100 - session.window
+  session.use_shapes(session.format.template() + ping_shape)
+  session.feed(ping.repeat(20) + line)
+  expect session.messages() == if session.window == 100 { [line] } else { [] }
 }
 
 test "the shapes that are now in force say what a message could be continued with" {
-  var run = Run(Format(:labeled, 0))
+  var session = Session(Format(:labeled, 0))
   (line, fits) = each(
     ("REFUND gw2 #1 order=0000beef euros=5\n", true),
     ("REFUND gw2 #1 id=0000beef euros=5\n", false),
   )
-  run.feed("REFUND gw1 #1 order=0000cafe {ping}")
-  run.use_shapes(
+  session.feed("REFUND gw1 #1 order=0000cafe {ping}")
+  session.use_shapes(
     "new REFUND \{writer} #\{seq} {if fits { "order" } else { "id" }}=\{hex:8} euros=\{digits}"
   )
-  run.feed(line + "euros=7\n")
-  run.apply(:finish)
-  expect run.messages() == if fits { [] } else { [line] }
+  session.feed(line + "euros=7\n")
+  session.apply(:finish)
+  expect session.messages() == if fits { [] } else { [line] }
 }
 
 test "the messages that have come out aren't taken for a jump in their writer's numbers" {
@@ -237,19 +230,19 @@ test "the messages that have come out aren't taken for a jump in their writer's 
     `seq":117,"cents":25280,"memo":""}`,
     `}`,
   ]
-  var run = Run(Format(:memo, 0))
-  run.feed(lines[..4].join("\n") + "\n")
-  run.apply(:other_window)
-  run.feed(lines[4..].join("\n") + "\n")
-  run.apply(:finish)
-  expect not run.messages().has(lines[5] + "\n")
+  var session = Session(Format(:memo, 0))
+  session.feed(lines[..4].join("\n") + "\n")
+  session.apply(:other_window)
+  session.feed(lines[4..].join("\n") + "\n")
+  session.apply(:finish)
+  expect not session.messages().has(lines[5] + "\n")
 }
 
 test "a run that finishes believes no torn message that an open one's fragment puts in doubt" {
-  var run = Run(Format(:timed, separators.find_or_end('|')))
-  run.feed("23:59:01 gw0|#50|cents=40866\n23:59:02 gw1|#18123:59:00 gw0|#51|cents=92899\n")
-  run.feed("23:59:0223:59:00 gw0|#52 gw2|#133|cents=97606\n23:59:01 gw2|#134|cents=52094\n")
-  run.feed("23:59:02 gw2|#135|cents=80456\n23:59:00 gw2|#136|cents=77600\n||cents=70886\n")
-  run.apply(:finish)
-  expect not run.messages().has("23:59:00 gw2|#133|cents=97606\n")
+  var session = Session(Format(:timed, separators.find_or_end('|')))
+  session.feed("23:59:01 gw0|#50|cents=40866\n23:59:02 gw1|#18123:59:00 gw0|#51|cents=92899\n")
+  session.feed("23:59:0223:59:00 gw0|#52 gw2|#133|cents=97606\n23:59:01 gw2|#134|cents=52094\n")
+  session.feed("23:59:02 gw2|#135|cents=80456\n23:59:00 gw2|#136|cents=77600\n||cents=70886\n")
+  session.apply(:finish)
+  expect not session.messages().has("23:59:00 gw2|#133|cents=97606\n")
 }

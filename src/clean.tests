@@ -1,8 +1,6 @@
 // Logs in which no line is torn, though its fields hold what looks like a header or its start.
-import bytes
 import random
-import ./shapes
-import ./untangler { Record, Untangler }
+import ./runs { Run, messages_in, messages_of, records_with_restarts, texts_of }
 
 // A field is in angle brackets. Each kind is listed beside a refund, which some lines are.
 table Kind | pattern: Str {
@@ -68,20 +66,13 @@ fn Kind.lines(self, count: Size, memos: [Text], edit rng: random.Rng) -> List<Te
   lines
 }
 
-fn texts_of_messages(records: [Record]) -> List<Text> {
-  records.filter(record => record.verdict is :message(_)).map(record => record.bytes().utf8_lossy())
-}
-
 test "each line is believed as it stands, unless its memo has a header" (seed: u32) {
   set_time_limit(120s)
   var rng = random.new(seed)
   for kind in Kind.all {
     lines = kind.lines(12, plain_memos, edit rng)
-    var subject = Untangler(shapes.parse(kind.source()), [100, 300, 1 << 20][rng.below(3)])
-    var out = List<Record>()
-    subject.feed(lines.join(""), edit out)
-    subject.finish(edit out)
-    expect texts_of_messages(out).sorted() == lines.sorted()
+    window = [100, 300, 1 << 20][rng.below(3)]
+    expect messages_in(lines.join(""), kind.source(), window).sorted() == lines.sorted()
   }
 }
 
@@ -92,23 +83,11 @@ test "whatever its memos say, and whenever it's stopped, every message is one of
   var rng = random.new(seed)
   for kind in Kind.all {
     log = kind.lines(6, plain_memos + header_memos, edit rng).join("")
-    choices = [shapes.parse(kind.source()), shapes.parse("ping PING\n{kind.source()}")]
 
     // A line may be longer than the shortest window.
-    windows = [40, 150, 1000]
-    var subject = Untangler(choices[0], windows[rng.below(3)]), out = List<Record>()
-    while subject.bytes_read() < log.size {
-      subject.feed(log[subject.bytes_read()..].first_bytes(rng.below(200)), edit out)
-      subject = bytes.try_decode<Untangler>(bytes.encode(subject)) else panic("it can't be loaded")
-      match rng.below(6) {
-        0 => subject.finish(edit out)
-        1 => subject.reconfigure(choices[rng.below(2)], windows[rng.below(3)], edit out)
-        else => {}
-      }
-    }
-
-    subject.finish(edit out)
-    for message in out.filter(record => record.verdict is :message(_)) {
+    for message in messages_of(
+      records_with_restarts(log, kind.source(), [40, 150, 1000], edit rng)
+    ) {
       start = message.fragments[0].start
       expect start == 0 or log[start - 1] == '\n'
       expect message.bytes().utf8_lossy() == log[start..][..log[start..].find_or_end('\n') + 1]
@@ -118,13 +97,12 @@ test "whatever its memos say, and whenever it's stopped, every message is one of
 
 test "a line waits for no more than two windows" {
   kind = each(Kind.all)
-  var rng = random.new(1), subject = Untangler(shapes.parse(kind.source()), 500)
-  var out = List<Record>()
+  var rng = random.new(1), run = Run(kind.source(), 500)
   lines = kind.lines(200, plain_memos, edit rng)
   for count, line in lines {
-    subject.feed(line, edit out)
-    expect subject.bytes_read() - out.map(record => record.bytes().size).sum() <= 1000
+    run.feed(line)
+    expect run.bytes_read() - run.out.map(record => record.bytes().size).sum() <= 1000
   }
 
-  expect Set.of(lines).has_all(Set.of(texts_of_messages(out)))
+  expect Set.of(lines).has_all(Set.of(texts_of(messages_of(run.out))))
 }

@@ -1,8 +1,7 @@
 // Messages in several layouts, and the places in them that README.md calls "between fields". Those
 // are worked out here from its words, and not by the code that's being tested.
 import random
-import ./shapes
-import ./untangler { Record, Untangler }
+import ./runs
 
 pub const separators = " \t!\"#$%&'()*+,-./:;<=>?@[\\]^_`\{|}~"
 const memos: List<Text> = ["rent", "two teas", ""]
@@ -90,8 +89,5 @@ pub fn Format.compose(self, writer: Size, seq: Size, edit rng: random.Rng) -> Me
 
 // Returns the messages that come out of a log.
 pub fn Format.messages_in(self, log: Str, window: Size = 1 << 20) -> List<Text> {
-  var subject = Untangler(shapes.parse(@template()), window), out = List<Record>()
-  subject.feed(log, edit out)
-  subject.finish(edit out)
-  out.filter(record => record.verdict is :message(_)).map(record => record.bytes().utf8_lossy())
+  runs.messages_in(log, @template(), window)
 }

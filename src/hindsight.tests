@@ -1,7 +1,7 @@
 // What the claims about dead and forgotten writers take on trust, tried from the outside.
 import random
 import ./formats { Format, Layout }
-import ./untangler { Record, Untangler }
+import ./runs
 
 test "a live writer isn't given an ending that a dead one could have written" {
   set_time_limit(120s)
@@ -40,19 +40,14 @@ test "only a later number shows that a torn message's writer went on" {
 
 test "a forgotten writer's ending goes into no other message, unless cuts are inside fields" {
   set_time_limit(120s)
-  kinds = shapes.parse("m M \{writer} cents=\{digits}\nping PING")
   is_rough = each(false, true)
 
   // It loses track, and starts again while one of these writers has yet to finish.
   knot = List.filled_by(13, writer => "M w{writer} ").join("") + "cents=1\n".repeat(12)
   sign = if is_rough { "M r cePING\nnts=2\n" } else { "" }
   log = "{knot}{sign}{"PING\n".repeat(300)}M late PING\ncents=3\ncents=4\n"
-  var subject = Untangler(kinds, 1 << 20), out = List<Record>()
-  subject.feed(log, edit out)
-  subject.finish(edit out)
-
-  messages = out.filter(record => record.verdict is :message(_)).map(record => record.bytes())
-  expect messages.has("PING\n".bytes) and messages.has("M late cents=3\n".bytes) == is_rough
+  messages = runs.messages_in(log, "m M \{writer} cents=\{digits}\nping PING")
+  expect messages.has("PING\n") and messages.has("M late cents=3\n") == is_rough
 }
 
 test "a torn message isn't believed if its memo could hold a fragment of a dead writer's" {

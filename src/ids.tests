@@ -1,8 +1,7 @@
 // Headers that begin with an id or a pid, which any order or amount could pass for.
 import random
 import ./formats { Format }
-import ./shapes
-import ./untangler { Record, Untangler }
+import ./runs
 
 table Kind | pattern: Str                             | first_stop: Size {
   refund   | `REFUND <writer> #<seq> order=<hex:8> cents=<digits>` | 7
@@ -24,10 +23,7 @@ table Mix    | listed: List<Kind> | used_count: Size {
 
 fn Mix.messages_in(self, log: Str) -> List<Text> {
   source = @listed.map(kind => kind.format().template().replace("kind", kind.name)).join("")
-  var subject = Untangler(shapes.parse(source), 1 << 20), out = List<Record>()
-  subject.feed(log, edit out)
-  subject.finish(edit out)
-  out.filter(record => record.verdict is :message(_)).map(record => record.bytes().utf8_lossy())
+  runs.messages_in(log, source)
 }
 
 // A few messages, most of which are cut between fields.

@@ -1,9 +1,7 @@
 // Customers who choose their memos in order to forge a message.
-import bytes
 import random
-import ./shapes
+import ./runs { messages_of, records_of, records_with_restarts, texts_of }
 import ./templates
-import ./untangler { Record, Untangler }
 
 const others = """
   refund REFUND \{writer} #\{seq} cents=\{digits}
@@ -44,10 +42,6 @@ table Phrase | text: Str {
 type Memo = List<Phrase> where it.size <= 4
 type Memos = List<Memo> where 1 <= it.size <= 4
 
-fn messages_of(records: [Record]) -> List<Record> {
-  records.filter(record => record.verdict is :message(_))
-}
-
 test "whatever the memos say, and whenever it's restarted, each message begins a line" (
   memos: Memos,
   seed: u32,
@@ -56,28 +50,15 @@ test "whatever the memos say, and whenever it's restarted, each message begins a
   var rng = random.new(seed)
   for host in Host.all {
     log = memos.map(memo => host.line(memo.map(phrase => phrase.text).join(""))).join("")
-    choices = [shapes.parse(host.source()), shapes.parse("ping PING\n{host.source()}")]
 
     // A line may be longer than the short windows.
-    windows = [30, 60, 1000]
-    var subject = Untangler(choices[0], windows[rng.below(3)]), out = List<Record>()
-    while subject.bytes_read() < log.size {
-      subject.feed(log[subject.bytes_read()..].first_bytes(rng.below(200)), edit out)
-      subject = bytes.try_decode<Untangler>(bytes.encode(subject)) else panic("it can't be loaded")
-      match rng.below(6) {
-        0 => subject.finish(edit out)
-        1 => subject.reconfigure(choices[rng.below(2)], windows[rng.below(3)], edit out)
-        else => {}
-      }
-    }
-
-    subject.finish(edit out)
-    forged = messages_of(out).filter(message => {
+    records = records_with_restarts(log, host.source(), [30, 60, 1000], edit rng)
+    forged = messages_of(records).filter(message => {
       start = message.fragments[0].start
       start > 0 and log[start - 1] != '\n'
     })
 
-    expect forged.map(message => message.bytes().utf8_lossy()) == []
+    expect texts_of(forged) == []
   }
 }
 
@@ -87,9 +68,7 @@ test "a message that breaks in is lost only if it's in the memo of a line that h
   line = host.line("~".repeat(size))
   for stop in 1..line.size {
     log = line[..stop] + intruder
-    var subject = Untangler(shapes.parse(host.source()), 1000), out = List<Record>()
-    subject.feed(log, edit out)
-    subject.finish(edit out)
+    out = records_of(log, host.source(), 1000)
 
     // If its header passes for the end of a name, the line is believed as it stands.
     is_lost = templates.shape_of(host.source(), log) is not none
@@ -108,20 +87,17 @@ test "whatever a memo says, a message that's open gets no byte of it" {
   host = each(Host.all)
   beginning = each("REFUND c ", "REFUND c #5", "REFUND c #5 cents=", "11:59 [c", `{"n":`)
   marked = host.source().replace(`{seq} cents={digits}`, `{seq}{cut} cents={cut}{digits}{cut}`)
-  kinds = shapes.parse(each(host.source(), marked))
+  source = each(host.source(), marked)
   before = "{beginning}\{\"n\":1}\n"
   for memo in Phrase.all.flat_map(one => Phrase.all.map(other => one.text + other.text)) {
     start = before.size + host.line("~".repeat(memo.size)).find_or_end('~')
-    var subject = Untangler(kinds, 1000), out = List<Record>()
-    subject.feed(before + host.line(memo), edit out)
-    subject.finish(edit out)
-    borrowers = messages_of(out).filter(
+    borrowers = messages_of(records_of(before + host.line(memo), source, 1000)).filter(
       message => message.fragments[0].start != before.size
         and message.fragments.any(
           part => part.start < start + memo.size and start < part.span().end
         )
     )
 
-    expect borrowers.map(message => message.bytes().utf8_lossy()) == []
+    expect texts_of(borrowers) == []
   }
 }

@@ -1,9 +1,8 @@
 // Simulated writers whose shapes have marks.
-import bytes
 import random
-import ./shapes
+import ./runs { Run, messages_of, records_of, texts_of }
 import ./templates
-import ./untangler { Record, Untangler }
+import ./untangler { Record }
 
 // A bar is a place where a mark may be put. The end is always one.
 table Kind | pattern: Str {
@@ -158,10 +157,6 @@ fn expected_places(writes: [Text], window: Size) -> List<Text> {
   places + waiting.map(((from, size)) => "unfinished {from}+{size}")
 }
 
-fn restart(edit subject: Untangler) {
-  subject = bytes.try_decode<Untangler>(bytes.encode(subject)) else panic("it can't be loaded")
-}
-
 test "every printed message comes out as it was written, unless it gets no newline in time" (
   seed: u32,
 ) {
@@ -178,17 +173,17 @@ test "every printed message comes out as it was written, unless it gets no newli
 
   scene = crowd.scene(edit rng)
   (log, window) = (scene.writes.join(""), [90 + rng.below(400), 1 << 20][rng.below(2)])
-  var subject = Untangler(shapes.parse(source_of(crowd.styles)), window), out = List<Record>()
-  while subject.bytes_read() < log.size {
-    subject.feed(log[subject.bytes_read()..].first_bytes(rng.below(2000)), edit out)
-    restart(edit subject)
+  var run = Run(source_of(crowd.styles), window)
+  while run.bytes_read() < log.size {
+    run.read_on(log, rng.below(2000))
+    run.restart()
   }
 
   // No message has to wait for the finish.
-  count = out.size
-  subject.finish(edit out)
-  expect out[count..].all(record => record.verdict is :scrap(_))
-  expect out.map(place).sorted() == expected_places(scene.writes, window).sorted()
+  count = run.out.size
+  run.finish()
+  expect run.out[count..].all(record => record.verdict is :scrap(_))
+  expect run.out.map(place).sorted() == expected_places(scene.writes, window).sorted()
 }
 
 fn drawn_styles(edit rng: random.Rng) -> List<Style> {
@@ -212,17 +207,13 @@ test "wherever the marks are, writers that keep to them get no message that none
   }
 
   scene = crowd.scene(edit rng)
-  var subject = Untangler(shapes.parse(source_of(crowd.styles)), 1 << 20), out = List<Record>()
-  subject.feed(scene.writes.join(""), edit out)
-  subject.finish(edit out)
-  found = out.filter(record => record.verdict is :message(_))
-  expect found.map(record => record.bytes().utf8_lossy()).filter(text => not scene.texts.has(text))
-    == []
-  expect not out.any(record => record.verdict is :scrap(:off_mark))
+  records = records_of(scene.writes.join(""), source_of(crowd.styles))
+  expect texts_of(messages_of(records)).filter(text => not scene.texts.has(text)) == []
+  expect not records.any(record => record.verdict is :scrap(:off_mark))
 
   // A newline that an unmarked message could have is lost, and that may cost a later message.
   if crowd.styles.all(style => style.is_marked) {
-    expect not out.any(record => record.verdict is :scrap(:unfinished | :stray))
+    expect not records.any(record => record.verdict is :scrap(:unfinished | :stray))
   }
 }
 
@@ -242,26 +233,27 @@ test "with wrong marks, deaths and changes, each byte comes out once and joins a
 
   log = crowd.scene(edit rng).writes.join("")
   var styles = copy crowd.styles, window = 30 + rng.below(1000)
-  var subject = Untangler(shapes.parse(source_of(styles)), window), out = List<Record>()
-  while subject.bytes_read() < log.size {
-    count = out.size
-    subject.feed(log[subject.bytes_read()..].first_bytes(rng.below(400)), edit out)
-    for record in out[count..] { expect_joins_at_marks(record, styles) }
+  var run = Run(source_of(styles), window)
+  while run.bytes_read() < log.size {
+    count = run.out.size
+    run.read_on(log, rng.below(400))
+    for record in run.out[count..] { expect_joins_at_marks(record, styles) }
 
-    restart(edit subject)
+    run.restart()
     match rng.below(8) {
-      0 => subject.finish(edit out)
-      1 => subject.skip_gap(edit out)
+      0 => run.finish()
+      1 => run.skip_gap()
       2 => window = 30 + rng.below(1000)
       3 => styles[0] = Style.drawn(styles[0].kind, edit rng)
       else => {}
     }
 
-    subject.reconfigure(shapes.parse(source_of(styles)), window, edit out)
+    run.reconfigure(source_of(styles), window)
   }
 
-  subject.finish(edit out)
-  fragments = out.flat_map(record => copy record.fragments).sorted_by(fragment => fragment.start)
+  run.finish()
+  fragments =
+    run.out.flat_map(record => copy record.fragments).sorted_by(fragment => fragment.start)
   expect fragments.flat_map(fragment => copy fragment.bytes) == log.bytes
 }
 

@@ -1,28 +1,22 @@
 // Tries the rules in NOTES.md on logs from simulated writers, and on damaged ones.
 import random
 import ./matching
+import ./runs { Run, messages_of, records_of }
 import ./shapes
 import ./templates
-import ./untangler { Record, Untangler }
+import ./untangler { Record }
 import ./writers { Dialect, Load, Tearing }
 
 type WriterCount = Size where 1 <= it <= 4
 type Window = Size where 1 <= it <= 2000
-
-fn records_of(reads: [[u8]], template: Str, window: Size = 1 << 20) -> List<Record> {
-  var subject = Untangler(shapes.parse(template), window), out = List<Record>()
-  for chunk in reads { subject.feed(chunk, edit out) }
-  subject.finish(edit out)
-  out
-}
 
 fn offsets_of(record: Record) -> List<Int> {
   record.fragments.flat_map(part => List.filled_by(part.bytes.size, at => part.start + at))
 }
 
 // Returns the offsets of each message's bytes.
-fn messages_in(log: [u8], template: Str) -> List<List<Int>> {
-  records_of([log], template).filter(record => record.verdict is :message(_)).map(offsets_of)
+fn message_offsets(log: [u8], template: Str) -> List<List<Int>> {
+  messages_of(records_of(log, template)).map(offsets_of)
 }
 
 fn count_torn(messages: [List<Int>]) -> Int {
@@ -53,7 +47,7 @@ test "every byte comes out once, at its own offset, and every message has a shap
 ) {
   set_time_limit(120s)
   log = damaged_log(dialect, tearing, seed)
-  records = records_of([log], dialect.template, window)
+  records = records_of(log, dialect.template, window)
   expect records.flat_map(offsets_of).sorted() == List.filled_by(log.size, at => at)
   for record in records {
     offsets = offsets_of(record)
@@ -76,8 +70,10 @@ test "the records don't depend on the size of the reads" (
 ) {
   set_time_limit(120s)
   log = damaged_log(dialect, tearing, seed)
-  expect records_of(log.chunks(Int(size) + 1).list(), dialect.template, window)
-    == records_of([log], dialect.template, window)
+  var run = Run(dialect.template, window)
+  for chunk in log.chunks(Int(size) + 1) { run.feed(chunk) }
+  run.finish()
+  expect run.out == records_of(log, dialect.template, window)
 }
 
 test "writers that tear between fields never get a message that none of them wrote" (
@@ -88,7 +84,7 @@ test "writers that tear between fields never get a message that none of them wro
   set_time_limit(120s)
   load = Load { dialect, tearing: :between_fields, writers: count, messages: 10, percent_torn: 40 }
   written = writers.write_log(load, seed)
-  expect messages_in(written.bytes, dialect.template).all(found => written.messages.has(found))
+  expect message_offsets(written.bytes, dialect.template).all(found => written.messages.has(found))
 }
 
 test "wherever a writer dies, the whole lines after it are all believed" {
@@ -102,7 +98,7 @@ test "wherever a writer dies, the whole lines after it are all believed" {
 
     // The first of them is lost if it passes for the dead writer's memo.
     is_memo = templates.shape_of(dialect.template, log[..log.find_or_end('\n') + 1]) is not none
-    expect messages_in(log, dialect.template).sorted()
+    expect message_offsets(log, dialect.template).sorted()
       == written.messages.map(message => message.map(at => at + size)).sorted()[Int(is_memo)..]
   }
 }
@@ -136,7 +132,7 @@ test "however three alike messages are interleaved, nothing is guessed" {
   set_time_limit(120s)
   messages: List<List<Text>> = [["M a ", "1 ", "x\n"], ["M b ", "2 ", "y\n"], ["M c ", "3 z\n"]]
   each_interleaving(messages, written => {
-    found = messages_in(written.bytes, `m M {word} {digits} {word}`)
+    found = message_offsets(written.bytes, `m M {word} {digits} {word}`)
     expect found.all(message => written.messages.has(message))
   })
 }
@@ -144,7 +140,7 @@ test "however three alike messages are interleaved, nothing is guessed" {
 test "however three messages with their own endings are interleaved, all are repaired" {
   messages: List<List<Text>> = [["M 1 ", "x /1\n"], ["M 2 ", "y /2\n"], ["M 3 ", "z /3\n"]]
   each_interleaving(messages, written => {
-    expect messages_in(written.bytes, `m M {seq} {word} /{seq}`).sorted()
+    expect message_offsets(written.bytes, `m M {seq} {word} /{seq}`).sorted()
       == written.messages.sorted()
   })
 }
@@ -155,7 +151,7 @@ test "most torn messages are repaired, if their shape has a length and a sequenc
   (tearing, least_percent) = each((Tearing.between_fields, 50), (:anywhere, 85), (:in_blocks, 85))
   load = Load { dialect: :sealed, tearing, messages: 600, percent_torn: 8 }
   written = writers.write_log(load, 1)
-  found = messages_in(written.bytes, load.dialect.template)
+  found = message_offsets(written.bytes, load.dialect.template)
   expect found.all(message => written.messages.has(message))
   expect found.size >= 570
   expect count_torn(written.messages) >= 20
@@ -167,7 +163,7 @@ test "a log of buffered writers can be picked up in the middle" {
   load = Load { dialect: :sealed, tearing: :in_blocks, messages: 700 }
   written = writers.write_log(load, 1)
   skipped = 8 * 1024
-  found = messages_in(written.bytes[skipped..], load.dialect.template)
+  found = message_offsets(written.bytes[skipped..], load.dialect.template)
     .map(message => message.map(at => at + skipped))
   expect found.all(message => written.messages.has(message))
   expect count_torn(found) * 100
@@ -185,6 +181,6 @@ test "under heavy load, losing track of one stretch doesn't lose the rest" {
   }
 
   written = writers.write_log(load, each(1..=4))
-  found = messages_in(written.bytes, load.dialect.template)
+  found = message_offsets(written.bytes, load.dialect.template)
   expect found.size >= 40 and found.all(message => written.messages.has(message))
 }

@@ -1,24 +1,16 @@
 // Tries the rules in NOTES.md on long logs that have tears, junk, pauses and deaths all at once.
-import bytes
 import random
 import ./formats { Format, Layout, separators }
-import ./shapes
+import ./runs { Run, messages_of, records_of, texts_of }
 import ./templates
 import ./traffic { Cuts, History, Traffic, troubled_log }
-import ./untangler { Record, Untangler }
+import ./untangler { Record }
 
 // With the two short windows, the second pass runs beside the first.
 table Window | size: Size {
   short      | 600
   medium     | 2500
   long       | 1 << 20
-}
-
-fn records_of(log: Str, format: Format, window: Window) -> List<Record> {
-  var subject = Untangler(shapes.parse(format.template()), window.size), out = List<Record>()
-  subject.feed(log, edit out)
-  subject.finish(edit out)
-  out
 }
 
 fn expect_each_byte_once(log: [u8], records: [Record]) {
@@ -42,7 +34,7 @@ test "whatever the writers do, every byte comes out once, and every message has 
 ) {
   set_time_limit(120s)
   (format, log) = troubled_log(layout, cuts, 120, seed)
-  records = records_of(log, format, window)
+  records = records_of(log, format.template(), window.size)
   expect_each_byte_once(log, records)
   for record in records {
     shape = templates.shape_of(format.template(), record.bytes())
@@ -61,16 +53,15 @@ test "wherever the reads are split and the state is saved and loaded, the record
 ) {
   set_time_limit(120s)
   (format, log) = troubled_log(layout, cuts, 80, seed)
-  kinds = shapes.parse(format.template())
-  var subject = Untangler(kinds, window.size), out = List<Record>(), rng = random.new(seed)
-  while subject.bytes_read() < log.size {
-    subject.feed(log[subject.bytes_read()..].first_bytes(rng.below(400)), edit out)
-    subject = bytes.try_decode<Untangler>(bytes.encode(subject)) else panic("it can't be loaded")
-    subject.reconfigure(kinds, window.size, edit out)
+  var run = Run(format.template(), window.size), rng = random.new(seed)
+  while run.bytes_read() < log.size {
+    run.read_on(log, rng.below(400))
+    run.restart()
+    run.reconfigure(format.template(), window.size)
   }
 
-  subject.finish(edit out)
-  expect out == records_of(log, format, window)
+  run.finish()
+  expect run.out == records_of(log, format.template(), window.size)
 }
 
 test "every byte comes out once, even if the settings change or a run finishes in mid-log" (
@@ -80,19 +71,17 @@ test "every byte comes out once, even if the settings change or a run finishes i
 ) {
   set_time_limit(120s)
   (format, log) = troubled_log(layout, cuts, 80, seed)
-  choices = [format.template(), "{format.template()}\nping PING", "ping PING"].map(
-    source => shapes.parse(source)
-  )
-  var subject = Untangler(choices[0], 600), out = List<Record>(), rng = random.new(seed)
-  while subject.bytes_read() < log.size {
-    subject.feed(log[subject.bytes_read()..].first_bytes(rng.below(2000)), edit out)
-    if rng.below(3) == 0 { subject.finish(edit out) }
-    if rng.below(3) == 0 { subject.skip_gap(edit out) }
-    subject.reconfigure(choices[rng.below(3)], [30, 600, 2500][rng.below(3)], edit out)
+  choices = [format.template(), "{format.template()}\nping PING", "ping PING"]
+  var run = Run(choices[0], 600), rng = random.new(seed)
+  while run.bytes_read() < log.size {
+    run.read_on(log, rng.below(2000))
+    if rng.below(3) == 0 { run.finish() }
+    if rng.below(3) == 0 { run.skip_gap() }
+    run.reconfigure(choices[rng.below(3)], [30, 600, 2500][rng.below(3)])
   }
 
-  subject.finish(edit out)
-  expect_each_byte_once(log, out)
+  run.finish()
+  expect_each_byte_once(log, run.out)
 }
 
 // Free text would take the junk for its own, so those layouts are left out.
@@ -119,11 +108,8 @@ test "lines of junk among writers that stop between fields never lead to a wrong
 
 // Returns the messages that nobody wrote, among those that have a byte from `offset` on.
 fn wrong_messages(history: History, format: Format, offset: Size) -> List<Text> {
-  records_of(history.log, format, :short)
-    .filter(
-      each => each.verdict is :message(_) and each.fragments.any(part => part.start >= offset)
-    )
-    .map(each => each.bytes().utf8_lossy())
+  messages = messages_of(records_of(history.log, format.template(), Window.short.size))
+  texts_of(messages.filter(each => each.fragments.any(part => part.start >= offset)))
     .filter(text => not history.has_written(text))
 }
 

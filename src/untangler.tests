@@ -1,3 +1,5 @@
+import ./runs { Run }
+
 const kinds = """
   pay   PAY \{writer} #\{seq} cents=\{digits} end=\{seq}
   note  NOTE \{writer} len=\{length} \{body}
@@ -28,17 +30,17 @@ fn describe(record: Record) -> Text {
 
 // Returns the records of a log that's made of these writes.
 fn untangle(writes: [Str], window: Size = 1000, templates: Str = kinds) -> List<Text> {
-  var untangler = Untangler(shapes.parse(templates), window), out = List<Record>()
-  for write in writes { untangler.feed(write, edit out) }
-  untangler.finish(edit out)
-  out.map(describe)
+  var run = Run(templates, window)
+  for write in writes { run.feed(write) }
+  run.finish()
+  run.out.map(describe)
 }
 
 // Returns the records that have come out while the log may still grow.
 fn untangle_so_far(writes: [Str], window: Size, templates: Str = kinds) -> List<Text> {
-  var untangler = Untangler(shapes.parse(templates), window), out = List<Record>()
-  for write in writes { untangler.feed(write, edit out) }
-  out.map(describe)
+  var run = Run(templates, window)
+  for write in writes { run.feed(write) }
+  run.out.map(describe)
 }
 
 fn is_all_ambiguous(writes: [Str], templates: Str) -> Bool {
@@ -703,14 +705,14 @@ test "a beginning that fits an unmarked shape too stays open, but only for that 
 }
 
 test "a marked line that's cut short by a finish is unfinished, and still casts doubt" {
-  var untangler = Untangler(shapes.parse("{split_refund}\nping PING"), 1000), out = List<Record>()
-  untangler.feed("REFUND gw1 #1 ord", edit out)
-  untangler.finish(edit out)
-  expect out.map(describe) == ["(unfinished) REFUND gw1 #1 ord"]
+  var run = Run("{split_refund}\nping PING", 1000)
+  run.feed("REFUND gw1 #1 ord")
+  run.finish()
+  expect run.out.map(describe) == ["(unfinished) REFUND gw1 #1 ord"]
 
-  untangler.feed("er=0000cafe REFUND gw2 #1 order=0000beef PING\ncents=1\ncents=2\n", edit out)
-  untangler.finish(edit out)
-  expect messages(out.map(describe)) == ["ping PING"]
+  run.feed("er=0000cafe REFUND gw2 #1 order=0000beef PING\ncents=1\ncents=2\n")
+  run.finish()
+  expect messages(run.out.map(describe)) == ["ping PING"]
 }
 
 const prints = """
@@ -770,16 +772,12 @@ test "a marked writer that dies before its newline costs no whole line of an unm
 }
 
 test "a message that was given up takes no newline from one that's waiting" {
-  var untangler = Untangler(shapes.parse(prints), 1000), out = List<Record>()
-  untangler.feed("A a n=1A b n=2\n", edit out)
-  if each(false, true) {
-    untangler.finish(edit out)
-  } else {
-    untangler.reconfigure(shapes.parse(prints), 999, edit out)
-  }
+  var run = Run(prints, 1000)
+  run.feed("A a n=1A b n=2\n")
+  if each(false, true) { run.finish() } else { run.reconfigure(prints, 999) }
 
-  untangler.feed("A c n=3A d n=4\n\n\n", edit out)
-  expect out.map(describe)
+  run.feed("A c n=3A d n=4\n\n\n")
+  expect run.out.map(describe)
     == ["a A b n=2", "(unfinished) A a n=1", "a A d n=4", "a A c n=3|", "(stray) "]
 }
 
@@ -884,33 +882,30 @@ test "a memo in a torn line forges nothing, wherever the window or a finish cuts
   memo = "x".repeat(60) + small_refund.replace("=5", "=999")
   host = each("TIP a #1 len={memo.size} memo=", "PAY a #1 cents=1 memo=")
   log = "{small_refund}{host}{memo}\n\n"
-  (marked, cause) = (shapes.parse(printed_memos), each("window", "finish", "finish and shapes"))
+  cause = each("window", "finish", "finish and shapes")
   for size in 40..log.size {
-    var untangler = Untangler(marked, if cause == "window" { size } else { 1000 })
-    var out = List<Record>()
-    untangler.feed(log[..size], edit out)
-    if cause != "window" { untangler.finish(edit out) }
-    if cause == "finish and shapes" {
-      untangler.reconfigure(shapes.parse("ping PING\n{printed_memos}"), 1000, edit out)
-    }
+    var run = Run(printed_memos, if cause == "window" { size } else { 1000 })
+    run.feed(log[..size])
+    if cause != "window" { run.finish() }
+    if cause == "finish and shapes" { run.reconfigure("ping PING\n{printed_memos}", 1000) }
 
-    untangler.feed(log[size..], edit out)
-    untangler.finish(edit out)
-    expect not out.map(describe)
+    run.feed(log[size..])
+    run.finish()
+    expect not run.out.map(describe)
       .any(record => record.starts_with("refund") and record.contains("999"))
   }
 }
 
 // Returns the records of a log whose shapes change after each of these parts but the last.
 fn untangle_with_changes(parts: [(Str, Str)]) -> List<Text> {
-  var untangler = Untangler(shapes.parse(parts[0].0), 1000), out = List<Record>()
+  var run = Run(parts[0].0, 1000)
   for (templates, text) in parts {
-    untangler.reconfigure(shapes.parse(templates), 1000, edit out)
-    untangler.feed(text, edit out)
+    run.reconfigure(templates, 1000)
+    run.feed(text)
   }
 
-  untangler.finish(edit out)
-  out.map(describe)
+  run.finish()
+  run.out.map(describe)
 }
 
 test "when a mark is added, a line that was waiting comes out unless it could be in a memo" {
@@ -944,12 +939,12 @@ test "a text that was waiting casts doubt when its mark is taken away" {
 }
 
 test "a text that a finish gave up isn't taken for a memo when the shapes change" {
-  var untangler = Untangler(shapes.parse(printed_memos), 1000), out = List<Record>()
-  untangler.feed(small_refund, edit out)
-  untangler.finish(edit out)
-  untangler.reconfigure(shapes.parse("ping PING\n{printed_memos}"), 1000, edit out)
-  untangler.feed("{small_refund}\n", edit out)
-  expect out.map(describe) == ["(unfinished) {small_refund}", "refund {small_refund}"]
+  var run = Run(printed_memos, 1000)
+  run.feed(small_refund)
+  run.finish()
+  run.reconfigure("ping PING\n{printed_memos}", 1000)
+  run.feed("{small_refund}\n")
+  expect run.out.map(describe) == ["(unfinished) {small_refund}", "refund {small_refund}"]
 }
 
 test "a memo doesn't give an open refund its amount" {
