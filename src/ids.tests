@@ -2,6 +2,7 @@
 import random
 import ./formats { Format }
 import ./runs
+import ./trials { Trial, draw_seqs }
 
 table Kind | pattern: Str                             | first_stop: Size {
   refund   | `REFUND <writer> #<seq> order=<hex:8> cents=<digits>` | 7
@@ -26,38 +27,12 @@ fn Mix.messages_in(self, log: Str) -> List<Text> {
   runs.messages_in(log, source)
 }
 
-// A few messages, most of which are cut between fields.
-data Trial { log: Text = "", written: List<Text> = [] }
-
 fn Mix.trial(self, edit rng: random.Rng) -> Trial {
-  var trial = Trial {}, queues = List.filled_by(2 + rng.below(3), _ => Deque<Text>())
-  var seqs = List.filled_by(queues.size, _ => rng.below(200))
-  for _ in 0..2 + rng.below(5) {
-    writer = rng.below(queues.size)
-    seqs[writer] += 1
-    message = @listed[rng.below(@used_count)].format().compose(writer, seqs[writer], edit rng)
-    var from = 0
-    for stop in message.stops {
-      if rng.below(message.stops.size) == 0 {
-        queues[writer].push_back(message.text[from..stop])
-        from = stop
-      }
-    }
-
-    queues[writer].push_back(message.text[from..])
-    trial.written.push(message.text)
-  }
-
-  while not queues.is_empty() {
-    writer = rng.below(queues.size)
-    if queues[writer].pop_front() is some(write) {
-      trial.log.add(write)
-    } else {
-      _ = queues.remove(writer)
-    }
-  }
-
-  trial
+  seqs = draw_seqs(2 + rng.below(3), edit rng)
+  count = 2 + rng.below(5)
+  Trial.draw(seqs, count, edit rng, (writer, seq, edit dice) => {
+    @listed[dice.below(@used_count)].format().compose(writer, seq, edit dice)
+  })
 }
 
 // The trials are fixed, since README.md admits a wrong message in a few such logs in 10,000.
@@ -68,7 +43,7 @@ test "writers that stop between fields get no wrong message if a header begins w
   for _ in 0..400 {
     trial = mix.trial(edit rng)
     found = mix.messages_in(trial.log)
-    if not found.all(message => trial.written.has(message)) { guessed.push(trial.log) }
+    if not trial.guesses(found).is_empty() { guessed.push(trial.log) }
     found_count += found.size
   }
 
