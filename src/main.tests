@@ -52,24 +52,57 @@ fn overwrite(path: Path, text: Str) {
   })
 }
 
-// Returns a line for each record in an output file, as in "1:0+4 1:14+6 PAY a n=1".
-fn records_in(name: Str) -> List<Text> {
+data Source { file: Int, offset: Int, length: Int }
+
+// A line of an output file. Its label is a message's shape or a scrap's reason.
+data Entry { label: Text, text: Text, sources: List<Source> }
+
+// `name` is "messages" or "scraps".
+fn entries_in(name: Str) -> List<Entry> {
   (read_file("out/{name}.jsonl") else "").lines().map(line => {
     record = json.parse(line)
-    var places = ""
-    for source in record.at("sources").items() {
-      places.add(
-        "{source.at("file").int()}:{source.at("offset").int()}+{source.at("length").int()} "
-      )
-    }
+    sources = record.at("sources").items().map(source => {
+      Source {
+        file: source.at("file").int(),
+        offset: source.at("offset").int(),
+        length: source.at("length").int(),
+      }
+    })
 
-    places + record.at("text").text().trim_suffix("\n")
+    label = record.at(if name == "scraps" { "reason" } else { "shape" })
+    Entry { label: label.text(), text: record.at("text").text(), sources }
   })
 }
 
-fn texts_in(name: Str) -> List<Text> {
-  (read_file("out/{name}.jsonl") else "").lines()
-    .map(line => copy json.parse(line).at("text").text())
+// Returns a line for each record in an output file, as in "1:0+4 1:14+6 PAY a n=1".
+fn records_in(name: Str) -> List<Text> {
+  entries_in(name).map(entry => {
+    places = entry.sources.map(source => "{source.file}:{source.offset}+{source.length} ")
+    places.join("") + entry.text.trim_suffix("\n")
+  })
+}
+
+fn texts_in(name: Str) -> List<Text> { entries_in(name).map(entry => copy entry.text) }
+
+// Returns each scrap's reason and text, as in "stray oops".
+fn reasons() -> List<Text> {
+  entries_in("scraps").map(entry => "{entry.label} {entry.text}")
+}
+
+// Runs the command, and does the deed just before one of its file operations. The test is repeated
+// for each of the first `count`, and fails if there are more, unless `may_wait` says that it polls.
+// Returns how the run ended and what the deed returned, or none if the run was over by then.
+fn interrupt_each_step<T>(
+  arguments: Str,
+  count: Size,
+  deed: concurrent fn() -> T,
+  may_wait: Bool = false,
+) -> (CommandResult, T)? {
+  operation = each(1..=count)
+  (outcome, done) =
+    sim.pause_at_file_operation(operation, 1m, () => run_command(arguments), _ => deed())
+  if operation == count and not may_wait { expect done is none }
+  (outcome, try done)
 }
 
 test "messages and scraps go to their own files, with their offsets" with scenarios {
@@ -589,20 +622,7 @@ test "a rotation in the middle of any step loses and repeats nothing" with scena
   set_time_limit(120s)
   with_log("PAY a n=2\n", () => {
     write_file("logs/log.1", "PAY a n=1\n")
-    operation = each(1..=650)
-    (outcome, rotated) = sim.pause_at_file_operation(
-      operation,
-      1m,
-      () => run_command(command),
-      _ => {
-        rename("logs/log.1", "logs/log.2")
-        rename("logs/log", "logs/log.1")
-        write_file("logs/log", "PAY a n=3\n")
-      },
-    )
-
-    if operation == 650 { expect rotated is none }  // So no operation was left out.
-    if rotated is none { return }
+    (outcome, _) = interrupt_each_step(command, 650, () => rotate(2, "PAY a n=3\n")) else return
     expect outcome == CommandResult {} and run_command(command) == CommandResult {}
     expect records_in("messages") == ["1:0+10 PAY a n=1", "2:0+10 PAY a n=2", "3:0+10 PAY a n=3"]
   })
@@ -617,20 +637,12 @@ test "copying and emptying the log in the middle of any step loses and repeats n
     copied = each("", "PAY a n=1\nPAY")
     if not copied.is_empty() { write_file("logs/log.1", copied) }
 
-    operation = each(1..=200)
-    (outcome, rotated) = sim.pause_at_file_operation(
-      operation,
-      1m,
-      () => run_command("--grace 0s {command}"),
-      _ => {
-        append("logs/log.1", "PAY a n=1\nPAY a n=2\n"[copied.size..])
-        overwrite("logs/log", "PAY b n=3\n")
-      },
-    )
+    // If the copy has been begun, the follower waits for it to be finished.
+    (outcome, _) = interrupt_each_step("--grace 0s {command}", 200, () => {
+      append("logs/log.1", "PAY a n=1\nPAY a n=2\n"[copied.size..])
+      overwrite("logs/log", "PAY b n=3\n")
+    }, may_wait: not copied.is_empty()) else return
 
-    // So no operation was left out, except in the wait for a copy to be finished.
-    if operation == 200 and copied.is_empty() { expect rotated is none }
-    if rotated is none { return }
     expect outcome == CommandResult {} and run_command(command) == CommandResult {}
     expect records_in("messages") == ["1:0+10 PAY a n=1", "1:10+10 PAY a n=2", "2:0+10 PAY b n=3"]
     expect records_in("scraps").is_empty()
@@ -697,19 +709,15 @@ type Events = List<Event> where it.size <= 20
 // Expects the output to have each byte of these files once, beside its own place.
 fn expect_each_byte_once(files: [Text]) {
   var counts = files.map(text => List.filled(text.size, 0))
-  for line in (
-    (read_file("out/messages.jsonl") else "") + (read_file("out/scraps.jsonl") else "")
-  ).lines() {
+  for entry in entries_in("messages") + entries_in("scraps") {
     var text = ""
-    record = json.parse(line)
-    for source in record.at("sources").items() {
-      (file, from) = (source.at("file").int() - 1, source.at("offset").int())
-      to = from + source.at("length").int()
+    for source in entry.sources {
+      (file, from, to) = (source.file - 1, source.offset, source.offset + source.length)
       text.add(files[file][from..to])
       for at in from..to { counts[file][at] += 1 }
     }
 
-    expect record.at("text").text() == text
+    expect entry.text == text
   }
 
   expect counts == files.map(text => List.filled(text.size, 1))
@@ -858,14 +866,6 @@ const example_shapes = """
 const left_open = "REFUND gw1 #1 order=0000cafe "
 const rent = "PAY gw3 #1 len=4 cents=7 memo=rent end=gw3#1\n"
 const taxi = "PAY gw3 #2 len=4 cents=8 memo=taxi end=gw3#2\n"
-
-// Returns each scrap's reason and text, as in "stray oops".
-fn reasons() -> List<Text> {
-  (read_file("out/scraps.jsonl") else "").lines().map(line => {
-    record = json.parse(line)
-    "{record.at("reason").text()} {record.at("text").text()}"
-  })
-}
 
 test "an ending isn't guessed after a restart with other shapes or another window" with scenarios {
   with_log(left_open + rent, () => {
@@ -1100,8 +1100,8 @@ test "files.jsonl can't be taken, and all is well once it's put back" with scena
   })
 }
 
-// The last release saved this when messages.jsonl was moved from under it. The record that it
-// couldn't add is just as long as the old file was.
+// A release from before archiving saved this when messages.jsonl was moved from under it. The
+// record that it couldn't add is just as long as the old file was.
 const stuck_checkpoint: [u8] = embed "golden/stuck_checkpoint"
 
 test "whatever fails, a folder that an earlier release left stuck opens, and loses nothing"
@@ -1380,24 +1380,16 @@ test "taking the files in the middle of any step loses nothing, and a rename rep
   set_time_limit(120s)
   with_batch_to_write(() => {
     how = each(Taking.all)
-    operation = each(1..=400)
-    (outcome, taken) = sim.pause_at_file_operation(
-      operation,
-      1m,
-      () => run_command(command),
-      _ => {
-        var archive = Archive {}, being_written = List<Text>()
-        for name in ["messages", "scraps"] {
-          if read_by_name("out/.{name}.jsonl.writing") is not none { being_written.push(name) }
-          archive.take_file(name, how)
-        }
+    (outcome, (archive, being_written)) = interrupt_each_step(command, 400, () => {
+      var taken = Archive {}, linked = List<Text>()
+      for name in ["messages", "scraps"] {
+        if read_by_name("out/.{name}.jsonl.writing") is not none { linked.push(name) }
+        taken.take_file(name, how)
+      }
 
-        (archive, being_written)
-      },
-    )
+      (taken, linked)
+    }) else return
 
-    if operation == 400 { expect taken is none }  // So no operation was left out.
-    (archive, being_written) = taken else return
     next = run_command(command)
     expect outcome.exit_code == 0 and next.exit_code == 0
 
@@ -1420,16 +1412,8 @@ test "a few bytes that something else adds in the middle of any step aren't writ
   with_log("PAY a n=1\n", () => {
     expect run_command(command) == CommandResult {}
     add_to_log("PAY a n=2\n")
-    operation = each(1..=300)
-    (outcome, changed) = sim.pause_at_file_operation(
-      operation,
-      1m,
-      () => run_command(command),
-      _ => append("out/messages.jsonl", "mine\n"),
-    )
-
-    if operation == 300 { expect changed is none }  // So no operation was left out.
-    if changed is none { return }
+    (outcome, _) =
+      interrupt_each_step(command, 300, () => append("out/messages.jsonl", "mine\n")) else return
     before = read_by_name("out/messages.jsonl") else []
     expect before.contains("mine\n")
     expect outcome == CommandResult {} or outcome == refused("messages")
@@ -1752,16 +1736,8 @@ test "a copy that takes the log's place in the middle of any step repeats nothin
   with_log("PAY a n=1\n", () => {
     if each(false, true) { expect run_command(command) == CommandResult {} }
     append("logs/log", "PAY a n=2\n")
-    operation = each(1..=300)
-    (outcome, replaced) = sim.pause_at_file_operation(
-      operation,
-      1m,
-      () => run_command(command),
-      _ => replace_with_copy("log", "PAY a n=3\n"),
-    )
-
-    if operation == 300 { expect replaced is none }  // So no operation was left out.
-    if replaced is none { return }
+    (outcome, _) =
+      interrupt_each_step(command, 300, () => replace_with_copy("log", "PAY a n=3\n")) else return
     expect outcome == CommandResult {} and run_command(command) == CommandResult {}
     expect records_in("messages") == ["1:0+10 PAY a n=1", "1:10+10 PAY a n=2", "1:20+10 PAY a n=3"]
   })
