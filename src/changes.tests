@@ -2,6 +2,9 @@
 import random
 import ./formats { Format, Layout, separators }
 import ./runs { Run, messages_of, texts_of }
+import ./samples {
+  describe, messages, printed_memos, printed_refund, refund, small_refund, split_refund,
+}
 import ./templates
 import ./traffic { Traffic }
 
@@ -63,6 +66,21 @@ fn Session.apply_in_doubt(edit self, change: Change) {
 
 fn Session.messages(self) -> List<Text> {
   texts_of(messages_of(@run.out)).filter(text => text != ping)
+}
+
+// What becomes of a message that was given up.
+type Sequel = ends | run_finishes | window_passes
+
+// Returns the records of a log whose shapes change after each of these parts but the last.
+fn untangle_with_changes(parts: [(Str, Str)]) -> List<Text> {
+  var run = Run(parts[0].0, 1000)
+  for (templates, text) in parts {
+    run.reconfigure(templates, 1000)
+    run.feed(text)
+  }
+
+  run.finish()
+  run.out.map(describe)
 }
 
 test "whatever changes while two writers wait at one place, neither gets the other's ending" {
@@ -134,9 +152,6 @@ test "so do two that were both cut short of their headers' ends" {
   session.apply(:finish)
   expect session.messages() == []
 }
-
-// What becomes of a message that was given up.
-type Sequel = ends | run_finishes | window_passes
 
 test "a message that's given up is a scrap at once, and costs no line unless it's continued" {
   set_time_limit(120s)
@@ -245,4 +260,43 @@ test "a run that finishes believes no torn message that an open one's fragment p
   session.feed("23:59:02 gw2|#135|cents=80456\n23:59:00 gw2|#136|cents=77600\n||cents=70886\n")
   session.apply(:finish)
   expect not session.messages().has("23:59:00 gw2|#133|cents=97606\n")
+}
+
+test "when a mark is added, a line that was waiting comes out unless it could be in a memo" {
+  unmarked = printed_memos.replace(`{cut}`, "")
+  text = small_refund.replace("b #1", "a #1")
+  expect untangle_with_changes([(unmarked, "{text}{small_refund}\n"), (printed_memos, "\n")])
+    == ["(unfinished) {text}", "refund {small_refund}", "(stray) "]
+
+  host = each("TIP c #1 len={small_refund.size} memo=", "PAY c #1 cents=1 memo=")
+  log = "{text}{host}{small_refund}\n"
+  expect messages(untangle_with_changes([(unmarked, log), (printed_memos, "\n")])) == []
+}
+
+test "a message that's given up casts doubt by the marks that are now in force" {
+  line = "REFUND gw2 #1 order=0000beef cents=17"
+  (before, after) = (each(refund, split_refund), each(refund, split_refund, printed_refund))
+  records = untangle_with_changes([
+    ("{before}\nping PING", "REFUND gw1 #1 order=0000cafe PING\n"),
+    ("{each(before, printed_refund)}\nother OTHER", ""),
+    (after, "{line}\ncents=99\n"),
+  ])
+  expect messages(records)[1..] == if after == printed_refund { ["refund {line}"] } else { [] }
+}
+
+test "a text that was waiting casts doubt when its mark is taken away" {
+  records = untangle_with_changes([
+    (printed_refund, "{small_refund}REFUND c #1 order=0000beef cents=1\n"),
+    (refund, "REFUND d #1 order=0000f00d cents=2\n\n"),
+  ])
+  expect messages(records) == ["refund REFUND c #1 order=0000beef cents=1"]
+}
+
+test "a text that a finish gave up isn't taken for a memo when the shapes change" {
+  var run = Run(printed_memos, 1000)
+  run.feed(small_refund)
+  run.finish()
+  run.reconfigure("ping PING\n{printed_memos}", 1000)
+  run.feed("{small_refund}\n")
+  expect run.out.map(describe) == ["(unfinished) {small_refund}", "refund {small_refund}"]
 }
