@@ -8,9 +8,9 @@ README.md lists the known exceptions under "Limits", as the owner has asked. The
    each lead to exactly its bytes in the log.
 2. Where writers are cut off between fields, a fragment that fits two open messages equally well is
    never guessed into either, whatever separates the fields, and even if a header begins with an id
-   or a pid. That holds even if the shapes or the window were changed in between, a file went missing
-   or a run had `--finish`. A newline is the exception, if all that it could end are marked and can
-   lack nothing else.
+   or a pid. That holds even if the shapes or the window were changed in between, a file went
+   missing or a run had `--finish`. A newline is the exception, if all that it could end are marked
+   and can lack nothing else.
 3. Every message that comes out has one of the given shapes. If that's marked, the message is never
    joined anywhere but at its marks.
 4. The results don't depend on how the reads were split, or on when the follower was restarted.
@@ -28,7 +28,8 @@ README.md lists the known exceptions under "Limits", as the owner has asked. The
    such lines.
 10. If every shape is marked only at its end and has no `{text}`, and the writers keep to that,
     every message comes out as it was written, however many writers and tears there are, unless it
-    gets no newline within the window. Rule 2 outranks this where two texts can be split in two ways.
+    gets no newline within the window. Rule 2 outranks this where two texts can be split in two
+    ways.
 11. If messages.jsonl or scraps.jsonl has had lines and is missing or empty, a new one begins with
     the next record, and that's a whole one. Rules 1 and 5 hold for the old and new files together.
     README.md says what happens if it can't be known how much of a batch the old one got.
@@ -61,19 +62,19 @@ README.md lists the known exceptions under "Limits", as the owner has asked. The
   first, so a message may be given the offsets of another writer's header. Neither comes out if the
   rest could be shared out in another way too, as with `LOG {writer} {text}`.
 - A line that has a header and no shape isn't an open message, so it puts no whole line in doubt.
-- A jump or a restart in a writer's numbers loses no message by itself, and a message whose shape has
-  no `{seq}` isn't expected to use up a number. Numbers don't help to choose while dozens of whole
-  lines are in doubt at once.
+- A jump or a restart in a writer's numbers loses no message by itself, and a message whose shape
+  has no `{seq}` isn't expected to use up a number. Numbers don't help to choose while dozens of
+  whole lines are in doubt at once.
 - A line that's longer than the window is cut into scraps of that size. If a shape has marks, it's
   cut between messages where it can be, and those are decided as usual.
 
 ### Losing track, and dead writers
-- After the follower loses track, all is `too_tangled` until every header has had its newline, or 256
-  lines in a row are whole. That's 32 lines if all that may still be open stopped short of a header's
-  end. It's 8 if the writers are being cut off inside fields, or if only the newlines of junk would
-  make up the count.
-- If one of those writers turns out to be dead, the second pass starts again from where the live ones
-  had finished. The lines from there on come out late.
+- After the follower loses track, all is `too_tangled` until every header has had its newline, or
+  256 lines in a row are whole. That's 32 lines if all that may still be open stopped short of a
+  header's end. It's 8 if the writers are being cut off inside fields, or if only the newlines of
+  junk would make up the count.
+- If one of those writers turns out to be dead, the second pass starts again from where the live
+  ones had finished. The lines from there on come out late.
 - A dead writer's own bytes are `unfinished`, or `ambiguous` or `too_tangled` if tears followed.
 - If a writer restarts its numbers, its open message is taken for dead before an older one is.
 
@@ -115,8 +116,8 @@ README.md lists the known exceptions under "Limits", as the owner has asked. The
 - A compressed file's name ends in .gz, .bz2, .xz, .zst or the like. It's never read, and isn't
   missing if the file that it's being made from is read.
 - A rotated file is left behind after the grace period, or at once if it isn't the newest or the run
-  has `--finish`. Whether later writes to it are `late` is the one thing that depends on timing. Each
-  gap is given the whole grace period, even with `--finish`.
+  has `--finish`. Whether later writes to it are `late` is the one thing that depends on timing.
+  Each gap is given the whole grace period, even with `--finish`.
 - If an unknown file has bytes and is older than the one being read, they're all `late`. So it is
   with a file that was rotated while empty. One that's uncompressed again is still known until the
   next rotation, and after that its bytes come out a second time, as `late`.
@@ -130,7 +131,8 @@ README.md lists the known exceptions under "Limits", as the owner has asked. The
   one after another are one report, under the oldest one's name and with inode 0. If the file that
   was seen to be next has gone too, it's taken to be one of the missing ones.
 - While the folder has no bytes of the log at all, as when its disk isn't mounted, no file is taken
-  to be gone. If the folder itself goes away, a follower without `--once` or `--finish` waits for it.
+  to be gone. If the folder itself goes away, a follower without `--once` or `--finish` waits for
+  it.
 - The log is synced as it's read, so that a power cut can't take back bytes that are in the output.
 
 ### The output folder

@@ -1,12 +1,23 @@
 # untangle
 
-Follows a log in which several processes break into one another's half-finished lines, and rebuilds
-their messages. What it can't be sure of goes to a file of scraps. It runs on Linux.
+When several processes write to one log, their half-finished lines can land inside each other.
+untangle follows such a log and puts the messages back together. You tell it which *shapes* the
+messages may take. It writes the messages that it's sure of to one file, and all the other bytes to
+a file of *scraps*. It runs on Linux.
+
+It's proved that no byte is lost or repeated while messages are put together, and every message is
+checked against its shape. Following the log's files is only tested. **So is the rule that a message
+is one that a writer really wrote,** and some logs do give a wrong one. Before you rely on it, read
+[what's proved and what's tested](#whats-proved-and-whats-tested), and its [limits](#limits).
+
+## Try it
+
+Run these commands in this folder:
 
     stet build -o tmp/untangle
     tmp/untangle --shapes example/shapes --out tmp/untangled --finish example gateway.log
 
-That reads example/gateway.log.1 and then example/gateway.log:
+The second one reads example/gateway.log.1 and then example/gateway.log, which have these lines:
 
     PAY gw1 #41 len=8 cents=1250 memo=two REFUND gw2 #7 order=00c0ffee cents=300
     teas end=gw1#41
@@ -20,32 +31,42 @@ The payment is put together across the rotation, in tmp/untangled/messages.jsonl
 
 Nothing says which gateway refunded the 99 cents, so the last two lines go to scraps.jsonl.
 
-Before you rely on it, read its [limits](#limits).
+## Run it on your log
 
-## Running it
+Write a [shapes file](#shapes), and give it that, an output folder, the log's folder and the log's
+name. Without `--finish`, it reads the rotated files, oldest first, and then follows the live one
+until a signal such as Ctrl-C stops it:
 
-    untangle --shapes FILE --out FOLDER [options] LOG_FOLDER LOG_NAME
+    tmp/untangle --shapes example/shapes --out tmp/followed example gateway.log
 
-It reads the rotated files, oldest first, and then follows the live one until a signal stops it.
 However it's stopped, the next run with the same `--out` goes on from there. The shapes and the
-window can be changed while the writers go on, at the cost of the messages that are open.
+window can be changed while the writers go on, at the cost of the messages that are *open*, which
+are those that have begun and not ended.
 
-| Option | |
+| Option | What it does |
 |-|-|
-| `--once` | Stop at the end of the log, and keep what's open for the next run |
-| `--finish` | Stop at the end of the log, and give up on what's open |
-| `--window BYTES` | How much of the log one message may be spread over (1048576) |
-| `--grace DURATION` | How long a rotated file has to be quiet before the live one is read, and a gap between files is given to close (2s) |
+| `--once` | It stops at the end of the log, and keeps what's open for the next run. |
+| `--finish` | It stops at the end of the log, and gives up on what's open. |
+| `--window BYTES` | One message may be spread over this much of the log. The default is 1048576. |
+| `--grace DURATION` | A rotated file has to be quiet for this long before the live one is read, and a gap between files has this long to close. The default is 2s. |
 
 It exits with 2 for a bad option or shapes file, and with 1 if it can't read or write. Scraps aren't
 a failure.
+
+**A quiet log can hold lines back.** A record comes out when it becomes certain, which isn't always
+in the log's order. Even a whole line waits while an open message could have a claim on it, or if
+one of its [fields looks like a header](#fields-that-look-like-headers). The wait is measured in
+bytes and not in time, so it lasts until more is written, or until a run has `--finish`. Only use
+`--finish` once the writers have stopped, since it
+[can let a wrong message out](#after---finish-other-settings-or-a-file-thats-gone) while they're at
+work.
 
 ## Shapes
 
 A message is one line of text. Each line of the shapes file gives a name and a template for one kind
 of message, as in [example/shapes](example/shapes).
 
-| Field | Matches |
+| Field | What it matches |
 |-|-|
 | `{digits}`, `{hex}` | One or more of those |
 | `{word}` | Letters, digits, `_`, `-` and `.` |
@@ -58,6 +79,22 @@ of message, as in [example/shapes](example/shapes).
 `{hex:8}` has a fixed width, and `{{` and `}}` are braces. A writer, a number or a length that comes
 twice has to be the same both times. The *header* is all that comes before the first field without
 a width, so it can include a timestamp such as `{digits:2}:{digits:2}`.
+
+### When to seal or mark a shape
+
+The more that a shape says, the more torn messages can be repaired.
+
+- **Seal it if you can change what the writers write.** A *sealed* shape declares its length, and
+  ends with its writer and number again, as the example's `pay` does. Give it no `{text}` that the
+  length doesn't cover, or it can swallow another's beginning, which only a leftover would show.
+  With writers that are cut off between fields, [one trial](#how-much-is-repaired) repaired 83% of
+  the torn sealed messages, and 32% of those in plain JSON.
+- **Mark it if you know where the writers' writes end.** Busy writers that print a line's text and
+  then its newline lose most of their messages without a mark. With one they lose none, unless the
+  shape has `{text}`. Mark every shape in such a log. Don't mark a shape whose writers can be cut
+  off anywhere, as when a buffer fills, since [wrong marks](#with-marks) can give a wrong message.
+- **Encode any memo that an outsider can choose,** or it can
+  [forge a message](#memos-that-quote-messages) when its line is torn.
 
 ### Marks
 
@@ -78,31 +115,35 @@ mark is a change of shapes like any other. [With marks](#with-marks) says what t
 
 ## Output
 
-| File | A line for each |
+The output folder has three files, with a line of JSON for each entry.
+
+| File | What each line has |
 |-|-|
-| messages.jsonl | message, with its `shape`, its `text` and the `sources` of its bytes |
-| scraps.jsonl | scrap, with a `reason` in place of the shape |
-| files.jsonl | log file, with the number that sources use, and the name and inode that it had |
+| messages.jsonl | It has a message's `shape`, its `text` and the `sources` of its bytes. |
+| scraps.jsonl | It has the same for a scrap, with a `reason` in place of the shape. |
+| files.jsonl | It has a log file's number, which sources use, and the name and inode that it had. |
 
 Bytes that aren't UTF-8 come as `base64` in place of `text`. The folder also has the checkpoint,
 which is refused if it's damaged.
 
-| Reason | The bytes |
+| Reason | What it means |
 |-|-|
-| `ambiguous` | could be read in more than one way, or could be part of a memo |
-| `unfinished` | begin a message whose end never came |
-| `stray` | fit no shape and no open message |
-| `too_tangled` | came while the follower had *lost track*, with too many possibilities to follow |
-| `late` | turned up in a file that the follower had gone past, or [took to be older](#limits) |
-| `off_mark` | begin a marked message, and a header broke in where it has no mark |
+| `ambiguous` | The bytes could be read in more than one way, or could be part of a memo. |
+| `unfinished` | They begin a message whose end never came. |
+| `stray` | They fit no shape and no open message. |
+| `too_tangled` | They came while the follower had *lost track*, with too many possibilities to follow. |
+| `late` | They turned up in a file that the follower had gone past, or [took to be older](#limits). |
+| `off_mark` | They begin a marked message, and a header broke in where it has no mark. |
 
 ### Archiving the output
 
-Take messages.jsonl or scraps.jsonl away whenever you like, whether the follower is running or not:
+You can take messages.jsonl or scraps.jsonl away whenever you like, whether the follower is running
+or not. This archives the output of the first example:
 
-    cd tmp/untangled
+    mkdir -p tmp/archive
     for name in messages scraps; do
-      flock $name.jsonl mv -n $name.jsonl /archive/$name-$(date +%Y%m%dT%H%M%S).jsonl
+      file=tmp/untangled/$name.jsonl
+      flock $file mv -n $file tmp/archive/$name-$(date +%Y%m%dT%H%M%S).jsonl
     done
 
 If either has had lines and is now missing or empty, the follower begins a new one with the next
@@ -129,6 +170,150 @@ lost its lines, or if an output file has been added to, or cut short but not emp
   was the file's first batch, or an earlier release was writing it, it's written again unasked, so
   **that batch can be in both files.**
 
+## What's proved, and what's tested
+
+The proofs are mostly about the *untangler*, the part that's given the log's bytes and returns
+messages and scraps. **It isn't proved that a message is one that a writer wrote,** or that all that
+was logged is given to the untangler just once. [Limits](#limits) has cases where each fails.
+
+Below, a *reading* is one way of sharing out the bytes among messages. The *second pass* goes over a
+stretch of the log again, without the beginnings that are [taken for dead](#when-a-writer-dies).
+
+### Proved
+
+These hold for every input, unless the program stops or hangs.
+
+- **Each byte once.** Each byte that's given to the untangler is either still held or in exactly one
+  record, unchanged and at its own offset, even across a change of shapes or a gap. `--finish`
+  leaves none held. Late bytes are cut into lines in the same way.
+- **Offsets.** The sources beside a record lead to its bytes in order, and none runs into the next
+  file, given the offsets at which the files begin. For `late` scraps, that's only tested.
+- **Split reads.** Two reads give the same records, and leave the same state, as one read of both.
+  A saved state reads back equal to what it was.
+- **Caution.** When the readings that are too far behind are dropped, all the best are kept. When
+  readings are merged, the one that stands for a best one has no message which that one lacked. A
+  pass only offers a message that all its remaining readings have. These steps are proved one by
+  one. **Another step is only tested:** it drops the readings that take a
+  [field for a header](#fields-that-look-like-headers), and can drop one that's as good as the best.
+  The steps' order, how readings are scored, and which are dropped when a window runs out are only
+  tested too.
+- **Dead writers.** The second pass lets out only messages. It lets out no torn one if a fragment
+  after its first also fits a dead beginning within a window of it.
+- **After a `too_tangled` stretch,** the first pass lets out no torn message if a fragment after its
+  first also fits a beginning that's still counted as open from before. That doesn't apply while the
+  log is being cut inside fields. This check holds back no other message that has yet to come out.
+- **Waiting for a newline.** A marked text that waits gains nothing but one lone newline, which came
+  after it and within the window. The two rules above don't cover that newline. Which newlines are
+  lone, and who gets each, is only tested.
+- **Checkpoint first.** No batch of output is written until a checkpoint has been saved to the disk.
+  That the next run can finish the batch from it is only tested.
+- **A batch that's split by archiving.** Given the bytes that were found in the old file, the place
+  to split the batch is just before the first record that isn't whole there. Finding those bytes,
+  and writing the rest to the new file, is only tested.
+
+### Checked on every call
+
+- **Shapes.** Each message is checked against the shape that it names, and is a `stray` if it fails.
+  It's proved that no message skips the check, and that one which passes has the shape's fields in
+  order, the declared length, and the same writer and number throughout.
+- **Marks.** A message of a marked shape is checked for where its fragments meet, and is a `stray`
+  if it fails. It's proved that none skips the check, and that the fragments of one which passes
+  meet only at marks.
+- **No byte is used twice.** The program stops if one pass uses a byte twice, or uses one that it
+  had given up, or if a byte is about to come out twice. A message is dropped if some of its bytes
+  have already come out. That should only happen if the other pass let them out, which isn't proved.
+
+### Only tested
+
+Tests show each of these for the logs that they try, and no more.
+
+- **Nothing is guessed from start to finish.** That also depends on which readings the search finds.
+  Writers that are only cut off between fields got no wrong message in generated trials with every
+  separator, JSON and times, or in any interleaving of three messages. Those trials leave out the
+  starts of headers that could pass for part of a field. Numbers only skip or restart in the trials
+  of two writers that stop at the same place. Headers that begin with an id or a pid have fixed
+  trials of their own, and so do names that are followed by `-`, `.` or `_`. Both
+  [can still go wrong](#fields-that-look-like-headers).
+- **Something is repaired or believed at all.** The proofs would allow nothing but scraps. The
+  [table of figures](#how-much-is-repaired) has floors, and other tests expect the whole lines after
+  a writer dies.
+- **Every message of a clean log is one of its lines,** and each line is believed unless its memo
+  has a header. The generated fields hold headers and their starts. A few examples show that a
+  leftover puts such lines in doubt.
+- **Every printed message comes out as it was written,** with the newline that the rule gives it.
+  That's compared with a separate model, with up to 200 writers, deaths, short windows, restarts and
+  memos that quote headers.
+- **Writers that keep to their marks get no wrong message,** in generated trials that mix marked and
+  unmarked shapes. Those have no `{text}`, deaths or junk. Examples try where a template's marks
+  are, what's `off_mark`, and that no message begins in a memo before the first mark.
+- **No message begins in the free text of a line that has a shape,** and no open message gets a byte
+  of it. The memos are generated, with restarts, other shapes and lines that are longer than the
+  window.
+- **Lines of junk give no wrong message** if they have no header and fit no field, and the shape has
+  no `{text}`. Junk in midline, and pauses beyond the window, can give one, and are tested to do no
+  harm after two windows of whole lines. The table of figures limits the wrong texts from those, and
+  from deaths, jumps and other cuts.
+- **A message still casts doubt after `--finish`, other settings or a gap.** Nothing is joined
+  across those, and it costs no whole line if it's never continued. Those trials leave out the whole
+  lines that couldn't wait, and were believed at once.
+- **The proofs about dead writers and `too_tangled` stretches take some things on trust.** Whether a
+  fragment, or the end of a message, fits a beginning is compared with a separate model. Other tests
+  try which beginnings are open or taken for dead, where such a stretch ends, whether a writer is
+  known to have gone on, what counts as a sign of a cut inside a field, and what's dropped after
+  `--finish`, other settings or a gap.
+- **Templates are understood and matched rightly.** A separate model is compared with that, with
+  which bytes a field may hold, and with the check, which has to accept every message that has a
+  shape.
+- **The files are read rightly,** where each begins is noted, and records are written as JSON. Tests
+  try which file is which when files are compressed, come back, begin alike or can't be seen for a
+  run. In generated folders, each missing file is reported once.
+- **A restart changes nothing,** in generated logs whose state is saved and loaded as they're read.
+  A damaged checkpoint is refused, and samples of those that earlier releases saved still open.
+- **Rotations, kills, power cuts and failing disks lose and repeat nothing,** on a simulated
+  machine, even while a second pass is under way. [test/live.py](test/live.py) tries rotations and
+  kills with real writers, and compares the output with that of a single run.
+- **A copy in a file's place loses and repeats nothing,** on a simulated machine, and with a real
+  follower in [test/copies.py](test/copies.py).
+- **The archived files and the new ones add up to the output of a single run,** and each is
+  announced once. Files are taken before each file operation of a run, and after kills, power cuts
+  and failing disks, on a simulated machine. [test/archive.py](test/archive.py) takes them from a
+  real follower. An output file that something else has added to or cut short is refused, and left
+  as it is.
+- **A long line doesn't hold it up,** in the cases of [test/long_lines.py](test/long_lines.py).
+
+The runtime keeps it from writing anywhere but the output folder.
+
+## Limits
+
+**A wrong message can come out** in these cases.
+- [A memo in a torn line](#memos-that-quote-messages) can forge a message or set an amount.
+- [Junk](#junk-and-jumps-in-numbers) can give one, above all if it ends in a message.
+- Writers may be [cut off inside fields](#between-fields), [marks may be wrong](#with-marks), or a
+  crash may cut a marked print short.
+- A log that's torn may have [fields that look like headers](#fields-that-look-like-headers).
+- [A writer may die](#when-a-writer-dies), or a run may have `--finish` while the writers are at
+  work.
+- [A file may go missing unnoticed](#missing-files).
+- A writer may reopen the log in mid-message after the grace period. Its beginning is then `late`,
+  so its ending can go into another's message.
+
+**Messages come out twice,** with no report of that, in these cases.
+- The log is [trimmed or edited](#copies).
+- A copy of the log is kept beside it under a rotation's name. That's so for LOG.20270109 beside
+  numbered rotations, and for LOG.1 on a first run.
+- An old file is uncompressed again, after the file that was being read has been compressed.
+- A batch is [archived](#archiving-the-output) without `flock`, or emptied in place after a kill.
+
+**Messages are lost or held up** in these cases.
+- The log is a symbolic link, and is only pointed at a new dated file after that has bytes. All that
+  file's lines are then `late`, with nothing on standard error. So move the link first.
+- An old compressed file with a date lies beside numbered rotations. It's reported as missing at
+  each rotation, and the messages that are open then are lost.
+- One writer doesn't reopen the log. While it keeps writing to the rotated file, nothing comes out
+  of the live one, and nothing says why.
+
+Some logs also make it [slow](#speed). The rest of this page has the details of all these limits.
+
 ## Copies
 
 A copy may take the place of the log, of a rotated file or of the whole folder, as with rsync, `cp`
@@ -143,8 +328,8 @@ that has no number, such as LOG.bak.
 - Writers that still have the old file open are followed until the copy grows. What they write to
   the old one after that is lost unnoticed.
 - If the log is removed first, a follower that starts before the copy is there can take it for gone,
-  and then repeat it. A folder that's filled a file at a time can repeat a file too. So make the copy
-  under another name, and rename it.
+  and then repeat it. A folder that's filled a file at a time can repeat a file too. So make the
+  copy under another name, and rename it.
 
 ## Missing files
 
@@ -178,8 +363,9 @@ bytes. And a message that began in a missing file is unknown, so its ending can 
 ## How it decides
 
 It keeps several *readings* of the log, which are ways of sharing out the bytes among messages. The
-best ones suppose the fewest seams that no header or newline shows. A message comes out only if the
-best readings all have it, at the same offsets. No clock is involved.
+best ones suppose the fewest *hidden seams*, where one writer's bytes follow another's with no
+header or newline to show it. A message comes out only if the best readings all have it, at the same
+offsets. No clock is involved.
 
 ### With marks
 
@@ -207,8 +393,8 @@ headers. Those are `ambiguous`.
 memo begins no message, even in a torn line. If the message can't have stopped there, as in a
 `{body}`, it comes out with its whole memo. If it can, both are `ambiguous`. So a print that ends in
 `{text}` is lost whenever another message lands before its newline, and so is the rest of that line.
-Declare the memo's length to avoid that. If a `--finish` run ends in the middle of that message's own
-header, its memo can still forge one.
+Declare the memo's length to avoid that. If a `--finish` run ends in the middle of that message's
+own header, its memo can still forge one.
 
 **A memo after a mark can still forge a message** if its line is torn, as any memo can
 [without marks](#memos-that-quote-messages). Its own message can then come out too, cut short at the
@@ -248,8 +434,8 @@ doubt. A third is a `{body}` that can hold another writer's fields, as with `BLO
 
 **Other cuts can still give a wrong message,** since the simplest reading isn't then always the true
 one. Two writers that both stop after `ce` get each other's `nts=`, if the first one's ending makes
-the second's line look whole. If there are cuts of both kinds, those between fields aren't safe either
-from a cut inside a field until no message is open, or while many such cuts are coming.
+the second's line look whole. If there are cuts of both kinds, those between fields aren't safe
+either from a cut inside a field until no message is open, or while many such cuts are coming.
 
 ### Fields that look like headers
 
@@ -289,11 +475,11 @@ fragment that then fits two messages goes into neither.
 
 If there are more torn beginnings than endings by the end of the window or of a `--finish` run, and
 it isn't clear which was never continued, it's taken to be the oldest as far as whole lines go. A
-*second pass* then goes over the log without it, even where the follower had lost track. That holds for several
-deaths, and whether or not the name comes back. An ending that fits both the dead beginning and a
-live one goes into neither, and nor does a torn message come out if free text of no declared length
-could hold a fragment of the dead one. A writer that pauses and then finishes still puts lines in
-doubt.
+*second pass* then goes over the log without it, even where the follower had lost track. That holds
+for several deaths, and whether or not the name comes back. An ending that fits both the dead
+beginning and a live one goes into neither, and nor does a torn message come out if free text of no
+declared length could hold a fragment of the dead one. A writer that pauses and then finishes still
+puts lines in doubt.
 
 - The lines in doubt, and the `ambiguous` and `too_tangled` scraps, wait for up to a window.
 - If another writer's ending lands straight after the dead one's last bytes and makes a whole line
@@ -326,8 +512,8 @@ also at a field's edge or a space after the header. If doubts pile up all the sa
 a cut or with three messages open, they're all dropped. If the follower has lost track, it starts
 again after 8 whole lines.
 
-- While it has lost track, and for a window after that, a cut only shows if it breaks a word of fixed
-  text, or a field with a width after a letter. Digits could be another writer's number.
+- While it has lost track, and for a window after that, a cut only shows if it breaks a word of
+  fixed text, or a field with a width after a letter. Digits could be another writer's number.
 - A name that's written by itself, or a fragment that begins with a memo, can pass for such a broken
   word if it happens to fit.
 - A dead writer's message stays open for a window. So one cut inside a field in that time makes cuts
@@ -368,10 +554,8 @@ it has shown one. All these are rare, but a seal doesn't rule them out.
 
 ### How much is repaired
 
-That depends on the shapes. It helps most to *seal* a message, as the example's `pay` does: declare
-its length, and end it with its writer and number again. Give it no `{text}` that the length doesn't
-cover, or it can swallow another's beginning, which only a leftover would show. `refund` is the
-example's too, and the other shapes here are
+That depends on the shapes. Below, `sealed` is the example's `pay`, `refund` is the example's too,
+and the others are these:
 
     json   {{"gw":"{writer}","seq":{seq},"order":"{hex:8}","cents":{digits}}}
     timed  {digits:2}:{digits:2}:{digits:2} [{writer}] #{seq} cents={digits}
@@ -443,12 +627,14 @@ after a field. In the last two rows the marks are wrong.
 Four real processes that print flat out get all of their 20,000 refunds with the mark, in
 [test/prints.py](test/prints.py). In one run without it, they got 391.
 
+### Speed
+
 It reads over 10 MB/s of whole lines, and about 1 MB/s if some are torn between fields. While lines
 wait for a writer that died, that can fall to 100 KB/s, and with cuts inside fields or very many
 tears, to 30 KB/s. A stretch with a dead writer, or with some message open for a whole window, needs
-a second pass, which can halve those speeds. Marked prints are read at about 5 MB/s if nearly all are
-torn, and at about 1 MB/s if a whole window of them is waiting. So are whole lines whose fields look
-like headers.
+a second pass, which can halve those speeds. Marked prints are read at about 5 MB/s if nearly all
+are torn, and at about 1 MB/s if a whole window of them is waiting. So are whole lines whose fields
+look like headers.
 
 Memos that have a header make even a clean log slow. With `loose`, 50,000 lines of which
 25 said `memo=PAY ASAP` took 90 s, and 0.1 s without those. Thousands of rotated files are slow too:
@@ -458,129 +644,3 @@ Time can still grow with the square of a line's length, to many seconds for 100 
 `{text}` before a name that comes twice, or if the line has thousands of headers of a sealed shape
 that has `{text}` or shares its start with another. So it can if a line has thousands of beginnings
 of a marked shape whose `{text}` never reaches its first mark.
-
-## Limits
-
-A wrong message can come from:
-- [a memo in a torn line](#memos-that-quote-messages), which can forge a message or set an amount
-- [junk](#junk-and-jumps-in-numbers), above all if it ends in a message
-- [cuts inside fields](#between-fields), [wrong marks](#with-marks) or a crash in a marked print
-- [fields that look like headers](#fields-that-look-like-headers), in a log that's torn
-- [a dead writer](#when-a-writer-dies), or `--finish` while the writers are at work
-- [a file that went unnoticed](#missing-files), or a writer that reopens the log in mid-message after
-  the grace period. Its beginning is then `late`, so its ending can go into another's message.
-
-Messages come out twice, with no report of that, if:
-- the log is [trimmed or edited](#copies)
-- a copy of the log is kept beside it under a rotation's name. That's so for LOG.20270109 beside
-  numbered rotations, and for LOG.1 on a first run.
-- an old file is uncompressed again, after the file that was being read has been compressed
-- a batch is [archived](#archiving-the-output) without `flock`, or emptied in place after a kill
-
-Messages are lost or held up if:
-- the log is a symbolic link, and is only pointed at a new dated file after that has bytes. All that
-  file's lines are then `late`, with nothing on standard error. So move the link first.
-- an old compressed file with a date lies beside numbered rotations. It's reported as missing at
-  each rotation, and the messages that are open then are lost.
-- one writer doesn't reopen the log. While it keeps writing to the rotated file, nothing comes out of
-  the live one, and nothing says why.
-
-## What's proved, and what's tested
-
-The proofs are mostly about the *untangler*, which is given the log's bytes and returns messages and
-scraps. **It isn't proved that a message is one that a writer wrote,** or that all that was logged is
-given to the untangler just once. [Limits](#limits) has cases where each fails.
-
-Below, the *second pass* is the one that goes over a stretch of the log again, without the beginnings
-that are [taken for dead](#when-a-writer-dies).
-
-Proved, unless the program stops or hangs:
-- **Each byte once.** Each byte that's given to the untangler is either still held or in exactly one
-  record, unchanged and at its own offset, even across a change of shapes or a gap. `--finish`
-  leaves none held. Late bytes are cut into lines in the same way.
-- **Offsets.** The sources beside a record lead to its bytes in order, and none runs into the next
-  file, given the offsets at which the files begin. For `late` scraps, that's only tested.
-- **Split reads.** Two reads give the same records, and leave the same state, as one read of both.
-  A saved state reads back equal to what it was.
-- **Caution.** When readings are weeded out after a fragment, all the best are kept. When they're
-  merged, the reading that stands for a best one has no message which that one lacked. A pass only
-  offers a message that all its remaining readings have. These steps are proved one by one. Their
-  order, how readings are scored, and which are dropped when a window runs out are only tested.
-- **Dead writers.** The second pass lets out only messages. It lets out no torn one if a fragment
-  after its first also fits a dead beginning within a window of it.
-- **After a `too_tangled` stretch,** the first pass lets out no torn message if a fragment after its
-  first also fits a beginning that's still counted as open from before. That doesn't apply while the
-  log is being cut inside fields. This check holds back no other message that has yet to come out.
-- **Waiting for a newline.** A marked text that waits gains nothing but one lone newline, which came
-  after it and within the window. The two rules above don't cover that newline. Which newlines are
-  lone, and who gets each, is only tested.
-- **Checkpoint first.** No batch of output is written until a checkpoint has been saved to the disk.
-  That the next run can finish the batch from it is only tested.
-- **A batch that's split by archiving.** Given the bytes that were found in the old file, the place
-  to split the batch is just before the first record that isn't whole there. Finding those bytes, and
-  writing the rest to the new file, is only tested.
-
-Checked on every call:
-- **Shapes.** Each message is checked against the shape that it names, and is a `stray` if it fails.
-  It's proved that no message skips the check, and that one which passes has the shape's fields in
-  order, the declared length, and the same writer and number throughout.
-- **Marks.** A message of a marked shape is checked for where its fragments meet, and is a `stray`
-  if it fails. It's proved that none skips the check, and that the fragments of one which passes
-  meet only at marks.
-- **No byte is used twice.** The program stops if one pass uses a byte twice, or uses one that it had
-  given up, or if a byte is about to come out twice. A message is dropped if some of its bytes have
-  already come out. That should only happen if the other pass let them out, which isn't proved.
-
-Only tested:
-- That nothing is guessed from start to finish, since that also depends on which readings the search
-  finds. Writers that are only cut off between fields got no wrong message in generated trials with
-  every separator, JSON and times, or in any interleaving of three messages. Those trials leave out
-  the starts of headers that could pass for part of a field. Numbers only skip or restart in the
-  trials of two writers that stop at the same place. Headers that begin with an id or a pid have
-  fixed trials of their own, and [can still go wrong](#fields-that-look-like-headers).
-- That every message of a clean log is one of its lines, and that each line is believed unless its
-  memo has a header. The generated fields hold headers and their starts. That a leftover puts such
-  lines in doubt is tested in a few examples.
-- That every printed message comes out as it was written, with the newline that the rule gives it.
-  That's compared with a separate model, with up to 200 writers, deaths, short windows, restarts and
-  memos that quote headers.
-- That writers that keep to their marks get no wrong message, in generated trials that mix marked
-  and unmarked shapes. Those have no `{text}`, deaths or junk.
-- Where a template's marks are, what's `off_mark`, and that no message begins in a memo before the
-  first mark.
-- That lines of junk give no wrong message if they have no header and fit no field, and the shape
-  has no `{text}`. Junk in midline, and pauses beyond the window, can give one, and are tested to do
-  no harm after two windows of whole lines. The table above limits the wrong texts from those, and
-  from deaths, jumps and other cuts.
-- That a message still casts doubt after `--finish`, other settings or a gap, that nothing is joined
-  across those, and that it costs no whole line if it's never continued. Those trials leave out the
-  whole lines that couldn't wait, and were believed at once.
-- That no message begins in the free text of a line that has a shape, in generated memos with
-  restarts, other shapes and lines that are longer than the window, and that no open message gets a
-  byte of it.
-- That anything is repaired or believed at all, since the proofs would allow nothing but scraps. The
-  table has floors, and other tests expect the whole lines after a writer dies.
-- Which beginnings are taken for dead, and what counts as a sign of a cut inside a field.
-- What the proofs about dead writers and `too_tangled` stretches take on trust. Whether a fragment,
-  or the end of a message, fits a beginning is compared with a separate model. Other tests try which
-  beginnings are open, where such a stretch ends, whether a writer is known to have gone on, whether
-  the log is being cut inside fields, and what's dropped after `--finish`, other settings or a gap.
-- Reading the templates, which bytes a field may hold, and that the check accepts every message that
-  has a shape. Those and the matcher are compared with a separate model.
-- Reading the files, noting where each begins, and writing records as JSON.
-- That a restart changes nothing, in generated logs whose state is saved and loaded as they're read,
-  and that a damaged checkpoint is refused.
-- Rotation, restarts, kills, power cuts and failing disks, on a simulated machine, and also while a
-  second pass is under way. test/live.py tries rotations and kills with real writers, and
-  compares the output with that of a single run.
-- That the archived files and the new ones add up to the output of a single run, and that each is
-  announced once. Files are taken before each file operation of a run, and after kills, power cuts
-  and failing disks, on a simulated machine. test/archive.py takes them from a real follower.
-- That an output file that something else has added to or cut short is refused, and left as it is.
-- Which file is which, when files are compressed, come back, begin alike or can't be seen for a run.
-- Which files are missing, in generated folders, and that each is reported once.
-- That a copy in a file's place loses and repeats nothing, on a simulated machine, and with a real
-  follower in [test/copies.py](test/copies.py).
-- That a long line doesn't hold it up, in the cases of [test/long_lines.py](test/long_lines.py).
-
-The runtime keeps it from writing anywhere but the output folder.

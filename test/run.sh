@@ -14,6 +14,13 @@ diff expected untangled/messages.jsonl
 [ "$(grep -c '"reason":"ambiguous"' untangled/scraps.jsonl)" = 3 ]
 [ "$(stat -c %a untangled)" = 700 ]
 
+# Its loop for archiving, just as it's shown.
+mkdir tmp
+mv untangled tmp
+sed -n '/^    mkdir -p tmp.archive$/,/^    done$/p' "$example/../README.md" | sh -e
+diff expected tmp/archive/messages-*.jsonl
+[ -s tmp/archive/scraps-*.jsonl ]
+
 # 200,000 messages, of which a tenth are torn, and then 20 MB with no newline.
 mkdir logs
 awk 'BEGIN {
